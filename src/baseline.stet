@@ -1,0 +1,119 @@
+// Works out the baseline: the processor that a group of hosts can all stand in for.
+import ./catalog { Catalog, Dependency, Leaf }
+import ./cpu { Cpu, Feature, Features, is_subset }
+
+// With no hosts, the baseline has no features and no limits.
+pub fn of(catalog: Catalog, hosts: [Cpu]) -> Cpu {
+  claim is_baseline(result.features, catalog, hosts)
+  claim every name: Text {
+    result.limits.has(name) == (hosts.size > 0 and catalog.limits.has(name))
+  }
+
+  claim every name, value in result.limits {
+    (every host in hosts { value <= host.limit(name) })
+      and (any host in hosts { value == host.limit(name) })
+  }
+
+  if hosts.is_empty() { return Cpu {} }
+
+  var limits = Map<Text, u32>()
+  for name, _ in catalog.limits { limits[name] = lowest_limit(hosts, name) }
+
+  features = without_unmet(shared_features(catalog, hosts), catalog.dependencies)
+  Cpu { features, limits }
+}
+
+// The baseline is the largest set of features that's safe, so nothing is removed without a reason.
+pub spec fn is_baseline(features: Features, catalog: Catalog, hosts: [Cpu]) -> Bool {
+  is_safe(features, catalog, hosts) and every other: Features {
+    if is_safe(other, catalog, hosts) { is_subset(other, features) }
+  }
+}
+
+pub spec fn is_safe(features: Features, catalog: Catalog, hosts: [Cpu]) -> Bool {
+  meets_dependencies(features, catalog.dependencies) and every feature: Feature {
+    if features.has(feature) { is_shared(feature, catalog, hosts) }
+  }
+}
+
+spec fn meets_dependencies(features: Features, dependencies: [Dependency]) -> Bool {
+  every rule in dependencies {
+    if features.has(rule.feature) { features.has(rule.requires) }
+  }
+}
+
+spec fn is_shared(feature: Feature, catalog: Catalog, hosts: [Cpu]) -> Bool {
+  hosts.size > 0
+    and catalog.leaves.get(feature.leaf) is some(leaf)
+    and every host in hosts { offers(host, leaf, feature) }
+}
+
+spec fn offers(host: Cpu, leaf: Leaf, feature: Feature) -> Bool {
+  host.features.has(feature)
+    and if leaf.needs is some(needs) { host.limit(needs.limit) >= needs.at_least }
+}
+
+fn lowest_limit(hosts: [Cpu], name: Str) -> u32 {
+  require hosts.size > 0
+  claim every host in hosts { result <= host.limit(name) }
+  claim any host in hosts { result == host.limit(name) }
+
+  var lowest = hosts[0].limit(name)
+  for host in hosts { lowest = min(lowest, host.limit(name)) }
+  lowest
+}
+
+fn shared_features(catalog: Catalog, hosts: [Cpu]) -> Features {
+  require hosts.size > 0
+  claim every feature: Feature { result.has(feature) == is_shared(feature, catalog, hosts) }
+
+  var shared = Features {}
+  for name, leaf in catalog.leaves {
+    invariant every feature: Feature {
+      shared.has(feature) == (is_shared(feature, catalog, hosts) and not _rest.has(feature.leaf))
+    }
+
+    shared.set_mask(name, shared_mask(hosts, name, leaf))
+  }
+
+  shared
+}
+
+fn shared_mask(hosts: [Cpu], name: Str, leaf: Leaf) -> u32 {
+  require hosts.size > 0
+  claim every feature: Feature {
+    if feature.leaf == name {
+      has_bit32(result, feature.bit) == every host in hosts { offers(host, leaf, feature) }
+    }
+  }
+
+  if leaf.needs is some(needs) and lowest_limit(hosts, needs.limit) < needs.at_least { return 0 }
+
+  var mask = u32.max_value()
+  for host in hosts { mask &= host.features.mask(name) }
+  mask
+}
+
+// Removes each feature that lacks a prerequisite, again and again until nothing changes.
+fn without_unmet(start: Features, dependencies: [Dependency]) -> Features {
+  claim terminates
+  claim is_subset(result, start) and meets_dependencies(result, dependencies)
+  claim every other: Features {
+    if is_subset(other, start) and meets_dependencies(other, dependencies) {
+      is_subset(other, result)
+    }
+  }
+
+  var features = copy start
+  while dependencies.first_where(rule => is_unmet(rule, features)) is some(unmet) {
+    decreases dependencies.count(rule => features.has(rule.feature))
+
+    features.remove(unmet.feature)
+  }
+
+  features
+}
+
+fn is_unmet(rule: Dependency, features: Features) -> Bool {
+  features.has(rule.feature) and not features.has(rule.requires)
+}

@@ -1,0 +1,47 @@
+// What a processor offers: a bit mask of features for each leaf, and a value for each limit.
+
+pub type Bit = Int where 0 <= it < 32
+
+// A feature is identified by its position. Its name in the catalog is only a label.
+pub data Feature { leaf: Text, bit: Bit }
+
+// A set of features. A leaf that isn't listed has none.
+pub data Features { masks: Map<Text, u32> = Map() }
+
+pub fn Features.mask(self, leaf: Str) -> u32 { @masks.get(leaf) else 0 }
+
+pub fn Features.set_mask(edit self, leaf: Str, mask: u32) {
+  claim every feature: Feature {
+    @has(feature) == if feature.leaf == leaf { has_bit32(mask, feature.bit) } else { (old self).has(feature) }
+  }
+
+  @masks[leaf] = mask
+}
+
+pub fn Features.has(self, feature: Feature) -> Bool {
+  claim result == has_bit32(@mask(feature.leaf), feature.bit)
+
+  (@mask(feature.leaf) >> feature.bit) & 1 == 1
+}
+
+pub fn Features.add(edit self, feature: Feature) {
+  claim every other: Feature { @has(other) == ((old self).has(other) or other == feature) }
+
+  @set_mask(feature.leaf, @mask(feature.leaf) | (u32(1) << feature.bit))
+}
+
+pub fn Features.remove(edit self, feature: Feature) {
+  claim every other: Feature { @has(other) == ((old self).has(other) and other != feature) }
+
+  @set_mask(feature.leaf, @mask(feature.leaf) & ~(u32(1) << feature.bit))
+}
+
+pub spec fn is_subset(part: Features, whole: Features) -> Bool {
+  every feature: Feature { if part.has(feature) { whole.has(feature) } }
+}
+
+// A host's processor, or the one that the baseline promises to guests.
+pub data Cpu { features: Features = Features {}, limits: Map<Text, u32> = Map() }
+
+// A limit that was configured after the host last reported counts as 0, which promises nothing.
+pub fn Cpu.limit(self, name: Str) -> u32 { @limits.get(name) else 0 }
