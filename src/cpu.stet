@@ -12,7 +12,8 @@ pub fn Features.mask(self, leaf: Str) -> u32 { @masks.get(leaf) else 0 }
 
 pub fn Features.set_mask(edit self, leaf: Str, mask: u32) {
   claim every feature: Feature {
-    @has(feature) == if feature.leaf == leaf { has_bit32(mask, feature.bit) } else { (old self).has(feature) }
+    @has(feature)
+      == if feature.leaf == leaf { has_bit32(mask, feature.bit) } else { (old self).has(feature) }
   }
 
   @masks[leaf] = mask
@@ -37,7 +38,9 @@ pub fn Features.remove(edit self, feature: Feature) {
 }
 
 pub spec fn is_subset(part: Features, whole: Features) -> Bool {
-  every feature: Feature { if part.has(feature) { whole.has(feature) } }
+  every feature: Feature {
+    if part.has(feature) { whole.has(feature) }
+  }
 }
 
 // A host's processor, or the one that the baseline promises to guests.

@@ -8,12 +8,14 @@ import server/config
 import server/http
 import server/members
 import server/saved_state
+import ./configuration
 import ./hosts
 import ./operators
 import ./state { database, operator_role }
 
 fn add_routes(edit router: http.Router<Text>) {
   operators.add_routes(edit router)
+  configuration.add_routes(edit router)
   hosts.add_routes(edit router)
   router.health("/healthz", () => true)
 }
@@ -26,7 +28,11 @@ pub fn main() {
   system.private_file_modes()
   host = settings.host("HOST") else "127.0.0.1"
   port = settings.port("PORT") else 8080
-  http_config = http.Config { max_body: 65_536, staff_role: operator_role, logged_params: ["name"] }
+  http_config = http.Config {
+    max_body: 1 << 20,
+    staff_role: operator_role,
+    logged_params: ["name"],
+  }
 
   // Check the settings first, since opening the data may upgrade it, and that can't be undone.
   http_config.validate(host)

@@ -1,0 +1,57 @@
+import server/scenarios { kill, start }
+import ./scenes { log_in, set_up, with_server }
+
+test "the catalog reads back, can be sent again as it is, and survives a crash" with scenarios {
+  with_server(() => {
+    expect log_in().get("/catalog").body == `{"leaves":{},"limits":{},"dependencies":[]}`
+    ann = set_up()
+    saved = ann.get("/catalog")
+    expect saved.int_at("leaves.basic.features.aes") == 3
+    expect saved.json_at("dependencies.1") == `{"feature":"avx","requires":"xsave"}`
+    expect ann.put("/catalog", saved.body).body == saved.body
+
+    kill()
+    start([])
+    expect ann.get("/catalog").body == saved.body
+  })
+}
+
+test "a dependency may name a bit by its position" with scenarios {
+  with_server(() => {
+    reply = log_in().put(
+      "/catalog",
+      `{"leaves":{"a":{"features":{"x":0}}},"dependencies":[{"feature":"a:31","requires":"a:0"}]}`,
+    )
+    expect reply.json_at("dependencies.0") == `{"feature":"a:31","requires":"x"}`
+  })
+}
+
+const faulty_catalogs: [(Str, Str)] = [
+  (`{}`, "leaves"),
+  (`{"leaves":{"a b":{}}}`, "leaves.a b"),
+  (`{"leaves":{"a":{"features":{"x":32}}}}`, "leaves.a.features.x"),
+  (`{"leaves":{"a":{"features":{"x":1,"y":1}}}}`, "leaves.a.features.y"),
+  (`{"leaves":{"a":{"features":{"x":1}},"b":{"features":{"x":2}}}}`, "leaves.b.features.x"),
+  (`{"leaves":{"a":{"needs":{"limit":"top","at_least":1}}}}`, "leaves.a.needs.limit"),
+  (
+    `{"leaves":{"a":{}},"dependencies":[{"feature":"a:32","requires":"a:0"}]}`,
+    "dependencies[0].feature",
+  ),
+  (
+    `{"leaves":{"a":{}},"dependencies":[{"feature":"a:1","requires":"b:0"}]}`,
+    "dependencies[0].requires",
+  ),
+]
+
+test "a faulty catalog is refused with the field at fault, and changes nothing" with scenarios {
+  with_server(() => {
+    ann = set_up()
+    saved = ann.get("/catalog").body
+    for (body, field) in faulty_catalogs {
+      reply = ann.put("/catalog", body)
+      expect reply.status() == 400 and reply.text_at("field") == field
+    }
+
+    expect ann.get("/catalog").body == saved
+  })
+}
