@@ -8,6 +8,7 @@ import server/config
 import server/http
 import server/members
 import server/saved_state
+import ./agents
 import ./configuration
 import ./hosts
 import ./operators
@@ -17,6 +18,7 @@ fn add_routes(edit router: http.Router<Text>) {
   operators.add_routes(edit router)
   configuration.add_routes(edit router)
   hosts.add_routes(edit router)
+  agents.add_routes(edit router)
   router.health("/healthz", () => true)
 }
 

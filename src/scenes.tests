@@ -1,4 +1,5 @@
 // Helpers for the tests that run the real server on a simulated network, disk and clock.
+import json
 import server/scenarios { TestClient, anonymous, as_user }
 import ./main
 
@@ -28,4 +29,25 @@ pub fn set_up() -> TestClient {
   ann = log_in()
   expect ann.put("/catalog", sample_catalog).status() == 200
   ann
+}
+
+// Registers a host, and returns its agent.
+pub fn add_host(operator: TestClient, name: Str) -> TestClient {
+  expect operator.post("/hosts", json.object().put("name", name).finish()).status() == 201
+  new_agent(operator, name)
+}
+
+pub fn new_agent(operator: TestClient, name: Str) -> TestClient {
+  key = operator.post("/hosts/{name}/key", "").text_at("key")
+  as_user("agent of {name}").with_header("authorization", "Bearer {key}")
+}
+
+// A report that fits the sample catalog.
+pub fn report_of(basic: u32, extended: u32 = 0, max_leaf: Int = 13) -> Text {
+  leaves = json.object().put("basic", "0x{basic.hex(1)}").put("extended", "0x{extended.hex(1)}")
+  json
+    .object()
+    .object("leaves", leaves)
+    .object("limits", json.object().put("max_leaf", max_leaf))
+    .finish()
 }

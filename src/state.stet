@@ -3,13 +3,17 @@ import json { Json }
 import server/saved_state { Tx }
 import server/store
 import ./catalog { Catalog }
+import ./cpu { Cpu }
 
 pub const operator_role = 1
 
 // Only an admitted host counts toward the baseline.
 pub type Status is Json = candidate | admitted
 
-pub data Host { status: Status = :candidate }
+// `key_id` is the id of the key that the host's agent signs in with.
+pub data Host { status: Status = :candidate, report: SavedReport? = none, key_id: Text? = none }
+
+pub data SavedReport { cpu: Frozen<Cpu>, at: Moment }
 
 pub type State {
   pub catalog: Frozen<Catalog> = Frozen.of(Catalog {}),
@@ -28,14 +32,22 @@ pub State is saved_state.Stored {
 
     by_operator = tx.role >= operator_role
     tx.guard_rule("only operators change the catalog", by_operator or catalog == before.catalog)
-    tx.guard_rule(
-      "only operators change hosts",
-      hosts.all_changes(before.hosts, (_, _, _) => by_operator),
-    )
+
+    only_own_report = hosts.all_changes(before.hosts, (_, old_host, new_host) => {
+      by_operator or is_own_report(tx.user_id, old_host, new_host)
+    })
+
+    tx.guard_rule("an agent can only report for its own host", only_own_report)
     tx.guard_rule(
       "at most 1,000 hosts",
       hosts.size() <= 1_000,
       message: "There are too many hosts.",
     )
   }
+}
+
+fn is_own_report(caller_id: Str, old_host: Host?, new_host: Host?) -> Bool {
+  (some(before), some(after)) = (old_host, new_host) else return false
+  key_id = before.key_id else return false
+  caller_id == "key:{key_id}" and after == Host { ..before, report: after.report }
 }

@@ -1,0 +1,88 @@
+import server/scenarios { anonymous, wait }
+import ./scenes { add_host, new_agent, report_of, set_up, with_server }
+
+with scenarios
+
+test "a report is saved for the key's host, and replaces the one before it" {
+  with_server(() => {
+    ann = set_up()
+    (agent, _) = (add_host(ann, "a"), add_host(ann, "b"))
+    expect agent.put("/agent/report", report_of(0xf, 0x3)).body
+      == `{"host":"a","status":"candidate"}`
+    expect agent.put("/agent/report", `{"leaves":{"basic":"0x1"},"limits":{"max_leaf":64}}`)
+        .status()
+      == 200
+
+    listed = ann.get("/hosts")
+    expect listed.json_at("hosts.0.report")
+      == `{"leaves":{"basic":"0x00000001"},"limits":{"max_leaf":64}}`
+    expect listed.json_at("hosts.1.report") == "null"
+  })
+}
+
+const unfit_reports: [(Str, Str, Str)] = [
+  (
+    `{"leaves":{"basic":"0x1","other":"0x1"},"limits":{"max_leaf":7}}`,
+    "unknown_leaf",
+    "leaves.other",
+  ),
+  (`{"leaves":{"other":"0x0"},"limits":{"max_leaf":7}}`, "unknown_leaf", "leaves.other"),
+  (`{"leaves":{"BASIC":"0x1"},"limits":{"max_leaf":7}}`, "unknown_leaf", "leaves.BASIC"),
+  (`{"leaves":{},"limits":{"max_leaf":7,"other":1}}`, "unknown_limit", "limits.other"),
+  (`{"leaves":{},"limits":{"max_leaf":65}}`, "limit_too_high", "limits.max_leaf"),
+  (`{"leaves":{"basic":"0x1"}}`, "missing_limit", "limits.max_leaf"),
+]
+
+const malformed_reports: [Str] = [
+  `{"limits":{"max_leaf":7}}`,
+  `{"leaves":{"basic":1},"limits":{"max_leaf":7}}`,
+  `{"leaves":{"basic":"0x100000000"},"limits":{"max_leaf":7}}`,
+  `{"leaves":{"basic":"0x1","basic":"0x3"},"limits":{"max_leaf":7}}`,
+  `{"leaves":{},"limits":{"max_leaf":-1}}`,
+  `{"leaves":{},"limits":{"max_leaf":7},"host":"b"}`,
+]
+
+test "a report that doesn't fit the catalog is rejected whole" {
+  with_server(() => {
+    ann = set_up()
+    agent = add_host(ann, "a")
+    expect agent.put("/agent/report", report_of(0xf)).status() == 200
+    saved = ann.get("/hosts/a").body
+    for (body, code, field) in unfit_reports {
+      reply = agent.put("/agent/report", body)
+      expect reply.status() == 422
+      expect reply.text_at("error") == code and reply.text_at("field") == field
+    }
+
+    for body in malformed_reports { expect agent.put("/agent/report", body).status() == 400 }
+    expect ann.get("/hosts/a").body == saved
+  })
+}
+
+test "only a host's latest key can report, until it's revoked" {
+  with_server(() => {
+    ann = set_up()
+    first = add_host(ann, "a")
+    second = new_agent(ann, "a")
+    for stranger in [first, ann, anonymous()] {
+      expect stranger.put("/agent/report", report_of(1)).status() == 401
+    }
+
+    expect second.put("/agent/report", report_of(1)).status() == 200
+    expect ann.delete("/hosts/a/key").status() == 204
+    expect second.put("/agent/report", report_of(1)).status() == 401
+    expect ann.get("/hosts/a").json_at("has_key") == "false"
+  })
+}
+
+test "a key needs a host, and in an old session the password" {
+  with_server(() => {
+    ann = set_up()
+    _ = add_host(ann, "a")
+    expect ann.post("/hosts/b/key", "").status() == 404
+    expect ann.delete("/hosts/b/key").status() == 404
+    wait(11m)
+    expect ann.post("/hosts/a/key", "").status() == 403
+    expect ann.post("/hosts/a/key", `{"password":"ann password"}`).status() == 201
+  })
+}

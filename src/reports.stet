@@ -1,0 +1,99 @@
+// What an agent says about its host's processor, and the checks that it has to pass.
+import error
+import json { Json }
+import ./catalog { Catalog }
+import ./cpu { Cpu, Features }
+
+// A leaf's bits, written as "0x" and up to eight hex digits.
+pub data Mask { bits: u32 }
+
+pub Mask is Shown {
+  fn text(self) -> Text { "0x{@bits.hex(8)}" }
+}
+
+pub Mask is FromText {
+  misfit = "must be 0x and 1 to 8 hex digits"
+
+  fn read(text: Str) -> Mask? {
+    digits = try text.strip_prefix("0x")
+    if digits.size > 8 { return none }
+    Mask { bits: try u32.of(try digits.parse_digits(16)) }
+  }
+}
+
+// A processor as it's sent, by an agent or in a reply.
+pub data Report is Json { leaves: Map<Text, Mask>, limits: Map<Text, u32> = Map() }
+
+pub fn of(source: Cpu) -> Report {
+  leaves = Map.of_pairs(source.features.masks.map((leaf, bits) => (leaf, Mask { bits })))
+  Report { leaves, limits: source.limits }
+}
+
+// Each case holds the name of the leaf or the limit at fault.
+pub type Rejection =
+  | unknown_leaf(Text)
+  | unknown_limit(Text)
+  | limit_too_high(Text)
+  | missing_limit(Text)
+
+// A report may leave out a leaf that its processor doesn't have, but needs every limit.
+pub spec fn is_acceptable(report: Report, configured: Catalog) -> Bool {
+  (every leaf, _ in report.leaves { configured.leaves.has(leaf) })
+    and (every name, value in report.limits {
+      configured.limits.get(name) is some(limit) and if limit.max is some(most) { value <= most }
+    })
+    and (every name, _ in configured.limits { report.limits.has(name) })
+}
+
+// Fails with a Rejection unless the whole report fits the catalog.
+pub fn Report.to_cpu(self, configured: Catalog) -> Cpu {
+  claim succeeds == is_acceptable(self, configured)
+  claim if succeeds {
+    result.limits == @limits
+      and every leaf: Text { result.features.masks.get(leaf) == @leaves.get(leaf)?.bits }
+  }
+
+  var masks = Map<Text, u32>()
+  for leaf, mask in @leaves {
+    invariant every other: Text {
+      if not _rest.has(other) { masks.get(other) == @leaves.get(other)?.bits }
+    }
+
+    if not configured.leaves.has(leaf) { fail Rejection.unknown_leaf(leaf) }
+    masks[leaf] = mask.bits
+  }
+
+  for name, value in @limits {
+    limit = configured.limits.get(name) else fail Rejection.unknown_limit(name)
+    if limit.max is some(most) and value > most { fail Rejection.limit_too_high(name) }
+  }
+
+  for name, _ in configured.limits {
+    if not @limits.has(name) { fail Rejection.missing_limit(name) }
+  }
+
+  Cpu { features: Features { masks }, limits: @limits }
+}
+
+pub fn Rejection.to_error(self) -> error.Error {
+  (failure, field) = match self {
+    :unknown_leaf(name) => (
+      error.new(422, "The report has a leaf that isn't configured.", code: "unknown_leaf"),
+      "leaves.{name}",
+    )
+    :unknown_limit(name) => (
+      error.new(422, "The report has a limit that isn't configured.", code: "unknown_limit"),
+      "limits.{name}",
+    )
+    :limit_too_high(name) => (
+      error.new(422, "The report has a limit above its maximum.", code: "limit_too_high"),
+      "limits.{name}",
+    )
+    :missing_limit(name) => (
+      error.new(422, "The report lacks a configured limit.", code: "missing_limit"),
+      "limits.{name}",
+    )
+  }
+
+  error.with_field(failure, field)
+}
