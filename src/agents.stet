@@ -6,8 +6,9 @@ import server/api_keys
 import server/http { Created, Reply, Request, Response, SignedIn, Staff }
 import server/members
 import server/verbs { Verbs }
+import ./pool
 import ./reports { Report }
-import ./state { database, Host, SavedReport, Status }
+import ./state { database, Host, Status }
 
 pub fn add_routes(edit router: http.Router<Text>) {
   router.with(members.slow, group => group.write("POST /hosts/:name/key", create_key))
@@ -52,13 +53,8 @@ data Receipt is Json { host: Text, status: Status }
 fn receive_report(caller: SignedIn<Text>, request: Request, report: Report) -> Response {
   database.write(request, caller, (state, tx) => {
     name = api_keys.team_of(tx.members, caller) else fail error.forbidden()
-    host = error.found(state.hosts.get(name))
     reported = report.to_cpu(state.catalog) catch rejection { fail rejection.to_error() }
-    state.hosts.put(name, Host {
-      ..host,
-      report: SavedReport { cpu: Frozen.of(reported), at: tx.now },
-    })
-
+    host = pool.record_report(edit state, name, reported, tx.now)
     http.json_of(200, Receipt { host: name, status: host.status })
   })
 }

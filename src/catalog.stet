@@ -1,7 +1,7 @@
 // What operators configure: which leaves and limits exist, and which features require others.
 import error
 import json { Json }
-import ./cpu { Bit, Feature }
+import ./cpu { Bit, Feature, Features }
 import ./names { Name }
 
 pub data Catalog {
@@ -41,6 +41,10 @@ pub fn Glossary.new(catalog: Catalog) -> Glossary {
 
 pub fn Glossary.name(self, feature: Feature) -> Text {
   @names.get(feature) else "{feature.leaf}:{feature.bit}"
+}
+
+pub fn Glossary.names_of(self, features: Features) -> List<Text> {
+  features.list().map(feature => @name(feature))
 }
 
 // `field` is where the name was in the request.

@@ -37,6 +37,18 @@ pub fn Features.remove(edit self, feature: Feature) {
   @set_mask(feature.leaf, @mask(feature.leaf) & ~(u32(1) << feature.bit))
 }
 
+// Leaf by leaf, from the lowest bit up.
+pub fn Features.list(self) -> List<Feature> {
+  var found = List<Feature>()
+  for leaf, mask in @masks {
+    for bit in 0..32 {
+      if (mask >> bit) & 1 == 1 { found.push(Feature { leaf, bit }) }
+    }
+  }
+
+  found
+}
+
 pub spec fn is_subset(part: Features, whole: Features) -> Bool {
   every feature: Feature {
     if part.has(feature) { whole.has(feature) }

@@ -1,9 +1,11 @@
 // The routes by which operators manage hosts.
 import error
 import json { Json }
+import server/api_keys
 import server/http { Created, Reply, Request, Response, Staff }
 import server/verbs { Verbs }
 import ./names { Name }
+import ./pool
 import ./reports { Report }
 import ./state { database, Host, Status }
 
@@ -11,6 +13,7 @@ pub fn add_routes(edit router: http.Router<Text>) {
   router.read("GET /hosts", list)
   router.read("GET /hosts/:name", show)
   router.write("POST /hosts", register)
+  router.write("DELETE /hosts/:name", remove)
 }
 
 data HostView { name: Text, status: Status, has_key: Bool, report: Report?, reported_at: Moment? }
@@ -46,5 +49,13 @@ fn register(caller: Staff<Text>, request: Request, new: NewHost) -> Response {
     host = Host {}
     state.hosts.insert(new.name, host)
     Created(view_of(new.name, host)).respond()
+  })
+}
+
+fn remove(caller: Staff<Text>, request: Request, name: Str) -> Response {
+  database.write(request, caller, (state, tx) => {
+    pool.remove_host(edit state, name)
+    api_keys.revoke_team_keys(edit tx, name)
+    http.empty(204)
   })
 }

@@ -9,6 +9,7 @@ import server/http
 import server/members
 import server/saved_state
 import ./agents
+import ./comparisons
 import ./configuration
 import ./hosts
 import ./operators
@@ -19,6 +20,7 @@ fn add_routes(edit router: http.Router<Text>) {
   configuration.add_routes(edit router)
   hosts.add_routes(edit router)
   agents.add_routes(edit router)
+  comparisons.add_routes(edit router)
   router.health("/healthz", () => true)
 }
 

@@ -51,3 +51,20 @@ pub fn report_of(basic: u32, extended: u32 = 0, max_leaf: Int = 13) -> Text {
     .object("limits", json.object().put("max_leaf", max_leaf))
     .finish()
 }
+
+// Registers a host whose agent then sends this report, and returns the agent.
+pub fn add_candidate(operator: TestClient, name: Str, report: Str) -> TestClient {
+  agent = add_host(operator, name)
+  expect agent.put("/agent/report", report).status() == 200
+  agent
+}
+
+pub fn add_admitted(operator: TestClient, name: Str, report: Str) -> TestClient {
+  agent = add_candidate(operator, name, report)
+  expect operator.post("/hosts/{name}/admit", "").status() == 200
+  agent
+}
+
+pub fn baseline_features(operator: TestClient) -> Text {
+  operator.get("/baseline").json_at("features")
+}

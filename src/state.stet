@@ -2,6 +2,7 @@
 import json { Json }
 import server/saved_state { Tx }
 import server/store
+import ./baseline
 import ./catalog { Catalog }
 import ./cpu { Cpu }
 
@@ -12,6 +13,12 @@ pub type Status is Json = candidate | admitted
 
 // `key_id` is the id of the key that the host's agent signs in with.
 pub data Host { status: Status = :candidate, report: SavedReport? = none, key_id: Text? = none }
+  where status is :candidate or report is not none
+
+// Returns none unless the host is in the pool.
+pub fn Host.admitted_cpu(self) -> Frozen<Cpu>? {
+  if @status is :admitted { @report?.cpu } else { none }
+}
 
 pub data SavedReport { cpu: Frozen<Cpu>, at: Moment }
 
@@ -23,6 +30,14 @@ pub type State {
 pub State is store.Tables
 
 pub const database = saved_state.Database<State>.new()
+
+// The processors of the hosts in the pool.
+pub fn State.admitted_cpus(self) -> List<Cpu> {
+  @hosts.all().values().filter_map(host => host.admitted_cpu()?.value)
+}
+
+// It's worked out whenever it's needed, so it can't be stale.
+pub fn State.baseline(self) -> Cpu { baseline.of(@catalog, @admitted_cpus()) }
 
 pub State is saved_state.Stored {
   keeps_members = true
