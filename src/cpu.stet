@@ -37,6 +37,40 @@ pub fn Features.remove(edit self, feature: Feature) {
   @set_mask(feature.leaf, @mask(feature.leaf) & ~(u32(1) << feature.bit))
 }
 
+pub fn Features.fits_in(self, offered: Features) -> Bool {
+  claim result == is_subset(self, offered)
+
+  for leaf, mask in @masks {
+    missing = mask & ~offered.mask(leaf)
+    if missing != 0 {
+      spec example = Feature { leaf, bit: missing.trailing_zeros() }
+      prove @has(example) and not offered.has(example)
+      return false
+    }
+  }
+
+  true
+}
+
+pub fn Features.without(self, others: Features) -> Features {
+  claim every feature: Feature {
+    result.has(feature) == (@has(feature) and not others.has(feature))
+  }
+
+  var rest = Features {}
+  for leaf, mask in @masks {
+    invariant every feature: Feature {
+      rest.has(feature)
+        == (@has(feature) and not others.has(feature) and not _rest.has(feature.leaf))
+    }
+
+    kept = mask & ~others.mask(leaf)
+    if kept != 0 { rest.set_mask(leaf, kept) }
+  }
+
+  rest
+}
+
 // Leaf by leaf, from the lowest bit up.
 pub fn Features.list(self) -> List<Feature> {
   var found = List<Feature>()

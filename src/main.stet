@@ -11,6 +11,7 @@ import server/saved_state
 import ./agents
 import ./comparisons
 import ./configuration
+import ./guests
 import ./hosts
 import ./operators
 import ./state { database, operator_role }
@@ -20,6 +21,7 @@ fn add_routes(edit router: http.Router<Text>) {
   configuration.add_routes(edit router)
   hosts.add_routes(edit router)
   agents.add_routes(edit router)
+  guests.add_routes(edit router)
   comparisons.add_routes(edit router)
   router.health("/healthz", () => true)
 }

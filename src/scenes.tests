@@ -1,6 +1,6 @@
 // Helpers for the tests that run the real server on a simulated network, disk and clock.
 import json
-import server/scenarios { TestClient, anonymous, as_user }
+import server/scenarios { Reply, TestClient, anonymous, as_user }
 import ./main
 
 pub fn with_server(scene: fn()) {
@@ -67,4 +67,8 @@ pub fn add_admitted(operator: TestClient, name: Str, report: Str) -> TestClient 
 
 pub fn baseline_features(operator: TestClient) -> Text {
   operator.get("/baseline").json_at("features")
+}
+
+pub fn start_guest(operator: TestClient, name: Str, features: List<Text>) -> Reply {
+  operator.post("/guests", json.object().put("name", name).put("features", features).finish())
 }

@@ -4,7 +4,7 @@ import server/saved_state { Tx }
 import server/store
 import ./baseline
 import ./catalog { Catalog }
-import ./cpu { Cpu }
+import ./cpu { Cpu, Features }
 
 pub const operator_role = 1
 
@@ -22,9 +22,13 @@ pub fn Host.admitted_cpu(self) -> Frozen<Cpu>? {
 
 pub data SavedReport { cpu: Frozen<Cpu>, at: Moment }
 
+// A guest has a row for as long as it's running.
+pub data Guest { features: Features, started_at: Moment }
+
 pub type State {
   pub catalog: Frozen<Catalog> = Frozen.of(Catalog {}),
   pub hosts: store.Table<Text, Host> = store.Table(),
+  pub guests: store.Table<Text, Guest> = store.Table(),
 }
 
 pub State is store.Tables
@@ -43,10 +47,14 @@ pub State is saved_state.Stored {
   keeps_members = true
 
   fn rules(before: State, after: State, edit tx: Tx) {
-    State { catalog, hosts } = after  // A new table won't compile until it's listed here.
+    State { catalog, hosts, guests } = after  // A new table won't compile until it's listed here.
 
     by_operator = tx.role >= operator_role
     tx.guard_rule("only operators change the catalog", by_operator or catalog == before.catalog)
+    tx.guard_rule(
+      "only operators change guests",
+      guests.all_changes(before.guests, (_, _, _) => by_operator),
+    )
 
     only_own_report = hosts.all_changes(before.hosts, (_, old_host, new_host) => {
       by_operator or is_own_report(tx.user_id, old_host, new_host)
@@ -57,6 +65,11 @@ pub State is saved_state.Stored {
       "at most 1,000 hosts",
       hosts.size() <= 1_000,
       message: "There are too many hosts.",
+    )
+    tx.guard_rule(
+      "at most 20,000 guests",
+      guests.size() <= 20_000,
+      message: "There are too many guests.",
     )
   }
 }
