@@ -1,4 +1,5 @@
 // The routes that show the baseline and admit a host.
+import error
 import json { Json }
 import server/http { Request, Response, Staff }
 import server/verbs { Verbs }
@@ -30,7 +31,13 @@ fn show_baseline(_: Staff<Text>, request: Request) -> CpuView {
 
 fn admit(caller: Staff<Text>, request: Request, name: Str) -> Response {
   database.write(request, caller, (state, _) => {
-    pool.admit(edit state, name)
+    if not pool.admit(edit state, name).stranded.is_empty() {
+      fail error.conflict(
+        "The host lacks features that running guests use.",
+        code: "would_strand_guests",
+      )
+    }
+
     http.json_of(200, view_of(state.baseline(), Glossary(state.catalog)))
   })
 }

@@ -5,6 +5,7 @@ import server/http { Request, Response, Staff }
 import server/verbs { Verbs }
 import ./catalog { Catalog, Dependency, Glossary, Leaf, Limit }
 import ./names { Name }
+import ./pool
 import ./state { database }
 
 pub fn add_routes(edit router: http.Router<Text>) {
@@ -31,9 +32,21 @@ fn show(_: Staff<Text>, request: Request) -> Document {
 fn configure(caller: Staff<Text>, request: Request, document: Document) -> Response {
   new_catalog = document.to_catalog()
   database.write(request, caller, (state, _) => {
-    state.catalog = Frozen.of(new_catalog)
-    http.json_of(200, document_of(new_catalog))
+    stranded = pool.configure(edit state, new_catalog)
+    if stranded.is_empty() {
+      http.json_of(200, document_of(new_catalog))
+    } else {
+      would_strand(stranded)
+    }
   })
+}
+
+fn would_strand(guests: List<Text>) -> Response {
+  body = json.object()
+    .put("error", "would_strand_guests")
+    .put("message", "The catalog would remove features that running guests use.")
+    .put("guests", guests)
+  http.json(409, body.finish())
 }
 
 fn document_of(source: Catalog) -> Document {

@@ -1,23 +1,23 @@
 import server/scenarios
-import ./scenes { add_admitted, report_of, set_up, start_guest, with_server }
+import ./scenes { add_admitted, report_of, set_up, add_guest, with_server }
 
 with scenarios
 
 test "a guest starts only with features that the baseline has" {
   with_server(() => {
     ann = set_up()
-    expect start_guest(ann, "web", []).text_at("error") == "empty_pool"
+    expect add_guest(ann, "web", []).text_at("error") == "empty_pool"
 
     // The host has avx, but not the xsave that it requires.
     _ = add_admitted(ann, "a", report_of(0b1_0101))
-    refused = start_guest(ann, "web", ["sse", "avx", "sha"])
+    refused = add_guest(ann, "web", ["sse", "avx", "sha"])
     expect refused.status() == 409 and refused.json_at("features") == `["avx","sha"]`
-    expect start_guest(ann, "web", ["sse", "mmx"]).text_at("field") == "features[1]"
+    expect add_guest(ann, "web", ["sse", "mmx"]).text_at("field") == "features[1]"
     expect ann.post("/guests", `{"name":"web"}`).status() == 400
     expect ann.get("/guests/web").status() == 404
 
-    expect start_guest(ann, "web", ["basic:4", "sse", "basic:0"]).status() == 201
-    expect start_guest(ann, "web", []).text_at("error") == "taken"
+    expect add_guest(ann, "web", ["basic:4", "sse", "basic:0"]).status() == 201
+    expect add_guest(ann, "web", []).text_at("error") == "taken"
     expect ann.get("/guests/web").json_at("features") == `["sse","basic:4"]`
   })
 }
@@ -26,7 +26,7 @@ test "running guests are listed in pages, until they stop" {
   with_server(() => {
     ann = set_up()
     _ = add_admitted(ann, "a", report_of(1))
-    for name in ["d", "c", "b", "a"] { expect start_guest(ann, name, ["sse"]).status() == 201 }
+    for name in ["d", "c", "b", "a"] { expect add_guest(ann, name, ["sse"]).status() == 201 }
     expect ann.delete("/guests/b").status() == 204
     expect ann.delete("/guests/b").status() == 404
 

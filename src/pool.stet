@@ -1,28 +1,70 @@
 // The decisions that change the pool. Each runs inside one change to the store.
 import error
 import ./baseline
+import ./catalog { Catalog }
 import ./cpu { Cpu, Features }
 import ./state { Guest, Host, SavedReport, State }
 
-pub fn admit(edit state: State, name: Str) {
-  host = error.found(state.hosts.get(name))
-  if host.report is none {
-    fail error.conflict("The host's agent hasn't reported yet.", code: "no_report")
-  }
+// What admitting a host would do. `stranded` has the names of guests.
+pub data Outlook { host: Cpu, before: Cpu, after: Cpu, stranded: List<Text> }
 
-  state.hosts.put(name, Host { ..host, status: :admitted })
+pub fn outlook(state: State, name: Str) -> Outlook {
+  host = error.found(state.hosts.get(name))
+  report =
+    host.report else fail error.conflict("The host's agent hasn't reported yet.", code: "no_report")
+
+  var hosts = state.admitted_cpus()
+  before = baseline.of(state.catalog, hosts)
+  hosts.push(report.cpu.value)
+  after = baseline.of(state.catalog, hosts)
+  Outlook {
+    host: report.cpu.value,
+    before,
+    after,
+    stranded: state.guests_stranded_by(after.features),
+  }
 }
 
+// Admits the host, unless the result lists a stranded guest.
+pub fn admit(edit state: State, name: Str) -> Outlook {
+  expected = outlook(state, name)
+  if expected.stranded.is_empty() {
+    _ = state.hosts.update(name, host => { host.status = :admitted })
+  }
+
+  expected
+}
+
+// A report is a fact about the host, so it's saved even if it would strand a guest. The host leaves
+// the pool instead, so that no guest is moved to it.
 pub fn record_report(edit state: State, name: Str, reported: Cpu, now: Moment) -> Host {
   var host = error.found(state.hosts.get(name))
+  is_news = host.admitted_cpu() is some(known) and known.value != reported
   host.report = SavedReport { cpu: Frozen.of(reported), at: now }
   state.hosts.put(name, host)
+
+  if is_news and not state.guests_stranded_in(state.catalog, state.admitted_cpus()).is_empty() {
+    host.status = :suspended
+    state.hosts.put(name, host)
+  }
+
   host
 }
 
 pub fn remove_host(edit state: State, name: Str) {
-  if not state.hosts.has(name) { fail error.not_found() }
+  host = error.found(state.hosts.get(name))
+  if host.status is :admitted and state.guests.size() > 0 and state.admitted_cpus().size == 1 {
+    fail error.conflict("The pool's last host can't leave while guests run.", code: "last_host")
+  }
+
   state.hosts.remove(name)
+}
+
+// Returns the names of the guests that this catalog would strand, and saves it if there are none.
+pub fn configure(edit state: State, new_catalog: Catalog) -> List<Text> {
+  stranded = state.guests_stranded_in(new_catalog, state.admitted_cpus())
+  if stranded.is_empty() { state.catalog = Frozen.of(new_catalog) }
+  stranded
 }
 
 // If the baseline lacks some of the guest's features, this returns those and doesn't start it.

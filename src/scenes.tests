@@ -69,6 +69,6 @@ pub fn baseline_features(operator: TestClient) -> Text {
   operator.get("/baseline").json_at("features")
 }
 
-pub fn start_guest(operator: TestClient, name: Str, features: List<Text>) -> Reply {
+pub fn add_guest(operator: TestClient, name: Str, features: List<Text>) -> Reply {
   operator.post("/guests", json.object().put("name", name).put("features", features).finish())
 }

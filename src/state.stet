@@ -8,8 +8,9 @@ import ./cpu { Cpu, Features }
 
 pub const operator_role = 1
 
-// Only an admitted host counts toward the baseline.
-pub type Status is Json = candidate | admitted
+// Only an admitted host counts toward the baseline. A suspended one was admitted, until it reported
+// a processor that would strand a guest.
+pub type Status is Json = candidate | admitted | suspended
 
 // `key_id` is the id of the key that the host's agent signs in with.
 pub data Host { status: Status = :candidate, report: SavedReport? = none, key_id: Text? = none }
@@ -43,11 +44,29 @@ pub fn State.admitted_cpus(self) -> List<Cpu> {
 // It's worked out whenever it's needed, so it can't be stale.
 pub fn State.baseline(self) -> Cpu { baseline.of(@catalog, @admitted_cpus()) }
 
+// The names of the running guests that use a feature outside `offered`.
+pub fn State.guests_stranded_by(self, offered: Features) -> List<Text> {
+  var stranded = List<Text>()
+  for row in @guests.all() {
+    if not row.value().features.fits_in(offered) { stranded.push(row.key()) }
+  }
+
+  stranded
+}
+
+// The names of the guests that would be stranded if the pool were these hosts, under this catalog.
+// A pool with no hosts strands nobody, since no guest can be moved in it.
+pub fn State.guests_stranded_in(self, configured: Catalog, pool: [Cpu]) -> List<Text> {
+  if pool.is_empty() { [] } else { @guests_stranded_by(baseline.of(configured, pool).features) }
+}
+
 pub State is saved_state.Stored {
   keeps_members = true
 
   fn rules(before: State, after: State, edit tx: Tx) {
     State { catalog, hosts, guests } = after  // A new table won't compile until it's listed here.
+
+    tx.guard_rule("no running guest is stranded", guests_still_fit(before, after))
 
     by_operator = tx.role >= operator_role
     tx.guard_rule("only operators change the catalog", by_operator or catalog == before.catalog)
@@ -74,8 +93,28 @@ pub State is saved_state.Stored {
   }
 }
 
+// Only a change to the pool or the catalog has to look at every guest.
+fn guests_still_fit(before: State, after: State) -> Bool {
+  has_same_baseline = after.catalog == before.catalog
+    and after.hosts.all_changes(before.hosts, (_, old_host, new_host) => {
+      old_host?.admitted_cpu() == new_host?.admitted_cpu()
+    })
+
+  if not has_same_baseline {
+    return after.guests_stranded_in(after.catalog, after.admitted_cpus()).is_empty()
+  }
+
+  after.guests.all_new_values(
+    before.guests,
+    guest => guest.features,
+    used => used.fits_in(after.baseline().features),
+  )
+}
+
 fn is_own_report(caller_id: Str, old_host: Host?, new_host: Host?) -> Bool {
   (some(before), some(after)) = (old_host, new_host) else return false
   key_id = before.key_id else return false
-  caller_id == "key:{key_id}" and after == Host { ..before, report: after.report }
+  caller_id == "key:{key_id}"
+    and after == Host { ..before, report: after.report, status: after.status }
+    and (after.status == before.status or (before.status, after.status) is (:admitted, :suspended))
 }

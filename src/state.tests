@@ -1,0 +1,66 @@
+// These tests break each rule in `State.rules` on purpose. The routes never do, so nothing else
+// would notice if a rule were weakened or removed.
+import ./catalog { Leaf }
+
+fn features_of(mask: u32) -> Features { Features { masks: Map.of_pairs([("basic", mask)]) } }
+
+fn guest_using(mask: u32) -> Guest {
+  Guest { features: features_of(mask), started_at: Moment.epoch() }
+}
+
+fn put_host(edit state: State, name: Str, status: Status, mask: u32) {
+  report = SavedReport { cpu: Frozen.of(Cpu { features: features_of(mask) }), at: Moment.epoch() }
+  state.hosts.put(name, Host { status, report, key_id: name })
+}
+
+// Whether the rules let `caller` make this edit, when host "a" is admitted, "b" is a candidate, and
+// a guest uses a feature that only "a" has. A host's key has the host's name as its id.
+fn is_allowed(caller: Str, make_edit: fn(edit State)) -> Bool {
+  var before = State { catalog: Frozen.of(Catalog { leaves: Map.of_pairs([("basic", Leaf {})]) }) }
+  put_host(edit before, "a", :admitted, 0b11)
+  put_host(edit before, "b", :candidate, 0b01)
+  before.guests.put("web", guest_using(0b10))
+
+  role = if caller == "operator" { operator_role } else { 0 }
+  var after = copy before, tx = saved_state.fake_tx(caller, Moment.epoch(), role)
+  make_edit(edit after)
+  saved_state.run_rules(before, after, edit tx)
+  tx.broken_rule is none
+}
+
+test "no running guest is stranded" {
+  expect is_allowed("operator", state => put_host(edit state, "b", :admitted, 0b10))
+  expect not is_allowed("operator", state => put_host(edit state, "b", :admitted, 0b01))
+  expect not is_allowed("operator", state => put_host(edit state, "a", :admitted, 0b01))
+  expect not is_allowed("operator", state => { state.catalog = Frozen.of(Catalog {}) })
+  expect is_allowed("operator", state => state.guests.put("db", guest_using(0b011)))
+  expect not is_allowed("operator", state => state.guests.put("db", guest_using(0b100)))
+}
+
+test "an agent can only report for its own host" {
+  expect is_allowed("key:b", state => put_host(edit state, "b", :candidate, 0b11))
+  expect is_allowed("key:a", state => put_host(edit state, "a", :suspended, 0b01))
+  expect not is_allowed("key:a", state => put_host(edit state, "b", :candidate, 0b11))
+  expect not is_allowed("key:b", state => put_host(edit state, "b", :admitted, 0b11))
+  expect not is_allowed("key:c", state => put_host(edit state, "c", :candidate, 0b11))
+  expect not is_allowed("key:b", state => state.hosts.remove("b"))
+}
+
+test "only operators change guests and the catalog" {
+  caller = each("operator", "key:a", "")
+  wider = Catalog { leaves: Map.of_pairs([("basic", Leaf {}), ("more", Leaf {})]) }
+  expect is_allowed(caller, state => state.guests.remove("web")) == (caller == "operator")
+  expect is_allowed(caller, state => { state.catalog = Frozen.of(wider) }) == (caller == "operator")
+}
+
+test "there are at most 1,000 hosts and 20,000 guests" {
+  over = each(0, 1)
+  expect is_allowed(
+    "operator",
+    state => for i in 2..1_000 + over { state.hosts.put("{i}", Host {}) },
+  ) == (over == 0)
+  expect is_allowed(
+    "operator",
+    state => for i in 1..20_000 + over { state.guests.put("{i}", guest_using(0)) },
+  ) == (over == 0)
+}
