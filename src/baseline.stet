@@ -4,15 +4,7 @@ import ./cpu { Cpu, Feature, Features, is_subset }
 
 // With no hosts, the baseline has no features and no limits.
 pub fn of(catalog: Catalog, hosts: [Cpu]) -> Cpu {
-  claim is_baseline(result.features, catalog, hosts)
-  claim every name: Text {
-    result.limits.has(name) == (hosts.size > 0 and catalog.limits.has(name))
-  }
-
-  claim every name, value in result.limits {
-    (every host in hosts { value <= host.limit(name) })
-      and (any host in hosts { value == host.limit(name) })
-  }
+  claim is_baseline(result, catalog, hosts)
 
   if hosts.is_empty() { return Cpu {} }
 
@@ -23,14 +15,28 @@ pub fn of(catalog: Catalog, hosts: [Cpu]) -> Cpu {
   Cpu { features, limits }
 }
 
-// The baseline is the largest set of features that's safe, so nothing is removed without a reason.
-pub spec fn is_baseline(features: Features, catalog: Catalog, hosts: [Cpu]) -> Bool {
+pub spec fn is_baseline(common: Cpu, catalog: Catalog, hosts: [Cpu]) -> Bool {
+  is_largest_safe_set(common.features, catalog, hosts) and has_lowest_limits(common, catalog, hosts)
+}
+
+spec fn has_lowest_limits(common: Cpu, catalog: Catalog, hosts: [Cpu]) -> Bool {
+  (every name: Text {
+    common.limits.has(name) == (hosts.size > 0 and catalog.limits.has(name))
+  })
+    and every name, value in common.limits {
+      (every host in hosts { value <= host.limit(name) })
+        and (any host in hosts { value == host.limit(name) })
+    }
+}
+
+// Every other safe set is inside this one, so nothing was removed without a reason.
+spec fn is_largest_safe_set(features: Features, catalog: Catalog, hosts: [Cpu]) -> Bool {
   is_safe(features, catalog, hosts) and every other: Features {
     if is_safe(other, catalog, hosts) { is_subset(other, features) }
   }
 }
 
-pub spec fn is_safe(features: Features, catalog: Catalog, hosts: [Cpu]) -> Bool {
+spec fn is_safe(features: Features, catalog: Catalog, hosts: [Cpu]) -> Bool {
   meets_dependencies(features, catalog.dependencies) and every feature: Feature {
     if features.has(feature) { is_shared(feature, catalog, hosts) }
   }

@@ -2,13 +2,28 @@
 import error
 import ./baseline
 import ./catalog { Catalog }
-import ./cpu { Cpu, Features }
+import ./cpu { Cpu, Features, is_subset }
 import ./state { Guest, Host, SavedReport, State }
 
 // What admitting a host would do. `stranded` has the names of guests.
 pub data Outlook { host: Cpu, before: Cpu, after: Cpu, stranded: List<Text> }
 
+spec fn Outlook.is_true_of(self, state: State, name: Text) -> Bool {
+  state.hosts.row(name)?.report is some(report)
+    and identical(@host, report.cpu.value)
+    and baseline.is_baseline(@before, state.catalog, state.admitted_cpus())
+    and baseline.is_baseline(@after, state.catalog, state.admitted_cpus() + [@host])
+    and every guest_name: Text {
+      @stranded.has(guest_name)
+        == (state.guests.row(guest_name) is some(guest)
+          and not is_subset(guest.features, @after.features))
+    }
+}
+
 pub fn outlook(state: State, name: Str) -> Outlook {
+  claim succeeds == (state.hosts.row(name)?.report is not none)
+  claim if succeeds { result.is_true_of(state, name) }
+
   host = error.found(state.hosts.get(name))
   report =
     host.report else fail error.conflict("The host's agent hasn't reported yet.", code: "no_report")
@@ -27,6 +42,17 @@ pub fn outlook(state: State, name: Str) -> Outlook {
 
 // Admits the host, unless the result lists a stranded guest.
 pub fn admit(edit state: State, name: Str) -> Outlook {
+  claim if (old state).guests_can_move() { state.guests_can_move() }
+  claim succeeds == ((old state).hosts.row(name)?.report is not none)
+  claim if succeeds { result.is_true_of(old state, name) }
+  claim if succeeds and result.stranded.is_empty() {
+    state.cpu_in_pool(name) is some(host)
+      and identical(host, result.host)
+      and state.hosts.differs_only_at(old state.hosts, name)
+  } else {
+    identical(state, old state)
+  }
+
   expected = outlook(state, name)
   if expected.stranded.is_empty() {
     _ = state.hosts.update(name, host => { host.status = :admitted })
@@ -38,6 +64,8 @@ pub fn admit(edit state: State, name: Str) -> Outlook {
 // A report is a fact about the host, so it's saved even if it would strand a guest. The host leaves
 // the pool instead, so that no guest is moved to it.
 pub fn record_report(edit state: State, name: Str, reported: Cpu, now: Moment) -> Host {
+  claim if (old state).guests_can_move() { state.guests_can_move() }
+
   var host = error.found(state.hosts.get(name))
   is_news = host.admitted_cpu() is some(known) and known.value != reported
   host.report = SavedReport { cpu: Frozen.of(reported), at: now }
@@ -52,6 +80,8 @@ pub fn record_report(edit state: State, name: Str, reported: Cpu, now: Moment) -
 }
 
 pub fn remove_host(edit state: State, name: Str) {
+  claim if (old state).guests_can_move() { state.guests_can_move() }
+
   host = error.found(state.hosts.get(name))
   if host.status is :admitted and state.guests.size() > 0 and state.admitted_cpus().size == 1 {
     fail error.conflict("The pool's last host can't leave while guests run.", code: "last_host")
@@ -69,6 +99,8 @@ pub fn configure(edit state: State, new_catalog: Catalog) -> List<Text> {
 
 // If the baseline lacks some of the guest's features, this returns those and doesn't start it.
 pub fn start_guest(edit state: State, name: Str, guest: Guest) -> Features? {
+  claim if (old state).guests_can_move() { state.guests_can_move() }
+
   if state.guests.has(name) {
     fail error.conflict("A running guest has that name.", code: "taken")
   }

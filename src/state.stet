@@ -4,7 +4,7 @@ import server/saved_state { Tx }
 import server/store
 import ./baseline
 import ./catalog { Catalog }
-import ./cpu { Cpu, Features }
+import ./cpu { Cpu, Features, is_subset }
 
 pub const operator_role = 1
 
@@ -36,16 +36,63 @@ pub State is store.Tables
 
 pub const database = saved_state.Database<State>.new()
 
+// The processor that this host last reported, if the host is in the pool.
+pub spec fn State.cpu_in_pool(self, name: Text) -> Cpu? {
+  if @hosts.row(name) is some(host) and host.status is :admitted and host.report is some(report) {
+    report.cpu.value
+  } else {
+    none
+  }
+}
+
+// This is the harm to prevent, stated without the baseline.
+pub spec fn State.guests_can_move(self) -> Bool {
+  every host_name: Text, guest_name: Text {
+    if @cpu_in_pool(host_name) is some(host) and @guests.row(guest_name) is some(guest) {
+      is_subset(guest.features, host.features)
+    }
+  }
+}
+
+pub proof fn guests_can_move_at_first() { claim State {}.guests_can_move() }
+
+pub spec fn State.guests_fit_in(self, offered: Features) -> Bool {
+  every name: Text {
+    if @guests.row(name) is some(guest) { is_subset(guest.features, offered) }
+  }
+}
+
 // The processors of the hosts in the pool.
 pub fn State.admitted_cpus(self) -> List<Cpu> {
+  claim every name: Text {
+    if @cpu_in_pool(name) is some(host) {
+      any found in result { identical(found, host) }
+    }
+  }
+
+  claim every found in result {
+    any name: Text { @cpu_in_pool(name) is some(host) and identical(found, host) }
+  }
+
   @hosts.all().values().filter_map(host => host.admitted_cpu()?.value)
 }
 
 // It's worked out whenever it's needed, so it can't be stale.
-pub fn State.baseline(self) -> Cpu { baseline.of(@catalog, @admitted_cpus()) }
+pub fn State.baseline(self) -> Cpu {
+  claim baseline.is_baseline(result, @catalog, @admitted_cpus())
+
+  baseline.of(@catalog, @admitted_cpus())
+}
 
 // The names of the running guests that use a feature outside `offered`.
 pub fn State.guests_stranded_by(self, offered: Features) -> List<Text> {
+  claim every name: Text {
+    result.has(name)
+      == (@guests.row(name) is some(guest) and not is_subset(guest.features, offered))
+  }
+
+  claim result.is_empty() == @guests_fit_in(offered)
+
   var stranded = List<Text>()
   for row in @guests.all() {
     if not row.value().features.fits_in(offered) { stranded.push(row.key()) }
@@ -67,6 +114,9 @@ pub State is saved_state.Stored {
     State { catalog, hosts, guests } = after  // A new table won't compile until it's listed here.
 
     tx.guard_rule("no running guest is stranded", guests_still_fit(before, after))
+    if not tx.skips_proof {
+      proved require if before.guests_can_move() { after.guests_can_move() }
+    }
 
     by_operator = tx.role >= operator_role
     tx.guard_rule("only operators change the catalog", by_operator or catalog == before.catalog)
