@@ -1,6 +1,7 @@
-import server/scenarios
+import server/scenarios { TestClient }
 import ./scenes {
-  add_admitted, add_candidate, add_host, baseline_features, report_of, set_up, with_server,
+  add_admitted, add_candidate, add_guest, add_host, baseline_features, report_of, set_up,
+  with_server,
 }
 
 with scenarios
@@ -36,11 +37,61 @@ test "a leaf or a limit that's configured later counts as 0 until a host reports
   })
 }
 
-test "a host can't be admitted before it has reported" {
+test "a host can't be compared or admitted before it has reported" {
   with_server(() => {
     ann = set_up()
     _ = add_host(ann, "a")
     expect ann.post("/hosts/a/admit", "").text_at("error") == "no_report"
+    expect ann.get("/hosts/a/comparison").text_at("error") == "no_report"
     expect ann.post("/hosts/b/admit", "").status() == 404
+    expect ann.get("/hosts/b/comparison").status() == 404
+  })
+}
+
+test "a comparison shows the new baseline, and which guests would lose what" {
+  with_server(() => {
+    ann = set_up()
+    _ = add_admitted(ann, "a", report_of(0b1111, 0b11, 13))
+    expect add_guest(ann, "db", ["sse", "aes"]).status() == 201
+    expect add_guest(ann, "web", ["sse", "avx", "avx2"]).status() == 201
+    _ = add_candidate(ann, "b", report_of(0b1_1101, 0b01, 11))
+
+    shown = ann.get("/hosts/b/comparison")
+    expect shown.json_at("admissible") == "false"
+    expect shown.json_at("host.features") == `["sse","avx","aes","basic:4","avx2"]`
+    expect shown.json_at("baseline") == ann.get("/baseline").body
+    expect shown.json_at("new_baseline.features") == `["sse","aes"]`
+    expect shown.int_at("new_baseline.limits.max_leaf") == 11
+    expect shown.json_at("lost_features") == `["xsave","avx","avx2","sha"]`
+    expect shown.json_at("stranded_guests")
+      == `[{"name":"web","lost_features":["avx","avx2"],"lost_count":2}]`
+    expect ann.post("/hosts/b/admit", "").json_at("comparison") == shown.body
+
+    expect ann.delete("/guests/web").status() == 204
+    expect ann.post("/hosts/b/admit", "").json_at("admissible") == "true"
+    expect ann.get("/baseline").body == shown.json_at("new_baseline")
+
+    // Admitting it again changes nothing.
+    again = ann.post("/hosts/b/admit", "")
+    expect again.status() == 200 and again.json_at("baseline") == again.json_at("new_baseline")
+  })
+}
+
+// Has a guest use 33 features, none of which the candidate "b" has.
+fn lose_many_features(operator: TestClient) {
+  _ = add_admitted(operator, "a", report_of(0xffff_ffff, 0b10))
+  expect add_guest(operator, "web", List.filled_by(32, bit => "basic:{bit}") + ["sha"]).status()
+    == 201
+  _ = add_candidate(operator, "b", report_of(0))
+}
+
+test "a guest's lost features are all counted, and the first 32 are named" {
+  with_server(() => {
+    ann = set_up()
+    lose_many_features(ann)
+    shown = ann.get("/hosts/b/comparison")
+    expect shown.int_at("lost_features.size") == 33
+    expect shown.int_at("stranded_guests.0.lost_features.size") == 32
+    expect shown.int_at("stranded_guests.0.lost_count") == 33
   })
 }

@@ -71,11 +71,16 @@ pub fn Features.without(self, others: Features) -> Features {
   rest
 }
 
-// Leaf by leaf, from the lowest bit up.
-pub fn Features.list(self) -> List<Feature> {
+pub fn Features.count(self) -> Int { @masks.values().sum(mask => mask.count_ones()) }
+
+pub fn Features.list(self) -> List<Feature> { @first(@count()) }
+
+// Goes leaf by leaf, from the lowest bit up.
+pub fn Features.first(self, wanted: Int) -> List<Feature> {
   var found = List<Feature>()
   for leaf, mask in @masks {
     for bit in 0..32 {
+      if found.size == wanted { return found }
       if (mask >> bit) & 1 == 1 { found.push(Feature { leaf, bit }) }
     }
   }
