@@ -40,7 +40,7 @@ data Comparison is Json {
 
 // Every stranded guest is listed, but with only its first few lost features, or a full pool's
 // comparison could take gigabytes.
-data StrandedGuest { name: Text, lost_features: List<Text>, lost_count: Int }
+pub data StrandedGuest { name: Text, lost_features: List<Text>, lost_count: Int }
 
 const max_features_shown = 32
 
@@ -56,7 +56,7 @@ fn comparison_of(state: State, outlook: Outlook) -> Comparison {
   }
 }
 
-fn stranded_guests(state: State, outlook: Outlook, glossary: Glossary) -> List<StrandedGuest> {
+pub fn stranded_guests(state: State, outlook: Outlook, glossary: Glossary) -> List<StrandedGuest> {
   outlook.stranded.map(name => {
     lost = state.guests.read(name, guest => guest.features.without(outlook.after.features))
       else panic("a stranded guest is a running one")

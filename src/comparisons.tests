@@ -1,7 +1,7 @@
-import server/scenarios { TestClient }
+import server/scenarios
 import ./scenes {
-  add_admitted, add_candidate, add_guest, add_host, baseline_features, report_of, set_up,
-  with_server,
+  add_admitted, add_candidate, add_guest, add_host, baseline_features, lose_many_features,
+  report_of, set_up, with_server,
 }
 
 with scenarios
@@ -75,14 +75,6 @@ test "a comparison shows the new baseline, and which guests would lose what" {
     again = ann.post("/hosts/b/admit", "")
     expect again.status() == 200 and again.json_at("baseline") == again.json_at("new_baseline")
   })
-}
-
-// Has a guest use 33 features, none of which the candidate "b" has.
-fn lose_many_features(operator: TestClient) {
-  _ = add_admitted(operator, "a", report_of(0xffff_ffff, 0b10))
-  expect add_guest(operator, "web", List.filled_by(32, bit => "basic:{bit}") + ["sha"]).status()
-    == 201
-  _ = add_candidate(operator, "b", report_of(0))
 }
 
 test "a guest's lost features are all counted, and the first 32 are named" {

@@ -9,6 +9,7 @@ import server/http
 import server/members
 import server/saved_state
 import ./agents
+import ./comparison_sheet
 import ./comparisons
 import ./configuration
 import ./guests
@@ -23,6 +24,7 @@ fn add_routes(edit router: http.Router<Text>) {
   agents.add_routes(edit router)
   guests.add_routes(edit router)
   comparisons.add_routes(edit router)
+  comparison_sheet.add_routes(edit router)
   router.health("/healthz", () => true)
 }
 

@@ -72,3 +72,11 @@ pub fn baseline_features(operator: TestClient) -> Text {
 pub fn add_guest(operator: TestClient, name: Str, features: List<Text>) -> Reply {
   operator.post("/guests", json.object().put("name", name).put("features", features).finish())
 }
+
+// Has a guest use 33 features, none of which the candidate "b" has.
+pub fn lose_many_features(operator: TestClient) {
+  _ = add_admitted(operator, "a", report_of(0xffff_ffff, 0b10))
+  expect add_guest(operator, "web", List.filled_by(32, bit => "basic:{bit}") + ["sha"]).status()
+    == 201
+  _ = add_candidate(operator, "b", report_of(0))
+}
