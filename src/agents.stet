@@ -53,8 +53,7 @@ data Receipt is Json { host: Text, status: Status }
 fn receive_report(caller: SignedIn<Text>, request: Request, report: Report) -> Response {
   database.write(request, caller, (state, tx) => {
     name = api_keys.team_of(tx.members, caller) else fail error.forbidden()
-    reported = report.to_cpu(state.catalog) catch rejection { fail rejection.to_error() }
-    host = pool.record_report(edit state, name, reported, tx.now)
+    host = pool.record_report(edit state, name, report, tx.now)
     http.json_of(200, Receipt { host: name, status: host.status })
   })
 }

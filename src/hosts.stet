@@ -1,9 +1,11 @@
 // The routes by which operators manage hosts.
 import error
 import json { Json }
+import settings
 import server/api_keys
 import server/http { Created, Reply, Request, Response, Staff }
 import server/verbs { Verbs }
+import ./agent_client { Agents }
 import ./names { Name }
 import ./pool
 import ./reports { Report }
@@ -13,16 +15,27 @@ pub fn add_routes(edit router: http.Router<Text>) {
   router.read("GET /hosts", list)
   router.read("GET /hosts/:name", show)
   router.write("POST /hosts", register)
+  router.write("PATCH /hosts/:name", edit_host)
+  router.write("POST /hosts/:name/collect", collect)
   router.write("DELETE /hosts/:name", remove)
 }
 
-data HostView { name: Text, status: Status, has_key: Bool, report: Report?, reported_at: Moment? }
+data HostView {
+  name: Text,
+  status: Status,
+  agent_url: Text?,
+  has_key: Bool,
+  report: Report?,
+  reported_at: Moment?,
+}
+
 HostView is Json { writes_null = true }
 
 fn view_of(name: Str, host: Host) -> HostView {
   HostView {
     name,
     status: host.status,
+    agent_url: host.agent_url,
     has_key: host.key_id is not none,
     report: host.report.map(saved => reports.of(saved.cpu)),
     reported_at: host.report?.at,
@@ -41,14 +54,47 @@ fn show(_: Staff<Text>, request: Request, name: Str) -> HostView {
   database.read(request, state => view_of(name, error.found(state.hosts.get(name))))
 }
 
-data NewHost is Json { name: Name }
+type AgentUrl = Text where it.size <= 2_048
+data NewHost is Json { name: Name, agent_url: AgentUrl? = none }
 
 fn register(caller: Staff<Text>, request: Request, new: NewHost) -> Response {
+  if new.agent_url is some(address) { settings.Given<Agents>.get().check_address(address) }
   database.write(request, caller, (state, _) => {
     if state.hosts.has(new.name) { fail error.conflict("A host has that name.", code: "taken") }
-    host = Host {}
+    host = Host { agent_url: new.agent_url }
     state.hosts.insert(new.name, host)
     Created(view_of(new.name, host)).respond()
+  })
+}
+
+// A null clears the address.
+data HostChanges is Json { agent_url: AgentUrl?? }
+
+fn edit_host(caller: Staff<Text>, request: Request, name: Str, changes: HostChanges) -> Response {
+  agent_url = error.check_field("agent_url", changes.agent_url, "is needed")
+  if agent_url is some(address) { settings.Given<Agents>.get().check_address(address) }
+  database.write(request, caller, (state, _) => {
+    host = Host { ..error.found(state.hosts.get(name)), agent_url }
+    state.hosts.put(name, host)
+    http.json_of(200, view_of(name, host))
+  })
+}
+
+// Asks the host's agent for a report, and saves it as if the agent had sent it.
+fn collect(caller: Staff<Text>, request: Request, name: Str) -> Response {
+  asked = error.found(database.state().hosts.get(name))
+  address =
+    asked.agent_url else fail error.conflict("The host has no agent_url.", code: "no_agent_url")
+  report = settings.Given<Agents>.get().fetch_report(address)
+
+  database.write(request, caller, (state, tx) => {
+    // A slow answer mustn't replace a newer report, or be saved for another machine.
+    current = error.found(state.hosts.get(name))
+    if current.report != asked.report or current.agent_url != asked.agent_url {
+      fail error.conflict("The host changed while its agent was being asked.", code: "changed")
+    }
+
+    http.json_of(200, view_of(name, pool.record_report(edit state, name, report, tx.now)))
   })
 }
 

@@ -1,5 +1,11 @@
-import server/scenarios { anonymous, kill, start }
-import ./scenes { add_admitted, baseline_features, log_in, report_of, set_up, with_server }
+import tasks
+import server/scenarios {
+  FakeResponse, PeerRequest, Peers, TestClient, anonymous, kill, peer_address, set_peer, start,
+  wait,
+}
+import ./scenes {
+  add_admitted, add_guest, baseline_features, log_in, report_of, set_up, with_server,
+}
 
 with scenarios
 
@@ -27,5 +33,102 @@ test "a removed host stops counting, and its key doesn't work for another of tha
 
     expect ann.post("/hosts", `{"name":"b"}`).status() == 201
     expect agent.put("/agent/report", report_of(1)).status() == 401
+  })
+}
+
+// An agent that answers each call with the next report of its script.
+shared type ScriptedAgent { script: List<Text> = [] }
+
+ScriptedAgent is Peers {
+  fn respond(edit self, request: PeerRequest) -> FakeResponse {
+    expect request.route == ["GET", "cpu"]
+    FakeResponse { body: @script.remove(0) }
+  }
+}
+
+fn agent_at(peer: Str) -> Text {
+  json.object().put("agent_url", "{peer_address(peer)}/cpu").finish()
+}
+
+// Admits host "a" with sse and aes, and gives it the address of the scripted agent.
+fn add_callable_host(operator: TestClient) -> TestClient {
+  agent = add_admitted(operator, "a", report_of(0b1001))
+  expect operator.patch("/hosts/a", agent_at("agent")).status() == 200
+  agent
+}
+
+test "a collected report is treated as one that the agent sent"
+    with Peers = ScriptedAgent {
+      script: [
+        report_of(0b1011),
+        `{"leaves":{"other":"0x1"},"limits":{"max_leaf":7}}`,
+        report_of(0b0001),
+      ],
+    } {
+  with_server(() => {
+    ann = set_up()
+    _ = add_callable_host(ann)
+    expect add_guest(ann, "web", ["aes"]).status() == 201
+    expect ann.post("/hosts/a/collect", "").text_at("report.leaves.basic") == "0x0000000b"
+
+    rejection = ann.post("/hosts/a/collect", "")
+    expect rejection.status() == 422 and rejection.text_at("field") == "leaves.other"
+    expect baseline_features(ann) == `["sse","xsave","aes"]`
+
+    expect ann.post("/hosts/a/collect", "").text_at("status") == "suspended"
+  })
+}
+
+test "a host keeps its report when its agent fails" {
+  with_server(() => {
+    ann = set_up()
+    _ = add_callable_host(ann)
+    saved = ann.get("/hosts/a").body
+    set_peer("agent", each(:down, :stall, :status(500)))
+    expect ann.post("/hosts/a/collect", "").status() == 502
+    expect ann.get("/hosts/a").body == saved
+  })
+}
+
+test "a slow answer isn't saved after a newer report or a new address"
+    with Peers = ScriptedAgent { script: [report_of(0b1111)] } {
+  with_server(() => {
+    ann = set_up()
+    agent = add_callable_host(ann)
+    sends_report = each(true, false)
+    set_peer("agent", :slow(5s))
+    (collected, meanwhile) = tasks.all(
+      () => ann.post("/hosts/a/collect", ""),
+      () => {
+        wait(2s)
+        if sends_report {
+          agent.put("/agent/report", report_of(0b1001))
+        } else {
+          ann.patch("/hosts/a", agent_at("other"))
+        }
+      },
+    )
+
+    expect meanwhile.status() == 200 and collected.text_at("error") == "changed"
+    expect baseline_features(ann) == `["sse","aes"]`
+  })
+}
+
+test "an agent's address has to be at a listed host, when it's saved and when it's used" {
+  with_server(() => {
+    ann = set_up()
+    expect ann.post("/hosts", `{"name":"a","agent_url":"http://10.0.0.1/"}`).text_at("error")
+      == "address_not_allowed"
+    expect ann.post("/hosts", `{"name":"a","agent_url":"http://127.0.0.1:9/"}`).text_at("agent_url")
+      == "http://127.0.0.1:9/"
+    expect ann.patch("/hosts/a", `{"agent_url":"http://10.0.0.1/"}`).text_at("error")
+      == "address_not_allowed"
+
+    kill()
+    start(["AGENT_HOSTS=10.0.0.1"])
+    expect ann.post("/hosts/a/collect", "").text_at("error") == "address_not_allowed"
+    expect ann.patch("/hosts/a", `{}`).status() == 400
+    expect ann.patch("/hosts/a", `{"agent_url":null}`).status() == 200
+    expect ann.post("/hosts/a/collect", "").text_at("error") == "no_agent_url"
   })
 }

@@ -1,13 +1,16 @@
 // Keeps the CPU baseline of a pool of hosts, so that any running guest can move to any of them.
 
+import client
 import cores
 import settings
 import system
+import web { Http }
 import server/auth
 import server/config
 import server/http
 import server/members
 import server/saved_state
+import ./agent_client
 import ./agents
 import ./comparison_sheet
 import ./comparisons
@@ -36,6 +39,7 @@ pub fn main() {
   system.private_file_modes()
   host = settings.host("HOST") else "127.0.0.1"
   port = settings.port("PORT") else 8080
+  allowed_agents = agent_client.from_settings()
   http_config = http.Config {
     max_body: 1 << 20,
     staff_role: operator_role,
@@ -44,18 +48,20 @@ pub fn main() {
 
   // Check the settings first, since opening the data may upgrade it, and that can't be undone.
   http_config.validate(host)
-  with saved_state.Store = database.open() {
+  with saved_state.Store = database.open(), settings.Given = settings.give(allowed_agents) {
     members.add_admin_from_env("ADMIN_NAME", "ADMIN_PASSWORD", database, role: operator_role)
     cores.each(config.core_count(port), _ => {
-      http.serve(
-        host,
-        port,
-        http_config,
-        sign_in,
-        http.coded_errors,
-        add_routes,
-        store: database.upkeep(),
-      )
+      with Http = client.new_pool() {
+        http.serve(
+          host,
+          port,
+          http_config,
+          sign_in,
+          http.coded_errors,
+          add_routes,
+          store: database.upkeep(),
+        )
+      }
     })
   }
 }

@@ -3,6 +3,7 @@ import error
 import ./baseline
 import ./catalog { Catalog }
 import ./cpu { Cpu, Features, is_subset }
+import ./reports { Report }
 import ./state { Guest, Host, SavedReport, State }
 
 // What admitting a host would do. `stranded` has the names of guests.
@@ -61,12 +62,16 @@ pub fn admit(edit state: State, name: Str) -> Outlook {
   expected
 }
 
-// A report is a fact about the host, so it's saved even if it would strand a guest. The host leaves
-// the pool instead, so that no guest is moved to it.
-pub fn record_report(edit state: State, name: Str, reported: Cpu, now: Moment) -> Host {
+// A report that fits the catalog is a fact about the host, so it's saved even if it would strand a
+// guest. The host leaves the pool instead, so that no guest is moved to it.
+pub fn record_report(edit state: State, name: Str, report: Report, now: Moment) -> Host {
   claim if (old state).guests_can_move() { state.guests_can_move() }
+  claim succeeds
+    == ((old state).hosts.has(name) and reports.is_acceptable(report, (old state).catalog))
+  claim if fails { identical(state, old state) }
 
   var host = error.found(state.hosts.get(name))
+  reported = report.to_cpu(state.catalog) catch rejection { fail rejection.to_error() }
   is_news = host.admitted_cpu() is some(known) and known.value != reported
   host.report = SavedReport { cpu: Frozen.of(reported), at: now }
   state.hosts.put(name, host)

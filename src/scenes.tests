@@ -4,7 +4,8 @@ import server/scenarios { Reply, TestClient, anonymous, as_user }
 import ./main
 
 pub fn with_server(scene: fn()) {
-  scenarios.run(main.main, settings: ["ADMIN_NAME=ann", "ADMIN_PASSWORD=ann password"], scene)
+  settings: [Str] = ["ADMIN_NAME=ann", "ADMIN_PASSWORD=ann password", "AGENT_HOSTS=127.0.0.1"]
+  scenarios.run(main.main, settings: settings, scene)
 }
 
 pub fn log_in(name: Str = "ann") -> TestClient {

@@ -12,9 +12,12 @@ pub const operator_role = 1
 // a processor that would strand a guest.
 pub type Status is Json = candidate | admitted | suspended
 
-// `key_id` is the id of the key that the host's agent signs in with.
-pub data Host { status: Status = :candidate, report: SavedReport? = none, key_id: Text? = none }
-  where status is :candidate or report is not none
+pub data Host {
+  status: Status = :candidate,
+  report: SavedReport? = none,
+  key_id: Text? = none,     // the key that its agent sends reports with
+  agent_url: Text? = none,  // where its agent can be asked for one
+} where status is :candidate or report is not none
 
 // Returns none unless the host is in the pool.
 pub fn Host.admitted_cpu(self) -> Frozen<Cpu>? {
