@@ -1,0 +1,55 @@
+import tasks
+import server/scenarios { TestClient, anonymous }
+import ./scenes { add_host, report_of, set_up, with_server }
+
+with scenarios
+
+// Returns Bo, logged in, and Bo's id.
+fn add_bo(ann: TestClient) -> (TestClient, Text) {
+  id = ann.post("/operators", `{"name":"bo","password":"bo password"}`).text_at("id")
+  (scenes.log_in("bo"), id)
+}
+
+test "a removed operator loses access, but the agents that they set up keep theirs" {
+  with_server(() => {
+    ann = set_up()
+    (bo, bo_id) = add_bo(ann)
+    agent = add_host(bo, "a")
+    expect ann.get("/operators").int_at("operators.size") == 2
+    expect bo.delete("/operators/{bo_id}").text_at("error") == "own_account"
+
+    expect ann.delete("/operators/{bo_id}").status() == 204
+    expect ann.delete("/operators/{bo_id}").status() == 404
+    expect bo.get("/baseline").status() == 401
+    expect agent.put("/agent/report", report_of(1)).status() == 200
+  })
+}
+
+test "when two operators remove each other, one remains" {
+  with_server(() => {
+    ann = set_up()
+    ann_id = ann.get("/operators").text_at("operators.0.id")
+    (bo, bo_id) = add_bo(ann)
+    _ = simulate(
+      only: [],
+      () => tasks.all(
+        () => ann.delete("/operators/{bo_id}"),
+        () => bo.delete("/operators/{ann_id}"),
+      ),
+    )
+    expect [ann, bo].count(operator => operator.get("/baseline").status() == 200) == 1
+  })
+}
+
+test "a new password ends the old one and its sessions, and logging out ends a session" {
+  with_server(() => {
+    ann = set_up()
+    reply = ann.post("/password", `{"password":"ann password","new_password":"a better password"}`)
+    expect ann.get("/baseline").status() == 401
+    expect anonymous().post("/login", `{"name":"ann","password":"ann password"}`).status() == 401
+
+    again = anonymous().with_login(reply)
+    expect again.post("/logout", "").status() == 204
+    expect again.get("/baseline").status() == 401
+  })
+}
