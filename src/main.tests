@@ -1,0 +1,94 @@
+// Tests of the whole server: who may call it, and what survives a failure.
+import tasks
+import server/access_test { Customer }
+import server/request_search
+import server/scenarios { Reply, TestClient, anonymous, peer_address }
+import ./scenes {
+  add_admitted, add_candidate, add_guest, baseline_features, report_of, set_up, with_server,
+}
+
+with scenarios
+
+// Every route but those for logging in, reporting and checking the server's health.
+const operator_routes: [(Str, Str)] = [
+  ("GET", "/catalog"),
+  ("PUT", "/catalog"),
+  ("GET", "/baseline"),
+  ("GET", "/hosts"),
+  ("POST", "/hosts"),
+  ("GET", "/hosts/a"),
+  ("PATCH", "/hosts/a"),
+  ("DELETE", "/hosts/a"),
+  ("POST", "/hosts/a/key"),
+  ("DELETE", "/hosts/a/key"),
+  ("POST", "/hosts/a/collect"),
+  ("GET", "/hosts/a/comparison"),
+  ("GET", "/hosts/a/comparison.csv"),
+  ("POST", "/hosts/a/admit"),
+  ("GET", "/guests"),
+  ("POST", "/guests"),
+  ("GET", "/guests/web"),
+  ("DELETE", "/guests/web"),
+  ("GET", "/operators"),
+  ("POST", "/operators"),
+  ("DELETE", "/operators/ann"),
+  ("POST", "/password"),
+  ("POST", "/logout"),
+]
+
+test "neither an agent nor a stranger can use an operator's route" {
+  with_server(() => {
+    agent = add_candidate(set_up(), "a", report_of(1))
+    for (method, path) in operator_routes {
+      for caller in [agent, anonymous()] { expect caller.call(method, path, "").status() == 401 }
+    }
+  })
+}
+
+// Leaves the pool a few requests away from each kind of refusal.
+fn set_up_pool(name: Str) -> Customer {
+  ann = set_up()
+  agent = add_admitted(ann, "{name}-new", report_of(0b1111, 0b11))
+  _ = add_candidate(ann, "{name}-old", report_of(0b0001, 0b00, 6))
+  expect add_guest(ann, "{name}-web", ["sse", "avx2"]).status() == 201
+  expect ann.post("/hosts/{name}-old/admit", "").status() == 409
+  Customer { people: [ann, agent] }
+}
+
+// This sends thousands of generated requests, and fails if one breaks a rule in state.stet, causes
+// a panic or gets a 500.
+test "no sequence of requests breaks a rule" (seed: request_search.Seed) {
+  set_time_limit(5m)
+  request_search.run(with_server, seed, set_up_pool)
+}
+
+// Each of these is fine alone, but the guest needs the aes that the other two take away.
+fn conflicting_request(operator: TestClient, agent: TestClient, i: Int) -> Reply {
+  match i {
+    0 => add_guest(operator, "web", ["aes"])
+    1 => operator.post("/hosts/b/admit", "")
+    else => agent.put("/agent/report", report_of(0b0001))
+  }
+}
+
+test "whatever fails, an acknowledged change is kept and no guest is stranded" {
+  set_time_limit(2m)
+  with_server(() => {
+    ann = set_up()
+    agent = add_admitted(ann, "a", report_of(0b1001))
+    _ = add_candidate(ann, "b", report_of(0b0001))
+    replies = simulate(() => tasks.map_index(3, i => conflicting_request(ann, agent, i)))
+
+    is_running = ann.get("/guests/web").status() == 200
+    (a, b) = (ann.get("/hosts/a"), ann.get("/hosts/b"))
+    if replies[0].end is :status(201) { expect is_running }
+    if replies[1].end is :status(200) { expect b.text_at("status") == "admitted" }
+    if replies[2].end is :status(200) { expect a.text_at("report.leaves.basic") == "0x00000001" }
+
+    for host in [a, b] {
+      if is_running and host.text_at("status") == "admitted" {
+        expect host.text_at("report.leaves.basic") == "0x00000009"
+      }
+    }
+  })
+}
