@@ -1,8 +1,11 @@
 // Tests of the whole server: who may call it, and what survives a failure.
+import json
 import tasks
 import server/access_test { Customer }
 import server/request_search
-import server/scenarios { Reply, TestClient, anonymous, peer_address }
+import server/scenarios {
+  FakeResponse, PeerRequest, Peers, Reply, TestClient, anonymous, as_user, peer_address,
+}
 import ./scenes {
   add_admitted, add_candidate, add_guest, baseline_features, report_of, set_up, with_server,
 }
@@ -45,6 +48,14 @@ test "neither an agent nor a stranger can use an operator's route" {
   })
 }
 
+shared type OldAgent {}
+
+OldAgent is Peers {
+  fn respond(edit self, _request: PeerRequest) -> FakeResponse {
+    FakeResponse { body: report_of(0b0011) }
+  }
+}
+
 // Leaves the pool a few requests away from each kind of refusal.
 fn set_up_pool(name: Str) -> Customer {
   ann = set_up()
@@ -52,12 +63,17 @@ fn set_up_pool(name: Str) -> Customer {
   _ = add_candidate(ann, "{name}-old", report_of(0b0001, 0b00, 6))
   expect add_guest(ann, "{name}-web", ["sse", "avx2"]).status() == 201
   expect ann.post("/hosts/{name}-old/admit", "").status() == 409
-  Customer { people: [ann, agent] }
+
+  address = json.object().put("agent_url", peer_address("agent")).finish()
+  expect ann.patch("/hosts/{name}-old", address).status() == 200
+  expect ann.post("/hosts/{name}-old/collect", "").status() == 200
+  renewal = ann.post("/password", `{"password":"ann password","new_password":"ann password"}`)
+  Customer { people: [as_user("ann").with_login(renewal), agent] }
 }
 
 // This sends thousands of generated requests, and fails if one breaks a rule in state.stet, causes
 // a panic or gets a 500.
-test "no sequence of requests breaks a rule" (seed: request_search.Seed) {
+test "no sequence of requests breaks a rule" (seed: request_search.Seed) with Peers = OldAgent {} {
   set_time_limit(5m)
   request_search.run(with_server, seed, set_up_pool)
 }
