@@ -1,0 +1,137 @@
+#!/usr/bin/env python3
+"""Fills the built server to every limit at once, and times each route there.
+
+Run it with the program's path in PROGRAM. It takes a few minutes.
+"""
+import http.client, json, os, subprocess, tempfile, time
+
+HOSTS, GUESTS, LEAVES, LIMITS, DEPENDENCIES = 1_000, 20_000, 64, 64, 1_000
+PORT = int(os.environ.get("PORT", 18080))
+PASSWORD = "a long password"
+
+
+def long_name(kind, number):
+    return f"{kind}{number}-".ljust(64, "x")
+
+
+leaves = [long_name("leaf", n) for n in range(LEAVES)]
+limits = [long_name("limit", n) for n in range(LIMITS)]
+features = [long_name("feature", n) for n in range(LEAVES * 32)]
+
+# The dependencies are one chain, listed in the order that takes longest to remove.
+catalog = {
+    "leaves": {
+        leaf: {"features": {features[at * 32 + bit]: bit for bit in range(32)}}
+        for at, leaf in enumerate(leaves)
+    },
+    "limits": {limit: {} for limit in limits},
+    "dependencies": [
+        {"feature": features[n + 1], "requires": features[n]}
+        for n in reversed(range(DEPENDENCIES))
+    ],
+}
+
+
+def report(first_mask, other_masks, limit=100):
+    masks = {leaf: other_masks for leaf in leaves} | {leaves[0]: first_mask}
+    return {"leaves": masks, "limits": {name: limit for name in limits}}
+
+
+def call(method, path, body=None, status=200, token=None, label=None):
+    headers = {"content-type": "application/json", "authorization": f"Bearer {token or session}"}
+    sent = None if body is None else json.dumps(body)
+    began = time.monotonic()
+    connection.request(method, path, sent, headers)
+    reply = connection.getresponse()
+    text = reply.read()
+    if label:
+        print(f"{label:32} {time.monotonic() - began:6.2f} s {len(text):12,} bytes", flush=True)
+    assert reply.status == status, (method, path, reply.status, text[:300])
+    return json.loads(text) if text.startswith(b"{") else text
+
+
+def add_host(name, sent):
+    call("POST", "/hosts", {"name": name}, 201)
+    key = call("POST", f"/hosts/{name}/key", {"password": PASSWORD}, 201)["key"]
+    call("PUT", "/agent/report", sent, token=key)
+    return key
+
+
+def start(folder):
+    global connection
+    settings = {"PORT": str(PORT), "DATA": folder, "ADMIN_NAME": "ann", "ADMIN_PASSWORD": PASSWORD}
+    began = time.monotonic()
+    server = subprocess.Popen(
+        [os.environ["PROGRAM"]], env=settings, stdout=subprocess.PIPE, stderr=subprocess.DEVNULL
+    )
+    assert server.stdout.readline(), "the server didn't start"
+    print(f"started in {time.monotonic() - began:.1f} s", flush=True)
+    connection = http.client.HTTPConnection("127.0.0.1", PORT, timeout=120)
+    return server
+
+
+def fill():
+    call("PUT", "/catalog", catalog)
+    hosts = [long_name("host", n) for n in range(HOSTS)]
+    keys = [add_host(name, report("0xffffffff", "0xffffffff")) for name in hosts]
+    call("POST", f"/hosts/{hosts[0]}/admit")
+
+    # A bit in every leaf takes as much room as all of them, and less time to send.
+    used = [f"{leaf}:31" for leaf in leaves]
+    began = time.monotonic()
+    for n in range(GUESTS - 1):
+        call("POST", "/guests", {"name": long_name("guest", n), "features": used}, 201)
+    print(f"started {GUESTS - 1:,} guests in {time.monotonic() - began:.0f} s", flush=True)
+
+    began = time.monotonic()
+    for name in hosts[1:-2]:
+        call("POST", f"/hosts/{name}/admit")
+    print(f"admitted {HOSTS - 3:,} hosts in {time.monotonic() - began:.0f} s", flush=True)
+    return hosts, keys
+
+
+def time_routes(hosts, keys):
+    guest = {"name": "last", "features": features}
+    call("POST", "/guests", guest, 201, label="start a guest")
+    call("POST", "/guests", guest | {"name": "extra"}, 409, label="one guest too many")
+    call("POST", "/hosts", {"name": "extra"}, 409, label="one host too many")
+    call("POST", f"/hosts/{hosts[-2]}/admit", label="admit a host")
+    for path in ["/catalog", "/baseline", "/hosts", "/guests?limit=200"]:
+        call("GET", path, label=f"GET {path}")
+
+    # Losing the first feature brings the whole chain down, and strands every guest.
+    weak = report("0xfffffffe", "0x7fffffff")
+    call("PUT", "/agent/report", weak, token=keys[-1], label="a candidate reports")
+    shown = call("GET", f"/hosts/{hosts[-1]}/comparison", label="compare")
+    assert len(shown["stranded_guests"]) == GUESTS
+    sheet = call("GET", f"/hosts/{hosts[-1]}/comparison.csv", label="download the sheet")
+    assert sheet.count(b"stranded") == GUESTS
+    call("POST", f"/hosts/{hosts[-1]}/admit", status=409, label="refuse a host")
+
+    lower = report("0xffffffff", "0xffffffff", limit=99)
+    call("PUT", "/agent/report", lower, token=keys[1], label="an admitted host reports")
+    receipt = call("PUT", "/agent/report", weak, token=keys[1], label="suspend a host")
+    assert receipt["status"] == "suspended"
+    call("PUT", "/catalog", catalog | {"limits": {}}, label="change the catalog")
+    call("PUT", "/catalog", {"leaves": {}}, 409, label="refuse a catalog")
+    call("DELETE", f"/hosts/{hosts[0]}", status=204, label="remove a host")
+    call("DELETE", "/guests/last", status=204, label="stop a guest")
+
+
+with tempfile.TemporaryDirectory() as folder:
+    server = start(folder)
+    try:
+        login = json.dumps({"name": "ann", "password": PASSWORD})
+        connection.request("POST", "/login", login, {"content-type": "application/json"})
+        session = json.load(connection.getresponse())["token"]
+        time_routes(*fill())
+        baseline = call("GET", "/baseline")
+        print(*[line for line in open(f"/proc/{server.pid}/status") if "VmHWM" in line], end="")
+
+        server.kill()
+        server.wait()
+        server = start(folder)
+        assert call("GET", "/baseline") == baseline
+    finally:
+        server.kill()
+        server.wait()
