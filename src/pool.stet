@@ -69,6 +69,9 @@ pub fn record_report(edit state: State, name: Str, report: Report, now: Moment) 
   claim succeeds
     == ((old state).hosts.has(name) and reports.is_acceptable(report, (old state).catalog))
   claim if fails { identical(state, old state) }
+  claim if succeeds {
+    state.hosts.row(name)?.report is some(saved) and reports.describes(report, saved.cpu.value)
+  }
 
   var host = error.found(state.hosts.get(name))
   reported = report.to_cpu(state.catalog) catch rejection { fail rejection.to_error() }
@@ -105,6 +108,11 @@ pub fn configure(edit state: State, new_catalog: Catalog) -> List<Text> {
 // If the baseline lacks some of the guest's features, this returns those and doesn't start it.
 pub fn start_guest(edit state: State, name: Str, guest: Guest) -> Features? {
   claim if (old state).guests_can_move() { state.guests_can_move() }
+  claim if succeeds and result is none {
+    state.guests.row(name) is some(saved) and identical(saved, guest)
+  } else {
+    identical(state, old state)
+  }
 
   if state.guests.has(name) {
     fail error.conflict("A running guest has that name.", code: "taken")

@@ -45,13 +45,16 @@ pub spec fn is_acceptable(report: Report, configured: Catalog) -> Bool {
     and (every name, _ in configured.limits { report.limits.has(name) })
 }
 
+pub spec fn describes(report: Report, saved: Cpu) -> Bool {
+  saved.limits == report.limits and every leaf: Text {
+    saved.features.masks.get(leaf) == report.leaves.get(leaf)?.bits
+  }
+}
+
 // Fails with a Rejection unless the whole report fits the catalog.
 pub fn Report.to_cpu(self, configured: Catalog) -> Cpu {
   claim succeeds == is_acceptable(self, configured)
-  claim if succeeds {
-    result.limits == @limits
-      and every leaf: Text { result.features.masks.get(leaf) == @leaves.get(leaf)?.bits }
-  }
+  claim if succeeds { describes(self, result) }
 
   var masks = Map<Text, u32>()
   for leaf, mask in @leaves {
