@@ -43,7 +43,7 @@ pub fn main() {
   http_config = http.Config {
     max_body: 1 << 20,
     staff_role: operator_role,
-    logged_params: ["name"],
+    logged_params: ["name", "id"],
   }
 
   // Check the settings first, since opening the data may upgrade it, and that can't be undone.
