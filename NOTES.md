@@ -6,6 +6,7 @@
 - **Does the highest leaf number hide the leaves above it?** The spec doesn't say that it does, so only where an operator gives a leaf a `needs`, such as `max_leaf` of at least 7.
 - **Do operators set a limit's value?** Hosts report the values, and the baseline has the lowest. Operators name each limit, and may give it a `max`, above which a report is rejected.
 - **Do agents send reports, or does the service ask for them?** The spec suggests both, and both work, with the same checks.
+- **Who is shown the comparison, and who admits?** A host asks to join by reporting. An operator sees the comparison and admits it. Its agent is told only the host's status, and nothing about guests.
 
 ## Rules that must always hold
 1. No running guest is stranded: every host in the pool has every feature that any running guest uses.
@@ -15,3 +16,22 @@
 5. A report with a leaf outside the configured set is rejected whole.
 6. An agent can report only for its own host, and only operators can do anything else.
 7. A change that was acknowledged survives a crash.
+
+## Other rules
+- A host is a `candidate`, `admitted` or `suspended`. A suspended host doesn't count toward the baseline, and only an operator can admit it again.
+- An empty pool's baseline has no features and no limits, and no guest can start in it.
+- The last admitted host can't be removed while guests run. It can be suspended, and the next host then has to offer all that the guests use.
+- Guests belong to the pool. The service doesn't know which host each is on.
+- A guest can start only with features of the baseline, and they can't change while it runs.
+- A new catalog is refused if its baseline would lack a feature that a running guest uses.
+- A mask has 32 bits, and is sent as `0x` and up to eight hex digits. A limit is from 0 to 4,294,967,295.
+- A report may leave out a leaf, which counts as 0. It has to give every configured limit, and no other.
+- A rejected report leaves the host's last one in force, however old that is.
+- Saved reports aren't checked again when the catalog changes. A leaf or a limit that's added later counts as 0 until the host reports it.
+- A feature is a bit of a leaf. It can be called by its name or as `leaf:bit`, and renaming it doesn't change which bit a guest uses.
+- Features that require each other stay or go together.
+- A comparison lists every stranded guest, with how many features it would lose and the names of the first 32.
+- Collecting waits 10 s for the agent, sends no credential, and follows no redirect. Its answer is dropped with 409 if the host got another report or address meanwhile.
+- A host's key works until it's replaced or revoked or the host is removed, even if the operator who made it has left.
+- The name of a host, guest, leaf, feature or limit is 1 to 64 ASCII letters, digits, dots, dashes or underscores, and starts with a letter or a digit.
+- There can be 1,000 hosts, 20,000 guests, 64 leaves, 64 limits and 1,000 dependencies. A request or an agent's answer can be 1 MiB.

@@ -1,3 +1,91 @@
 # Migration Pool CPU Baseline
 
-An HTTP service that works out which CPU features every host of a migration pool has, and refuses a host that would strand a running guest.
+An HTTP service that gathers CPU feature leaves from an agent on each host, and works out the baseline that the whole pool offers. It shows what a joining host would take away, and refuses one that would strand a running guest. NOTES.md has the open questions and the finer rules.
+
+## Running it
+
+    stet build
+    ADMIN_NAME=ann ADMIN_PASSWORD='a long password' tmp/main
+
+| Setting | Meaning |
+|-|-|
+| `ADMIN_NAME`, `ADMIN_PASSWORD` | The first operator, who can add others |
+| `HOST`, `PORT` | Where it listens, by default 127.0.0.1:8080. Put a TLS proxy in front of it, and list its public names in `HOSTS` |
+| `DATA` | The folder for its data, by default `data` |
+| `AGENT_HOSTS` | The agents that it may call, as `HOST` or `HOST:PORT` with commas between them. Leave it out if agents only send their reports |
+
+The build puts a TLS helper beside the program, which has to stay with it.
+
+## An example
+In another shell, log in and configure the catalog of leaves, limits and dependencies.
+
+```sh
+URL=http://127.0.0.1:8080
+field() { python3 -c "import json, sys; print(json.load(sys.stdin)['$1'])"; }
+TOKEN=$(curl -s $URL/login --json '{"name": "ann", "password": "a long password"}' | field token)
+call() { curl -s -w '\n' -H "Authorization: Bearer ${KEY:-$TOKEN}" -X "$1" "$URL$2" ${3:+--json} ${3:+"$3"}; }
+
+call PUT /catalog '{
+  "leaves": {
+    "1.ecx": {"features": {"aes": 25, "xsave": 26, "avx": 28}},
+    "7.0.ebx": {"features": {"avx2": 5}, "needs": {"limit": "max_leaf", "at_least": 7}}
+  },
+  "limits": {"max_leaf": {"max": 255}},
+  "dependencies": [{"feature": "avx", "requires": "xsave"}, {"feature": "avx2", "requires": "avx"}]
+}'
+```
+
+Register a host, let its agent report with its own key, admit it, and record a running guest.
+
+```sh
+call POST /hosts '{"name": "new"}'
+KEY=$(call POST /hosts/new/key | field key) call PUT /agent/report \
+  '{"leaves": {"1.ecx": "0x16000000", "7.0.ebx": "0x20"}, "limits": {"max_leaf": 13}}'
+call POST /hosts/new/admit
+call POST /guests '{"name": "web", "features": ["aes", "avx2"]}'
+```
+
+A host without xsave would cost the baseline avx and then avx2, so it's refused with 409.
+
+```sh
+call POST /hosts '{"name": "old"}'
+KEY=$(call POST /hosts/old/key | field key) call PUT /agent/report \
+  '{"leaves": {"1.ecx": "0x12000000", "7.0.ebx": "0x20"}, "limits": {"max_leaf": 11}}'
+call POST /hosts/old/admit
+call GET /hosts/old/comparison.csv
+```
+
+## Routes
+An agent's key works only on `PUT /agent/report`. The others need an operator's token, apart from `POST /login` and `GET /healthz`. A failure is JSON with an `error` code, a `message`, and often the `field` at fault.
+
+| Route | What it does |
+|-|-|
+| `GET`, `PUT /catalog` | Reads or replaces the catalog |
+| `GET /baseline` | The baseline's `leaves`, `limits` and `features` |
+| `GET`, `POST /hosts` | Lists hosts, or registers one by `name`, with an optional `agent_url` |
+| `GET`, `PATCH`, `DELETE /hosts/:name` | Shows a host, changes its `agent_url`, or removes it |
+| `POST`, `DELETE /hosts/:name/key` | Replaces or revokes its agent's key. Ten minutes after logging in, a new key needs your `password` |
+| `PUT /agent/report` | Saves a report for the key's host. One that doesn't fit the catalog gets 422 |
+| `POST /hosts/:name/collect` | Fetches the same JSON from `agent_url` by GET, and saves it. If the agent fails, this gets 502 |
+| `GET /hosts/:name/comparison`, `…/comparison.csv` | The baseline with and without the host, the features that it would lose, and the guests that use them |
+| `POST /hosts/:name/admit` | Admits the host, or refuses with 409 `would_strand_guests`. Both replies have the comparison |
+| `GET`, `POST /guests` | Lists guests (`?limit=`, and `?from=` the last page's `next`), or records that one has started |
+| `GET`, `DELETE /guests/:name` | Shows a guest, or records that it has stopped |
+| `GET`, `POST /operators`, `DELETE /operators/:id` | Lists operators, adds one by `name` and `password`, or removes another |
+| `POST /login`, `/logout`, `/password` | Starts or ends a session, or changes `password` to `new_password` |
+
+## What's proved, and what's tested
+Proved for every input, assuming that the store's tables work as documented:
+- No route strands a guest: by its last accepted report, every admitted host has every feature of every running guest.
+- The baseline's features are the largest set that lies in configured leaves, that every admitted host has, and that meets every dependency and every leaf's `needs`. Removing features always comes to an end.
+- Each limit in the baseline is the lowest among the admitted hosts.
+- A host that has reported is admitted exactly when the new baseline has every feature that a running guest uses. The guests that it finds stranded are exactly those that use another, and a refusal changes nothing.
+- A host's report is accepted exactly when all its leaves are configured and it has just the configured limits, none above its `max`. It's then saved as it was sent, and otherwise nothing changes.
+
+Checked on every change, as the server runs: guests fit the baseline, only operators change the catalog and the guests, an agent changes only its own host's report and can't admit it, and the quotas hold.
+
+Only tested:
+- Reading requests, turning names into bits, and writing the JSON and the sheet, including each guest's lost features.
+- That a guest or a catalog isn't refused, nor a host suspended, without cause. This is compared with a plain model.
+- Signing in, keys, calls to agents (which are fakes), requests at the same time, and crashes and disk faults.
+- Size. test/join.py runs the built server on the largest catalog. slow/full_pool.py fills every quota too, and there the slowest request took about half a second, and the server 360 MB.
