@@ -42,6 +42,26 @@ spec fn is_safe(features: Features, catalog: Catalog, hosts: [Cpu]) -> Bool {
   }
 }
 
+// Whether this host could be in a pool whose baseline has these features.
+pub spec fn supports(host: Cpu, features: Features, catalog: Catalog) -> Bool {
+  meets_dependencies(features, catalog.dependencies) and every feature: Feature {
+    if features.has(feature) {
+      catalog.leaves.get(feature.leaf) is some(leaf) and offers(host, leaf, feature)
+    }
+  }
+}
+
+// The baseline is the largest set of features that every host supports.
+pub proof fn is_most_that_all_support(common: Cpu, catalog: Catalog, hosts: [Cpu]) {
+  require is_baseline(common, catalog, hosts) and hosts.size > 0
+  claim every host in hosts { supports(host, common.features, catalog) }
+  claim every other: Features {
+    if (every host in hosts { supports(host, other, catalog) }) {
+      is_subset(other, common.features)
+    }
+  }
+}
+
 spec fn meets_dependencies(features: Features, dependencies: [Dependency]) -> Bool {
   every rule in dependencies {
     if features.has(rule.feature) { features.has(rule.requires) }

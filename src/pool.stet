@@ -44,6 +44,7 @@ pub fn outlook(state: State, name: Str) -> Outlook {
 // Admits the host, unless the result lists a stranded guest.
 pub fn admit(edit state: State, name: Str) -> Outlook {
   claim if (old state).guests_can_move() { state.guests_can_move() }
+  claim if (old state).guests_fit_baseline() { state.guests_fit_baseline() }
   claim succeeds == ((old state).hosts.row(name)?.report is not none)
   claim if succeeds { result.is_true_of(old state, name) }
   claim if succeeds and result.stranded.is_empty() {
@@ -66,6 +67,7 @@ pub fn admit(edit state: State, name: Str) -> Outlook {
 // guest. The host leaves the pool instead, so that no guest is moved to it.
 pub fn record_report(edit state: State, name: Str, report: Report, now: Moment) -> Host {
   claim if (old state).guests_can_move() { state.guests_can_move() }
+  claim if (old state).guests_fit_baseline() { state.guests_fit_baseline() }
   claim succeeds
     == ((old state).hosts.has(name) and reports.is_acceptable(report, (old state).catalog))
   claim if fails { identical(state, old state) }
@@ -79,7 +81,7 @@ pub fn record_report(edit state: State, name: Str, report: Report, now: Moment) 
   host.report = SavedReport { cpu: Frozen.of(reported), at: now }
   state.hosts.put(name, host)
 
-  if is_news and not state.guests_stranded_in(state.catalog, state.admitted_cpus()).is_empty() {
+  if is_news and not state.guests_stranded_under(state.catalog).is_empty() {
     host.status = :suspended
     state.hosts.put(name, host)
   }
@@ -89,6 +91,7 @@ pub fn record_report(edit state: State, name: Str, report: Report, now: Moment) 
 
 pub fn remove_host(edit state: State, name: Str) {
   claim if (old state).guests_can_move() { state.guests_can_move() }
+  claim if (old state).guests_fit_baseline() { state.guests_fit_baseline() }
 
   host = error.found(state.hosts.get(name))
   if host.status is :admitted and state.guests.size() > 0 and state.admitted_cpus().size == 1 {
@@ -100,7 +103,21 @@ pub fn remove_host(edit state: State, name: Str) {
 
 // Returns the names of the guests that this catalog would strand, and saves it if there are none.
 pub fn configure(edit state: State, new_catalog: Catalog) -> List<Text> {
-  stranded = state.guests_stranded_in(new_catalog, state.admitted_cpus())
+  claim if (old state).guests_can_move() { state.guests_can_move() }
+  claim if (old state).guests_fit_baseline() { state.guests_fit_baseline() }
+  claim every name: Text {
+    result.has(name)
+      == ((old state).guests.row(name) is some(guest)
+        and not (old state).can_run(guest.features, new_catalog))
+  }
+
+  claim identical(state, State { ..old state, catalog: state.catalog })
+  claim identical(
+    state.catalog.value,
+    if result.is_empty() { new_catalog } else { (old state).catalog.value },
+  )
+
+  stranded = state.guests_stranded_under(new_catalog)
   if stranded.is_empty() { state.catalog = Frozen.of(new_catalog) }
   stranded
 }
@@ -108,6 +125,7 @@ pub fn configure(edit state: State, new_catalog: Catalog) -> List<Text> {
 // If the baseline lacks some of the guest's features, this returns those and doesn't start it.
 pub fn start_guest(edit state: State, name: Str, guest: Guest) -> Features? {
   claim if (old state).guests_can_move() { state.guests_can_move() }
+  claim if (old state).guests_fit_baseline() { state.guests_fit_baseline() }
   claim if succeeds and result is none {
     state.guests.row(name) is some(saved) and identical(saved, guest)
   } else {

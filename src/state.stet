@@ -57,7 +57,34 @@ pub spec fn State.guests_can_move(self) -> Bool {
   }
 }
 
-pub proof fn guests_can_move_at_first() { claim State {}.guests_can_move() }
+pub spec fn State.pool_is_empty(self) -> Bool {
+  every name: Text { @cpu_in_pool(name) is none }
+}
+
+pub spec fn State.pool_supports(self, offered: Features, configured: Catalog) -> Bool {
+  every name: Text {
+    if @cpu_in_pool(name) is some(host) { baseline.supports(host, offered, configured) }
+  }
+}
+
+// Whether every host in the pool has these features, with their prerequisites and the limits that
+// their leaves need. An empty pool passes, since no guest can be moved in it.
+pub spec fn State.can_run(self, used: Features, configured: Catalog) -> Bool {
+  any offered: Features {
+    is_subset(used, offered) and @pool_supports(offered, configured)
+  }
+}
+
+pub spec fn State.guests_fit_baseline(self) -> Bool {
+  every name: Text {
+    if @guests.row(name) is some(guest) { @can_run(guest.features, @catalog) }
+  }
+}
+
+pub proof fn no_guest_is_stranded_at_first() {
+  claim State {}.guests_can_move()
+  claim State {}.guests_fit_baseline()
+}
 
 pub spec fn State.guests_fit_in(self, offered: Features) -> Bool {
   every name: Text {
@@ -65,26 +92,50 @@ pub spec fn State.guests_fit_in(self, offered: Features) -> Bool {
   }
 }
 
+pub spec fn State.has_pool(self, hosts: [Cpu]) -> Bool {
+  (every name: Text {
+    if @cpu_in_pool(name) is some(host) {
+      any found in hosts { identical(found, host) }
+    }
+  })
+    and every found in hosts {
+      any name: Text { @cpu_in_pool(name) is some(host) and identical(found, host) }
+    }
+}
+
 // The processors of the hosts in the pool.
 pub fn State.admitted_cpus(self) -> List<Cpu> {
-  claim every name: Text {
-    if @cpu_in_pool(name) is some(host) {
-      any found in result { identical(found, host) }
-    }
-  }
-
-  claim every found in result {
-    any name: Text { @cpu_in_pool(name) is some(host) and identical(found, host) }
-  }
+  claim @has_pool(result)
 
   @hosts.all().values().filter_map(host => host.admitted_cpu()?.value)
+}
+
+// A pool can run just what fits in its baseline.
+pub proof fn baseline_decides(state: State, configured: Catalog, hosts: [Cpu], common: Cpu) {
+  require state.has_pool(hosts) and baseline.is_baseline(common, configured, hosts)
+  claim every used: Features {
+    state.can_run(used, configured) == (hosts.size == 0 or is_subset(used, common.features))
+  }
+
+  if hosts.size > 0 {
+    baseline.is_most_that_all_support(common, configured, hosts)
+    prove state.pool_supports(common.features, configured)
+  } else {
+    prove every used: Features {
+      is_subset(used, used) and state.pool_supports(used, configured)
+    }
+  }
 }
 
 // It's worked out whenever it's needed, so it can't be stale.
 pub fn State.baseline(self) -> Cpu {
   claim baseline.is_baseline(result, @catalog, @admitted_cpus())
+  claim @guests_fit_baseline() == (@pool_is_empty() or @guests_fit_in(result.features))
 
-  baseline.of(@catalog, @admitted_cpus())
+  pool = @admitted_cpus()
+  common = baseline.of(@catalog, pool)
+  proof baseline_decides(self, @catalog, pool, common)
+  common
 }
 
 // The names of the running guests that use a feature outside `offered`.
@@ -104,10 +155,17 @@ pub fn State.guests_stranded_by(self, offered: Features) -> List<Text> {
   stranded
 }
 
-// The names of the guests that would be stranded if the pool were these hosts, under this catalog.
-// A pool with no hosts strands nobody, since no guest can be moved in it.
-pub fn State.guests_stranded_in(self, configured: Catalog, pool: [Cpu]) -> List<Text> {
-  if pool.is_empty() { [] } else { @guests_stranded_by(baseline.of(configured, pool).features) }
+// The names of the guests that the pool would strand under this catalog.
+pub fn State.guests_stranded_under(self, configured: Catalog) -> List<Text> {
+  claim every name: Text {
+    result.has(name)
+      == (@guests.row(name) is some(guest) and not @can_run(guest.features, configured))
+  }
+
+  pool = @admitted_cpus()
+  common = baseline.of(configured, pool)
+  proof baseline_decides(self, configured, pool, common)
+  if pool.is_empty() { [] } else { @guests_stranded_by(common.features) }
 }
 
 pub State is saved_state.Stored {
@@ -119,6 +177,7 @@ pub State is saved_state.Stored {
     tx.guard_rule("no running guest is stranded", guests_still_fit(before, after))
     if not tx.skips_proof {
       proved require if before.guests_can_move() { after.guests_can_move() }
+      proved require if before.guests_fit_baseline() { after.guests_fit_baseline() }
     }
 
     by_operator = tx.role >= operator_role
@@ -153,9 +212,7 @@ fn guests_still_fit(before: State, after: State) -> Bool {
       old_host?.admitted_cpu() == new_host?.admitted_cpu()
     })
 
-  if not has_same_baseline {
-    return after.guests_stranded_in(after.catalog, after.admitted_cpus()).is_empty()
-  }
+  if not has_same_baseline { return after.guests_stranded_under(after.catalog).is_empty() }
 
   after.guests.all_new_values(
     before.guests,
