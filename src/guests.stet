@@ -71,8 +71,7 @@ fn not_in_baseline(missing: List<Text>) -> Response {
 
 fn stop(caller: Staff<Text>, request: Request, name: Str) -> Response {
   database.write(request, caller, (state, _) => {
-    if not state.guests.has(name) { fail error.not_found() }
-    state.guests.remove(name)
+    pool.stop_guest(edit state, name)
     http.empty(204)
   })
 }

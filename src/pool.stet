@@ -4,7 +4,7 @@ import ./baseline
 import ./catalog { Catalog }
 import ./cpu { Cpu, Features, is_subset }
 import ./reports { Report }
-import ./state { Guest, Host, SavedReport, State }
+import ./state { Guest, Host, SavedReport, State, baseline_decides }
 
 // What admitting a host would do. `stranded` has the names of guests.
 pub data Outlook { host: Cpu, before: Cpu, after: Cpu, stranded: List<Text> }
@@ -41,6 +41,16 @@ pub fn outlook(state: State, name: Str) -> Outlook {
   }
 }
 
+spec fn changes_only_host(before: State, after: State, name: Text) -> Bool {
+  identical(after, State { ..before, hosts: after.hosts })
+    and after.hosts.differs_only_at(before.hosts, name)
+}
+
+spec fn changes_only_guest(before: State, after: State, name: Text) -> Bool {
+  identical(after, State { ..before, guests: after.guests })
+    and after.guests.differs_only_at(before.guests, name)
+}
+
 // Admits the host, unless the result lists a stranded guest.
 pub fn admit(edit state: State, name: Str) -> Outlook {
   claim if (old state).guests_can_move() { state.guests_can_move() }
@@ -50,9 +60,17 @@ pub fn admit(edit state: State, name: Str) -> Outlook {
   claim if succeeds and result.stranded.is_empty() {
     state.cpu_in_pool(name) is some(host)
       and identical(host, result.host)
-      and state.hosts.differs_only_at(old state.hosts, name)
+      and (old state).hosts.row(name) is some(known)
+      and state.hosts.row(name) is some(saved)
+      and identical(saved, Host { ..known, status: :admitted })
+      and changes_only_host(old state, state, name)
   } else {
     identical(state, old state)
+  }
+
+  // The pool is now the hosts that `result.after` is the baseline of.
+  claim if succeeds and result.stranded.is_empty() {
+    state.has_pool((old state).admitted_cpus() + [result.host])
   }
 
   expected = outlook(state, name)
@@ -75,6 +93,28 @@ pub fn record_report(edit state: State, name: Str, report: Report, now: Moment) 
     state.hosts.row(name)?.report is some(saved) and reports.describes(report, saved.cpu.value)
   }
 
+  claim changes_only_host(old state, state, name)
+  claim if succeeds {
+    (old state).hosts.row(name) is some(known)
+      and state.hosts.row(name) is some(saved)
+      and identical(saved, result)
+      and identical(saved, Host { ..known, status: result.status, report: result.report })
+      and result.report?.at == now
+  }
+
+  // The only change of status is a suspension, and that's exactly when a guest would be stranded.
+  claim if succeeds
+      and (old state).hosts.row(name) is some(known)
+      and result.report is some(saved) {
+    if known.status is not :admitted {
+      result.status == known.status
+    } else if state.would_strand_with(saved.cpu.value) {
+      if (old state).guests_fit_baseline() { result.status is :suspended }
+    } else {
+      result.status is :admitted
+    }
+  }
+
   var host = error.found(state.hosts.get(name))
   reported = report.to_cpu(state.catalog) catch rejection { fail rejection.to_error() }
   is_news = host.admitted_cpu() is some(known) and known.value != reported
@@ -89,12 +129,25 @@ pub fn record_report(edit state: State, name: Str, report: Report, now: Moment) 
   host
 }
 
+// Whether guests are running, and this is the only host in the pool.
+spec fn is_needed(state: State, name: Text) -> Bool {
+  state.guests.size() > 0
+    and every other: Text { (state.cpu_in_pool(other) is not none) == (other == name) }
+}
+
 pub fn remove_host(edit state: State, name: Str) {
   claim if (old state).guests_can_move() { state.guests_can_move() }
   claim if (old state).guests_fit_baseline() { state.guests_fit_baseline() }
+  claim succeeds == ((old state).hosts.has(name) and not is_needed(old state, name))
+  claim if succeeds {
+    state.hosts.row(name) is none and changes_only_host(old state, state, name)
+  } else {
+    identical(state, old state)
+  }
 
   host = error.found(state.hosts.get(name))
-  if host.status is :admitted and state.guests.size() > 0 and state.admitted_cpus().size == 1 {
+  has_others = state.hosts.all().any(row => row.key() != name and row.value().status is :admitted)
+  if host.status is :admitted and state.guests.size() > 0 and not has_others {
     fail error.conflict("The pool's last host can't leave while guests run.", code: "last_host")
   }
 
@@ -126,8 +179,19 @@ pub fn configure(edit state: State, new_catalog: Catalog) -> List<Text> {
 pub fn start_guest(edit state: State, name: Str, guest: Guest) -> Features? {
   claim if (old state).guests_can_move() { state.guests_can_move() }
   claim if (old state).guests_fit_baseline() { state.guests_fit_baseline() }
+  claim fails == ((old state).guests.has(name) or (old state).pool_is_empty())
+  claim if succeeds {
+    (result is none) == (old state).can_run(guest.features, (old state).catalog)
+  }
+
+  claim if succeeds and result is some(missing) {
+    identical(missing, guest.features.without((old state).baseline().features))
+  }
+
   claim if succeeds and result is none {
-    state.guests.row(name) is some(saved) and identical(saved, guest)
+    state.guests.row(name) is some(saved)
+      and identical(saved, guest)
+      and changes_only_guest(old state, state, name)
   } else {
     identical(state, old state)
   }
@@ -141,8 +205,18 @@ pub fn start_guest(edit state: State, name: Str, guest: Guest) -> Features? {
     fail error.conflict("No host has been admitted.", code: "empty_pool")
   }
 
-  offered = baseline.of(state.catalog, hosts).features
+  common = baseline.of(state.catalog, hosts)
+  proof baseline_decides(state, state.catalog, hosts, common)
+  offered = common.features
   if not guest.features.fits_in(offered) { return guest.features.without(offered) }
   state.guests.insert(name, guest)
   none
+}
+
+pub fn stop_guest(edit state: State, name: Str) {
+  claim succeeds == (old state).guests.has(name)
+  claim state.guests.row(name) is none and changes_only_guest(old state, state, name)
+
+  if not state.guests.has(name) { fail error.not_found() }
+  state.guests.remove(name)
 }

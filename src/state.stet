@@ -81,6 +81,17 @@ pub spec fn State.guests_fit_baseline(self) -> Bool {
   }
 }
 
+// Whether a running guest would lose a feature if this processor were in the pool too.
+pub spec fn State.would_strand_with(self, host: Cpu) -> Bool {
+  any name: Text {
+    @guests.row(name) is some(guest) and not any offered: Features {
+      is_subset(guest.features, offered)
+        and @pool_supports(offered, @catalog)
+        and baseline.supports(host, offered, @catalog)
+    }
+  }
+}
+
 pub proof fn no_guest_is_stranded_at_first() {
   claim State {}.guests_can_move()
   claim State {}.guests_fit_baseline()
