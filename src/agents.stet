@@ -20,11 +20,11 @@ pub fn add_routes(edit router: http.Router<Text>) {
 
 // A host has one key, so this ends the one before it. Ten minutes after logging in, an operator has
 // to send their password too, since the key will outlast their session.
-fn create_key(caller: SignedIn<Text>, request: Request, name: Str) -> Response {
+fn create_key(caller: Staff<Text>, request: Request, name: Str) -> Response {
   password = account.password_if_sent(request)
   api_keys.create(
     request,
-    caller,
+    http.caller_of_staff(caller),
     password,
     "agent",
     database,

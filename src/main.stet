@@ -21,6 +21,14 @@ import ./operators
 import ./state { database, operator_role }
 
 fn add_routes(edit router: http.Router<Text>) {
+  // A new route is for operators, unless it's listed here.
+  claim before http.Router.adds(_, route, _) {
+    route.entry is :staff
+      or route.text is "POST /login" | "GET /healthz"
+      or (route.entry is :credential
+        and route.text is "PUT /agent/report" | "POST /logout" | "POST /password")
+  }
+
   operators.add_routes(edit router)
   configuration.add_routes(edit router)
   hosts.add_routes(edit router)

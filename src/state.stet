@@ -191,13 +191,24 @@ pub State is saved_state.Stored {
       proved require if before.guests_fit_baseline() { after.guests_fit_baseline() }
     }
 
+    same_features = guests.all_changes(before.guests, (_, old_guest, new_guest) => {
+      old_guest is none or new_guest is none or old_guest?.features == new_guest?.features
+    })
+
+    kept_features = tx.keeps_rule("a running guest's features don't change", same_features)
+    proved require kept_features
+
     by_operator = tx.role >= operator_role
-    tx.guard_rule("only operators change the catalog", by_operator or catalog == before.catalog)
-    tx.guard_rule(
+    kept_catalog =
+      tx.keeps_rule("only operators change the catalog", by_operator or catalog == before.catalog)
+    proved require kept_catalog
+    kept_guests = tx.keeps_rule(
       "only operators change guests",
       guests.all_changes(before.guests, (_, _, _) => by_operator),
     )
+    proved require kept_guests
 
+    // This one is only guarded, since a proof can't see that a host's key is the one in its row.
     only_own_report = hosts.all_changes(before.hosts, (_, old_host, new_host) => {
       by_operator or is_own_report(tx.user_id, old_host, new_host)
     })

@@ -37,6 +37,11 @@ test "no running guest is stranded" {
   expect not is_allowed("operator", state => state.guests.put("db", guest_using(0b100)))
 }
 
+test "a running guest's features don't change" {
+  expect not is_allowed("operator", state => state.guests.put("web", guest_using(each(0b00, 0b11))))
+  expect is_allowed("operator", state => state.guests.remove("web"))
+}
+
 test "an agent can only report for its own host" {
   expect is_allowed("key:b", state => put_host(edit state, "b", :candidate, 0b11))
   expect is_allowed("key:a", state => put_host(edit state, "a", :suspended, 0b01))
