@@ -1,5 +1,8 @@
 import server/scenarios { anonymous, wait }
-import ./scenes { add_host, new_agent, report_of, set_up, with_server }
+import server/two_worlds
+import ./scenes {
+  add_admitted, add_candidate, add_guest, add_host, new_agent, report_of, set_up, with_server,
+}
 
 with scenarios
 
@@ -84,5 +87,32 @@ test "a key needs a host, and in an old session the password" {
     wait(11m)
     expect ann.post("/hosts/a/key", "").status() == 403
     expect ann.post("/hosts/a/key", `{"password":"ann password"}`).status() == 201
+  })
+}
+
+// A suspension does tell an agent that some guest uses something that its host has lost.
+test "an agent learns its host's status, and nothing else about guests" {
+  two_worlds.run(with_server, worlds => {
+    ann = set_up()
+    _ = add_admitted(ann, "a", report_of(0b1001))
+    member = add_admitted(ann, "b", report_of(0b1001))
+    candidate = add_candidate(ann, "c", report_of(0b1001))
+    _ = worlds.secretly_either(
+      owner: ann,
+      outsiders: [member, candidate, anonymous()],
+      () => add_guest(ann, "web", ["aes"]),
+      () => {
+        _ = add_guest(ann, "db", ["sse"])
+        add_guest(ann, "mail", ["sse"])
+      },
+    )
+
+    expect candidate.put("/agent/report", report_of(0b0001)).text_at("status") == "candidate"
+    expect member.put("/agent/report", report_of(0)).text_at("status") == "suspended"
+    expect member.put("/agent/report", `{"leaves":{"other":"0x1"}}`).status() == 422
+    for outsider in [member, candidate, anonymous()] {
+      expect outsider.patch("/hosts/b", `{"agent_url":null}`).status() == 401
+      expect outsider.post("/hosts/b/collect", "").status() == 401
+    }
   })
 }

@@ -6,9 +6,7 @@ import server/request_search
 import server/scenarios {
   FakeResponse, PeerRequest, Peers, Reply, TestClient, anonymous, as_user, peer_address,
 }
-import ./scenes {
-  add_admitted, add_candidate, add_guest, baseline_features, report_of, set_up, with_server,
-}
+import ./scenes { add_admitted, add_candidate, add_guest, log_in, report_of, set_up, with_server }
 
 with scenarios
 
@@ -76,6 +74,48 @@ fn set_up_pool(name: Str) -> Customer {
 test "no sequence of requests breaks a rule" (seed: request_search.Seed) with Peers = OldAgent {} {
   set_time_limit(5m)
   request_search.run(with_server, seed, set_up_pool)
+}
+
+// Adds an operator with a session of their own, and returns them and their id.
+fn add_operator(by: TestClient, name: Str) -> (TestClient, Text) {
+  body = json.object().put("name", name).put("password", "{name} password").finish()
+  id = by.post("/operators", body).text_at("id")
+  (log_in(name), id)
+}
+
+// Operators share everything, so this only lists who is refused. Its requests show the access test
+// how to make each route work.
+fn set_up_callers(name: Str) -> Customer {
+  operator = set_up()
+  (former, former_id) = add_operator(operator, "{name}-former")
+  expect operator.delete("/operators/{former_id}").status() == 204
+  _ = add_operator(operator, "{name}-spare")
+
+  agent = add_admitted(operator, "{name}-new", report_of(0b1111))
+  revoked = add_candidate(operator, "{name}-old", report_of(0b0011))
+  expect operator.delete("/hosts/{name}-old/key").status() == 204
+  expect add_guest(operator, "{name}-web", ["sse"]).status() == 201
+
+  address = json.object().put("agent_url", peer_address("agent")).finish()
+  expect operator.patch("/hosts/{name}-old", address).status() == 200
+  expect operator.post("/hosts/{name}-old/collect", "").status() == 200
+
+  Customer {
+    people: [operator],
+    refused: [
+      (agent, "/* except /agent/report /login /healthz"),
+      (operator, "/agent/report"),
+      (former, "/* except /login /healthz"),
+      (revoked, "/* except /login /healthz"),
+      (anonymous(), "/* except /login /healthz"),
+    ],
+  }
+}
+
+// This finds the routes for itself, so it also covers those that are added later.
+test "each route refuses those who may not call it" with Peers = OldAgent {} {
+  set_time_limit(5m)
+  access_test.run(with_server, set_up_callers, [:shared("/*")])
 }
 
 // Each of these is fine alone, but the guest needs the aes that the other two take away.
