@@ -19,18 +19,61 @@ pub data Limit is Json { max: u32? = none }
 
 pub data Dependency { feature: Feature, requires: Feature }
 
+// A feature is shown by the name that the catalog gives its bit, or else as "leaf:bit".
+pub spec fn Catalog.is_name_of(self, name: Text, feature: Feature) -> Bool {
+  @gives_name(name, feature)
+    or (not @has_name_for(feature)
+      and name.bytes == feature.leaf.bytes + [':'] + signed_decimal(feature.bit))
+}
+
+pub spec fn Catalog.are_names_of(self, names: [Text], features: [Feature]) -> Bool {
+  names.size == features.size and every at, name in names { @is_name_of(name, features[at]) }
+}
+
+spec fn Catalog.gives_name(self, name: Text, feature: Feature) -> Bool {
+  @leaves.get(feature.leaf) is some(leaf) and leaf.features.get(name) == feature.bit
+}
+
+spec fn Catalog.has_name_for(self, feature: Feature) -> Bool {
+  any name: Text { @gives_name(name, feature) }
+}
+
 // Translates between features and what people call them. Any bit of a configured leaf can be
 // written as "leaf:bit", and that's how it's shown if it has no name.
 pub type Glossary { features: Map<Text, Feature>, names: Map<Feature, Text> }
 
+pub spec fn Glossary.is_for(self, catalog: Catalog) -> Bool {
+  every feature: Feature {
+    if @names.get(feature) is some(name) {
+      catalog.gives_name(name, feature)
+    } else {
+      not catalog.has_name_for(feature)
+    }
+  }
+}
+
 pub fn Glossary.new(catalog: Catalog) -> Glossary {
+  claim result.is_for(catalog)
+
   var features = Map<Text, Feature>(), names = Map<Feature, Text>()
   for leaf_name, leaf in catalog.leaves {
+    invariant every feature, name in names { catalog.gives_name(name, feature) }
+    invariant every feature: Feature, name: Text {
+      if catalog.gives_name(name, feature) and not _rest.has(feature.leaf) { names.has(feature) }
+    }
+
     for bit in 0..32 {
       features["{leaf_name}:{bit}"] = Feature { leaf: leaf_name, bit }
     }
 
+    spec earlier = names
     for name, bit in leaf.features {
+      invariant every feature, given in names { catalog.gives_name(given, feature) }
+      invariant every feature, _ in earlier { names.has(feature) }
+      invariant every given, at in leaf.features {
+        _rest.has(given) or names.has(Feature { leaf: leaf_name, bit: at })
+      }
+
       features[name] = Feature { leaf: leaf_name, bit }
       names[Feature { leaf: leaf_name, bit }] = name
     }
@@ -40,10 +83,18 @@ pub fn Glossary.new(catalog: Catalog) -> Glossary {
 }
 
 pub fn Glossary.name(self, feature: Feature) -> Text {
+  claim every catalog: Catalog {
+    if @is_for(catalog) { catalog.is_name_of(result, feature) }
+  }
+
   @names.get(feature) else "{feature.leaf}:{feature.bit}"
 }
 
 pub fn Glossary.names_of(self, features: Features) -> List<Text> {
+  claim every catalog: Catalog {
+    if @is_for(catalog) { catalog.are_names_of(result, features.in_order()) }
+  }
+
   features.list().map(feature => @name(feature))
 }
 

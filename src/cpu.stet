@@ -1,4 +1,5 @@
 // What a processor offers: a bit mask of features for each leaf, and a value for each limit.
+part proofs/cpu
 
 pub type Bit = Int where 0 <= it < 32
 
@@ -71,15 +72,59 @@ pub fn Features.without(self, others: Features) -> Features {
   rest
 }
 
-pub fn Features.count(self) -> Int { @masks.values().sum(mask => mask.count_ones()) }
+// The features leaf by leaf, from the lowest bit up.
+pub spec fn Features.in_order(self) -> [Feature] {
+  claim every feature: Feature { result.has(feature) == @has(feature) }
 
-pub fn Features.list(self) -> List<Feature> { @first(@count()) }
+  features_of(@masks.entry_list())
+}
 
-// Goes leaf by leaf, from the lowest bit up.
-pub fn Features.first(self, wanted: Int) -> List<Feature> {
+spec fn features_of(leaves: [MapEntry<Text, u32>]) -> [Feature] {
+  leaves.flat_map(leaf => features_below(leaf.key, leaf.value, 32))
+}
+
+spec fn features_below(leaf: Text, mask: u32, end: Int) -> [Feature] {
+  claim every feature: Feature {
+    result.has(feature)
+      == (feature.leaf == leaf and feature.bit < end and has_bit32(mask, feature.bit))
+  }
+
+  if end <= 0 { return [] }
+  lower = features_below(leaf, mask, end - 1)
+  if has_bit32(mask, end - 1) { lower + [Feature { leaf, bit: end - 1 }] } else { lower }
+}
+
+pub fn Features.count(self) -> Int {
+  claim result == @in_order().size
+
+  proof counts_leaves(@masks.entry_list())
+  @masks.values().sum(mask => mask.count_ones())
+}
+
+pub fn Features.list(self) -> List<Feature> {
+  claim result == @in_order()
+
+  @first(@count())
+}
+
+pub fn Features.first(self, wanted: Size) -> List<Feature> {
+  claim result.is_prefix_of(@in_order()) and result.size == min(wanted, @in_order().size)
+
+  spec leaves = @masks.entry_list()
   var found = List<Feature>()
-  for leaf, mask in @masks {
+  for at in 0..@masks.size {
+    invariant found.size <= wanted and found == features_of(leaves[..at])
+
+    leaf = @masks.key_at(at)
+    mask = @masks.value_at(at)
+    prove features_of(leaves[..at + 1])
+      == features_of(leaves[..at]) + features_below(leaf, mask, 32)
+    prove features_of(leaves) == features_of(leaves[..at + 1]) + features_of(leaves[at + 1..])
     for bit in 0..32 {
+      invariant found.size <= wanted
+      invariant found == features_of(leaves[..at]) + features_below(leaf, mask, bit)
+
+      proof lower_bits_come_first(leaf, mask, bit, 32)
       if found.size == wanted { return found }
       if (mask >> bit) & 1 == 1 { found.push(Feature { leaf, bit }) }
     }
