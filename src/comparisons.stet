@@ -2,10 +2,10 @@
 import json { Json }
 import server/http { Request, Response, Staff }
 import server/verbs { Verbs }
-import ./catalog { Glossary }
-import ./cpu { Cpu }
+import ./catalog { Catalog, Glossary }
+import ./cpu { Cpu, Features, is_difference }
 import ./pool { Outlook }
-import ./reports { Mask }
+import ./reports { Mask, Report }
 import ./state { database, State }
 
 pub fn add_routes(edit router: http.Router<Text>) {
@@ -16,7 +16,16 @@ pub fn add_routes(edit router: http.Router<Text>) {
 
 data CpuView is Json { leaves: Map<Text, Mask>, limits: Map<Text, u32>, features: List<Text> }
 
+spec fn CpuView.shows(self, source: Cpu, catalog: Catalog) -> Bool {
+  reports.describes(Report { leaves: @leaves, limits: @limits }, source)
+    and catalog.are_names_of(@features, source.features.in_order())
+}
+
 fn view_of(source: Cpu, glossary: Glossary) -> CpuView {
+  claim every catalog: Catalog {
+    if glossary.is_for(catalog) { result.shows(source, catalog) }
+  }
+
   report = reports.of(source)
   CpuView {
     leaves: report.leaves,
@@ -26,7 +35,13 @@ fn view_of(source: Cpu, glossary: Glossary) -> CpuView {
 }
 
 fn show_baseline(_: Staff<Text>, request: Request) -> CpuView {
-  database.read(request, state => view_of(state.baseline(), Glossary(state.catalog)))
+  database.read(request, state => baseline_view(state))
+}
+
+fn baseline_view(state: State) -> CpuView {
+  claim result.shows(state.baseline(), state.catalog)
+
+  view_of(state.baseline(), Glossary(state.catalog))
 }
 
 data Comparison is Json {
@@ -44,7 +59,39 @@ pub data StrandedGuest { name: Text, lost_features: List<Text>, lost_count: Int 
 
 const max_features_shown = 32
 
+pub spec fn StrandedGuest.is_true_of(self, state: State, offered: Features) -> Bool {
+  state.guests.row(@name) is some(guest) and any lost: Features {
+    is_difference(lost, guest.features, offered)
+      and @lost_count == lost.in_order().size
+      and state.catalog.are_names_of(@lost_features, lost.in_order()[..min(32, @lost_count)])
+  }
+}
+
+pub spec fn lists_stranded(guests: [StrandedGuest], state: State, outlook: Outlook) -> Bool {
+  guests.size == outlook.stranded.size and every at, guest in guests {
+    guest.name == outlook.stranded[at] and guest.is_true_of(state, outlook.after.features)
+  }
+}
+
+spec fn Comparison.shows(self, state: State, outlook: Outlook) -> Bool {
+  @admissible == outlook.stranded.is_empty()
+    and @host.shows(outlook.host, state.catalog)
+    and @baseline.shows(outlook.before, state.catalog)
+    and @new_baseline.shows(outlook.after, state.catalog)
+    and lists_stranded(@stranded_guests, state, outlook)
+    and any lost: Features {
+      is_difference(lost, outlook.before.features, outlook.after.features)
+        and state.catalog.are_names_of(@lost_features, lost.in_order())
+    }
+}
+
+spec fn Comparison.is_true_of(self, state: State, name: Text) -> Bool {
+  any outlook: Outlook { outlook.is_true_of(state, name) and @shows(state, outlook) }
+}
+
 fn comparison_of(state: State, outlook: Outlook) -> Comparison {
+  claim result.shows(state, outlook)
+
   glossary = Glossary(state.catalog)
   Comparison {
     admissible: outlook.stranded.is_empty(),
@@ -57,27 +104,63 @@ fn comparison_of(state: State, outlook: Outlook) -> Comparison {
 }
 
 pub fn stranded_guests(state: State, outlook: Outlook, glossary: Glossary) -> List<StrandedGuest> {
-  outlook.stranded.map(name => {
-    lost = state.guests.read(name, guest => guest.features.without(outlook.after.features))
-      else panic("a stranded guest is a running one")
-    shown = lost.first(max_features_shown).map(feature => glossary.name(feature))
-    StrandedGuest { name, lost_features: shown, lost_count: lost.count() }
-  })
+  proved require glossary.is_for(state.catalog)
+  claim lists_stranded(result, state, outlook)
+
+  outlook.stranded.map(name => stranded_guest(state, name, outlook.after.features, glossary))
+}
+
+fn stranded_guest(state: State, name: Str, offered: Features, glossary: Glossary) -> StrandedGuest {
+  proved require glossary.is_for(state.catalog)
+  claim result.name == name and result.is_true_of(state, offered)
+
+  lost = state.guests.read(name, guest => guest.features.without(offered))
+    else panic("a stranded guest is a running one")
+  shown = lost.first(max_features_shown).map(feature => glossary.name(feature))
+  StrandedGuest { name, lost_features: shown, lost_count: lost.count() }
 }
 
 fn show_comparison(_: Staff<Text>, request: Request, name: Str) -> Comparison {
-  database.read(request, state => comparison_of(state, pool.outlook(state, name)))
+  database.read(request, state => compare(state, name))
+}
+
+fn compare(state: State, name: Str) -> Comparison {
+  claim succeeds == (state.hosts.row(name)?.report is not none)
+  claim if succeeds { result.is_true_of(state, name) }
+
+  comparison_of(state, pool.outlook(state, name))
 }
 
 data Refusal is Json { error: Text, message: Text, comparison: Comparison }
 
 fn admit(caller: Staff<Text>, request: Request, name: Str) -> Response {
-  database.write(request, caller, (state, _) => {
-    outlook = pool.admit(edit state, name)
-    comparison = comparison_of(state, outlook)
-    if comparison.admissible { return http.json_of(200, comparison) }
+  database.write(request, caller, (state, _) => answer_admission(edit state, name))
+}
 
-    message = "The baseline would lack features that running guests use."
-    http.json(409, json.encode(Refusal { error: "would_strand_guests", message, comparison }))
-  })
+fn answer_admission(edit state: State, name: Str) -> Response {
+  claim if (old state).guests_can_move() { state.guests_can_move() }
+  claim if (old state).guests_fit_baseline() { state.guests_fit_baseline() }
+  claim pool.changes_only_host(old state, state, name)
+  claim if (old state).hosts.row(name)?.report is not some(report) {
+    fails
+  } else if (old state).would_strand_with(report.cpu.value) {
+    succeeds and result.status == 409 and identical(state, old state)
+  } else {
+    succeeds and result.status == 200 and state.cpu_in_pool(name) is not none
+  }
+
+  claim before http.json_of<Comparison>(_, sent) {
+    sent.admissible and sent.is_true_of(old state, name)
+  }
+
+  claim before json.encode<Refusal>(sent) {
+    not sent.comparison.admissible and sent.comparison.is_true_of(old state, name)
+  }
+
+  outlook = pool.admit(edit state, name)
+  comparison = comparison_of(state, outlook)
+  if comparison.admissible { return http.json_of(200, comparison) }
+
+  message = "The baseline would lack features that running guests use."
+  http.json(409, json.encode(Refusal { error: "would_strand_guests", message, comparison }))
 }

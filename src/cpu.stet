@@ -54,9 +54,7 @@ pub fn Features.fits_in(self, offered: Features) -> Bool {
 }
 
 pub fn Features.without(self, others: Features) -> Features {
-  claim every feature: Feature {
-    result.has(feature) == (@has(feature) and not others.has(feature))
-  }
+  claim is_difference(result, self, others)
 
   var rest = Features {}
   for leaf, mask in @masks {
@@ -136,6 +134,12 @@ pub fn Features.first(self, wanted: Size) -> List<Feature> {
 pub spec fn is_subset(part: Features, whole: Features) -> Bool {
   every feature: Feature {
     if part.has(feature) { whole.has(feature) }
+  }
+}
+
+pub spec fn is_difference(rest: Features, whole: Features, others: Features) -> Bool {
+  every feature: Feature {
+    rest.has(feature) == (whole.has(feature) and not others.has(feature))
   }
 }
 

@@ -9,7 +9,7 @@ import ./state { Guest, Host, SavedReport, State, baseline_decides }
 // What admitting a host would do. `stranded` has the names of guests.
 pub data Outlook { host: Cpu, before: Cpu, after: Cpu, stranded: List<Text> }
 
-spec fn Outlook.is_true_of(self, state: State, name: Text) -> Bool {
+pub spec fn Outlook.is_true_of(self, state: State, name: Text) -> Bool {
   state.hosts.row(name)?.report is some(report)
     and identical(@host, report.cpu.value)
     and baseline.is_baseline(@before, state.catalog, state.admitted_cpus())
@@ -24,6 +24,9 @@ spec fn Outlook.is_true_of(self, state: State, name: Text) -> Bool {
 pub fn outlook(state: State, name: Str) -> Outlook {
   claim succeeds == (state.hosts.row(name)?.report is not none)
   claim if succeeds { result.is_true_of(state, name) }
+  claim if succeeds {
+    result.stranded.is_empty() != state.would_strand_with(result.host)
+  }
 
   host = error.found(state.hosts.get(name))
   report =
@@ -33,6 +36,7 @@ pub fn outlook(state: State, name: Str) -> Outlook {
   before = baseline.of(state.catalog, hosts)
   hosts.push(report.cpu.value)
   after = baseline.of(state.catalog, hosts)
+  proof baseline.is_most_that_all_support(after, state.catalog, hosts)
   Outlook {
     host: report.cpu.value,
     before,
@@ -41,7 +45,7 @@ pub fn outlook(state: State, name: Str) -> Outlook {
   }
 }
 
-spec fn changes_only_host(before: State, after: State, name: Text) -> Bool {
+pub spec fn changes_only_host(before: State, after: State, name: Text) -> Bool {
   identical(after, State { ..before, hosts: after.hosts })
     and after.hosts.differs_only_at(before.hosts, name)
 }
@@ -57,6 +61,10 @@ pub fn admit(edit state: State, name: Str) -> Outlook {
   claim if (old state).guests_fit_baseline() { state.guests_fit_baseline() }
   claim succeeds == ((old state).hosts.row(name)?.report is not none)
   claim if succeeds { result.is_true_of(old state, name) }
+  claim if succeeds {
+    result.stranded.is_empty() != (old state).would_strand_with(result.host)
+  }
+
   claim if succeeds and result.stranded.is_empty() {
     state.cpu_in_pool(name) is some(host)
       and identical(host, result.host)

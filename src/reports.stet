@@ -25,6 +25,8 @@ pub Mask is FromText {
 pub data Report is Json { leaves: Map<Text, Mask>, limits: Map<Text, u32> = Map() }
 
 pub fn of(source: Cpu) -> Report {
+  claim describes(result, source)
+
   leaves = Map.of_pairs(source.features.masks.map((leaf, bits) => (leaf, Mask { bits })))
   Report { leaves, limits: source.limits }
 }
