@@ -5,92 +5,229 @@ import server/sheets
 import server/verbs { Verbs }
 import ./catalog { Catalog, Glossary }
 import ./comparisons { StrandedGuest }
-import ./cpu { Cpu, Feature }
+import ./cpu { Cpu, Feature, Features }
 import ./pool { Outlook }
 import ./reports { Mask }
-import ./state { database }
+import ./state { database, State }
 
 pub fn add_routes(edit router: http.Router<Text>) {
   router.read("GET /hosts/:name/comparison.csv", download)
 }
 
+data Row {
+  kind: Text,
+  name: Text,
+  baseline: Text = "",
+  host: Text = "",
+  new_baseline: Text = "",
+  change: Text,
+  lost_features: Text = "",
+}
+
+data Sheet {
+  verdict: Row,
+  limits: List<Row>,
+  leaves: List<Row>,
+  features: List<Row>,
+  guests: List<Row>,
+}
+
 fn download(_: Staff<Text>, request: Request, name: Str) -> Response {
   database.read(request, state => {
-    outlook = pool.outlook(state, name)
-    glossary = Glossary(state.catalog)
+    sheet = sheet_of(state, name)
 
     // :words keeps a spreadsheet from reading a name such as 007 as a number.
-    var sheet =
+    var writer =
       csv.Writer.for_people(',', [:general, :words, :general, :general, :general, :general, :words])
-    sheet.write_row(["kind", "name", "baseline", "host", "new_baseline", "change", "lost_features"])
-    sheet.write_row([
-      "host",
-      name,
-      "",
-      "",
-      "",
-      if outlook.stranded.is_empty() { "admissible" } else { "refused" },
-      "",
+    writer.write_row([
+      "kind", "name", "baseline", "host", "new_baseline", "change", "lost_features",
     ])
-    write_values(edit sheet, outlook, state.catalog, glossary)
-    for guest in comparisons.stranded_guests(state, outlook, glossary) {
-      sheet.write_row(["guest", guest.name, "", "", "", "stranded", lost_features_of(guest)])
-    }
-
-    sheets.download("{name}-comparison.csv", sheet)
+    write_rows(edit writer, [sheet.verdict] + sheet.limits + sheet.leaves + sheet.features)
+    write_rows(edit writer, sheet.guests)
+    sheets.download("{name}-comparison.csv", writer)
   })
 }
 
-// Writes a row for each limit, each leaf, and each feature that the baseline or the host has.
-fn write_values(edit sheet: csv.Writer, outlook: Outlook, configured: Catalog, glossary: Glossary) {
-  for name, _ in configured.limits {
-    write_value(edit sheet, outlook, "limit", name, "lowered", side => "{side.limit(name)}")
-  }
-
-  for name, _ in configured.leaves {
-    write_value(
-      edit sheet,
-      outlook,
-      "leaf",
-      name,
-      "reduced",
-      side => "{Mask { bits: side.features.mask(name) }}",
-    )
-  }
-
-  for leaf, _ in configured.leaves {
-    for bit in 0..32 {
-      feature = Feature { leaf, bit }
-      if not outlook.before.features.has(feature) and not outlook.host.features.has(feature) {
-        continue
-      }
-
-      write_value(edit sheet, outlook, "feature", glossary.name(feature), "lost", side => {
-        if side.features.has(feature) { "yes" } else { "no" }
-      })
-    }
+fn write_rows(edit writer: csv.Writer, rows: [Row]) {
+  for row in rows {
+    writer.write_row([
+      row.kind,
+      row.name,
+      row.baseline,
+      row.host,
+      row.new_baseline,
+      row.change,
+      row.lost_features,
+    ])
   }
 }
 
-// A host can only take away from a baseline, so any difference is marked with `loss`. An empty pool
-// has no baseline, so its cells are blank.
-fn write_value(
-  edit sheet: csv.Writer,
-  outlook: Outlook,
-  kind: Str,
-  name: Str,
-  loss: Str,
-  value_in: fn(Cpu) -> Text,
-) {
-  after = value_in(outlook.after)
-  is_first_host = outlook.before == Cpu {}
-  before: Text = if is_first_host { "" } else { value_in(outlook.before) }
-  change = if is_first_host or before == after { "" } else { loss }
-  sheet.write_row([kind, name, before, value_in(outlook.host), after, change, ""])
+fn sheet_of(state: State, name: Str) -> Sheet {
+  claim succeeds == (state.hosts.row(name)?.report is not none)
+  claim if succeeds {
+    any outlook: Outlook {
+      outlook.is_true_of(state, name) and result.shows(state, name, outlook)
+    }
+  }
+
+  outlook = pool.outlook(state, name)
+  glossary = Glossary(state.catalog)
+  verdict = if outlook.stranded.is_empty() { "admissible" } else { "refused" }
+  Sheet {
+    verdict: Row { kind: "host", name, change: verdict },
+    limits: state.catalog.limits.keys().map(limit => limit_row(outlook, limit)),
+    leaves: state.catalog.leaves.keys().map(leaf => leaf_row(outlook, leaf)),
+    features: compared_features(outlook, state.catalog)
+      .list()
+      .map(feature => feature_row(outlook, feature, glossary)),
+    guests: comparisons.stranded_guests(state, outlook, glossary).map(guest_row),
+  }
+}
+
+// The features of configured leaves that the baseline or the host has.
+fn compared_features(outlook: Outlook, configured: Catalog) -> Features {
+  claim are_compared(result, outlook, configured)
+
+  var compared = Features {}
+  for leaf, _ in configured.leaves {
+    invariant every feature: Feature {
+      compared.has(feature)
+        == (configured.leaves.has(feature.leaf)
+          and not _rest.has(feature.leaf)
+          and (outlook.before.features.has(feature) or outlook.host.features.has(feature)))
+    }
+
+    compared.set_mask(leaf, outlook.before.features.mask(leaf) | outlook.host.features.mask(leaf))
+  }
+
+  compared
+}
+
+fn limit_row(outlook: Outlook, limit: Str) -> Row {
+  claim result.shows_limit(outlook, limit)
+
+  change = if outlook.after.limit(limit) < outlook.before.limit(limit) { "lowered" } else { "" }
+  value_row(outlook, "limit", limit, change, side => "{side.limit(limit)}")
+}
+
+fn leaf_row(outlook: Outlook, leaf: Str) -> Row {
+  claim result.shows_leaf(outlook, leaf)
+
+  lost = outlook.before.features.mask(leaf) & ~outlook.after.features.mask(leaf)
+  change = if lost != 0 { "reduced" } else { "" }
+  value_row(outlook, "leaf", leaf, change, side => Mask { bits: side.features.mask(leaf) }.text())
+}
+
+fn feature_row(outlook: Outlook, feature: Feature, glossary: Glossary) -> Row {
+  claim every configured: Catalog {
+    if glossary.is_for(configured) { result.shows_feature(outlook, feature, configured) }
+  }
+
+  is_lost = outlook.before.features.has(feature) and not outlook.after.features.has(feature)
+  value_row(outlook, "feature", glossary.name(feature), if is_lost { "lost" } else { "" }, side => {
+    if side.features.has(feature) { "yes" } else { "no" }
+  })
+}
+
+// An empty pool has no baseline, so that cell is blank.
+fn value_row(outlook: Outlook, kind: Str, name: Str, change: Str, cell_of: fn(Cpu) -> Text) -> Row {
+  Row {
+    kind,
+    name,
+    baseline: if outlook.is_first_host { "" } else { cell_of(outlook.before) },
+    host: cell_of(outlook.host),
+    new_baseline: cell_of(outlook.after),
+    change,
+  }
+}
+
+fn guest_row(guest: StrandedGuest) -> Row {
+  claim result.shows_guest(guest)
+
+  Row {
+    kind: "guest",
+    name: guest.name,
+    change: "stranded",
+    lost_features: lost_features_of(guest),
+  }
 }
 
 fn lost_features_of(guest: StrandedGuest) -> Text {
   shown = guest.lost_features.join(" ")
   more = guest.lost_count - guest.lost_features.size
   if more > 0 { "{shown} (and {more} more)" } else { shown }
+}
+
+// There's a row for each limit, each leaf, each feature that's compared, and each stranded guest.
+spec fn Sheet.shows(self, state: State, name: Text, outlook: Outlook) -> Bool {
+  (limits, leaves) = (state.catalog.limits.keys(), state.catalog.leaves.keys())
+  @verdict.kind == "host"
+    and @verdict.name == name
+    and @verdict.change == (if outlook.stranded.is_empty() { "admissible" } else { "refused" })
+    and @limits.size == limits.size
+    and (every at, row in @limits { row.shows_limit(outlook, limits[at]) })
+    and @leaves.size == leaves.size
+    and (every at, row in @leaves { row.shows_leaf(outlook, leaves[at]) })
+    and (any compared: Features {
+      are_compared(compared, outlook, state.catalog)
+        and @features.size == compared.in_order().size
+        and every at, row in @features {
+          row.shows_feature(outlook, compared.in_order()[at], state.catalog)
+        }
+    })
+    and any stranded: List<StrandedGuest> {
+      comparisons.lists_stranded(stranded, state, outlook)
+        and @guests.size == stranded.size
+        and every at, row in @guests { row.shows_guest(stranded[at]) }
+    }
+}
+
+spec fn are_compared(compared: Features, outlook: Outlook, configured: Catalog) -> Bool {
+  every feature: Feature {
+    compared.has(feature)
+      == (configured.leaves.has(feature.leaf)
+        and (outlook.before.features.has(feature) or outlook.host.features.has(feature)))
+  }
+}
+
+spec fn Row.shows_values(self, outlook: Outlook, cell_of: fn(Cpu) -> [u8]) -> Bool {
+  (if outlook.is_first_host { @baseline == "" } else { @baseline.bytes == cell_of(outlook.before) })
+    and @host.bytes == cell_of(outlook.host)
+    and @new_baseline.bytes == cell_of(outlook.after)
+}
+
+spec fn Row.shows_limit(self, outlook: Outlook, limit: Text) -> Bool {
+  @kind == "limit"
+    and @name == limit
+    and @shows_values(outlook, side => signed_decimal(side.limit(limit)))
+    and @change
+      == if outlook.after.limit(limit) < outlook.before.limit(limit) { "lowered" } else { "" }
+}
+
+spec fn Row.shows_leaf(self, outlook: Outlook, leaf: Text) -> Bool {
+  lost = outlook.before.features.mask(leaf) & ~outlook.after.features.mask(leaf)
+  @kind == "leaf"
+    and @name == leaf
+    and @shows_values(outlook, side => Mask { bits: side.features.mask(leaf) }.text().bytes)
+    and @change == if lost != 0 { "reduced" } else { "" }
+}
+
+spec fn Row.shows_feature(self, outlook: Outlook, feature: Feature, configured: Catalog) -> Bool {
+  is_lost = outlook.before.features.has(feature) and not outlook.after.features.has(feature)
+  @kind == "feature"
+    and configured.is_name_of(@name, feature)
+    and @shows_values(outlook, side => if side.features.has(feature) {
+      "yes".bytes
+    } else {
+      "no".bytes
+    })
+    and @change == if is_lost { "lost" } else { "" }
+}
+
+// This leaves out how the names of its lost features are joined.
+spec fn Row.shows_guest(self, guest: StrandedGuest) -> Bool {
+  @kind == "guest"
+    and @name == guest.name
+    and @change == "stranded"
+    and @lost_features == lost_features_of(guest)
 }

@@ -7,11 +7,12 @@ import ./reports { Report }
 import ./state { Guest, Host, SavedReport, State, baseline_decides }
 
 // What admitting a host would do. `stranded` has the names of guests.
-pub data Outlook { host: Cpu, before: Cpu, after: Cpu, stranded: List<Text> }
+pub data Outlook { host: Cpu, before: Cpu, after: Cpu, stranded: List<Text>, is_first_host: Bool }
 
 pub spec fn Outlook.is_true_of(self, state: State, name: Text) -> Bool {
   state.hosts.row(name)?.report is some(report)
     and identical(@host, report.cpu.value)
+    and @is_first_host == state.pool_is_empty()
     and baseline.is_baseline(@before, state.catalog, state.admitted_cpus())
     and baseline.is_baseline(@after, state.catalog, state.admitted_cpus() + [@host])
     and every guest_name: Text {
@@ -42,6 +43,7 @@ pub fn outlook(state: State, name: Str) -> Outlook {
     before,
     after,
     stranded: state.guests_stranded_by(after.features),
+    is_first_host: hosts.size == 1,
   }
 }
 
