@@ -1,128 +1,128 @@
-// Runs generated steps on the pool and on a plain model of the spec, and compares the two.
-import ./catalog { Catalog, Dependency, Leaf }
-import ./cpu { Feature, Features }
-import ./pool
-import ./reports { Mask, Report }
-import ./state { Guest, Host, State }
+// A plain model of SPEC.md and NOTES.md, which shares no code with the server. agreement.tests
+// compares the two.
 
-// There are two leaves of two features each, and three hosts and guests, so that steps often meet.
-type Number = Int where 0 <= it < 4
-type Slot = Int where 0 <= it < 3
+// There are four features, two to a leaf, and three hosts and guests, so that steps often meet.
+pub type Number = Int where 0 <= it < 4
+pub type Slot = Int where 0 <= it < 3
+pub type Level = Int where 0 <= it < 3
+pub type Rules = List<(Number, Number)> where it.size <= 3
 
-type Step =
-  | report(host: Slot, lacks: Number?, also_lacks: Number?)
-  | admit(Slot)
-  | replace_host(Slot)
-  | start(guest: Slot, feature: Number)
-  | stop(Slot)
-  | configure(rule: (Number, Number)?, other_rule: (Number, Number)?)
+pub const numbers: List<Int> = [0, 1, 2, 3]
 
-type Model {
-  offers: Map<Int, List<Int>> = Map(),
-  admitted: List<Int> = [],
-  guests: Map<Int, Int> = Map(),
-  rules: List<(Number, Number)> = [],
+pub fn leaf_of(number: Int) -> Int { number / 2 }
+
+// A catalog. It always has leaf 0 and the limit "top".
+pub data Setup {
+  rules: Rules = [],
+  lacks_leaf_1: Bool = false,
+  leaf_1_needs: Level? = none,
+  max_top: Level? = none,
+  has_width: Bool = false,
+  is_renamed: Bool = false,
 }
 
-fn Model.baseline(self) -> List<Int> {
-  if @admitted.is_empty() { return [] }
-  var kept = [0, 1, 2, 3].filter(n => @admitted.all(host => @offers[host].has(n)))
-  for _ in 0..4 {
-    kept = kept.filter(n => @rules.all(((feature, required)) => feature != n or kept.has(required)))
+pub fn Setup.leaves(self) -> List<Int> {
+  if @lacks_leaf_1 { [0] } else { [0, 1] }
+}
+
+pub fn Setup.limits(self) -> List<Text> {
+  if @has_width { ["top", "width"] } else { ["top"] }
+}
+
+pub fn Setup.knows(self, number: Int) -> Bool { @leaves().has(leaf_of(number)) }
+
+pub data Processor {
+  leaves: List<Int> = [],
+  features: List<Int> = [],
+  limits: Map<Text, Int> = Map(),
+}
+
+pub fn Processor.limit(self, name: Str) -> Int { @limits.get(name) else 0 }
+
+pub data Model {
+  setup: Setup = Setup {},
+  reports: Map<Int, Processor> = Map(),
+  statuses: List<Text> = ["candidate", "candidate", "candidate"],
+  guests: Map<Int, List<Int>> = Map(),
+}
+
+pub fn Model.pool(self) -> List<Processor> {
+  [0, 1, 2].filter(host => @statuses[host] == "admitted").map(host => @reports[host])
+}
+
+pub fn Model.baseline(self) -> Processor {
+  pool = @pool()
+  if pool.is_empty() { return Processor {} }
+
+  limits = Map.of(@setup.limits(), name => (name, pool.map(host => host.limit(name)).sorted()[0]))
+  var kept = numbers.filter(n => @setup.knows(n) and pool.all(host => host.features.has(n)))
+  if @setup.leaf_1_needs is some(top) and limits["top"] < top { kept.retain(n => leaf_of(n) != 1) }
+  for _ in numbers {
+    kept = kept.filter(
+      n => @setup.rules.all(((feature, required)) => feature != n or kept.has(required))
+    )
   }
 
-  kept
+  Processor { leaves: @setup.leaves(), features: kept, limits }
 }
 
-fn Model.strands(self) -> Bool {
-  not @admitted.is_empty() and @guests.any((_, feature) => not @baseline().has(feature))
+// The features that this guest uses and the baseline lacks.
+pub fn Model.lost_by(self, guest: Int) -> List<Int> {
+  @guests[guest].filter(n => not @baseline().features.has(n))
 }
 
-fn offered(lacks: Number?, also_lacks: Number?) -> List<Int> {
-  var numbers = List<Int>()
-  for n in 0..4 {
-    if lacks != n and also_lacks != n { numbers.push(n) }
-  }
-
-  numbers
+pub fn Model.stranded(self) -> List<Int> {
+  if @pool().is_empty() { return [] }
+  @guests.keys().sorted().filter(guest => not @lost_by(guest).is_empty())
 }
 
-fn Model.after(self, step: Step) -> Model {
+pub fn Model.with_admitted(self, host: Int) -> Model {
   var next = copy self
-  match step {
-    :report(host, lacks, also_lacks) => {
-      next.offers[host] = offered(lacks, also_lacks)
-      if next.strands() { next.admitted.retain(other => other != host) }
-    }
-    :admit(host) => if @offers.has(host) { next.admitted.push_unique(host) }
-    :replace_host(host) => if @admitted != [Int(host)] or @guests.is_empty() {
-      next.admitted.retain(other => other != host)
-      _ = next.offers.swap_remove(host)
-    }
-    :start(guest, feature) => if not @admitted.is_empty() and not @guests.has(guest) {
-      next.guests[guest] = feature
-    }
-    :stop(guest) => { _ = next.guests.swap_remove(guest) }
-    :configure(rule, other_rule) => { next.rules = [rule, other_rule].filter_map(given => given) }
-  }
-
-  if next.strands() { self } else { next }
+  next.statuses[host] = "admitted"
+  next
 }
 
-fn feature_of(number: Int) -> Feature { Feature { leaf: "leaf{number / 2}", bit: number % 2 } }
-
-fn features_of(numbers: [Int]) -> Features {
-  var features = Features {}
-  for number in numbers { features.add(feature_of(number)) }
-  features
+// This and the methods below return the status that the server should reply with.
+pub fn Model.report(edit self, host: Int, sent: Processor) -> Int {
+  if not sent.leaves.all(leaf => @setup.leaves().has(leaf)) { return 422 }
+  if sent.limits.keys() != @setup.limits() { return 422 }
+  if @setup.max_top is some(most) and sent.limit("top") > most { return 422 }
+  @reports[host] = sent
+  if not @stranded().is_empty() { @statuses[host] = "suspended" }
+  200
 }
 
-fn catalog_of(rules: [(Number, Number)]) -> Catalog {
-  Catalog {
-    leaves: Map.of_pairs([("leaf0", Leaf {}), ("leaf1", Leaf {})]),
-    dependencies: rules.map(((feature, required)) => Dependency {
-      feature: feature_of(feature),
-      requires: feature_of(required),
-    }),
-  }
+pub fn Model.admit(edit self, host: Int) -> Int {
+  if not @reports.has(host) or not @with_admitted(host).stranded().is_empty() { return 409 }
+  @statuses[host] = "admitted"
+  200
 }
 
-fn take_step(edit state: State, step: Step) {
-  match step {
-    :report(host, lacks, also_lacks) => {
-      masks = features_of(offered(lacks, also_lacks)).masks
-      report = Report { leaves: Map.of_pairs(masks.map((leaf, bits) => (leaf, Mask { bits }))) }
-      _ = pool.record_report(edit state, "{host}", report, Moment.epoch())
-    }
-    :admit(host) => { _ = pool.admit(edit state, "{host}") }
-    :replace_host(host) => {
-      pool.remove_host(edit state, "{host}")
-      state.hosts.insert("{host}", Host {})
-    }
-    :start(guest, feature) => {
-      started = Guest { features: features_of([feature]), started_at: Moment.epoch() }
-      _ = pool.start_guest(edit state, "{guest}", started)
-    }
-    :stop(guest) => state.guests.remove("{guest}")
-    :configure(rule, other_rule) => {
-      _ = pool.configure(edit state, catalog_of([rule, other_rule].filter_map(given => given)))
-    }
-  }
+pub fn Model.remove(edit self, host: Int) -> Int {
+  if @statuses[host] == "admitted" and @pool().size == 1 and not @guests.is_empty() { return 409 }
+  @statuses[host] = "candidate"
+  _ = @reports.swap_remove(host)
+  204
 }
 
-test "the pool agrees with a plain model" (steps: List<Step>) {
-  var state = State { catalog: Frozen.of(catalog_of([])) }, model = Model {}
-  for host in 0..3 { state.hosts.insert("{host}", Host {}) }
+pub fn Model.start(edit self, guest: Int, used: List<Int>) -> Int {
+  if not used.all(n => @setup.knows(n)) { return 400 }
+  if @guests.has(guest) or @pool().is_empty() { return 409 }
+  if not used.all(n => @baseline().features.has(n)) { return 409 }
+  @guests[guest] = used
+  201
+}
 
-  opening: List<Step> = [:report(0, none, none), :report(1, 0, none), :admit(0)]
-  for step in opening + steps {
-    take_step(edit state, step) catch refusal { expect refusal.status == 409 }
-    model = model.after(step)
+pub fn Model.stop(edit self, guest: Int) -> Int {
+  if @guests.swap_remove(guest) is none { 404 } else { 204 }
+}
 
-    expect state.baseline().features.list() == model.baseline().map(feature_of)
-    for slot in 0..3 {
-      expect (state.hosts.get("{slot}")?.status == :admitted) == model.admitted.has(slot)
-      expect state.guests.has("{slot}") == model.guests.has(slot)
-    }
+pub fn Model.configure(edit self, setup: Setup) -> Int {
+  if not setup.rules.all(((feature, required)) => setup.knows(feature) and setup.knows(required)) {
+    return 400
   }
+
+  if not Model { ..self, setup }.stranded().is_empty() { return 409 }
+  @setup = setup
+  200
 }

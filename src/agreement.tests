@@ -1,0 +1,334 @@
+// Takes generated steps on the server and on the model, and compares all that an operator can read.
+import csv
+import json { Json }
+import server/scenarios {
+  FakeResponse, PeerRequest, Peers, TestClient, peer_address, power_loss, start,
+}
+import ./model { Level, Model, Number, Processor, Setup, Slot, leaf_of, numbers }
+import ./scenes { add_guest, add_host, log_in, with_server }
+
+// Each leaf has a feature in its lowest bit, and one in its highest.
+fn bit_of(number: Int) -> Int { number % 2 * 31 }
+
+fn position_of(number: Int) -> Text { "leaf{leaf_of(number)}:{bit_of(number)}" }
+
+// Feature 3 never has a name. Renaming moves each name to another feature.
+fn name_of(number: Int, setup: Setup) -> Text {
+  if number == 3 or not setup.knows(number) { return position_of(number) }
+  "f{if setup.is_renamed { (number + 1) % 3 } else { number }}"
+}
+
+fn names_of(features: [Int], setup: Setup) -> List<Text> { features.map(n => name_of(n, setup)) }
+
+fn mask_of(processor: Processor, leaf: Int) -> Text {
+  bits = processor.features.filter(n => leaf_of(n) == leaf).sum(n => 1 << bit_of(n))
+  "0x{bits.hex(8)}"
+}
+
+data SentCatalog is Json {
+  leaves: Map<Text, SentLeaf>,
+  limits: Map<Text, SentLimit>,
+  dependencies: List<SentRule>,
+}
+
+data SentLeaf { features: Map<Text, Int>, needs: SentNeed? }
+data SentNeed { limit: Text, at_least: Int }
+data SentLimit { max: Int? }
+data SentRule { feature: Text, requires: Text }
+
+fn catalog_json(setup: Setup) -> Text {
+  leaves = Map.of(setup.leaves(), leaf => {
+    named = [0, 1, 2].filter(n => leaf_of(n) == leaf)
+    needs = if leaf == 1 {
+      setup.leaf_1_needs.map(top => SentNeed { limit: "top", at_least: top })
+    } else {
+      none
+    }
+
+    ("leaf{leaf}", SentLeaf { features: Map.of(named, n => (name_of(n, setup), bit_of(n))), needs })
+  })
+
+  limits = Map.of(
+    setup.limits(),
+    name => (
+      name,
+      SentLimit { max: if name == "top" { setup.max_top.map(most => Int(most)) } else { none } },
+    ),
+  )
+  dependencies = setup.rules.map(((feature, required)) => SentRule {
+    feature: name_of(feature, setup),
+    requires: name_of(required, setup),
+  })
+
+  json.encode(SentCatalog { leaves, limits, dependencies })
+}
+
+data Shown is Json { leaves: Map<Text, Text>, limits: Map<Text, Int>, features: List<Text>? = none }
+
+fn as_report(processor: Processor) -> Shown {
+  leaves = Map.of(processor.leaves, leaf => ("leaf{leaf}", mask_of(processor, leaf)))
+  Shown { leaves, limits: processor.limits }
+}
+
+fn with_names(processor: Processor, setup: Setup) -> Shown {
+  Shown { ..as_report(processor), features: names_of(processor.features, setup) }
+}
+
+data Stranded { name: Text, lost_features: List<Text>, lost_count: Int }
+
+data Comparison is Json {
+  admissible: Bool,
+  host: Shown,
+  baseline: Shown,
+  new_baseline: Shown,
+  lost_features: List<Text>,
+  stranded_guests: List<Stranded>,
+}
+
+fn expected_comparison(model: Model, host: Int) -> Comparison {
+  joined = model.with_admitted(host)
+  (before, after) = (model.baseline(), joined.baseline())
+  Comparison {
+    admissible: joined.stranded().is_empty(),
+    host: with_names(model.reports[host], model.setup),
+    baseline: with_names(before, model.setup),
+    new_baseline: with_names(after, model.setup),
+    lost_features: names_of(before.features.filter(n => not after.features.has(n)), model.setup),
+    stranded_guests: joined.stranded().map(guest => Stranded {
+      name: "g{guest}",
+      lost_features: names_of(joined.lost_by(guest), model.setup),
+      lost_count: joined.lost_by(guest).size,
+    }),
+  }
+}
+
+fn expected_sheet(model: Model, host: Int) -> List<Text> {
+  comparison = expected_comparison(model, host)
+  sides = [model.baseline(), model.reports[host], model.with_admitted(host).baseline()]
+  has_pool = not model.pool().is_empty()
+  var rows: List<Text> = [
+    "kind|name|baseline|host|new_baseline|change|lost_features",
+    "host|h{host}||||{if comparison.admissible { "admissible" } else { "refused" }}|",
+  ]
+
+  for name in model.setup.limits() {
+    rows.push(row_of("limit|{name}", sides.map(side => "{side.limit(name)}"), has_pool, "lowered"))
+  }
+
+  for leaf in model.setup.leaves() {
+    rows.push(
+      row_of("leaf|leaf{leaf}", sides.map(side => mask_of(side, leaf)), has_pool, "reduced")
+    )
+  }
+
+  for n in numbers {
+    cells = sides.map(side => Text(if side.features.has(n) { "yes" } else { "no" }))
+    if model.setup.knows(n) and cells.has("yes") {
+      rows.push(row_of("feature|{name_of(n, model.setup)}", cells, has_pool, "lost"))
+    }
+  }
+
+  rows + comparison.stranded_guests.map(
+    guest => "guest|{guest.name}||||stranded|{guest.lost_features.join(" ")}"
+  )
+}
+
+fn row_of(label: Str, cells: [Text], has_pool: Bool, loss: Str) -> Text {
+  if not has_pool { return "{label}||{cells[1]}|{cells[2]}||" }
+  "{label}|{cells.join("|")}|{if cells[0] == cells[2] { "" } else { loss }}|"
+}
+
+fn expect_agreement(ann: TestClient, model: Model) {
+  expect ann.get("/catalog").body == catalog_json(model.setup)
+  expect ann.get("/baseline").body == json.encode(with_names(model.baseline(), model.setup))
+
+  guests = ann.get("/guests")
+  expect guests.int_at("guests.size") == model.guests.size
+  for at, guest in model.guests.keys().sorted() {
+    expect guests.text_at("guests.{at}.name") == "g{guest}"
+    expect guests.json_at("guests.{at}.features")
+      == json.encode(names_of(model.guests[guest], model.setup))
+  }
+
+  hosts = ann.get("/hosts")
+  for host, status in model.statuses {
+    expect hosts.text_at("hosts.{host}.status") == status
+    expect hosts.json_at("hosts.{host}.report")
+      == json.encode(model.reports.get(host).map(as_report))
+    if not model.reports.has(host) { continue }
+
+    expect ann.get("/hosts/h{host}/comparison").body
+      == json.encode(expected_comparison(model, host))
+    sheet = ann.get("/hosts/h{host}/comparison.csv").body.trim_prefix("\u{feff}")
+    expect csv.rows(sheet, ',').map(row => row.join("|")) == expected_sheet(model, host)
+  }
+}
+
+// What a processor lacks. Its limits are 2, less the shortfall.
+data Offer {
+  lacks: Number? = none,
+  also_lacks: Number? = none,
+  top_shortfall: Level = 0,
+  width_shortfall: Level = 0,
+}
+
+// Whether these are rejected depends on the catalog, apart from the first.
+type Quirk = unknown_leaf | only_leaf_0 | both_leaves | only_top | both_limits
+
+type Step =
+  | report(host: Slot, offer: Offer)
+  | odd_report(host: Slot, quirk: Quirk)
+  | admit(Slot)
+  | replace_host(Slot)
+  | start(guest: Slot, uses_one: Number?, also_uses: Number?)
+  | stop(Slot)
+  | configure(Setup)
+  | crash
+
+fn processor_of(offer: Offer, quirk: Quirk?, setup: Setup) -> Processor {
+  leaves: List<Int> = match quirk {
+    some(:unknown_leaf) => [0, 2]
+    some(:only_leaf_0) => [0]
+    some(:both_leaves) => [0, 1]
+    else => setup.leaves()
+  }
+
+  var limits = Map.of_pairs([(Text("top"), 2 - offer.top_shortfall)])
+  if quirk == :both_limits or (setup.has_width and quirk != :only_top) {
+    limits["width"] = 2 - offer.width_shortfall
+  }
+
+  features =
+    numbers.filter(n => leaves.has(leaf_of(n)) and offer.lacks != n and offer.also_lacks != n)
+  Processor { leaves, features, limits }
+}
+
+// The last host's agent is asked for its reports, and the others send theirs.
+const asked_host = 2
+
+shared type AskedAgent { answer: Text = "" }
+
+fn AskedAgent.will_answer(edit self, answer: Str) { @answer = answer }
+
+AskedAgent is Peers {
+  fn respond(edit self, _request: PeerRequest) -> FakeResponse { FakeResponse { body: @answer } }
+}
+
+with scenarios, Peers = AskedAgent {}
+
+type Run { ann: TestClient, agents: Map<Int, TestClient> = Map(), model: Model = Model {} }
+
+fn Run.register(edit self, host: Int) {
+  @agents[host] = add_host(@ann, "h{host}")
+  address = json.object().put("agent_url", peer_address("agent")).finish()
+  expect @ann.patch("/hosts/h{host}", address).status() == 200
+}
+
+fn Run.report(edit self, host: Int, sent: Processor) {
+  body = json.encode(as_report(sent))
+  reply = if host == asked_host {
+    Peers.will_answer(body)
+    @ann.post("/hosts/h{host}/collect", "")
+  } else {
+    @agents[host].put("/agent/report", body)
+  }
+
+  expect reply.status() == @model.report(host, sent)
+  if reply.status() == 200 { expect reply.text_at("status") == @model.statuses[host] }
+}
+
+fn Run.admit(edit self, host: Int) {
+  reply = @ann.post("/hosts/h{host}/admit", "")
+  if @model.reports.has(host) {
+    shown = if reply.status() == 200 { reply.body } else { reply.json_at("comparison") }
+    expect shown == json.encode(expected_comparison(@model, host))
+  }
+
+  expect reply.status() == @model.admit(host)
+}
+
+fn Run.start_guest(edit self, guest: Int, used: List<Int>) {
+  reply = add_guest(@ann, "g{guest}", names_of(used, @model.setup))
+  status = @model.start(guest, used)
+  expect reply.status() == status
+  if status == 409 and not @model.guests.has(guest) and not @model.pool().is_empty() {
+    missing = used.filter(n => not @model.baseline().features.has(n))
+    expect reply.json_at("features") == json.encode(names_of(missing, @model.setup))
+  }
+}
+
+fn Run.configure(edit self, setup: Setup) {
+  reply = @ann.put("/catalog", catalog_json(setup))
+  expect reply.status() == @model.configure(setup)
+  if reply.status() == 409 {
+    stranded = Model { ..@model, setup }.stranded()
+    expect reply.json_at("guests") == json.encode(stranded.map(guest => "g{guest}"))
+  }
+}
+
+fn Run.take_step(edit self, step: Step) {
+  match step {
+    :report(host, offer) => @report(host, processor_of(offer, none, @model.setup))
+    :odd_report(host, quirk) => @report(host, processor_of(Offer {}, quirk, @model.setup))
+    :admit(host) => @admit(host)
+    :replace_host(host) => {
+      status = @model.remove(host)
+      expect @ann.delete("/hosts/h{host}").status() == status
+      if status == 204 { @register(host) }
+    }
+    :start(guest, one, other) => @start_guest(guest, numbers.filter(n => one == n or other == n))
+    :stop(guest) => expect @ann.delete("/guests/g{guest}").status() == @model.stop(guest)
+    :configure(setup) => @configure(setup)
+    :crash => {
+      power_loss()
+      start([])
+    }
+  }
+}
+
+// After this, a guest runs, one candidate would strand it by a prerequisite, and another by a
+// limit.
+const opening: List<Step> = [
+  :configure(Setup { rules: [(2, 0)], leaf_1_needs: 2, has_width: true }),
+  :report(0, Offer {}),
+  :report(1, Offer { lacks: 0, width_shortfall: 1 }),
+  :report(2, Offer { top_shortfall: 1 }),
+  :admit(0),
+  :start(0, 1, 2),
+]
+
+fn expect_agreement_after_each(steps: [Step]) {
+  with_server(() => {
+    var run = Run { ann: log_in() }
+    for host in 0..3 { run.register(host) }
+    for step in opening { run.take_step(step) }
+    expect_agreement(run.ann, run.model)
+    for step in steps {
+      run.take_step(step)
+      expect_agreement(run.ann, run.model)
+    }
+  })
+}
+
+type Steps = List<Step> where it.size <= 40
+
+test "the server agrees with a plain model" (steps: Steps) {
+  set_time_limit(2m)
+  expect_agreement_after_each(steps)
+}
+
+// Generated steps seldom get this far.
+test "the server agrees with the model when a guest outlasts its pool and its leaf" {
+  expect_agreement_after_each([
+    :report(0, Offer { top_shortfall: 1 }),
+    :start(1, none, none),
+    :configure(Setup { lacks_leaf_1: true, is_renamed: true }),
+    :odd_report(1, :both_leaves),
+    :report(1, Offer {}),
+    :admit(1),
+    :crash,
+    :configure(Setup {}),
+    :admit(1),
+    :admit(2),
+  ])
+}
