@@ -1,4 +1,4 @@
-import server/scenarios { anonymous, wait }
+import server/scenarios { anonymous, power_loss, start, wait }
 import server/two_worlds
 import ./scenes {
   add_admitted, add_candidate, add_guest, add_host, new_agent, report_of, set_up, with_server,
@@ -75,6 +75,23 @@ test "only a host's latest key can report, until it's revoked" {
     expect ann.delete("/hosts/a/key").status() == 204
     expect second.put("/agent/report", report_of(1)).status() == 401
     expect ann.get("/hosts/a").json_at("has_key") == "false"
+  })
+}
+
+test "a key that was replaced or revoked stays that way after a power failure" {
+  with_server(() => {
+    ann = set_up()
+    (replaced, revoked) = (add_host(ann, "a"), add_host(ann, "b"))
+    current = new_agent(ann, "a")
+    expect ann.delete("/hosts/b/key").status() == 204
+
+    power_loss()
+    start([])
+    for agent in [replaced, revoked] {
+      expect agent.put("/agent/report", report_of(1)).status() == 401
+    }
+
+    expect current.put("/agent/report", report_of(1)).status() == 200
   })
 }
 

@@ -55,3 +55,27 @@ test "a faulty catalog is refused with the field at fault, and changes nothing" 
     expect ann.get("/catalog").body == saved
   })
 }
+
+fn catalog_of_size(leaves: Int, limits: Int, dependencies: Int) -> Text {
+  entries = [leaves, limits].map(size => List.filled_by(size, n => "\"n{n}\":\{}").join(","))
+  rules = List.filled(dependencies, `{"feature":"n0:1","requires":"n0:0"}`).join(",")
+  "\{\"leaves\":\{{entries[0]}},\"limits\":\{{entries[1]}},\"dependencies\":[{rules}]}"
+}
+
+test "a catalog has at most 64 leaves, 64 limits and 1,000 dependencies" with scenarios {
+  with_server(() => {
+    ann = log_in()
+    expect ann.put("/catalog", catalog_of_size(64, 64, 1_000)).status() == 200
+    expect ann.put("/catalog", catalog_of_size(65, 64, 1_000)).text_at("field") == "leaves"
+    expect ann.put("/catalog", catalog_of_size(64, 65, 1_000)).text_at("field") == "limits"
+    expect ann.put("/catalog", catalog_of_size(64, 64, 1_001)).text_at("field") == "dependencies"
+  })
+}
+
+test "a request can be 1 MiB" with scenarios {
+  with_server(() => {
+    ann = log_in()
+    expect ann.put("/catalog", `{"leaves":{}}`.pad_end(1 << 20)).status() == 200
+    expect ann.put("/catalog", `{"leaves":{}}`.pad_end((1 << 20) + 1)).status() == 413
+  })
+}

@@ -14,6 +14,7 @@ test "a guest starts only with features that the baseline has" {
     expect refused.status() == 409 and refused.json_at("features") == `["avx","sha"]`
     expect add_guest(ann, "web", ["sse", "mmx"]).text_at("field") == "features[1]"
     expect ann.post("/guests", `{"name":"web"}`).status() == 400
+    expect add_guest(ann, "a/b", []).text_at("field") == "name"
     expect ann.get("/guests/web").status() == 404
 
     expect add_guest(ann, "web", ["basic:4", "sse", "basic:0"]).status() == 201

@@ -42,6 +42,7 @@ shared type ScriptedAgent { script: List<Text> = [] }
 ScriptedAgent is Peers {
   fn respond(edit self, request: PeerRequest) -> FakeResponse {
     expect request.route == ["GET", "cpu"]
+    expect request.header("authorization") is none and request.header("cookie") is none
     FakeResponse { body: @script.remove(0) }
   }
 }
@@ -87,6 +88,16 @@ test "a host keeps its report when its agent fails" {
     set_peer("agent", each(:down, :stall, :status(500)))
     expect ann.post("/hosts/a/collect", "").status() == 502
     expect ann.get("/hosts/a").body == saved
+  })
+}
+
+test "collecting waits 10 s for the agent" with Peers = ScriptedAgent { script: [report_of(1)] } {
+  with_server(() => {
+    ann = set_up()
+    _ = add_callable_host(ann)
+    delay = each(9s, 11s)
+    set_peer("agent", :slow(delay))
+    expect ann.post("/hosts/a/collect", "").status() == if delay < 10s { 200 } else { 502 }
   })
 }
 

@@ -14,11 +14,12 @@ fn put_host(edit state: State, name: Str, status: Status, mask: u32) {
 }
 
 // Whether the rules let `caller` make this edit, when host "a" is admitted, "b" is a candidate, and
-// a guest uses a feature that only "a" has. A host's key has the host's name as its id.
+// a guest uses a feature that only "a" has. Their keys have their names as ids.
 fn is_allowed(caller: Str, make_edit: fn(edit State)) -> Bool {
   var before = State { catalog: Frozen.of(Catalog { leaves: Map.of_pairs([("basic", Leaf {})]) }) }
   put_host(edit before, "a", :admitted, 0b11)
   put_host(edit before, "b", :candidate, 0b01)
+  before.hosts.put("keyless", Host {})
   before.guests.put("web", guest_using(0b10))
 
   role = if caller == "operator" { operator_role } else { 0 }
@@ -49,6 +50,9 @@ test "an agent can only report for its own host" {
   expect not is_allowed("key:b", state => put_host(edit state, "b", :admitted, 0b11))
   expect not is_allowed("key:c", state => put_host(edit state, "c", :candidate, 0b11))
   expect not is_allowed("key:b", state => state.hosts.remove("b"))
+  expect not is_allowed("key:", state => {
+    state.hosts.put("keyless", Host { report: state.hosts.get("a")?.report })
+  })
 }
 
 test "only operators change guests and the catalog" {
@@ -62,7 +66,7 @@ test "there are at most 1,000 hosts and 20,000 guests" {
   over = each(0, 1)
   expect is_allowed(
     "operator",
-    state => for i in 2..1_000 + over { state.hosts.put("{i}", Host {}) },
+    state => for i in 3..1_000 + over { state.hosts.put("{i}", Host {}) },
   ) == (over == 0)
   expect is_allowed(
     "operator",
