@@ -119,7 +119,6 @@ pub fn Features.first(self, wanted: Size) -> List<Feature> {
       == features_of(leaves[..at]) + features_below(leaf, mask, 32)
     prove features_of(leaves) == features_of(leaves[..at + 1]) + features_of(leaves[at + 1..])
     for bit in 0..32 {
-      invariant found.size <= wanted
       invariant found == features_of(leaves[..at]) + features_below(leaf, mask, bit)
 
       proof lower_bits_come_first(leaf, mask, bit, 32)

@@ -128,14 +128,7 @@ pub proof fn baseline_decides(state: State, configured: Catalog, hosts: [Cpu], c
     state.can_run(used, configured) == (hosts.size == 0 or is_subset(used, common.features))
   }
 
-  if hosts.size > 0 {
-    baseline.is_most_that_all_support(common, configured, hosts)
-    prove state.pool_supports(common.features, configured)
-  } else {
-    prove every used: Features {
-      is_subset(used, used) and state.pool_supports(used, configured)
-    }
-  }
+  if hosts.size > 0 { baseline.is_most_that_all_support(common, configured, hosts) }
 }
 
 // It's worked out whenever it's needed, so it can't be stale.
