@@ -2,14 +2,15 @@
 
 ## Open questions about the spec
 - **What if a host that's already admitted reports fewer features,** as after a microcode update? Turning the report away would leave the baseline promising a feature that the host no longer has. So the report is saved, and if a running guest would lose a feature, the host is suspended from the pool.
+- **Should a catalog be refused while guests run in an empty pool,** as after its last host is suspended? There's no baseline to hold it to, so any valid catalog is accepted, even one that drops a leaf in use. No host can then be admitted until that leaf is configured again, or the guests that use it stop.
 - **Does a lower limit refuse a host?** Only if it costs a guest a feature. Guests list features, and not limit values.
 - **Does the highest leaf number hide the leaves above it?** The spec doesn't say that it does, so only where an operator gives a leaf a `needs`, such as `max_leaf` of at least 7.
 - **Do operators set a limit's value?** Hosts report the values, and the baseline has the lowest. Operators name each limit, and may give it a `max`, above which a report is rejected.
 - **Do agents send reports, or does the service ask for them?** The spec suggests both, and both work, with the same checks.
-- **Who is shown the comparison, and who admits?** A host asks to join by reporting. An operator sees the comparison and admits it. Its agent is told only the host's status, and nothing about guests.
+- **Who is shown the comparison, and who admits?** A host asks to join by reporting. An operator sees the comparison and admits it. Its agent is told only the host's status, and nothing about guests, though a suspension implies that some guest uses a feature that the report took away.
 
 ## Rules that must always hold
-1. No running guest is stranded: every host in the pool has every feature that any running guest uses.
+1. No running guest is stranded: every host in the pool has every feature that any running guest uses, and so does the baseline, unless the pool is empty.
 2. A host is refused exactly when the baseline that it would give lacks a feature that a running guest uses, and a refusal changes nothing.
 3. The baseline has every feature that all admitted hosts have and whose prerequisites it also has, and no others.
 4. Each limit in the baseline is the lowest value among the admitted hosts.
@@ -23,7 +24,7 @@
 - The last admitted host can't be removed while guests run. It can be suspended, and the next host then has to offer all that the guests use.
 - Guests belong to the pool. The service doesn't know which host each is on.
 - A guest can start only with features of the baseline, and they can't change while it runs.
-- A new catalog is refused if its baseline would lack a feature that a running guest uses.
+- A new catalog is refused if the pool has a host, and its baseline would lack a feature that a running guest uses.
 - A mask has 32 bits, and is sent as `0x` and up to eight hex digits. A limit is from 0 to 4,294,967,295.
 - A report may leave out a leaf, which counts as 0. It has to give every configured limit, and no other.
 - A rejected report leaves the host's last one in force, however old that is.
