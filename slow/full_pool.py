@@ -3,7 +3,8 @@
 
 Run it with the program's path in PROGRAM. It takes a few minutes.
 """
-import http.client, json, os, subprocess, tempfile, time
+import collections, http.client, json, os, subprocess, tempfile, time
+from concurrent.futures import ThreadPoolExecutor
 
 HOSTS, GUESTS, LEAVES, LIMITS, DEPENDENCIES = 1_000, 20_000, 64, 64, 1_000
 PORT = int(os.environ.get("PORT", 18080))
@@ -90,7 +91,25 @@ def fill():
     return hosts, keys
 
 
+def report_all_at_once(keys, sent):
+    def send(key):
+        own = http.client.HTTPConnection("127.0.0.1", PORT, timeout=120)
+        headers = {"content-type": "application/json", "authorization": f"Bearer {key}"}
+        own.request("PUT", "/agent/report", json.dumps(sent), headers)
+        status = own.getresponse().status
+        own.close()
+        return status
+
+    began = time.monotonic()
+    with ThreadPoolExecutor(len(keys)) as agents:
+        statuses = collections.Counter(agents.map(send, keys))
+    print(f"{len(keys):,} agents reported a change in {time.monotonic() - began:.1f} s", flush=True)
+    assert statuses == {200: len(keys)}, statuses
+
+
 def time_routes(hosts, keys):
+    report_all_at_once(keys, report("0xffffffff", "0xffffffff", limit=101))
+
     guest = {"name": "last", "features": features}
     call("POST", "/guests", guest, 201, label="start a guest")
     call("POST", "/guests", guest | {"name": "extra"}, 409, label="one guest too many")
