@@ -79,6 +79,29 @@ spec fn offers(host: Cpu, leaf: Leaf, feature: Feature) -> Bool {
     and if leaf.needs is some(needs) { host.limit(needs.limit) >= needs.at_least }
 }
 
+// Those of `wanted` that this host offers, whether or not it has their prerequisites.
+pub fn offered_by(host: Cpu, wanted: Features, catalog: Catalog) -> Features {
+  claim every feature: Feature {
+    result.has(feature) == (wanted.has(feature) and is_shared(feature, catalog, [host]))
+  }
+
+  var offered = Features {}
+  for name, mask in wanted.masks {
+    invariant every feature: Feature {
+      offered.has(feature)
+        == (wanted.has(feature)
+          and is_shared(feature, catalog, [host])
+          and not _rest.has(feature.leaf))
+    }
+
+    leaf = catalog.leaves.get(name) else continue
+    if leaf.needs is some(needs) and host.limit(needs.limit) < needs.at_least { continue }
+    offered.set_mask(name, mask & host.features.mask(name))
+  }
+
+  offered
+}
+
 fn lowest_limit(hosts: [Cpu], name: Str) -> u32 {
   require hosts.size > 0
   claim every host in hosts { result <= host.limit(name) }

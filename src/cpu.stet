@@ -70,6 +70,31 @@ pub fn Features.without(self, others: Features) -> Features {
   rest
 }
 
+// This looks up only the leaves of `self`, so call it on the smaller set.
+pub fn Features.shared_with(self, others: Features) -> Features {
+  claim every feature: Feature {
+    result.has(feature) == (@has(feature) and others.has(feature))
+  }
+
+  var shared = Features {}
+  for leaf, mask in @masks {
+    invariant every feature: Feature {
+      shared.has(feature) == (@has(feature) and others.has(feature) and not _rest.has(feature.leaf))
+    }
+
+    kept = mask & others.mask(leaf)
+    if kept != 0 { shared.set_mask(leaf, kept) }
+  }
+
+  shared
+}
+
+pub fn Features.is_empty(self) -> Bool {
+  claim result == every feature: Feature { not @has(feature) }
+
+  @fits_in(Features {})
+}
+
 // The features leaf by leaf, from the lowest bit up.
 pub spec fn Features.in_order(self) -> [Feature] {
   claim every feature: Feature { result.has(feature) == @has(feature) }

@@ -94,7 +94,7 @@ pub fn admit(edit state: State, name: Str) -> Outlook {
 // A report that fits the catalog is a fact about the host, so it's saved even if it would strand a
 // guest. The host leaves the pool instead, so that no guest is moved to it.
 pub fn record_report(edit state: State, name: Str, report: Report, now: Moment) -> Host {
-  claim if (old state).guests_can_move() { state.guests_can_move() }
+  claim if (old state).guests_fit_baseline() { state.guests_can_move() }
   claim if (old state).guests_fit_baseline() { state.guests_fit_baseline() }
   claim succeeds
     == ((old state).hosts.has(name) and reports.is_acceptable(report, (old state).catalog))
@@ -127,15 +127,12 @@ pub fn record_report(edit state: State, name: Str, report: Report, now: Moment) 
 
   var host = error.found(state.hosts.get(name))
   reported = report.to_cpu(state.catalog) catch rejection { fail rejection.to_error() }
-  is_news = host.admitted_cpu() is some(known) and known.value != reported
-  host.report = SavedReport { cpu: Frozen.of(reported), at: now }
-  state.hosts.put(name, host)
-
-  if is_news and not state.guests_stranded_under(state.catalog).is_empty() {
+  if host.admitted_cpu() is some(known) and state.change_strands_guest(known, reported) {
     host.status = :suspended
-    state.hosts.put(name, host)
   }
 
+  host.report = SavedReport { cpu: Frozen.of(reported), at: now }
+  state.hosts.put(name, host)
   host
 }
 

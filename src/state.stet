@@ -4,7 +4,7 @@ import server/saved_state { Tx }
 import server/store
 import ./baseline
 import ./catalog { Catalog }
-import ./cpu { Cpu, Features, is_subset }
+import ./cpu { Cpu, Feature, Features, is_subset }
 
 pub const operator_role = 1
 
@@ -92,6 +92,21 @@ pub spec fn State.would_strand_with(self, host: Cpu) -> Bool {
   }
 }
 
+pub spec fn State.has_in_pool(self, host: Cpu) -> Bool {
+  any name: Text { @cpu_in_pool(name) is some(found) and identical(found, host) }
+}
+
+// Whether this processor could run every guest, whatever else is in the pool.
+pub spec fn State.guests_run_on(self, host: Cpu) -> Bool {
+  every name: Text {
+    if @guests.row(name) is some(guest) {
+      any offered: Features {
+        is_subset(guest.features, offered) and baseline.supports(host, offered, @catalog)
+      }
+    }
+  }
+}
+
 pub proof fn no_guest_is_stranded_at_first() {
   claim State {}.guests_can_move()
   claim State {}.guests_fit_baseline()
@@ -172,6 +187,74 @@ pub fn State.guests_stranded_under(self, configured: Catalog) -> List<Text> {
   if pool.is_empty() { [] } else { @guests_stranded_by(common.features) }
 }
 
+// Whether a guest would lose a feature if a host in the pool went from `known` to `reported`. Every
+// agent may report the same change at once, so this follows just the features that are dropped, and
+// reads the guests only if the whole pool still has one of those.
+pub fn State.change_strands_guest(self, known: Cpu, reported: Cpu) -> Bool {
+  claim if result { not @guests_run_on(reported) }
+  claim if not result and @guests_fit_baseline() and @has_in_pool(known) {
+    not @would_strand_with(reported)
+  }
+
+  kept = baseline.offered_by(reported, known.features, @catalog)
+  var dropped = known.features.without(kept)
+  for row in @hosts.all() {
+    invariant every offered: Features, feature: Feature {
+      if @pool_supports(offered, @catalog)
+          and offered.has(feature)
+          and known.features.has(feature) {
+        kept.has(feature) or dropped.has(feature)
+      }
+    }
+
+    if row.value().admitted_cpu() is some(host) {
+      prove @cpu_in_pool(row.key()) is some(found) and identical(found, host.value)
+      dropped = baseline.offered_by(host, dropped, @catalog)
+    }
+
+    if dropped.is_empty() {
+      prove every offered: Features {
+        if @has_in_pool(known) and @pool_supports(offered, @catalog) {
+          baseline.supports(reported, offered, @catalog)
+        }
+      }
+
+      return false
+    }
+  }
+
+  alone = baseline.of(@catalog, [reported])
+  proof host_decides(self, reported, alone)
+  @any_guest_uses(known.features.without(alone.features))
+}
+
+fn State.any_guest_uses(self, features: Features) -> Bool {
+  claim result == any name: Text, feature: Feature {
+    @guests.row(name) is some(guest) and guest.features.has(feature) and features.has(feature)
+  }
+
+  @guests.all().any(row => row.read(guest => not features.shared_with(guest.features).is_empty()))
+}
+
+// Guests that fit the pool's baseline still do with another host, if they fit that host's own.
+proof fn host_decides(state: State, host: Cpu, alone: Cpu) {
+  require baseline.is_baseline(alone, state.catalog, [host])
+  claim state.guests_run_on(host) == state.guests_fit_in(alone.features)
+  claim if not state.pool_is_empty()
+      and state.guests_fit_baseline()
+      and state.guests_fit_in(alone.features) {
+    not state.would_strand_with(host)
+  }
+
+  baseline.is_most_that_all_support(alone, state.catalog, [host])
+  prove every offered: Features {
+    if not state.pool_is_empty() and state.pool_supports(offered, state.catalog) {
+      both = offered.shared_with(alone.features)
+      state.pool_supports(both, state.catalog) and baseline.supports(host, both, state.catalog)
+    }
+  }
+}
+
 pub State is saved_state.Stored {
   keeps_members = true
 
@@ -180,7 +263,7 @@ pub State is saved_state.Stored {
 
     tx.guard_rule("no running guest is stranded", guests_still_fit(before, after))
     if not tx.skips_proof {
-      proved require if before.guests_can_move() { after.guests_can_move() }
+      proved require if before.guests_fit_baseline() { after.guests_can_move() }
       proved require if before.guests_fit_baseline() { after.guests_fit_baseline() }
     }
 
@@ -220,14 +303,15 @@ pub State is saved_state.Stored {
   }
 }
 
-// Only a change to the pool or the catalog has to look at every guest.
+// Only a new catalog, a host that joins or a report that strands a guest needs the whole check.
 fn guests_still_fit(before: State, after: State) -> Bool {
-  has_same_baseline = after.catalog == before.catalog
+  takes_nothing_in_use = after.catalog == before.catalog
     and after.hosts.all_changes(before.hosts, (_, old_host, new_host) => {
-      old_host?.admitted_cpu() == new_host?.admitted_cpu()
+      reported = new_host?.admitted_cpu() else return true
+      old_host?.admitted_cpu() is some(known) and not before.change_strands_guest(known, reported)
     })
 
-  if not has_same_baseline { return after.guests_stranded_under(after.catalog).is_empty() }
+  if not takes_nothing_in_use { return after.guests_stranded_under(after.catalog).is_empty() }
 
   after.guests.all_new_values(
     before.guests,
