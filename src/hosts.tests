@@ -80,6 +80,32 @@ test "a collected report is treated as one that the agent sent"
   })
 }
 
+// Python writes a number as 13.0 after a division, and Go writes an empty map as null.
+const odd_reports: List<(Text, Bool)> = [
+  (`{"leaves":{"basic":"0x1"},"limits":{"max_leaf":13.0}}`, true),
+  (`{"leaves":{"b\u0061sic":"0xF"},"limits":{"max_leaf":-0}}`, true),
+  (`{"leaves":{},"limits":{"max_leaf":13.5}}`, false),
+  (`{"leaves":{},"limits":{"max_leaf":1e1}}`, false),
+  (`{"leaves":{},"limits":{"max_leaf":"13"}}`, false),
+  (`{"leaves":{},"limits":null}`, false),
+  (`{"leaves":{},"limits":{"max_leaf":13},"more_leaves":{"other":"0x1"}}`, false),
+  (`{"leaves":{"other":"0x1"},"leaves":{},"limits":{"max_leaf":13}}`, false),
+]
+
+test "a report's JSON is read alike whether it's sent or collected"
+    with Peers = ScriptedAgent { script: odd_reports.map(((body, _)) => body) } {
+  with_server(() => {
+    ann = set_up()
+    _ = add_callable_host(ann)
+    sender = add_admitted(ann, "b", report_of(0b1001))
+    for (body, is_report) in odd_reports {
+      expect sender.put("/agent/report", body).status() == if is_report { 200 } else { 400 }
+      expect ann.post("/hosts/a/collect", "").status() == if is_report { 200 } else { 502 }
+      expect ann.get("/hosts/a").json_at("report") == ann.get("/hosts/b").json_at("report")
+    }
+  })
+}
+
 test "a host keeps its report when its agent fails" {
   with_server(() => {
     ann = set_up()
