@@ -31,6 +31,10 @@ const report = `{"leaves":{"basic":"0x0000000f"},"limits":{"max_leaf":13}}`
 
 test "an agent's leaves are fetched" { expect fetch_from_agent(reply_with(report)) == report }
 
+test "an answer may start with a byte-order mark" {
+  expect fetch_from_agent(reply_with("\u{feff}{report}")) == report
+}
+
 test "an answer that isn't a report is refused" {
   reply = each(
     reply_with(report, "500 Oops"),
