@@ -100,6 +100,14 @@ fn set_up_callers(name: Str) -> Customer {
   expect operator.patch("/hosts/{name}-old", address).status() == 200
   expect operator.post("/hosts/{name}-old/collect", "").status() == 200
 
+  // The access test only sees a `needs` that's on the first leaf.
+  wider = scenes.sample_catalog
+    .replace(`"limits": {`, `"limits": {"width": {}, `)
+    .replace(`"basic": {`, `"basic": {"needs": {"limit": "max_leaf", "at_least": 1}, `)
+  for catalog in [wider, Text(scenes.sample_catalog)] {
+    expect operator.put("/catalog", catalog).status() == 200
+  }
+
   Customer {
     people: [operator],
     refused: [
