@@ -140,8 +140,6 @@ pub fn Features.first(self, wanted: Size) -> List<Feature> {
 
     leaf = @masks.key_at(at)
     mask = @masks.value_at(at)
-    prove features_of(leaves[..at + 1])
-      == features_of(leaves[..at]) + features_below(leaf, mask, 32)
     prove features_of(leaves) == features_of(leaves[..at + 1]) + features_of(leaves[at + 1..])
     for bit in 0..32 {
       invariant found == features_of(leaves[..at]) + features_below(leaf, mask, bit)
