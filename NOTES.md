@@ -2,12 +2,17 @@
 
 ## Open questions about the spec
 - **What if a host that's already admitted reports fewer features,** as after a microcode update? Turning the report away would leave the baseline promising a feature that the host no longer has. So the report is saved, and if a running guest would lose a feature, the host is suspended from the pool.
+- **Should an admitted host be suspended when its report is rejected?** It stays in the pool with its last accepted report, however old, and only the agent, or the operator who collected, is told. So after a leaf is dropped from the catalog or a limit is added, a host whose agent hasn't caught up can lose a feature unnoticed. Suspending it would be safer, but one catalog change could then empty the pool.
+- **Should a host have to report again before it's admitted,** if the catalog has changed? It needn't, even if its saved report has a leaf that's no longer configured, or a limit above a new `max`.
 - **Should a catalog be refused while guests run in an empty pool,** as after its last host is suspended? There's no baseline to hold it to, so any valid catalog is accepted, even one that drops a leaf in use. No host can then be admitted until that leaf is configured again, or the guests that use it stop.
 - **Does a lower limit refuse a host?** Only if it costs a guest a feature. Guests list features, and not limit values.
 - **Does the highest leaf number hide the leaves above it?** The spec doesn't say that it does, so only where an operator gives a leaf a `needs`, such as `max_leaf` of at least 7.
 - **Do operators set a limit's value?** Hosts report the values, and the baseline has the lowest. Operators name each limit, and may give it a `max`, above which a report is rejected.
 - **Do agents send reports, or does the service ask for them?** The spec suggests both, and both work, with the same checks.
 - **Who is shown the comparison, and who admits?** A host asks to join by reporting. An operator sees the comparison and admits it. Its agent is told only the host's status, and nothing about guests, though a suspension implies that some guest uses a feature that the report took away.
+- **Should removing an operator end the host keys that they made?** That would silence those agents, so the keys go on working. Someone who kept a copy can still suspend those hosts, or report features that they don't have.
+- **Should adding an operator need your password?** It doesn't, so a stolen session can add one, log in as them, and make keys without knowing yours.
+- **Should the sheet protect names that look like dates?** It puts a `'` before one that looks like a number, such as `007` or `1:5`, but a spreadsheet may read `dec-01` as a date. Marking every name with a digit would stop that, but Excel would show `'avx2`.
 
 ## Rules that must always hold
 1. No running guest is stranded: every host in the pool has every feature that any running guest uses, and so does the baseline, unless the pool is empty.
@@ -27,12 +32,11 @@
 - A new catalog is refused if the pool has a host, and its baseline would lack a feature that a running guest uses.
 - A mask has 32 bits, and is sent as `0x` and up to eight hex digits. A limit is from 0 to 4,294,967,295.
 - A report may leave out a leaf, which counts as 0. It has to give every configured limit, and no other.
-- A rejected report leaves the host's last one in force, however old that is.
-- Saved reports aren't checked again when the catalog changes. A leaf or a limit that's added later counts as 0 until the host reports it.
+- A leaf or a limit that's added to the catalog counts as 0 until the host reports it.
 - A feature is a bit of a leaf. It can be called by its name or as `leaf:bit`, and renaming it doesn't change which bit a guest uses.
 - Features that require each other stay or go together.
 - A comparison lists every stranded guest, with how many features it would lose and the names of the first 32.
-- Collecting waits 10 s for the agent, sends no credential, and follows no redirect. Its answer is dropped with 409 if the host got another report or address meanwhile.
-- A host's key works until it's replaced or revoked or the host is removed, even if the operator who made it has left.
+- Collecting waits 10 s for the agent, sends no credential, and follows no redirect. Its answer may start with a byte-order mark, and is dropped with 409 if the host got another report or address meanwhile.
+- A host's key works until it's replaced or revoked or the host is removed.
 - The name of a host, guest, leaf, feature or limit is 1 to 64 ASCII letters, digits, dots, dashes or underscores, and starts with a letter or a digit.
 - There can be 1,000 hosts, 20,000 guests, 64 leaves, 64 limits and 1,000 dependencies. A request or an agent's answer can be 1 MiB.

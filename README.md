@@ -78,7 +78,7 @@ An agent's key works only on `PUT /agent/report`. The others need an operator's 
 The proofs cover every input, for calls that return, and assume that the store's tables and the server library work as documented.
 
 Proved of every route, including any that's added later:
-- No guest is stranded: by its last accepted report, every admitted host has every feature of every running guest.
+- No guest is stranded: by its last accepted report, every admitted host has every feature of every running guest. A rejected report doesn't count, even if it shows that a feature has gone.
 - Unless the pool is empty, every running guest fits the baseline, so its features also have their prerequisites and their leaves' `needs`.
 - A running guest's features don't change, and only operators change the guests or the catalog.
 - A route takes an operator's role, apart from `POST /login` and `GET /healthz`, which are public, and `PUT /agent/report`, `POST /logout` and `POST /password`, which take a credential.
@@ -87,14 +87,14 @@ Proved of the decisions in src/baseline.stet and src/pool.stet:
 - The baseline's features are the largest set that lies in configured leaves, that every admitted host has, and that meets every dependency and every leaf's `needs`. Removing features always comes to an end. Each limit is the lowest among the admitted hosts.
 - A host that has reported is admitted exactly when the new baseline has every feature that a running guest uses. The guests that it finds stranded are exactly those that use another.
 - A report is accepted exactly when all its leaves are configured and it has just the configured limits, none above its `max`. It's then saved as it was sent. It suspends an admitted host exactly when a guest would otherwise lose a feature, and changes no other status.
-- A valid catalog is saved exactly when it strands no guest, and otherwise the guests that it finds are exactly those that it would strand.
+- A valid catalog is saved exactly when it strands no guest, and otherwise the guests that it finds are exactly those that it would strand. While the pool is empty, any valid catalog is saved, even one that drops a leaf in use.
 - A guest starts exactly when its name is free, the pool has a host and the baseline has its features. A running one can always be stopped. A host can be removed unless it's the pool's last and guests run.
 - Each of these changes only the one host, the one guest or the catalog, and a refusal changes nothing. The quotas can still refuse a guest afterward.
 
 Proved of what an operator reads, up to the values that are handed to the JSON and CSV writers:
 - Admitting a host that has reported gives 409 if a guest would be stranded, and otherwise 200.
 - The baseline and a comparison have the right masks, limits, `admissible`, lost features and stranded guests. Each guest has the number of features that it would lose, and the first 32. A feature is shown by the catalog's name for it, or else as `leaf:bit`.
-- The sheet has the right verdict, and a row for each limit, each leaf, each feature of those leaves that the baseline or the host has, and each stranded guest. Their values and `change` are right, apart from how a mask is spelled and how a guest's lost features are joined, which are only tested.
+- The sheet has the right verdict, and a row for each limit, each leaf, each feature of those leaves that the baseline or the host has, and each stranded guest. Their values and `change` are right. Spelling a mask, joining a guest's lost features, and putting the rows and columns in the file are only tested.
 
 Checked on every change as the server runs, and not proved: an agent changes only its own host's report and can't admit it, and the quotas on hosts and guests hold.
 
@@ -103,4 +103,5 @@ Only tested:
 - That every route but the public ones refuses strangers, removed operators and revoked keys, and that an agent's key works only for reporting. That test finds the routes for itself.
 - That an agent learns nothing about guests, apart from its host's status.
 - Signing in, keys, calls to agents (which are fakes), requests at the same time, and crashes and disk faults.
-- Size. test/join.py runs the built server on the largest catalog. slow/full_pool.py fills every quota too, and there the slowest request took about half a second, and the server 360 MB.
+- Size. test/join.py runs the built server on the largest catalog. slow/full_pool.py fills every quota too, and there the slowest request took about half a second, and the server 370 MB.
+- Many reports at once. In that pool, 1,000 agents reported a change in about half a second, and test/report_cost.py times each kind of change. A report that suspends its host reads the guests until it finds a stranded one, which at worst took about 30 ms.
