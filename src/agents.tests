@@ -62,6 +62,15 @@ test "a report that doesn't fit the catalog is rejected whole" {
   })
 }
 
+test "a rejection doesn't repeat a long name whole" {
+  with_server(() => {
+    agent = add_host(set_up(), "a")
+    reply = agent.put("/agent/report", report_of(1).replace("extended", "x".repeat(500_000)))
+    expect reply.status() == 422 and reply.body.size < 1_000
+    expect reply.text_at("field") == "leaves.{"x".repeat(64)}"
+  })
+}
+
 test "only a host's latest key can report, until it's revoked" {
   with_server(() => {
     ann = set_up()
