@@ -32,6 +32,7 @@
 - A new catalog is refused if the pool has a host, and its baseline would lack a feature that a running guest uses.
 - A mask has 32 bits, and is sent as `0x` and up to eight hex digits. A limit is from 0 to 4,294,967,295.
 - A report may leave out a leaf, which counts as 0. It has to give every configured limit, and no other.
+- A rejection gives only the first 64 characters of an unknown leaf's or limit's name.
 - A leaf or a limit that's added to the catalog counts as 0 until the host reports it.
 - A feature is a bit of a leaf. It can be called by its name or as `leaf:bit`, and renaming it doesn't change which bit a guest uses.
 - Features that require each other stay or go together.

@@ -64,12 +64,12 @@ pub fn Report.to_cpu(self, configured: Catalog) -> Cpu {
       if not _rest.has(other) { masks.get(other) == @leaves.get(other)?.bits }
     }
 
-    if not configured.leaves.has(leaf) { fail Rejection.unknown_leaf(leaf) }
+    if not configured.leaves.has(leaf) { fail Rejection.unknown_leaf(shortened(leaf)) }
     masks[leaf] = mask.bits
   }
 
   for name, value in @limits {
-    limit = configured.limits.get(name) else fail Rejection.unknown_limit(name)
+    limit = configured.limits.get(name) else fail Rejection.unknown_limit(shortened(name))
     if limit.max is some(most) and value > most { fail Rejection.limit_too_high(name) }
   }
 
@@ -78,6 +78,13 @@ pub fn Report.to_cpu(self, configured: Catalog) -> Cpu {
   }
 
   Cpu { features: Features { masks }, limits: @limits }
+}
+
+// A name that isn't in the catalog can be as long as the report.
+fn shortened(name: Str) -> Text {
+  var rest = name
+  for _ in 0..64 { _ = rest.next_char() }
+  name.first_bytes(name.size - rest.size)
 }
 
 pub fn Rejection.to_error(self) -> error.Error {
