@@ -1,0 +1,130 @@
+// What happens when a host's report and the catalog no longer fit each other.
+import json
+import server/scenarios {
+  FakeResponse, PeerRequest, Peers, Reply, TestClient, peer_address, power_loss, start, wait,
+}
+import ./scenes { add_admitted, add_candidate, add_guest, log_in, with_server }
+
+// This is the catalog in README.md.
+const catalog = """
+  \{
+    "leaves": \{
+      "1.ecx": \{"features": \{"aes": 25, "xsave": 26, "avx": 28}},
+      "7.0.ebx": \{"features": \{"avx2": 5}, "needs": \{"limit": "max_leaf", "at_least": 7}}
+    },
+    "limits": \{"max_leaf": \{"max": 255}},
+    "dependencies": [\{"feature": "avx", "requires": "xsave"}, \{"feature": "avx2", "requires": "avx"}]
+  }
+  """
+
+const usual = `{"leaves":{"1.ecx":"0x16000000","7.0.ebx":"0x20"},"limits":{"max_leaf":13}}`
+const without_aes = usual.replace("0x16000000", "0x14000000")
+const with_phys = usual.replace(`"limits":{`, `"limits":{"phys":46,`)
+
+fn with_leaf(report: Str, leaf: Str) -> Text {
+  report.replace(`"leaves":{`, "\"leaves\":\{\"{leaf}\":\"0x1\",")
+}
+
+// Whenever it's asked, this agent answers that its host has lost aes.
+shared type WeakenedAgent {}
+
+WeakenedAgent is Peers {
+  fn respond(edit self, _request: PeerRequest) -> FakeResponse {
+    FakeResponse { body: without_aes }
+  }
+}
+
+with scenarios, Peers = WeakenedAgent {}
+
+// An operator, and the agents of three hosts.
+data Cluster { ann: TestClient, a: TestClient, b: TestClient, c: TestClient }
+
+// Hosts a and b are admitted, c is a candidate, and a guest uses aes.
+fn with_cluster(scene: fn(Cluster)) {
+  with_server(() => {
+    ann = log_in()
+    expect ann.put("/catalog", catalog).status() == 200
+    (a, b) = (add_admitted(ann, "a", usual), add_admitted(ann, "b", usual))
+    c = add_candidate(ann, "c", usual)
+    expect add_guest(ann, "web", ["aes"]).status() == 201
+    scene(Cluster { ann, a, b, c })
+  })
+}
+
+fn add_phys(operator: TestClient) {
+  wider = catalog.replace(`"limits": {`, `"limits": {"phys": {}, `)
+  expect operator.put("/catalog", wider).status() == 200
+}
+
+fn send(agent: TestClient, report: Str) -> Reply { agent.put("/agent/report", report) }
+
+fn collect(operator: TestClient, host: Str) -> Reply {
+  address = json.object().put("agent_url", peer_address("agent")).finish()
+  expect operator.patch("/hosts/{host}", address).status() == 200
+  operator.post("/hosts/{host}/collect", "")
+}
+
+test "a host that loses a feature is suspended, though its report is rejected" {
+  with_cluster(cluster => {
+    ann = cluster.ann
+    before = ann.get("/hosts/a")
+    add_phys(ann)
+    wait(1h)
+    reply = if each(true, false) { send(cluster.a, without_aes) } else { collect(ann, "a") }
+    expect reply.status() == 422 and reply.text_at("error") == "missing_limit"
+
+    host = ann.get("/hosts/a")
+    expect host.text_at("status") == "suspended"
+    for kept in ["report", "reported_at"] { expect host.json_at(kept) == before.json_at(kept) }
+    expect host.text_at("rejected.error") == "missing_limit"
+    expect host.text_at("rejected.field") == "limits.phys"
+    expect host.text_at("rejected.at").starts_with("2027-03-01T10:00:")
+
+    power_loss()
+    start([])
+    expect ann.get("/hosts/a").body == host.body
+  })
+}
+
+test "a host that's only behind the catalog stays admitted, and an accepted report clears it" {
+  with_cluster(cluster => {
+    ann = cluster.ann
+    add_phys(ann)
+    expect send(cluster.a, without_aes).status() == 422
+    expect send(cluster.b, usual).status() == 422
+    expect ann.get("/hosts/b").text_at("status") == "admitted"
+    expect ann.get("/hosts/b").text_at("rejected.error") == "missing_limit"
+
+    expect send(cluster.b, with_phys).status() == 200
+    expect ann.get("/hosts/b").json_at("rejected") == "null"
+    expect ann.get("/baseline").int_at("limits.phys") == 46
+  })
+}
+
+test "a rejected report with a lower limit suspends its host, though no guest would lose anything" {
+  with_cluster(cluster => {
+    ann = cluster.ann
+    lower = usual.replace("13", "11")
+    reply = send(cluster.a, with_leaf(lower, "zz"))
+    expect reply.status() == 422 and reply.text_at("error") == "unknown_leaf"
+    expect ann.get("/hosts/a").text_at("status") == "suspended"
+
+    expect send(cluster.a, lower).body == `{"host":"a","status":"suspended"}`
+    expect ann.post("/hosts/a/admit", "").status() == 200
+    expect ann.get("/baseline").int_at("limits.max_leaf") == 11
+  })
+}
+
+test "a malformed report isn't a rejection, and a rejection keeps only the start of a name" {
+  with_cluster(cluster => {
+    expect send(cluster.b, usual.replace("0x16000000", "junk")).status() == 400
+    unchanged = cluster.ann.get("/hosts/b")
+    expect unchanged.text_at("status") == "admitted" and unchanged.json_at("rejected") == "null"
+
+    reply = send(cluster.b, with_leaf(usual, "x".repeat(500_000)))
+    expect reply.status() == 422 and reply.body.size < 1_000
+    host = cluster.ann.get("/hosts/b")
+    expect host.text_at("status") == "admitted"
+    expect host.text_at("rejected.field") == "leaves.{"x".repeat(64)}"
+  })
+}
