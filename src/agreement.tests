@@ -155,6 +155,13 @@ fn expect_agreement(ann: TestClient, model: Model) {
     expect hosts.text_at("hosts.{host}.status") == status
     expect hosts.json_at("hosts.{host}.report")
       == json.encode(model.reports.get(host).map(as_report))
+    if model.rejections.get(host) is some((code, field)) {
+      expect hosts.text_at("hosts.{host}.rejected.error") == code
+      expect hosts.text_at("hosts.{host}.rejected.field") == field
+    } else {
+      expect hosts.json_at("hosts.{host}.rejected") == "null"
+    }
+
     if not model.reports.has(host) { continue }
 
     expect ann.get("/hosts/h{host}/comparison").body
@@ -177,7 +184,7 @@ type Quirk = unknown_leaf | only_leaf_0 | both_leaves | only_top | both_limits
 
 type Step =
   | report(host: Slot, offer: Offer)
-  | odd_report(host: Slot, quirk: Quirk)
+  | odd_report(host: Slot, quirk: Quirk, offer: Offer)
   | admit(Slot)
   | replace_host(Slot)
   | start(guest: Slot, uses_one: Number?, also_uses: Number?)
@@ -269,7 +276,7 @@ fn Run.configure(edit self, setup: Setup) {
 fn Run.take_step(edit self, step: Step) {
   match step {
     :report(host, offer) => @report(host, processor_of(offer, none, @model.setup))
-    :odd_report(host, quirk) => @report(host, processor_of(Offer {}, quirk, @model.setup))
+    :odd_report(host, quirk, offer) => @report(host, processor_of(offer, quirk, @model.setup))
     :admit(host) => @admit(host)
     :replace_host(host) => {
       status = @model.remove(host)
@@ -323,12 +330,22 @@ test "the server agrees with the model when a guest outlasts its pool and its le
     :report(0, Offer { top_shortfall: 1 }),
     :start(1, none, none),
     :configure(Setup { lacks_leaf_1: true, is_renamed: true }),
-    :odd_report(1, :both_leaves),
+    :odd_report(1, :both_leaves, Offer {}),
     :report(1, Offer {}),
     :admit(1),
     :crash,
     :configure(Setup {}),
     :admit(1),
     :admit(2),
+  ])
+}
+
+test "the server agrees with the model on what each odd report shows of an admitted host" {
+  set_time_limit(2m)
+  offer = each(Offer {}, Offer { lacks: 3 }, Offer { width_shortfall: 1 })
+  expect_agreement_after_each([
+    :stop(0),
+    :configure(each(Setup { has_width: true, max_top: 1 }, Setup { lacks_leaf_1: true })),
+    :odd_report(0, each(Quirk.all), offer),
   ])
 }

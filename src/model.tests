@@ -39,9 +39,27 @@ pub data Processor {
 
 pub fn Processor.limit(self, name: Str) -> Int { @limits.get(name) else 0 }
 
+// Returns the code and the field of the error, if this catalog rejects the report.
+pub fn Setup.rejection_of(self, sent: Processor) -> (Text, Text)? {
+  if sent.leaves.first_where(leaf => not @leaves().has(leaf)) is some(unknown) {
+    return ("unknown_leaf", "leaves.leaf{unknown}")
+  }
+
+  if @max_top is some(most) and sent.limit("top") > most { return ("limit_too_high", "limits.top") }
+  if sent.limits.has("width") == @has_width { return none }
+  (if @has_width { "missing_limit" } else { "unknown_limit" }, "limits.width")
+}
+
+fn Setup.shows_less(self, sent: Processor, saved: Processor) -> Bool {
+  compared = saved.features.filter(n => @knows(n) or sent.leaves.has(leaf_of(n)))
+  compared.any(n => not sent.features.has(n))
+    or saved.limits.any((name, value) => sent.limits.has(name) and sent.limit(name) < value)
+}
+
 pub data Model {
   setup: Setup = Setup {},
   reports: Map<Int, Processor> = Map(),
+  rejections: Map<Int, (Text, Text)> = Map(),
   statuses: List<Text> = ["candidate", "candidate", "candidate"],
   guests: Map<Int, List<Int>> = Map(),
 }
@@ -84,10 +102,17 @@ pub fn Model.with_admitted(self, host: Int) -> Model {
 
 // This and the methods below return the status that the server should reply with.
 pub fn Model.report(edit self, host: Int, sent: Processor) -> Int {
-  if not sent.leaves.all(leaf => @setup.leaves().has(leaf)) { return 422 }
-  if sent.limits.keys() != @setup.limits() { return 422 }
-  if @setup.max_top is some(most) and sent.limit("top") > most { return 422 }
+  if @setup.rejection_of(sent) is some(rejection) {
+    @rejections[host] = rejection
+    if @statuses[host] == "admitted" and @setup.shows_less(sent, @reports[host]) {
+      @statuses[host] = "suspended"
+    }
+
+    return 422
+  }
+
   @reports[host] = sent
+  _ = @rejections.swap_remove(host)
   if not @stranded().is_empty() { @statuses[host] = "suspended" }
   200
 }
@@ -102,6 +127,7 @@ pub fn Model.remove(edit self, host: Int) -> Int {
   if @statuses[host] == "admitted" and @pool().size == 1 and not @guests.is_empty() { return 409 }
   @statuses[host] = "candidate"
   _ = @reports.swap_remove(host)
+  _ = @rejections.swap_remove(host)
   204
 }
 

@@ -96,6 +96,12 @@ pub fn admit(edit state: State, name: Str) -> Outlook {
 pub fn record_report(edit state: State, name: Str, report: Report, now: Moment) -> Host {
   claim if (old state).guests_fit_baseline() { state.guests_can_move() }
   claim if (old state).guests_fit_baseline() { state.guests_fit_baseline() }
+
+  // Whatever becomes of the report, the pool doesn't count on anything that it shows has gone.
+  claim if state.cpu_in_pool(name) is some(counted) {
+    not reports.shows_loss(report, counted, state.catalog)
+  }
+
   claim succeeds
     == ((old state).hosts.has(name) and reports.is_acceptable(report, (old state).catalog))
   claim if fails { identical(state, old state) }

@@ -2,7 +2,7 @@
 import error
 import json { Json }
 import ./catalog { Catalog }
-import ./cpu { Cpu, Features }
+import ./cpu { Cpu, Feature, Features }
 
 // A leaf's bits, written as "0x" and up to eight hex digits.
 pub data Mask { bits: u32 }
@@ -51,6 +51,19 @@ pub spec fn describes(report: Report, saved: Cpu) -> Bool {
   saved.limits == report.limits and every leaf: Text {
     saved.features.masks.get(leaf) == report.leaves.get(leaf)?.bits
   }
+}
+
+// Whether the report shows that some of `known` has gone. It says nothing of a limit that it leaves
+// out, or of a leaf that it leaves out and that isn't configured.
+pub spec fn shows_loss(report: Report, known: Cpu, configured: Catalog) -> Bool {
+  (any feature: Feature {
+    known.features.has(feature) and if report.leaves.get(feature.leaf) is some(mask) {
+      not has_bit32(mask.bits, feature.bit)
+    } else {
+      configured.leaves.has(feature.leaf)
+    }
+  })
+    or any name, value in report.limits { value < known.limit(name) }
 }
 
 // Fails with a Rejection unless the whole report fits the catalog.
