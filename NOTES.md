@@ -2,7 +2,6 @@
 
 ## Open questions about the spec
 - **What if a host that's already admitted reports fewer features,** as after a microcode update? Turning the report away would leave the baseline promising a feature that the host no longer has. So the report is saved, and if a running guest would lose a feature, the host is suspended from the pool.
-- **Should an admitted host be suspended when its report is rejected?** It stays in the pool with its last accepted report, however old, and only the agent, or the operator who collected, is told. So after a leaf is dropped from the catalog or a limit is added, a host whose agent hasn't caught up can lose a feature unnoticed. Suspending it would be safer, but one catalog change could then empty the pool.
 - **Should a host have to report again before it's admitted,** if the catalog has changed? It needn't, even if its saved report has a leaf that's no longer configured, or a limit above a new `max`.
 - **Should a catalog be refused while guests run in an empty pool,** as after its last host is suspended? There's no baseline to hold it to, so any valid catalog is accepted, even one that drops a leaf in use. No host can then be admitted until that leaf is configured again, or the guests that use it stop.
 - **Does a lower limit refuse a host?** Only if it costs a guest a feature. Guests list features, and not limit values.
@@ -21,7 +20,8 @@
 4. Each limit in the baseline is the lowest value among the admitted hosts.
 5. A report with a leaf outside the configured set is rejected whole.
 6. An agent can report only for its own host, and only operators can do anything else.
-7. A change that was acknowledged survives a crash.
+7. A change that was acknowledged survives a crash, and so does a rejection that was answered with 422.
+8. No admitted host is counted as having a bit, or a limit's value, that its latest well-formed report shows it has lost, even if that report was rejected.
 
 ## Other rules
 - A host is a `candidate`, `admitted` or `suspended`. A suspended host doesn't count toward the baseline, and only an operator can admit it again.
@@ -32,12 +32,15 @@
 - A new catalog is refused if the pool has a host, and its baseline would lack a feature that a running guest uses.
 - A mask has 32 bits, and is sent as `0x` and up to eight hex digits. A limit is from 0 to 4,294,967,295.
 - A report may leave out a leaf, which counts as 0. It has to give every configured limit, and no other.
+- A rejected report suspends an admitted host if it shows less than the saved one, whether or not a guest uses what went. That is, it lacks a saved bit of a leaf that's configured or that it gives, or has a lower value for a limit that both give. Otherwise the status stays, so a catalog change alone can't empty the pool.
+- A rejected report is judged by the catalog of its time. If it leaves out a leaf that isn't configured, the saved bits count again once that leaf is restored.
+- A malformed report, or an agent that fails, changes nothing.
 - A rejection gives only the first 64 characters of an unknown leaf's or limit's name.
 - A leaf or a limit that's added to the catalog counts as 0 until the host reports it.
 - A feature is a bit of a leaf. It can be called by its name or as `leaf:bit`, and renaming it doesn't change which bit a guest uses.
 - Features that require each other stay or go together.
 - A comparison lists every stranded guest, with how many features it would lose and the names of the first 32.
-- Collecting waits 10 s for the agent, sends no credential, and follows no redirect. Its answer may start with a byte-order mark, and is dropped with 409 if the host got another report or address meanwhile.
+- Collecting waits 10 s for the agent, sends no credential, and follows no redirect. Its answer may start with a byte-order mark, and is dropped with 409 if the host got another report, even a rejected one, or another address meanwhile.
 - A host's key works until it's replaced or revoked or the host is removed.
 - The name of a host, guest, leaf, feature or limit is 1 to 64 ASCII letters, digits, dots, dashes or underscores, and starts with a letter or a digit.
 - There can be 1,000 hosts, 20,000 guests, 64 leaves, 64 limits and 1,000 dependencies. A request or an agent's answer can be 1 MiB.

@@ -63,10 +63,10 @@ An agent's key works only on `PUT /agent/report`. The others need an operator's 
 | `GET`, `PUT /catalog` | Reads or replaces the catalog |
 | `GET /baseline` | The baseline's `leaves`, `limits` and `features` |
 | `GET`, `POST /hosts` | Lists hosts, or registers one by `name`, with an optional `agent_url` |
-| `GET`, `PATCH`, `DELETE /hosts/:name` | Shows a host, changes its `agent_url`, or removes it |
+| `GET`, `PATCH`, `DELETE /hosts/:name` | Shows a host, changes its `agent_url`, or removes it. Its `rejected` has the `error`, `field` and time (`at`) of its latest rejected report, or is null if there's been none since it last had one accepted |
 | `POST`, `DELETE /hosts/:name/key` | Replaces or revokes its agent's key. Ten minutes after logging in, a new key needs your `password` |
-| `PUT /agent/report` | Saves a report for the key's host. One that doesn't fit the catalog gets 422 |
-| `POST /hosts/:name/collect` | Fetches the same JSON from `agent_url` by GET, and saves it. If the agent fails, this gets 502 |
+| `PUT /agent/report` | Saves a report for the key's host. One that doesn't fit the catalog gets 422, and suspends an admitted host if it shows a loss |
+| `POST /hosts/:name/collect` | Fetches the same JSON from `agent_url` by GET, and treats it alike. If the agent fails, this gets 502 |
 | `GET /hosts/:name/comparison`, `…/comparison.csv` | The baseline with and without the host, the features that it would lose, and the guests that use them |
 | `POST /hosts/:name/admit` | Admits the host, or refuses with 409 `would_strand_guests`. Both replies have the comparison |
 | `GET`, `POST /guests` | Lists guests (`?limit=`, and `?from=` the last page's `next`), or records that one has started |
@@ -78,7 +78,7 @@ An agent's key works only on `PUT /agent/report`. The others need an operator's 
 The proofs cover every input, for calls that return, and assume that the store's tables and the server library work as documented.
 
 Proved of every route, including any that's added later:
-- No guest is stranded: by its last accepted report, every admitted host has every feature of every running guest. A rejected report doesn't count, even if it shows that a feature has gone.
+- No guest is stranded: by its last accepted report, every admitted host has every feature of every running guest.
 - Unless the pool is empty, every running guest fits the baseline, so its features also have their prerequisites and their leaves' `needs`.
 - A running guest's features don't change, and only operators change the guests or the catalog.
 - A route takes an operator's role, apart from `POST /login` and `GET /healthz`, which are public, and `PUT /agent/report`, `POST /logout` and `POST /password`, which take a credential.
@@ -87,9 +87,10 @@ Proved of the decisions in src/baseline.stet and src/pool.stet:
 - The baseline's features are the largest set that lies in configured leaves, that every admitted host has, and that meets every dependency and every leaf's `needs`. Removing features always comes to an end. Each limit is the lowest among the admitted hosts.
 - A host that has reported is admitted exactly when the new baseline has every feature that a running guest uses. The guests that it finds stranded are exactly those that use another.
 - A report is accepted exactly when all its leaves are configured and it has just the configured limits, none above its `max`. It's then saved as it was sent. It suspends an admitted host exactly when a guest would otherwise lose a feature, and changes no other status.
+- None of a rejected report is saved. The host gets a `rejected`, which an accepted report clears, and is suspended exactly when it was admitted and the report shows a loss. So after any report, the pool doesn't count on a bit or a limit's value that the report shows has gone. That the routes keep this change when they reply with 422, and the `error` and `field` that they give, are only tested.
 - A valid catalog is saved exactly when it strands no guest, and otherwise the guests that it finds are exactly those that it would strand. While the pool is empty, any valid catalog is saved, even one that drops a leaf in use.
 - A guest starts exactly when its name is free, the pool has a host and the baseline has its features. A running one can always be stopped. A host can be removed unless it's the pool's last and guests run.
-- Each of these changes only the one host, the one guest or the catalog, and a refusal changes nothing. The quotas can still refuse a guest afterward.
+- Each of these changes only the one host, the one guest or the catalog, and any other refusal changes nothing. The quotas can still refuse a guest afterward.
 
 Proved of what an operator reads, up to the values that are handed to the JSON and CSV writers:
 - Admitting a host that has reported gives 409 if a guest would be stranded, and otherwise 200.

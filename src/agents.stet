@@ -5,10 +5,11 @@ import server/account
 import server/api_keys
 import server/http { Created, Reply, Request, Response, SignedIn, Staff }
 import server/members
+import server/saved_state
 import server/verbs { Verbs }
 import ./pool
 import ./reports { Report }
-import ./state { database, Host, Status }
+import ./state { database, Host, State, Status }
 
 pub fn add_routes(edit router: http.Router<Text>) {
   router.with(members.slow, group => group.write("POST /hosts/:name/key", create_key))
@@ -51,9 +52,22 @@ fn revoke_key(caller: Staff<Text>, request: Request, name: Str) -> Response {
 data Receipt is Json { host: Text, status: Status }
 
 fn receive_report(caller: SignedIn<Text>, request: Request, report: Report) -> Response {
-  database.write(request, caller, (state, tx) => {
+  write_report(request, caller, (state, tx) => {
     name = api_keys.team_of(tx.members, caller) else fail error.forbidden()
     host = pool.record_report(edit state, name, report, tx.now)
+    if host.rejected is some(rejected) { return rejected.reason.to_response(request) }
     http.json_of(200, Receipt { host: name, status: host.status })
   })
+}
+
+// Makes a change that records a report, and saves it even if the report is rejected. `write`
+// discards a change that replies with a 4xx, so that one is made again by `change`, which ignores
+// the request's idempotency key. A rejected report can thus be sent again under the same key.
+pub fn write_report(
+  request: Request,
+  caller: any saved_state.Author,
+  record: saved_state.Edit<State, Response>,
+) -> Response {
+  response = database.write(request, caller, record)
+  if response.status == 422 { database.change(caller, record) } else { response }
 }

@@ -50,15 +50,35 @@ test "a report that doesn't fit the catalog is rejected whole" {
     ann = set_up()
     agent = add_host(ann, "a")
     expect agent.put("/agent/report", report_of(0xf)).status() == 200
-    saved = ann.get("/hosts/a").body
+    accepted = ann.get("/hosts/a").body
     for (body, code, field) in unfit_reports {
       reply = agent.put("/agent/report", body)
       expect reply.status() == 422
       expect reply.text_at("error") == code and reply.text_at("field") == field
+
+      host = ann.get("/hosts/a")
+      expect host.text_at("rejected.error") == code and host.text_at("rejected.field") == field
+      expect host.body.replace(host.json_at("rejected"), "null") == accepted
     }
 
+    saved = ann.get("/hosts/a").body
     for body in malformed_reports { expect agent.put("/agent/report", body).status() == 400 }
     expect ann.get("/hosts/a").body == saved
+  })
+}
+
+test "a rejected report leaves its idempotency key unused, and an accepted one uses it" {
+  with_server(() => {
+    ann = set_up()
+    agent = add_host(ann, "a")
+    retrying = agent.with_header("idempotency-key", "one key for every try")
+    expect retrying.put("/agent/report", report_of(1, max_leaf: 65)).status() == 422
+    expect retrying.put("/agent/report", report_of(1)).status() == 200
+
+    // A late repeat of the accepted report mustn't clear a newer rejection.
+    expect agent.put("/agent/report", report_of(0, max_leaf: 65)).status() == 422
+    expect retrying.put("/agent/report", report_of(1)).status() == 200
+    expect ann.get("/hosts/a").text_at("rejected.error") == "limit_too_high"
   })
 }
 

@@ -6,10 +6,11 @@ import server/api_keys
 import server/http { Created, Reply, Request, Response, Staff }
 import server/verbs { Verbs }
 import ./agent_client { Agents }
+import ./agents
 import ./names { Name }
 import ./pool
 import ./reports { Report }
-import ./state { database, Host, Status }
+import ./state { database, Host, SavedRejection, Status }
 
 pub fn add_routes(edit router: http.Router<Text>) {
   router.read("GET /hosts", list)
@@ -27,9 +28,12 @@ data HostView {
   has_key: Bool,
   report: Report?,
   reported_at: Moment?,
+  rejected: RejectionView?,
 }
 
 HostView is Json { writes_null = true }
+
+data RejectionView { error: Text, field: Text, at: Moment }
 
 fn view_of(name: Str, host: Host) -> HostView {
   HostView {
@@ -39,7 +43,13 @@ fn view_of(name: Str, host: Host) -> HostView {
     has_key: host.key_id is not none,
     report: host.report.map(saved => reports.of(saved.cpu)),
     reported_at: host.report?.at,
+    rejected: host.rejected.map(view_of_rejection),
   }
+}
+
+fn view_of_rejection(saved: SavedRejection) -> RejectionView {
+  failure = saved.reason.to_error()
+  RejectionView { error: failure.client_code(), field: error.field_of(failure), at: saved.at }
 }
 
 data HostList is Json { hosts: List<HostView> }
@@ -87,14 +97,18 @@ fn collect(caller: Staff<Text>, request: Request, name: Str) -> Response {
     asked.agent_url else fail error.conflict("The host has no agent_url.", code: "no_agent_url")
   report = settings.Given<Agents>.get().fetch_report(address)
 
-  database.write(request, caller, (state, tx) => {
-    // A slow answer mustn't replace a newer report, or be saved for another machine.
+  agents.write_report(request, caller, (state, tx) => {
+    // A slow answer mustn't replace a newer report or rejection, or be saved for another machine.
     current = error.found(state.hosts.get(name))
-    if current.report != asked.report or current.agent_url != asked.agent_url {
+    if current.report != asked.report
+        or current.rejected != asked.rejected
+        or current.agent_url != asked.agent_url {
       fail error.conflict("The host changed while its agent was being asked.", code: "changed")
     }
 
-    http.json_of(200, view_of(name, pool.record_report(edit state, name, report, tx.now)))
+    host = pool.record_report(edit state, name, report, tx.now)
+    if host.rejected is some(rejected) { return rejected.reason.to_response(request) }
+    http.json_of(200, view_of(name, host))
   })
 }
 

@@ -62,7 +62,7 @@ test "a collected report is treated as one that the agent sent"
     with Peers = ScriptedAgent {
       script: [
         report_of(0b1011),
-        `{"leaves":{"other":"0x1"},"limits":{"max_leaf":7}}`,
+        `{"leaves":{"basic":"0xf","other":"0x1"},"limits":{"max_leaf":13}}`,
         report_of(0b0001),
       ],
     } {
@@ -148,6 +148,25 @@ test "a slow answer isn't saved after a newer report or a new address"
 
     expect meanwhile.status() == 200 and collected.text_at("error") == "changed"
     expect baseline_features(ann) == `["sse","aes"]`
+  })
+}
+
+test "a slow answer doesn't clear a newer rejection"
+    with Peers = ScriptedAgent { script: [report_of(0b1001)] } {
+  with_server(() => {
+    ann = set_up()
+    agent = add_callable_host(ann)
+    set_peer("agent", :slow(5s))
+    (collected, meanwhile) = tasks.all(
+      () => ann.post("/hosts/a/collect", ""),
+      () => {
+        wait(2s)
+        agent.put("/agent/report", report_of(0b0001, max_leaf: 65))
+      },
+    )
+
+    expect meanwhile.status() == 422 and collected.text_at("error") == "changed"
+    expect ann.get("/hosts/a").text_at("rejected.error") == "limit_too_high"
   })
 }
 

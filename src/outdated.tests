@@ -1,5 +1,6 @@
 // What happens when a host's report and the catalog no longer fit each other.
 import json
+import tasks
 import server/scenarios {
   FakeResponse, PeerRequest, Peers, Reply, TestClient, peer_address, power_loss, start, wait,
 }
@@ -126,5 +127,24 @@ test "a malformed report isn't a rejection, and a rejection keeps only the start
     host = cluster.ann.get("/hosts/b")
     expect host.text_at("status") == "admitted"
     expect host.text_at("rejected.field") == "leaves.{"x".repeat(64)}"
+  })
+}
+
+test "whatever fails, a host whose loss was answered with 422 is out of the pool" {
+  set_time_limit(2m)
+  with_cluster(cluster => {
+    ann = cluster.ann
+    add_phys(ann)
+    (reply, _) = simulate(
+      () => tasks.all(() => send(cluster.a, without_aes), () => ann.put("/catalog", catalog))
+    )
+
+    // The report is rejected or accepted, depending on which catalog it meets.
+    host = ann.get("/hosts/a")
+    is_rejected = host.json_at("rejected") != "null"
+    is_saved = host.json_at("report").contains("0x14000000")
+    expect (host.text_at("status") == "suspended") == (is_rejected or is_saved)
+    if reply.end is :status(422) { expect is_rejected and not is_saved }
+    if reply.end is :status(200) { expect is_saved and not is_rejected }
   })
 }

@@ -4,7 +4,7 @@ import ./baseline
 import ./catalog { Catalog }
 import ./cpu { Cpu, Features, is_subset }
 import ./reports { Report }
-import ./state { Guest, Host, SavedReport, State, baseline_decides }
+import ./state { Guest, Host, SavedRejection, SavedReport, State, baseline_decides }
 
 // What admitting a host would do. `stranded` has the names of guests.
 pub data Outlook { host: Cpu, before: Cpu, after: Cpu, stranded: List<Text>, is_first_host: Bool }
@@ -92,7 +92,8 @@ pub fn admit(edit state: State, name: Str) -> Outlook {
 }
 
 // A report that fits the catalog is a fact about the host, so it's saved even if it would strand a
-// guest. The host leaves the pool instead, so that no guest is moved to it.
+// guest. The host leaves the pool instead, so that no guest is moved to it. One that doesn't fit
+// can't be saved, so the host leaves for any loss that it shows, and the result has a `rejected`.
 pub fn record_report(edit state: State, name: Str, report: Report, now: Moment) -> Host {
   claim if (old state).guests_fit_baseline() { state.guests_can_move() }
   claim if (old state).guests_fit_baseline() { state.guests_fit_baseline() }
@@ -102,24 +103,31 @@ pub fn record_report(edit state: State, name: Str, report: Report, now: Moment) 
     not reports.shows_loss(report, counted, state.catalog)
   }
 
-  claim succeeds
-    == ((old state).hosts.has(name) and reports.is_acceptable(report, (old state).catalog))
+  claim succeeds == (old state).hosts.has(name)
   claim if fails { identical(state, old state) }
-  claim if succeeds {
-    state.hosts.row(name)?.report is some(saved) and reports.describes(report, saved.cpu.value)
-  }
-
   claim changes_only_host(old state, state, name)
   claim if succeeds {
-    (old state).hosts.row(name) is some(known)
-      and state.hosts.row(name) is some(saved)
+    state.hosts.row(name) is some(saved)
       and identical(saved, result)
-      and identical(saved, Host { ..known, status: result.status, report: result.report })
-      and result.report?.at == now
+      and (result.rejected is none) == reports.is_acceptable(report, state.catalog)
   }
 
-  // The only change of status is a suspension, and that's exactly when a guest would be stranded.
+  claim if succeeds and result.rejected is none {
+    (old state).hosts.row(name) is some(known)
+      and identical(result, Host {
+        ..known,
+        status: result.status,
+        report: result.report,
+        rejected: none,
+      })
+      and result.report is some(saved)
+      and reports.describes(report, saved.cpu.value)
+      and saved.at == now
+  }
+
+  // An accepted report only suspends its host, and does so exactly when a guest would be stranded.
   claim if succeeds
+      and result.rejected is none
       and (old state).hosts.row(name) is some(known)
       and result.report is some(saved) {
     if known.status is not :admitted {
@@ -131,13 +139,36 @@ pub fn record_report(edit state: State, name: Str, report: Report, now: Moment) 
     }
   }
 
+  // None of a rejected report is saved, and it suspends its host exactly when it shows a loss.
+  claim if succeeds and result.rejected is some(rejected) {
+    (old state).hosts.row(name) is some(known)
+      and identical(result, Host { ..known, status: result.status, rejected })
+      and rejected.at == now
+      and if (old state).cpu_in_pool(name) is some(counted)
+          and reports.shows_loss(report, counted, state.catalog) {
+            result.status is :suspended
+          } else {
+            result.status == known.status
+          }
+  }
+
   var host = error.found(state.hosts.get(name))
-  reported = report.to_cpu(state.catalog) catch rejection { fail rejection.to_error() }
+  reported = report.to_cpu(state.catalog) catch reason {
+    if host.admitted_cpu() is some(known) and report.shows_less_than(known, state.catalog) {
+      host.status = :suspended
+    }
+
+    host.rejected = SavedRejection { reason, at: now }
+    state.hosts.put(name, host)
+    return host
+  }
+
   if host.admitted_cpu() is some(known) and state.change_strands_guest(known, reported) {
     host.status = :suspended
   }
 
   host.report = SavedReport { cpu: Frozen.of(reported), at: now }
+  host.rejected = none
   state.hosts.put(name, host)
   host
 }

@@ -1,6 +1,7 @@
 // What an agent says about its host's processor, and the checks that it has to pass.
 import error
 import json { Json }
+import server/http { Request, Response }
 import ./catalog { Catalog }
 import ./cpu { Cpu, Feature, Features }
 
@@ -57,13 +58,47 @@ pub spec fn describes(report: Report, saved: Cpu) -> Bool {
 // out, or of a leaf that it leaves out and that isn't configured.
 pub spec fn shows_loss(report: Report, known: Cpu, configured: Catalog) -> Bool {
   (any feature: Feature {
-    known.features.has(feature) and if report.leaves.get(feature.leaf) is some(mask) {
-      not has_bit32(mask.bits, feature.bit)
-    } else {
-      configured.leaves.has(feature.leaf)
+    known.features.has(feature) and denies(report, feature, configured)
+  }) or any name, value in report.limits { value < known.limit(name) }
+}
+
+spec fn denies(report: Report, feature: Feature, configured: Catalog) -> Bool {
+  if report.leaves.get(feature.leaf) is some(mask) {
+    not has_bit32(mask.bits, feature.bit)
+  } else {
+    configured.leaves.has(feature.leaf)
+  }
+}
+
+pub fn Report.shows_less_than(self, known: Cpu, configured: Catalog) -> Bool {
+  claim result == shows_loss(self, known, configured)
+
+  not @lost_from(known.features, configured).is_empty()
+    or known.limits.any((name, saved) => @limits.get(name) is some(value) and value < saved)
+}
+
+fn Report.lost_from(self, known: Features, configured: Catalog) -> Features {
+  claim every feature: Feature {
+    result.has(feature) == (known.has(feature) and denies(self, feature, configured))
+  }
+
+  var lost = Features {}
+  for leaf, saved in known.masks {
+    invariant every feature: Feature {
+      lost.has(feature)
+        == (known.has(feature)
+          and denies(self, feature, configured)
+          and not _rest.has(feature.leaf))
     }
-  })
-    or any name, value in report.limits { value < known.limit(name) }
+
+    if @leaves.get(leaf) is some(mask) {
+      lost.set_mask(leaf, saved & ~mask.bits)
+    } else if configured.leaves.has(leaf) {
+      lost.set_mask(leaf, saved)
+    }
+  }
+
+  lost
 }
 
 // Fails with a Rejection unless the whole report fits the catalog.
@@ -121,4 +156,8 @@ pub fn Rejection.to_error(self) -> error.Error {
   }
 
   error.with_field(failure, field)
+}
+
+pub fn Rejection.to_response(self, request: Request) -> Response {
+  http.coded_errors(request, @to_error())
 }

@@ -5,18 +5,20 @@ import server/store
 import ./baseline
 import ./catalog { Catalog }
 import ./cpu { Cpu, Feature, Features, is_subset }
+import ./reports { Rejection }
 
 pub const operator_role = 1
 
 // Only an admitted host counts toward the baseline. A suspended one was admitted, until it reported
-// a processor that would strand a guest.
+// a processor that would strand a guest, or showed a loss in a report that was rejected.
 pub type Status is Json = candidate | admitted | suspended
 
 pub data Host {
   status: Status = :candidate,
   report: SavedReport? = none,
-  key_id: Text? = none,     // the key that its agent sends reports with
-  agent_url: Text? = none,  // where its agent can be asked for one
+  rejected: SavedRejection? = none,  // why its latest well-formed report isn't the saved one
+  key_id: Text? = none,              // the key that its agent sends reports with
+  agent_url: Text? = none,           // where its agent can be asked for one
 } where status is :candidate or report is not none
 
 // Returns none unless the host is in the pool.
@@ -25,6 +27,7 @@ pub fn Host.admitted_cpu(self) -> Frozen<Cpu>? {
 }
 
 pub data SavedReport { cpu: Frozen<Cpu>, at: Moment }
+pub data SavedRejection { reason: Rejection, at: Moment }
 
 // A guest has a row for as long as it's running.
 pub data Guest { features: Features, started_at: Moment }
@@ -324,6 +327,7 @@ fn is_own_report(caller_id: Str, old_host: Host?, new_host: Host?) -> Bool {
   (some(before), some(after)) = (old_host, new_host) else return false
   key_id = before.key_id else return false
   caller_id == "key:{key_id}"
-    and after == Host { ..before, report: after.report, status: after.status }
+    and after
+      == Host { ..before, report: after.report, rejected: after.rejected, status: after.status }
     and (after.status == before.status or (before.status, after.status) is (:admitted, :suspended))
 }
