@@ -4,7 +4,7 @@ import tasks
 import server/scenarios {
   FakeResponse, PeerRequest, Peers, Reply, TestClient, peer_address, power_loss, start, wait,
 }
-import ./scenes { add_admitted, add_candidate, add_guest, log_in, with_server }
+import ./scenes { add_admitted, add_candidate, add_guest, add_host, log_in, with_server }
 
 // This is the catalog in README.md.
 const catalog = """
@@ -65,6 +65,19 @@ fn collect(operator: TestClient, host: Str) -> Reply {
   operator.post("/hosts/{host}/collect", "")
 }
 
+fn expect_outdated(operator: TestClient, host: Str) {
+  before = operator.get("/hosts").body
+  for reply in [
+    operator.post("/hosts/{host}/admit", ""),
+    operator.get("/hosts/{host}/comparison"),
+    operator.get("/hosts/{host}/comparison.csv"),
+  ] {
+    expect reply.status() == 409 and reply.text_at("error") == "report_outdated"
+  }
+
+  expect operator.get("/hosts").body == before
+}
+
 test "a host that loses a feature is suspended, though its report is rejected" {
   with_cluster(cluster => {
     ann = cluster.ann
@@ -109,6 +122,7 @@ test "a rejected report with a lower limit suspends its host, though no guest wo
     reply = send(cluster.a, with_leaf(lower, "zz"))
     expect reply.status() == 422 and reply.text_at("error") == "unknown_leaf"
     expect ann.get("/hosts/a").text_at("status") == "suspended"
+    expect_outdated(ann, "a")
 
     expect send(cluster.a, lower).body == `{"host":"a","status":"suspended"}`
     expect ann.post("/hosts/a/admit", "").status() == 200
@@ -127,6 +141,41 @@ test "a malformed report isn't a rejection, and a rejection keeps only the start
     host = cluster.ann.get("/hosts/b")
     expect host.text_at("status") == "admitted"
     expect host.text_at("rejected.field") == "leaves.{"x".repeat(64)}"
+  })
+}
+
+test "a host that last reported before a limit was configured has to report again" {
+  with_cluster(cluster => {
+    ann = cluster.ann
+    add_phys(ann)
+    expect send(cluster.a, without_aes).status() == 422
+    expect send(cluster.b, with_phys).status() == 200
+
+    expect_outdated(ann, "c")
+    expect ann.get("/baseline").int_at("limits.phys") == 46
+    expect send(cluster.c, with_phys).status() == 200
+    expect ann.post("/hosts/c/admit", "").status() == 200
+  })
+}
+
+test "an outdated report counts before guests do, but not for a host that's admitted or has none" {
+  with_cluster(cluster => {
+    ann = cluster.ann
+    expect send(cluster.c, without_aes).status() == 200
+    add_phys(ann)
+    expect_outdated(ann, "c")
+
+    expect send(cluster.b, usual).status() == 422
+    admitted = ann.get("/hosts/b").body
+    expect ann.post("/hosts/b/admit", "").status() == 200
+    for page in ["comparison", "comparison.csv"] {
+      expect ann.get("/hosts/b/{page}").status() == 200
+    }
+
+    expect ann.get("/hosts/b").body == admitted
+
+    expect send(add_host(ann, "d"), usual).status() == 422
+    expect ann.post("/hosts/d/admit", "").text_at("error") == "no_report"
   })
 }
 
