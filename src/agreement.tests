@@ -162,7 +162,14 @@ fn expect_agreement(ann: TestClient, model: Model) {
       expect hosts.json_at("hosts.{host}.rejected") == "null"
     }
 
-    if not model.reports.has(host) { continue }
+    if model.obstacle(host) is some(code) {
+      for page in ["comparison", "comparison.csv"] {
+        refusal = ann.get("/hosts/h{host}/{page}")
+        expect refusal.status() == 409 and refusal.text_at("error") == code
+      }
+
+      continue
+    }
 
     expect ann.get("/hosts/h{host}/comparison").body
       == json.encode(expected_comparison(model, host))
@@ -246,7 +253,9 @@ fn Run.report(edit self, host: Int, sent: Processor) {
 
 fn Run.admit(edit self, host: Int) {
   reply = @ann.post("/hosts/h{host}/admit", "")
-  if @model.reports.has(host) {
+  if @model.obstacle(host) is some(code) {
+    expect reply.text_at("error") == code
+  } else {
     shown = if reply.status() == 200 { reply.body } else { reply.json_at("comparison") }
     expect shown == json.encode(expected_comparison(@model, host))
   }

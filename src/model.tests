@@ -100,6 +100,14 @@ pub fn Model.with_admitted(self, host: Int) -> Model {
   next
 }
 
+// The error that stops this host from being compared or admitted, whatever guests run.
+pub fn Model.obstacle(self, host: Int) -> Text? {
+  saved = @reports.get(host) else return "no_report"
+  if @statuses[host] == "admitted" { return none }
+  if @rejections.has(host) or @setup.rejection_of(saved) is not none { return "report_outdated" }
+  none
+}
+
 // This and the methods below return the status that the server should reply with.
 pub fn Model.report(edit self, host: Int, sent: Processor) -> Int {
   if @setup.rejection_of(sent) is some(rejection) {
@@ -118,7 +126,7 @@ pub fn Model.report(edit self, host: Int, sent: Processor) -> Int {
 }
 
 pub fn Model.admit(edit self, host: Int) -> Int {
-  if not @reports.has(host) or not @with_admitted(host).stranded().is_empty() { return 409 }
+  if @obstacle(host) is not none or not @with_admitted(host).stranded().is_empty() { return 409 }
   @statuses[host] = "admitted"
   200
 }

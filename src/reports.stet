@@ -42,10 +42,20 @@ pub type Rejection =
 // A report may leave out a leaf that its processor doesn't have, but needs every limit.
 pub spec fn is_acceptable(report: Report, configured: Catalog) -> Bool {
   (every leaf, _ in report.leaves { configured.leaves.has(leaf) })
-    and (every name, value in report.limits {
-      configured.limits.get(name) is some(limit) and if limit.max is some(most) { value <= most }
-    })
-    and (every name, _ in configured.limits { report.limits.has(name) })
+    and are_allowed(report.limits, configured)
+}
+
+// Whether a report of this processor would be accepted.
+pub spec fn is_reportable(host: Cpu, configured: Catalog) -> Bool {
+  (every leaf, _ in host.features.masks { configured.leaves.has(leaf) })
+    and are_allowed(host.limits, configured)
+}
+
+spec fn are_allowed(limits: Map<Text, u32>, configured: Catalog) -> Bool {
+  (every name, value in limits {
+    configured.limits.get(name) is some(limit) and if limit.max is some(most) { value <= most }
+  })
+    and (every name, _ in configured.limits { limits.has(name) })
 }
 
 pub spec fn describes(report: Report, saved: Cpu) -> Bool {

@@ -60,6 +60,14 @@ pub spec fn State.guests_can_move(self) -> Bool {
   }
 }
 
+// Whether this host's latest well-formed report was accepted, and still would be.
+pub spec fn State.is_up_to_date(self, name: Text) -> Bool {
+  @hosts.row(name) is some(host)
+    and host.rejected is none
+    and host.report is some(report)
+    and reports.is_reportable(report.cpu.value, @catalog)
+}
+
 pub spec fn State.pool_is_empty(self) -> Bool {
   every name: Text { @cpu_in_pool(name) is none }
 }
@@ -268,6 +276,13 @@ pub State is saved_state.Stored {
     if not tx.skips_proof {
       proved require if before.guests_fit_baseline() { after.guests_can_move() }
       proved require if before.guests_fit_baseline() { after.guests_fit_baseline() }
+
+      // No host joins the pool on a report that's known to be out of date.
+      proved require every name: Text {
+        if before.cpu_in_pool(name) is none and after.cpu_in_pool(name) is not none {
+          before.is_up_to_date(name) and after.is_up_to_date(name)
+        }
+      }
     }
 
     same_features = guests.all_changes(before.guests, (_, old_guest, new_guest) => {
