@@ -2,7 +2,6 @@
 
 ## Open questions about the spec
 - **What if a host that's already admitted reports fewer features,** as after a microcode update? Turning the report away would leave the baseline promising a feature that the host no longer has. So the report is saved, and if a running guest would lose a feature, the host is suspended from the pool.
-- **Should a host have to report again before it's admitted,** if the catalog has changed? It needn't, even if its saved report has a leaf that's no longer configured, or a limit above a new `max`.
 - **Should a catalog be refused while guests run in an empty pool,** as after its last host is suspended? There's no baseline to hold it to, so any valid catalog is accepted, even one that drops a leaf in use. No host can then be admitted until that leaf is configured again, or the guests that use it stop.
 - **Does a lower limit refuse a host?** Only if it costs a guest a feature. Guests list features, and not limit values.
 - **Does the highest leaf number hide the leaves above it?** The spec doesn't say that it does, so only where an operator gives a leaf a `needs`, such as `max_leaf` of at least 7.
@@ -15,7 +14,7 @@
 
 ## Rules that must always hold
 1. No running guest is stranded: every host in the pool has every feature that any running guest uses, and so does the baseline, unless the pool is empty.
-2. A host is refused exactly when the baseline that it would give lacks a feature that a running guest uses, and a refusal changes nothing.
+2. A host joins the pool only if its latest well-formed report was accepted and fits the current catalog. Such a host is refused exactly when the baseline that it would give lacks a feature that a running guest uses, and a refusal changes nothing.
 3. The baseline has every feature that all admitted hosts have and whose prerequisites it also has, and no others.
 4. Each limit in the baseline is the lowest value among the admitted hosts.
 5. A report with a leaf outside the configured set is rejected whole.
@@ -25,6 +24,7 @@
 
 ## Other rules
 - A host is a `candidate`, `admitted` or `suspended`. A suspended host doesn't count toward the baseline, and only an operator can admit it again.
+- A candidate or suspended host has to report again if it has a `rejected`, or if the catalog would reject its saved report. Until then, admitting it, its comparison and its sheet get 409 `report_outdated`, before guests are considered. A host with no saved report gets `no_report` instead, and one that's admitted gets neither.
 - An empty pool's baseline has no features and no limits, and no guest can start in it.
 - The last admitted host can't be removed while guests run. It can be suspended, and the next host then has to offer all that the guests use.
 - Guests belong to the pool. The service doesn't know which host each is on.
@@ -36,7 +36,7 @@
 - A rejected report is judged by the catalog of its time. If it leaves out a leaf that isn't configured, the saved bits count again once that leaf is restored.
 - A malformed report, or an agent that fails, changes nothing.
 - A rejection gives only the first 64 characters of an unknown leaf's or limit's name.
-- A leaf or a limit that's added to the catalog counts as 0 until the host reports it.
+- A leaf that's added to the catalog counts as 0 until the host reports it, and so does a new limit for a host that's already admitted.
 - A feature is a bit of a leaf. It can be called by its name or as `leaf:bit`, and renaming it doesn't change which bit a guest uses.
 - Features that require each other stay or go together.
 - A comparison lists every stranded guest, with how many features it would lose and the names of the first 32.

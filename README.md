@@ -68,7 +68,7 @@ An agent's key works only on `PUT /agent/report`. The others need an operator's 
 | `PUT /agent/report` | Saves a report for the key's host. One that doesn't fit the catalog gets 422, and suspends an admitted host if it shows a loss |
 | `POST /hosts/:name/collect` | Fetches the same JSON from `agent_url` by GET, and treats it alike. If the agent fails, this gets 502 |
 | `GET /hosts/:name/comparison`, `…/comparison.csv` | The baseline with and without the host, the features that it would lose, and the guests that use them |
-| `POST /hosts/:name/admit` | Admits the host, or refuses with 409 `would_strand_guests`. Both replies have the comparison |
+| `POST /hosts/:name/admit` | Admits the host, or refuses with 409 `would_strand_guests`. Both replies have the comparison. A host that has to report again gets 409 `report_outdated`, here and for its comparison |
 | `GET`, `POST /guests` | Lists guests (`?limit=`, and `?from=` the last page's `next`), or records that one has started |
 | `GET`, `DELETE /guests/:name` | Shows a guest, or records that it has stopped |
 | `GET`, `POST /operators`, `DELETE /operators/:id` | Lists operators, adds one by `name` and `password`, or removes another |
@@ -80,12 +80,14 @@ The proofs cover every input, for calls that return, and assume that the store's
 Proved of every route, including any that's added later:
 - No guest is stranded: by its last accepted report, every admitted host has every feature of every running guest.
 - Unless the pool is empty, every running guest fits the baseline, so its features also have their prerequisites and their leaves' `needs`.
+- A host joins the pool only if it has no `rejected`, and the current catalog would accept its saved report.
 - A running guest's features don't change, and only operators change the guests or the catalog.
 - A route takes an operator's role, apart from `POST /login` and `GET /healthz`, which are public, and `PUT /agent/report`, `POST /logout` and `POST /password`, which take a credential.
 
 Proved of the decisions in src/baseline.stet and src/pool.stet:
 - The baseline's features are the largest set that lies in configured leaves, that every admitted host has, and that meets every dependency and every leaf's `needs`. Removing features always comes to an end. Each limit is the lowest among the admitted hosts.
-- A host that has reported is admitted exactly when the new baseline has every feature that a running guest uses. The guests that it finds stranded are exactly those that use another.
+- A host can be compared or admitted exactly when it's already in the pool, or has no `rejected` and a saved report that the catalog would accept. Which error the others get is only tested.
+- Such a host is admitted exactly when the new baseline has every feature that a running guest uses. The guests that it finds stranded are exactly those that use another.
 - A report is accepted exactly when all its leaves are configured and it has just the configured limits, none above its `max`. It's then saved as it was sent. It suspends an admitted host exactly when a guest would otherwise lose a feature, and changes no other status.
 - None of a rejected report is saved. The host gets a `rejected`, which an accepted report clears, and is suspended exactly when it was admitted and the report shows a loss. So after any report, the pool doesn't count on a bit or a limit's value that the report shows has gone. That the routes keep this change when they reply with 422, and the `error` and `field` that they give, are only tested.
 - A valid catalog is saved exactly when it strands no guest, and otherwise the guests that it finds are exactly those that it would strand. While the pool is empty, any valid catalog is saved, even one that drops a leaf in use.
@@ -93,7 +95,7 @@ Proved of the decisions in src/baseline.stet and src/pool.stet:
 - Each of these changes only the one host, the one guest or the catalog, and any other refusal changes nothing. The quotas can still refuse a guest afterward.
 
 Proved of what an operator reads, up to the values that are handed to the JSON and CSV writers:
-- Admitting a host that has reported gives 409 if a guest would be stranded, and otherwise 200.
+- Admitting such a host gives 409 if a guest would be stranded, and otherwise 200.
 - The baseline and a comparison have the right masks, limits, `admissible`, lost features and stranded guests. Each guest has the number of features that it would lose, and the first 32. A feature is shown by the catalog's name for it, or else as `leaf:bit`.
 - The sheet has the right verdict, and a row for each limit, each leaf, each feature of those leaves that the baseline or the host has, and each stranded guest. Their values and `change` are right. Spelling a mask, joining a guest's lost features, and putting the rows and columns in the file are only tested.
 

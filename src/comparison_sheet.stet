@@ -63,7 +63,7 @@ fn write_rows(edit writer: csv.Writer, rows: [Row]) {
 }
 
 fn sheet_of(state: State, name: Str) -> Sheet {
-  claim succeeds == (state.hosts.row(name)?.report is not none)
+  claim succeeds == pool.has_outlook(state, name)
   claim if succeeds {
     any outlook: Outlook {
       outlook.is_true_of(state, name) and result.shows(state, name, outlook)

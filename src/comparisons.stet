@@ -125,7 +125,7 @@ fn show_comparison(_: Staff<Text>, request: Request, name: Str) -> Comparison {
 }
 
 fn compare(state: State, name: Str) -> Comparison {
-  claim succeeds == (state.hosts.row(name)?.report is not none)
+  claim succeeds == pool.has_outlook(state, name)
   claim if succeeds { result.is_true_of(state, name) }
 
   comparison_of(state, pool.outlook(state, name))
@@ -141,12 +141,14 @@ fn answer_admission(edit state: State, name: Str) -> Response {
   claim if (old state).guests_can_move() { state.guests_can_move() }
   claim if (old state).guests_fit_baseline() { state.guests_fit_baseline() }
   claim pool.changes_only_host(old state, state, name)
-  claim if (old state).hosts.row(name)?.report is not some(report) {
-    fails
-  } else if (old state).would_strand_with(report.cpu.value) {
-    succeeds and result.status == 409 and identical(state, old state)
-  } else {
-    succeeds and result.status == 200 and state.cpu_in_pool(name) is not none
+  claim succeeds == pool.has_outlook(old state, name)
+  claim if fails { identical(state, old state) }
+  claim if succeeds and (old state).hosts.row(name)?.report is some(report) {
+    if (old state).would_strand_with(report.cpu.value) {
+      result.status == 409 and identical(state, old state)
+    } else {
+      result.status == 200 and state.cpu_in_pool(name) is not none
+    }
   }
 
   claim before http.json_of<Comparison>(_, sent) {

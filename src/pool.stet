@@ -22,8 +22,13 @@ pub spec fn Outlook.is_true_of(self, state: State, name: Text) -> Bool {
     }
 }
 
+// Whether a host can be compared with the baseline, and so be admitted.
+pub spec fn has_outlook(state: State, name: Text) -> Bool {
+  state.cpu_in_pool(name) is not none or state.is_up_to_date(name)
+}
+
 pub fn outlook(state: State, name: Str) -> Outlook {
-  claim succeeds == (state.hosts.row(name)?.report is not none)
+  claim succeeds == has_outlook(state, name)
   claim if succeeds { result.is_true_of(state, name) }
   claim if succeeds {
     result.stranded.is_empty() != state.would_strand_with(result.host)
@@ -32,6 +37,10 @@ pub fn outlook(state: State, name: Str) -> Outlook {
   host = error.found(state.hosts.get(name))
   report =
     host.report else fail error.conflict("The host's agent hasn't reported yet.", code: "no_report")
+  is_outdated = host.rejected is not none or not reports.would_accept(report.cpu, state.catalog)
+  if is_outdated and host.status is not :admitted {
+    fail error.conflict("The host's agent has to report again.", code: "report_outdated")
+  }
 
   var hosts = state.admitted_cpus()
   before = baseline.of(state.catalog, hosts)
@@ -61,7 +70,7 @@ spec fn changes_only_guest(before: State, after: State, name: Text) -> Bool {
 pub fn admit(edit state: State, name: Str) -> Outlook {
   claim if (old state).guests_can_move() { state.guests_can_move() }
   claim if (old state).guests_fit_baseline() { state.guests_fit_baseline() }
-  claim succeeds == ((old state).hosts.row(name)?.report is not none)
+  claim succeeds == has_outlook(old state, name)
   claim if succeeds { result.is_true_of(old state, name) }
   claim if succeeds {
     result.stranded.is_empty() != (old state).would_strand_with(result.host)

@@ -54,8 +54,7 @@ pub spec fn is_reportable(host: Cpu, configured: Catalog) -> Bool {
 spec fn are_allowed(limits: Map<Text, u32>, configured: Catalog) -> Bool {
   (every name, value in limits {
     configured.limits.get(name) is some(limit) and if limit.max is some(most) { value <= most }
-  })
-    and (every name, _ in configured.limits { limits.has(name) })
+  }) and (every name, _ in configured.limits { limits.has(name) })
 }
 
 pub spec fn describes(report: Report, saved: Cpu) -> Bool {
@@ -136,6 +135,13 @@ pub fn Report.to_cpu(self, configured: Catalog) -> Cpu {
   }
 
   Cpu { features: Features { masks }, limits: @limits }
+}
+
+pub fn would_accept(saved: Cpu, configured: Catalog) -> Bool {
+  claim result == is_reportable(saved, configured)
+
+  _ = of(saved).to_cpu(configured) catch _ { return false }
+  true
 }
 
 // A name that isn't in the catalog can be as long as the report.
