@@ -179,6 +179,41 @@ test "an outdated report counts before guests do, but not for a host that's admi
   })
 }
 
+fn expect_stranding(operator: TestClient, new_catalog: Str) {
+  saved = operator.get("/catalog").body
+  reply = operator.put("/catalog", new_catalog)
+  expect reply.status() == 409 and reply.text_at("error") == "would_strand_guests"
+  expect reply.json_at("guests") == `["web"]` and operator.get("/catalog").body == saved
+}
+
+fn with_aes_needing(max_leaf: Int) -> Text {
+  catalog.replace("28}", "28}, \"needs\": \{\"limit\": \"max_leaf\", \"at_least\": {max_leaf}}")
+}
+
+test "an empty pool refuses a catalog under which even the best host would strand a guest" {
+  with_cluster(cluster => {
+    ann = cluster.ann
+    for agent in [cluster.a, cluster.b] {
+      expect send(agent, without_aes).text_at("status") == "suspended"
+    }
+
+    expect_stranding(ann, `{"leaves":{"7.0.ebx":{}},"limits":{"max_leaf":{"max":255}}}`)
+    expect_stranding(ann, with_aes_needing(256))
+    expect ann.put("/catalog", with_aes_needing(255)).status() == 200
+
+    without_max = with_aes_needing(0xffff_ffff).replace(`{"max": 255}`, `{}`)
+    expect ann.put("/catalog", without_max).status() == 200
+  })
+}
+
+// The pool's hosts reported 13, but none could report that again, and no other host could join.
+test "a pool with hosts refuses a max that's below what a guest needs" {
+  with_cluster(cluster => {
+    expect_stranding(cluster.ann, with_aes_needing(7).replace("255", "6"))
+    expect cluster.ann.put("/catalog", with_aes_needing(7).replace("255", "7")).status() == 200
+  })
+}
+
 test "whatever fails, a host whose loss was answered with 422 is out of the pool" {
   set_time_limit(2m)
   with_cluster(cluster => {
