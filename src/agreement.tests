@@ -277,7 +277,7 @@ fn Run.configure(edit self, setup: Setup) {
   reply = @ann.put("/catalog", catalog_json(setup))
   expect reply.status() == @model.configure(setup)
   if reply.status() == 409 {
-    stranded = Model { ..@model, setup }.stranded()
+    stranded = @model.stranded_under(setup)
     expect reply.json_at("guests") == json.encode(stranded.map(guest => "g{guest}"))
   }
 }
@@ -334,11 +334,13 @@ test "the server agrees with a plain model" (steps: Steps) {
 }
 
 // Generated steps seldom get this far.
-test "the server agrees with the model when a guest outlasts its pool and its leaf" {
+test "the server agrees with the model when a guest outlasts its pool" {
   expect_agreement_after_each([
     :report(0, Offer { top_shortfall: 1 }),
     :start(1, none, none),
     :configure(Setup { lacks_leaf_1: true, is_renamed: true }),
+    :configure(Setup { leaf_1_needs: 2, max_top: 1 }),
+    :configure(Setup { leaf_1_needs: 2, max_top: 2, is_renamed: true }),
     :odd_report(1, :both_leaves, Offer {}),
     :report(1, Offer {}),
     :admit(1),

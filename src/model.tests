@@ -94,6 +94,15 @@ pub fn Model.stranded(self) -> List<Int> {
   @guests.keys().sorted().filter(guest => not @lost_by(guest).is_empty())
 }
 
+// The guests that this catalog would strand, in today's pool or in a pool of just the best host.
+pub fn Model.stranded_under(self, setup: Setup) -> List<Int> {
+  top = if setup.max_top is some(most) { Int(most) } else { 0xffff_ffff }
+  best = Processor { features: numbers, limits: Map.of_pairs([("top", top)]) }
+  ideal = Model { setup, reports: Map.of_pairs([(0, best)]), guests: @guests }.with_admitted(0)
+  stranded = Model { ..self, setup }.stranded() + ideal.stranded()
+  [0, 1, 2].filter(guest => stranded.has(guest))
+}
+
 pub fn Model.with_admitted(self, host: Int) -> Model {
   var next = copy self
   next.statuses[host] = "admitted"
@@ -156,7 +165,7 @@ pub fn Model.configure(edit self, setup: Setup) -> Int {
     return 400
   }
 
-  if not Model { ..self, setup }.stranded().is_empty() { return 409 }
+  if not @stranded_under(setup).is_empty() { return 409 }
   @setup = setup
   200
 }

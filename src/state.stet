@@ -283,6 +283,11 @@ pub State is saved_state.Stored {
           before.is_up_to_date(name) and after.is_up_to_date(name)
         }
       }
+
+      // No new catalog locks every host out.
+      proved require after.catalog == before.catalog or any host: Cpu {
+        reports.is_reportable(host, after.catalog) and after.guests_run_on(host)
+      }
     }
 
     same_features = guests.all_changes(before.guests, (_, old_guest, new_guest) => {
