@@ -2,7 +2,6 @@
 
 ## Open questions about the spec
 - **What if a host that's already admitted reports fewer features,** as after a microcode update? Turning the report away would leave the baseline promising a feature that the host no longer has. So the report is saved, and if a running guest would lose a feature, the host is suspended from the pool.
-- **Should a catalog be refused while guests run in an empty pool,** as after its last host is suspended? There's no baseline to hold it to, so any valid catalog is accepted, even one that drops a leaf in use. No host can then be admitted until that leaf is configured again, or the guests that use it stop.
 - **Does a lower limit refuse a host?** Only if it costs a guest a feature. Guests list features, and not limit values.
 - **Does the highest leaf number hide the leaves above it?** The spec doesn't say that it does, so only where an operator gives a leaf a `needs`, such as `max_leaf` of at least 7.
 - **Do operators set a limit's value?** Hosts report the values, and the baseline has the lowest. Operators name each limit, and may give it a `max`, above which a report is rejected.
@@ -21,6 +20,7 @@
 6. An agent can report only for its own host, and only operators can do anything else.
 7. A change that was acknowledged survives a crash, and so does a rejection that was answered with 422.
 8. No admitted host is counted as having a bit, or a limit's value, that its latest well-formed report shows it has lost, even if that report was rejected.
+9. No catalog is saved under which no possible host could run the running guests.
 
 ## Other rules
 - A host is a `candidate`, `admitted` or `suspended`. A suspended host doesn't count toward the baseline, and only an operator can admit it again.
@@ -29,7 +29,7 @@
 - The last admitted host can't be removed while guests run. It can be suspended, and the next host then has to offer all that the guests use.
 - Guests belong to the pool. The service doesn't know which host each is on.
 - A guest can start only with features of the baseline, and they can't change while it runs.
-- A new catalog is refused if the pool has a host, and its baseline would lack a feature that a running guest uses.
+- A new catalog is refused if it would strand a running guest in the pool, or on the best possible host, which has every bit and each limit at its highest allowed value. The best host counts even if the pool isn't empty, so a `max` can't go below what a leaf in use needs.
 - A mask has 32 bits, and is sent as `0x` and up to eight hex digits. A limit is from 0 to 4,294,967,295.
 - A report may leave out a leaf, which counts as 0. It has to give every configured limit, and no other.
 - A rejected report suspends an admitted host if it shows less than the saved one, whether or not a guest uses what went. That is, it lacks a saved bit of a leaf that's configured or that it gives, or has a lower value for a limit that both give. Otherwise the status stays, so a catalog change alone can't empty the pool.

@@ -60,7 +60,7 @@ An agent's key works only on `PUT /agent/report`. The others need an operator's 
 
 | Route | What it does |
 |-|-|
-| `GET`, `PUT /catalog` | Reads or replaces the catalog |
+| `GET`, `PUT /catalog` | Reads or replaces the catalog. One that would strand guests gets 409 `would_strand_guests` |
 | `GET /baseline` | The baseline's `leaves`, `limits` and `features` |
 | `GET`, `POST /hosts` | Lists hosts, or registers one by `name`, with an optional `agent_url` |
 | `GET`, `PATCH`, `DELETE /hosts/:name` | Shows a host, changes its `agent_url`, or removes it. Its `rejected` has the `error`, `field` and time (`at`) of its latest rejected report, or is null if there's been none since it last had one accepted |
@@ -81,6 +81,7 @@ Proved of every route, including any that's added later:
 - No guest is stranded: by its last accepted report, every admitted host has every feature of every running guest.
 - Unless the pool is empty, every running guest fits the baseline, so its features also have their prerequisites and their leaves' `needs`.
 - A host joins the pool only if it has no `rejected`, and the current catalog would accept its saved report.
+- When the catalog changes, some host whose report it would accept could run all the running guests.
 - A running guest's features don't change, and only operators change the guests or the catalog.
 - A route takes an operator's role, apart from `POST /login` and `GET /healthz`, which are public, and `PUT /agent/report`, `POST /logout` and `POST /password`, which take a credential.
 
@@ -90,7 +91,7 @@ Proved of the decisions in src/baseline.stet and src/pool.stet:
 - Such a host is admitted exactly when the new baseline has every feature that a running guest uses. The guests that it finds stranded are exactly those that use another.
 - A report is accepted exactly when all its leaves are configured and it has just the configured limits, none above its `max`. It's then saved as it was sent. It suspends an admitted host exactly when a guest would otherwise lose a feature, and changes no other status.
 - None of a rejected report is saved. The host gets a `rejected`, which an accepted report clears, and is suspended exactly when it was admitted and the report shows a loss. So after any report, the pool doesn't count on a bit or a limit's value that the report shows has gone. That the routes keep this change when they reply with 422, and the `error` and `field` that they give, are only tested.
-- A valid catalog is saved exactly when it strands no guest, and otherwise the guests that it finds are exactly those that it would strand. While the pool is empty, any valid catalog is saved, even one that drops a leaf in use.
+- A valid catalog is saved exactly when each guest could run on the pool's hosts, if any, and on some host whose report it would accept. Otherwise the guests that it finds are exactly those that couldn't.
 - A guest starts exactly when its name is free, the pool has a host and the baseline has its features. A running one can always be stopped. A host can be removed unless it's the pool's last and guests run.
 - Each of these changes only the one host, the one guest or the catalog, and any other refusal changes nothing. The quotas can still refuse a guest afterward.
 

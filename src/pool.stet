@@ -214,7 +214,13 @@ pub fn configure(edit state: State, new_catalog: Catalog) -> List<Text> {
   claim every name: Text {
     result.has(name)
       == ((old state).guests.row(name) is some(guest)
-        and not (old state).can_run(guest.features, new_catalog))
+        and not (old state).could_grow_with(guest.features, new_catalog))
+  }
+
+  claim if result.is_empty() {
+    any host: Cpu {
+      reports.is_reportable(host, state.catalog) and state.guests_run_on(host, state.catalog)
+    }
   }
 
   claim identical(state, State { ..old state, catalog: state.catalog })

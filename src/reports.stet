@@ -144,6 +144,23 @@ pub fn would_accept(saved: Cpu, configured: Catalog) -> Bool {
   true
 }
 
+// The processor with every bit, and each limit at the highest value that may be reported.
+pub fn best_possible(configured: Catalog) -> Cpu {
+  claim is_reportable(result, configured)
+  claim every feature: Feature {
+    result.features.has(feature) == configured.leaves.has(feature.leaf)
+  }
+
+  claim every host: Cpu, name: Text {
+    if is_reportable(host, configured) { host.limit(name) <= result.limit(name) }
+  }
+
+  var masks = Map<Text, u32>(), limits = Map<Text, u32>()
+  for leaf, _ in configured.leaves { masks[leaf] = u32.max_value() }
+  for name, limit in configured.limits { limits[name] = limit.max else u32.max_value() }
+  Cpu { features: Features { masks }, limits }
+}
+
 // A name that isn't in the catalog can be as long as the report.
 fn shortened(name: Str) -> Text {
   var rest = name

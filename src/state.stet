@@ -86,6 +86,16 @@ pub spec fn State.can_run(self, used: Features, configured: Catalog) -> Bool {
   }
 }
 
+// Whether the pool could run these features along with some host whose report would be accepted.
+pub spec fn State.could_grow_with(self, used: Features, configured: Catalog) -> Bool {
+  any host: Cpu, offered: Features {
+    reports.is_reportable(host, configured)
+      and is_subset(used, offered)
+      and @pool_supports(offered, configured)
+      and baseline.supports(host, offered, configured)
+  }
+}
+
 pub spec fn State.guests_fit_baseline(self) -> Bool {
   every name: Text {
     if @guests.row(name) is some(guest) { @can_run(guest.features, @catalog) }
@@ -108,11 +118,11 @@ pub spec fn State.has_in_pool(self, host: Cpu) -> Bool {
 }
 
 // Whether this processor could run every guest, whatever else is in the pool.
-pub spec fn State.guests_run_on(self, host: Cpu) -> Bool {
+pub spec fn State.guests_run_on(self, host: Cpu, configured: Catalog) -> Bool {
   every name: Text {
     if @guests.row(name) is some(guest) {
       any offered: Features {
-        is_subset(guest.features, offered) and baseline.supports(host, offered, @catalog)
+        is_subset(guest.features, offered) and baseline.supports(host, offered, configured)
       }
     }
   }
@@ -185,24 +195,33 @@ pub fn State.guests_stranded_by(self, offered: Features) -> List<Text> {
   stranded
 }
 
-// The names of the guests that the pool would strand under this catalog.
+// The names of the guests that this catalog would strand, even if the best possible host joined the
+// pool. An empty pool has no other host to judge it by, and in any other the saved reports may have
+// limits that no host could report under it.
 pub fn State.guests_stranded_under(self, configured: Catalog) -> List<Text> {
   claim every name: Text {
     result.has(name)
-      == (@guests.row(name) is some(guest) and not @can_run(guest.features, configured))
+      == (@guests.row(name) is some(guest) and not @could_grow_with(guest.features, configured))
   }
 
-  pool = @admitted_cpus()
-  common = baseline.of(configured, pool)
-  proof baseline_decides(self, configured, pool, common)
-  if pool.is_empty() { [] } else { @guests_stranded_by(common.features) }
+  claim if result.is_empty() {
+    any host: Cpu {
+      reports.is_reportable(host, configured) and @guests_run_on(host, configured)
+    }
+  }
+
+  var hosts = @admitted_cpus()
+  hosts.push(reports.best_possible(configured))
+  common = baseline.of(configured, hosts)
+  proof baseline.is_most_that_all_support(common, configured, hosts)
+  @guests_stranded_by(common.features)
 }
 
 // Whether a guest would lose a feature if a host in the pool went from `known` to `reported`. Every
 // agent may report the same change at once, so this follows just the features that are dropped, and
 // reads the guests only if the whole pool still has one of those.
 pub fn State.change_strands_guest(self, known: Cpu, reported: Cpu) -> Bool {
-  claim if result { not @guests_run_on(reported) }
+  claim if result { not @guests_run_on(reported, @catalog) }
   claim if not result and @guests_fit_baseline() and @has_in_pool(known) {
     not @would_strand_with(reported)
   }
@@ -250,7 +269,7 @@ fn State.any_guest_uses(self, features: Features) -> Bool {
 // Guests that fit the pool's baseline still do with another host, if they fit that host's own.
 proof fn host_decides(state: State, host: Cpu, alone: Cpu) {
   require baseline.is_baseline(alone, state.catalog, [host])
-  claim state.guests_run_on(host) == state.guests_fit_in(alone.features)
+  claim state.guests_run_on(host, state.catalog) == state.guests_fit_in(alone.features)
   claim if not state.pool_is_empty()
       and state.guests_fit_baseline()
       and state.guests_fit_in(alone.features) {
@@ -286,7 +305,7 @@ pub State is saved_state.Stored {
 
       // No new catalog locks every host out.
       proved require after.catalog == before.catalog or any host: Cpu {
-        reports.is_reportable(host, after.catalog) and after.guests_run_on(host)
+        reports.is_reportable(host, after.catalog) and after.guests_run_on(host, after.catalog)
       }
     }
 

@@ -34,6 +34,11 @@ test "no running guest is stranded" {
   expect not is_allowed("operator", state => put_host(edit state, "b", :admitted, 0b01))
   expect not is_allowed("operator", state => put_host(edit state, "a", :admitted, 0b01))
   expect not is_allowed("operator", state => { state.catalog = Frozen.of(Catalog {}) })
+  expect not is_allowed("operator", state => {
+    put_host(edit state, "a", :suspended, 0b11)
+    state.catalog = Frozen.of(Catalog {})
+  })
+
   expect is_allowed("operator", state => state.guests.put("db", guest_using(0b011)))
   expect not is_allowed("operator", state => state.guests.put("db", guest_using(0b100)))
 }
