@@ -1,3 +1,4 @@
+import json
 import tasks
 import server/scenarios { TestClient, anonymous }
 import ./scenes { add_host, report_of, set_up, with_server }
@@ -22,6 +23,54 @@ test "a removed operator loses access, but the agents that they set up keep thei
     expect ann.delete("/operators/{bo_id}").status() == 404
     expect bo.get("/baseline").status() == 401
     expect agent.put("/agent/report", report_of(1)).status() == 200
+  })
+}
+
+const bob = `{"name":"bob","password":"bob password"}`
+
+fn bob_with(current_password: Str) -> Text {
+  bob.replace("}", ",\"current_password\":\"{current_password}\"}")
+}
+
+fn guess_by_changing(operator: TestClient, password: Str) -> scenarios.Reply {
+  change = json.object().put("password", password).put("new_password", "a thief's password")
+  operator.post("/password", change.finish())
+}
+
+test "adding an operator needs the caller's own password, even in a new session" {
+  with_server(() => {
+    ann = set_up()
+    expect ann.post("/operators", bob).status() == 400
+    for wrong in ["", "bob password"] {
+      refusal = ann.post("/operators", bob_with(wrong))
+      expect refusal.status() == 403 and refusal.body == guess_by_changing(ann, wrong).body
+    }
+
+    expect ann.get("/operators").int_at("operators.size") == 1
+    expect anonymous().post("/login", bob).status() == 401
+    expect ann.post("/operators", bob_with("ann password")).status() == 201
+    expect anonymous().post("/login", bob).status() == 200
+  })
+}
+
+fn time_of_wrong_guess(operator: TestClient, is_adding: Bool) -> Duration {
+  began = Clock.now()
+  reply = if is_adding {
+    operator.post("/operators", bob_with("a guess"))
+  } else {
+    guess_by_changing(operator, "a guess")
+  }
+
+  expect reply.status() == 403
+  Clock.now() - began
+}
+
+test "five wrong guesses by adding an operator or changing the password slow both down" {
+  with_server(() => {
+    ann = set_up()
+    is_adding = each(true, false)
+    for _ in 0..5 { expect time_of_wrong_guess(ann, is_adding) < 1s }
+    expect time_of_wrong_guess(ann, each(true, false)) > 1s
   })
 }
 
