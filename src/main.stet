@@ -20,6 +20,11 @@ import ./hosts
 import ./operators
 import ./state { database, operator_role }
 
+// A stolen session isn't enough to make an account, which would outlast it.
+claim before members.add_account(_, _, _, _) inside http.run_route {
+  members.confirm_password returned _
+}
+
 fn add_routes(edit router: http.Router<Text>) {
   // A new route is for operators, unless it's listed here.
   claim before http.Router.adds(_, route, _) {
