@@ -8,7 +8,6 @@
 - **Do agents send reports, or does the service ask for them?** The spec suggests both, and both work, with the same checks.
 - **Who is shown the comparison, and who admits?** A host asks to join by reporting. An operator sees the comparison and admits it. Its agent is told only the host's status, and nothing about guests, though a suspension implies that some guest uses a feature that the report took away.
 - **Should removing an operator end the host keys that they made?** That would silence those agents, so the keys go on working. Someone who kept a copy can still suspend those hosts, or report features that they don't have.
-- **Should adding an operator need your password?** It doesn't, so a stolen session can add one, log in as them, and make keys without knowing yours.
 - **Should the sheet protect names that look like dates?** It puts a `'` before one that looks like a number, such as `007` or `1:5`, but a spreadsheet may read `dec-01` as a date. Marking every name with a digit would stop that, but Excel would show `'avx2`.
 
 ## Rules that must always hold
@@ -42,5 +41,6 @@
 - A comparison lists every stranded guest, with how many features it would lose and the names of the first 32.
 - Collecting waits 10 s for the agent, sends no credential, and follows no redirect. Its answer may start with a byte-order mark, and is dropped with 409 if the host got another report, even a rejected one, or another address meanwhile.
 - A host's key works until it's replaced or revoked or the host is removed.
+- Adding an operator always needs the caller's own password, however new their session is. A wrong one counts toward the same limit on guessing as in `POST /password`.
 - The name of a host, guest, leaf, feature or limit is 1 to 64 ASCII letters, digits, dots, dashes or underscores, and starts with a letter or a digit.
 - There can be 1,000 hosts, 20,000 guests, 64 leaves, 64 limits and 1,000 dependencies. A request or an agent's answer can be 1 MiB.

@@ -71,7 +71,7 @@ An agent's key works only on `PUT /agent/report`. The others need an operator's 
 | `POST /hosts/:name/admit` | Admits the host, or refuses with 409 `would_strand_guests`. Both replies have the comparison. A host that has to report again gets 409 `report_outdated`, here and for its comparison |
 | `GET`, `POST /guests` | Lists guests (`?limit=`, and `?from=` the last page's `next`), or records that one has started |
 | `GET`, `DELETE /guests/:name` | Shows a guest, or records that it has stopped |
-| `GET`, `POST /operators`, `DELETE /operators/:id` | Lists operators, adds one by `name` and `password`, or removes another |
+| `GET`, `POST /operators`, `DELETE /operators/:id` | Lists operators, adds one by `name` and `password` with your own `current_password`, or removes another |
 | `POST /login`, `/logout`, `/password` | Starts or ends a session, or changes `password` to `new_password` |
 
 ## What's proved, and what's tested
@@ -83,6 +83,7 @@ Proved of every route, including any that's added later:
 - A host joins the pool only if it has no `rejected`, and the current catalog would accept its saved report.
 - When the catalog changes, some host whose report it would accept could run all the running guests.
 - A running guest's features don't change, and only operators change the guests or the catalog.
+- An account is added only after a password has been confirmed in the same request. That it's the caller's `current_password`, and the limit on guessing, are only tested.
 - A route takes an operator's role, apart from `POST /login` and `GET /healthz`, which are public, and `PUT /agent/report`, `POST /logout` and `POST /password`, which take a credential.
 
 Proved of the decisions in src/baseline.stet and src/pool.stet:

@@ -156,9 +156,11 @@ test "an agent learns its host's status, and nothing else about guests" {
     expect candidate.put("/agent/report", report_of(0b0001)).text_at("status") == "candidate"
     expect member.put("/agent/report", report_of(0)).text_at("status") == "suspended"
     expect member.put("/agent/report", `{"leaves":{"other":"0x1"}}`).status() == 422
+    ann_id = ann.get("/operators").text_at("operators.0.id")
     for outsider in [member, candidate, anonymous()] {
       expect outsider.patch("/hosts/b", `{"agent_url":null}`).status() == 401
       expect outsider.post("/hosts/b/collect", "").status() == 401
+      expect outsider.delete("/operators/{ann_id}").status() == 401
     }
   })
 }

@@ -65,6 +65,8 @@ fn set_up_pool(name: Str) -> Customer {
   address = json.object().put("agent_url", peer_address("agent")).finish()
   expect ann.patch("/hosts/{name}-old", address).status() == 200
   expect ann.post("/hosts/{name}-old/collect", "").status() == 200
+  (_, former_id) = add_operator(ann, "{name}-former")
+  expect ann.delete("/operators/{former_id}").status() == 204
   renewal = ann.post("/password", `{"password":"ann password","new_password":"ann password"}`)
   Customer { people: [as_user("ann").with_login(renewal), agent] }
 }
@@ -76,10 +78,10 @@ test "no sequence of requests breaks a rule" (seed: request_search.Seed) with Pe
   request_search.run(with_server, seed, set_up_pool)
 }
 
-// Adds an operator with a session of their own, and returns them and their id.
-fn add_operator(by: TestClient, name: Str) -> (TestClient, Text) {
-  body = json.object().put("name", name).put("password", "{name} password").finish()
-  id = by.post("/operators", body).text_at("id")
+// Has Ann add an operator with a session of their own, and returns them and their id.
+fn add_operator(ann: TestClient, name: Str) -> (TestClient, Text) {
+  body = json.object().put("name", name).put("password", "{name} password")
+  id = ann.post("/operators", body.put("current_password", "ann password").finish()).text_at("id")
   (log_in(name), id)
 }
 

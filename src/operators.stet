@@ -52,9 +52,10 @@ fn change_password(caller: SignedIn<Text>, request: Request, change: PasswordCha
   )
 }
 
-data NewOperator is Json { name: Text, password: Text }
+data NewOperator is Json { name: Text, password: Text, current_password: account.Password }
 
 fn add(caller: Staff<Text>, request: Request, new: NewOperator) -> Response {
+  members.confirm_password(request, http.caller_of_staff(caller), new.current_password, database)
   hash = members.hash_password(new.password, database)
   database.write(request, caller, (_, tx) => {
     added = members.add_account(edit tx, new.name, hash, database).to_member()

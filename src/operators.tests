@@ -7,7 +7,8 @@ with scenarios
 
 // Returns Bo, logged in, and Bo's id.
 fn add_bo(ann: TestClient) -> (TestClient, Text) {
-  id = ann.post("/operators", `{"name":"bo","password":"bo password"}`).text_at("id")
+  body = `{"name":"bo","password":"bo password","current_password":"ann password"}`
+  id = ann.post("/operators", body).text_at("id")
   (scenes.log_in("bo"), id)
 }
 
