@@ -109,4 +109,4 @@ Only tested:
 - That an agent learns nothing about guests, apart from its host's status.
 - Signing in, keys, calls to agents (which are fakes), requests at the same time, and crashes and disk faults.
 - Size. test/join.py runs the built server on the largest catalog. slow/full_pool.py fills every quota too, and there the slowest request took about half a second, and the server 370 MB.
-- Many reports at once. In that pool, 1,000 agents reported a change in about a second, and test/report_cost.py times each kind of change. A report that suspends its host reads the guests until it finds a stranded one, which at worst took about 30 ms.
+- Many reports at once. In that pool, 1,000 agents reported a change in about a second, as they did when all were rejected, and test/report_cost.py times each kind of change. An accepted report that suspends its host reads the guests until it finds a stranded one, which at worst took about 30 ms.

@@ -91,7 +91,7 @@ def fill():
     return hosts, keys
 
 
-def report_all_at_once(keys, sent):
+def report_all_at_once(keys, sent, expected=200):
     def send(key):
         own = http.client.HTTPConnection("127.0.0.1", PORT, timeout=120)
         headers = {"content-type": "application/json", "authorization": f"Bearer {key}"}
@@ -103,8 +103,8 @@ def report_all_at_once(keys, sent):
     began = time.monotonic()
     with ThreadPoolExecutor(len(keys)) as agents:
         statuses = collections.Counter(agents.map(send, keys))
-    print(f"{len(keys):,} agents reported a change in {time.monotonic() - began:.1f} s", flush=True)
-    assert statuses == {200: len(keys)}, statuses
+    print(f"{len(keys):,} reports got {expected} in {time.monotonic() - began:.1f} s", flush=True)
+    assert statuses == {expected: len(keys)}, statuses
 
 
 def time_routes(hosts, keys):
@@ -137,13 +137,36 @@ def time_routes(hosts, keys):
     call("DELETE", "/guests/last", status=204, label="stop a guest")
 
 
+# The catalog has no limits by now, so each of these reports is rejected.
+def time_rejections(hosts, keys):
+    def count_admitted():
+        listed = call("GET", "/hosts", label="GET /hosts")["hosts"]
+        assert all(host["rejected"] for host in listed)
+        return sum(host["status"] == "admitted" for host in listed)
+
+    report_all_at_once(keys, report("0xffffffff", "0xffffffff", limit=101), 422)
+    assert count_admitted() == HOSTS - 3
+    refusal = call("POST", f"/hosts/{hosts[-1]}/admit", status=409, label="refuse an outdated host")
+    assert refusal["error"] == "report_outdated"
+
+    crowded = {"leaves": {f"{n:x}": "0x1" for n in range(69_000)}}
+    call("PUT", "/agent/report", crowded, 422, keys[2], label="reject a report of 1 MiB")
+    report_all_at_once(keys, report("0xffffffff", "0x7fffffff", limit=101), 422)
+    assert count_admitted() == 0
+
+    refusal = call("PUT", "/catalog", {"leaves": {}}, 409, label="refuse an empty pool's catalog")
+    assert len(refusal["guests"]) == GUESTS - 1
+    call("PUT", "/catalog", catalog, label="change an empty pool's catalog")
+
+
 with tempfile.TemporaryDirectory() as folder:
     server = start(folder)
     try:
         login = json.dumps({"name": "ann", "password": PASSWORD})
         connection.request("POST", "/login", login, {"content-type": "application/json"})
         session = json.load(connection.getresponse())["token"]
-        time_routes(*fill())
+        hosts, keys = fill()
+        time_routes(hosts, keys)
         baseline = call("GET", "/baseline")
         print(*[line for line in open(f"/proc/{server.pid}/status") if "VmHWM" in line], end="")
 
@@ -151,6 +174,7 @@ with tempfile.TemporaryDirectory() as folder:
         server.wait()
         server = start(folder)
         assert call("GET", "/baseline") == baseline
+        time_rejections(hosts[1:], keys[1:])
     finally:
         server.kill()
         server.wait()
