@@ -91,13 +91,13 @@ Proved of the decisions in src/baseline.stet and src/pool.stet:
 - A host can be compared or admitted exactly when it's already in the pool, or has no `rejected` and a saved report that the catalog would accept. Which error the others get is only tested.
 - Such a host is admitted exactly when the new baseline has every feature that a running guest uses. The guests that it finds stranded are exactly those that use another.
 - A report is accepted exactly when all its leaves are configured and it has just the configured limits, none above its `max`. It's then saved as it was sent. It suspends an admitted host exactly when a guest would otherwise lose a feature, and changes no other status.
-- None of a rejected report is saved. The host gets a `rejected`, which an accepted report clears, and is suspended exactly when it was admitted and the report shows a loss. So after any report, the pool doesn't count on a bit or a limit's value that the report shows has gone. That the routes keep this change when they reply with 422, and the `error` and `field` that they give, are only tested.
+- None of a rejected report is saved. The host gets a `rejected`, which an accepted report clears, and is suspended exactly when it was admitted and the report shows a loss. So after any report, the pool doesn't count on a bit or a limit's value that the report shows has gone. That the routes keep this change when they reply with 422, that a slow collected answer doesn't undo it, and the `error` and `field` that they give, are only tested.
 - A valid catalog is saved exactly when each guest could run on the pool's hosts, if any, and on some host whose report it would accept. Otherwise the guests that it finds are exactly those that couldn't.
 - A guest starts exactly when its name is free, the pool has a host and the baseline has its features. A running one can always be stopped. A host can be removed unless it's the pool's last and guests run.
 - Each of these changes only the one host, the one guest or the catalog, and any other refusal changes nothing. The quotas can still refuse a guest afterward.
 
 Proved of what an operator reads, up to the values that are handed to the JSON and CSV writers:
-- Admitting such a host gives 409 if a guest would be stranded, and otherwise 200.
+- Admitting a host that can be compared gives 409 if a guest would be stranded, and otherwise 200.
 - The baseline and a comparison have the right masks, limits, `admissible`, lost features and stranded guests. Each guest has the number of features that it would lose, and the first 32. A feature is shown by the catalog's name for it, or else as `leaf:bit`.
 - The sheet has the right verdict, and a row for each limit, each leaf, each feature of those leaves that the baseline or the host has, and each stranded guest. Their values and `change` are right. Spelling a mask, joining a guest's lost features, and putting the rows and columns in the file are only tested.
 
