@@ -61,7 +61,7 @@ const max_features_shown = 32
 
 pub spec fn StrandedGuest.is_true_of(self, state: State, offered: Features) -> Bool {
   state.guests.row(@name) is some(guest) and any lost: Features {
-    is_difference(lost, guest.features, offered)
+    is_difference(lost, guest.cpu.features, offered)
       and @lost_count == lost.in_order().size
       and state.catalog.are_names_of(@lost_features, lost.in_order()[..min(32, @lost_count)])
   }
@@ -114,7 +114,7 @@ fn stranded_guest(state: State, name: Str, offered: Features, glossary: Glossary
   proved require glossary.is_for(state.catalog)
   claim result.name == name and result.is_true_of(state, offered)
 
-  lost = state.guests.read(name, guest => guest.features.without(offered))
+  lost = state.guests.read(name, guest => guest.cpu.features.without(offered))
     else panic("a stranded guest is a running one")
   shown = lost.first(max_features_shown).map(feature => glossary.name(feature))
   StrandedGuest { name, lost_features: shown, lost_count: lost.count() }

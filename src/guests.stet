@@ -4,7 +4,7 @@ import json { Json }
 import server/http { Created, Reply, Request, Response, Staff }
 import server/verbs { Verbs }
 import ./catalog { Glossary }
-import ./cpu { Features }
+import ./cpu { Cpu, Features }
 import ./names { Name }
 import ./pool
 import ./state { database, Guest }
@@ -19,7 +19,7 @@ pub fn add_routes(edit router: http.Router<Text>) {
 data GuestView is Json { name: Text, features: List<Text>, started_at: Moment }
 
 fn view_of(name: Str, guest: Guest, glossary: Glossary) -> GuestView {
-  GuestView { name, features: glossary.names_of(guest.features), started_at: guest.started_at }
+  GuestView { name, features: glossary.names_of(guest.cpu.features), started_at: guest.started_at }
 }
 
 type PageSize = Int where 1 <= it <= 200
@@ -52,7 +52,7 @@ fn start(caller: Staff<Text>, request: Request, new: NewGuest) -> Response {
     var features = Features {}
     for at, name in new.features { features.add(glossary.feature(name, "features[{at}]")) }
 
-    guest = Guest { features, started_at: tx.now }
+    guest = Guest { cpu: Cpu { features }, started_at: tx.now }
     if pool.start_guest(edit state, new.name, guest) is some(missing) {
       return not_in_baseline(glossary.names_of(missing))
     }

@@ -18,7 +18,7 @@ pub spec fn Outlook.is_true_of(self, state: State, name: Text) -> Bool {
     and every guest_name: Text {
       @stranded.has(guest_name)
         == (state.guests.row(guest_name) is some(guest)
-          and not is_subset(guest.features, @after.features))
+          and not is_subset(guest.cpu.features, @after.features))
     }
 }
 
@@ -214,7 +214,7 @@ pub fn configure(edit state: State, new_catalog: Catalog) -> List<Text> {
   claim every name: Text {
     result.has(name)
       == ((old state).guests.row(name) is some(guest)
-        and not (old state).could_grow_with(guest.features, new_catalog))
+        and not (old state).could_grow_with(guest.cpu.features, new_catalog))
   }
 
   claim if result.is_empty() {
@@ -240,11 +240,11 @@ pub fn start_guest(edit state: State, name: Str, guest: Guest) -> Features? {
   claim if (old state).guests_fit_baseline() { state.guests_fit_baseline() }
   claim fails == ((old state).guests.has(name) or (old state).pool_is_empty())
   claim if succeeds {
-    (result is none) == (old state).can_run(guest.features, (old state).catalog)
+    (result is none) == (old state).can_run(guest.cpu.features, (old state).catalog)
   }
 
   claim if succeeds and result is some(missing) {
-    identical(missing, guest.features.without((old state).baseline().features))
+    identical(missing, guest.cpu.features.without((old state).baseline().features))
   }
 
   claim if succeeds and result is none {
@@ -267,7 +267,7 @@ pub fn start_guest(edit state: State, name: Str, guest: Guest) -> Features? {
   common = baseline.of(state.catalog, hosts)
   proof baseline_decides(state, state.catalog, hosts, common)
   offered = common.features
-  if not guest.features.fits_in(offered) { return guest.features.without(offered) }
+  if not guest.cpu.features.fits_in(offered) { return guest.cpu.features.without(offered) }
   state.guests.insert(name, guest)
   none
 }

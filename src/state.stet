@@ -30,7 +30,17 @@ pub data SavedReport { cpu: Frozen<Cpu>, at: Moment }
 pub data SavedRejection { reason: Rejection, at: Moment }
 
 // A guest has a row for as long as it's running.
-pub data Guest { features: Features, started_at: Moment }
+pub data Guest { cpu: Cpu, started_at: Moment }
+
+pub Guest is store.Row {
+  version = 2
+  fn upgrade(take old: GuestV1) -> Guest {
+    Guest { cpu: Cpu { features: old.features }, started_at: old.started_at }
+  }
+}
+
+data GuestV1 { features: Features, started_at: Moment }
+pub GuestV1 is store.Row
 
 pub type State {
   pub catalog: Frozen<Catalog> = Frozen.of(Catalog {}),
@@ -55,7 +65,7 @@ pub spec fn State.cpu_in_pool(self, name: Text) -> Cpu? {
 pub spec fn State.guests_can_move(self) -> Bool {
   every host_name: Text, guest_name: Text {
     if @cpu_in_pool(host_name) is some(host) and @guests.row(guest_name) is some(guest) {
-      is_subset(guest.features, host.features)
+      is_subset(guest.cpu.features, host.features)
     }
   }
 }
@@ -98,7 +108,7 @@ pub spec fn State.could_grow_with(self, used: Features, configured: Catalog) -> 
 
 pub spec fn State.guests_fit_baseline(self) -> Bool {
   every name: Text {
-    if @guests.row(name) is some(guest) { @can_run(guest.features, @catalog) }
+    if @guests.row(name) is some(guest) { @can_run(guest.cpu.features, @catalog) }
   }
 }
 
@@ -106,7 +116,7 @@ pub spec fn State.guests_fit_baseline(self) -> Bool {
 pub spec fn State.would_strand_with(self, host: Cpu) -> Bool {
   any name: Text {
     @guests.row(name) is some(guest) and not any offered: Features {
-      is_subset(guest.features, offered)
+      is_subset(guest.cpu.features, offered)
         and @pool_supports(offered, @catalog)
         and baseline.supports(host, offered, @catalog)
     }
@@ -122,7 +132,7 @@ pub spec fn State.guests_run_on(self, host: Cpu, configured: Catalog) -> Bool {
   every name: Text {
     if @guests.row(name) is some(guest) {
       any offered: Features {
-        is_subset(guest.features, offered) and baseline.supports(host, offered, configured)
+        is_subset(guest.cpu.features, offered) and baseline.supports(host, offered, configured)
       }
     }
   }
@@ -135,7 +145,7 @@ pub proof fn no_guest_is_stranded_at_first() {
 
 pub spec fn State.guests_fit_in(self, offered: Features) -> Bool {
   every name: Text {
-    if @guests.row(name) is some(guest) { is_subset(guest.features, offered) }
+    if @guests.row(name) is some(guest) { is_subset(guest.cpu.features, offered) }
   }
 }
 
@@ -182,14 +192,14 @@ pub fn State.baseline(self) -> Cpu {
 pub fn State.guests_stranded_by(self, offered: Features) -> List<Text> {
   claim every name: Text {
     result.has(name)
-      == (@guests.row(name) is some(guest) and not is_subset(guest.features, offered))
+      == (@guests.row(name) is some(guest) and not is_subset(guest.cpu.features, offered))
   }
 
   claim result.is_empty() == @guests_fit_in(offered)
 
   var stranded = List<Text>()
   for row in @guests.all() {
-    if not row.value().features.fits_in(offered) { stranded.push(row.key()) }
+    if not row.value().cpu.features.fits_in(offered) { stranded.push(row.key()) }
   }
 
   stranded
@@ -201,7 +211,7 @@ pub fn State.guests_stranded_by(self, offered: Features) -> List<Text> {
 pub fn State.guests_stranded_under(self, configured: Catalog) -> List<Text> {
   claim every name: Text {
     result.has(name)
-      == (@guests.row(name) is some(guest) and not @could_grow_with(guest.features, configured))
+      == (@guests.row(name) is some(guest) and not @could_grow_with(guest.cpu.features, configured))
   }
 
   claim if result.is_empty() {
@@ -260,10 +270,11 @@ pub fn State.change_strands_guest(self, known: Cpu, reported: Cpu) -> Bool {
 
 fn State.any_guest_uses(self, features: Features) -> Bool {
   claim result == any name: Text, feature: Feature {
-    @guests.row(name) is some(guest) and guest.features.has(feature) and features.has(feature)
+    @guests.row(name) is some(guest) and guest.cpu.features.has(feature) and features.has(feature)
   }
 
-  @guests.all().any(row => row.read(guest => not features.shared_with(guest.features).is_empty()))
+  @guests.all()
+    .any(row => row.read(guest => not features.shared_with(guest.cpu.features).is_empty()))
 }
 
 // Guests that fit the pool's baseline still do with another host, if they fit that host's own.
@@ -310,7 +321,7 @@ pub State is saved_state.Stored {
     }
 
     same_features = guests.all_changes(before.guests, (_, old_guest, new_guest) => {
-      old_guest is none or new_guest is none or old_guest?.features == new_guest?.features
+      old_guest is none or new_guest is none or old_guest?.cpu == new_guest?.cpu
     })
 
     kept_features = tx.keeps_rule("a running guest's features don't change", same_features)
@@ -357,7 +368,7 @@ fn guests_still_fit(before: State, after: State) -> Bool {
 
   after.guests.all_new_values(
     before.guests,
-    guest => guest.features,
+    guest => guest.cpu.features,
     used => used.fits_in(after.baseline().features),
   )
 }

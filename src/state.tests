@@ -5,7 +5,7 @@ import ./catalog { Leaf }
 fn features_of(mask: u32) -> Features { Features { masks: Map.of_pairs([("basic", mask)]) } }
 
 fn guest_using(mask: u32) -> Guest {
-  Guest { features: features_of(mask), started_at: Moment.epoch() }
+  Guest { cpu: Cpu { features: features_of(mask) }, started_at: Moment.epoch() }
 }
 
 fn put_host(edit state: State, name: Str, status: Status, mask: u32) {
@@ -77,4 +77,9 @@ test "there are at most 1,000 hosts and 20,000 guests" {
     "operator",
     state => for i in 1..20_000 + over { state.guests.put("{i}", guest_using(0)) },
   ) == (over == 0)
+}
+
+test "a guest that was saved with only features keeps them, and has no limits" {
+  saved = GuestV1 { features: features_of(0b101), started_at: Moment.epoch() }
+  expect Guest.upgrade(saved) == guest_using(0b101)
 }
