@@ -1,6 +1,6 @@
 // Works out the baseline: the processor that a group of hosts can all stand in for.
 import ./catalog { Catalog, Dependency, Leaf }
-import ./cpu { Cpu, Feature, Features, is_subset }
+import ./cpu { Cpu, Feature, Features, is_subset, is_within }
 
 // With no hosts, the baseline has no features and no limits.
 pub fn of(catalog: Catalog, hosts: [Cpu]) -> Cpu {
@@ -42,8 +42,12 @@ spec fn is_safe(features: Features, catalog: Catalog, hosts: [Cpu]) -> Bool {
   }
 }
 
-// Whether this host could be in a pool whose baseline has these features.
-pub spec fn supports(host: Cpu, features: Features, catalog: Catalog) -> Bool {
+// Whether this host could be in a pool whose baseline has these features and limits.
+pub spec fn supports(host: Cpu, offered: Cpu, catalog: Catalog) -> Bool {
+  supports_features(host, offered.features, catalog) and reaches_limits(host, offered, catalog)
+}
+
+spec fn supports_features(host: Cpu, features: Features, catalog: Catalog) -> Bool {
   meets_dependencies(features, catalog.dependencies) and every feature: Feature {
     if features.has(feature) {
       catalog.leaves.get(feature.leaf) is some(leaf) and offers(host, leaf, feature)
@@ -51,14 +55,26 @@ pub spec fn supports(host: Cpu, features: Features, catalog: Catalog) -> Bool {
   }
 }
 
-// The baseline is the largest set of features that every host supports.
+// A limit that isn't configured counts as 0, whatever the host last reported.
+spec fn reaches_limits(host: Cpu, wanted: Cpu, catalog: Catalog) -> Bool {
+  every name: Text {
+    wanted.limit(name) <= if catalog.limits.has(name) { host.limit(name) } else { 0 }
+  }
+}
+
+// Whether this host could run a guest that uses this processor, whatever else is in the pool.
+pub spec fn can_run(host: Cpu, used: Cpu, catalog: Catalog) -> Bool {
+  any offered: Cpu {
+    is_within(used, offered) and supports(host, offered, catalog)
+  }
+}
+
+// The baseline is the largest processor that every host supports.
 pub proof fn is_most_that_all_support(common: Cpu, catalog: Catalog, hosts: [Cpu]) {
   require is_baseline(common, catalog, hosts) and hosts.size > 0
-  claim every host in hosts { supports(host, common.features, catalog) }
-  claim every other: Features {
-    if (every host in hosts { supports(host, other, catalog) }) {
-      is_subset(other, common.features)
-    }
+  claim every host in hosts { supports(host, common, catalog) }
+  claim every other: Cpu {
+    if (every host in hosts { supports(host, other, catalog) }) { is_within(other, common) }
   }
 }
 

@@ -19,6 +19,14 @@ pub data Limit is Json { max: u32? = none }
 
 pub data Dependency { feature: Feature, requires: Feature }
 
+// `field` is where the name was in the request.
+pub fn Catalog.check_limit(self, name: Str, field: Str) {
+  if not @limits.has(name) {
+    refusal = error.bad_request("No such limit is configured.", code: "unknown_limit")
+    fail error.with_field(refusal, field)
+  }
+}
+
 // A feature is shown by the name that the catalog gives its bit, or else as "leaf:bit".
 pub spec fn Catalog.is_name_of(self, name: Text, feature: Feature) -> Bool {
   @gives_name(name, feature)

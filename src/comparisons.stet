@@ -163,6 +163,6 @@ fn answer_admission(edit state: State, name: Str) -> Response {
   comparison = comparison_of(state, outlook)
   if comparison.admissible { return http.json_of(200, comparison) }
 
-  message = "The baseline would lack features that running guests use."
+  message = "The baseline would lack what running guests use."
   http.json(409, json.encode(Refusal { error: "would_strand_guests", message, comparison }))
 }

@@ -44,7 +44,7 @@ fn configure(caller: Staff<Text>, request: Request, document: Document) -> Respo
 fn would_strand(guests: List<Text>) -> Response {
   body = json.object()
     .put("error", "would_strand_guests")
-    .put("message", "The catalog would remove features that running guests use.")
+    .put("message", "The catalog would take away what running guests use.")
     .put("guests", guests)
   http.json(409, body.finish())
 }
@@ -61,14 +61,11 @@ fn document_of(source: Catalog) -> Document {
 
 fn Document.to_catalog(self) -> Catalog {
   @check_feature_names()
+  var built = Catalog { leaves: @leaves, limits: @limits }
   for name, leaf in @leaves {
-    if leaf.needs is some(needs) and not @limits.has(needs.limit) {
-      refusal = error.bad_request("No such limit is configured.", code: "unknown_limit")
-      fail error.with_field(refusal, "leaves.{name}.needs.limit")
-    }
+    if leaf.needs is some(needs) { built.check_limit(needs.limit, "leaves.{name}.needs.limit") }
   }
 
-  var built = Catalog { leaves: @leaves, limits: @limits }
   glossary = Glossary(built)
   for at, rule in @dependencies {
     built.dependencies.push(Dependency {

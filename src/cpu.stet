@@ -165,8 +165,65 @@ pub spec fn is_difference(rest: Features, whole: Features, others: Features) -> 
   }
 }
 
-// A host's processor, or the one that the baseline promises to guests.
+// A host's processor, the one that the baseline promises to guests, or the one that a guest uses.
 pub data Cpu { features: Features = Features {}, limits: Map<Text, u32> = Map() }
 
 // A limit that was configured after the host last reported counts as 0, which promises nothing.
 pub fn Cpu.limit(self, name: Str) -> u32 { @limits.get(name) else 0 }
+
+pub spec fn is_within(part: Cpu, whole: Cpu) -> Bool {
+  is_subset(part.features, whole.features)
+    and every name: Text { part.limit(name) <= whole.limit(name) }
+}
+
+pub fn Cpu.fits_in(self, offered: Cpu) -> Bool {
+  claim result == is_within(self, offered)
+
+  @features.fits_in(offered.features) and @limits.all((name, value) => value <= offered.limit(name))
+}
+
+// The names of the limits that are higher here than in `offered`.
+pub fn Cpu.limits_above(self, offered: Cpu) -> List<Text> {
+  claim are_too_low(result, self, offered)
+
+  var names = List<Text>()
+  for name, value in @limits {
+    if value > offered.limit(name) { names.push(name) }
+  }
+
+  names
+}
+
+pub spec fn are_too_low(names: [Text], wanted: Cpu, offered: Cpu) -> Bool {
+  every name: Text {
+    names.has(name) == (offered.limit(name) < wanted.limit(name))
+  }
+}
+
+// The features that one processor lacks of another, and the names of its limits that are too low.
+pub data Shortfall { features: Features, limits: List<Text> }
+
+pub spec fn Shortfall.is_between(self, wanted: Cpu, offered: Cpu) -> Bool {
+  is_difference(@features, wanted.features, offered.features)
+    and are_too_low(@limits, wanted, offered)
+}
+
+pub fn Cpu.shortfall_in(self, offered: Cpu) -> Shortfall {
+  claim result.is_between(self, offered)
+
+  Shortfall { features: @features.without(offered.features), limits: @limits_above(offered) }
+}
+
+// Whether this processor has a feature in `lost`, or more than `offered` of a limit in it. This
+// looks up only what was lost, which is usually far less than `fits_in` does.
+pub fn Cpu.misses(self, lost: Shortfall, offered: Cpu) -> Bool {
+  claim result == misses_some(self, lost, offered)
+
+  not lost.features.shared_with(@features).is_empty()
+    or lost.limits.any(name => @limit(name) > offered.limit(name))
+}
+
+pub spec fn misses_some(used: Cpu, lost: Shortfall, offered: Cpu) -> Bool {
+  (any feature: Feature { lost.features.has(feature) and used.features.has(feature) })
+    or any name in lost.limits { used.limit(name) > offered.limit(name) }
+}

@@ -3,10 +3,11 @@ import error
 import json { Json }
 import server/http { Created, Reply, Request, Response, Staff }
 import server/verbs { Verbs }
-import ./catalog { Glossary }
-import ./cpu { Cpu, Features }
+import ./catalog { Catalog, Glossary }
+import ./cpu { Cpu, Features, Shortfall }
 import ./names { Name }
 import ./pool
+import ./reports
 import ./state { database, Guest }
 
 pub fn add_routes(edit router: http.Router<Text>) {
@@ -16,10 +17,20 @@ pub fn add_routes(edit router: http.Router<Text>) {
   router.write("DELETE /guests/:name", stop)
 }
 
-data GuestView is Json { name: Text, features: List<Text>, started_at: Moment }
+data GuestView is Json {
+  name: Text,
+  features: List<Text>,
+  limits: Map<Text, u32>,
+  started_at: Moment,
+}
 
 fn view_of(name: Str, guest: Guest, glossary: Glossary) -> GuestView {
-  GuestView { name, features: glossary.names_of(guest.cpu.features), started_at: guest.started_at }
+  GuestView {
+    name,
+    features: glossary.names_of(guest.cpu.features),
+    limits: guest.cpu.limits,
+    started_at: guest.started_at,
+  }
 }
 
 type PageSize = Int where 1 <= it <= 200
@@ -44,28 +55,41 @@ fn show(_: Staff<Text>, request: Request, name: Str) -> GuestView {
   )
 }
 
-data NewGuest is Json { name: Name, features: List<Text> }
+data NewGuest is Json { name: Name, features: List<Text>, limits: Map<Text, u32> = Map() }
 
 fn start(caller: Staff<Text>, request: Request, new: NewGuest) -> Response {
   database.write(request, caller, (state, tx) => {
     glossary = Glossary(state.catalog)
-    var features = Features {}
-    for at, name in new.features { features.add(glossary.feature(name, "features[{at}]")) }
+    guest = Guest {
+      cpu: cpu_of(new.features, new.limits, state.catalog, glossary),
+      started_at: tx.now,
+    }
 
-    guest = Guest { cpu: Cpu { features }, started_at: tx.now }
     if pool.start_guest(edit state, new.name, guest) is some(missing) {
-      return not_in_baseline(glossary.names_of(missing))
+      return not_in_baseline(missing, glossary)
     }
 
     Created(view_of(new.name, guest, glossary)).respond()
   })
 }
 
-fn not_in_baseline(missing: List<Text>) -> Response {
+// The processor that a request's `features` and `limits` ask for.
+fn cpu_of(names: [Text], limits: Map<Text, u32>, configured: Catalog, glossary: Glossary) -> Cpu {
+  var features = Features {}
+  for at, name in names { features.add(glossary.feature(name, "features[{at}]")) }
+  for name, _ in limits {
+    configured.check_limit(name, "limits.{reports.shortened(name)}")
+  }
+
+  Cpu { features, limits }
+}
+
+fn not_in_baseline(missing: Shortfall, glossary: Glossary) -> Response {
   body = json.object()
     .put("error", "not_in_baseline")
-    .put("message", "The guest uses features that the baseline doesn't have.")
-    .put("features", missing)
+    .put("message", "The pool doesn't offer all of these features and limits.")
+    .put("features", glossary.names_of(missing.features))
+    .put("limits", missing.limits)
   http.json(409, body.finish())
 }
 

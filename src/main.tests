@@ -97,6 +97,8 @@ fn set_up_callers(name: Str) -> Customer {
   revoked = add_candidate(operator, "{name}-old", report_of(0b0011))
   expect operator.delete("/hosts/{name}-old/key").status() == 204
   expect add_guest(operator, "{name}-web", ["sse"]).status() == 201
+  limited = `{"name":"NAME-db","features":["sse"],"limits":{"max_leaf":1}}`.replace("NAME", name)
+  expect operator.post("/guests", limited).status() == 201
 
   address = json.object().put("agent_url", peer_address("agent")).finish()
   expect operator.patch("/hosts/{name}-old", address).status() == 200

@@ -2,7 +2,7 @@
 import error
 import ./baseline
 import ./catalog { Catalog }
-import ./cpu { Cpu, Features, is_subset }
+import ./cpu { Cpu, Shortfall, is_within }
 import ./reports { Report }
 import ./state { Guest, Host, SavedRejection, SavedReport, State, baseline_decides }
 
@@ -17,8 +17,7 @@ pub spec fn Outlook.is_true_of(self, state: State, name: Text) -> Bool {
     and baseline.is_baseline(@after, state.catalog, state.admitted_cpus() + [@host])
     and every guest_name: Text {
       @stranded.has(guest_name)
-        == (state.guests.row(guest_name) is some(guest)
-          and not is_subset(guest.cpu.features, @after.features))
+        == (state.guests.row(guest_name) is some(guest) and not is_within(guest.cpu, @after))
     }
 }
 
@@ -51,7 +50,7 @@ pub fn outlook(state: State, name: Str) -> Outlook {
     host: report.cpu.value,
     before,
     after,
-    stranded: state.guests_stranded_by(after.features),
+    stranded: state.guests_stranded_by(after),
     is_first_host: hosts.size == 1,
   }
 }
@@ -214,7 +213,7 @@ pub fn configure(edit state: State, new_catalog: Catalog) -> List<Text> {
   claim every name: Text {
     result.has(name)
       == ((old state).guests.row(name) is some(guest)
-        and not (old state).could_grow_with(guest.cpu.features, new_catalog))
+        and not (old state).could_grow_with(guest.cpu, new_catalog))
   }
 
   claim if result.is_empty() {
@@ -234,17 +233,17 @@ pub fn configure(edit state: State, new_catalog: Catalog) -> List<Text> {
   stranded
 }
 
-// If the baseline lacks some of the guest's features, this returns those and doesn't start it.
-pub fn start_guest(edit state: State, name: Str, guest: Guest) -> Features? {
+// If the baseline falls short of the guest, this returns by what, and doesn't start it.
+pub fn start_guest(edit state: State, name: Str, guest: Guest) -> Shortfall? {
   claim if (old state).guests_can_move() { state.guests_can_move() }
   claim if (old state).guests_fit_baseline() { state.guests_fit_baseline() }
   claim fails == ((old state).guests.has(name) or (old state).pool_is_empty())
   claim if succeeds {
-    (result is none) == (old state).can_run(guest.cpu.features, (old state).catalog)
+    (result is none) == (old state).can_run(guest.cpu, (old state).catalog)
   }
 
   claim if succeeds and result is some(missing) {
-    identical(missing, guest.cpu.features.without((old state).baseline().features))
+    missing.is_between(guest.cpu, (old state).baseline())
   }
 
   claim if succeeds and result is none {
@@ -266,8 +265,7 @@ pub fn start_guest(edit state: State, name: Str, guest: Guest) -> Features? {
 
   common = baseline.of(state.catalog, hosts)
   proof baseline_decides(state, state.catalog, hosts, common)
-  offered = common.features
-  if not guest.cpu.features.fits_in(offered) { return guest.cpu.features.without(offered) }
+  if not guest.cpu.fits_in(common) { return guest.cpu.shortfall_in(common) }
   state.guests.insert(name, guest)
   none
 }

@@ -161,8 +161,8 @@ pub fn best_possible(configured: Catalog) -> Cpu {
   Cpu { features: Features { masks }, limits }
 }
 
-// A name that isn't in the catalog can be as long as the report.
-fn shortened(name: Str) -> Text {
+// A name that isn't in the catalog can be as long as the request.
+pub fn shortened(name: Str) -> Text {
   var rest = name
   for _ in 0..64 { _ = rest.next_char() }
   name.first_bytes(name.size - rest.size)

@@ -4,7 +4,7 @@ import server/saved_state { Tx }
 import server/store
 import ./baseline
 import ./catalog { Catalog }
-import ./cpu { Cpu, Feature, Features, is_subset }
+import ./cpu { Cpu, Feature, Features, Shortfall, is_within, misses_some }
 import ./reports { Rejection }
 
 pub const operator_role = 1
@@ -65,7 +65,7 @@ pub spec fn State.cpu_in_pool(self, name: Text) -> Cpu? {
 pub spec fn State.guests_can_move(self) -> Bool {
   every host_name: Text, guest_name: Text {
     if @cpu_in_pool(host_name) is some(host) and @guests.row(guest_name) is some(guest) {
-      is_subset(guest.cpu.features, host.features)
+      is_within(guest.cpu, host)
     }
   }
 }
@@ -82,25 +82,26 @@ pub spec fn State.pool_is_empty(self) -> Bool {
   every name: Text { @cpu_in_pool(name) is none }
 }
 
-pub spec fn State.pool_supports(self, offered: Features, configured: Catalog) -> Bool {
+pub spec fn State.pool_supports(self, offered: Cpu, configured: Catalog) -> Bool {
   every name: Text {
     if @cpu_in_pool(name) is some(host) { baseline.supports(host, offered, configured) }
   }
 }
 
-// Whether every host in the pool has these features, with their prerequisites and the limits that
-// their leaves need. An empty pool passes, since no guest can be moved in it.
-pub spec fn State.can_run(self, used: Features, configured: Catalog) -> Bool {
-  any offered: Features {
-    is_subset(used, offered) and @pool_supports(offered, configured)
+// Whether every host in the pool has this processor's features and limits, with the features'
+// prerequisites and the limits that their leaves need. An empty pool passes, since no guest can be
+// moved in it.
+pub spec fn State.can_run(self, used: Cpu, configured: Catalog) -> Bool {
+  any offered: Cpu {
+    is_within(used, offered) and @pool_supports(offered, configured)
   }
 }
 
-// Whether the pool could run these features along with some host whose report would be accepted.
-pub spec fn State.could_grow_with(self, used: Features, configured: Catalog) -> Bool {
-  any host: Cpu, offered: Features {
+// Whether the pool could run this processor along with some host whose report would be accepted.
+pub spec fn State.could_grow_with(self, used: Cpu, configured: Catalog) -> Bool {
+  any host: Cpu, offered: Cpu {
     reports.is_reportable(host, configured)
-      and is_subset(used, offered)
+      and is_within(used, offered)
       and @pool_supports(offered, configured)
       and baseline.supports(host, offered, configured)
   }
@@ -108,15 +109,15 @@ pub spec fn State.could_grow_with(self, used: Features, configured: Catalog) -> 
 
 pub spec fn State.guests_fit_baseline(self) -> Bool {
   every name: Text {
-    if @guests.row(name) is some(guest) { @can_run(guest.cpu.features, @catalog) }
+    if @guests.row(name) is some(guest) { @can_run(guest.cpu, @catalog) }
   }
 }
 
-// Whether a running guest would lose a feature if this processor were in the pool too.
+// Whether a running guest would be stranded if this processor were in the pool too.
 pub spec fn State.would_strand_with(self, host: Cpu) -> Bool {
   any name: Text {
-    @guests.row(name) is some(guest) and not any offered: Features {
-      is_subset(guest.cpu.features, offered)
+    @guests.row(name) is some(guest) and not any offered: Cpu {
+      is_within(guest.cpu, offered)
         and @pool_supports(offered, @catalog)
         and baseline.supports(host, offered, @catalog)
     }
@@ -130,11 +131,7 @@ pub spec fn State.has_in_pool(self, host: Cpu) -> Bool {
 // Whether this processor could run every guest, whatever else is in the pool.
 pub spec fn State.guests_run_on(self, host: Cpu, configured: Catalog) -> Bool {
   every name: Text {
-    if @guests.row(name) is some(guest) {
-      any offered: Features {
-        is_subset(guest.cpu.features, offered) and baseline.supports(host, offered, configured)
-      }
-    }
+    if @guests.row(name) is some(guest) { baseline.can_run(host, guest.cpu, configured) }
   }
 }
 
@@ -143,9 +140,9 @@ pub proof fn no_guest_is_stranded_at_first() {
   claim State {}.guests_fit_baseline()
 }
 
-pub spec fn State.guests_fit_in(self, offered: Features) -> Bool {
+pub spec fn State.guests_fit_in(self, offered: Cpu) -> Bool {
   every name: Text {
-    if @guests.row(name) is some(guest) { is_subset(guest.cpu.features, offered) }
+    if @guests.row(name) is some(guest) { is_within(guest.cpu, offered) }
   }
 }
 
@@ -170,8 +167,8 @@ pub fn State.admitted_cpus(self) -> List<Cpu> {
 // A pool can run just what fits in its baseline.
 pub proof fn baseline_decides(state: State, configured: Catalog, hosts: [Cpu], common: Cpu) {
   require state.has_pool(hosts) and baseline.is_baseline(common, configured, hosts)
-  claim every used: Features {
-    state.can_run(used, configured) == (hosts.size == 0 or is_subset(used, common.features))
+  claim every used: Cpu {
+    state.can_run(used, configured) == (hosts.size == 0 or is_within(used, common))
   }
 
   if hosts.size > 0 { baseline.is_most_that_all_support(common, configured, hosts) }
@@ -180,7 +177,7 @@ pub proof fn baseline_decides(state: State, configured: Catalog, hosts: [Cpu], c
 // It's worked out whenever it's needed, so it can't be stale.
 pub fn State.baseline(self) -> Cpu {
   claim baseline.is_baseline(result, @catalog, @admitted_cpus())
-  claim @guests_fit_baseline() == (@pool_is_empty() or @guests_fit_in(result.features))
+  claim @guests_fit_baseline() == (@pool_is_empty() or @guests_fit_in(result))
 
   pool = @admitted_cpus()
   common = baseline.of(@catalog, pool)
@@ -188,18 +185,17 @@ pub fn State.baseline(self) -> Cpu {
   common
 }
 
-// The names of the running guests that use a feature outside `offered`.
-pub fn State.guests_stranded_by(self, offered: Features) -> List<Text> {
+// The names of the running guests that use more than `offered`.
+pub fn State.guests_stranded_by(self, offered: Cpu) -> List<Text> {
   claim every name: Text {
-    result.has(name)
-      == (@guests.row(name) is some(guest) and not is_subset(guest.cpu.features, offered))
+    result.has(name) == (@guests.row(name) is some(guest) and not is_within(guest.cpu, offered))
   }
 
   claim result.is_empty() == @guests_fit_in(offered)
 
   var stranded = List<Text>()
   for row in @guests.all() {
-    if not row.value().cpu.features.fits_in(offered) { stranded.push(row.key()) }
+    if not row.read(guest => guest.cpu.fits_in(offered)) { stranded.push(row.key()) }
   }
 
   stranded
@@ -211,7 +207,7 @@ pub fn State.guests_stranded_by(self, offered: Features) -> List<Text> {
 pub fn State.guests_stranded_under(self, configured: Catalog) -> List<Text> {
   claim every name: Text {
     result.has(name)
-      == (@guests.row(name) is some(guest) and not @could_grow_with(guest.cpu.features, configured))
+      == (@guests.row(name) is some(guest) and not @could_grow_with(guest.cpu, configured))
   }
 
   claim if result.is_empty() {
@@ -224,12 +220,12 @@ pub fn State.guests_stranded_under(self, configured: Catalog) -> List<Text> {
   hosts.push(reports.best_possible(configured))
   common = baseline.of(configured, hosts)
   proof baseline.is_most_that_all_support(common, configured, hosts)
-  @guests_stranded_by(common.features)
+  @guests_stranded_by(common)
 }
 
-// Whether a guest would lose a feature if a host in the pool went from `known` to `reported`. Every
-// agent may report the same change at once, so this follows just the features that are dropped, and
-// reads the guests only if the whole pool still has one of those.
+// Whether a guest would be stranded if a host in the pool went from `known` to `reported`. Every
+// agent may report the same change at once, so this follows just the features that are dropped and
+// the limits that are lowered, and reads the guests only if the pool would lose something by those.
 pub fn State.change_strands_guest(self, known: Cpu, reported: Cpu) -> Bool {
   claim if result { not @guests_run_on(reported, @catalog) }
   claim if not result and @guests_fit_baseline() and @has_in_pool(known) {
@@ -237,11 +233,11 @@ pub fn State.change_strands_guest(self, known: Cpu, reported: Cpu) -> Bool {
   }
 
   kept = baseline.offered_by(reported, known.features, @catalog)
-  var dropped = known.features.without(kept)
+  var dropped = known.features.without(kept), lowered = known.limits_above(reported)
   for row in @hosts.all() {
-    invariant every offered: Features, feature: Feature {
+    invariant every offered: Cpu, feature: Feature {
       if @pool_supports(offered, @catalog)
-          and offered.has(feature)
+          and offered.features.has(feature)
           and known.features.has(feature) {
         kept.has(feature) or dropped.has(feature)
       }
@@ -250,10 +246,11 @@ pub fn State.change_strands_guest(self, known: Cpu, reported: Cpu) -> Bool {
     if row.value().admitted_cpu() is some(host) {
       prove @cpu_in_pool(row.key()) is some(found) and identical(found, host.value)
       dropped = baseline.offered_by(host, dropped, @catalog)
+      lowered.retain(name => host.limit(name) > reported.limit(name))
     }
 
-    if dropped.is_empty() {
-      prove every offered: Features {
+    if dropped.is_empty() and lowered.is_empty() {
+      prove every offered: Cpu {
         if @has_in_pool(known) and @pool_supports(offered, @catalog) {
           baseline.supports(reported, offered, @catalog)
         }
@@ -265,32 +262,34 @@ pub fn State.change_strands_guest(self, known: Cpu, reported: Cpu) -> Bool {
 
   alone = baseline.of(@catalog, [reported])
   proof host_decides(self, reported, alone)
-  @any_guest_uses(known.features.without(alone.features))
+  @any_guest_misses(
+    Shortfall { features: known.features.without(alone.features), limits: lowered },
+    alone,
+  )
 }
 
-fn State.any_guest_uses(self, features: Features) -> Bool {
-  claim result == any name: Text, feature: Feature {
-    @guests.row(name) is some(guest) and guest.cpu.features.has(feature) and features.has(feature)
+fn State.any_guest_misses(self, lost: Shortfall, offered: Cpu) -> Bool {
+  claim result == any name: Text {
+    @guests.row(name) is some(guest) and misses_some(guest.cpu, lost, offered)
   }
 
-  @guests.all()
-    .any(row => row.read(guest => not features.shared_with(guest.cpu.features).is_empty()))
+  @guests.all().any(row => row.read(guest => guest.cpu.misses(lost, offered)))
 }
 
 // Guests that fit the pool's baseline still do with another host, if they fit that host's own.
 proof fn host_decides(state: State, host: Cpu, alone: Cpu) {
   require baseline.is_baseline(alone, state.catalog, [host])
-  claim state.guests_run_on(host, state.catalog) == state.guests_fit_in(alone.features)
+  claim state.guests_run_on(host, state.catalog) == state.guests_fit_in(alone)
   claim if not state.pool_is_empty()
       and state.guests_fit_baseline()
-      and state.guests_fit_in(alone.features) {
+      and state.guests_fit_in(alone) {
     not state.would_strand_with(host)
   }
 
   baseline.is_most_that_all_support(alone, state.catalog, [host])
-  prove every offered: Features {
+  prove every offered: Cpu {
     if not state.pool_is_empty() and state.pool_supports(offered, state.catalog) {
-      both = offered.shared_with(alone.features)
+      both = Cpu { features: offered.features.shared_with(alone.features) }
       state.pool_supports(both, state.catalog) and baseline.supports(host, both, state.catalog)
     }
   }
@@ -320,12 +319,12 @@ pub State is saved_state.Stored {
       }
     }
 
-    same_features = guests.all_changes(before.guests, (_, old_guest, new_guest) => {
+    same_cpu = guests.all_changes(before.guests, (_, old_guest, new_guest) => {
       old_guest is none or new_guest is none or old_guest?.cpu == new_guest?.cpu
     })
 
-    kept_features = tx.keeps_rule("a running guest's features don't change", same_features)
-    proved require kept_features
+    kept_cpu = tx.keeps_rule("a running guest's features and limits don't change", same_cpu)
+    proved require kept_cpu
 
     by_operator = tx.role >= operator_role
     kept_catalog =
@@ -368,8 +367,8 @@ fn guests_still_fit(before: State, after: State) -> Bool {
 
   after.guests.all_new_values(
     before.guests,
-    guest => guest.cpu.features,
-    used => used.fits_in(after.baseline().features),
+    guest => guest.cpu,
+    used => used.fits_in(after.baseline()),
   )
 }
 

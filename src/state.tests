@@ -43,7 +43,19 @@ test "no running guest is stranded" {
   expect not is_allowed("operator", state => state.guests.put("db", guest_using(0b100)))
 }
 
-test "a running guest's features don't change" {
+fn guest_with_limit(mask: u32, top: u32) -> Guest {
+  var guest = guest_using(mask)
+  guest.cpu.limits["top"] = top
+  guest
+}
+
+test "no guest starts with a limit that the pool doesn't reach" {
+  expect is_allowed("operator", state => state.guests.put("db", guest_with_limit(0, 0)))
+  expect not is_allowed("operator", state => state.guests.put("db", guest_with_limit(0, 1)))
+}
+
+test "a running guest's features and limits don't change" {
+  expect not is_allowed("operator", state => state.guests.put("web", guest_with_limit(0b10, 0)))
   expect not is_allowed("operator", state => state.guests.put("web", guest_using(each(0b00, 0b11))))
   expect is_allowed("operator", state => state.guests.remove("web"))
 }

@@ -1,0 +1,75 @@
+// A guest's limits, and what they refuse.
+import server/scenarios
+import ./example_pool {
+  aes_and_phys, catalog, expect_refusal, expect_shortfall, with_cluster, with_phys, without_phys,
+}
+import ./scenes { add_guest }
+
+with scenarios
+
+test "a guest starts only with limits that are configured, and that the pool reaches" {
+  with_cluster(cluster => {
+    ann = cluster.ann
+    expect_shortfall(ann.post("/guests", aes_and_phys("db", 47)), "[]", `["phys"]`)
+    for name in [Text("zz"), "z".repeat(500_000)] {
+      unknown = ann.post("/guests", aes_and_phys("db", 0).replace("phys", name))
+      expect_refusal(unknown, 400, "unknown_limit")
+      expect unknown.text_at("field") == "limits.{name.first_bytes(64)}"
+    }
+
+    for bits in [-1, 1 << 32] {
+      expect ann.post("/guests", aes_and_phys("db", bits)).status() == 400
+    }
+
+    expect ann.post("/guests", aes_and_phys("db", 46)).status() == 201
+    expect ann.get("/guests/db").json_at("limits") == `{"phys":46}`
+    expect add_guest(ann, "web", ["aes"]).json_at("limits") == `{}`
+  })
+}
+
+test "a host is refused while a guest has a higher limit" {
+  with_cluster(cluster => {
+    ann = cluster.ann
+    expect ann.post("/guests", aes_and_phys("db", 46)).status() == 201
+    expect_refusal(ann.post("/hosts/c/admit", ""), 409, "would_strand_guests")
+
+    expect ann.delete("/guests/db").status() == 204
+    expect ann.post("/guests", aes_and_phys("db", 36)).status() == 201
+    expect ann.post("/hosts/c/admit", "").status() == 200
+  })
+}
+
+test "a catalog or a report can't take a guest's limit away" {
+  with_cluster(cluster => {
+    ann = cluster.ann
+    expect ann.post("/guests", aes_and_phys("db", 46)).status() == 201
+    for refused in [Text(without_phys), catalog.replace("52", "45")] {
+      reply = ann.put("/catalog", refused)
+      expect_refusal(reply, 409, "would_strand_guests")
+      expect reply.json_at("guests") == `["db"]`
+    }
+
+    expect ann.put("/catalog", catalog.replace("52", "46")).status() == 200
+    receipt = cluster.a.put("/agent/report", with_phys(45))
+    expect receipt.status() == 200 and receipt.text_at("status") == "suspended"
+    expect ann.get("/baseline").int_at("limits.phys") == 46
+  })
+}
+
+test "a host may lower a limit as far as a guest's own, even after another host has" {
+  with_cluster(cluster => {
+    expect cluster.ann.post("/guests", aes_and_phys("db", 40)).status() == 201
+    for agent in [cluster.a, cluster.b] {
+      expect agent.put("/agent/report", with_phys(40)).text_at("status") == "admitted"
+    }
+
+    expect cluster.b.put("/agent/report", with_phys(39)).text_at("status") == "suspended"
+  })
+}
+
+test "a limit can be dropped from the catalog if guests have it at 0" {
+  with_cluster(cluster => {
+    expect cluster.ann.post("/guests", aes_and_phys("db", 0)).status() == 201
+    expect cluster.ann.put("/catalog", without_phys).status() == 200
+  })
+}
