@@ -5,7 +5,7 @@ import server/scenarios {
   FakeResponse, PeerRequest, Peers, TestClient, peer_address, power_loss, start,
 }
 import ./model { Level, Model, Number, Processor, Setup, Slot, leaf_of, numbers }
-import ./scenes { add_guest, add_host, log_in, with_server }
+import ./scenes { add_host, log_in, with_server }
 
 // Each leaf has a feature in its lowest bit, and one in its highest.
 fn bit_of(number: Int) -> Int { number % 2 * 31 }
@@ -74,7 +74,16 @@ fn with_names(processor: Processor, setup: Setup) -> Shown {
   Shown { ..as_report(processor), features: names_of(processor.features, setup) }
 }
 
-data Stranded { name: Text, lost_features: List<Text>, lost_count: Int }
+data Stranded { name: Text, lost_features: List<Text>, lost_count: Int, lost_limits: List<Text> }
+
+fn stranded_by(lost: Processor, name: Str, setup: Setup) -> Stranded {
+  Stranded {
+    name,
+    lost_features: names_of(lost.features, setup),
+    lost_count: lost.features.size,
+    lost_limits: lost.limits.keys(),
+  }
+}
 
 data Comparison is Json {
   admissible: Bool,
@@ -94,11 +103,8 @@ fn expected_comparison(model: Model, host: Int) -> Comparison {
     baseline: with_names(before, model.setup),
     new_baseline: with_names(after, model.setup),
     lost_features: names_of(before.features.filter(n => not after.features.has(n)), model.setup),
-    stranded_guests: joined.stranded().map(guest => Stranded {
-      name: "g{guest}",
-      lost_features: names_of(joined.lost_by(guest), model.setup),
-      lost_count: joined.lost_by(guest).size,
-    }),
+    stranded_guests: joined.stranded()
+      .map(guest => stranded_by(joined.lost_by(guest), "g{guest}", model.setup)),
   }
 }
 
@@ -107,8 +113,8 @@ fn expected_sheet(model: Model, host: Int) -> List<Text> {
   sides = [model.baseline(), model.reports[host], model.with_admitted(host).baseline()]
   has_pool = not model.pool().is_empty()
   var rows: List<Text> = [
-    "kind|name|baseline|host|new_baseline|change|lost_features",
-    "host|h{host}||||{if comparison.admissible { "admissible" } else { "refused" }}|",
+    "kind|name|baseline|host|new_baseline|change|lost_features|lost_limits",
+    "host|h{host}||||{if comparison.admissible { "admissible" } else { "refused" }}||",
   ]
 
   for name in model.setup.limits() {
@@ -129,13 +135,13 @@ fn expected_sheet(model: Model, host: Int) -> List<Text> {
   }
 
   rows + comparison.stranded_guests.map(
-    guest => "guest|{guest.name}||||stranded|{guest.lost_features.join(" ")}"
+    guest => "guest|{guest.name}||||stranded|{guest.lost_features.join(" ")}|{guest.lost_limits.join(" ")}"
   )
 }
 
 fn row_of(label: Str, cells: [Text], has_pool: Bool, loss: Str) -> Text {
-  if not has_pool { return "{label}||{cells[1]}|{cells[2]}||" }
-  "{label}|{cells.join("|")}|{if cells[0] == cells[2] { "" } else { loss }}|"
+  if not has_pool { return "{label}||{cells[1]}|{cells[2]}|||" }
+  "{label}|{cells.join("|")}|{if cells[0] == cells[2] { "" } else { loss }}||"
 }
 
 fn expect_agreement(ann: TestClient, model: Model) {
@@ -147,7 +153,8 @@ fn expect_agreement(ann: TestClient, model: Model) {
   for at, guest in model.guests.keys().sorted() {
     expect guests.text_at("guests.{at}.name") == "g{guest}"
     expect guests.json_at("guests.{at}.features")
-      == json.encode(names_of(model.guests[guest], model.setup))
+      == json.encode(names_of(model.guests[guest].features, model.setup))
+    expect guests.json_at("guests.{at}.limits") == json.encode(model.guests[guest].limits)
   }
 
   hosts = ann.get("/hosts")
@@ -186,6 +193,21 @@ data Offer {
   width_shortfall: Level = 0,
 }
 
+// What a guest asks for.
+data Wish { one: Number? = none, other: Number? = none, top: Level? = none, width: Level? = none }
+
+fn Wish.processor(self) -> Processor {
+  var limits = Map<Text, Int>()
+  if @top is some(top) { limits["top"] = top }
+  if @width is some(width) { limits["width"] = width }
+  Processor { features: numbers.filter(n => @one == n or @other == n), limits }
+}
+
+fn body_for(name: Str, wanted: Processor, setup: Setup) -> Text {
+  features = names_of(wanted.features, setup)
+  json.object().put("name", name).put("features", features).put("limits", wanted.limits).finish()
+}
+
 // Whether these are rejected depends on the catalog, apart from the first.
 type Quirk = unknown_leaf | only_leaf_0 | both_leaves | only_top | both_limits
 
@@ -194,7 +216,7 @@ type Step =
   | odd_report(host: Slot, quirk: Quirk, offer: Offer)
   | admit(Slot)
   | replace_host(Slot)
-  | start(guest: Slot, uses_one: Number?, also_uses: Number?)
+  | start(guest: Slot, wish: Wish)
   | stop(Slot)
   | configure(Setup)
   | crash
@@ -263,13 +285,14 @@ fn Run.admit(edit self, host: Int) {
   expect reply.status() == @model.admit(host)
 }
 
-fn Run.start_guest(edit self, guest: Int, used: List<Int>) {
-  reply = add_guest(@ann, "g{guest}", names_of(used, @model.setup))
+fn Run.start_guest(edit self, guest: Int, used: Processor) {
+  reply = @ann.post("/guests", body_for("g{guest}", used, @model.setup))
   status = @model.start(guest, used)
   expect reply.status() == status
   if status == 409 and not @model.guests.has(guest) and not @model.pool().is_empty() {
-    missing = used.filter(n => not @model.baseline().features.has(n))
-    expect reply.json_at("features") == json.encode(names_of(missing, @model.setup))
+    missing = used.beyond(@model.baseline())
+    expect reply.json_at("features") == json.encode(names_of(missing.features, @model.setup))
+    expect reply.json_at("limits") == json.encode(missing.limits.keys())
   }
 }
 
@@ -292,7 +315,7 @@ fn Run.take_step(edit self, step: Step) {
       expect @ann.delete("/hosts/h{host}").status() == status
       if status == 204 { @register(host) }
     }
-    :start(guest, one, other) => @start_guest(guest, numbers.filter(n => one == n or other == n))
+    :start(guest, wish) => @start_guest(guest, wish.processor())
     :stop(guest) => expect @ann.delete("/guests/g{guest}").status() == @model.stop(guest)
     :configure(setup) => @configure(setup)
     :crash => {
@@ -310,7 +333,7 @@ const opening: List<Step> = [
   :report(1, Offer { lacks: 0, width_shortfall: 1 }),
   :report(2, Offer { top_shortfall: 1 }),
   :admit(0),
-  :start(0, 1, 2),
+  :start(0, Wish { one: 1, other: 2 }),
 ]
 
 fn expect_agreement_after_each(steps: [Step]) {
@@ -337,7 +360,7 @@ test "the server agrees with a plain model" (steps: Steps) {
 test "the server agrees with the model when a guest outlasts its pool" {
   expect_agreement_after_each([
     :report(0, Offer { top_shortfall: 1 }),
-    :start(1, none, none),
+    :start(1, Wish {}),
     :configure(Setup { lacks_leaf_1: true, is_renamed: true }),
     :configure(Setup { leaf_1_needs: 2, max_top: 1 }),
     :configure(Setup { leaf_1_needs: 2, max_top: 2, is_renamed: true }),

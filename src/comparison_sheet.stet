@@ -22,6 +22,7 @@ data Row {
   new_baseline: Text = "",
   change: Text,
   lost_features: Text = "",
+  lost_limits: Text = "",
 }
 
 data Sheet {
@@ -37,10 +38,18 @@ fn download(_: Staff<Text>, request: Request, name: Str) -> Response {
     sheet = sheet_of(state, name)
 
     // :words keeps a spreadsheet from reading a name such as 007 as a number.
-    var writer =
-      csv.Writer.for_people(',', [:general, :words, :general, :general, :general, :general, :words])
+    var writer = csv.Writer.for_people(',', [
+      :general,
+      :words,
+      :general,
+      :general,
+      :general,
+      :general,
+      :words,
+      :words,
+    ])
     writer.write_row([
-      "kind", "name", "baseline", "host", "new_baseline", "change", "lost_features",
+      "kind", "name", "baseline", "host", "new_baseline", "change", "lost_features", "lost_limits",
     ])
     write_rows(edit writer, [sheet.verdict] + sheet.limits + sheet.leaves + sheet.features)
     write_rows(edit writer, sheet.guests)
@@ -58,6 +67,7 @@ fn write_rows(edit writer: csv.Writer, rows: [Row]) {
       row.new_baseline,
       row.change,
       row.lost_features,
+      row.lost_limits,
     ])
   }
 }
@@ -149,6 +159,7 @@ fn guest_row(guest: StrandedGuest) -> Row {
     name: guest.name,
     change: "stranded",
     lost_features: lost_features_of(guest),
+    lost_limits: lost_limits_of(guest),
   }
 }
 
@@ -157,6 +168,8 @@ fn lost_features_of(guest: StrandedGuest) -> Text {
   more = guest.lost_count - guest.lost_features.size
   if more > 0 { "{shown} (and {more} more)" } else { shown }
 }
+
+fn lost_limits_of(guest: StrandedGuest) -> Text { guest.lost_limits.join(" ") }
 
 // There's a row for each limit, each leaf, each feature that's compared, and each stranded guest.
 spec fn Sheet.shows(self, state: State, name: Text, outlook: Outlook) -> Bool {
@@ -224,10 +237,11 @@ spec fn Row.shows_feature(self, outlook: Outlook, feature: Feature, configured: 
     and @change == if is_lost { "lost" } else { "" }
 }
 
-// This leaves out how the names of its lost features are joined.
+// This leaves out how the names of its lost features and limits are joined.
 spec fn Row.shows_guest(self, guest: StrandedGuest) -> Bool {
   @kind == "guest"
     and @name == guest.name
     and @change == "stranded"
     and @lost_features == lost_features_of(guest)
+    and @lost_limits == lost_limits_of(guest)
 }

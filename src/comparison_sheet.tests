@@ -21,17 +21,17 @@ test "the sheet compares every limit, leaf and feature, and lists the stranded g
     expect reply.header("content-type") == "text/csv; charset=utf-8"
     expect reply.header("content-disposition").contains(`attachment; filename="b-comparison.csv"`)
     expect rows_of(reply).join("\n") == """
-      kind|name|baseline|host|new_baseline|change|lost_features
-      host|b||||refused|
-      limit|max_leaf|13|11|11|lowered|
-      leaf|basic|0x00000007|0x0000000d|0x00000001|reduced|
-      leaf|extended|0x00000001|0x00000001|0x00000000|reduced|
-      feature|sse|yes|yes|yes||
-      feature|xsave|yes|no|no|lost|
-      feature|avx|yes|yes|no|lost|
-      feature|aes|no|yes|no||
-      feature|avx2|yes|yes|no|lost|
-      guest|'007||||stranded|avx avx2
+      kind|name|baseline|host|new_baseline|change|lost_features|lost_limits
+      host|b||||refused||
+      limit|max_leaf|13|11|11|lowered||
+      leaf|basic|0x00000007|0x0000000d|0x00000001|reduced||
+      leaf|extended|0x00000001|0x00000001|0x00000000|reduced||
+      feature|sse|yes|yes|yes|||
+      feature|xsave|yes|no|no|lost||
+      feature|avx|yes|yes|no|lost||
+      feature|aes|no|yes|no|||
+      feature|avx2|yes|yes|no|lost||
+      guest|'007||||stranded|avx avx2|
       """
   })
 }
@@ -41,7 +41,7 @@ test "the first host has no baseline to be compared with" {
     ann = set_up()
     _ = add_candidate(ann, "a", report_of(1))
     rows = rows_of(ann.get("/hosts/a/comparison.csv"))
-    expect rows[1..3] == ["host|a||||admissible|", "limit|max_leaf||13|13||"]
+    expect rows[1..3] == ["host|a||||admissible||", "limit|max_leaf||13|13|||"]
     expect ann.get("/hosts/b/comparison.csv").status() == 404
   })
 }

@@ -3,7 +3,7 @@ import json { Json }
 import server/http { Request, Response, Staff }
 import server/verbs { Verbs }
 import ./catalog { Catalog, Glossary }
-import ./cpu { Cpu, Features, is_difference }
+import ./cpu { Cpu, Features, are_too_low, is_difference }
 import ./pool { Outlook }
 import ./reports { Mask, Report }
 import ./state { database, State }
@@ -55,21 +55,28 @@ data Comparison is Json {
 
 // Every stranded guest is listed, but with only its first few lost features, or a full pool's
 // comparison could take gigabytes.
-pub data StrandedGuest { name: Text, lost_features: List<Text>, lost_count: Int }
+pub data StrandedGuest {
+  name: Text,
+  lost_features: List<Text>,
+  lost_count: Int,
+  lost_limits: List<Text>,
+}
 
 const max_features_shown = 32
 
-pub spec fn StrandedGuest.is_true_of(self, state: State, offered: Features) -> Bool {
-  state.guests.row(@name) is some(guest) and any lost: Features {
-    is_difference(lost, guest.cpu.features, offered)
-      and @lost_count == lost.in_order().size
-      and state.catalog.are_names_of(@lost_features, lost.in_order()[..min(32, @lost_count)])
-  }
+pub spec fn StrandedGuest.is_true_of(self, state: State, offered: Cpu) -> Bool {
+  state.guests.row(@name) is some(guest)
+    and are_too_low(@lost_limits, guest.cpu, offered)
+    and any lost: Features {
+      is_difference(lost, guest.cpu.features, offered.features)
+        and @lost_count == lost.in_order().size
+        and state.catalog.are_names_of(@lost_features, lost.in_order()[..min(32, @lost_count)])
+    }
 }
 
 pub spec fn lists_stranded(guests: [StrandedGuest], state: State, outlook: Outlook) -> Bool {
   guests.size == outlook.stranded.size and every at, guest in guests {
-    guest.name == outlook.stranded[at] and guest.is_true_of(state, outlook.after.features)
+    guest.name == outlook.stranded[at] and guest.is_true_of(state, outlook.after)
   }
 }
 
@@ -107,17 +114,22 @@ pub fn stranded_guests(state: State, outlook: Outlook, glossary: Glossary) -> Li
   proved require glossary.is_for(state.catalog)
   claim lists_stranded(result, state, outlook)
 
-  outlook.stranded.map(name => stranded_guest(state, name, outlook.after.features, glossary))
+  outlook.stranded.map(name => stranded_guest(state, name, outlook.after, glossary))
 }
 
-fn stranded_guest(state: State, name: Str, offered: Features, glossary: Glossary) -> StrandedGuest {
+fn stranded_guest(state: State, name: Str, offered: Cpu, glossary: Glossary) -> StrandedGuest {
   proved require glossary.is_for(state.catalog)
   claim result.name == name and result.is_true_of(state, offered)
 
-  lost = state.guests.read(name, guest => guest.cpu.features.without(offered))
+  lost = state.guests.read(name, guest => guest.cpu.shortfall_in(offered))
     else panic("a stranded guest is a running one")
-  shown = lost.first(max_features_shown).map(feature => glossary.name(feature))
-  StrandedGuest { name, lost_features: shown, lost_count: lost.count() }
+  shown = lost.features.first(max_features_shown).map(feature => glossary.name(feature))
+  StrandedGuest {
+    name,
+    lost_features: shown,
+    lost_count: lost.features.count(),
+    lost_limits: lost.limits,
+  }
 }
 
 fn show_comparison(_: Staff<Text>, request: Request, name: Str) -> Comparison {

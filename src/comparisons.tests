@@ -64,7 +64,7 @@ test "a comparison shows the new baseline, and which guests would lose what" {
     expect shown.int_at("new_baseline.limits.max_leaf") == 11
     expect shown.json_at("lost_features") == `["xsave","avx","avx2","sha"]`
     expect shown.json_at("stranded_guests")
-      == `[{"name":"web","lost_features":["avx","avx2"],"lost_count":2}]`
+      == `[{"name":"web","lost_features":["avx","avx2"],"lost_count":2,"lost_limits":[]}]`
     expect ann.post("/hosts/b/admit", "").json_at("comparison") == shown.body
 
     expect ann.delete("/guests/web").status() == 204

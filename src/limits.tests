@@ -31,7 +31,11 @@ test "a host is refused while a guest has a higher limit" {
   with_cluster(cluster => {
     ann = cluster.ann
     expect ann.post("/guests", aes_and_phys("db", 46)).status() == 201
-    expect_refusal(ann.post("/hosts/c/admit", ""), 409, "would_strand_guests")
+    refusal = ann.post("/hosts/c/admit", "")
+    expect_refusal(refusal, 409, "would_strand_guests")
+    expect refusal.json_at("comparison.stranded_guests")
+      == `[{"name":"db","lost_features":[],"lost_count":0,"lost_limits":["phys"]}]`
+    expect ann.get("/hosts/c/comparison.csv").body.lines().has("guest,db,,,,stranded,,phys")
 
     expect ann.delete("/guests/db").status() == 204
     expect ann.post("/guests", aes_and_phys("db", 36)).status() == 201

@@ -97,8 +97,6 @@ fn set_up_callers(name: Str) -> Customer {
   revoked = add_candidate(operator, "{name}-old", report_of(0b0011))
   expect operator.delete("/hosts/{name}-old/key").status() == 204
   expect add_guest(operator, "{name}-web", ["sse"]).status() == 201
-  limited = `{"name":"NAME-db","features":["sse"],"limits":{"max_leaf":1}}`.replace("NAME", name)
-  expect operator.post("/guests", limited).status() == 201
 
   address = json.object().put("agent_url", peer_address("agent")).finish()
   expect operator.patch("/hosts/{name}-old", address).status() == 200
@@ -108,9 +106,10 @@ fn set_up_callers(name: Str) -> Customer {
   wider = scenes.sample_catalog
     .replace(`"limits": {`, `"limits": {"width": {}, `)
     .replace(`"basic": {`, `"basic": {"needs": {"limit": "max_leaf", "at_least": 1}, `)
-  for catalog in [wider, Text(scenes.sample_catalog)] {
-    expect operator.put("/catalog", catalog).status() == 200
-  }
+  expect operator.put("/catalog", wider).status() == 200
+  limited = `{"name":"NAME-db","features":["sse"],"limits":{"max_leaf":1,"width":0}}`
+  expect operator.post("/guests", limited.replace("NAME", name)).status() == 201
+  expect operator.put("/catalog", scenes.sample_catalog).status() == 200
 
   Customer {
     people: [operator],

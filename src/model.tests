@@ -39,6 +39,18 @@ pub data Processor {
 
 pub fn Processor.limit(self, name: Str) -> Int { @limits.get(name) else 0 }
 
+pub fn Processor.is_nothing(self) -> Bool { @features.is_empty() and @limits.is_empty() }
+
+// The features that this has and `offered` lacks, and the limits that it has more of.
+pub fn Processor.beyond(self, offered: Processor) -> Processor {
+  Processor {
+    features: @features.filter(n => not offered.features.has(n)),
+    limits: Map.of_pairs(@limits.filter_map((name, value) => {
+      if value > offered.limit(name) { (name, value) } else { none }
+    })),
+  }
+}
+
 // Returns the code and the field of the error, if this catalog rejects the report.
 pub fn Setup.rejection_of(self, sent: Processor) -> (Text, Text)? {
   if sent.leaves.first_where(leaf => not @leaves().has(leaf)) is some(unknown) {
@@ -48,6 +60,10 @@ pub fn Setup.rejection_of(self, sent: Processor) -> (Text, Text)? {
   if @max_top is some(most) and sent.limit("top") > most { return ("limit_too_high", "limits.top") }
   if sent.limits.has("width") == @has_width { return none }
   (if @has_width { "missing_limit" } else { "unknown_limit" }, "limits.width")
+}
+
+fn Setup.has_names_for(self, wanted: Processor) -> Bool {
+  wanted.features.all(n => @knows(n)) and wanted.limits.all((name, _) => @limits().has(name))
 }
 
 fn Setup.shows_less(self, sent: Processor, saved: Processor) -> Bool {
@@ -61,7 +77,7 @@ pub data Model {
   reports: Map<Int, Processor> = Map(),
   rejections: Map<Int, (Text, Text)> = Map(),
   statuses: List<Text> = ["candidate", "candidate", "candidate"],
-  guests: Map<Int, List<Int>> = Map(),
+  guests: Map<Int, Processor> = Map(),
 }
 
 pub fn Model.pool(self) -> List<Processor> {
@@ -84,20 +100,21 @@ pub fn Model.baseline(self) -> Processor {
   Processor { leaves: @setup.leaves(), features: kept, limits }
 }
 
-// The features that this guest uses and the baseline lacks.
-pub fn Model.lost_by(self, guest: Int) -> List<Int> {
-  @guests[guest].filter(n => not @baseline().features.has(n))
-}
+pub fn Model.lost_by(self, guest: Int) -> Processor { @guests[guest].beyond(@baseline()) }
 
 pub fn Model.stranded(self) -> List<Int> {
   if @pool().is_empty() { return [] }
-  @guests.keys().sorted().filter(guest => not @lost_by(guest).is_empty())
+  @guests.keys().sorted().filter(guest => not @lost_by(guest).is_nothing())
 }
 
 // The guests that this catalog would strand, in today's pool or in a pool of just the best host.
 pub fn Model.stranded_under(self, setup: Setup) -> List<Int> {
   top = if setup.max_top is some(most) { Int(most) } else { 0xffff_ffff }
-  best = Processor { features: numbers, limits: Map.of_pairs([("top", top)]) }
+  best = Processor {
+    features: numbers,
+    limits: Map.of_pairs([("top", top), ("width", 0xffff_ffff)]),
+  }
+
   ideal = Model { setup, reports: Map.of_pairs([(0, best)]), guests: @guests }.with_admitted(0)
   stranded = Model { ..self, setup }.stranded() + ideal.stranded()
   [0, 1, 2].filter(guest => stranded.has(guest))
@@ -148,10 +165,10 @@ pub fn Model.remove(edit self, host: Int) -> Int {
   204
 }
 
-pub fn Model.start(edit self, guest: Int, used: List<Int>) -> Int {
-  if not used.all(n => @setup.knows(n)) { return 400 }
+pub fn Model.start(edit self, guest: Int, used: Processor) -> Int {
+  if not @setup.has_names_for(used) { return 400 }
   if @guests.has(guest) or @pool().is_empty() { return 409 }
-  if not used.all(n => @baseline().features.has(n)) { return 409 }
+  if not used.beyond(@baseline()).is_nothing() { return 409 }
   @guests[guest] = used
   201
 }
