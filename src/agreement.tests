@@ -290,7 +290,7 @@ fn Run.start_guest(edit self, guest: Int, used: Processor) {
   status = @model.start(guest, used)
   expect reply.status() == status
   if status == 409 and not @model.guests.has(guest) and not @model.pool().is_empty() {
-    missing = used.beyond(@model.baseline())
+    missing = used.beyond(@model.offer())
     expect reply.json_at("features") == json.encode(names_of(missing.features, @model.setup))
     expect reply.json_at("limits") == json.encode(missing.limits.keys())
   }

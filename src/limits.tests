@@ -3,7 +3,7 @@ import server/scenarios
 import ./example_pool {
   aes_and_phys, catalog, expect_refusal, expect_shortfall, with_cluster, with_phys, without_phys,
 }
-import ./scenes { add_guest }
+import ./scenes { add_guest, baseline_features }
 
 with scenarios
 
@@ -75,5 +75,18 @@ test "a limit can be dropped from the catalog if guests have it at 0" {
   with_cluster(cluster => {
     expect cluster.ann.post("/guests", aes_and_phys("db", 0)).status() == 201
     expect cluster.ann.put("/catalog", without_phys).status() == 200
+  })
+}
+
+test "a guest can't start with what no host could report any more" {
+  with_cluster(cluster => {
+    ann = cluster.ann
+    expect ann.put("/catalog", catalog.replace("255", "6").replace("52", "40")).status() == 200
+    expect baseline_features(ann) == `["aes","xsave","avx","avx2"]`
+    expect ann.get("/baseline").json_at("limits") == `{"max_leaf":13,"phys":46}`
+
+    expect_shortfall(add_guest(ann, "web", ["avx2"]), `["avx2"]`, "[]")
+    expect_shortfall(ann.post("/guests", aes_and_phys("db", 41)), "[]", `["phys"]`)
+    expect ann.post("/guests", aes_and_phys("db", 40)).status() == 201
   })
 }

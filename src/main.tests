@@ -96,6 +96,8 @@ fn set_up_callers(name: Str) -> Customer {
   agent = add_admitted(operator, "{name}-new", report_of(0b1111))
   revoked = add_candidate(operator, "{name}-old", report_of(0b0011))
   expect operator.delete("/hosts/{name}-old/key").status() == 204
+  _ = add_candidate(operator, "{name}-gone", report_of(0))
+  expect operator.delete("/hosts/{name}-gone").status() == 204
   expect add_guest(operator, "{name}-web", ["sse"]).status() == 201
 
   address = json.object().put("agent_url", peer_address("agent")).finish()

@@ -84,21 +84,20 @@ pub fn Model.pool(self) -> List<Processor> {
   [0, 1, 2].filter(host => @statuses[host] == "admitted").map(host => @reports[host])
 }
 
-pub fn Model.baseline(self) -> Processor {
-  pool = @pool()
+fn Setup.baseline_of(self, pool: [Processor]) -> Processor {
   if pool.is_empty() { return Processor {} }
 
-  limits = Map.of(@setup.limits(), name => (name, pool.map(host => host.limit(name)).sorted()[0]))
-  var kept = numbers.filter(n => @setup.knows(n) and pool.all(host => host.features.has(n)))
-  if @setup.leaf_1_needs is some(top) and limits["top"] < top { kept.retain(n => leaf_of(n) != 1) }
+  limits = Map.of(@limits(), name => (name, pool.map(host => host.limit(name)).sorted()[0]))
+  var kept = numbers.filter(n => @knows(n) and pool.all(host => host.features.has(n)))
+  if @leaf_1_needs is some(top) and limits["top"] < top { kept.retain(n => leaf_of(n) != 1) }
   for _ in numbers {
-    kept = kept.filter(
-      n => @setup.rules.all(((feature, required)) => feature != n or kept.has(required))
-    )
+    kept = kept.filter(n => @rules.all(((feature, required)) => feature != n or kept.has(required)))
   }
 
-  Processor { leaves: @setup.leaves(), features: kept, limits }
+  Processor { leaves: @leaves(), features: kept, limits }
 }
+
+pub fn Model.baseline(self) -> Processor { @setup.baseline_of(@pool()) }
 
 pub fn Model.lost_by(self, guest: Int) -> Processor { @guests[guest].beyond(@baseline()) }
 
@@ -107,17 +106,16 @@ pub fn Model.stranded(self) -> List<Int> {
   @guests.keys().sorted().filter(guest => not @lost_by(guest).is_nothing())
 }
 
-// The guests that this catalog would strand, in today's pool or in a pool of just the best host.
-pub fn Model.stranded_under(self, setup: Setup) -> List<Int> {
-  top = if setup.max_top is some(most) { Int(most) } else { 0xffff_ffff }
-  best = Processor {
-    features: numbers,
-    limits: Map.of_pairs([("top", top), ("width", 0xffff_ffff)]),
-  }
+// What's on offer: the baseline with a fourth host, which is the best that could report.
+pub fn Model.offer(self) -> Processor {
+  top = if @setup.max_top is some(most) { Int(most) } else { 0xffff_ffff }
+  limits = Map.of_pairs([(Text("top"), top), ("width", 0xffff_ffff)])
+  @setup.baseline_of(@pool() + [Processor { features: numbers, limits }])
+}
 
-  ideal = Model { setup, reports: Map.of_pairs([(0, best)]), guests: @guests }.with_admitted(0)
-  stranded = Model { ..self, setup }.stranded() + ideal.stranded()
-  [0, 1, 2].filter(guest => stranded.has(guest))
+pub fn Model.stranded_under(self, setup: Setup) -> List<Int> {
+  offered = Model { ..self, setup }.offer()
+  @guests.keys().sorted().filter(guest => not @guests[guest].beyond(offered).is_nothing())
 }
 
 pub fn Model.with_admitted(self, host: Int) -> Model {
@@ -168,7 +166,7 @@ pub fn Model.remove(edit self, host: Int) -> Int {
 pub fn Model.start(edit self, guest: Int, used: Processor) -> Int {
   if not @setup.has_names_for(used) { return 400 }
   if @guests.has(guest) or @pool().is_empty() { return 409 }
-  if not used.beyond(@baseline()).is_nothing() { return 409 }
+  if not used.beyond(@offer()).is_nothing() { return 409 }
   @guests[guest] = used
   201
 }

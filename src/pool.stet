@@ -4,7 +4,7 @@ import ./baseline
 import ./catalog { Catalog }
 import ./cpu { Cpu, Shortfall, is_within }
 import ./reports { Report }
-import ./state { Guest, Host, SavedRejection, SavedReport, State, baseline_decides }
+import ./state { Guest, Host, SavedRejection, SavedReport, State }
 
 // What admitting a host would do. `stranded` has the names of guests.
 pub data Outlook { host: Cpu, before: Cpu, after: Cpu, stranded: List<Text>, is_first_host: Bool }
@@ -233,17 +233,17 @@ pub fn configure(edit state: State, new_catalog: Catalog) -> List<Text> {
   stranded
 }
 
-// If the baseline falls short of the guest, this returns by what, and doesn't start it.
+// If what's on offer falls short of the guest, this returns by what, and doesn't start it.
 pub fn start_guest(edit state: State, name: Str, guest: Guest) -> Shortfall? {
   claim if (old state).guests_can_move() { state.guests_can_move() }
   claim if (old state).guests_fit_baseline() { state.guests_fit_baseline() }
   claim fails == ((old state).guests.has(name) or (old state).pool_is_empty())
   claim if succeeds {
-    (result is none) == (old state).can_run(guest.cpu, (old state).catalog)
+    (result is none) == (old state).could_grow_with(guest.cpu, (old state).catalog)
   }
 
   claim if succeeds and result is some(missing) {
-    missing.is_between(guest.cpu, (old state).baseline())
+    missing.is_between(guest.cpu, (old state).offer((old state).catalog))
   }
 
   claim if succeeds and result is none {
@@ -258,14 +258,12 @@ pub fn start_guest(edit state: State, name: Str, guest: Guest) -> Shortfall? {
     fail error.conflict("A running guest has that name.", code: "taken")
   }
 
-  hosts = state.admitted_cpus()
-  if hosts.is_empty() {
+  if not state.has_admitted_host() {
     fail error.conflict("No host has been admitted.", code: "empty_pool")
   }
 
-  common = baseline.of(state.catalog, hosts)
-  proof baseline_decides(state, state.catalog, hosts, common)
-  if not guest.cpu.fits_in(common) { return guest.cpu.shortfall_in(common) }
+  offered = state.offer(state.catalog)
+  if not guest.cpu.fits_in(offered) { return guest.cpu.shortfall_in(offered) }
   state.guests.insert(name, guest)
   none
 }

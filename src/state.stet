@@ -164,6 +164,12 @@ pub fn State.admitted_cpus(self) -> List<Cpu> {
   @hosts.all().values().filter_map(host => host.admitted_cpu()?.value)
 }
 
+pub fn State.has_admitted_host(self) -> Bool {
+  claim result == not @pool_is_empty()
+
+  @hosts.all().any(row => row.value().status is :admitted)
+}
+
 // A pool can run just what fits in its baseline.
 pub proof fn baseline_decides(state: State, configured: Catalog, hosts: [Cpu], common: Cpu) {
   require state.has_pool(hosts) and baseline.is_baseline(common, configured, hosts)
@@ -201,9 +207,32 @@ pub fn State.guests_stranded_by(self, offered: Cpu) -> List<Text> {
   stranded
 }
 
-// The names of the guests that this catalog would strand, even if the best possible host joined the
-// pool. An empty pool has no other host to judge it by, and in any other the saved reports may have
-// limits that no host could report under it.
+// What's on offer under a catalog: the baseline if the best possible host joined the pool. An empty
+// pool has no other host to judge by, and in any other the saved reports may have limits that no
+// host could report now.
+pub fn State.offer(self, configured: Catalog) -> Cpu {
+  claim baseline.is_baseline(
+    result,
+    configured,
+    @admitted_cpus() + [reports.best_possible(configured)],
+  )
+
+  claim every used: Cpu {
+    is_within(used, result) == @could_grow_with(used, configured)
+  }
+
+  claim @pool_supports(result, configured) and any host: Cpu {
+    reports.is_reportable(host, configured) and baseline.supports(host, result, configured)
+  }
+
+  var hosts = @admitted_cpus()
+  hosts.push(reports.best_possible(configured))
+  common = baseline.of(configured, hosts)
+  proof baseline.is_most_that_all_support(common, configured, hosts)
+  common
+}
+
+// The names of the guests that wouldn't be within what's on offer under this catalog.
 pub fn State.guests_stranded_under(self, configured: Catalog) -> List<Text> {
   claim every name: Text {
     result.has(name)
@@ -216,11 +245,7 @@ pub fn State.guests_stranded_under(self, configured: Catalog) -> List<Text> {
     }
   }
 
-  var hosts = @admitted_cpus()
-  hosts.push(reports.best_possible(configured))
-  common = baseline.of(configured, hosts)
-  proof baseline.is_most_that_all_support(common, configured, hosts)
-  @guests_stranded_by(common)
+  @guests_stranded_by(@offer(configured))
 }
 
 // Whether a guest would be stranded if a host in the pool went from `known` to `reported`. Every
