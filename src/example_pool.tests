@@ -16,6 +16,10 @@ pub const catalog = """
 
 pub const without_phys = catalog.replace(`, "phys": {"max": 52}`, "")
 
+// This has no dependencies either.
+pub const without_avx2_leaf =
+  `{"leaves":{"1.ecx":{}},"limits":{"max_leaf":{"max":255},"phys":{"max":52}}}`
+
 pub const usual =
   `{"leaves":{"1.ecx":"0x16000000","7.0.ebx":"0x20"},"limits":{"max_leaf":13,"phys":46}}`
 

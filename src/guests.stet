@@ -74,7 +74,12 @@ fn start(caller: Staff<Text>, request: Request, new: NewGuest) -> Response {
 }
 
 // The processor that a request's `features` and `limits` ask for.
-fn cpu_of(names: [Text], limits: Map<Text, u32>, configured: Catalog, glossary: Glossary) -> Cpu {
+pub fn cpu_of(
+  names: [Text],
+  limits: Map<Text, u32>,
+  configured: Catalog,
+  glossary: Glossary,
+) -> Cpu {
   var features = Features {}
   for at, name in names { features.add(glossary.feature(name, "features[{at}]")) }
   for name, _ in limits {

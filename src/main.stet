@@ -17,6 +17,7 @@ import ./comparisons
 import ./configuration
 import ./guests
 import ./hosts
+import ./models
 import ./operators
 import ./state { database, operator_role }
 
@@ -39,6 +40,7 @@ fn add_routes(edit router: http.Router<Text>) {
   hosts.add_routes(edit router)
   agents.add_routes(edit router)
   guests.add_routes(edit router)
+  models.add_routes(edit router)
   comparisons.add_routes(edit router)
   comparison_sheet.add_routes(edit router)
   router.health("/healthz", () => true)

@@ -30,6 +30,10 @@ const operator_routes: [(Str, Str)] = [
   ("POST", "/guests"),
   ("GET", "/guests/web"),
   ("DELETE", "/guests/web"),
+  ("GET", "/models"),
+  ("POST", "/models"),
+  ("GET", "/models/v3"),
+  ("DELETE", "/models/v3"),
   ("GET", "/operators"),
   ("POST", "/operators"),
   ("DELETE", "/operators/ann"),
@@ -91,7 +95,10 @@ fn set_up_callers(name: Str) -> Customer {
   operator = set_up()
   (former, former_id) = add_operator(operator, "{name}-former")
   expect operator.delete("/operators/{former_id}").status() == 204
-  _ = add_operator(operator, "{name}-spare")
+  (spare, _) = add_operator(operator, "{name}-spare")
+  password = "{name}-spare password"
+  renewal = json.object().put("password", password).put("new_password", password).finish()
+  renewed = as_user("{name}-spare").with_login(spare.post("/password", renewal))
 
   agent = add_admitted(operator, "{name}-new", report_of(0b1111))
   revoked = add_candidate(operator, "{name}-old", report_of(0b0011))
@@ -111,10 +118,11 @@ fn set_up_callers(name: Str) -> Customer {
   expect operator.put("/catalog", wider).status() == 200
   limited = `{"name":"NAME-db","features":["sse"],"limits":{"max_leaf":1,"width":0}}`
   expect operator.post("/guests", limited.replace("NAME", name)).status() == 201
+  expect operator.post("/models", limited.replace("NAME", name)).status() == 201
   expect operator.put("/catalog", scenes.sample_catalog).status() == 200
 
   Customer {
-    people: [operator],
+    people: [operator, renewed],
     refused: [
       (agent, "/* except /agent/report /login /healthz"),
       (operator, "/agent/report"),

@@ -4,7 +4,7 @@ import ./baseline
 import ./catalog { Catalog }
 import ./cpu { Cpu, Shortfall, is_within }
 import ./reports { Report }
-import ./state { Guest, Host, SavedRejection, SavedReport, State }
+import ./state { CpuModel, Guest, Host, SavedRejection, SavedReport, State }
 
 // What admitting a host would do. `stranded` has the names of guests.
 pub data Outlook { host: Cpu, before: Cpu, after: Cpu, stranded: List<Text>, is_first_host: Bool }
@@ -63,6 +63,11 @@ pub spec fn changes_only_host(before: State, after: State, name: Text) -> Bool {
 spec fn changes_only_guest(before: State, after: State, name: Text) -> Bool {
   identical(after, State { ..before, guests: after.guests })
     and after.guests.differs_only_at(before.guests, name)
+}
+
+spec fn changes_only_model(before: State, after: State, name: Text) -> Bool {
+  identical(after, State { ..before, models: after.models })
+    and after.models.differs_only_at(before.models, name)
 }
 
 // Admits the host, unless the result lists a stranded guest.
@@ -233,6 +238,15 @@ pub fn configure(edit state: State, new_catalog: Catalog) -> List<Text> {
   stranded
 }
 
+// An empty pool has something on offer, but nowhere to run it.
+fn offer_to_guests(state: State) -> Cpu {
+  if not state.has_admitted_host() {
+    fail error.conflict("No host has been admitted.", code: "empty_pool")
+  }
+
+  state.offer(state.catalog)
+}
+
 // If what's on offer falls short of the guest, this returns by what, and doesn't start it.
 pub fn start_guest(edit state: State, name: Str, guest: Guest) -> Shortfall? {
   claim if (old state).guests_can_move() { state.guests_can_move() }
@@ -258,11 +272,7 @@ pub fn start_guest(edit state: State, name: Str, guest: Guest) -> Shortfall? {
     fail error.conflict("A running guest has that name.", code: "taken")
   }
 
-  if not state.has_admitted_host() {
-    fail error.conflict("No host has been admitted.", code: "empty_pool")
-  }
-
-  offered = state.offer(state.catalog)
+  offered = offer_to_guests(state)
   if not guest.cpu.fits_in(offered) { return guest.cpu.shortfall_in(offered) }
   state.guests.insert(name, guest)
   none
@@ -274,4 +284,30 @@ pub fn stop_guest(edit state: State, name: Str) {
 
   if not state.guests.has(name) { fail error.not_found() }
   state.guests.remove(name)
+}
+
+// If `wanted` is none, the model is a copy of what's on offer.
+pub fn add_model(edit state: State, name: Str, wanted: Cpu?) -> CpuModel {
+  claim fails == ((old state).models.has(name) or (wanted is none and (old state).pool_is_empty()))
+  claim if succeeds {
+    identical(result, CpuModel { cpu: wanted else (old state).offer((old state).catalog) })
+      and state.models.row(name) is some(saved)
+      and identical(saved, result)
+      and changes_only_model(old state, state, name)
+  } else {
+    identical(state, old state)
+  }
+
+  if state.models.has(name) { fail error.conflict("A model has that name.", code: "taken") }
+  model = CpuModel { cpu: wanted else offer_to_guests(state) }
+  state.models.insert(name, model)
+  model
+}
+
+pub fn remove_model(edit state: State, name: Str) {
+  claim succeeds == (old state).models.has(name)
+  claim state.models.row(name) is none and changes_only_model(old state, state, name)
+
+  if not state.models.has(name) { fail error.not_found() }
+  state.models.remove(name)
 }

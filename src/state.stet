@@ -8,6 +8,7 @@ import ./cpu { Cpu, Feature, Features, Shortfall, is_within, misses_some }
 import ./reports { Rejection }
 
 pub const operator_role = 1
+pub const max_guests = 20_000
 
 // Only an admitted host counts toward the baseline. A suspended one was admitted, until it reported
 // a processor that would strand a guest, or showed a loss in a report that was rejected.
@@ -42,10 +43,14 @@ pub Guest is store.Row {
 data GuestV1 { features: Features, started_at: Moment }
 pub GuestV1 is store.Row
 
+// A named processor that guests can be started on.
+pub data CpuModel { cpu: Cpu }
+
 pub type State {
   pub catalog: Frozen<Catalog> = Frozen.of(Catalog {}),
   pub hosts: store.Table<Text, Host> = store.Table(),
   pub guests: store.Table<Text, Guest> = store.Table(),
+  pub models: store.Table<Text, CpuModel> = store.Table(),
 }
 
 pub State is store.Tables
@@ -324,7 +329,8 @@ pub State is saved_state.Stored {
   keeps_members = true
 
   fn rules(before: State, after: State, edit tx: Tx) {
-    State { catalog, hosts, guests } = after  // A new table won't compile until it's listed here.
+    // A new table won't compile until it's listed here.
+    State { catalog, hosts, guests, models } = after
 
     tx.guard_rule("no running guest is stranded", guests_still_fit(before, after))
     if not tx.skips_proof {
@@ -351,6 +357,13 @@ pub State is saved_state.Stored {
     kept_cpu = tx.keeps_rule("a running guest's features and limits don't change", same_cpu)
     proved require kept_cpu
 
+    same_model = models.all_changes(before.models, (_, old_model, new_model) => {
+      old_model is none or new_model is none or old_model?.cpu == new_model?.cpu
+    })
+
+    kept_model = tx.keeps_rule("a model's features and limits don't change", same_model)
+    proved require kept_model
+
     by_operator = tx.role >= operator_role
     kept_catalog =
       tx.keeps_rule("only operators change the catalog", by_operator or catalog == before.catalog)
@@ -360,6 +373,11 @@ pub State is saved_state.Stored {
       guests.all_changes(before.guests, (_, _, _) => by_operator),
     )
     proved require kept_guests
+    kept_models = tx.keeps_rule(
+      "only operators change models",
+      models.all_changes(before.models, (_, _, _) => by_operator),
+    )
+    proved require kept_models
 
     // This one is only guarded, since a proof can't see that a host's key is the one in its row.
     only_own_report = hosts.all_changes(before.hosts, (_, old_host, new_host) => {
@@ -374,9 +392,10 @@ pub State is saved_state.Stored {
     )
     tx.guard_rule(
       "at most 20,000 guests",
-      guests.size() <= 20_000,
+      guests.size() <= max_guests,
       message: "There are too many guests.",
     )
+    tx.guard_rule("at most 100 models", models.size() <= 100, message: "There are too many models.")
   }
 }
 

@@ -8,6 +8,8 @@ fn guest_using(mask: u32) -> Guest {
   Guest { cpu: Cpu { features: features_of(mask) }, started_at: Moment.epoch() }
 }
 
+fn model_with(mask: u32) -> CpuModel { CpuModel { cpu: Cpu { features: features_of(mask) } } }
+
 fn put_host(edit state: State, name: Str, status: Status, mask: u32) {
   report = SavedReport { cpu: Frozen.of(Cpu { features: features_of(mask) }), at: Moment.epoch() }
   state.hosts.put(name, Host { status, report, key_id: name })
@@ -21,6 +23,7 @@ fn is_allowed(caller: Str, make_edit: fn(edit State)) -> Bool {
   put_host(edit before, "b", :candidate, 0b01)
   before.hosts.put("keyless", Host {})
   before.guests.put("web", guest_using(0b10))
+  before.models.put("v1", model_with(0b01))
 
   role = if caller == "operator" { operator_role } else { 0 }
   var after = copy before, tx = saved_state.fake_tx(caller, Moment.epoch(), role)
@@ -60,6 +63,13 @@ test "a running guest's features and limits don't change" {
   expect is_allowed("operator", state => state.guests.remove("web"))
 }
 
+test "a model's features and limits don't change" {
+  expect not is_allowed("operator", state => state.models.put("v1", model_with(each(0b00, 0b11))))
+  expect not is_allowed("operator", state => {
+    state.models.put("v1", CpuModel { cpu: guest_with_limit(0b01, 0).cpu })
+  })
+}
+
 test "an agent can only report for its own host" {
   expect is_allowed("key:b", state => put_host(edit state, "b", :candidate, 0b11))
   expect is_allowed("key:a", state => put_host(edit state, "a", :suspended, 0b01))
@@ -72,10 +82,11 @@ test "an agent can only report for its own host" {
   })
 }
 
-test "only operators change guests and the catalog" {
+test "only operators change guests, models and the catalog" {
   caller = each("operator", "key:a", "")
   wider = Catalog { leaves: Map.of_pairs([("basic", Leaf {}), ("more", Leaf {})]) }
   expect is_allowed(caller, state => state.guests.remove("web")) == (caller == "operator")
+  expect is_allowed(caller, state => state.models.remove("v1")) == (caller == "operator")
   expect is_allowed(caller, state => { state.catalog = Frozen.of(wider) }) == (caller == "operator")
 }
 

@@ -1,0 +1,106 @@
+import server/scenarios { TestClient }
+import ./example_pool { aes_and_phys, catalog, expect_refusal, with_cluster, without_avx2_leaf }
+import ./state { Guest, Host, SavedReport }
+
+with scenarios
+
+fn add_v3(operator: TestClient) -> scenarios.Reply {
+  operator.post("/models", `{"name":"v3","from_baseline":true}`)
+}
+
+fn add_vec(operator: TestClient) {
+  expect operator.post("/models", `{"name":"vec","features":["avx2"]}`).status() == 201
+}
+
+test "a model can be a copy of what's on offer, and stays as it is until it's deleted" {
+  with_cluster(cluster => {
+    ann = cluster.ann
+    made = add_v3(ann)
+    expect made.status() == 201
+    expect made.json_at("features") == `["aes","xsave","avx","avx2"]`
+    expect made.json_at("limits") == `{"max_leaf":13,"phys":46}`
+    expect made.json_at("available") == "true"
+    expect_refusal(add_v3(ann), 409, "taken")
+
+    expect ann.post("/hosts/d/admit", "").status() == 200
+    expect ann.get("/models").json_at("models")
+      == "[{made.body.replace(`"available":true`, `"available":false`)}]"
+
+    expect ann.delete("/models/v3").status() == 204
+    for reply in [ann.get("/models/v3"), ann.delete("/models/v3")] { expect reply.status() == 404 }
+  })
+}
+
+test "a copy leaves out what no host could report any more, and needs a host" {
+  with_cluster(cluster => {
+    ann = cluster.ann
+    expect ann.put("/catalog", catalog.replace("255", "6")).status() == 200
+    made = add_v3(ann)
+    expect made.json_at("features") == `["aes","xsave","avx"]`
+    expect made.json_at("limits") == `{"max_leaf":6,"phys":46}`
+
+    for host in ["a", "b"] { expect ann.delete("/hosts/{host}").status() == 204 }
+    expect ann.get("/models/v3").json_at("available") == "false"
+    expect_refusal(ann.post("/models", `{"name":"v4","from_baseline":true}`), 409, "empty_pool")
+  })
+}
+
+const faulty_models: [(Str, Str, Str)] = [
+  (`{"name":"a/b","features":[]}`, "bad_request", "name"),
+  (`{"name":"m"}`, "bad_request", "features"),
+  (`{"name":"m","limits":{}}`, "bad_request", "features"),
+  (`{"name":"m","from_baseline":false}`, "bad_request", "features"),
+  (`{"name":"m","from_baseline":true,"features":[]}`, "bad_request", "from_baseline"),
+  (`{"name":"m","from_baseline":true,"limits":{}}`, "bad_request", "from_baseline"),
+  (`{"name":"m","features":["aes","mmx"]}`, "unknown_feature", "features[1]"),
+  (`{"name":"m","features":[],"limits":{"zz":0}}`, "unknown_limit", "limits.zz"),
+]
+
+test "a faulty model is refused with the field at fault" {
+  with_cluster(cluster => {
+    for (body, code, field) in faulty_models {
+      reply = cluster.ann.post("/models", body)
+      expect_refusal(reply, 400, code)
+      expect reply.text_at("field") == field
+    }
+
+    expect cluster.ann.get("/models").body == `{"models":[]}`
+  })
+}
+
+test "a model keeps its bits while its leaf is out of the catalog" {
+  with_cluster(cluster => {
+    ann = cluster.ann
+    add_vec(ann)
+    expect ann.put("/catalog", without_avx2_leaf).status() == 200
+    dropped = ann.get("/models/vec")
+    expect dropped.json_at("features") == `["7.0.ebx:5"]`
+      and dropped.json_at("available") == "false"
+
+    expect ann.put("/catalog", catalog).status() == 200
+    restored = ann.get("/models/vec")
+    expect restored.json_at("features") == `["avx2"]` and restored.json_at("available") == "true"
+  })
+}
+
+test "there can be 100 models, which may ask for more than is on offer" {
+  with_cluster(cluster => {
+    for n in 0..100 {
+      made = cluster.ann.post("/models", aes_and_phys("m{n}", 52))
+      expect made.status() == 201 and made.json_at("available") == "false"
+    }
+
+    expect cluster.ann.post("/models", aes_and_phys("extra", 52)).status() == 409
+    expect cluster.ann.get("/models").int_at("models.size") == 100
+  })
+}
+
+test "no model is available while the guests' quota is full" {
+  var state = State {}
+  report = SavedReport { cpu: Frozen.of(Cpu {}), at: Moment.epoch() }
+  state.hosts.put("a", Host { status: :admitted, report })
+  guest = Guest { cpu: Cpu {}, started_at: Moment.epoch() }
+  running = each(19_999, 20_000)
+  for n in 0..running { state.guests.put("{n}", guest) }
+  expect Viewer(state).view_of("m", CpuModel { cpu: Cpu {} }).available == (running < 20_000)
+}
