@@ -4,11 +4,11 @@ import json { Json }
 import server/http { Created, Reply, Request, Response, Staff }
 import server/verbs { Verbs }
 import ./catalog { Catalog, Glossary }
-import ./cpu { Cpu, Features, Shortfall }
+import ./cpu { Cpu, Shortfall }
 import ./names { Name }
 import ./pool
 import ./reports
-import ./state { database, Guest }
+import ./state { database, Guest, State }
 
 pub fn add_routes(edit router: http.Router<Text>) {
   router.read("GET /guests", list)
@@ -17,18 +17,22 @@ pub fn add_routes(edit router: http.Router<Text>) {
   router.write("DELETE /guests/:name", stop)
 }
 
-data GuestView is Json {
+data GuestView {
   name: Text,
   features: List<Text>,
   limits: Map<Text, u32>,
+  model: Text?,
   started_at: Moment,
 }
+
+GuestView is Json { writes_null = true }
 
 fn view_of(name: Str, guest: Guest, glossary: Glossary) -> GuestView {
   GuestView {
     name,
     features: glossary.names_of(guest.cpu.features),
     limits: guest.cpu.limits,
+    model: guest.model,
     started_at: guest.started_at,
   }
 }
@@ -55,16 +59,31 @@ fn show(_: Staff<Text>, request: Request, name: Str) -> GuestView {
   )
 }
 
-data NewGuest is Json { name: Name, features: List<Text>, limits: Map<Text, u32> = Map() }
+data NewGuest is Json {
+  name: Name,
+  features: List<Text>? = none,
+  limits: Map<Text, u32>? = none,
+  model: Text? = none,
+}
+
+fn NewGuest.wanted(self, state: State, glossary: Glossary) -> Cpu {
+  claim if succeeds and @model is some(name) {
+    state.models.row(name) is some(model) and identical(result, model.cpu)
+  }
+
+  name = @model else return cpu_of(@features, @limits, state.catalog, glossary)
+  if @features is not none or @limits is not none {
+    fail error.with_field(error.bad_request("can't go with features or limits"), "model")
+  }
+
+  state.models.get(name)?.cpu
+    else fail error.with_field(error.bad_request("No such model.", code: "unknown_model"), "model")
+}
 
 fn start(caller: Staff<Text>, request: Request, new: NewGuest) -> Response {
   database.write(request, caller, (state, tx) => {
     glossary = Glossary(state.catalog)
-    guest = Guest {
-      cpu: cpu_of(new.features, new.limits, state.catalog, glossary),
-      started_at: tx.now,
-    }
-
+    guest = Guest { cpu: new.wanted(state, glossary), model: new.model, started_at: tx.now }
     if pool.start_guest(edit state, new.name, guest) is some(missing) {
       return not_in_baseline(missing, glossary)
     }
@@ -75,18 +94,21 @@ fn start(caller: Staff<Text>, request: Request, new: NewGuest) -> Response {
 
 // The processor that a request's `features` and `limits` ask for.
 pub fn cpu_of(
-  names: [Text],
-  limits: Map<Text, u32>,
+  names: List<Text>?,
+  limits: Map<Text, u32>?,
   configured: Catalog,
   glossary: Glossary,
 ) -> Cpu {
-  var features = Features {}
-  for at, name in names { features.add(glossary.feature(name, "features[{at}]")) }
-  for name, _ in limits {
+  var wanted = Cpu { limits: limits else Map() }
+  for at, name in error.check_field("features", names, "is needed") {
+    wanted.features.add(glossary.feature(name, "features[{at}]"))
+  }
+
+  for name, _ in wanted.limits {
     configured.check_limit(name, "limits.{reports.shortened(name)}")
   }
 
-  Cpu { features, limits }
+  wanted
 }
 
 fn not_in_baseline(missing: Shortfall, glossary: Glossary) -> Response {

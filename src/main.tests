@@ -119,6 +119,8 @@ fn set_up_callers(name: Str) -> Customer {
   limited = `{"name":"NAME-db","features":["sse"],"limits":{"max_leaf":1,"width":0}}`
   expect operator.post("/guests", limited.replace("NAME", name)).status() == 201
   expect operator.post("/models", limited.replace("NAME", name)).status() == 201
+  on_model = json.object().put("name", "{name}-mail").put("model", "{name}-db").finish()
+  expect operator.post("/guests", on_model).status() == 201
   expect operator.put("/catalog", scenes.sample_catalog).status() == 200
 
   Customer {

@@ -85,8 +85,7 @@ data NewModel is Json {
 // Returns none if the model is to be a copy of what's on offer.
 fn NewModel.wanted(self, configured: Catalog, glossary: Glossary) -> Cpu? {
   if @from_baseline != true {
-    features = error.check_field("features", @features, "is needed")
-    return guests.cpu_of(features, @limits else Map(), configured, glossary)
+    return guests.cpu_of(@features, @limits, configured, glossary)
   }
 
   if @features is not none or @limits is not none {

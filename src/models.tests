@@ -1,5 +1,10 @@
+import json
+import tasks
 import server/scenarios { TestClient }
-import ./example_pool { aes_and_phys, catalog, expect_refusal, with_cluster, without_avx2_leaf }
+import ./example_pool {
+  aes_and_phys, catalog, expect_refusal, expect_shortfall, with_cluster, without_avx2_leaf,
+  without_phys,
+}
 import ./state { Guest, Host, SavedReport }
 
 with scenarios
@@ -10,6 +15,10 @@ fn add_v3(operator: TestClient) -> scenarios.Reply {
 
 fn add_vec(operator: TestClient) {
   expect operator.post("/models", `{"name":"vec","features":["avx2"]}`).status() == 201
+}
+
+fn start_on(operator: TestClient, model: Str) -> scenarios.Reply {
+  operator.post("/guests", json.object().put("name", "web").put("model", model).finish())
 }
 
 test "a model can be a copy of what's on offer, and stays as it is until it's deleted" {
@@ -103,4 +112,55 @@ test "no model is available while the guests' quota is full" {
   running = each(19_999, 20_000)
   for n in 0..running { state.guests.put("{n}", guest) }
   expect Viewer(state).view_of("m", CpuModel { cpu: Cpu {} }).available == (running < 20_000)
+}
+
+test "a guest takes its model's features and limits, and keeps the model from being deleted" {
+  with_cluster(cluster => {
+    ann = cluster.ann
+    model = add_v3(ann)
+    add_vec(ann)
+    expect ann.post("/guests", aes_and_phys("db", 46)).json_at("model") == "null"
+    expect start_on(ann, "v3").status() == 201
+    guest = ann.get("/guests/web")
+    expect guest.text_at("model") == "v3"
+    for field in ["features", "limits"] { expect guest.json_at(field) == model.json_at(field) }
+
+    expect_refusal(ann.delete("/models/v3"), 409, "in_use")
+    expect ann.delete("/models/vec").status() == 204
+    expect ann.delete("/guests/web").status() == 204
+    expect ann.delete("/models/v3").status() == 204
+  })
+}
+
+test "a guest can't start on a model that's unknown or unavailable, or add to one" {
+  with_cluster(cluster => {
+    ann = cluster.ann
+    _ = add_v3(ann)
+    for body in [
+      `{"name":"web","model":"v3","features":[]}`,
+      `{"name":"web","model":"v3","limits":{}}`,
+    ] {
+      expect_refusal(ann.post("/guests", body), 400, "bad_request")
+    }
+
+    for name in [Text("zz"), "", "z".repeat(500_000)] {
+      expect_refusal(start_on(ann, name), 400, "unknown_model")
+    }
+
+    expect ann.put("/catalog", without_phys).status() == 200
+    expect_shortfall(start_on(ann, "v3"), "[]", `["phys"]`)
+  })
+}
+
+test "when a guest starts on a model as it's deleted, exactly one of them succeeds" {
+  with_cluster(cluster => {
+    ann = cluster.ann
+    _ = add_v3(ann)
+    statuses = simulate(
+      only: [],
+      () => tasks.all(() => start_on(ann, "v3").status(), () => ann.delete("/models/v3").status()),
+    )
+
+    expect statuses is (201, 409) | (400, 204)
+  })
 }

@@ -305,9 +305,17 @@ pub fn add_model(edit state: State, name: Str, wanted: Cpu?) -> CpuModel {
 }
 
 pub fn remove_model(edit state: State, name: Str) {
-  claim succeeds == (old state).models.has(name)
-  claim state.models.row(name) is none and changes_only_model(old state, state, name)
+  claim succeeds == ((old state).models.has(name) and not (old state).has_guest_on(name))
+  claim if succeeds {
+    state.models.row(name) is none and changes_only_model(old state, state, name)
+  } else {
+    identical(state, old state)
+  }
 
   if not state.models.has(name) { fail error.not_found() }
+  if state.has_guest_on(name) {
+    fail error.conflict("A guest that was started on the model is running.", code: "in_use")
+  }
+
   state.models.remove(name)
 }

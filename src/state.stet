@@ -30,8 +30,8 @@ pub fn Host.admitted_cpu(self) -> Frozen<Cpu>? {
 pub data SavedReport { cpu: Frozen<Cpu>, at: Moment }
 pub data SavedRejection { reason: Rejection, at: Moment }
 
-// A guest has a row for as long as it's running.
-pub data Guest { cpu: Cpu, started_at: Moment }
+// A guest has a row for as long as it's running. `model` names the one that it was started on.
+pub data Guest { cpu: Cpu, started_at: Moment, model: Text? = none }
 
 pub Guest is store.Row {
   version = 2
@@ -140,7 +140,16 @@ pub spec fn State.guests_run_on(self, host: Cpu, configured: Catalog) -> Bool {
   }
 }
 
+pub spec fn State.guests_match_models(self) -> Bool {
+  every name: Text {
+    if @guests.row(name) is some(guest) and guest.model is some(model_name) {
+      @models.row(model_name) is some(model) and model.cpu == guest.cpu
+    }
+  }
+}
+
 pub proof fn no_guest_is_stranded_at_first() {
+  claim State {}.guests_match_models()
   claim State {}.guests_can_move()
   claim State {}.guests_fit_baseline()
 }
@@ -173,6 +182,12 @@ pub fn State.has_admitted_host(self) -> Bool {
   claim result == not @pool_is_empty()
 
   @hosts.all().any(row => row.value().status is :admitted)
+}
+
+pub fn State.has_guest_on(self, model: Text) -> Bool {
+  claim result == any name: Text { @guests.row(name) is some(guest) and guest.model == model }
+
+  @guests.all().any(row => row.read(guest => guest.model == model))
 }
 
 // A pool can run just what fits in its baseline.
@@ -333,7 +348,9 @@ pub State is saved_state.Stored {
     State { catalog, hosts, guests, models } = after
 
     tx.guard_rule("no running guest is stranded", guests_still_fit(before, after))
+    tx.guard_rule("a guest has its model's features and limits", guests_still_match(before, after))
     if not tx.skips_proof {
+      proved require if before.guests_match_models() { after.guests_match_models() }
       proved require if before.guests_fit_baseline() { after.guests_can_move() }
       proved require if before.guests_fit_baseline() { after.guests_fit_baseline() }
 
@@ -350,12 +367,12 @@ pub State is saved_state.Stored {
       }
     }
 
-    same_cpu = guests.all_changes(before.guests, (_, old_guest, new_guest) => {
-      old_guest is none or new_guest is none or old_guest?.cpu == new_guest?.cpu
+    same_guest = guests.all_changes(before.guests, (_, old_guest, new_guest) => {
+      old_guest is none or new_guest is none or old_guest == new_guest
     })
 
-    kept_cpu = tx.keeps_rule("a running guest's features and limits don't change", same_cpu)
-    proved require kept_cpu
+    kept_guest = tx.keeps_rule("a running guest doesn't change", same_guest)
+    proved require kept_guest
 
     same_model = models.all_changes(before.models, (_, old_model, new_model) => {
       old_model is none or new_model is none or old_model?.cpu == new_model?.cpu
@@ -414,6 +431,18 @@ fn guests_still_fit(before: State, after: State) -> Bool {
     guest => guest.cpu,
     used => used.fits_in(after.baseline()),
   )
+}
+
+// Neither a guest nor a model can change, so only a start or a deletion could set them apart.
+fn guests_still_match(before: State, after: State) -> Bool {
+  after.guests.all_changes(before.guests, (_, _, new_guest) => {
+    guest = new_guest else return true
+    model = guest.model else return true
+    after.models.get(model)?.cpu == guest.cpu
+  })
+    and after.models.all_changes(before.models, (name, _, new_model) => {
+      new_model is not none or not after.has_guest_on(name)
+    })
 }
 
 fn is_own_report(caller_id: Str, old_host: Host?, new_host: Host?) -> Bool {

@@ -16,13 +16,16 @@ fn put_host(edit state: State, name: Str, status: Status, mask: u32) {
 }
 
 // Whether the rules let `caller` make this edit, when host "a" is admitted, "b" is a candidate, and
-// a guest uses a feature that only "a" has. Their keys have their names as ids.
+// a guest uses a feature that only "a" has. Their keys have their names as ids. Another guest
+// runs on the model v0, and none on v1.
 fn is_allowed(caller: Str, make_edit: fn(edit State)) -> Bool {
   var before = State { catalog: Frozen.of(Catalog { leaves: Map.of_pairs([("basic", Leaf {})]) }) }
   put_host(edit before, "a", :admitted, 0b11)
   put_host(edit before, "b", :candidate, 0b01)
   before.hosts.put("keyless", Host {})
   before.guests.put("web", guest_using(0b10))
+  before.guests.put("mail", Guest { ..guest_using(0), model: "v0" })
+  before.models.put("v0", model_with(0))
   before.models.put("v1", model_with(0b01))
 
   role = if caller == "operator" { operator_role } else { 0 }
@@ -70,6 +73,14 @@ test "a model's features and limits don't change" {
   })
 }
 
+test "a guest has its model's features and limits" {
+  on_v1 = Guest { ..guest_using(0b01), model: "v1" }
+  expect is_allowed("operator", state => state.guests.put("db", on_v1))
+  expect not is_allowed("operator", state => state.guests.put("db", Guest { ..on_v1, cpu: Cpu {} }))
+  expect not is_allowed("operator", state => state.guests.put("db", Guest { ..on_v1, model: "v2" }))
+  expect not is_allowed("operator", state => state.models.remove("v0"))
+}
+
 test "an agent can only report for its own host" {
   expect is_allowed("key:b", state => put_host(edit state, "b", :candidate, 0b11))
   expect is_allowed("key:a", state => put_host(edit state, "a", :suspended, 0b01))
@@ -98,7 +109,7 @@ test "there are at most 1,000 hosts and 20,000 guests" {
   ) == (over == 0)
   expect is_allowed(
     "operator",
-    state => for i in 1..20_000 + over { state.guests.put("{i}", guest_using(0)) },
+    state => for i in 2..20_000 + over { state.guests.put("{i}", guest_using(0)) },
   ) == (over == 0)
 }
 
