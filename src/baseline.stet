@@ -78,6 +78,14 @@ pub proof fn is_most_that_all_support(common: Cpu, catalog: Catalog, hosts: [Cpu
   }
 }
 
+// A host can run just what fits in its own baseline.
+pub proof fn own_baseline_decides(host: Cpu, alone: Cpu, catalog: Catalog) {
+  require is_baseline(alone, catalog, [host])
+  claim every used: Cpu { can_run(host, used, catalog) == is_within(used, alone) }
+
+  is_most_that_all_support(alone, catalog, [host])
+}
+
 spec fn meets_dependencies(features: Features, dependencies: [Dependency]) -> Bool {
   every rule in dependencies {
     if features.has(rule.feature) { features.has(rule.requires) }
@@ -116,6 +124,28 @@ pub fn offered_by(host: Cpu, wanted: Features, catalog: Catalog) -> Features {
   }
 
   offered
+}
+
+// The least that a host has to offer to run a guest that uses this processor.
+pub fn needs_of(used: Cpu, catalog: Catalog) -> Cpu {
+  claim every host: Cpu {
+    can_run(host, used, catalog) == supports(host, result, catalog)
+  }
+
+  claim meets_dependencies(result.features, catalog.dependencies)
+
+  Cpu { features: with_prerequisites(used.features, catalog.dependencies), limits: used.limits }
+}
+
+// `needs` comes from `needs_of`, so this doesn't have to follow the dependencies for each host.
+pub fn meets_needs(host: Cpu, needs: Cpu, catalog: Catalog) -> Bool {
+  proved require meets_dependencies(needs.features, catalog.dependencies)
+  claim result == supports(host, needs, catalog)
+
+  needs.features.fits_in(offered_by(host, needs.features, catalog))
+    and needs.limits.all((name, value) => {
+      value == 0 or (catalog.limits.has(name) and value <= host.limit(name))
+    })
 }
 
 fn lowest_limit(hosts: [Cpu], name: Str) -> u32 {
@@ -174,6 +204,26 @@ fn without_unmet(start: Features, dependencies: [Dependency]) -> Features {
     decreases dependencies.count(rule => features.has(rule.feature))
 
     features.remove(unmet.feature)
+  }
+
+  features
+}
+
+// Adds each prerequisite that's missing, again and again until nothing changes.
+fn with_prerequisites(start: Features, dependencies: [Dependency]) -> Features {
+  claim terminates
+  claim is_subset(start, result) and meets_dependencies(result, dependencies)
+  claim every other: Features {
+    if is_subset(start, other) and meets_dependencies(other, dependencies) {
+      is_subset(result, other)
+    }
+  }
+
+  var features = copy start
+  while dependencies.first_where(rule => is_unmet(rule, features)) is some(unmet) {
+    decreases dependencies.count(rule => not features.has(rule.requires))
+
+    features.add(unmet.requires)
   }
 
   features

@@ -3,6 +3,7 @@ import error
 import json { Json }
 import server/http { Created, Reply, Request, Response, Staff }
 import server/verbs { Verbs }
+import ./baseline
 import ./catalog { Catalog, Glossary }
 import ./cpu { Cpu, is_within }
 import ./guests
@@ -17,7 +18,14 @@ pub fn add_routes(edit router: http.Router<Text>) {
   router.write("DELETE /models/:name", remove)
 }
 
-data ModelView is Json { name: Text, features: List<Text>, limits: Map<Text, u32>, available: Bool }
+// `blocked_by` is left out unless one model is asked for by its name.
+data ModelView is Json {
+  name: Text,
+  features: List<Text>,
+  limits: Map<Text, u32>,
+  available: Bool,
+  blocked_by: List<Text>? = none,
+}
 
 // What it takes to show any model, worked out once for a whole list. `startable` is the most that a
 // guest could start with now, or none if no guest could.
@@ -72,7 +80,24 @@ fn list(_: Staff<Text>, request: Request) -> ModelList {
 }
 
 fn show(_: Staff<Text>, request: Request, name: Str) -> ModelView {
-  database.read(request, state => Viewer(state).view_of(name, error.found(state.models.get(name))))
+  database.read(request, state => details_of(state, name))
+}
+
+fn details_of(state: State, name: Str) -> ModelView {
+  claim succeeds == state.models.has(name)
+  claim if succeeds {
+    state.models.row(name) is some(model)
+      and result.shows(model, state)
+      and result.blocked_by is some(hosts)
+      and every host_name: Text {
+        hosts.has(host_name)
+          == (state.cpu_in_pool(host_name) is some(host)
+            and not baseline.can_run(host, model.cpu, state.catalog))
+      }
+  }
+
+  model = error.found(state.models.get(name))
+  ModelView { ..Viewer(state).view_of(name, model), blocked_by: state.hosts_blocking(model.cpu) }
 }
 
 data NewModel is Json {

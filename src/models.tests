@@ -2,7 +2,7 @@ import json
 import tasks
 import server/scenarios { TestClient }
 import ./example_pool {
-  aes_and_phys, catalog, expect_refusal, expect_shortfall, with_cluster, without_avx2_leaf,
+  aes_and_phys, catalog, expect_refusal, expect_shortfall, usual, with_cluster, without_avx2_leaf,
   without_phys,
 }
 import ./state { Guest, Host, SavedReport }
@@ -85,6 +85,7 @@ test "a model keeps its bits while its leaf is out of the catalog" {
     dropped = ann.get("/models/vec")
     expect dropped.json_at("features") == `["7.0.ebx:5"]`
       and dropped.json_at("available") == "false"
+    expect dropped.json_at("blocked_by") == `["a","b"]`
 
     expect ann.put("/catalog", catalog).status() == 200
     restored = ann.get("/models/vec")
@@ -162,5 +163,21 @@ test "when a guest starts on a model as it's deleted, exactly one of them succee
     )
 
     expect statuses is (201, 409) | (400, 204)
+  })
+}
+
+test "a model is blocked by each admitted host that lacks a feature, a prerequisite or a limit" {
+  with_cluster(cluster => {
+    ann = cluster.ann
+    _ = add_v3(ann)
+    add_vec(ann)
+    expect ann.get("/models/v3").json_at("blocked_by") == "[]"
+
+    for host in ["d", "c"] { expect ann.post("/hosts/{host}/admit", "").status() == 200 }
+    expect ann.get("/models/v3").json_at("blocked_by") == `["c","d"]`
+    expect ann.get("/models/vec").json_at("blocked_by") == `["d"]`
+
+    expect cluster.a.put("/agent/report", usual.replace("13", "6")).status() == 200
+    expect ann.get("/models/vec").json_at("blocked_by") == `["a","d"]`
   })
 }

@@ -268,6 +268,25 @@ pub fn State.guests_stranded_under(self, configured: Catalog) -> List<Text> {
   @guests_stranded_by(@offer(configured))
 }
 
+// The names of the admitted hosts whose own baseline would fall short of this processor, in order.
+pub fn State.hosts_blocking(self, used: Cpu) -> List<Text> {
+  claim every name: Text {
+    result.has(name)
+      == (@cpu_in_pool(name) is some(host) and not baseline.can_run(host, used, @catalog))
+  }
+
+  needs = baseline.needs_of(used, @catalog)
+  var blocking = List<Text>()
+  for row in @hosts.all() {
+    if row.value().admitted_cpu() is some(host)
+        and not baseline.meets_needs(host, needs, @catalog) {
+      blocking.push(row.key())
+    }
+  }
+
+  blocking
+}
+
 // Whether a guest would be stranded if a host in the pool went from `known` to `reported`. Every
 // agent may report the same change at once, so this follows just the features that are dropped and
 // the limits that are lowered, and reads the guests only if the pool would lose something by those.
