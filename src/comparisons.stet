@@ -75,8 +75,8 @@ pub spec fn StrandedGuest.is_true_of(self, state: State, offered: Cpu) -> Bool {
 }
 
 pub spec fn lists_stranded(guests: [StrandedGuest], state: State, outlook: Outlook) -> Bool {
-  guests.size == outlook.stranded.size and every at, guest in guests {
-    guest.name == outlook.stranded[at] and guest.is_true_of(state, outlook.after)
+  guests.size == outlook.stranded.guests.size and every at, guest in guests {
+    guest.name == outlook.stranded.guests[at] and guest.is_true_of(state, outlook.after)
   }
 }
 
@@ -114,7 +114,7 @@ pub fn stranded_guests(state: State, outlook: Outlook, glossary: Glossary) -> Li
   proved require glossary.is_for(state.catalog)
   claim lists_stranded(result, state, outlook)
 
-  outlook.stranded.map(name => stranded_guest(state, name, outlook.after, glossary))
+  outlook.stranded.guests.map(name => stranded_guest(state, name, outlook.after, glossary))
 }
 
 fn stranded_guest(state: State, name: Str, offered: Cpu, glossary: Glossary) -> StrandedGuest {
@@ -150,8 +150,8 @@ fn admit(caller: Staff<Text>, request: Request, name: Str) -> Response {
 }
 
 fn answer_admission(edit state: State, name: Str) -> Response {
-  claim if (old state).guests_can_move() { state.guests_can_move() }
-  claim if (old state).guests_fit_baseline() { state.guests_fit_baseline() }
+  claim if (old state).hosts_keep_promises() { state.hosts_keep_promises() }
+  claim if (old state).baseline_keeps_promises() { state.baseline_keeps_promises() }
   claim pool.changes_only_host(old state, state, name)
   claim succeeds == pool.has_outlook(old state, name)
   claim if fails { identical(state, old state) }
@@ -175,6 +175,10 @@ fn answer_admission(edit state: State, name: Str) -> Response {
   comparison = comparison_of(state, outlook)
   if comparison.admissible { return http.json_of(200, comparison) }
 
-  message = "The baseline would lack what running guests use."
-  http.json(409, json.encode(Refusal { error: "would_strand_guests", message, comparison }))
+  message = "The baseline would lack what running guests or held models need."
+  http.json(409, json.encode(Refusal {
+    error: outlook.stranded.refusal_code(),
+    message,
+    comparison,
+  }))
 }

@@ -6,7 +6,7 @@ import server/verbs { Verbs }
 import ./catalog { Catalog, Dependency, Glossary, Leaf, Limit }
 import ./names { Name }
 import ./pool
-import ./state { database }
+import ./state { database, Stranded }
 
 pub fn add_routes(edit router: http.Router<Text>) {
   router.read("GET /catalog", show)
@@ -41,11 +41,12 @@ fn configure(caller: Staff<Text>, request: Request, document: Document) -> Respo
   })
 }
 
-fn would_strand(guests: List<Text>) -> Response {
+fn would_strand(stranded: Stranded) -> Response {
   body = json.object()
-    .put("error", "would_strand_guests")
-    .put("message", "The catalog would take away what running guests use.")
-    .put("guests", guests)
+    .put("error", stranded.refusal_code())
+    .put("message", "The catalog would take away what running guests or held models need.")
+    .put("guests", stranded.guests)
+    .put("models", stranded.models)
   http.json(409, body.finish())
 }
 

@@ -48,6 +48,22 @@ pub fn aes_and_phys(name: Str, bits: Int) -> Text {
   json.object().put("name", name).put("features", ["aes"]).object("limits", limits).finish()
 }
 
+pub fn add_v3(operator: TestClient) -> Reply {
+  operator.post("/models", `{"name":"v3","from_baseline":true}`)
+}
+
+pub fn add_vec(operator: TestClient) {
+  expect operator.post("/models", `{"name":"vec","features":["avx2"]}`).status() == 201
+}
+
+pub fn start_on(operator: TestClient, model: Str) -> Reply {
+  operator.post("/guests", json.object().put("name", "web").put("model", model).finish())
+}
+
+pub fn set_held(operator: TestClient, model: Str, held: Bool) -> Reply {
+  operator.patch("/models/{model}", json.object().put("held", held).finish())
+}
+
 pub fn expect_refusal(reply: Reply, status: Int, code: Str) {
   expect reply.status() == status and reply.text_at("error") == code
 }

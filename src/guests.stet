@@ -111,7 +111,7 @@ pub fn cpu_of(
   wanted
 }
 
-fn not_in_baseline(missing: Shortfall, glossary: Glossary) -> Response {
+pub fn not_in_baseline(missing: Shortfall, glossary: Glossary) -> Response {
   body = json.object()
     .put("error", "not_in_baseline")
     .put("message", "The pool doesn't offer all of these features and limits.")

@@ -50,7 +50,7 @@ test "a catalog or a report can't take a guest's limit away" {
     for refused in [Text(without_phys), catalog.replace("52", "45")] {
       reply = ann.put("/catalog", refused)
       expect_refusal(reply, 409, "would_strand_guests")
-      expect reply.json_at("guests") == `["db"]`
+      expect reply.json_at("guests") == `["db"]` and reply.json_at("models") == "[]"
     }
 
     expect ann.put("/catalog", catalog.replace("52", "46")).status() == 200

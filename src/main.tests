@@ -33,6 +33,7 @@ const operator_routes: [(Str, Str)] = [
   ("GET", "/models"),
   ("POST", "/models"),
   ("GET", "/models/v3"),
+  ("PATCH", "/models/v3"),
   ("DELETE", "/models/v3"),
   ("GET", "/operators"),
   ("POST", "/operators"),
@@ -65,6 +66,9 @@ fn set_up_pool(name: Str) -> Customer {
   _ = add_candidate(ann, "{name}-old", report_of(0b0001, 0b00, 6))
   expect add_guest(ann, "{name}-web", ["sse", "avx2"]).status() == 201
   expect ann.post("/hosts/{name}-old/admit", "").status() == 409
+  model = json.object().put("name", "{name}-v3").put("from_baseline", true).finish()
+  expect ann.post("/models", model).status() == 201
+  expect ann.patch("/models/{name}-v3", `{"held":true}`).status() == 200
 
   address = json.object().put("agent_url", peer_address("agent")).finish()
   expect ann.patch("/hosts/{name}-old", address).status() == 200

@@ -15,6 +15,7 @@ pub fn add_routes(edit router: http.Router<Text>) {
   router.read("GET /models", list)
   router.read("GET /models/:name", show)
   router.write("POST /models", create)
+  router.write("PATCH /models/:name", edit_model)
   router.write("DELETE /models/:name", remove)
 }
 
@@ -23,6 +24,7 @@ data ModelView is Json {
   name: Text,
   features: List<Text>,
   limits: Map<Text, u32>,
+  held: Bool,
   available: Bool,
   blocked_by: List<Text>? = none,
 }
@@ -54,6 +56,7 @@ fn Viewer.new(state: State) -> Viewer {
 spec fn ModelView.shows(self, model: CpuModel, state: State) -> Bool {
   state.catalog.are_names_of(@features, model.cpu.features.in_order())
     and identical(@limits, model.cpu.limits)
+    and @held == model.held
     and @available == could_start(state, model.cpu)
 }
 
@@ -66,6 +69,7 @@ fn Viewer.view_of(self, name: Str, model: CpuModel) -> ModelView {
     name,
     features: @glossary.names_of(model.cpu.features),
     limits: model.cpu.limits,
+    held: model.held,
     available: @startable is some(most) and model.cpu.fits_in(most),
   }
 }
@@ -125,6 +129,19 @@ fn create(caller: Staff<Text>, request: Request, new: NewModel) -> Response {
     viewer = Viewer(state)
     model = pool.add_model(edit state, new.name, new.wanted(state.catalog, viewer.glossary))
     Created(viewer.view_of(new.name, model)).respond()
+  })
+}
+
+data ModelChanges is Json { held: Bool }
+
+fn edit_model(caller: Staff<Text>, request: Request, name: Str, changes: ModelChanges) -> Response {
+  database.write(request, caller, (state, _) => {
+    viewer = Viewer(state)
+    if pool.set_held(edit state, name, changes.held) is some(missing) {
+      return guests.not_in_baseline(missing, viewer.glossary)
+    }
+
+    http.json_of(200, viewer.view_of(name, error.found(state.models.get(name))))
   })
 }
 

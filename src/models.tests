@@ -1,25 +1,12 @@
-import json
 import tasks
-import server/scenarios { TestClient }
+import server/scenarios
 import ./example_pool {
-  aes_and_phys, catalog, expect_refusal, expect_shortfall, usual, with_cluster, without_avx2_leaf,
-  without_phys,
+  add_v3, add_vec, start_on, aes_and_phys, catalog, expect_refusal, expect_shortfall, usual,
+  with_cluster, without_avx2_leaf, without_phys,
 }
 import ./state { Guest, Host, SavedReport }
 
 with scenarios
-
-fn add_v3(operator: TestClient) -> scenarios.Reply {
-  operator.post("/models", `{"name":"v3","from_baseline":true}`)
-}
-
-fn add_vec(operator: TestClient) {
-  expect operator.post("/models", `{"name":"vec","features":["avx2"]}`).status() == 201
-}
-
-fn start_on(operator: TestClient, model: Str) -> scenarios.Reply {
-  operator.post("/guests", json.object().put("name", "web").put("model", model).finish())
-}
 
 test "a model can be a copy of what's on offer, and stays as it is until it's deleted" {
   with_cluster(cluster => {
@@ -28,7 +15,7 @@ test "a model can be a copy of what's on offer, and stays as it is until it's de
     expect made.status() == 201
     expect made.json_at("features") == `["aes","xsave","avx","avx2"]`
     expect made.json_at("limits") == `{"max_leaf":13,"phys":46}`
-    expect made.json_at("available") == "true"
+    expect made.json_at("held") == "false" and made.json_at("available") == "true"
     expect_refusal(add_v3(ann), 409, "taken")
 
     expect ann.post("/hosts/d/admit", "").status() == 200

@@ -4,10 +4,10 @@ import ./baseline
 import ./catalog { Catalog }
 import ./cpu { Cpu, Shortfall, is_within }
 import ./reports { Report }
-import ./state { CpuModel, Guest, Host, SavedRejection, SavedReport, State }
+import ./state { CpuModel, Guest, Host, SavedRejection, SavedReport, State, Stranded }
 
-// What admitting a host would do. `stranded` has the names of guests.
-pub data Outlook { host: Cpu, before: Cpu, after: Cpu, stranded: List<Text>, is_first_host: Bool }
+// What admitting a host would do.
+pub data Outlook { host: Cpu, before: Cpu, after: Cpu, stranded: Stranded, is_first_host: Bool }
 
 pub spec fn Outlook.is_true_of(self, state: State, name: Text) -> Bool {
   state.hosts.row(name)?.report is some(report)
@@ -15,10 +15,7 @@ pub spec fn Outlook.is_true_of(self, state: State, name: Text) -> Bool {
     and @is_first_host == state.pool_is_empty()
     and baseline.is_baseline(@before, state.catalog, state.admitted_cpus())
     and baseline.is_baseline(@after, state.catalog, state.admitted_cpus() + [@host])
-    and every guest_name: Text {
-      @stranded.has(guest_name)
-        == (state.guests.row(guest_name) is some(guest) and not is_within(guest.cpu, @after))
-    }
+    and @stranded.lists(state, used => is_within(used, @after))
 }
 
 // Whether a host can be compared with the baseline, and so be admitted.
@@ -50,7 +47,7 @@ pub fn outlook(state: State, name: Str) -> Outlook {
     host: report.cpu.value,
     before,
     after,
-    stranded: state.guests_stranded_by(after),
+    stranded: state.stranded_by(after),
     is_first_host: hosts.size == 1,
   }
 }
@@ -70,10 +67,10 @@ spec fn changes_only_model(before: State, after: State, name: Text) -> Bool {
     and after.models.differs_only_at(before.models, name)
 }
 
-// Admits the host, unless the result lists a stranded guest.
+// Admits the host, unless the result lists a stranded guest or model.
 pub fn admit(edit state: State, name: Str) -> Outlook {
-  claim if (old state).guests_can_move() { state.guests_can_move() }
-  claim if (old state).guests_fit_baseline() { state.guests_fit_baseline() }
+  claim if (old state).hosts_keep_promises() { state.hosts_keep_promises() }
+  claim if (old state).baseline_keeps_promises() { state.baseline_keeps_promises() }
   claim succeeds == has_outlook(old state, name)
   claim if succeeds { result.is_true_of(old state, name) }
   claim if succeeds {
@@ -105,11 +102,12 @@ pub fn admit(edit state: State, name: Str) -> Outlook {
 }
 
 // A report that fits the catalog is a fact about the host, so it's saved even if it would strand a
-// guest. The host leaves the pool instead, so that no guest is moved to it. One that doesn't fit
-// can't be saved, so the host leaves for any loss that it shows, and the result has a `rejected`.
+// guest or a held model. The host leaves the pool instead, so that no guest is moved to it. One
+// that doesn't fit can't be saved, so the host leaves for any loss that it shows, and the result
+// has a `rejected`.
 pub fn record_report(edit state: State, name: Str, report: Report, now: Moment) -> Host {
-  claim if (old state).guests_fit_baseline() { state.guests_can_move() }
-  claim if (old state).guests_fit_baseline() { state.guests_fit_baseline() }
+  claim if (old state).baseline_keeps_promises() { state.hosts_keep_promises() }
+  claim if (old state).baseline_keeps_promises() { state.baseline_keeps_promises() }
 
   // Whatever becomes of the report, the pool doesn't count on anything that it shows has gone.
   claim if state.cpu_in_pool(name) is some(counted) {
@@ -138,7 +136,7 @@ pub fn record_report(edit state: State, name: Str, report: Report, now: Moment) 
       and saved.at == now
   }
 
-  // An accepted report only suspends its host, and does so exactly when a guest would be stranded.
+  // An accepted report only suspends its host, and does so exactly when it breaks a promise.
   claim if succeeds
       and result.rejected is none
       and (old state).hosts.row(name) is some(known)
@@ -146,7 +144,7 @@ pub fn record_report(edit state: State, name: Str, report: Report, now: Moment) 
     if known.status is not :admitted {
       result.status == known.status
     } else if state.would_strand_with(saved.cpu.value) {
-      if (old state).guests_fit_baseline() { result.status is :suspended }
+      if (old state).baseline_keeps_promises() { result.status is :suspended }
     } else {
       result.status is :admitted
     }
@@ -176,7 +174,7 @@ pub fn record_report(edit state: State, name: Str, report: Report, now: Moment) 
     return host
   }
 
-  if host.admitted_cpu() is some(known) and state.change_strands_guest(known, reported) {
+  if host.admitted_cpu() is some(known) and state.change_breaks_promise(known, reported) {
     host.status = :suspended
   }
 
@@ -193,8 +191,8 @@ spec fn is_needed(state: State, name: Text) -> Bool {
 }
 
 pub fn remove_host(edit state: State, name: Str) {
-  claim if (old state).guests_can_move() { state.guests_can_move() }
-  claim if (old state).guests_fit_baseline() { state.guests_fit_baseline() }
+  claim if (old state).hosts_keep_promises() { state.hosts_keep_promises() }
+  claim if (old state).baseline_keeps_promises() { state.baseline_keeps_promises() }
   claim succeeds == ((old state).hosts.has(name) and not is_needed(old state, name))
   claim if succeeds {
     state.hosts.row(name) is none and changes_only_host(old state, state, name)
@@ -211,19 +209,14 @@ pub fn remove_host(edit state: State, name: Str) {
   state.hosts.remove(name)
 }
 
-// Returns the names of the guests that this catalog would strand, and saves it if there are none.
-pub fn configure(edit state: State, new_catalog: Catalog) -> List<Text> {
-  claim if (old state).guests_can_move() { state.guests_can_move() }
-  claim if (old state).guests_fit_baseline() { state.guests_fit_baseline() }
-  claim every name: Text {
-    result.has(name)
-      == ((old state).guests.row(name) is some(guest)
-        and not (old state).could_grow_with(guest.cpu, new_catalog))
-  }
-
+// Returns the guests and models that this catalog would strand, and saves it if there are none.
+pub fn configure(edit state: State, new_catalog: Catalog) -> Stranded {
+  claim if (old state).hosts_keep_promises() { state.hosts_keep_promises() }
+  claim if (old state).baseline_keeps_promises() { state.baseline_keeps_promises() }
+  claim result.lists(old state, used => (old state).could_grow_with(used, new_catalog))
   claim if result.is_empty() {
     any host: Cpu {
-      reports.is_reportable(host, state.catalog) and state.guests_run_on(host, state.catalog)
+      reports.is_reportable(host, state.catalog) and state.promises_run_on(host, state.catalog)
     }
   }
 
@@ -233,7 +226,7 @@ pub fn configure(edit state: State, new_catalog: Catalog) -> List<Text> {
     if result.is_empty() { new_catalog } else { (old state).catalog.value },
   )
 
-  stranded = state.guests_stranded_under(new_catalog)
+  stranded = state.stranded_under(new_catalog)
   if stranded.is_empty() { state.catalog = Frozen.of(new_catalog) }
   stranded
 }
@@ -249,8 +242,8 @@ fn offer_to_guests(state: State) -> Cpu {
 
 // If what's on offer falls short of the guest, this returns by what, and doesn't start it.
 pub fn start_guest(edit state: State, name: Str, guest: Guest) -> Shortfall? {
-  claim if (old state).guests_can_move() { state.guests_can_move() }
-  claim if (old state).guests_fit_baseline() { state.guests_fit_baseline() }
+  claim if (old state).hosts_keep_promises() { state.hosts_keep_promises() }
+  claim if (old state).baseline_keeps_promises() { state.baseline_keeps_promises() }
   claim fails == ((old state).guests.has(name) or (old state).pool_is_empty())
   claim if succeeds {
     (result is none) == (old state).could_grow_with(guest.cpu, (old state).catalog)
@@ -302,6 +295,37 @@ pub fn add_model(edit state: State, name: Str, wanted: Cpu?) -> CpuModel {
   model = CpuModel { cpu: wanted else offer_to_guests(state) }
   state.models.insert(name, model)
   model
+}
+
+// If a model that's to be held isn't within what's on offer, this returns by what, and leaves it.
+pub fn set_held(edit state: State, name: Str, held: Bool) -> Shortfall? {
+  claim if (old state).hosts_keep_promises() { state.hosts_keep_promises() }
+  claim if (old state).baseline_keeps_promises() { state.baseline_keeps_promises() }
+  claim succeeds == (old state).models.has(name)
+  claim if succeeds and (old state).models.row(name) is some(known) {
+    (result is none) == (not held or (old state).could_grow_with(known.cpu, (old state).catalog))
+      and if result is some(missing) {
+        missing.is_between(known.cpu, (old state).offer((old state).catalog))
+      }
+  }
+
+  claim if succeeds and result is none {
+    (old state).models.row(name) is some(known)
+      and state.models.row(name) is some(saved)
+      and identical(saved, CpuModel { ..known, held })
+      and changes_only_model(old state, state, name)
+  } else {
+    identical(state, old state)
+  }
+
+  model = error.found(state.models.get(name))
+  if held {
+    offered = state.offer(state.catalog)
+    if not model.cpu.fits_in(offered) { return model.cpu.shortfall_in(offered) }
+  }
+
+  state.models.put(name, CpuModel { ..model, held })
+  none
 }
 
 pub fn remove_model(edit state: State, name: Str) {

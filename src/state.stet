@@ -11,7 +11,7 @@ pub const operator_role = 1
 pub const max_guests = 20_000
 
 // Only an admitted host counts toward the baseline. A suspended one was admitted, until it reported
-// a processor that would strand a guest, or showed a loss in a report that was rejected.
+// a processor that would strand a guest or a held model, or showed a loss in a rejected report.
 pub type Status is Json = candidate | admitted | suspended
 
 pub data Host {
@@ -43,8 +43,28 @@ pub Guest is store.Row {
 data GuestV1 { features: Features, started_at: Moment }
 pub GuestV1 is store.Row
 
-// A named processor that guests can be started on.
-pub data CpuModel { cpu: Cpu }
+// A named processor that guests can be started on. One that's held counts as a running guest does.
+pub data CpuModel { cpu: Cpu, held: Bool = false }
+
+// The names of the running guests and the held models that a change would strand.
+pub data Stranded { guests: List<Text>, models: List<Text> }
+
+pub fn Stranded.is_empty(self) -> Bool { @guests.is_empty() and @models.is_empty() }
+
+pub fn Stranded.refusal_code(self) -> Text {
+  if @guests.is_empty() { "would_strand_models" } else { "would_strand_guests" }
+}
+
+// Whether these are exactly the running guests and the held models that don't fit.
+pub spec fn Stranded.lists(self, state: State, fits: fn(Cpu) -> Bool) -> Bool {
+  (every name: Text {
+    @guests.has(name) == (state.guests.row(name) is some(guest) and not fits(guest.cpu))
+  })
+    and every name: Text {
+      @models.has(name)
+        == (state.models.row(name) is some(model) and model.held and not fits(model.cpu))
+    }
+}
 
 pub type State {
   pub catalog: Frozen<Catalog> = Frozen.of(Catalog {}),
@@ -66,12 +86,20 @@ pub spec fn State.cpu_in_pool(self, name: Text) -> Cpu? {
   }
 }
 
-// This is the harm to prevent, stated without the baseline.
-pub spec fn State.guests_can_move(self) -> Bool {
-  every host_name: Text, guest_name: Text {
-    if @cpu_in_pool(host_name) is some(host) and @guests.row(guest_name) is some(guest) {
-      is_within(guest.cpu, host)
+// The pool *promises* each running guest its processor, and each held model its own.
+pub spec fn State.every_promise(self, is_kept: fn(Cpu) -> Bool) -> Bool {
+  (every name: Text {
+    if @guests.row(name) is some(guest) { is_kept(guest.cpu) }
+  })
+    and every name: Text {
+      if @models.row(name) is some(model) and model.held { is_kept(model.cpu) }
     }
+}
+
+// This is the harm to prevent, stated without the baseline.
+pub spec fn State.hosts_keep_promises(self) -> Bool {
+  every name: Text {
+    if @cpu_in_pool(name) is some(host) { @promises_fit_in(host) }
   }
 }
 
@@ -112,32 +140,30 @@ pub spec fn State.could_grow_with(self, used: Cpu, configured: Catalog) -> Bool 
   }
 }
 
-pub spec fn State.guests_fit_baseline(self) -> Bool {
-  every name: Text {
-    if @guests.row(name) is some(guest) { @can_run(guest.cpu, @catalog) }
+pub spec fn State.baseline_keeps_promises(self) -> Bool {
+  @every_promise(used => @can_run(used, @catalog))
+}
+
+pub spec fn State.could_run_with(self, used: Cpu, host: Cpu) -> Bool {
+  any offered: Cpu {
+    is_within(used, offered)
+      and @pool_supports(offered, @catalog)
+      and baseline.supports(host, offered, @catalog)
   }
 }
 
-// Whether a running guest would be stranded if this processor were in the pool too.
+// Whether a running guest or a held model would be stranded if this processor were in the pool too.
 pub spec fn State.would_strand_with(self, host: Cpu) -> Bool {
-  any name: Text {
-    @guests.row(name) is some(guest) and not any offered: Cpu {
-      is_within(guest.cpu, offered)
-        and @pool_supports(offered, @catalog)
-        and baseline.supports(host, offered, @catalog)
-    }
-  }
+  not @every_promise(used => @could_run_with(used, host))
 }
 
 pub spec fn State.has_in_pool(self, host: Cpu) -> Bool {
   any name: Text { @cpu_in_pool(name) is some(found) and identical(found, host) }
 }
 
-// Whether this processor could run every guest, whatever else is in the pool.
-pub spec fn State.guests_run_on(self, host: Cpu, configured: Catalog) -> Bool {
-  every name: Text {
-    if @guests.row(name) is some(guest) { baseline.can_run(host, guest.cpu, configured) }
-  }
+// Whether this processor could run every guest and held model, whatever else is in the pool.
+pub spec fn State.promises_run_on(self, host: Cpu, configured: Catalog) -> Bool {
+  @every_promise(used => baseline.can_run(host, used, configured))
 }
 
 pub spec fn State.guests_match_models(self) -> Bool {
@@ -148,16 +174,14 @@ pub spec fn State.guests_match_models(self) -> Bool {
   }
 }
 
-pub proof fn no_guest_is_stranded_at_first() {
+pub proof fn rules_hold_at_first() {
   claim State {}.guests_match_models()
-  claim State {}.guests_can_move()
-  claim State {}.guests_fit_baseline()
+  claim State {}.hosts_keep_promises()
+  claim State {}.baseline_keeps_promises()
 }
 
-pub spec fn State.guests_fit_in(self, offered: Cpu) -> Bool {
-  every name: Text {
-    if @guests.row(name) is some(guest) { is_within(guest.cpu, offered) }
-  }
+pub spec fn State.promises_fit_in(self, offered: Cpu) -> Bool {
+  @every_promise(used => is_within(used, offered))
 }
 
 pub spec fn State.has_pool(self, hosts: [Cpu]) -> Bool {
@@ -203,7 +227,7 @@ pub proof fn baseline_decides(state: State, configured: Catalog, hosts: [Cpu], c
 // It's worked out whenever it's needed, so it can't be stale.
 pub fn State.baseline(self) -> Cpu {
   claim baseline.is_baseline(result, @catalog, @admitted_cpus())
-  claim @guests_fit_baseline() == (@pool_is_empty() or @guests_fit_in(result))
+  claim @baseline_keeps_promises() == (@pool_is_empty() or @promises_fit_in(result))
 
   pool = @admitted_cpus()
   common = baseline.of(@catalog, pool)
@@ -211,20 +235,21 @@ pub fn State.baseline(self) -> Cpu {
   common
 }
 
-// The names of the running guests that use more than `offered`.
-pub fn State.guests_stranded_by(self, offered: Cpu) -> List<Text> {
-  claim every name: Text {
-    result.has(name) == (@guests.row(name) is some(guest) and not is_within(guest.cpu, offered))
-  }
+// The running guests and the held models that have more than `offered`.
+pub fn State.stranded_by(self, offered: Cpu) -> Stranded {
+  claim result.lists(self, used => is_within(used, offered))
+  claim result.is_empty() == @promises_fit_in(offered)
 
-  claim result.is_empty() == @guests_fit_in(offered)
-
-  var stranded = List<Text>()
+  var guests = List<Text>(), models = List<Text>()
   for row in @guests.all() {
-    if not row.read(guest => guest.cpu.fits_in(offered)) { stranded.push(row.key()) }
+    if not row.read(guest => guest.cpu.fits_in(offered)) { guests.push(row.key()) }
   }
 
-  stranded
+  for row in @models.all() {
+    if row.read(model => model.held and not model.cpu.fits_in(offered)) { models.push(row.key()) }
+  }
+
+  Stranded { guests, models }
 }
 
 // What's on offer under a catalog: the baseline if the best possible host joined the pool. An empty
@@ -252,20 +277,17 @@ pub fn State.offer(self, configured: Catalog) -> Cpu {
   common
 }
 
-// The names of the guests that wouldn't be within what's on offer under this catalog.
-pub fn State.guests_stranded_under(self, configured: Catalog) -> List<Text> {
-  claim every name: Text {
-    result.has(name)
-      == (@guests.row(name) is some(guest) and not @could_grow_with(guest.cpu, configured))
-  }
-
+// The running guests and the held models that wouldn't be within what's on offer under this
+// catalog.
+pub fn State.stranded_under(self, configured: Catalog) -> Stranded {
+  claim result.lists(self, used => @could_grow_with(used, configured))
   claim if result.is_empty() {
     any host: Cpu {
-      reports.is_reportable(host, configured) and @guests_run_on(host, configured)
+      reports.is_reportable(host, configured) and @promises_run_on(host, configured)
     }
   }
 
-  @guests_stranded_by(@offer(configured))
+  @stranded_by(@offer(configured))
 }
 
 // The names of the admitted hosts whose own baseline would fall short of this processor, in order.
@@ -287,12 +309,12 @@ pub fn State.hosts_blocking(self, used: Cpu) -> List<Text> {
   blocking
 }
 
-// Whether a guest would be stranded if a host in the pool went from `known` to `reported`. Every
+// Whether a promise would be broken if a host in the pool went from `known` to `reported`. Every
 // agent may report the same change at once, so this follows just the features that are dropped and
 // the limits that are lowered, and reads the guests only if the pool would lose something by those.
-pub fn State.change_strands_guest(self, known: Cpu, reported: Cpu) -> Bool {
-  claim if result { not @guests_run_on(reported, @catalog) }
-  claim if not result and @guests_fit_baseline() and @has_in_pool(known) {
+pub fn State.change_breaks_promise(self, known: Cpu, reported: Cpu) -> Bool {
+  claim if result { not @promises_run_on(reported, @catalog) }
+  claim if not result and @baseline_keeps_promises() and @has_in_pool(known) {
     not @would_strand_with(reported)
   }
 
@@ -326,27 +348,26 @@ pub fn State.change_strands_guest(self, known: Cpu, reported: Cpu) -> Bool {
 
   alone = baseline.of(@catalog, [reported])
   proof host_decides(self, reported, alone)
-  @any_guest_misses(
+  @any_promise_misses(
     Shortfall { features: known.features.without(alone.features), limits: lowered },
     alone,
   )
 }
 
-fn State.any_guest_misses(self, lost: Shortfall, offered: Cpu) -> Bool {
-  claim result == any name: Text {
-    @guests.row(name) is some(guest) and misses_some(guest.cpu, lost, offered)
-  }
+fn State.any_promise_misses(self, lost: Shortfall, offered: Cpu) -> Bool {
+  claim result == not @every_promise(used => not misses_some(used, lost, offered))
 
-  @guests.all().any(row => row.read(guest => guest.cpu.misses(lost, offered)))
+  @models.all().any(row => row.read(model => model.held and model.cpu.misses(lost, offered)))
+    or @guests.all().any(row => row.read(guest => guest.cpu.misses(lost, offered)))
 }
 
-// Guests that fit the pool's baseline still do with another host, if they fit that host's own.
+// Promises that fit the pool's baseline still do with another host, if they fit that host's own.
 proof fn host_decides(state: State, host: Cpu, alone: Cpu) {
   require baseline.is_baseline(alone, state.catalog, [host])
-  claim state.guests_run_on(host, state.catalog) == state.guests_fit_in(alone)
+  claim state.promises_run_on(host, state.catalog) == state.promises_fit_in(alone)
   claim if not state.pool_is_empty()
-      and state.guests_fit_baseline()
-      and state.guests_fit_in(alone) {
+      and state.baseline_keeps_promises()
+      and state.promises_fit_in(alone) {
     not state.would_strand_with(host)
   }
 
@@ -366,12 +387,12 @@ pub State is saved_state.Stored {
     // A new table won't compile until it's listed here.
     State { catalog, hosts, guests, models } = after
 
-    tx.guard_rule("no running guest is stranded", guests_still_fit(before, after))
+    tx.guard_rule("no running guest or held model is stranded", promises_still_fit(before, after))
     tx.guard_rule("a guest has its model's features and limits", guests_still_match(before, after))
     if not tx.skips_proof {
       proved require if before.guests_match_models() { after.guests_match_models() }
-      proved require if before.guests_fit_baseline() { after.guests_can_move() }
-      proved require if before.guests_fit_baseline() { after.guests_fit_baseline() }
+      proved require if before.baseline_keeps_promises() { after.hosts_keep_promises() }
+      proved require if before.baseline_keeps_promises() { after.baseline_keeps_promises() }
 
       // No host joins the pool on a report that's known to be out of date.
       proved require every name: Text {
@@ -382,7 +403,7 @@ pub State is saved_state.Stored {
 
       // No new catalog locks every host out.
       proved require after.catalog == before.catalog or any host: Cpu {
-        reports.is_reportable(host, after.catalog) and after.guests_run_on(host, after.catalog)
+        reports.is_reportable(host, after.catalog) and after.promises_run_on(host, after.catalog)
       }
     }
 
@@ -435,21 +456,25 @@ pub State is saved_state.Stored {
   }
 }
 
-// Only a new catalog, a host that joins or a report that strands a guest needs the whole check.
-fn guests_still_fit(before: State, after: State) -> Bool {
+// Only a new catalog, a host that joins or a report that breaks a promise needs the whole check.
+fn promises_still_fit(before: State, after: State) -> Bool {
   takes_nothing_in_use = after.catalog == before.catalog
     and after.hosts.all_changes(before.hosts, (_, old_host, new_host) => {
       reported = new_host?.admitted_cpu() else return true
-      old_host?.admitted_cpu() is some(known) and not before.change_strands_guest(known, reported)
+      old_host?.admitted_cpu() is some(known) and not before.change_breaks_promise(known, reported)
     })
 
-  if not takes_nothing_in_use { return after.guests_stranded_under(after.catalog).is_empty() }
+  if not takes_nothing_in_use { return after.stranded_under(after.catalog).is_empty() }
 
   after.guests.all_new_values(
     before.guests,
     guest => guest.cpu,
     used => used.fits_in(after.baseline()),
   )
+    and after.models.all_changes(before.models, (_, _, new_model) => {
+      model = new_model else return true
+      not model.held or model.cpu.fits_in(after.offer(after.catalog))
+    })
 }
 
 // Neither a guest nor a model can change, so only a start or a deletion could set them apart.

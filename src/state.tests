@@ -49,6 +49,19 @@ test "no running guest is stranded" {
   expect not is_allowed("operator", state => state.guests.put("db", guest_using(0b100)))
 }
 
+test "no held model is stranded" {
+  held = each(true, false)
+  expect is_allowed("operator", state => state.models.put("v2", CpuModel {
+    ..model_with(0b100),
+    held,
+  })) == not held
+
+  expect is_allowed("operator", state => {
+    state.models.put("v1", CpuModel { ..model_with(0b01), held })
+    put_host(edit state, "b", :admitted, 0b10)
+  }) == not held
+}
+
 fn guest_with_limit(mask: u32, top: u32) -> Guest {
   var guest = guest_using(mask)
   guest.cpu.limits["top"] = top

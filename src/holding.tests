@@ -1,0 +1,144 @@
+// What a held model refuses, and what it doesn't.
+import tasks
+import server/scenarios { power_loss, start }
+import ./example_pool {
+  add_v3, add_vec, aes_and_phys, catalog, expect_refusal, expect_shortfall, set_held, start_on,
+  with_cluster, with_phys, without_avx2_leaf, without_phys, without_xsave,
+}
+
+with scenarios
+
+test "a held model refuses a host, until it's released" {
+  with_cluster(cluster => {
+    ann = cluster.ann
+    _ = add_v3(ann)
+    expect set_held(ann, "v3", true).json_at("held") == "true"
+    for _ in 0..2 {
+      refusal = ann.post("/hosts/d/admit", "")
+      expect_refusal(refusal, 409, "would_strand_models")
+      expect refusal.json_at("comparison.admissible") == "false"
+      expect refusal.json_at("comparison.stranded_guests") == "[]"
+      sheet = ann.get("/hosts/d/comparison.csv").body.lines()
+      expect sheet[1] == "host,d,,,,refused,,"
+
+      power_loss()
+      start([])
+    }
+
+    expect set_held(ann, "v3", false).json_at("held") == "false"
+    expect ann.post("/hosts/d/admit", "").status() == 200
+    blocked = ann.get("/models/v3")
+    expect blocked.json_at("available") == "false" and blocked.json_at("blocked_by") == `["d"]`
+    for reply in [set_held(ann, "v3", true), start_on(ann, "v3")] {
+      expect_shortfall(reply, `["xsave","avx","avx2"]`, "[]")
+    }
+
+    expect ann.get("/models/v3").body == blocked.body
+    expect ann.delete("/hosts/d").status() == 204
+    expect ann.get("/models/v3").json_at("available") == "true"
+  })
+}
+
+test "a held model suspends hosts, and still counts in the empty pool" {
+  with_cluster(cluster => {
+    ann = cluster.ann
+    add_vec(ann)
+    expect set_held(ann, "vec", true).status() == 200
+    for agent in [cluster.a, cluster.b] {
+      expect agent.put("/agent/report", without_xsave).text_at("status") == "suspended"
+    }
+
+    expect ann.get("/models/vec").body
+      == `{"name":"vec","features":["avx2"],"limits":{},"held":true,"available":false,"blocked_by":[]}`
+    expect_refusal(add_v3(ann), 409, "empty_pool")
+    expect_refusal(start_on(ann, "vec"), 409, "empty_pool")
+    refusal = ann.put("/catalog", without_avx2_leaf)
+    expect_refusal(refusal, 409, "would_strand_models")
+    expect refusal.json_at("guests") == "[]" and refusal.json_at("models") == `["vec"]`
+
+    for held in [false, true] { expect set_held(ann, "vec", held).status() == 200 }
+    expect ann.post("/hosts/d/admit", "").status() == 409
+    expect ann.post("/hosts/c/admit", "").status() == 200
+    expect ann.delete("/hosts/c").status() == 204
+  })
+}
+
+test "a held model's limits count as a guest's do, until it's deleted" {
+  with_cluster(cluster => {
+    ann = cluster.ann
+    expect ann.post("/models", aes_and_phys("wide", 46)).status() == 201
+    expect set_held(ann, "wide", true).status() == 200
+    expect_refusal(ann.post("/hosts/c/admit", ""), 409, "would_strand_models")
+    for refused in [Text(without_phys), catalog.replace("52", "45")] {
+      expect_refusal(ann.put("/catalog", refused), 409, "would_strand_models")
+    }
+
+    expect cluster.a.put("/agent/report", with_phys(45)).text_at("status") == "suspended"
+    expect ann.delete("/models/wide").status() == 204
+    expect ann.post("/hosts/c/admit", "").status() == 200
+  })
+}
+
+test "an empty pool can't hold what no host could report" {
+  with_cluster(cluster => {
+    ann = cluster.ann
+    for host in ["a", "b"] { expect ann.delete("/hosts/{host}").status() == 204 }
+    for bits in [52, 53] {
+      expect ann.post("/models", aes_and_phys("m{bits}", bits)).status() == 201
+    }
+
+    expect set_held(ann, "m52", true).status() == 200
+    expect_shortfall(set_held(ann, "m53", true), "[]", `["phys"]`)
+    expect set_held(ann, "m53", false).status() == 200
+  })
+}
+
+test "a refusal's code names guests if it has any" {
+  with_cluster(cluster => {
+    ann = cluster.ann
+    _ = add_v3(ann)
+    expect set_held(ann, "v3", true).status() == 200
+    expect start_on(ann, "v3").status() == 201
+    expect_refusal(ann.post("/hosts/d/admit", ""), 409, "would_strand_guests")
+    refusal = ann.put("/catalog", without_phys)
+    expect_refusal(refusal, 409, "would_strand_guests")
+    expect refusal.json_at("guests") == `["web"]` and refusal.json_at("models") == `["v3"]`
+  })
+}
+
+test "only `held` can be changed, and only for a model that exists" {
+  with_cluster(cluster => {
+    ann = cluster.ann
+    add_vec(ann)
+    expect set_held(ann, "zz", true).status() == 404
+    for body in [
+      `{}`,
+      `{"held":null}`,
+      `{"held":true,"features":[]}`,
+      `{"held":true,"limits":{}}`,
+    ] {
+      expect ann.patch("/models/vec", body).status() == 400
+    }
+  })
+}
+
+test "whatever fails, a hold that was acknowledged is kept, and no weaker host is in the pool" {
+  set_time_limit(2m)
+  with_cluster(cluster => {
+    ann = cluster.ann
+    _ = add_v3(ann)
+    replies = simulate(() => tasks.map_index(3, i => match i {
+      0 => set_held(ann, "v3", true)
+      1 => ann.post("/hosts/d/admit", "")
+      else => cluster.a.put("/agent/report", with_phys(45))
+    }))
+
+    is_held = ann.get("/models/v3").json_at("held") == "true"
+    (a, d) = (ann.get("/hosts/a"), ann.get("/hosts/d"))
+    if replies[0].end is :status(200) { expect is_held }
+    if replies[1].end is :status(200) { expect d.text_at("status") == "admitted" }
+    if is_held { expect d.text_at("status") == "candidate" }
+    expect (a.text_at("status") == "suspended")
+      == (is_held and a.int_at("report.limits.phys") == 45)
+  })
+}
