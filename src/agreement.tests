@@ -92,6 +92,7 @@ data Comparison is Json {
   new_baseline: Shown,
   lost_features: List<Text>,
   stranded_guests: List<Stranded>,
+  stranded_models: List<Stranded> = [],
 }
 
 fn expected_comparison(model: Model, host: Int) -> Comparison {

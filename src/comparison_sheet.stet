@@ -4,7 +4,7 @@ import server/http { Request, Response, Staff }
 import server/sheets
 import server/verbs { Verbs }
 import ./catalog { Catalog, Glossary }
-import ./comparisons { StrandedGuest }
+import ./comparisons { Loss }
 import ./cpu { Cpu, Feature, Features }
 import ./pool { Outlook }
 import ./reports { Mask }
@@ -31,6 +31,7 @@ data Sheet {
   leaves: List<Row>,
   features: List<Row>,
   guests: List<Row>,
+  models: List<Row>,
 }
 
 fn download(_: Staff<Text>, request: Request, name: Str) -> Response {
@@ -53,6 +54,7 @@ fn download(_: Staff<Text>, request: Request, name: Str) -> Response {
     ])
     write_rows(edit writer, [sheet.verdict] + sheet.limits + sheet.leaves + sheet.features)
     write_rows(edit writer, sheet.guests)
+    write_rows(edit writer, sheet.models)
     sheets.download("{name}-comparison.csv", writer)
   })
 }
@@ -90,7 +92,10 @@ fn sheet_of(state: State, name: Str) -> Sheet {
     features: compared_features(outlook, state.catalog)
       .list()
       .map(feature => feature_row(outlook, feature, glossary)),
-    guests: comparisons.stranded_guests(state, outlook, glossary).map(guest_row),
+    guests: comparisons.stranded_guests(state, outlook, glossary)
+      .map(loss => loss_row("guest", loss)),
+    models: comparisons.stranded_models(state, outlook, glossary)
+      .map(loss => loss_row("model", loss)),
   }
 }
 
@@ -151,27 +156,28 @@ fn value_row(outlook: Outlook, kind: Str, name: Str, change: Str, cell_of: fn(Cp
   }
 }
 
-fn guest_row(guest: StrandedGuest) -> Row {
-  claim result.shows_guest(guest)
+fn loss_row(kind: Str, loss: Loss) -> Row {
+  claim result.shows_loss(kind, loss)
 
   Row {
-    kind: "guest",
-    name: guest.name,
+    kind,
+    name: loss.name,
     change: "stranded",
-    lost_features: lost_features_of(guest),
-    lost_limits: lost_limits_of(guest),
+    lost_features: lost_features_of(loss),
+    lost_limits: lost_limits_of(loss),
   }
 }
 
-fn lost_features_of(guest: StrandedGuest) -> Text {
-  shown = guest.lost_features.join(" ")
-  more = guest.lost_count - guest.lost_features.size
+fn lost_features_of(loss: Loss) -> Text {
+  shown = loss.lost_features.join(" ")
+  more = loss.lost_count - loss.lost_features.size
   if more > 0 { "{shown} (and {more} more)" } else { shown }
 }
 
-fn lost_limits_of(guest: StrandedGuest) -> Text { guest.lost_limits.join(" ") }
+fn lost_limits_of(loss: Loss) -> Text { loss.lost_limits.join(" ") }
 
-// There's a row for each limit, each leaf, each feature that's compared, and each stranded guest.
+// There's a row for each limit, each leaf, each feature that's compared, and each stranded guest
+// and model.
 spec fn Sheet.shows(self, state: State, name: Text, outlook: Outlook) -> Bool {
   (limits, leaves) = (state.catalog.limits.keys(), state.catalog.leaves.keys())
   @verdict.kind == "host"
@@ -188,11 +194,16 @@ spec fn Sheet.shows(self, state: State, name: Text, outlook: Outlook) -> Bool {
           row.shows_feature(outlook, compared.in_order()[at], state.catalog)
         }
     })
-    and any stranded: List<StrandedGuest> {
-      comparisons.lists_stranded(stranded, state, outlook)
-        and @guests.size == stranded.size
-        and every at, row in @guests { row.shows_guest(stranded[at]) }
+    and (any losses: List<Loss> {
+      comparisons.lists_guests(losses, state, outlook) and show_losses(@guests, "guest", losses)
+    })
+    and any losses: List<Loss> {
+      comparisons.lists_models(losses, state, outlook) and show_losses(@models, "model", losses)
     }
+}
+
+spec fn show_losses(rows: [Row], kind: Text, losses: [Loss]) -> Bool {
+  rows.size == losses.size and every at, row in rows { row.shows_loss(kind, losses[at]) }
 }
 
 spec fn are_compared(compared: Features, outlook: Outlook, configured: Catalog) -> Bool {
@@ -238,10 +249,10 @@ spec fn Row.shows_feature(self, outlook: Outlook, feature: Feature, configured: 
 }
 
 // This leaves out how the names of its lost features and limits are joined.
-spec fn Row.shows_guest(self, guest: StrandedGuest) -> Bool {
-  @kind == "guest"
-    and @name == guest.name
+spec fn Row.shows_loss(self, kind: Text, loss: Loss) -> Bool {
+  @kind == kind
+    and @name == loss.name
     and @change == "stranded"
-    and @lost_features == lost_features_of(guest)
-    and @lost_limits == lost_limits_of(guest)
+    and @lost_features == lost_features_of(loss)
+    and @lost_limits == lost_limits_of(loss)
 }

@@ -50,33 +50,37 @@ data Comparison is Json {
   baseline: CpuView,
   new_baseline: CpuView,
   lost_features: List<Text>,
-  stranded_guests: List<StrandedGuest>,
+  stranded_guests: List<Loss>,
+  stranded_models: List<Loss>,
 }
 
-// Every stranded guest is listed, but with only its first few lost features, or a full pool's
-// comparison could take gigabytes.
-pub data StrandedGuest {
-  name: Text,
-  lost_features: List<Text>,
-  lost_count: Int,
-  lost_limits: List<Text>,
-}
+// What a stranded guest or model would lose. Every one is listed, but with only its first few lost
+// features, or a full pool's comparison could take gigabytes.
+pub data Loss { name: Text, lost_features: List<Text>, lost_count: Int, lost_limits: List<Text> }
 
 const max_features_shown = 32
 
-pub spec fn StrandedGuest.is_true_of(self, state: State, offered: Cpu) -> Bool {
-  state.guests.row(@name) is some(guest)
-    and are_too_low(@lost_limits, guest.cpu, offered)
-    and any lost: Features {
-      is_difference(lost, guest.cpu.features, offered.features)
-        and @lost_count == lost.in_order().size
-        and state.catalog.are_names_of(@lost_features, lost.in_order()[..min(32, @lost_count)])
-    }
+pub spec fn Loss.is_true_of(self, used: Cpu, offered: Cpu, catalog: Catalog) -> Bool {
+  are_too_low(@lost_limits, used, offered) and any lost: Features {
+    is_difference(lost, used.features, offered.features)
+      and @lost_count == lost.in_order().size
+      and catalog.are_names_of(@lost_features, lost.in_order()[..min(32, @lost_count)])
+  }
 }
 
-pub spec fn lists_stranded(guests: [StrandedGuest], state: State, outlook: Outlook) -> Bool {
-  guests.size == outlook.stranded.guests.size and every at, guest in guests {
-    guest.name == outlook.stranded.guests[at] and guest.is_true_of(state, outlook.after)
+pub spec fn lists_guests(losses: [Loss], state: State, outlook: Outlook) -> Bool {
+  losses.size == outlook.stranded.guests.size and every at, loss in losses {
+    loss.name == outlook.stranded.guests[at]
+      and state.guests.row(loss.name) is some(guest)
+      and loss.is_true_of(guest.cpu, outlook.after, state.catalog)
+  }
+}
+
+pub spec fn lists_models(losses: [Loss], state: State, outlook: Outlook) -> Bool {
+  losses.size == outlook.stranded.models.size and every at, loss in losses {
+    loss.name == outlook.stranded.models[at]
+      and state.models.row(loss.name) is some(model)
+      and loss.is_true_of(model.cpu, outlook.after, state.catalog)
   }
 }
 
@@ -85,7 +89,8 @@ spec fn Comparison.shows(self, state: State, outlook: Outlook) -> Bool {
     and @host.shows(outlook.host, state.catalog)
     and @baseline.shows(outlook.before, state.catalog)
     and @new_baseline.shows(outlook.after, state.catalog)
-    and lists_stranded(@stranded_guests, state, outlook)
+    and lists_guests(@stranded_guests, state, outlook)
+    and lists_models(@stranded_models, state, outlook)
     and any lost: Features {
       is_difference(lost, outlook.before.features, outlook.after.features)
         and state.catalog.are_names_of(@lost_features, lost.in_order())
@@ -107,26 +112,39 @@ fn comparison_of(state: State, outlook: Outlook) -> Comparison {
     new_baseline: view_of(outlook.after, glossary),
     lost_features: glossary.names_of(outlook.before.features.without(outlook.after.features)),
     stranded_guests: stranded_guests(state, outlook, glossary),
+    stranded_models: stranded_models(state, outlook, glossary),
   }
 }
 
-pub fn stranded_guests(state: State, outlook: Outlook, glossary: Glossary) -> List<StrandedGuest> {
+pub fn stranded_guests(state: State, outlook: Outlook, glossary: Glossary) -> List<Loss> {
   proved require glossary.is_for(state.catalog)
-  claim lists_stranded(result, state, outlook)
+  claim lists_guests(result, state, outlook)
 
-  outlook.stranded.guests.map(name => stranded_guest(state, name, outlook.after, glossary))
+  outlook.stranded.guests.map(name => {
+    state.guests.read(name, guest => loss_of(name, guest.cpu, outlook.after, glossary))
+      else panic("a stranded guest is a running one")
+  })
 }
 
-fn stranded_guest(state: State, name: Str, offered: Cpu, glossary: Glossary) -> StrandedGuest {
+pub fn stranded_models(state: State, outlook: Outlook, glossary: Glossary) -> List<Loss> {
   proved require glossary.is_for(state.catalog)
-  claim result.name == name and result.is_true_of(state, offered)
+  claim lists_models(result, state, outlook)
 
-  lost = state.guests.read(name, guest => guest.cpu.shortfall_in(offered))
-    else panic("a stranded guest is a running one")
-  shown = lost.features.first(max_features_shown).map(feature => glossary.name(feature))
-  StrandedGuest {
+  outlook.stranded.models.map(name => {
+    state.models.read(name, model => loss_of(name, model.cpu, outlook.after, glossary))
+      else panic("a stranded model is a saved one")
+  })
+}
+
+fn loss_of(name: Str, used: Cpu, offered: Cpu, glossary: Glossary) -> Loss {
+  claim result.name == name and every catalog: Catalog {
+    if glossary.is_for(catalog) { result.is_true_of(used, offered, catalog) }
+  }
+
+  lost = used.shortfall_in(offered)
+  Loss {
     name,
-    lost_features: shown,
+    lost_features: lost.features.first(max_features_shown).map(feature => glossary.name(feature)),
     lost_count: lost.features.count(),
     lost_limits: lost.limits,
   }

@@ -5,6 +5,7 @@ import ./example_pool {
   add_v3, add_vec, aes_and_phys, catalog, expect_refusal, expect_shortfall, set_held, start_on,
   with_cluster, with_phys, without_avx2_leaf, without_phys, without_xsave,
 }
+import ./scenes { add_candidate }
 
 with scenarios
 
@@ -18,8 +19,11 @@ test "a held model refuses a host, until it's released" {
       expect_refusal(refusal, 409, "would_strand_models")
       expect refusal.json_at("comparison.admissible") == "false"
       expect refusal.json_at("comparison.stranded_guests") == "[]"
+      expect refusal.json_at("comparison.stranded_models")
+        == `[{"name":"v3","lost_features":["xsave","avx","avx2"],"lost_count":3,"lost_limits":[]}]`
       sheet = ann.get("/hosts/d/comparison.csv").body.lines()
       expect sheet[1] == "host,d,,,,refused,,"
+      expect sheet.last() == "model,v3,,,,stranded,xsave avx avx2,"
 
       power_loss()
       start([])
@@ -103,6 +107,19 @@ test "a refusal's code names guests if it has any" {
     refusal = ann.put("/catalog", without_phys)
     expect_refusal(refusal, 409, "would_strand_guests")
     expect refusal.json_at("guests") == `["web"]` and refusal.json_at("models") == `["v3"]`
+  })
+}
+
+test "the sheet lists the stranded models after the guests, with every limit that's too low" {
+  with_cluster(cluster => {
+    ann = cluster.ann
+    _ = add_v3(ann)
+    add_vec(ann)
+    expect set_held(ann, "v3", true).status() == 200
+    expect start_on(ann, "v3").status() == 201
+    _ = add_candidate(ann, "e", with_phys(36).replace("13", "6"))
+    expect ann.get("/hosts/e/comparison.csv").body.lines().last_items(2)
+      == ["guest,web,,,,stranded,avx2,max_leaf phys", "model,v3,,,,stranded,avx2,max_leaf phys"]
   })
 }
 
