@@ -136,8 +136,9 @@ test "a key needs a host, and in an old session the password" {
   })
 }
 
-// A suspension does tell an agent that some guest uses something that its host has lost.
-test "an agent learns its host's status, and nothing else about guests" {
+// A suspension does tell an agent that some guest or held model needs something that its host has
+// lost.
+test "an agent learns its host's status, and nothing else about guests or models" {
   two_worlds.run(with_server, worlds => {
     ann = set_up()
     _ = add_admitted(ann, "a", report_of(0b1001))
@@ -149,6 +150,8 @@ test "an agent learns its host's status, and nothing else about guests" {
       () => add_guest(ann, "web", ["aes"]),
       () => {
         _ = add_guest(ann, "db", ["sse"])
+        _ = ann.post("/models", `{"name":"v1","features":["sse"]}`)
+        _ = ann.patch("/models/v1", `{"held":true}`)
         add_guest(ann, "mail", ["sse"])
       },
     )

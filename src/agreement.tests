@@ -2,7 +2,7 @@
 import csv
 import json { Json }
 import server/scenarios {
-  FakeResponse, PeerRequest, Peers, TestClient, peer_address, power_loss, start,
+  FakeResponse, PeerRequest, Peers, Reply, TestClient, peer_address, power_loss, start,
 }
 import ./model { Level, Model, Number, Processor, Setup, Slot, leaf_of, numbers }
 import ./scenes { add_host, log_in, with_server }
@@ -92,7 +92,7 @@ data Comparison is Json {
   new_baseline: Shown,
   lost_features: List<Text>,
   stranded_guests: List<Stranded>,
-  stranded_models: List<Stranded> = [],
+  stranded_models: List<Stranded>,
 }
 
 fn expected_comparison(model: Model, host: Int) -> Comparison {
@@ -104,8 +104,12 @@ fn expected_comparison(model: Model, host: Int) -> Comparison {
     baseline: with_names(before, model.setup),
     new_baseline: with_names(after, model.setup),
     lost_features: names_of(before.features.filter(n => not after.features.has(n)), model.setup),
-    stranded_guests: joined.stranded()
-      .map(guest => stranded_by(joined.lost_by(guest), "g{guest}", model.setup)),
+    stranded_guests: joined.stranded().guests.map(guest => {
+      stranded_by(model.guests[guest].beyond(after), "g{guest}", model.setup)
+    }),
+    stranded_models: joined.stranded().cpu_models.map(held => {
+      stranded_by(model.cpu_models[held].beyond(after), "m{held}", model.setup)
+    }),
   }
 }
 
@@ -135,14 +139,48 @@ fn expected_sheet(model: Model, host: Int) -> List<Text> {
     }
   }
 
-  rows + comparison.stranded_guests.map(
-    guest => "guest|{guest.name}||||stranded|{guest.lost_features.join(" ")}|{guest.lost_limits.join(" ")}"
-  )
+  rows
+    + comparison.stranded_guests.map(guest => guest.row("guest"))
+    + comparison.stranded_models.map(cpu_model => cpu_model.row("model"))
+}
+
+fn Stranded.row(self, kind: Str) -> Text {
+  "{kind}|{@name}||||stranded|{@lost_features.join(" ")}|{@lost_limits.join(" ")}"
 }
 
 fn row_of(label: Str, cells: [Text], has_pool: Bool, loss: Str) -> Text {
   if not has_pool { return "{label}||{cells[1]}|{cells[2]}|||" }
   "{label}|{cells.join("|")}|{if cells[0] == cells[2] { "" } else { loss }}||"
+}
+
+data ShownCpuModel is Json {
+  name: Text,
+  features: List<Text>,
+  limits: Map<Text, Int>,
+  held: Bool,
+  available: Bool,
+  blocked_by: List<Text>? = none,
+}
+
+fn expected_cpu_model(model: Model, cpu_model: Int) -> ShownCpuModel {
+  wanted = model.cpu_models[cpu_model]
+  ShownCpuModel {
+    name: "m{cpu_model}",
+    features: names_of(wanted.features, model.setup),
+    limits: wanted.limits,
+    held: model.held.has(cpu_model),
+    available: model.is_available(wanted),
+  }
+}
+
+fn expect_same_cpu_models(ann: TestClient, model: Model) {
+  listed = model.cpu_models.keys().sorted().map(cpu_model => expected_cpu_model(model, cpu_model))
+  expect ann.get("/models").json_at("models") == json.encode(listed)
+  for cpu_model, wanted in model.cpu_models {
+    blocked_by = model.hosts_blocking(wanted).map(host => "h{host}")
+    expect ann.get("/models/m{cpu_model}").body
+      == json.encode(ShownCpuModel { ..expected_cpu_model(model, cpu_model), blocked_by })
+  }
 }
 
 fn expect_agreement(ann: TestClient, model: Model) {
@@ -156,7 +194,11 @@ fn expect_agreement(ann: TestClient, model: Model) {
     expect guests.json_at("guests.{at}.features")
       == json.encode(names_of(model.guests[guest].features, model.setup))
     expect guests.json_at("guests.{at}.limits") == json.encode(model.guests[guest].limits)
+    expect guests.json_at("guests.{at}.model")
+      == json.encode(model.started_on.get(guest).map(cpu_model => "m{cpu_model}"))
   }
+
+  expect_same_cpu_models(ann, model)
 
   hosts = ann.get("/hosts")
   for host, status in model.statuses {
@@ -194,7 +236,7 @@ data Offer {
   width_shortfall: Level = 0,
 }
 
-// What a guest asks for.
+// What a guest or a CPU model asks for.
 data Wish { one: Number? = none, other: Number? = none, top: Level? = none, width: Level? = none }
 
 fn Wish.processor(self) -> Processor {
@@ -218,7 +260,11 @@ type Step =
   | admit(Slot)
   | replace_host(Slot)
   | start(guest: Slot, wish: Wish)
+  | start_on(guest: Slot, cpu_model: Slot)
   | stop(Slot)
+  | add_cpu_model(cpu_model: Slot, wish: Wish?)
+  | set_held(cpu_model: Slot, held: Bool)
+  | delete_cpu_model(Slot)
   | configure(Setup)
   | crash
 
@@ -281,20 +327,64 @@ fn Run.admit(edit self, host: Int) {
   } else {
     shown = if reply.status() == 200 { reply.body } else { reply.json_at("comparison") }
     expect shown == json.encode(expected_comparison(@model, host))
+    if reply.status() == 409 {
+      expect reply.text_at("error") == @model.with_admitted(host).stranded().code()
+    }
   }
 
   expect reply.status() == @model.admit(host)
 }
 
+fn Run.expect_shortfall(self, reply: Reply, wanted: Processor) {
+  missing = wanted.beyond(@model.offer())
+  expect reply.text_at("error") == "not_in_baseline"
+  expect reply.json_at("features") == json.encode(names_of(missing.features, @model.setup))
+  expect reply.json_at("limits") == json.encode(missing.limits.keys())
+}
+
+fn Run.expect_refused_start(self, reply: Reply, guest: Int, used: Processor) {
+  if @model.guests.has(guest) {
+    expect reply.text_at("error") == "taken"
+  } else if @model.pool().is_empty() {
+    expect reply.text_at("error") == "empty_pool"
+  } else {
+    @expect_shortfall(reply, used)
+  }
+}
+
 fn Run.start_guest(edit self, guest: Int, used: Processor) {
   reply = @ann.post("/guests", body_for("g{guest}", used, @model.setup))
-  status = @model.start(guest, used)
-  expect reply.status() == status
-  if status == 409 and not @model.guests.has(guest) and not @model.pool().is_empty() {
-    missing = used.beyond(@model.offer())
-    expect reply.json_at("features") == json.encode(names_of(missing.features, @model.setup))
-    expect reply.json_at("limits") == json.encode(missing.limits.keys())
+  expect reply.status() == @model.start(guest, used)
+  if reply.status() == 409 { @expect_refused_start(reply, guest, used) }
+}
+
+fn Run.start_on(edit self, guest: Int, cpu_model: Int) {
+  body = json.object().put("name", "g{guest}").put("model", "m{cpu_model}").finish()
+  reply = @ann.post("/guests", body)
+  expect reply.status() == @model.start_on(guest, cpu_model)
+  if reply.status() == 409 {
+    @expect_refused_start(reply, guest, @model.cpu_models[cpu_model])
   }
+}
+
+fn Run.add_cpu_model(edit self, cpu_model: Int, wanted: Processor?) {
+  body = wanted.map(given => body_for("m{cpu_model}", given, @model.setup))
+    else json.object().put("name", "m{cpu_model}").put("from_baseline", true).finish()
+  reply = @ann.post("/models", body)
+  expect reply.status() == @model.add_cpu_model(cpu_model, wanted)
+  if reply.status() == 201 {
+    expect reply.body == json.encode(expected_cpu_model(@model, cpu_model))
+  }
+}
+
+fn Run.set_held(edit self, cpu_model: Int, held: Bool) {
+  reply = @ann.patch("/models/m{cpu_model}", json.object().put("held", held).finish())
+  expect reply.status() == @model.set_held(cpu_model, held)
+  if reply.status() == 200 {
+    expect reply.body == json.encode(expected_cpu_model(@model, cpu_model))
+  }
+
+  if reply.status() == 409 { @expect_shortfall(reply, @model.cpu_models[cpu_model]) }
 }
 
 fn Run.configure(edit self, setup: Setup) {
@@ -302,7 +392,9 @@ fn Run.configure(edit self, setup: Setup) {
   expect reply.status() == @model.configure(setup)
   if reply.status() == 409 {
     stranded = @model.stranded_under(setup)
-    expect reply.json_at("guests") == json.encode(stranded.map(guest => "g{guest}"))
+    expect reply.text_at("error") == stranded.code()
+    expect reply.json_at("guests") == json.encode(stranded.guests.map(guest => "g{guest}"))
+    expect reply.json_at("models") == json.encode(stranded.cpu_models.map(held => "m{held}"))
   }
 }
 
@@ -318,6 +410,12 @@ fn Run.take_step(edit self, step: Step) {
     }
     :start(guest, wish) => @start_guest(guest, wish.processor())
     :stop(guest) => expect @ann.delete("/guests/g{guest}").status() == @model.stop(guest)
+    :start_on(guest, cpu_model) => @start_on(guest, cpu_model)
+    :add_cpu_model(cpu_model, wish) => @add_cpu_model(cpu_model, wish.map(it => it.processor()))
+    :set_held(cpu_model, held) => @set_held(cpu_model, held)
+    :delete_cpu_model(cpu_model) => {
+      expect @ann.delete("/models/m{cpu_model}").status() == @model.delete_cpu_model(cpu_model)
+    }
     :configure(setup) => @configure(setup)
     :crash => {
       power_loss()
@@ -327,7 +425,7 @@ fn Run.take_step(edit self, step: Step) {
 }
 
 // After this, a guest runs, one candidate would strand it by a prerequisite, and another by a
-// limit.
+// limit. There are two CPU models, and neither is held.
 const opening: List<Step> = [
   :configure(Setup { rules: [(2, 0)], leaf_1_needs: 2, has_width: true }),
   :report(0, Offer {}),
@@ -335,6 +433,8 @@ const opening: List<Step> = [
   :report(2, Offer { top_shortfall: 1 }),
   :admit(0),
   :start(0, Wish { one: 1, other: 2 }),
+  :add_cpu_model(0, none),
+  :add_cpu_model(1, Wish { one: 2, width: 1 }),
 ]
 
 fn expect_agreement_after_each(steps: [Step]) {
@@ -383,4 +483,21 @@ test "the server agrees with the model on what each odd report shows of an admit
     :configure(each(Setup { has_width: true, max_top: 1 }, Setup { lacks_leaf_1: true })),
     :odd_report(0, each(Quirk.all), offer),
   ])
+}
+
+test "the server agrees with the model on what each change does to a guest or a held CPU model" {
+  set_time_limit(2m)
+  promise = each(Step.set_held(0, true), :set_held(1, true), :start_on(1, 0), :start_on(1, 1))
+  change = each(
+    Step.report(0, Offer { lacks: 0 }),
+    :report(0, Offer { top_shortfall: 1 }),
+    :report(0, Offer { width_shortfall: 1 }),
+    :report(0, Offer { width_shortfall: 2 }),
+    :replace_host(0),
+    :configure(Setup { has_width: true, max_top: 1 }),
+    :configure(Setup { has_width: true, lacks_leaf_1: true }),
+    :configure(Setup {}),
+  )
+
+  expect_agreement_after_each([:stop(0), promise, change, :admit(1), :admit(2), promise])
 }

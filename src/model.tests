@@ -1,7 +1,8 @@
 // A plain model of SPEC.md and NOTES.md, which shares no code with the server. agreement.tests
 // compares the two.
 
-// There are four features, two to a leaf, and three hosts and guests, so that steps often meet.
+// There are four features, two to a leaf, and three hosts, guests and CPU models, so that steps
+// often meet.
 pub type Number = Int where 0 <= it < 4
 pub type Slot = Int where 0 <= it < 3
 pub type Level = Int where 0 <= it < 3
@@ -39,7 +40,7 @@ pub data Processor {
 
 pub fn Processor.limit(self, name: Str) -> Int { @limits.get(name) else 0 }
 
-pub fn Processor.is_nothing(self) -> Bool { @features.is_empty() and @limits.is_empty() }
+pub fn Processor.fits(self, offered: Processor) -> Bool { @beyond(offered) == Processor {} }
 
 // The features that this has and `offered` lacks, and the limits that it has more of.
 pub fn Processor.beyond(self, offered: Processor) -> Processor {
@@ -78,6 +79,9 @@ pub data Model {
   rejections: Map<Int, (Text, Text)> = Map(),
   statuses: List<Text> = ["candidate", "candidate", "candidate"],
   guests: Map<Int, Processor> = Map(),
+  started_on: Map<Int, Int> = Map(),  // a guest's CPU model, if it has one
+  cpu_models: Map<Int, Processor> = Map(),
+  held: Set<Int> = Set(),
 }
 
 pub fn Model.pool(self) -> List<Processor> {
@@ -99,11 +103,23 @@ fn Setup.baseline_of(self, pool: [Processor]) -> Processor {
 
 pub fn Model.baseline(self) -> Processor { @setup.baseline_of(@pool()) }
 
-pub fn Model.lost_by(self, guest: Int) -> Processor { @guests[guest].beyond(@baseline()) }
+pub data Victims { guests: List<Int> = [], cpu_models: List<Int> = [] }
 
-pub fn Model.stranded(self) -> List<Int> {
-  if @pool().is_empty() { return [] }
-  @guests.keys().sorted().filter(guest => not @lost_by(guest).is_nothing())
+pub fn Victims.is_empty(self) -> Bool { self == Victims {} }
+
+pub fn Victims.code(self) -> Text {
+  if @guests.size > 0 { "would_strand_guests" } else { "would_strand_models" }
+}
+
+fn Model.victims_of(self, offered: Processor) -> Victims {
+  Victims {
+    guests: @guests.keys().sorted().filter(guest => not @guests[guest].fits(offered)),
+    cpu_models: @held.keys().sorted().filter(held => not @cpu_models[held].fits(offered)),
+  }
+}
+
+pub fn Model.stranded(self) -> Victims {
+  if @pool().is_empty() { Victims {} } else { @victims_of(@baseline()) }
 }
 
 // What's on offer: the baseline with a fourth host, which is the best that could report.
@@ -113,9 +129,17 @@ pub fn Model.offer(self) -> Processor {
   @setup.baseline_of(@pool() + [Processor { features: numbers, limits }])
 }
 
-pub fn Model.stranded_under(self, setup: Setup) -> List<Int> {
-  offered = Model { ..self, setup }.offer()
-  @guests.keys().sorted().filter(guest => not @guests[guest].beyond(offered).is_nothing())
+pub fn Model.stranded_under(self, setup: Setup) -> Victims {
+  @victims_of(Model { ..self, setup }.offer())
+}
+
+pub fn Model.is_available(self, wanted: Processor) -> Bool {
+  not @pool().is_empty() and wanted.fits(@offer())
+}
+
+pub fn Model.hosts_blocking(self, wanted: Processor) -> List<Int> {
+  admitted = [0, 1, 2].filter(host => @statuses[host] == "admitted")
+  admitted.filter(host => not wanted.fits(@setup.baseline_of([@reports[host]])))
 }
 
 pub fn Model.with_admitted(self, host: Int) -> Model {
@@ -165,14 +189,43 @@ pub fn Model.remove(edit self, host: Int) -> Int {
 
 pub fn Model.start(edit self, guest: Int, used: Processor) -> Int {
   if not @setup.has_names_for(used) { return 400 }
-  if @guests.has(guest) or @pool().is_empty() { return 409 }
-  if not used.beyond(@offer()).is_nothing() { return 409 }
+  if @guests.has(guest) or not @is_available(used) { return 409 }
   @guests[guest] = used
   201
 }
 
 pub fn Model.stop(edit self, guest: Int) -> Int {
+  _ = @started_on.swap_remove(guest)
   if @guests.swap_remove(guest) is none { 404 } else { 204 }
+}
+
+pub fn Model.start_on(edit self, guest: Int, cpu_model: Int) -> Int {
+  used = @cpu_models.get(cpu_model) else return 400
+  if @guests.has(guest) or not @is_available(used) { return 409 }
+  @guests[guest] = used
+  @started_on[guest] = cpu_model
+  201
+}
+
+// If `wanted` is none, this copies what's on offer.
+pub fn Model.add_cpu_model(edit self, cpu_model: Int, wanted: Processor?) -> Int {
+  if wanted is some(given) and not @setup.has_names_for(given) { return 400 }
+  if @cpu_models.has(cpu_model) or (wanted is none and @pool().is_empty()) { return 409 }
+  @cpu_models[cpu_model] = wanted else @offer()
+  201
+}
+
+pub fn Model.set_held(edit self, cpu_model: Int, held: Bool) -> Int {
+  wanted = @cpu_models.get(cpu_model) else return 404
+  if held and not wanted.fits(@offer()) { return 409 }
+  if held { _ = @held.add(cpu_model) } else { _ = @held.swap_remove(cpu_model) }
+  200
+}
+
+pub fn Model.delete_cpu_model(edit self, cpu_model: Int) -> Int {
+  if @started_on.values().has(cpu_model) { return 409 }
+  _ = @held.swap_remove(cpu_model)
+  if @cpu_models.swap_remove(cpu_model) is none { 404 } else { 204 }
 }
 
 pub fn Model.configure(edit self, setup: Setup) -> Int {
