@@ -6,7 +6,7 @@ Run it with the program's path in PROGRAM. It takes a few minutes.
 import collections, http.client, json, os, subprocess, tempfile, time
 from concurrent.futures import ThreadPoolExecutor
 
-HOSTS, GUESTS, LEAVES, LIMITS, DEPENDENCIES = 1_000, 20_000, 64, 64, 1_000
+HOSTS, GUESTS, MODELS, LEAVES, LIMITS, DEPENDENCIES = 1_000, 20_000, 100, 64, 64, 1_000
 PORT = int(os.environ.get("PORT", 18080))
 PASSWORD = "a long password"
 
@@ -31,6 +31,7 @@ catalog = {
         for n in reversed(range(DEPENDENCIES))
     ],
 }
+used_limits = {limit: 50 for limit in limits}
 
 
 def report(first_mask, other_masks, limit=100):
@@ -81,7 +82,8 @@ def fill():
     used = [f"{leaf}:31" for leaf in leaves]
     began = time.monotonic()
     for n in range(GUESTS - 1):
-        call("POST", "/guests", {"name": long_name("guest", n), "features": used}, 201)
+        guest = {"name": long_name("guest", n), "features": used, "limits": used_limits}
+        call("POST", "/guests", guest, 201)
     print(f"started {GUESTS - 1:,} guests in {time.monotonic() - began:.0f} s", flush=True)
 
     began = time.monotonic()
@@ -107,10 +109,31 @@ def report_all_at_once(keys, sent, expected=200):
     assert statuses == {expected: len(keys)}, statuses
 
 
+def time_models():
+    for n in range(MODELS - 1):
+        name = long_name("model", n)
+        call("POST", "/models", {"name": name, "features": features, "limits": used_limits}, 201)
+        call("PATCH", f"/models/{name}", {"held": True}, label=None if n else "hold a model")
+
+    call("POST", "/models", {"name": "last", "from_baseline": True}, 201, label="copy the baseline")
+    call("POST", "/models", {"name": "extra", "features": []}, 409, label="one model too many")
+    call("POST", "/guests", {"name": "last", "model": "last"}, 201, label="start on a model")
+    call("DELETE", "/models/last", status=409, label="refuse to delete a model")
+    call("DELETE", "/guests/last", status=204)
+    call("DELETE", "/models/last", status=204, label="delete a model")
+
+    # This one has only the end of the chain, so the whole of it has to be followed.
+    model = {"name": "last", "features": [features[DEPENDENCIES]], "limits": used_limits}
+    call("POST", "/models", model, 201)
+    call("PATCH", "/models/last", {"held": True})
+    for path in ["/models", "/models/last", f"/models/{name}"]:
+        call("GET", path, label=f"GET {path[:20]}")
+
+
 def time_routes(hosts, keys):
     report_all_at_once(keys, report("0xffffffff", "0xffffffff", limit=101))
 
-    guest = {"name": "last", "features": features}
+    guest = {"name": "last", "features": features, "limits": used_limits}
     call("POST", "/guests", guest, 201, label="start a guest")
     call("POST", "/guests", guest | {"name": "extra"}, 409, label="one guest too many")
     call("POST", "/hosts", {"name": "extra"}, 409, label="one host too many")
@@ -118,26 +141,29 @@ def time_routes(hosts, keys):
     for path in ["/catalog", "/baseline", "/hosts", "/guests?limit=200"]:
         call("GET", path, label=f"GET {path}")
 
-    # Losing the first feature brings the whole chain down, and strands every guest.
-    weak = report("0xfffffffe", "0x7fffffff")
+    # Losing the first feature brings the whole chain down, and every guest loses every limit too.
+    weak = report("0xfffffffe", "0x7fffffff", limit=49)
     call("PUT", "/agent/report", weak, token=keys[-1], label="a candidate reports")
     shown = call("GET", f"/hosts/{hosts[-1]}/comparison", label="compare")
-    assert len(shown["stranded_guests"]) == GUESTS
+    assert len(shown["stranded_guests"]) == GUESTS and len(shown["stranded_models"]) == MODELS
+    assert all(guest["lost_limits"] == limits for guest in shown["stranded_guests"])
     sheet = call("GET", f"/hosts/{hosts[-1]}/comparison.csv", label="download the sheet")
-    assert sheet.count(b"stranded") == GUESTS
+    assert sheet.count(b"stranded") == GUESTS + MODELS
     call("POST", f"/hosts/{hosts[-1]}/admit", status=409, label="refuse a host")
 
     lower = report("0xffffffff", "0xffffffff", limit=99)
     call("PUT", "/agent/report", lower, token=keys[1], label="an admitted host reports")
+    report_all_at_once(keys[:-1], report("0xffffffff", "0xffffffff", limit=98))
     receipt = call("PUT", "/agent/report", weak, token=keys[1], label="suspend a host")
     assert receipt["status"] == "suspended"
-    call("PUT", "/catalog", catalog | {"limits": {}}, label="change the catalog")
+    capped = catalog | {"limits": {limit: {"max": 100} for limit in limits}}
+    call("PUT", "/catalog", capped, label="change the catalog")
     call("PUT", "/catalog", {"leaves": {}}, 409, label="refuse a catalog")
     call("DELETE", f"/hosts/{hosts[0]}", status=204, label="remove a host")
     call("DELETE", "/guests/last", status=204, label="stop a guest")
 
 
-# The catalog has no limits by now, so each of these reports is rejected.
+# The catalog's limits have a max of 100 by now, so each of these reports is rejected.
 def time_rejections(hosts, keys):
     def count_admitted():
         listed = call("GET", "/hosts", label="GET /hosts")["hosts"]
@@ -166,6 +192,7 @@ with tempfile.TemporaryDirectory() as folder:
         connection.request("POST", "/login", login, {"content-type": "application/json"})
         session = json.load(connection.getresponse())["token"]
         hosts, keys = fill()
+        time_models()
         time_routes(hosts, keys)
         baseline = call("GET", "/baseline")
         print(*[line for line in open(f"/proc/{server.pid}/status") if "VmHWM" in line], end="")

@@ -11,7 +11,9 @@ import ./reports { Mask }
 import ./state { database, State }
 
 pub fn add_routes(edit router: http.Router<Text>) {
-  router.read("GET /hosts/:name/comparison.csv", download)
+  router.with(comparisons.route_options, group => {
+    group.read("GET /hosts/:name/comparison.csv", download)
+  })
 }
 
 data Row {

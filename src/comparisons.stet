@@ -8,10 +8,15 @@ import ./pool { Outlook }
 import ./reports { Mask, Report }
 import ./state { database, State }
 
+// A comparison names each lost limit of each guest, which in a full pool comes to 130 MB of JSON.
+pub const route_options = http.Options { memory: 1 << 30, cpu: 5s }
+
 pub fn add_routes(edit router: http.Router<Text>) {
   router.read("GET /baseline", show_baseline)
-  router.read("GET /hosts/:name/comparison", show_comparison)
-  router.write("POST /hosts/:name/admit", admit)
+  router.with(route_options, group => {
+    group.read("GET /hosts/:name/comparison", show_comparison)
+    group.write("POST /hosts/:name/admit", admit)
+  })
 }
 
 data CpuView is Json { leaves: Map<Text, Mask>, limits: Map<Text, u32>, features: List<Text> }
@@ -150,8 +155,9 @@ fn loss_of(name: Str, used: Cpu, offered: Cpu, glossary: Glossary) -> Loss {
   }
 }
 
-fn show_comparison(_: Staff<Text>, request: Request, name: Str) -> Comparison {
-  database.read(request, state => compare(state, name))
+// The JSON is written inside the read, where other requests are served meanwhile.
+fn show_comparison(_: Staff<Text>, request: Request, name: Str) -> Response {
+  database.read(request, state => http.json_of(200, compare(state, name)))
 }
 
 fn compare(state: State, name: Str) -> Comparison {

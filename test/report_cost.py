@@ -6,7 +6,7 @@ through all the hosts' leaves or all the guests, the agents and the operators wo
 """
 import http.client, json, os, statistics, subprocess, time
 
-HOSTS, GUESTS = 150, 5_000
+HOSTS, GUESTS, MODELS = 150, 5_000, 100
 MAX_RATIO = 5
 PASSWORD = "a long password"
 
@@ -80,7 +80,10 @@ try:
     call("PUT", "/catalog", catalog)
     keys = [add_host("host0")]
     for n in range(GUESTS):
-        call("POST", "/guests", {"name": f"guest{n}", "features": used})
+        call("POST", "/guests", {"name": f"guest{n}", "features": used, "limits": {"top": 5}})
+    for n in range(MODELS):
+        call("POST", "/models", {"name": f"model{n}", "features": used, "limits": {"top": 5}})
+        call("PATCH", f"/models/model{n}", {"held": True})
     keys += [add_host(f"host{n}") for n in range(1, HOSTS)]
 
     ratios = {label: cost_of_news(keys, sent, status) for label, sent, status in updates}
