@@ -192,7 +192,13 @@ fn answer_admission(edit state: State, name: Str) -> Response {
   }
 
   claim before json.encode<Refusal>(sent) {
-    not sent.comparison.admissible and sent.comparison.is_true_of(old state, name)
+    not sent.comparison.admissible
+      and sent.comparison.is_true_of(old state, name)
+      and if sent.comparison.stranded_guests.is_empty() {
+        sent.error == "would_strand_models"
+      } else {
+        sent.error == "would_strand_guests"
+      }
   }
 
   outlook = pool.admit(edit state, name)

@@ -329,6 +329,13 @@ pub fn State.change_breaks_promise(self, known: Cpu, reported: Cpu) -> Bool {
       }
     }
 
+    invariant every offered: Cpu, name: Text {
+      if @pool_supports(offered, @catalog)
+          and reported.limit(name) < offered.limit(name) <= known.limit(name) {
+        lowered.has(name)
+      }
+    }
+
     if row.value().admitted_cpu() is some(host) {
       prove @cpu_in_pool(row.key()) is some(found) and identical(found, host.value)
       dropped = baseline.offered_by(host, dropped, @catalog)
@@ -348,17 +355,44 @@ pub fn State.change_breaks_promise(self, known: Cpu, reported: Cpu) -> Bool {
 
   alone = baseline.of(@catalog, [reported])
   proof host_decides(self, reported, alone)
-  @any_promise_misses(
-    Shortfall { features: known.features.without(alone.features), limits: lowered },
-    alone,
-  )
+  lost = Shortfall { features: known.features.without(alone.features), limits: lowered }
+  prove every used: Cpu {
+    if @has_in_pool(known) and @can_run(used, @catalog) and not misses_some(used, lost, alone) {
+      is_within(used, alone)
+    }
+  }
+
+  @any_promise_misses(lost, alone)
 }
 
 fn State.any_promise_misses(self, lost: Shortfall, offered: Cpu) -> Bool {
   claim result == not @every_promise(used => not misses_some(used, lost, offered))
 
-  @models.all().any(row => row.read(model => model.held and model.cpu.misses(lost, offered)))
-    or @guests.all().any(row => row.read(guest => guest.cpu.misses(lost, offered)))
+  @any_held_model_misses(lost, offered) or @any_guest_misses(lost, offered)
+}
+
+fn State.any_guest_misses(self, lost: Shortfall, offered: Cpu) -> Bool {
+  claim result == any name: Text {
+    @guests.row(name) is some(guest) and misses_some(guest.cpu, lost, offered)
+  }
+
+  for row in @guests.all() {
+    if row.read(guest => guest.cpu.misses(lost, offered)) { return true }
+  }
+
+  false
+}
+
+fn State.any_held_model_misses(self, lost: Shortfall, offered: Cpu) -> Bool {
+  claim result == any name: Text {
+    @models.row(name) is some(model) and model.held and misses_some(model.cpu, lost, offered)
+  }
+
+  for row in @models.all() {
+    if row.read(model => model.held and model.cpu.misses(lost, offered)) { return true }
+  }
+
+  false
 }
 
 // Promises that fit the pool's baseline still do with another host, if they fit that host's own.
@@ -371,13 +405,36 @@ proof fn host_decides(state: State, host: Cpu, alone: Cpu) {
     not state.would_strand_with(host)
   }
 
+  baseline.own_baseline_decides(host, alone, state.catalog)
+  prove every used: Cpu {
+    if not state.pool_is_empty() and state.can_run(used, state.catalog) and is_within(used, alone) {
+      state.could_run_with(used, host)
+    }
+  } by {
+    runs_on_both(state, host, alone, used)
+  }
+}
+
+proof fn runs_on_both(state: State, host: Cpu, alone: Cpu, used: Cpu) {
+  require baseline.is_baseline(alone, state.catalog, [host])
+  require not state.pool_is_empty()
+    and state.can_run(used, state.catalog)
+    and is_within(used, alone)
+  claim state.could_run_with(used, host)
+
   baseline.is_most_that_all_support(alone, state.catalog, [host])
   prove every offered: Cpu {
-    if not state.pool_is_empty() and state.pool_supports(offered, state.catalog) {
-      both = Cpu { features: offered.features.shared_with(alone.features) }
-      state.pool_supports(both, state.catalog) and baseline.supports(host, both, state.catalog)
+    if is_within(used, offered) and state.pool_supports(offered, state.catalog) {
+      both = Cpu { features: offered.features.shared_with(alone.features), limits: used.limits }
+      is_within(used, both)
+        and state.pool_supports(both, state.catalog)
+        and baseline.supports(host, both, state.catalog)
     }
   }
+}
+
+proof fn hosts_have_the_baseline(state: State) {
+  claim if state.baseline_keeps_promises() { state.hosts_keep_promises() }
 }
 
 pub State is saved_state.Stored {
@@ -391,6 +448,7 @@ pub State is saved_state.Stored {
     tx.guard_rule("a guest has its model's features and limits", guests_still_match(before, after))
     if not tx.skips_proof {
       proved require if before.guests_match_models() { after.guests_match_models() }
+      proof hosts_have_the_baseline(after)
       proved require if before.baseline_keeps_promises() { after.hosts_keep_promises() }
       proved require if before.baseline_keeps_promises() { after.baseline_keeps_promises() }
 
