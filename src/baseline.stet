@@ -82,8 +82,6 @@ pub proof fn is_most_that_all_support(common: Cpu, catalog: Catalog, hosts: [Cpu
 pub proof fn own_baseline_decides(host: Cpu, alone: Cpu, catalog: Catalog) {
   require is_baseline(alone, catalog, [host])
   claim every used: Cpu { can_run(host, used, catalog) == is_within(used, alone) }
-
-  is_most_that_all_support(alone, catalog, [host])
 }
 
 spec fn meets_dependencies(features: Features, dependencies: [Dependency]) -> Bool {

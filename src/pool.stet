@@ -43,6 +43,12 @@ pub fn outlook(state: State, name: Str) -> Outlook {
   hosts.push(report.cpu.value)
   after = baseline.of(state.catalog, hosts)
   proof baseline.is_most_that_all_support(after, state.catalog, hosts)
+
+  // The new baseline has just what the pool could still run with this host in it.
+  prove every used: Cpu {
+    is_within(used, after) == state.could_run_with(used, report.cpu.value)
+  }
+
   Outlook {
     host: report.cpu.value,
     before,

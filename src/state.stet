@@ -422,7 +422,6 @@ proof fn runs_on_both(state: State, host: Cpu, alone: Cpu, used: Cpu) {
     and is_within(used, alone)
   claim state.could_run_with(used, host)
 
-  baseline.is_most_that_all_support(alone, state.catalog, [host])
   prove every offered: Cpu {
     if is_within(used, offered) and state.pool_supports(offered, state.catalog) {
       both = Cpu { features: offered.features.shared_with(alone.features), limits: used.limits }
