@@ -54,7 +54,7 @@ pub fn outlook(state: State, name: Str) -> Outlook {
     before,
     after,
     stranded: state.stranded_by(after),
-    is_first_host: hosts.size == 1,
+    is_first_host: not state.has_admitted_host(),
   }
 }
 
