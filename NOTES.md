@@ -1,11 +1,11 @@
 # Notes
 
 ## Open questions about the spec
-- **Should a model be `available` when the guests' quota is full?** It says whether a guest could start on it now, so with 20,000 guests running it's false, though no host blocks the model.
+- **Should putting a host back from maintenance ever be refused?** The ticket says that it gets 200. But guests may have started meanwhile that the host can't run, or it may have lost features, and rules 1, 2 and 8 forbid counting it then. So it's judged as an admission is: it gets 409 `report_outdated`, `would_strand_guests` or `would_strand_models`, and stays in maintenance. Nothing keeps new guests within what a host that's out can run.
 
 ## Rules that must always hold
 1. No running guest or held model is stranded: every host in the pool has every feature, and at least every limit, of each. So does the baseline, unless the pool is empty.
-2. A host joins the pool only if its latest well-formed report was accepted and fits the current catalog. Such a host is refused exactly when the baseline that it would give would strand a running guest or a held model, and a refusal changes nothing.
+2. A host joins the pool, or returns to it from maintenance, only if its latest well-formed report was accepted and fits the current catalog. Such a host is refused exactly when the baseline that it would give would strand a running guest or a held model, and a refusal changes nothing.
 3. The baseline has every feature that all admitted hosts have and whose prerequisites it also has, and no others.
 4. Each limit in the baseline is the lowest value among the admitted hosts.
 5. A report with a leaf outside the configured set is rejected whole.
@@ -14,14 +14,18 @@
 8. No admitted host is counted as having a bit, or a limit's value, that its latest well-formed report shows it has lost, even if that report was rejected.
 9. No catalog is saved under which no possible host could run the running guests and the held models.
 10. A guest started on a model has exactly that model's bits and limits until it stops, and a model's never change.
+11. Only an operator starts or ends a host's maintenance. No report, catalog or restart does.
+12. While a host is in maintenance, the baseline is just what it would be had that host been removed.
 
 ## Other rules
-- A host is a `candidate`, `admitted` or `suspended`. A suspended host doesn't count toward the baseline, and only an operator can admit it again.
+- A host is a `candidate`, `admitted`, `suspended` or in `maintenance`. Only an admitted host is in the pool, and counts toward the baseline or what's on offer. Only an operator can admit a suspended host again.
+- Only an admitted host can be taken out for maintenance. It keeps its key, its address and its report. Its reports are checked and saved as usual, but never suspend it.
+- Admitting a host that's in maintenance gets 409 `in_maintenance`, before its report, guests and models are considered.
 - A host asks to join by reporting, and an operator sees the comparison and admits it. Its agent is told only the host's status, and nothing about guests or models, though a suspension by an accepted report implies that some guest or held model needs what it took away.
 - A report that fits the catalog is saved even if an admitted host has lost features, as after a microcode update. If that would strand a running guest or a held model, the host is suspended.
-- A candidate or suspended host has to report again if it has a `rejected`, or if the catalog would reject its saved report. Until then, admitting it, its comparison and its sheet get 409 `report_outdated`, before guests and models are considered. A host with no saved report gets `no_report` instead, and one that's admitted gets neither.
+- A host that isn't admitted has to report again if it has a `rejected`, or if the catalog would reject its saved report, even if that was so before its maintenance began. Until then, admitting it or putting it back, its comparison and its sheet get 409 `report_outdated`, before guests and models are considered. A host with no saved report gets `no_report` instead, and one that's admitted gets neither.
 - An empty pool's baseline has no features and no limits, and no guest can start in it.
-- The last admitted host can't be removed while guests run. It can be suspended, and the next host then has to offer all that the guests use. A held model doesn't keep the last host from being removed, but the next host has to offer all of it too.
+- The last admitted host can't be removed or taken out for maintenance while guests run. It can be suspended, and the next host then has to offer all that the guests use. A held model doesn't keep the last host from leaving, but the next host has to offer all of it too.
 - Guests belong to the pool. The service doesn't know which host each is on.
 - What's *on offer* is the baseline that the pool would have if the best possible host joined. That host has every bit, and each limit at its highest allowed value.
 - A guest can start only with features and limits that are on offer, and they can't change while it runs. Otherwise it gets 409 `not_in_baseline`, with the `features` and `limits` that fall short.
@@ -30,6 +34,7 @@
 - Hosts report a limit's values. Operators only name each limit, and may give it a `max`, above which a report is rejected.
 - A guest or a model is stranded by a limit that's lower than its own, as it is by a lost feature. A limit that it doesn't give counts as 0, and so does one that's dropped from the catalog.
 - A model may ask for more than is on offer, but can be held only if it's within that. An empty pool can hold one. A model that isn't held blocks nothing.
+- A model isn't `available` while the guests' quota is full, though no host blocks it.
 - A held model can always be released. It can also be deleted, unless a guest that was started on it runs.
 - A host is in a model's `blocked_by` if it's admitted and the baseline of that host alone would fall short of the model. So a lowered `max` can make a model unavailable though no host blocks it.
 - In a new guest or model, a field that's null counts as left out, and so does `from_baseline`: false.
