@@ -177,7 +177,7 @@ fn answer_admission(edit state: State, name: Str) -> Response {
   claim if (old state).hosts_keep_promises() { state.hosts_keep_promises() }
   claim if (old state).baseline_keeps_promises() { state.baseline_keeps_promises() }
   claim pool.changes_only_host(old state, state, name)
-  claim succeeds == pool.has_outlook(old state, name)
+  claim succeeds == pool.can_be_admitted(old state, name)
   claim if fails { identical(state, old state) }
   claim if succeeds and (old state).hosts.row(name)?.report is some(report) {
     if (old state).would_strand_with(report.cpu.value) {

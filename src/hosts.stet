@@ -19,6 +19,7 @@ pub fn add_routes(edit router: http.Router<Text>) {
   router.write("PATCH /hosts/:name", edit_host)
   router.write("POST /hosts/:name/collect", collect)
   router.write("DELETE /hosts/:name", remove)
+  router.write("POST /hosts/:name/maintenance", take_out)
 }
 
 data HostView {
@@ -117,5 +118,12 @@ fn remove(caller: Staff<Text>, request: Request, name: Str) -> Response {
     pool.remove_host(edit state, name)
     api_keys.revoke_team_keys(edit tx, name)
     http.empty(204)
+  })
+}
+
+fn take_out(caller: Staff<Text>, request: Request, name: Str) -> Response {
+  database.write(request, caller, (state, _) => {
+    pool.start_maintenance(edit state, name)
+    http.json_of(200, view_of(name, error.found(state.hosts.get(name))))
   })
 }

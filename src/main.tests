@@ -26,6 +26,7 @@ const operator_routes: [(Str, Str)] = [
   ("GET", "/hosts/a/comparison"),
   ("GET", "/hosts/a/comparison.csv"),
   ("POST", "/hosts/a/admit"),
+  ("POST", "/hosts/a/maintenance"),
   ("GET", "/guests"),
   ("POST", "/guests"),
   ("GET", "/guests/web"),

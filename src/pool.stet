@@ -18,7 +18,7 @@ pub spec fn Outlook.is_true_of(self, state: State, name: Text) -> Bool {
     and @stranded.lists(state, used => is_within(used, @after))
 }
 
-// Whether a host can be compared with the baseline, and so be admitted.
+// Whether a host can be compared with the baseline.
 pub spec fn has_outlook(state: State, name: Text) -> Bool {
   state.cpu_in_pool(name) is not none or state.is_up_to_date(name)
 }
@@ -73,11 +73,15 @@ spec fn changes_only_model(before: State, after: State, name: Text) -> Bool {
     and after.models.differs_only_at(before.models, name)
 }
 
+pub spec fn can_be_admitted(state: State, name: Text) -> Bool {
+  has_outlook(state, name) and not state.is_in_maintenance(name)
+}
+
 // Admits the host, unless the result lists a stranded guest or model.
 pub fn admit(edit state: State, name: Str) -> Outlook {
   claim if (old state).hosts_keep_promises() { state.hosts_keep_promises() }
   claim if (old state).baseline_keeps_promises() { state.baseline_keeps_promises() }
-  claim succeeds == has_outlook(old state, name)
+  claim succeeds == can_be_admitted(old state, name)
   claim if succeeds { result.is_true_of(old state, name) }
   claim if succeeds {
     result.stranded.is_empty() != (old state).would_strand_with(result.host)
@@ -97,6 +101,10 @@ pub fn admit(edit state: State, name: Str) -> Outlook {
   // The pool is now the hosts that `result.after` is the baseline of.
   claim if succeeds and result.stranded.is_empty() {
     state.has_pool((old state).admitted_cpus() + [result.host])
+  }
+
+  if state.hosts.get(name)?.status == :maintenance {
+    fail error.conflict("The host is in maintenance.", code: "in_maintenance")
   }
 
   expected = outlook(state, name)
@@ -196,6 +204,16 @@ spec fn is_needed(state: State, name: Text) -> Bool {
     and every other: Text { (state.cpu_in_pool(other) is not none) == (other == name) }
 }
 
+fn check_can_leave(state: State, name: Str) {
+  claim succeeds == (state.hosts.has(name) and not is_needed(state, name))
+
+  host = error.found(state.hosts.get(name))
+  has_others = state.hosts.all().any(row => row.key() != name and row.value().status is :admitted)
+  if host.status is :admitted and state.guests.size() > 0 and not has_others {
+    fail error.conflict("The pool's last host can't leave while guests run.", code: "last_host")
+  }
+}
+
 pub fn remove_host(edit state: State, name: Str) {
   claim if (old state).hosts_keep_promises() { state.hosts_keep_promises() }
   claim if (old state).baseline_keeps_promises() { state.baseline_keeps_promises() }
@@ -206,13 +224,33 @@ pub fn remove_host(edit state: State, name: Str) {
     identical(state, old state)
   }
 
-  host = error.found(state.hosts.get(name))
-  has_others = state.hosts.all().any(row => row.key() != name and row.value().status is :admitted)
-  if host.status is :admitted and state.guests.size() > 0 and not has_others {
-    fail error.conflict("The pool's last host can't leave while guests run.", code: "last_host")
+  check_can_leave(state, name)
+  state.hosts.remove(name)
+}
+
+pub fn start_maintenance(edit state: State, name: Str) {
+  claim if (old state).hosts_keep_promises() { state.hosts_keep_promises() }
+  claim if (old state).baseline_keeps_promises() { state.baseline_keeps_promises() }
+  claim succeeds
+    == ((old state).is_in_maintenance(name)
+      or ((old state).cpu_in_pool(name) is not none and not is_needed(old state, name)))
+  claim if succeeds and not (old state).is_in_maintenance(name) {
+    (old state).hosts.row(name) is some(known)
+      and state.hosts.row(name) is some(saved)
+      and identical(saved, Host { ..known, status: :maintenance })
+      and changes_only_host(old state, state, name)
+  } else {
+    identical(state, old state)
   }
 
-  state.hosts.remove(name)
+  host = error.found(state.hosts.get(name))
+  if host.status is :maintenance { return }
+  if host.status is not :admitted {
+    fail error.conflict("Only an admitted host can be taken out.", code: "not_admitted")
+  }
+
+  check_can_leave(state, name)
+  state.hosts.put(name, Host { ..host, status: :maintenance })
 }
 
 // Returns the guests and models that this catalog would strand, and saves it if there are none.

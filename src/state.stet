@@ -12,7 +12,8 @@ pub const max_guests = 20_000
 
 // Only an admitted host counts toward the baseline. A suspended one was admitted, until it reported
 // a processor that would strand a guest or a held model, or showed a loss in a rejected report.
-pub type Status is Json = candidate | admitted | suspended
+// One in maintenance was admitted, until an operator took it out.
+pub type Status is Json = candidate | admitted | suspended | maintenance
 
 pub data Host {
   status: Status = :candidate,
@@ -84,6 +85,10 @@ pub spec fn State.cpu_in_pool(self, name: Text) -> Cpu? {
   } else {
     none
   }
+}
+
+pub spec fn State.is_in_maintenance(self, name: Text) -> Bool {
+  @hosts.row(name) is some(host) and host.status is :maintenance
 }
 
 // The pool *promises* each running guest its processor, and each held model its own.

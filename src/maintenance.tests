@@ -1,0 +1,169 @@
+// Taking a host out for maintenance, and putting it back.
+import json
+import server/scenarios {
+  FakeResponse, PeerRequest, Peers, Reply, TestClient, peer_address, power_loss, start,
+}
+import ./example_pool { add_vec, expect_refusal, without_phys }
+import ./scenes { add_admitted, add_candidate, add_guest, log_in, with_server }
+
+const usual = `{"leaves":{"1.ecx":"0x16000000","7.0.ebx":"0x20"},"limits":{"max_leaf":13}}`
+const older = `{"leaves":{"1.ecx":"0x12000000","7.0.ebx":"0x20"},"limits":{"max_leaf":11}}`
+const rejected_loss = `{"leaves":{"1.ecx":"0x0","zz":"0x1"},"limits":{"max_leaf":13}}`
+
+const all_features = `["aes","xsave","avx","avx2"]`
+
+shared type OlderAgent {}
+
+OlderAgent is Peers {
+  fn respond(edit self, _request: PeerRequest) -> FakeResponse { FakeResponse { body: older } }
+}
+
+with scenarios, Peers = OlderAgent {}
+
+// An operator, and the agents of two of the hosts.
+data Cluster { ann: TestClient, a: TestClient, old_agent: TestClient }
+
+// Under README.md's catalog, a, b and old are admitted, and c is a candidate. Only old lacks xsave.
+fn with_cluster(scene: fn(Cluster)) {
+  with_server(() => {
+    ann = log_in()
+    expect ann.put("/catalog", without_phys).status() == 200
+    a = add_admitted(ann, "a", usual)
+    _ = add_admitted(ann, "b", usual)
+    old_agent = add_admitted(ann, "old", older)
+    _ = add_candidate(ann, "c", usual)
+    expect_baseline(ann, `["aes"]`, 11)
+    scene(Cluster { ann, a, old_agent })
+  })
+}
+
+fn take_out(caller: TestClient, host: Str) -> Reply { caller.post("/hosts/{host}/maintenance", "") }
+
+fn send(agent: TestClient, report: Str) -> Reply { agent.put("/agent/report", report) }
+
+fn give_address(operator: TestClient, host: Str) {
+  address = json.object().put("agent_url", peer_address("agent")).finish()
+  expect operator.patch("/hosts/{host}", address).status() == 200
+}
+
+fn expect_status(reply: Reply, status: Str) {
+  expect reply.status() == 200 and reply.text_at("status") == status
+}
+
+// `features` is JSON.
+fn expect_baseline(operator: TestClient, features: Str, max_leaf: Int) {
+  shown = operator.get("/baseline")
+  expect shown.json_at("features") == features and shown.int_at("limits.max_leaf") == max_leaf
+}
+
+test "a host in maintenance keeps all that it had, but doesn't count, even after a crash" {
+  with_cluster(cluster => {
+    ann = cluster.ann
+    give_address(ann, "old")
+    admitted = ann.get("/hosts/old").body
+    out = take_out(ann, "old")
+    expect_status(out, "maintenance")
+    expect out.json_at("has_key") == "true"
+    expect out.body == admitted.replace("admitted", "maintenance")
+    expect_baseline(ann, all_features, 13)
+
+    again = take_out(ann, "old")
+    expect again.status() == 200 and again.body == out.body
+
+    power_loss()
+    start([])
+    expect ann.get("/hosts/old").body == out.body
+    expect_baseline(ann, all_features, 13)
+  })
+}
+
+test "the last admitted host can't be taken out while a guest runs" {
+  with_cluster(cluster => {
+    ann = cluster.ann
+    expect add_guest(ann, "web", ["aes"]).status() == 201
+    for host in ["a", "b", "b"] { expect_status(take_out(ann, host), "maintenance") }
+    expect_refusal(take_out(ann, "old"), 409, "last_host")
+    expect_refusal(ann.delete("/hosts/old"), 409, "last_host")
+
+    expect ann.delete("/guests/web").status() == 204
+    expect_status(take_out(ann, "old"), "maintenance")
+    expect ann.get("/baseline").body == `{"leaves":{},"limits":{},"features":[]}`
+    expect_refusal(add_guest(ann, "web", ["aes"]), 409, "empty_pool")
+  })
+}
+
+test "a report is saved during maintenance" {
+  with_cluster(cluster => {
+    ann = cluster.ann
+    _ = take_out(ann, "old")
+    expect_status(send(cluster.old_agent, usual), "maintenance")
+    expect ann.get("/hosts/old").json_at("report") == ann.get("/hosts/a").json_at("report")
+  })
+}
+
+test "a rejected report that shows a loss doesn't end maintenance" {
+  with_cluster(cluster => {
+    ann = cluster.ann
+    _ = take_out(ann, "a")
+    expect send(cluster.a, rejected_loss).status() == 422
+    expect_status(ann.get("/hosts/a"), "maintenance")
+    expect ann.get("/hosts/a").text_at("rejected.error") == "unknown_leaf"
+    expect_refusal(ann.post("/hosts/a/admit", ""), 409, "in_maintenance")
+
+    expect_status(send(cluster.a, usual), "maintenance")
+    expect ann.get("/hosts/a").json_at("rejected") == "null"
+  })
+}
+
+test "a report that would strand a guest doesn't end maintenance, whether it's sent or collected" {
+  with_cluster(cluster => {
+    ann = cluster.ann
+    for host in ["a", "old"] { _ = take_out(ann, host) }
+    expect add_guest(ann, "web", ["avx2"]).status() == 201
+    give_address(ann, "a")
+    reply = if each(true, false) {
+      send(cluster.a, older)
+    } else {
+      ann.post("/hosts/a/collect", "")
+    }
+
+    expect_status(reply, "maintenance")
+    expect ann.get("/hosts/a").json_at("report") == ann.get("/hosts/old").json_at("report")
+    expect_baseline(ann, all_features, 13)
+    expect_refusal(ann.post("/hosts/a/admit", ""), 409, "in_maintenance")
+  })
+}
+
+test "a host in maintenance blocks no model, and can be compared or removed but not admitted" {
+  with_cluster(cluster => {
+    ann = cluster.ann
+    add_vec(ann)
+    blocked = ann.get("/models/vec")
+    expect blocked.json_at("available") == "false" and blocked.json_at("blocked_by") == `["old"]`
+
+    _ = take_out(ann, "old")
+    free = ann.get("/models/vec")
+    expect free.json_at("available") == "true" and free.json_at("blocked_by") == "[]"
+    comparison = ann.get("/hosts/old/comparison")
+    expect comparison.json_at("admissible") == "true"
+    expect comparison.json_at("lost_features") == `["xsave","avx","avx2"]`
+    expect_refusal(ann.post("/hosts/old/admit", ""), 409, "in_maintenance")
+
+    during = ann.get("/baseline").body
+    expect ann.delete("/hosts/old").status() == 204
+    expect ann.get("/baseline").body == during
+  })
+}
+
+test "only an admitted host can be taken out, and not by its agent" {
+  with_cluster(cluster => {
+    ann = cluster.ann
+    expect send(cluster.old_agent, rejected_loss).status() == 422
+    expect_status(ann.get("/hosts/old"), "suspended")
+    before = ann.get("/hosts").body
+    for host in ["c", "old"] { expect_refusal(take_out(ann, host), 409, "not_admitted") }
+    expect take_out(ann, "zz").status() == 404
+    expect take_out(cluster.a, "a").status() == 401
+    expect ann.get("/hosts").body == before
+  })
+}
