@@ -167,7 +167,17 @@ fn compare(state: State, name: Str) -> Comparison {
   comparison_of(state, pool.outlook(state, name))
 }
 
-data Refusal is Json { error: Text, message: Text, comparison: Comparison }
+pub data Refusal is Json { error: Text, message: Text, comparison: Comparison }
+
+pub spec fn Refusal.is_true_of(self, state: State, name: Text) -> Bool {
+  not @comparison.admissible
+    and @comparison.is_true_of(state, name)
+    and if @comparison.stranded_guests.is_empty() {
+      @error == "would_strand_models"
+    } else {
+      @error == "would_strand_guests"
+    }
+}
 
 fn admit(caller: Staff<Text>, request: Request, name: Str) -> Response {
   database.write(request, caller, (state, _) => answer_admission(edit state, name))
@@ -191,24 +201,20 @@ fn answer_admission(edit state: State, name: Str) -> Response {
     sent.admissible and sent.is_true_of(old state, name)
   }
 
-  claim before json.encode<Refusal>(sent) {
-    not sent.comparison.admissible
-      and sent.comparison.is_true_of(old state, name)
-      and if sent.comparison.stranded_guests.is_empty() {
-        sent.error == "would_strand_models"
-      } else {
-        sent.error == "would_strand_guests"
-      }
-  }
+  claim before json.encode<Refusal>(sent) { sent.is_true_of(old state, name) }
 
   outlook = pool.admit(edit state, name)
-  comparison = comparison_of(state, outlook)
-  if comparison.admissible { return http.json_of(200, comparison) }
+  if not outlook.stranded.is_empty() { return refusal_of(state, outlook) }
+  http.json_of(200, comparison_of(state, outlook))
+}
 
-  message = "The baseline would lack what running guests or held models need."
+// The reply for a host that would strand a guest or a held model.
+pub fn refusal_of(state: State, outlook: Outlook) -> Response {
+  claim result.status == 409
+
   http.json(409, json.encode(Refusal {
     error: outlook.stranded.refusal_code(),
-    message,
-    comparison,
+    message: "The baseline would lack what running guests or held models need.",
+    comparison: comparison_of(state, outlook),
   }))
 }

@@ -7,10 +7,11 @@ import server/http { Created, Reply, Request, Response, Staff }
 import server/verbs { Verbs }
 import ./agent_client { Agents }
 import ./agents
+import ./comparisons { Refusal }
 import ./names { Name }
 import ./pool
 import ./reports { Report }
-import ./state { database, Host, SavedRejection, Status }
+import ./state { database, Host, SavedRejection, State, Status }
 
 pub fn add_routes(edit router: http.Router<Text>) {
   router.read("GET /hosts", list)
@@ -20,6 +21,9 @@ pub fn add_routes(edit router: http.Router<Text>) {
   router.write("POST /hosts/:name/collect", collect)
   router.write("DELETE /hosts/:name", remove)
   router.write("POST /hosts/:name/maintenance", take_out)
+  router.with(comparisons.route_options, group => {
+    group.write("DELETE /hosts/:name/maintenance", put_back)
+  })
 }
 
 data HostView {
@@ -126,4 +130,33 @@ fn take_out(caller: Staff<Text>, request: Request, name: Str) -> Response {
     pool.start_maintenance(edit state, name)
     http.json_of(200, view_of(name, error.found(state.hosts.get(name))))
   })
+}
+
+fn put_back(caller: Staff<Text>, request: Request, name: Str) -> Response {
+  database.write(request, caller, (state, _) => answer_return(edit state, name))
+}
+
+fn answer_return(edit state: State, name: Str) -> Response {
+  claim if (old state).hosts_keep_promises() { state.hosts_keep_promises() }
+  claim if (old state).baseline_keeps_promises() { state.baseline_keeps_promises() }
+  claim pool.changes_only_host(old state, state, name)
+  claim succeeds == pool.can_be_put_back(old state, name)
+  claim if fails { identical(state, old state) }
+  claim if succeeds
+      and (old state).hosts.row(name) is some(known)
+      and known.report is some(report) {
+    if (old state).would_strand_with(report.cpu.value) {
+      result.status == 409 and identical(state, old state)
+    } else {
+      result.status == 200
+        and state.hosts.row(name) is some(saved)
+        and identical(saved, Host { ..known, status: :admitted })
+    }
+  }
+
+  claim before json.encode<Refusal>(sent) { sent.is_true_of(old state, name) }
+
+  outlook = pool.end_maintenance(edit state, name)
+  if not outlook.stranded.is_empty() { return comparisons.refusal_of(state, outlook) }
+  http.json_of(200, view_of(name, error.found(state.hosts.get(name))))
 }

@@ -27,6 +27,7 @@ const operator_routes: [(Str, Str)] = [
   ("GET", "/hosts/a/comparison.csv"),
   ("POST", "/hosts/a/admit"),
   ("POST", "/hosts/a/maintenance"),
+  ("DELETE", "/hosts/a/maintenance"),
   ("GET", "/guests"),
   ("POST", "/guests"),
   ("GET", "/guests/web"),
@@ -65,8 +66,15 @@ fn set_up_pool(name: Str) -> Customer {
   ann = set_up()
   agent = add_admitted(ann, "{name}-new", report_of(0b1111, 0b11))
   _ = add_candidate(ann, "{name}-old", report_of(0b0001, 0b00, 6))
+  _ = add_admitted(ann, "{name}-back", report_of(0b1111, 0b11))
+  expect ann.post("/hosts/{name}-back/maintenance", "").status() == 200
+  expect ann.delete("/hosts/{name}-back/maintenance").status() == 200
+  absent = add_admitted(ann, "{name}-out", report_of(0b1111, 0b11))
+  expect ann.post("/hosts/{name}-out/maintenance", "").status() == 200
+  expect absent.put("/agent/report", report_of(0b0111, 0b10)).status() == 200
   expect add_guest(ann, "{name}-web", ["sse", "avx2"]).status() == 201
   expect ann.post("/hosts/{name}-old/admit", "").status() == 409
+  expect ann.delete("/hosts/{name}-out/maintenance").status() == 409
   model = json.object().put("name", "{name}-v3").put("from_baseline", true).finish()
   expect ann.post("/models", model).status() == 201
   expect ann.patch("/models/{name}-v3", `{"held":true}`).status() == 200
@@ -107,6 +115,8 @@ fn set_up_callers(name: Str) -> Customer {
 
   agent = add_admitted(operator, "{name}-new", report_of(0b1111))
   revoked = add_candidate(operator, "{name}-old", report_of(0b0011))
+  expect operator.post("/hosts/{name}-new/maintenance", "").status() == 200
+  expect operator.delete("/hosts/{name}-new/maintenance").status() == 200
   expect operator.delete("/hosts/{name}-old/key").status() == 204
   _ = add_candidate(operator, "{name}-gone", report_of(0))
   expect operator.delete("/hosts/{name}-gone").status() == 204

@@ -1,9 +1,10 @@
 // Taking a host out for maintenance, and putting it back.
 import json
+import tasks
 import server/scenarios {
   FakeResponse, PeerRequest, Peers, Reply, TestClient, peer_address, power_loss, start,
 }
-import ./example_pool { add_vec, expect_refusal, without_phys }
+import ./example_pool { add_vec, catalog, expect_refusal, set_held, without_phys }
 import ./scenes { add_admitted, add_candidate, add_guest, log_in, with_server }
 
 const usual = `{"leaves":{"1.ecx":"0x16000000","7.0.ebx":"0x20"},"limits":{"max_leaf":13}}`
@@ -39,6 +40,8 @@ fn with_cluster(scene: fn(Cluster)) {
 
 fn take_out(caller: TestClient, host: Str) -> Reply { caller.post("/hosts/{host}/maintenance", "") }
 
+fn put_back(caller: TestClient, host: Str) -> Reply { caller.delete("/hosts/{host}/maintenance") }
+
 fn send(agent: TestClient, report: Str) -> Reply { agent.put("/agent/report", report) }
 
 fn give_address(operator: TestClient, host: Str) {
@@ -54,6 +57,22 @@ fn expect_status(reply: Reply, status: Str) {
 fn expect_baseline(operator: TestClient, features: Str, max_leaf: Int) {
   shown = operator.get("/baseline")
   expect shown.json_at("features") == features and shown.int_at("limits.max_leaf") == max_leaf
+}
+
+// Expects that putting the host back is refused and changes nothing, and returns the refusal.
+fn expect_kept_out(operator: TestClient, host: Str, code: Str) -> Reply {
+  before = operator.get("/hosts").body
+  refusal = put_back(operator, host)
+  expect_refusal(refusal, 409, code)
+  expect operator.get("/hosts").body == before
+  refusal
+}
+
+fn expect_outdated(operator: TestClient, host: Str) {
+  _ = expect_kept_out(operator, host, "report_outdated")
+  for page in ["comparison", "comparison.csv"] {
+    expect_refusal(operator.get("/hosts/{host}/{page}"), 409, "report_outdated")
+  }
 }
 
 test "a host in maintenance keeps all that it had, but doesn't count, even after a crash" {
@@ -74,6 +93,10 @@ test "a host in maintenance keeps all that it had, but doesn't count, even after
     start([])
     expect ann.get("/hosts/old").body == out.body
     expect_baseline(ann, all_features, 13)
+
+    back = put_back(ann, "old")
+    expect back.status() == 200 and back.body == admitted
+    expect_baseline(ann, `["aes"]`, 11)
   })
 }
 
@@ -89,19 +112,24 @@ test "the last admitted host can't be taken out while a guest runs" {
     expect_status(take_out(ann, "old"), "maintenance")
     expect ann.get("/baseline").body == `{"leaves":{},"limits":{},"features":[]}`
     expect_refusal(add_guest(ann, "web", ["aes"]), 409, "empty_pool")
+
+    expect_status(put_back(ann, "a"), "admitted")
+    expect_baseline(ann, all_features, 13)
   })
 }
 
-test "a report is saved during maintenance" {
+test "a report is saved during maintenance, and counts once the host is back" {
   with_cluster(cluster => {
     ann = cluster.ann
     _ = take_out(ann, "old")
     expect_status(send(cluster.old_agent, usual), "maintenance")
     expect ann.get("/hosts/old").json_at("report") == ann.get("/hosts/a").json_at("report")
+    expect_status(put_back(ann, "old"), "admitted")
+    expect_baseline(ann, all_features, 13)
   })
 }
 
-test "a rejected report that shows a loss doesn't end maintenance" {
+test "a rejected report that shows a loss doesn't end maintenance, but holds up the return" {
   with_cluster(cluster => {
     ann = cluster.ann
     _ = take_out(ann, "a")
@@ -109,9 +137,11 @@ test "a rejected report that shows a loss doesn't end maintenance" {
     expect_status(ann.get("/hosts/a"), "maintenance")
     expect ann.get("/hosts/a").text_at("rejected.error") == "unknown_leaf"
     expect_refusal(ann.post("/hosts/a/admit", ""), 409, "in_maintenance")
+    expect_outdated(ann, "a")
 
     expect_status(send(cluster.a, usual), "maintenance")
     expect ann.get("/hosts/a").json_at("rejected") == "null"
+    expect_status(put_back(ann, "a"), "admitted")
   })
 }
 
@@ -131,6 +161,7 @@ test "a report that would strand a guest doesn't end maintenance, whether it's s
     expect ann.get("/hosts/a").json_at("report") == ann.get("/hosts/old").json_at("report")
     expect_baseline(ann, all_features, 13)
     expect_refusal(ann.post("/hosts/a/admit", ""), 409, "in_maintenance")
+    _ = expect_kept_out(ann, "a", "would_strand_guests")
   })
 }
 
@@ -165,5 +196,103 @@ test "only an admitted host can be taken out, and not by its agent" {
     expect take_out(ann, "zz").status() == 404
     expect take_out(cluster.a, "a").status() == 401
     expect ann.get("/hosts").body == before
+  })
+}
+
+test "only a host in maintenance can be put back, and not by its agent" {
+  with_cluster(cluster => {
+    ann = cluster.ann
+    for host in ["c", "a"] { _ = expect_kept_out(ann, host, "not_in_maintenance") }
+    expect put_back(ann, "zz").status() == 404
+    expect send(cluster.old_agent, rejected_loss).status() == 422
+    expect_status(send(cluster.old_agent, older), "suspended")
+    _ = expect_kept_out(ann, "old", "not_in_maintenance")
+
+    _ = take_out(ann, "a")
+    expect put_back(cluster.a, "a").status() == 401
+    expect_status(ann.get("/hosts/a"), "maintenance")
+  })
+}
+
+test "a host stays out while a guest that started meanwhile needs what it lacks" {
+  with_cluster(cluster => {
+    ann = cluster.ann
+    _ = take_out(ann, "old")
+    guest = each(
+      `{"name":"web","features":["avx2"]}`,
+      `{"name":"web","features":[],"limits":{"max_leaf":12}}`,
+    )
+
+    expect ann.post("/guests", guest).status() == 201
+    refusal = expect_kept_out(ann, "old", "would_strand_guests")
+    expect refusal.text_at("comparison.stranded_guests.0.name") == "web"
+    expect refusal.json_at("comparison") == ann.get("/hosts/old/comparison").body
+
+    expect ann.delete("/guests/web").status() == 204
+    expect_status(put_back(ann, "old"), "admitted")
+  })
+}
+
+test "a host stays out while a held model needs what it lacks, even if the pool is empty" {
+  with_cluster(cluster => {
+    ann = cluster.ann
+    _ = take_out(ann, "old")
+    add_vec(ann)
+    expect set_held(ann, "vec", true).status() == 200
+    for host in ["a", "b"] {
+      expect_status(take_out(ann, host), "maintenance")
+      _ = expect_kept_out(ann, "old", "would_strand_models")
+    }
+
+    expect set_held(ann, "vec", false).status() == 200
+    expect_status(put_back(ann, "old"), "admitted")
+  })
+}
+
+test "a host that's behind the catalog has to report again before it's put back" {
+  with_cluster(cluster => {
+    ann = cluster.ann
+    if each(true, false) { _ = take_out(ann, "a") }
+    expect ann.put("/catalog", catalog).status() == 200
+    expect_status(take_out(ann, "a"), "maintenance")
+    expect_outdated(ann, "a")
+
+    expect_status(send(cluster.a, example_pool.usual), "maintenance")
+    expect_status(put_back(ann, "a"), "admitted")
+  })
+}
+
+test "when the last two hosts are taken out at once under a guest, exactly one of them stays" {
+  with_cluster(cluster => {
+    ann = cluster.ann
+    _ = take_out(ann, "old")
+    expect add_guest(ann, "web", ["aes"]).status() == 201
+    statuses = simulate(
+      only: [],
+      () => tasks.all(() => take_out(ann, "a").status(), () => take_out(ann, "b").status()),
+    )
+
+    expect statuses == (200, 409) or statuses == (409, 200)
+  })
+}
+
+test "whatever fails, an acknowledged start or end of maintenance is kept, and strands no guest" {
+  set_time_limit(2m)
+  with_cluster(cluster => {
+    ann = cluster.ann
+    _ = take_out(ann, "old")
+    replies = simulate(() => tasks.map_index(4, i => match i {
+      0 => add_guest(ann, "web", ["avx2"])
+      1 => put_back(ann, "old")
+      2 => take_out(ann, "a")
+      else => send(cluster.a, rejected_loss)
+    }))
+
+    is_running = ann.get("/guests/web").status() == 200
+    if replies[0].end is :status(201) { expect is_running }
+    if is_running { expect_status(ann.get("/hosts/old"), "maintenance") }
+    if replies[1].end is :status(200) { expect_status(ann.get("/hosts/old"), "admitted") }
+    if replies[2].end is :status(200) { expect_status(ann.get("/hosts/a"), "maintenance") }
+    if replies[3].end is :status(422) { expect ann.get("/hosts/a").text_at("status") != "admitted" }
   })
 }

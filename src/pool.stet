@@ -77,35 +77,32 @@ pub spec fn can_be_admitted(state: State, name: Text) -> Bool {
   has_outlook(state, name) and not state.is_in_maintenance(name)
 }
 
-// Admits the host, unless the result lists a stranded guest or model.
-pub fn admit(edit state: State, name: Str) -> Outlook {
+// Whether the host has joined the pool, or else nothing has changed because it would strand a guest
+// or a held model.
+spec fn joins_unless_it_strands(before: State, after: State, name: Text, judged: Outlook) -> Bool {
+  judged.is_true_of(before, name)
+    and judged.stranded.is_empty() != before.would_strand_with(judged.host)
+    and if judged.stranded.is_empty() {
+      after.cpu_in_pool(name) is some(host)
+        and identical(host, judged.host)
+        and before.hosts.row(name) is some(known)
+        and after.hosts.row(name) is some(saved)
+        and identical(saved, Host { ..known, status: :admitted })
+        and changes_only_host(before, after, name)
+        // The pool is now the hosts that `judged.after` is the baseline of.
+        and after.has_pool(before.admitted_cpus() + [judged.host])
+    } else {
+      identical(after, before)
+    }
+}
+
+// This is the only way into the pool, for a new host or for one that returns.
+fn join(edit state: State, name: Str) -> Outlook {
   claim if (old state).hosts_keep_promises() { state.hosts_keep_promises() }
   claim if (old state).baseline_keeps_promises() { state.baseline_keeps_promises() }
-  claim succeeds == can_be_admitted(old state, name)
-  claim if succeeds { result.is_true_of(old state, name) }
-  claim if succeeds {
-    result.stranded.is_empty() != (old state).would_strand_with(result.host)
-  }
-
-  claim if succeeds and result.stranded.is_empty() {
-    state.cpu_in_pool(name) is some(host)
-      and identical(host, result.host)
-      and (old state).hosts.row(name) is some(known)
-      and state.hosts.row(name) is some(saved)
-      and identical(saved, Host { ..known, status: :admitted })
-      and changes_only_host(old state, state, name)
-  } else {
-    identical(state, old state)
-  }
-
-  // The pool is now the hosts that `result.after` is the baseline of.
-  claim if succeeds and result.stranded.is_empty() {
-    state.has_pool((old state).admitted_cpus() + [result.host])
-  }
-
-  if state.hosts.get(name)?.status == :maintenance {
-    fail error.conflict("The host is in maintenance.", code: "in_maintenance")
-  }
+  claim succeeds == has_outlook(old state, name)
+  claim if succeeds { joins_unless_it_strands(old state, state, name, result) }
+  claim if fails { identical(state, old state) }
 
   expected = outlook(state, name)
   if expected.stranded.is_empty() {
@@ -113,6 +110,41 @@ pub fn admit(edit state: State, name: Str) -> Outlook {
   }
 
   expected
+}
+
+// Admits the host, unless the result lists a stranded guest or model.
+pub fn admit(edit state: State, name: Str) -> Outlook {
+  claim if (old state).hosts_keep_promises() { state.hosts_keep_promises() }
+  claim if (old state).baseline_keeps_promises() { state.baseline_keeps_promises() }
+  claim succeeds == can_be_admitted(old state, name)
+  claim if succeeds { joins_unless_it_strands(old state, state, name, result) }
+  claim if fails { identical(state, old state) }
+
+  if error.found(state.hosts.get(name)).status is :maintenance {
+    fail error.conflict("The host is in maintenance.", code: "in_maintenance")
+  }
+
+  join(edit state, name)
+}
+
+pub spec fn can_be_put_back(state: State, name: Text) -> Bool {
+  state.is_in_maintenance(name) and state.is_up_to_date(name)
+}
+
+// The host, the guests and the catalog may all have changed while it was out, so it's judged as any
+// host that joins is. If the result lists a stranded guest or model, it stays in maintenance.
+pub fn end_maintenance(edit state: State, name: Str) -> Outlook {
+  claim if (old state).hosts_keep_promises() { state.hosts_keep_promises() }
+  claim if (old state).baseline_keeps_promises() { state.baseline_keeps_promises() }
+  claim succeeds == can_be_put_back(old state, name)
+  claim if succeeds { joins_unless_it_strands(old state, state, name, result) }
+  claim if fails { identical(state, old state) }
+
+  if error.found(state.hosts.get(name)).status is not :maintenance {
+    fail error.conflict("The host isn't in maintenance.", code: "not_in_maintenance")
+  }
+
+  join(edit state, name)
 }
 
 // A report that fits the catalog is a fact about the host, so it's saved even if it would strand a
