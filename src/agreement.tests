@@ -258,6 +258,8 @@ type Step =
   | report(host: Slot, offer: Offer)
   | odd_report(host: Slot, quirk: Quirk, offer: Offer)
   | admit(Slot)
+  | take_out(Slot)
+  | put_back(Slot)
   | replace_host(Slot)
   | start(guest: Slot, wish: Wish)
   | start_on(guest: Slot, cpu_model: Slot)
@@ -320,19 +322,49 @@ fn Run.report(edit self, host: Int, sent: Processor) {
   if reply.status() == 200 { expect reply.text_at("status") == @model.statuses[host] }
 }
 
-fn Run.admit(edit self, host: Int) {
-  reply = @ann.post("/hosts/h{host}/admit", "")
+fn Run.expect_refused_join(self, reply: Reply, host: Int) {
   if @model.obstacle(host) is some(code) {
     expect reply.text_at("error") == code
   } else {
-    shown = if reply.status() == 200 { reply.body } else { reply.json_at("comparison") }
-    expect shown == json.encode(expected_comparison(@model, host))
-    if reply.status() == 409 {
-      expect reply.text_at("error") == @model.with_admitted(host).stranded().code()
-    }
+    expect reply.json_at("comparison") == json.encode(expected_comparison(@model, host))
+    expect reply.text_at("error") == @model.with_admitted(host).stranded().code()
+  }
+}
+
+fn Run.admit(edit self, host: Int) {
+  reply = @ann.post("/hosts/h{host}/admit", "")
+  if reply.status() == 200 {
+    expect reply.body == json.encode(expected_comparison(@model, host))
+  } else if @model.statuses[host] == "maintenance" {
+    expect reply.text_at("error") == "in_maintenance"
+  } else {
+    @expect_refused_join(reply, host)
   }
 
   expect reply.status() == @model.admit(host)
+}
+
+fn Run.take_out(edit self, host: Int) {
+  reply = @ann.post("/hosts/h{host}/maintenance", "")
+  expect reply.status() == @model.take_out(host)
+  if reply.status() == 200 {
+    expect reply.body == @ann.get("/hosts/h{host}").body
+  } else {
+    expect reply.text_at("error")
+      == if @model.statuses[host] == "admitted" { "last_host" } else { "not_admitted" }
+  }
+}
+
+fn Run.put_back(edit self, host: Int) {
+  reply = @ann.delete("/hosts/h{host}/maintenance")
+  expect reply.status() == @model.put_back(host)
+  if reply.status() == 200 {
+    expect reply.body == @ann.get("/hosts/h{host}").body
+  } else if @model.statuses[host] == "maintenance" {
+    @expect_refused_join(reply, host)
+  } else {
+    expect reply.text_at("error") == "not_in_maintenance"
+  }
 }
 
 fn Run.expect_shortfall(self, reply: Reply, wanted: Processor) {
@@ -403,6 +435,8 @@ fn Run.take_step(edit self, step: Step) {
     :report(host, offer) => @report(host, processor_of(offer, none, @model.setup))
     :odd_report(host, quirk, offer) => @report(host, processor_of(offer, quirk, @model.setup))
     :admit(host) => @admit(host)
+    :take_out(host) => @take_out(host)
+    :put_back(host) => @put_back(host)
     :replace_host(host) => {
       status = @model.remove(host)
       expect @ann.delete("/hosts/h{host}").status() == status
@@ -500,4 +534,31 @@ test "the server agrees with the model on what each change does to a guest or a 
   )
 
   expect_agreement_after_each([:stop(0), promise, change, :admit(1), :admit(2), promise])
+}
+
+test "the server agrees with the model on what each change does to a host in maintenance" {
+  set_time_limit(2m)
+  host = each(Slot(1), 2)
+  change = each(
+    Step.report(host, Offer {}),
+    :report(host, Offer { lacks: 1 }),
+    :odd_report(host, :unknown_leaf, Offer { lacks: 1 }),
+    :start(1, Wish { one: 2 }),
+    :set_held(0, true),
+    :configure(Setup {}),
+    :report(0, Offer { lacks: 1 }),
+    :take_out(0),
+    :replace_host(host),
+    :crash,
+  )
+
+  expect_agreement_after_each([
+    :stop(0),
+    :admit(host),
+    :start(0, Wish { one: 1 }),
+    :take_out(host),
+    change,
+    :admit(host),
+    :put_back(host),
+  ])
 }

@@ -148,12 +148,16 @@ pub fn Model.with_admitted(self, host: Int) -> Model {
   next
 }
 
-// The error that stops this host from being compared or admitted, whatever guests run.
+// The error that stops this host from being compared or joining, whatever guests run.
 pub fn Model.obstacle(self, host: Int) -> Text? {
   saved = @reports.get(host) else return "no_report"
   if @statuses[host] == "admitted" { return none }
   if @rejections.has(host) or @setup.rejection_of(saved) is not none { return "report_outdated" }
   none
+}
+
+fn Model.is_needed(self, host: Int) -> Bool {
+  @statuses[host] == "admitted" and @pool().size == 1 and not @guests.is_empty()
 }
 
 // This and the methods below return the status that the server should reply with.
@@ -174,13 +178,27 @@ pub fn Model.report(edit self, host: Int, sent: Processor) -> Int {
 }
 
 pub fn Model.admit(edit self, host: Int) -> Int {
+  if @statuses[host] == "maintenance" { 409 } else { @join(host) }
+}
+
+pub fn Model.put_back(edit self, host: Int) -> Int {
+  if @statuses[host] == "maintenance" { @join(host) } else { 409 }
+}
+
+fn Model.join(edit self, host: Int) -> Int {
   if @obstacle(host) is not none or not @with_admitted(host).stranded().is_empty() { return 409 }
   @statuses[host] = "admitted"
   200
 }
 
+pub fn Model.take_out(edit self, host: Int) -> Int {
+  if @statuses[host] is "candidate" | "suspended" or @is_needed(host) { return 409 }
+  @statuses[host] = "maintenance"
+  200
+}
+
 pub fn Model.remove(edit self, host: Int) -> Int {
-  if @statuses[host] == "admitted" and @pool().size == 1 and not @guests.is_empty() { return 409 }
+  if @is_needed(host) { return 409 }
   @statuses[host] = "candidate"
   _ = @reports.swap_remove(host)
   _ = @rejections.swap_remove(host)
