@@ -1,6 +1,6 @@
 // Works out the baseline: the processor that a group of hosts can all stand in for.
 import ./catalog { Catalog, Dependency, Leaf }
-import ./cpu { Cpu, Feature, Features, is_subset, is_within }
+import ./cpu { Cpu, Feature, Features, are_alike, is_subset, is_within }
 
 // With no hosts, the baseline has no features and no limits.
 pub fn of(catalog: Catalog, hosts: [Cpu]) -> Cpu {
@@ -75,6 +75,23 @@ pub proof fn is_most_that_all_support(common: Cpu, catalog: Catalog, hosts: [Cpu
   claim every host in hosts { supports(host, common, catalog) }
   claim every other: Cpu {
     if (every host in hosts { supports(host, other, catalog) }) { is_within(other, common) }
+  }
+}
+
+// The baseline depends only on which processors there are, and not on their order or number.
+pub proof fn same_hosts_agree(catalog: Catalog, hosts: [Cpu], others: [Cpu], one: Cpu, other: Cpu) {
+  require is_baseline(one, catalog, hosts) and is_baseline(other, catalog, others)
+  require are_among(hosts, others) and are_among(others, hosts)
+  claim are_alike(one, other)
+
+  prove (hosts.size > 0) == (others.size > 0)
+  prove is_safe(one.features, catalog, others)
+  prove is_safe(other.features, catalog, hosts)
+}
+
+pub spec fn are_among(hosts: [Cpu], others: [Cpu]) -> Bool {
+  every host in hosts {
+    any other in others { identical(host, other) }
   }
 }
 

@@ -176,6 +176,11 @@ pub spec fn is_within(part: Cpu, whole: Cpu) -> Bool {
     and every name: Text { part.limit(name) <= whole.limit(name) }
 }
 
+pub spec fn are_alike(one: Cpu, other: Cpu) -> Bool {
+  (every feature: Feature { one.features.has(feature) == other.features.has(feature) })
+    and every name: Text { one.limits.get(name) == other.limits.get(name) }
+}
+
 pub fn Cpu.fits_in(self, offered: Cpu) -> Bool {
   claim result == is_within(self, offered)
 

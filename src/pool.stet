@@ -2,7 +2,7 @@
 import error
 import ./baseline
 import ./catalog { Catalog }
-import ./cpu { Cpu, Shortfall, is_within }
+import ./cpu { Cpu, Shortfall, are_alike, is_within }
 import ./reports { Report }
 import ./state { CpuModel, Guest, Host, SavedRejection, SavedReport, State, Stranded }
 
@@ -160,6 +160,7 @@ pub fn record_report(edit state: State, name: Str, report: Report, now: Moment) 
     not reports.shows_loss(report, counted, state.catalog)
   }
 
+  claim state.is_in_maintenance(name) == (old state).is_in_maintenance(name)
   claim succeeds == (old state).hosts.has(name)
   claim if fails { identical(state, old state) }
   claim changes_only_host(old state, state, name)
@@ -283,6 +284,30 @@ pub fn start_maintenance(edit state: State, name: Str) {
 
   check_can_leave(state, name)
   state.hosts.put(name, Host { ..host, status: :maintenance })
+}
+
+// The baseline, and what's on offer, are what they'd be if a host in maintenance were removed.
+pub proof fn maintenance_counts_as_removal(state: State, removed: State, name: Text) {
+  require state.is_in_maintenance(name)
+  require removed.hosts.row(name) is none and changes_only_host(state, removed, name)
+  claim are_alike(state.baseline(), removed.baseline())
+  claim are_alike(state.offer(state.catalog), removed.offer(removed.catalog))
+
+  (kept, left) = (state.admitted_cpus(), removed.admitted_cpus())
+  prove every other: Text {
+    identical(state.cpu_in_pool(other), removed.cpu_in_pool(other))
+  }
+
+  baseline.same_hosts_agree(state.catalog, kept, left, state.baseline(), removed.baseline())
+
+  best = reports.best_possible(state.catalog)
+  baseline.same_hosts_agree(
+    state.catalog,
+    kept + [best],
+    left + [best],
+    state.offer(state.catalog),
+    removed.offer(removed.catalog),
+  )
 }
 
 // Returns the guests and models that this catalog would strand, and saves it if there are none.

@@ -498,6 +498,17 @@ pub State is saved_state.Stored {
     )
     proved require kept_models
 
+    // An operator may also ask for a report or change the catalog, and neither of those may do it.
+    only_when_asked = hosts.all_changes(before.hosts, (_, old_host, new_host) => {
+      (old_host?.status == :maintenance) == (new_host?.status == :maintenance)
+        or (by_operator
+          and catalog == before.catalog
+          and only_leaves_or_returns(old_host, new_host))
+    })
+
+    kept_maintenance = tx.keeps_rule("only operators start or end maintenance", only_when_asked)
+    proved require kept_maintenance
+
     // This one is only guarded, since a proof can't see that a host's key is the one in its row.
     only_own_report = hosts.all_changes(before.hosts, (_, old_host, new_host) => {
       by_operator or is_own_report(tx.user_id, old_host, new_host)
@@ -549,6 +560,14 @@ fn guests_still_match(before: State, after: State) -> Bool {
     and after.models.all_changes(before.models, (name, _, new_model) => {
       new_model is not none or not after.has_guest_on(name)
     })
+}
+
+// Whether the host was removed, taken out of the pool or put back, with no other change to it.
+fn only_leaves_or_returns(old_host: Host?, new_host: Host?) -> Bool {
+  before = old_host else return false
+  after = new_host else return true
+  (before.status, after.status) is (:admitted, :maintenance) | (:maintenance, :admitted)
+    and after == Host { ..before, status: after.status }
 }
 
 fn is_own_report(caller_id: Str, old_host: Host?, new_host: Host?) -> Bool {

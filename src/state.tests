@@ -17,11 +17,12 @@ fn put_host(edit state: State, name: Str, status: Status, mask: u32) {
 
 // Whether the rules let `caller` make this edit, when host "a" is admitted, "b" is a candidate, and
 // a guest uses a feature that only "a" has. Their keys have their names as ids. Another guest
-// runs on the model v0, and none on v1.
+// runs on the model v0, and none on v1. The host "out" is in maintenance.
 fn is_allowed(caller: Str, make_edit: fn(edit State)) -> Bool {
   var before = State { catalog: Frozen.of(Catalog { leaves: Map.of_pairs([("basic", Leaf {})]) }) }
   put_host(edit before, "a", :admitted, 0b11)
   put_host(edit before, "b", :candidate, 0b01)
+  put_host(edit before, "out", :maintenance, 0b11)
   before.hosts.put("keyless", Host {})
   before.guests.put("web", guest_using(0b10))
   before.guests.put("mail", Guest { ..guest_using(0), model: "v0" })
@@ -114,11 +115,32 @@ test "only operators change guests, models and the catalog" {
   expect is_allowed(caller, state => { state.catalog = Frozen.of(wider) }) == (caller == "operator")
 }
 
+test "only operators start or end maintenance" {
+  caller = each("operator", "key:a", "key:out", "")
+  by_operator = caller == "operator"
+  expect is_allowed(caller, state => put_host(edit state, "a", :maintenance, 0b11)) == by_operator
+  expect is_allowed(caller, state => put_host(edit state, "out", :admitted, 0b11)) == by_operator
+  expect is_allowed(caller, state => state.hosts.remove("out")) == by_operator
+}
+
+test "no report or catalog starts or ends maintenance, even in an operator's request" {
+  wider = Catalog { leaves: Map.of_pairs([("basic", Leaf {}), ("more", Leaf {})]) }
+  expect is_allowed("operator", state => put_host(edit state, "out", :maintenance, 0b01))
+  expect not is_allowed("operator", state => put_host(edit state, "out", :admitted, 0b10))
+  expect not is_allowed("operator", state => put_host(edit state, "out", :suspended, 0b11))
+  expect not is_allowed("operator", state => put_host(edit state, "a", :maintenance, 0b10))
+  expect not is_allowed("operator", state => put_host(edit state, "b", :maintenance, 0b01))
+  expect not is_allowed("operator", state => {
+    put_host(edit state, "out", :admitted, 0b11)
+    state.catalog = Frozen.of(wider)
+  })
+}
+
 test "there are at most 1,000 hosts and 20,000 guests" {
   over = each(0, 1)
   expect is_allowed(
     "operator",
-    state => for i in 3..1_000 + over { state.hosts.put("{i}", Host {}) },
+    state => for i in 4..1_000 + over { state.hosts.put("{i}", Host {}) },
   ) == (over == 0)
   expect is_allowed(
     "operator",
