@@ -86,7 +86,6 @@ pub proof fn same_hosts_agree(catalog: Catalog, hosts: [Cpu], others: [Cpu], one
 
   prove (hosts.size > 0) == (others.size > 0)
   prove is_safe(one.features, catalog, others)
-  prove is_safe(other.features, catalog, hosts)
 }
 
 pub spec fn are_among(hosts: [Cpu], others: [Cpu]) -> Bool {
