@@ -130,6 +130,18 @@ def time_models():
         call("GET", path, label=f"GET {path[:20]}")
 
 
+def time_maintenance(host, key, weak):
+    path = f"/hosts/{host}/maintenance"
+    call("POST", path, label="take a host out")
+    receipt = call("PUT", "/agent/report", weak, token=key, label="report during maintenance")
+    assert receipt["status"] == "maintenance"
+    shown = call("DELETE", path, status=409, label="refuse to put a host back")["comparison"]
+    assert len(shown["stranded_guests"]) == GUESTS and len(shown["stranded_models"]) == MODELS
+
+    call("PUT", "/agent/report", report("0xffffffff", "0xffffffff"), token=key)
+    assert call("DELETE", path, label="put a host back")["status"] == "admitted"
+
+
 def time_routes(hosts, keys):
     report_all_at_once(keys, report("0xffffffff", "0xffffffff", limit=101))
 
@@ -150,6 +162,7 @@ def time_routes(hosts, keys):
     sheet = call("GET", f"/hosts/{hosts[-1]}/comparison.csv", label="download the sheet")
     assert sheet.count(b"stranded") == GUESTS + MODELS
     call("POST", f"/hosts/{hosts[-1]}/admit", status=409, label="refuse a host")
+    time_maintenance(hosts[2], keys[2], weak)
 
     lower = report("0xffffffff", "0xffffffff", limit=99)
     call("PUT", "/agent/report", lower, token=keys[1], label="an admitted host reports")
