@@ -16,7 +16,7 @@ An HTTP service that gathers CPU feature leaves from an agent on each host, and 
 
 The build puts a TLS helper beside the program, which has to stay with it.
 
-Data from before there were models is upgraded as it's opened, and the earlier build then refuses it, so take a backup first.
+Data from before there were models is upgraded as it's opened, and the earlier build then refuses it, so take a backup first. Likewise, a build from before there was maintenance refuses the data once any host has been taken out.
 
 ## An example
 In another shell, log in and configure the catalog of leaves, limits and dependencies.
@@ -67,6 +67,14 @@ call POST /hosts/old/admit
 call POST /guests '{"name": "web", "model": "v3"}'
 ```
 
+A host can be taken out of the pool for maintenance, and keeps its key, address and report. Here it's the only one, so the guest has to stop first.
+
+```sh
+call DELETE /guests/web
+call POST /hosts/new/maintenance
+call DELETE /hosts/new/maintenance
+```
+
 ## Routes
 An agent's key works only on `PUT /agent/report`. The others need an operator's token, apart from `POST /login` and `GET /healthz`. A failure is JSON with an `error` code, a `message`, and often the `field` at fault.
 
@@ -80,7 +88,9 @@ An agent's key works only on `PUT /agent/report`. The others need an operator's 
 | `PUT /agent/report` | Saves a report for the key's host. One that doesn't fit the catalog gets 422, and suspends an admitted host if it shows a loss |
 | `POST /hosts/:name/collect` | Fetches the same JSON from `agent_url` by GET, and treats it alike. If the agent fails, this gets 502 |
 | `GET /hosts/:name/comparison`, `…/comparison.csv` | The baseline with and without the host, the features that it would lose, and the guests and held models that would be stranded, each with its `lost_features` and `lost_limits` |
-| `POST /hosts/:name/admit` | Admits the host, or refuses with 409 `would_strand_guests` or `would_strand_models`. Both replies have the comparison. A host that has to report again gets 409 `report_outdated`, here and for its comparison |
+| `POST /hosts/:name/admit` | Admits the host, or refuses with 409 `would_strand_guests` or `would_strand_models`. Both replies have the comparison. A host that has to report again gets 409 `report_outdated`, here and for its comparison. One in maintenance gets 409 `in_maintenance` |
+| `POST /hosts/:name/maintenance` | Gives an admitted host the status `maintenance`, in which it doesn't count but can still report. A candidate or suspended host gets 409 `not_admitted`, and the last admitted host gets 409 `last_host` while guests run |
+| `DELETE /hosts/:name/maintenance` | Makes the host `admitted` again, or gets 409 `not_in_maintenance`. It's judged as an admission is, so it can also get `report_outdated`, `would_strand_guests` or `would_strand_models`, and then stays in maintenance |
 | `GET`, `POST /guests` | Lists guests (`?limit=`, and `?from=` the last page's `next`), or records that one has started, by `name` and either `features` with optional `limits`, or a `model` |
 | `GET`, `DELETE /guests/:name` | Shows a guest, or records that it has stopped |
 | `GET`, `POST /models` | Lists models, each with its `features`, `limits`, `held`, and `available`, which says whether a guest could start on it now. Or makes one, by `name` and either `features` with optional `limits`, or `from_baseline`: true, which copies what's on offer |
@@ -96,27 +106,29 @@ The proofs cover every input, for calls that return, and assume that the store's
 Proved of every route, including any that's added later:
 - Nothing is stranded: by its last accepted report, every admitted host has every feature, and at least every limit, of every running guest and every held model.
 - Unless the pool is empty, every running guest and held model fits the baseline, so its features also have their prerequisites and their leaves' `needs`.
-- A host joins the pool only if it has no `rejected`, and the current catalog would accept its saved report.
+- A host joins the pool, or returns from maintenance, only if it has no `rejected`, and the current catalog would accept its saved report.
 - When the catalog changes, some host whose report it would accept could run all the running guests and held models.
 - A guest that was started on a model has exactly that model's bits and limits, and the model exists until the guest stops.
 - A running guest doesn't change, nor do a model's bits and limits. Only operators change the guests, the models or the catalog.
+- Only an operator starts or ends a host's maintenance, and never in a change that also alters the catalog or that host's report, `rejected`, key or address, unless it removes the host. That maintenance outlasts a restart is only tested.
 - An account is added only after a password has been confirmed in the same request. That it's the caller's `current_password`, and the limit on guessing, are only tested.
 - A route takes an operator's role, apart from `POST /login` and `GET /healthz`, which are public, and `PUT /agent/report`, `POST /logout` and `POST /password`, which take a credential.
 
 Proved of the decisions in src/baseline.stet and src/pool.stet:
 - The baseline's features are the largest set that lies in configured leaves, that every admitted host has, and that meets every dependency and every leaf's `needs`. Removing features always comes to an end. Each limit is the lowest among the admitted hosts.
-- A host can be compared or admitted exactly when it's already in the pool, or has no `rejected` and a saved report that the catalog would accept. Which error the others get is only tested.
-- Such a host is admitted exactly when the new baseline has every feature, and at least every limit, of each running guest and held model. Those that it finds stranded are exactly the ones that have more.
+- A host can be compared exactly when it's already in the pool, or has no `rejected` and a saved report that the catalog would accept. If it's in maintenance, it can then be put back but not admitted, and otherwise the reverse. Which error the others get is only tested.
+- Such a host is admitted or put back exactly when the new baseline has every feature, and at least every limit, of each running guest and held model. Those that it finds stranded are exactly the ones that have more.
 - A report is accepted exactly when all its leaves are configured and it has just the configured limits, none above its `max`. It's then saved as it was sent. It suspends an admitted host exactly when a guest or a held model would otherwise be stranded, and changes no other status.
 - None of a rejected report is saved. The host gets a `rejected`, which an accepted report clears, and is suspended exactly when it was admitted and the report shows a loss. So after any report, the pool doesn't count on a bit or a limit's value that the report shows has gone. That the routes keep this change when they reply with 422, that a slow collected answer doesn't undo it, and the `error` and `field` that they give, are only tested.
 - A valid catalog is saved exactly when each guest and held model could run on the pool's hosts, if any, and on some host whose report it would accept. Otherwise the ones that it finds are exactly those that couldn't.
 - A guest starts exactly when its name is free, the pool has a host and it's within what's on offer. A running one can always be stopped. A host can be removed unless it's the pool's last and guests run.
+- A host can be taken out exactly when it's already in maintenance, which changes nothing, or it's admitted and could be removed. Only its status changes, as when it's put back. While it's out, the baseline and what's on offer have just the features and limits that they'd have if it were removed.
 - A model is made exactly when its name is free and, if it's a copy of what's on offer, the pool has a host. It can be held exactly when it's within what's on offer, and can always be released. It can be deleted exactly when no guest that was started on it runs.
 - A guest or a hold that isn't within what's on offer is refused for exactly the features and limits that fall short.
 - Each of these changes only the one host, guest or model, or the catalog, and any other refusal changes nothing. The quotas can still refuse a guest or a model afterward.
 
 Proved of what an operator reads, up to the values that are handed to the JSON and CSV writers:
-- Admitting a host that can be compared gives 409 if a guest or a held model would be stranded, and otherwise 200. The code is `would_strand_guests` if any guest would be, and else `would_strand_models`.
+- Admitting a host that can be compared and isn't in maintenance, or putting back one that can and is, gives 409 if a guest or a held model would be stranded, and otherwise 200. The code is `would_strand_guests` if any guest would be, and else `would_strand_models`.
 - The baseline and a comparison have the right masks, limits, `admissible`, lost features, and stranded guests and models. Each of those has the number of features that it would lose, the first 32, and the limits that would be too low. A feature is shown by the catalog's name for it, or else as `leaf:bit`.
 - The sheet has the right verdict, and a row for each limit, each leaf, each feature of those leaves that the baseline or the host has, and each stranded guest and model. Their values and `change` are right. Spelling a mask, joining lost features and limits, and putting the rows and columns in the file are only tested.
 - A model that's asked for by name has the right features, limits, `held` and `available`, and its `blocked_by` has exactly the admitted hosts whose own baseline would fall short of it. Their order, and which models a list has, are only tested.
@@ -129,5 +141,5 @@ Only tested:
 - That an agent learns nothing about guests or models, apart from its host's status.
 - Upgrading a guest that was saved before there were limits.
 - Signing in, keys, calls to agents (which are fakes), requests at the same time, and crashes and disk faults.
-- Size. test/join.py runs the built server on the largest catalog. slow/full_pool.py fills every quota too, with 64 limits on each guest. There the largest comparison was 130 MB, the slowest request took about a second and a half, and the server peaked at 830 MB. A comparison may use 1 GiB, in place of the usual 256 MiB for a request.
+- Size. test/join.py runs the built server on the largest catalog. slow/full_pool.py fills every quota too, with 64 limits on each guest. There the largest comparison was 130 MB, the slowest request took about a second and a half, and the server peaked at 830 MB. A comparison, or a refusal that has one, may use 1 GiB, in place of the usual 256 MiB for a request.
 - Many reports at once. In that pool, 1,000 agents reported a change in about a second, as they did when all were rejected, and test/report_cost.py times each kind of change. An accepted report reads the guests only if it takes a feature from the baseline or lowers one of its limits. Lowering all 64 took about a quarter of a second.
