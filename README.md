@@ -104,28 +104,30 @@ What's *on offer* is the baseline that the pool would have if the best possible 
 The proofs cover every input, for calls that return, and assume that the store's tables and the server library work as documented.
 
 Proved of every route, including any that's added later:
-- Nothing is stranded: by its last accepted report, every admitted host has every feature, and at least every limit, of every running guest and every held model.
+- Nothing is stranded: by its last accepted report, every admitted host has every feature, and at least every limit, of every running guest and every held model. Suspensions can still empty the pool while guests run.
 - Unless the pool is empty, every running guest and held model fits the baseline, so its features also have their prerequisites and their leaves' `needs`.
 - A host joins the pool, or returns from maintenance, only if it has no `rejected`, and the current catalog would accept its saved report.
 - When the catalog changes, some host whose report it would accept could run all the running guests and held models.
-- A guest that was started on a model has exactly that model's bits and limits, and the model exists until the guest stops.
+- A guest that has a `model` has exactly that model's bits and limits, and the model exists until the guest stops.
 - A running guest doesn't change, nor do a model's bits and limits. Only operators change the guests, the models or the catalog.
-- Only an operator starts or ends a host's maintenance, and never in a change that also alters the catalog or that host's report, `rejected`, key or address, unless it removes the host. That maintenance outlasts a restart is only tested.
+- Only an operator starts or ends a host's maintenance. Doing so changes neither the catalog nor anything else about that host, unless the operator is removing it. That maintenance outlasts a restart is only tested.
 - An account is added only after a password has been confirmed in the same request. That it's the caller's `current_password`, and the limit on guessing, are only tested.
-- A route takes an operator's role, apart from `POST /login` and `GET /healthz`, which are public, and `PUT /agent/report`, `POST /logout` and `POST /password`, which take a credential.
+- Every route is for operators alone, with five exceptions. `POST /login` and `GET /healthz` are public. `PUT /agent/report`, `POST /logout` and `POST /password` need a key or a token.
 
-Proved of the decisions in src/baseline.stet and src/pool.stet:
-- The baseline's features are the largest set that lies in configured leaves, that every admitted host has, and that meets every dependency and every leaf's `needs`. Removing features always comes to an end. Each limit is the lowest among the admitted hosts.
-- A host can be compared exactly when it's already in the pool, or has no `rejected` and a saved report that the catalog would accept. If it's in maintenance, it can then be put back but not admitted, and otherwise the reverse. Which error the others get is only tested.
-- Such a host is admitted or put back exactly when the new baseline has every feature, and at least every limit, of each running guest and held model. Those that it finds stranded are exactly the ones that have more.
-- A report is accepted exactly when all its leaves are configured and it has just the configured limits, none above its `max`. It's then saved as it was sent. It suspends an admitted host exactly when a guest or a held model would otherwise be stranded, and changes no other status.
-- None of a rejected report is saved. The host gets a `rejected`, which an accepted report clears, and is suspended exactly when it was admitted and the report shows a loss. So after any report, the pool doesn't count on a bit or a limit's value that the report shows has gone. That the routes keep this change when they reply with 422, that a slow collected answer doesn't undo it, and the `error` and `field` that they give, are only tested.
-- A valid catalog is saved exactly when each guest and held model could run on the pool's hosts, if any, and on some host whose report it would accept. Otherwise the ones that it finds are exactly those that couldn't.
+The next rules are proved of the decisions in src/baseline.stet and src/pool.stet. A change that they allow can still be refused if it's over a quota or runs out of time. That the store's checks refuse it for no other reason is only tested.
+- The baseline's features are the largest set that lies in configured leaves, that every admitted host has, and that meets every dependency and every leaf's `needs`. Removing features always comes to an end. Each limit is the lowest among the admitted hosts. An empty pool's baseline has no features or limits.
+- A host can be compared exactly when it's already in the pool, or has no `rejected` and a saved report that the catalog would accept. Which error the others get is only tested.
+- Such a host is admitted or put back exactly when the new baseline has every feature, and at least every limit, of each running guest and held model. The ones listed as stranded are exactly those that need more.
+- A host in maintenance can't be admitted, and no other host can be put back.
+- A well-formed report is accepted exactly when all its leaves are configured and it has just the configured limits, none above its `max`. It's then saved as it was sent. It suspends an admitted host exactly when a guest or a held model would otherwise be stranded, and changes no other status.
+- None of a rejected report is saved. The host gets a `rejected`, which an accepted report clears, and is suspended exactly when it was admitted and the report shows a loss. That this is kept when the reply is 422, that a slow collected answer doesn't undo it, and the reply's `error` and `field`, are only tested.
+- Once a report has been accepted or rejected, the pool doesn't count on a bit or a limit's value that it shows has gone. This doesn't cover a report that's malformed (400, or 502 if collected), that's dropped because the host changed (409), or that the server is too busy to save (503). The host then still counts by its old report.
+- A valid catalog is saved exactly when each guest and held model could run on the pool's hosts, if any, and on some host whose report it would accept. Otherwise the ones listed as stranded are exactly those that couldn't.
 - A guest starts exactly when its name is free, the pool has a host and it's within what's on offer. A running one can always be stopped. A host can be removed unless it's the pool's last and guests run.
 - A host can be taken out exactly when it's already in maintenance, which changes nothing, or it's admitted and could be removed. Only its status changes, as when it's put back. While it's out, the baseline and what's on offer have just the features and limits that they'd have if it were removed.
 - A model is made exactly when its name is free and, if it's a copy of what's on offer, the pool has a host. It can be held exactly when it's within what's on offer, and can always be released. It can be deleted exactly when no guest that was started on it runs.
 - A guest or a hold that isn't within what's on offer is refused for exactly the features and limits that fall short.
-- Each of these changes only the one host, guest or model, or the catalog, and any other refusal changes nothing. The quotas can still refuse a guest or a model afterward.
+- Each of these changes only the one host, guest or model, or the catalog, and a refusal changes nothing, apart from a rejected report.
 
 Proved of what an operator reads, up to the values that are handed to the JSON and CSV writers:
 - Admitting a host that can be compared and isn't in maintenance, or putting back one that can and is, gives 409 if a guest or a held model would be stranded, and otherwise 200. The code is `would_strand_guests` if any guest would be, and else `would_strand_models`.
@@ -133,7 +135,7 @@ Proved of what an operator reads, up to the values that are handed to the JSON a
 - The sheet has the right verdict, and a row for each limit, each leaf, each feature of those leaves that the baseline or the host has, and each stranded guest and model. Their values and `change` are right. Spelling a mask, joining lost features and limits, and putting the rows and columns in the file are only tested.
 - A model that's asked for by name has the right features, limits, `held` and `available`, and its `blocked_by` has exactly the admitted hosts whose own baseline would fall short of it. Their order, and which models a list has, are only tested.
 
-Checked on every change as the server runs, and not proved: an agent changes only its own host's report and can't admit it, and the quotas on hosts, guests and models hold.
+Checked on every change as the server runs, and not proved: the quotas on hosts, guests and models hold, and an agent can only report for its own host. Its report can suspend that host, but never admit it.
 
 Only tested:
 - Reading requests, checking a catalog, turning names into bits, passing those to the decisions, writing the JSON and the CSV, and the other replies. src/agreement.tests takes generated steps through the routes, and after each compares the catalog, baseline, hosts, guests, models, comparisons and sheets with a plain model.
@@ -142,4 +144,4 @@ Only tested:
 - Upgrading a guest that was saved before there were limits.
 - Signing in, keys, calls to agents (which are fakes), requests at the same time, and crashes and disk faults.
 - Size. test/join.py runs the built server on the largest catalog. slow/full_pool.py fills every quota too, with 64 limits on each guest. There the largest comparison was 130 MB, the slowest request took about a second and a half, and the server peaked at 830 MB. A comparison, or a refusal that has one, may use 1 GiB, in place of the usual 256 MiB for a request.
-- Many reports at once. In that pool, 1,000 agents reported a change in about a second, as they did when all were rejected, and test/report_cost.py times each kind of change. An accepted report reads the guests only if it takes a feature from the baseline or lowers one of its limits. Lowering all 64 took about a quarter of a second.
+- Many reports at once. In that pool, 1,000 agents reported a change in about a second, as they did when all were rejected, and test/report_cost.py times each kind of change. An accepted report reads the guests only if it takes a feature from the baseline or lowers one of its limits. Lowering all 64 took about a quarter of a second. If the reports also strand a guest, 1,000 of them can take a minute, and some then get 503 (see REVIEWS.md).
