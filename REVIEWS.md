@@ -1,5 +1,56 @@
 # Reviews
 
+## 2027-01-07, of be6b501
+This review looked where the one below didn't. Two bugs were found, and both are slowness in a large pool. No wrong baseline, verdict or comparison was found, and no crash lost an acknowledged change. The code hasn't changed since that review, so its bug is still open.
+
+The *full pool* here has 64 leaves, 64 limits, names of 64 characters, and a chain of 1,000 dependencies in which each bit requires the one before, listed from last to first. Each leaf `needs` the first limit to be at least 7. There are 999 admitted hosts, with every mask 0xffffffff and every limit 100, and 19,000 guests on a model that has every bit and every limit at 50.
+
+### Bug 1: bringing many hosts back at once fails for half of them
+**Input.** In the full pool, take 300 hosts out for maintenance, and then send all 300 `DELETE /hosts/:name/maintenance` at once, as a script might after patching them.
+
+**The right answer.** Each gets 200, within seconds. No host, guest or catalog changed meanwhile, the baseline stays the same, and taking them all out took 0.2 s.
+
+**What it did.** It took 30 s, and 138 got 503 `unavailable`. An operator's other write waited 29 s, though an agent's report wasn't held up.
+
+| Variation | Time | Got 503 |
+|-|-|-|
+| No dependencies | 30 s | 144 |
+| 998 hosts are put back one at a time | 141 s | 0 |
+| `POST /hosts/:name/admit` for all 999 at once, though they're already admitted | 60 s | 483 |
+| Short names, 20 leaves, 4 limits and 100 dependencies | 7 s | 0 |
+
+### Bug 2: recording a large pool's guests takes minutes
+**Input.**
+1. Configure 64 leaves and 64 limits, with short names and no `needs`, `max` or dependencies.
+2. Admit 1,000 hosts, each with every mask 0xffffffff and every limit 100.
+3. Send 20,000 `POST /guests`, one after another, each with the one feature `leaf0:0`, as when a running cluster is first recorded.
+
+**The right answer.** It takes seconds. The hosts and the catalog don't change meanwhile, and the same guests take 21 s with one admitted host, which gives the same baseline. Stopping them all takes 8 s.
+
+**What it did.** It took 390 s. Sending them together is no faster: 1,000 at once took 22 s. With 20 leaves and 4 limits, the 20,000 took 85 s. In the full pool, 900 starts at once took 52 s, and 41 got 503, which leaves those guests unrecorded unless the caller tries again.
+
+### Another input for the earlier review's bug
+In the full pool, all 999 agents reported at once that they'd lost the chain's first bit, which every guest uses. That took 24 s, and an operator's write waited 12 s, though none got 503. It took 14 s with the chain listed from first to last, and 0.9 s with no dependencies.
+
+### For the owner to decide
+Each of these was tried, and could hurt. They're allowed by NOTES.md or README.md, or are the server library's way.
+- **Set up as README.md says, a stranger can keep an operator from logging in.** Behind a proxy with only `HOSTS` set, every caller counts as one address. While a stranger sent up to ten wrong passwords a second for `ann`, her right one, forwarded for another address, got 429 in 12 of 13 tries. With `STET_BEHIND_PROXY=https`, all 14 tries worked. The log mentions that setting, but README.md doesn't.
+- **Correcting a feature's bit leaves running guests unprotected.** The catalog had avx2 as bit 4 by mistake, and a guest and a held model were given avx2. Correcting it to bit 5 got 200 with no warning, and they kept `7.0.ebx:4`. A host without avx2 was then admitted, with no guest listed as stranded.
+- **A host can be admitted on another host's report.** A host without xsave was refused. Its `agent_url` was also another host's, as after a slip in copying, and once it had been collected it was admitted. Addresses needn't differ, and a report doesn't say which host it's from.
+- **A full disk hides a loss.** Two hosts reported losing a guest's feature, got 507, and stayed admitted with no `rejected`, even once there was room again. `GET /healthz` still said `ok`. README.md's list of the reports that aren't covered leaves out 507.
+- **A catalog can be overwritten by a stale copy.** `GET /catalog` has no ETag, and a `PUT` with a wrong `If-Match` got 200. One that left out `dependencies` removed them all. A host without xsave was then admitted beside a guest with avx2, and restoring the dependencies got 409.
+- **A page of guests can be far shorter than its `limit`.** `?limit=200` gave 39 guests with 640 features each, and 6 in the full pool. Following `next` listed them all, but a script that stops at a short page would miss most. A `from` that isn't a cursor, such as a guest's name, gives the first page again.
+- **Two kinds of damage to the data don't stop the server.** After a kill, with its journal cut in half, it started with 11 of 100 guests, and logged only that 21 bytes were removed. When its folder was moved and a copy put in its place, it went on acknowledging guests, and one started then was gone after a restart.
+
+### What else was tried
+All of it was on the built server, and none of it found a bug.
+- 348,000 accepted and rejected reports from 16 agents at once, across 60 kills and shutdowns. Each host kept its last acknowledged report or rejection, and neither memory nor the data folder grew.
+- Each data file removed, cut short or corrupted, a folder reached through a link, writes that fail for lack of room, and data from the first release (79dcdca), including catalogs that would now be refused.
+- Agents that answer with HTTP/1.0, chunks, gzip, a 103, a cut body, two replies, a late reply or exactly 1 MiB. 990 collections at once, with up to all of the agents hanging. Ten forms of `AGENT_HOSTS` and address, one with 1,000 entries.
+- 500 replacements of one key, keys after a new password and after the ten minutes, hosts whose names differ only in case, and a reused idempotency key on reports and collections.
+- Two operators removing each other at once, 40 times, which always left one, and a restart after the first operator was removed.
+- Bodies of 1 MiB with over 100,000 entries. Up to 24 of the largest comparisons or sheets at once, with `STET_MEMORY` from 1G to 4G: one got 507, and the server kept taking reports.
+
 ## 2027-01-07, of e55867d
 One bug was found, which needs a full pool. No wrong baseline, verdict or comparison was found, and no acknowledged change was lost.
 
