@@ -4,21 +4,9 @@ import tasks
 import server/scenarios {
   FakeResponse, PeerRequest, Peers, Reply, TestClient, peer_address, power_loss, start, wait,
 }
+import ./readme_pool { catalog, usual }
 import ./scenes { add_admitted, add_candidate, add_guest, add_host, log_in, with_server }
 
-// This is the catalog in README.md.
-const catalog = """
-  \{
-    "leaves": \{
-      "1.ecx": \{"features": \{"aes": 25, "xsave": 26, "avx": 28}},
-      "7.0.ebx": \{"features": \{"avx2": 5}, "needs": \{"limit": "max_leaf", "at_least": 7}}
-    },
-    "limits": \{"max_leaf": \{"max": 255}},
-    "dependencies": [\{"feature": "avx", "requires": "xsave"}, \{"feature": "avx2", "requires": "avx"}]
-  }
-  """
-
-const usual = `{"leaves":{"1.ecx":"0x16000000","7.0.ebx":"0x20"},"limits":{"max_leaf":13}}`
 const without_aes = usual.replace("0x16000000", "0x14000000")
 const with_phys = usual.replace(`"limits":{`, `"limits":{"phys":46,`)
 
