@@ -257,6 +257,7 @@ type Quirk = unknown_leaf | only_leaf_0 | both_leaves | only_top | both_limits
 type Step =
   | report(host: Slot, offer: Offer)
   | odd_report(host: Slot, quirk: Quirk, offer: Offer)
+  | extended_report(host: Slot, quirk: Quirk?, offer: Offer)
   | admit(Slot)
   | take_out(Slot)
   | put_back(Slot)
@@ -309,8 +310,9 @@ fn Run.register(edit self, host: Int) {
   expect @ann.patch("/hosts/h{host}", address).status() == 200
 }
 
-fn Run.report(edit self, host: Int, sent: Processor) {
-  body = json.encode(as_report(sent))
+fn Run.report(edit self, host: Int, sent: Processor, extra_field: Text? = none) {
+  var body = json.encode(as_report(sent))
+  if extra_field is some(name) { body.insert(1, "\"{name}\":1,") }
   reply = if host == asked_host {
     Peers.will_answer(body)
     @ann.post("/hosts/h{host}/collect", "")
@@ -318,7 +320,7 @@ fn Run.report(edit self, host: Int, sent: Processor) {
     @agents[host].put("/agent/report", body)
   }
 
-  expect reply.status() == @model.report(host, sent)
+  expect reply.status() == @model.report(host, sent, extra_field)
   if reply.status() == 200 { expect reply.text_at("status") == @model.statuses[host] }
 }
 
@@ -434,6 +436,9 @@ fn Run.take_step(edit self, step: Step) {
   match step {
     :report(host, offer) => @report(host, processor_of(offer, none, @model.setup))
     :odd_report(host, quirk, offer) => @report(host, processor_of(offer, quirk, @model.setup))
+    :extended_report(host, quirk, offer) => {
+      @report(host, processor_of(offer, quirk, @model.setup), extra_field: "vendor")
+    }
     :admit(host) => @admit(host)
     :take_out(host) => @take_out(host)
     :put_back(host) => @put_back(host)
@@ -512,10 +517,11 @@ test "the server agrees with the model when a guest outlasts its pool" {
 test "the server agrees with the model on what each odd report shows of an admitted host" {
   set_time_limit(2m)
   offer = each(Offer {}, Offer { lacks: 3 }, Offer { width_shortfall: 1 })
+  quirk = each(Quirk.all)
   expect_agreement_after_each([
     :stop(0),
     :configure(each(Setup { has_width: true, max_top: 1 }, Setup { lacks_leaf_1: true })),
-    :odd_report(0, each(Quirk.all), offer),
+    each(Step.odd_report(0, quirk, offer), :extended_report(0, quirk, offer)),
   ])
 }
 
@@ -543,6 +549,7 @@ test "the server agrees with the model on what each change does to a host in mai
     Step.report(host, Offer {}),
     :report(host, Offer { lacks: 1 }),
     :odd_report(host, :unknown_leaf, Offer { lacks: 1 }),
+    :extended_report(host, none, Offer { lacks: 1 }),
     :start(1, Wish { one: 2 }),
     :set_held(0, true),
     :configure(Setup {}),

@@ -161,8 +161,9 @@ fn Model.is_needed(self, host: Int) -> Bool {
 }
 
 // This and the methods below return the status that the server should reply with.
-pub fn Model.report(edit self, host: Int, sent: Processor) -> Int {
-  if @setup.rejection_of(sent) is some(rejection) {
+pub fn Model.report(edit self, host: Int, sent: Processor, extra_field: Text?) -> Int {
+  unknown = extra_field.map(name => (Text("unknown_field"), name))
+  if (unknown else @setup.rejection_of(sent)) is some(rejection) {
     @rejections[host] = rejection
     if @statuses[host] == "admitted" and @setup.shows_less(sent, @reports[host]) {
       @statuses[host] = "suspended"

@@ -91,3 +91,75 @@ test "a report that's malformed in another way too changes nothing" {
     expect host.text_at("status") == "admitted" and host.json_at("rejected") == "null"
   })
 }
+
+// A name or a value that JSON allows, but that a reader of reports might choke on.
+const odd_names: [Str] = ["", "Leaves", "leaves.zz", "unknown_field", "é\u{0}\"", "ü".repeat(65)]
+
+const odd_values: [Str] = [
+  `null`,
+  `1e999`,
+  `"\ud800"`,
+  `{"a":1,"a":2}`,
+  `{"leaves":{"1.ecx":"0xffffffff"}}`,
+  "[".repeat(5_000) + "]".repeat(5_000),
+]
+
+data Extra { name: Text, value: json.Tree, comes_first: Bool }
+
+// Whatever else it has, a report's own leaves and limits decide whether its host stays.
+fn expect_judged_by_its_leaves(report: Str, names: [Text], is_collected: Bool, shows_loss: Bool) {
+  with_pair(pair => {
+    saved = pair.ann.get("/hosts/a").json_at("report")
+    reply = if is_collected {
+      collect(pair.ann, "a", report)
+    } else {
+      pair.a.put("/agent/report", report)
+    }
+
+    host = pair.ann.get("/hosts/a")
+    expect host.text_at("status") == if shows_loss { "suspended" } else { "admitted" }
+    expect host.json_at("report") == saved
+
+    expect_refusal(reply, 422, "unknown_field")
+    field = reply.text_at("field")
+    expect names.any(name => name.char_list().first_items(64) == field.char_list())
+    expect host.text_at("rejected.field") == field
+  })
+}
+
+test "no extra fields hide a loss" (
+  first: Extra,
+  others: List<Extra>,
+  mask: u32,
+  max_leaf: u32,
+  is_collected: Bool,
+) {
+  set_time_limit(2m)
+  var report = usual.replace("13", "{max_leaf}").replace("16000000", (~mask).hex(8))
+  extras = ([first] + others).map(extra => {
+    if extra.name is "leaves" | "limits" {
+      Extra { ..extra, name: "more_{extra.name}" }
+    } else {
+      extra
+    }
+  })
+
+  for extra in extras {
+    member = "{json.quote(extra.name)}:{extra.value.json()}"
+    report = if extra.comes_first {
+      "\{{member},{report[1..]}"
+    } else {
+      with_member(report, member)
+    }
+  }
+
+  shows_loss = mask & 0x1600_0000 != 0 or max_leaf < 13
+  expect_judged_by_its_leaves(report, extras.map(extra => extra.name), is_collected, shows_loss)
+}
+
+test "no odd name or value hides a loss, even if it's repeated" {
+  (name, value) = if each(true, false) { (each(odd_names), "1") } else { ("x", each(odd_values)) }
+  member = "{json.quote(name)}:{value}"
+  report = with_member(with_member(weakened, member), member)
+  expect_judged_by_its_leaves(report, [name], is_collected: each(true, false), shows_loss: true)
+}
