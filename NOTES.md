@@ -8,10 +8,10 @@
 2. A host joins the pool, or returns to it from maintenance, only if its latest well-formed report was accepted and fits the current catalog. Such a host is refused exactly when the baseline that it would give would strand a running guest or a held model, and a refusal changes nothing.
 3. The baseline has every feature that all admitted hosts have and whose prerequisites it also has, and no others.
 4. Each limit in the baseline is the lowest value among the admitted hosts.
-5. A report with a leaf outside the configured set is rejected whole.
+5. A report with a leaf outside the configured set, or with an unknown top-level field, is rejected whole.
 6. An agent can report only for its own host, and only operators can do anything else.
 7. A change that was acknowledged survives a crash, and so does a rejection that was answered with 422.
-8. No admitted host is counted as having a bit, or a limit's value, that its latest well-formed report shows it has lost, even if that report was rejected.
+8. No admitted host is counted as having a bit, or a limit's value, that its latest well-formed report shows it has lost, even if that report was rejected. A report is well formed whatever unknown top-level fields it has.
 9. No catalog is saved under which no possible host could run the running guests and the held models.
 10. A guest started on a model has exactly that model's bits and limits until it stops, and a model's never change.
 11. Only an operator starts or ends a host's maintenance. No report, catalog or restart does.
@@ -45,7 +45,8 @@
 - A rejected report suspends an admitted host if it shows less than the saved one, whether or not a guest uses what went. That is, it lacks a saved bit of a leaf that's configured or that it gives, or has a lower value for a limit that both give. Otherwise the status stays, so a catalog change alone can't empty the pool.
 - A rejected report is judged by the catalog of its time. If it leaves out a leaf that isn't configured, the saved bits count again once that leaf is restored.
 - A malformed report, or an agent that fails, changes nothing.
-- A rejection gives only the first 64 characters of an unknown leaf's or limit's name, and so does `unknown_limit` for a guest or a model.
+- A report with unknown fields gets 422 `unknown_field`, before any other reason for rejecting it, and its `field` is the first of them. Their values can be any JSON, even null, and their names may repeat.
+- A rejection gives only the first 64 characters of an unknown field's, leaf's or limit's name, and so does `unknown_limit` for a guest or a model.
 - A leaf that's added to the catalog counts as 0 until the host reports it, and so does a new limit for a host that's already admitted.
 - A feature is a bit of a leaf. It can be called by its name or as `leaf:bit`, and renaming it doesn't change which bit a guest uses.
 - Features that require each other stay or go together.

@@ -16,7 +16,7 @@ An HTTP service that gathers CPU feature leaves from an agent on each host, and 
 
 The build puts a TLS helper beside the program, which has to stay with it.
 
-Data from before there were models is upgraded as it's opened, and the earlier build then refuses it, so take a backup first. Likewise, a build from before there was maintenance refuses the data once any host has been taken out.
+Data from before there were models is upgraded as it's opened, and the earlier build then refuses it, so take a backup first. Likewise, a build from before there was maintenance refuses the data once any host has been taken out, and one from before there was `unknown_field` does once a report has been rejected for that.
 
 ## An example
 In another shell, log in and configure the catalog of leaves, limits and dependencies.
@@ -85,7 +85,7 @@ An agent's key works only on `PUT /agent/report`. The others need an operator's 
 | `GET`, `POST /hosts` | Lists hosts, or registers one by `name`, with an optional `agent_url` |
 | `GET`, `PATCH`, `DELETE /hosts/:name` | Shows a host, changes its `agent_url`, or removes it. Its `rejected` has the `error`, `field` and time (`at`) of its latest rejected report, or is null if there's been none since it last had one accepted |
 | `POST`, `DELETE /hosts/:name/key` | Replaces or revokes its agent's key. Ten minutes after logging in, a new key needs your `password` |
-| `PUT /agent/report` | Saves a report for the key's host. One that doesn't fit the catalog gets 422, and suspends an admitted host if it shows a loss |
+| `PUT /agent/report` | Saves a report for the key's host. One that doesn't fit the catalog, or has a field other than `leaves` and `limits`, gets 422, and suspends an admitted host if it shows a loss |
 | `POST /hosts/:name/collect` | Fetches the same JSON from `agent_url` by GET, and treats it alike. If the agent fails, this gets 502 |
 | `GET /hosts/:name/comparison`, `…/comparison.csv` | The baseline with and without the host, the features that it would lose, and the guests and held models that would be stranded, each with its `lost_features` and `lost_limits` |
 | `POST /hosts/:name/admit` | Admits the host, or refuses with 409 `would_strand_guests` or `would_strand_models`. Both replies have the comparison. A host that has to report again gets 409 `report_outdated`, here and for its comparison. One in maintenance gets 409 `in_maintenance` |
@@ -119,7 +119,7 @@ The next rules are proved of the decisions in src/baseline.stet and src/pool.ste
 - A host can be compared exactly when it's already in the pool, or has no `rejected` and a saved report that the catalog would accept. Which error the others get is only tested.
 - Such a host is admitted or put back exactly when the new baseline has every feature, and at least every limit, of each running guest and held model. The ones listed as stranded are exactly those that need more.
 - A host in maintenance can't be admitted, and no other host can be put back.
-- A well-formed report is accepted exactly when all its leaves are configured and it has just the configured limits, none above its `max`. It's then saved as it was sent. It suspends an admitted host exactly when a guest or a held model would otherwise be stranded, and changes no other status.
+- A well-formed report is accepted exactly when no unknown field was found in it, all its leaves are configured and it has just the configured limits, none above its `max`. Finding unknown fields is only tested. An accepted report is saved as it was sent. It suspends an admitted host exactly when a guest or a held model would otherwise be stranded, and changes no other status.
 - None of a rejected report is saved. The host gets a `rejected`, which an accepted report clears, and is suspended exactly when it was admitted and the report shows a loss. That this is kept when the reply is 422, that a slow collected answer doesn't undo it, and the reply's `error` and `field`, are only tested.
 - Once a report has been accepted or rejected, the pool doesn't count on a bit or a limit's value that it shows has gone. This doesn't cover a report that's malformed (400, or 502 if collected), that's dropped because the host changed (409), or that the server is too busy to save (503). The host then still counts by its old report.
 - A valid catalog is saved exactly when each guest and held model could run on the pool's hosts, if any, and on some host whose report it would accept. Otherwise the ones listed as stranded are exactly those that couldn't.

@@ -31,14 +31,16 @@ pub fn Agents.fetch_report(self, address: Str) -> Report {
   // This is how the server reads a report that's sent to it. A file that's served as it is may
   // also start with a byte-order mark.
   text = response.body.utf8() else fail bad_answer()
-  json.decode_known<Report>(
+  report = json.decode_known<Report>(
     text.trim_prefix("\u{feff}"),
-    :known,
+    :ignoring,
     accepts_quoted_numbers: false,
     accepts_null_as_empty: false,
   ) catch _ {
     fail bad_answer()
   }
+
+  report.noting_unknown_field(text)
 }
 
 fn not_allowed() -> error.Error {

@@ -42,7 +42,7 @@ test "an answer that isn't a report is refused" {
     reply_with("<html>"),
     reply_with(`{"leaves":{"basic":"f"}}`),
     reply_with(`{"leaves":{"basic":"0x1","basic":"0x3"}}`),
-    reply_with(`{"leaves":{},"more_leaves":{"other":"0x1"}}`),
+    reply_with(`{"more_leaves":{"other":"0x1"}}`),
     reply_with(report + " ".repeat(1 << 20)),
   )
 

@@ -34,6 +34,7 @@ const unfit_reports: [(Str, Str, Str)] = [
   (`{"leaves":{},"limits":{"max_leaf":7,"other":1}}`, "unknown_limit", "limits.other"),
   (`{"leaves":{},"limits":{"max_leaf":65}}`, "limit_too_high", "limits.max_leaf"),
   (`{"leaves":{"basic":"0x1"}}`, "missing_limit", "limits.max_leaf"),
+  (`{"leaves":{},"limits":{"max_leaf":7},"host":"b"}`, "unknown_field", "host"),
 ]
 
 const malformed_reports: [Str] = [
@@ -42,7 +43,6 @@ const malformed_reports: [Str] = [
   `{"leaves":{"basic":"0x100000000"},"limits":{"max_leaf":7}}`,
   `{"leaves":{"basic":"0x1","basic":"0x3"},"limits":{"max_leaf":7}}`,
   `{"leaves":{},"limits":{"max_leaf":-1}}`,
-  `{"leaves":{},"limits":{"max_leaf":7},"host":"b"}`,
 ]
 
 test "a report that doesn't fit the catalog is rejected whole" {

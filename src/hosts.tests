@@ -81,15 +81,15 @@ test "a collected report is treated as one that the agent sent"
 }
 
 // Python writes a number as 13.0 after a division, and Go writes an empty map as null.
-const odd_reports: List<(Text, Bool)> = [
-  (`{"leaves":{"basic":"0x1"},"limits":{"max_leaf":13.0}}`, true),
-  (`{"leaves":{"b\u0061sic":"0xF"},"limits":{"max_leaf":-0}}`, true),
-  (`{"leaves":{},"limits":{"max_leaf":13.5}}`, false),
-  (`{"leaves":{},"limits":{"max_leaf":1e1}}`, false),
-  (`{"leaves":{},"limits":{"max_leaf":"13"}}`, false),
-  (`{"leaves":{},"limits":null}`, false),
-  (`{"leaves":{},"limits":{"max_leaf":13},"more_leaves":{"other":"0x1"}}`, false),
-  (`{"leaves":{"other":"0x1"},"leaves":{},"limits":{"max_leaf":13}}`, false),
+const odd_reports: List<(Text, Int)> = [
+  (`{"leaves":{"basic":"0x1"},"limits":{"max_leaf":13.0}}`, 200),
+  (`{"leaves":{"b\u0061sic":"0xF"},"limits":{"max_leaf":-0}}`, 200),
+  (`{"leaves":{},"limits":{"max_leaf":13.5}}`, 400),
+  (`{"leaves":{},"limits":{"max_leaf":1e1}}`, 400),
+  (`{"leaves":{},"limits":{"max_leaf":"13"}}`, 400),
+  (`{"leaves":{},"limits":null}`, 400),
+  (`{"leaves":{},"limits":{"max_leaf":13},"more_leaves":{"other":"0x1"}}`, 422),
+  (`{"leaves":{"other":"0x1"},"leaves":{},"limits":{"max_leaf":13}}`, 400),
 ]
 
 test "a report's JSON is read alike whether it's sent or collected"
@@ -98,9 +98,9 @@ test "a report's JSON is read alike whether it's sent or collected"
     ann = set_up()
     _ = add_callable_host(ann)
     sender = add_admitted(ann, "b", report_of(0b1001))
-    for (body, is_report) in odd_reports {
-      expect sender.put("/agent/report", body).status() == if is_report { 200 } else { 400 }
-      expect ann.post("/hosts/a/collect", "").status() == if is_report { 200 } else { 502 }
+    for (body, status) in odd_reports {
+      expect sender.put("/agent/report", body).status() == status
+      expect ann.post("/hosts/a/collect", "").status() == if status == 400 { 502 } else { status }
       expect ann.get("/hosts/a").json_at("report") == ann.get("/hosts/b").json_at("report")
     }
   })

@@ -22,26 +22,46 @@ pub Mask is FromText {
   }
 }
 
-// A processor as it's sent, by an agent or in a reply.
-pub data Report is Json { leaves: Map<Text, Mask>, limits: Map<Text, u32> = Map() }
+// A processor as it's sent, by an agent or in a reply. `unknown_field` is the name of the first
+// other field that an agent sent.
+pub data Report {
+  leaves: Map<Text, Mask>,
+  limits: Map<Text, u32> = Map(),
+  unknown_field: Text? = none,
+}
+
+pub Report is Json { skip unknown_field }
+
+// An agent's report is read in spite of any unknown fields, since it may still show a loss.
+// `source` is the JSON that this one was read from.
+pub fn Report.noting_unknown_field(self, source: Str) -> Report {
+  var fields = json.Parts.of(source.trim_prefix("\u{feff}"))
+  while fields.next_member() is some((name, _)) {
+    if name is not "leaves" | "limits" { return Report { ..self, unknown_field: name } }
+  }
+
+  self
+}
 
 pub fn of(source: Cpu) -> Report {
-  claim describes(result, source)
+  claim describes(result, source) and result.unknown_field is none
 
   leaves = Map.of_pairs(source.features.masks.map((leaf, bits) => (leaf, Mask { bits })))
   Report { leaves, limits: source.limits }
 }
 
-// Each case holds the name of the leaf or the limit at fault.
+// Each case holds the name of the leaf, the limit or the field at fault.
 pub type Rejection =
   | unknown_leaf(Text)
   | unknown_limit(Text)
   | limit_too_high(Text)
   | missing_limit(Text)
+  | unknown_field(Text)
 
 // A report may leave out a leaf that its processor doesn't have, but needs every limit.
 pub spec fn is_acceptable(report: Report, configured: Catalog) -> Bool {
-  (every leaf, _ in report.leaves { configured.leaves.has(leaf) })
+  report.unknown_field is none
+    and (every leaf, _ in report.leaves { configured.leaves.has(leaf) })
     and are_allowed(report.limits, configured)
 }
 
@@ -115,6 +135,8 @@ pub fn Report.to_cpu(self, configured: Catalog) -> Cpu {
   claim succeeds == is_acceptable(self, configured)
   claim if succeeds { describes(self, result) }
 
+  if @unknown_field is some(name) { fail Rejection.unknown_field(shortened(name)) }
+
   var masks = Map<Text, u32>()
   for leaf, mask in @leaves {
     invariant every other: Text {
@@ -186,11 +208,21 @@ pub fn Rejection.to_error(self) -> error.Error {
       error.new(422, "The report lacks a configured limit.", code: "missing_limit"),
       "limits.{name}",
     )
+    :unknown_field(name) =>
+      (error.new(422, "The report has a field that isn't known.", code: "unknown_field"), name)
   }
 
   error.with_field(failure, field)
 }
 
 pub fn Rejection.to_response(self, request: Request) -> Response {
-  http.coded_errors(request, @to_error())
+  failure = @to_error()
+  if self != :unknown_field("") { return http.coded_errors(request, failure) }
+
+  // JSON allows an empty name, but `coded_errors` would take that for no field at all.
+  body = json.object()
+    .put("error", Text(failure.client_code()))
+    .put("message", Text(failure.public_message()))
+    .put("field", "")
+  http.json(422, body.finish())
 }

@@ -74,6 +74,17 @@ test "an unknown field counts before an unknown leaf, and suspends no host that 
   })
 }
 
+test "an unknown field is found after a byte-order mark or spaces, and a known one may be escaped" {
+  with_pair(pair => {
+    escaped = usual.replace("leaves", `le\u0061ves`)
+    expect pair.a.put("/agent/report", escaped).status() == 200
+
+    report = "{each(" \n", "\u{feff}", "\u{feff} ")}{with_member(escaped, `"model" : "x"`)}"
+    expect_unknown(pair.a.put("/agent/report", report), "model")
+    expect_unknown(collect(pair.ann, "b", report), "model")
+  })
+}
+
 test "a report that's malformed in another way too changes nothing" {
   with_pair(pair => {
     body = each(
@@ -104,7 +115,24 @@ const odd_values: [Str] = [
   "[".repeat(5_000) + "]".repeat(5_000),
 ]
 
-data Extra { name: Text, value: json.Tree, comes_first: Bool }
+type Value =
+  | flag(Bool?)
+  | text(Text)
+  | number(Int)
+  | list(List<Text>)
+  | object(Map<Text, List<Int>>)
+
+fn Value.json(self) -> Text {
+  match self {
+    :flag(flag) => json.encode(flag)
+    :text(text) => json.encode(text)
+    :number(number) => json.encode(number)
+    :list(list) => json.encode(list)
+    :object(object) => json.encode(object)
+  }
+}
+
+data Extra { name: Text, value: Value, comes_first: Bool }
 
 // Whatever else it has, a report's own leaves and limits decide whether its host stays.
 fn expect_judged_by_its_leaves(report: Str, names: [Text], is_collected: Bool, shows_loss: Bool) {
