@@ -12,11 +12,7 @@ fn bit_of(number: Int) -> Int { number % 2 * 31 }
 
 fn position_of(number: Int) -> Text { "leaf{leaf_of(number)}:{bit_of(number)}" }
 
-// Feature 3 never has a name. Renaming moves each name to another feature.
-fn name_of(number: Int, setup: Setup) -> Text {
-  if number == 3 or not setup.knows(number) { return position_of(number) }
-  "f{if setup.is_renamed { (number + 1) % 3 } else { number }}"
-}
+fn name_of(number: Int, setup: Setup) -> Text { setup.name_of(number) else position_of(number) }
 
 fn names_of(features: [Int], setup: Setup) -> List<Text> { features.map(n => name_of(n, setup)) }
 
@@ -424,12 +420,19 @@ fn Run.set_held(edit self, cpu_model: Int, held: Bool) {
 fn Run.configure(edit self, setup: Setup) {
   reply = @ann.put("/catalog", catalog_json(setup))
   expect reply.status() == @model.configure(setup)
-  if reply.status() == 409 {
-    stranded = @model.stranded_under(setup)
-    expect reply.text_at("error") == stranded.code()
-    expect reply.json_at("guests") == json.encode(stranded.guests.map(guest => "g{guest}"))
-    expect reply.json_at("models") == json.encode(stranded.cpu_models.map(held => "m{held}"))
+  if reply.status() != 409 { return }
+
+  var victims = @model.stranded_under(setup)
+  if victims.is_empty() {
+    victims = @model.misnamed_under(setup)
+    expect reply.text_at("error") == "feature_in_use"
+    expect reply.json_at("features") == json.encode(@model.moved_names_in_use(setup))
+  } else {
+    expect reply.text_at("error") == victims.code()
   }
+
+  expect reply.json_at("guests") == json.encode(victims.guests.map(guest => "g{guest}"))
+  expect reply.json_at("models") == json.encode(victims.cpu_models.map(held => "m{held}"))
 }
 
 fn Run.take_step(edit self, step: Step) {
@@ -536,6 +539,9 @@ test "the server agrees with the model on what each change does to a guest or a 
     :replace_host(0),
     :configure(Setup { has_width: true, max_top: 1 }),
     :configure(Setup { has_width: true, lacks_leaf_1: true }),
+    :configure(Setup { has_width: true, is_rotated: true }),
+    :configure(Setup { has_width: true, is_rotated: true, lacks_leaf_1: true }),
+    :configure(Setup { has_width: true, is_rotated: true, is_renamed: true }),
     :configure(Setup {}),
   )
 

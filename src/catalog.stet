@@ -38,7 +38,7 @@ pub spec fn Catalog.are_names_of(self, names: [Text], features: [Feature]) -> Bo
   names.size == features.size and every at, name in names { @is_name_of(name, features[at]) }
 }
 
-spec fn Catalog.gives_name(self, name: Text, feature: Feature) -> Bool {
+pub spec fn Catalog.gives_name(self, name: Text, feature: Feature) -> Bool {
   @leaves.get(feature.leaf) is some(leaf) and leaf.features.get(name) == feature.bit
 }
 

@@ -19,7 +19,8 @@ pub data Setup {
   leaf_1_needs: Level? = none,
   max_top: Level? = none,
   has_width: Bool = false,
-  is_renamed: Bool = false,
+  is_rotated: Bool = false,  // which gives each name to another feature
+  is_renamed: Bool = false,  // which has none of the same names
 }
 
 pub fn Setup.leaves(self) -> List<Int> {
@@ -31,6 +32,12 @@ pub fn Setup.limits(self) -> List<Text> {
 }
 
 pub fn Setup.knows(self, number: Int) -> Bool { @leaves().has(leaf_of(number)) }
+
+// Feature 3 never has a name.
+pub fn Setup.name_of(self, number: Int) -> Text? {
+  if number == 3 or not @knows(number) { return none }
+  "{if @is_renamed { "new" } else { "f" }}{if @is_rotated { (number + 1) % 3 } else { number }}"
+}
 
 pub data Processor {
   leaves: List<Int> = [],
@@ -131,6 +138,27 @@ pub fn Model.offer(self) -> Processor {
 
 pub fn Model.stranded_under(self, setup: Setup) -> Victims {
   @victims_of(Model { ..self, setup }.offer())
+}
+
+// The features whose names this catalog gives to others.
+fn Model.moved_by(self, setup: Setup) -> List<Int> {
+  numbers.filter(n => {
+    @setup.name_of(n) is some(name) and numbers.any(other => other != n and setup.name_of(other) == name)
+  })
+}
+
+fn Model.users_of(self, features: [Int]) -> Victims {
+  Victims {
+    guests: @guests.keys().sorted().filter(guest => @guests[guest].features.any(n => features.has(n))),
+    cpu_models: @held.keys().sorted().filter(held => @cpu_models[held].features.any(n => features.has(n))),
+  }
+}
+
+pub fn Model.misnamed_under(self, setup: Setup) -> Victims { @users_of(@moved_by(setup)) }
+
+pub fn Model.moved_names_in_use(self, setup: Setup) -> List<Text> {
+  in_use = @moved_by(setup).filter(n => not @users_of([n]).is_empty())
+  in_use.filter_map(n => @setup.name_of(n)).sorted()
 }
 
 pub fn Model.is_available(self, wanted: Processor) -> Bool {
@@ -252,7 +280,7 @@ pub fn Model.configure(edit self, setup: Setup) -> Int {
     return 400
   }
 
-  if not @stranded_under(setup).is_empty() { return 409 }
+  if not @stranded_under(setup).is_empty() or not @misnamed_under(setup).is_empty() { return 409 }
   @setup = setup
   200
 }

@@ -171,6 +171,16 @@ pub spec fn State.promises_run_on(self, host: Cpu, configured: Catalog) -> Bool 
   @every_promise(used => baseline.can_run(host, used, configured))
 }
 
+// Whether each name that a guest's or a held model's bit has in `earlier` still means that bit, if
+// it means any.
+spec fn State.names_mean_the_same(self, earlier: Catalog) -> Bool {
+  @every_promise(used => every name: Text, was: Feature, now: Feature {
+    if used.features.has(was) and earlier.gives_name(name, was) and @catalog.gives_name(name, now) {
+      now == was
+    }
+  })
+}
+
 pub spec fn State.guests_match_models(self) -> Bool {
   every name: Text {
     if @guests.row(name) is some(guest) and guest.model is some(model_name) {
@@ -467,6 +477,9 @@ pub State is saved_state.Stored {
       proved require after.catalog == before.catalog or any host: Cpu {
         reports.is_reportable(host, after.catalog) and after.promises_run_on(host, after.catalog)
       }
+
+      // No new catalog leaves a guest or a held model with the wrong bit for a feature's name.
+      proved require after.catalog == before.catalog or after.names_mean_the_same(before.catalog)
     }
 
     same_guest = guests.all_changes(before.guests, (_, old_guest, new_guest) => {
