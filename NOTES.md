@@ -16,6 +16,7 @@
 10. A guest started on a model has exactly that model's bits and limits until it stops, and a model's never change.
 11. Only an operator starts or ends a host's maintenance. No report, catalog or restart does.
 12. While a host is in maintenance, the baseline is just what it would be had that host been removed.
+13. No single change of catalog moves the name of a bit that a running guest or a held model has to another bit.
 
 ## Other rules
 - A host is a `candidate`, `admitted`, `suspended` or in `maintenance`. Only an admitted host is in the pool, and counts toward the baseline or what's on offer. Only an operator can admit a suspended host again.
@@ -30,6 +31,7 @@
 - What's *on offer* is the baseline that the pool would have if the best possible host joined. That host has every bit, and each limit at its highest allowed value.
 - A guest can start only with features and limits that are on offer, and they can't change while it runs. Otherwise it gets 409 `not_in_baseline`, with the `features` and `limits` that fall short.
 - A new catalog is refused if a running guest or a held model wouldn't be within what's on offer under it. So a `max` can't go below their limits, or below what a leaf of theirs needs.
+- A catalog gets `feature_in_use` only if it's valid and would strand nothing. A guest or a held model has the old bit however it asked for it, but not just because one of its features requires that bit. A moved name whose old bit isn't in use isn't listed.
 - A host or a catalog is refused with `would_strand_guests` if any guest would be stranded, and else with `would_strand_models`.
 - Hosts report a limit's values. Operators only name each limit, and may give it a `max`, above which a report is rejected.
 - A guest or a model is stranded by a limit that's lower than its own, as it is by a lost feature. A limit that it doesn't give counts as 0, and so does one that's dropped from the catalog.

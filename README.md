@@ -80,7 +80,7 @@ An agent's key works only on `PUT /agent/report`. The others need an operator's 
 
 | Route | What it does |
 |-|-|
-| `GET`, `PUT /catalog` | Reads or replaces the catalog. One that would strand guests or held models gets 409 `would_strand_guests` or `would_strand_models`, with their names in `guests` and `models` |
+| `GET`, `PUT /catalog` | Reads or replaces the catalog. One that would strand guests or held models gets 409 `would_strand_guests` or `would_strand_models`, with their names in `guests` and `models`. Otherwise, one that gives a feature's name to another bit, while a running guest or a held model has the old bit, gets 409 `feature_in_use`, with those names in `features`, and those `guests` and `models`, each in order of name |
 | `GET /baseline` | The baseline's `leaves`, `limits` and `features` |
 | `GET`, `POST /hosts` | Lists hosts, or registers one by `name`, with an optional `agent_url` |
 | `GET`, `PATCH`, `DELETE /hosts/:name` | Shows a host, changes its `agent_url`, or removes it. Its `rejected` has the `error`, `field` and time (`at`) of its latest rejected report, or is null if there's been none since it last had one accepted |
@@ -100,6 +100,8 @@ An agent's key works only on `PUT /agent/report`. The others need an operator's 
 
 What's *on offer* is the baseline that the pool would have if the best possible host joined. Starting a guest or holding a model that isn't within it gets 409 `not_in_baseline`, with the `features` and `limits` that fall short.
 
+A bit can be renamed, or its name dropped, even while it's in use. So a name can be moved in two steps: save a catalog without it, and then one that gives it to the new bit. Guests and models then keep the old bit, and nothing keeps the new one in the pool for them. A model that isn't held keeps its old bit after a move in one step too.
+
 ## What's proved, and what's tested
 The proofs cover every input, for calls that return, and assume that the store's tables and the server library work as documented.
 
@@ -108,6 +110,7 @@ Proved of every route, including any that's added later:
 - Unless the pool is empty, every running guest and held model fits the baseline, so its features also have their prerequisites and their leaves' `needs`.
 - A host joins the pool, or returns from maintenance, only if it has no `rejected`, and the current catalog would accept its saved report.
 - When the catalog changes, some host whose report it would accept could run all the running guests and held models.
+- No single change of catalog gives the name of a running guest's or a held model's bit to another bit.
 - A guest that has a `model` has exactly that model's bits and limits, and the model exists until the guest stops.
 - A running guest doesn't change, nor do a model's bits and limits. Only operators change the guests, the models or the catalog.
 - Only an operator starts or ends a host's maintenance. Doing so changes neither the catalog nor anything else about that host, unless the operator is removing it. That maintenance outlasts a restart is only tested.
@@ -122,7 +125,7 @@ The next rules are proved of the decisions in src/baseline.stet and src/pool.ste
 - A well-formed report is accepted exactly when no unknown field was found in it, all its leaves are configured and it has just the configured limits, none above its `max`. Finding unknown fields is only tested. An accepted report is saved as it was sent. It suspends an admitted host exactly when a guest or a held model would otherwise be stranded, and changes no other status.
 - None of a rejected report is saved. The host gets a `rejected`, which an accepted report clears, and is suspended exactly when it was admitted and the report shows a loss. That this is kept when the reply is 422, that a slow collected answer doesn't undo it, and the reply's `error` and `field`, are only tested.
 - Once a report has been accepted or rejected, the pool doesn't count on a bit or a limit's value that it shows has gone. This doesn't cover a report that's malformed (400, or 502 if collected), that's dropped because the host changed (409), or that the server is too busy to save (503). The host then still counts by its old report.
-- A valid catalog is saved exactly when each guest and held model could run on the pool's hosts, if any, and on some host whose report it would accept. Otherwise the ones listed as stranded are exactly those that couldn't.
+- A valid catalog is saved exactly when each guest and held model could run on the pool's hosts, if any, and on some host whose report it would accept, and it moves no name away from a bit that one of them has. If any couldn't run, exactly those are listed as stranded. Otherwise a refusal lists exactly the moved names whose old bits are in use, and the guests and held models that have those bits. Their order is only tested.
 - A guest starts exactly when its name is free, the pool has a host and it's within what's on offer. A running one can always be stopped. A host can be removed unless it's the pool's last and guests run.
 - A host can be taken out exactly when it's already in maintenance, which changes nothing, or it's admitted and could be removed. Only its status changes, as when it's put back. While it's out, the baseline and what's on offer have just the features and limits that they'd have if it were removed.
 - A model is made exactly when its name is free and, if it's a copy of what's on offer, the pool has a host. It can be held exactly when it's within what's on offer, and can always be released. It can be deleted exactly when no guest that was started on it runs.

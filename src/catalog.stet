@@ -46,6 +46,53 @@ spec fn Catalog.has_name_for(self, feature: Feature) -> Bool {
   any name: Text { @gives_name(name, feature) }
 }
 
+// A name that a new catalog gives to another bit, and the bit that had it.
+pub data Move { name: Text, feature: Feature }
+
+pub spec fn Move.is_between(self, earlier: Catalog, later: Catalog) -> Bool {
+  earlier.gives_name(@name, @feature)
+    and any other: Feature { other != @feature and later.gives_name(@name, other) }
+}
+
+pub fn Catalog.moves_to(self, later: Catalog) -> List<Move> {
+  claim every move: Move { result.has(move) == move.is_between(self, later) }
+
+  var moves = List<Move>()
+  for leaf_name, leaf in @leaves {
+    invariant every move: Move {
+      moves.has(move) == (move.is_between(self, later) and not _rest.has(move.feature.leaf))
+    }
+
+    spec earlier = moves
+    for name, bit in leaf.features {
+      invariant every move: Move {
+        moves.has(move)
+          == (earlier.has(move)
+            or (move.is_between(self, later)
+              and move.feature.leaf == leaf_name
+              and not _rest.has(move.name)))
+      }
+
+      feature = Feature { leaf: leaf_name, bit }
+      if later.gives_name_elsewhere(name, feature) { moves.push(Move { name, feature }) }
+    }
+  }
+
+  moves
+}
+
+fn Catalog.gives_name_elsewhere(self, name: Str, feature: Feature) -> Bool {
+  claim result == any other: Feature { other != feature and @gives_name(name, other) }
+
+  for leaf_name, leaf in @leaves {
+    bit = leaf.features.get(name) else continue
+    prove @gives_name(name, Feature { leaf: leaf_name, bit })
+    if leaf_name != feature.leaf or bit != feature.bit { return true }
+  }
+
+  false
+}
+
 // Translates between features and what people call them. Any bit of a configured leaf can be
 // written as "leaf:bit", and that's how it's shown if it has no name.
 pub type Glossary { features: Map<Text, Feature>, names: Map<Feature, Text> }

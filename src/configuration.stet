@@ -6,7 +6,7 @@ import server/verbs { Verbs }
 import ./catalog { Catalog, Dependency, Glossary, Leaf, Limit }
 import ./names { Name }
 import ./pool
-import ./state { database, Stranded }
+import ./state { database, InUse, Stranded }
 
 pub fn add_routes(edit router: http.Router<Text>) {
   router.read("GET /catalog", show)
@@ -32,11 +32,10 @@ fn show(_: Staff<Text>, request: Request) -> Document {
 fn configure(caller: Staff<Text>, request: Request, document: Document) -> Response {
   new_catalog = document.to_catalog()
   database.write(request, caller, (state, _) => {
-    stranded = pool.configure(edit state, new_catalog)
-    if stranded.is_empty() {
-      http.json_of(200, document_of(new_catalog))
-    } else {
-      would_strand(stranded)
+    match pool.configure(edit state, new_catalog) {
+      none => http.json_of(200, document_of(new_catalog))
+      some(:would_strand(stranded)) => would_strand(stranded)
+      some(:feature_in_use(in_use)) => feature_in_use(in_use)
     }
   })
 }
@@ -47,6 +46,16 @@ fn would_strand(stranded: Stranded) -> Response {
     .put("message", "The catalog would take away what running guests or held models need.")
     .put("guests", stranded.guests)
     .put("models", stranded.models)
+  http.json(409, body.finish())
+}
+
+fn feature_in_use(in_use: InUse) -> Response {
+  body = json.object()
+    .put("error", "feature_in_use")
+    .put("message", "The catalog would move the names of bits that guests or held models have.")
+    .put("features", in_use.names)
+    .put("guests", in_use.users.guests)
+    .put("models", in_use.users.models)
   http.json(409, body.finish())
 }
 

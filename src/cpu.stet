@@ -89,6 +89,22 @@ pub fn Features.shared_with(self, others: Features) -> Features {
   shared
 }
 
+// This looks up only the leaves of `others`, so pass it the smaller set.
+pub fn Features.overlaps(self, others: Features) -> Bool {
+  claim result == any feature: Feature { others.has(feature) and @has(feature) }
+
+  for leaf, mask in others.masks {
+    both = mask & @mask(leaf)
+    if both != 0 {
+      spec example = Feature { leaf, bit: both.trailing_zeros() }
+      prove @has(example) and others.has(example)
+      return true
+    }
+  }
+
+  false
+}
+
 pub fn Features.is_empty(self) -> Bool {
   claim result == every feature: Feature { not @has(feature) }
 
@@ -224,8 +240,7 @@ pub fn Cpu.shortfall_in(self, offered: Cpu) -> Shortfall {
 pub fn Cpu.misses(self, lost: Shortfall, offered: Cpu) -> Bool {
   claim result == misses_some(self, lost, offered)
 
-  not lost.features.shared_with(@features).is_empty()
-    or lost.limits.any(name => @limit(name) > offered.limit(name))
+  @features.overlaps(lost.features) or lost.limits.any(name => @limit(name) > offered.limit(name))
 }
 
 pub spec fn misses_some(used: Cpu, lost: Shortfall, offered: Cpu) -> Bool {

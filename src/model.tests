@@ -143,14 +143,19 @@ pub fn Model.stranded_under(self, setup: Setup) -> Victims {
 // The features whose names this catalog gives to others.
 fn Model.moved_by(self, setup: Setup) -> List<Int> {
   numbers.filter(n => {
-    @setup.name_of(n) is some(name) and numbers.any(other => other != n and setup.name_of(other) == name)
+    @setup.name_of(n) is some(name)
+      and numbers.any(other => other != n and setup.name_of(other) == name)
   })
 }
 
 fn Model.users_of(self, features: [Int]) -> Victims {
   Victims {
-    guests: @guests.keys().sorted().filter(guest => @guests[guest].features.any(n => features.has(n))),
-    cpu_models: @held.keys().sorted().filter(held => @cpu_models[held].features.any(n => features.has(n))),
+    guests: @guests.keys()
+      .sorted()
+      .filter(guest => @guests[guest].features.any(n => features.has(n))),
+    cpu_models: @held.keys()
+      .sorted()
+      .filter(held => @cpu_models[held].features.any(n => features.has(n))),
   }
 }
 

@@ -4,7 +4,7 @@ import ./baseline
 import ./catalog { Catalog }
 import ./cpu { Cpu, Shortfall, are_alike, is_within }
 import ./reports { Report }
-import ./state { CpuModel, Guest, Host, SavedRejection, SavedReport, State, Stranded }
+import ./state { CpuModel, Guest, Host, InUse, SavedRejection, SavedReport, State, Stranded }
 
 // What admitting a host would do.
 pub data Outlook { host: Cpu, before: Cpu, after: Cpu, stranded: Stranded, is_first_host: Bool }
@@ -310,12 +310,23 @@ pub proof fn maintenance_counts_as_removal(state: State, removed: State, name: T
   )
 }
 
-// Returns the guests and models that this catalog would strand, and saves it if there are none.
-pub fn configure(edit state: State, new_catalog: Catalog) -> Stranded {
+pub type CatalogRefusal = would_strand(Stranded) | feature_in_use(InUse)
+
+// Saves the catalog, or else returns why not.
+pub fn configure(edit state: State, new_catalog: Catalog) -> CatalogRefusal? {
   claim if (old state).hosts_keep_promises() { state.hosts_keep_promises() }
   claim if (old state).baseline_keeps_promises() { state.baseline_keeps_promises() }
-  claim result.lists(old state, used => (old state).could_grow_with(used, new_catalog))
-  claim if result.is_empty() {
+  claim (result is some(:would_strand(_)))
+    != (old state).every_promise(used => (old state).could_grow_with(used, new_catalog))
+  claim match result {
+    some(:would_strand(stranded)) =>
+      stranded.lists(old state, used => (old state).could_grow_with(used, new_catalog))
+    some(:feature_in_use(in_use)) =>
+      not in_use.users.is_empty() and in_use.is_true_of(old state, new_catalog)
+    none => (old state).every_promise(used => (old state).keeps_names(used, new_catalog))
+  }
+
+  claim if result is none {
     any host: Cpu {
       reports.is_reportable(host, state.catalog) and state.promises_run_on(host, state.catalog)
     }
@@ -324,12 +335,14 @@ pub fn configure(edit state: State, new_catalog: Catalog) -> Stranded {
   claim identical(state, State { ..old state, catalog: state.catalog })
   claim identical(
     state.catalog.value,
-    if result.is_empty() { new_catalog } else { (old state).catalog.value },
+    if result is none { new_catalog } else { (old state).catalog.value },
   )
 
   stranded = state.stranded_under(new_catalog)
-  if stranded.is_empty() { state.catalog = Frozen.of(new_catalog) }
-  stranded
+  if not stranded.is_empty() { return :would_strand(stranded) }
+  if state.in_use_under(new_catalog) is some(in_use) { return :feature_in_use(in_use) }
+  state.catalog = Frozen.of(new_catalog)
+  none
 }
 
 // An empty pool has something on offer, but nowhere to run it.

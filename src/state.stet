@@ -3,7 +3,7 @@ import json { Json }
 import server/saved_state { Tx }
 import server/store
 import ./baseline
-import ./catalog { Catalog }
+import ./catalog { Catalog, Move }
 import ./cpu { Cpu, Feature, Features, Shortfall, is_within, misses_some }
 import ./reports { Rejection }
 
@@ -65,6 +65,19 @@ pub spec fn Stranded.lists(self, state: State, fits: fn(Cpu) -> Bool) -> Bool {
       @models.has(name)
         == (state.models.row(name) is some(model) and model.held and not fits(model.cpu))
     }
+}
+
+// The names that a catalog would move away from bits in use, and who has those bits.
+pub data InUse { names: List<Text>, users: Stranded }
+
+pub spec fn InUse.is_true_of(self, state: State, configured: Catalog) -> Bool {
+  @users.lists(state, used => state.keeps_names(used, configured)) and every name: Text {
+    @names.has(name) == any move: Move {
+      move.name == name
+        and move.is_between(state.catalog, configured)
+        and not state.every_promise(used => not used.features.has(move.feature))
+    }
+  }
 }
 
 pub type State {
@@ -181,6 +194,13 @@ spec fn State.names_mean_the_same(self, earlier: Catalog) -> Bool {
   })
 }
 
+// Whether this catalog would move no name away from a bit of this processor.
+pub spec fn State.keeps_names(self, used: Cpu, configured: Catalog) -> Bool {
+  every move: Move {
+    if move.is_between(@catalog, configured) { not used.features.has(move.feature) }
+  }
+}
+
 pub spec fn State.guests_match_models(self) -> Bool {
   every name: Text {
     if @guests.row(name) is some(guest) and guest.model is some(model_name) {
@@ -265,6 +285,92 @@ pub fn State.stranded_by(self, offered: Cpu) -> Stranded {
   }
 
   Stranded { guests, models }
+}
+
+// The running guests and the held models that have any of these features.
+fn State.users_of(self, features: Features) -> Stranded {
+  claim result.lists(self, used => not has_any(used, features))
+  claim result.is_empty() == @every_promise(used => not has_any(used, features))
+
+  var guests = List<Text>(), models = List<Text>()
+  for row in @guests.all() {
+    if row.read(guest => guest.cpu.features.overlaps(features)) { guests.push(row.key()) }
+  }
+
+  for row in @models.all() {
+    if row.read(model => model.held and model.cpu.features.overlaps(features)) {
+      models.push(row.key())
+    }
+  }
+
+  Stranded { guests, models }
+}
+
+spec fn has_any(used: Cpu, features: Features) -> Bool {
+  any feature: Feature { features.has(feature) and used.features.has(feature) }
+}
+
+// Those of these features that no running guest or held model has.
+fn State.unused_among(self, features: Features) -> Features {
+  claim every feature: Feature {
+    result.has(feature)
+      == (features.has(feature) and @every_promise(used => not used.features.has(feature)))
+  }
+
+  var unused = copy features
+  for row in @guests.all() {
+    invariant every feature: Feature {
+      unused.has(feature)
+        == (features.has(feature) and every name: Text {
+          if @guests.row(name) is some(guest) and not _rest.rows_left().has(name) {
+            not guest.cpu.features.has(feature)
+          }
+        })
+    }
+
+    unused = row.read(guest => unused.without(guest.cpu.features))
+  }
+
+  spec by_guests = unused
+  for row in @models.all() {
+    invariant every feature: Feature {
+      unused.has(feature)
+        == (by_guests.has(feature) and every name: Text {
+          if @models.row(name) is some(model) and model.held and not _rest.rows_left().has(name) {
+            not model.cpu.features.has(feature)
+          }
+        })
+    }
+
+    model = row.value()
+    if model.held { unused = unused.without(model.cpu.features) }
+  }
+
+  unused
+}
+
+// Returns none unless this catalog would move the name of a bit that's in use.
+pub fn State.in_use_under(self, configured: Catalog) -> InUse? {
+  claim (result is none) == @every_promise(used => @keeps_names(used, configured))
+  claim if result is some(in_use) { in_use.is_true_of(self, configured) }
+
+  moves = @catalog.moves_to(configured)
+  var old_bits = Features {}
+  for at, move in moves {
+    invariant every feature: Feature {
+      old_bits.has(feature) == any done in moves[..at] { done.feature == feature }
+    }
+
+    old_bits.add(move.feature)
+  }
+
+  prove every used: Cpu { @keeps_names(used, configured) != has_any(used, old_bits) }
+  users = @users_of(old_bits)
+  if users.is_empty() { return none }
+
+  unused = @unused_among(old_bits)
+  names = moves.filter(move => not unused.has(move.feature)).map(move => move.name)
+  InUse { names: names.sorted(), users }
 }
 
 // What's on offer under a catalog: the baseline if the best possible host joined the pool. An empty
