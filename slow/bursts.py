@@ -1,0 +1,92 @@
+#!/usr/bin/env python3
+"""Sends many requests at once to a pool of 1,000 hosts, and checks that all are answered in seconds.
+
+Run it with the program's path in PROGRAM, and perhaps the names of some cases. It takes a few minutes.
+"""
+import collections, contextlib, json, os, sys, time
+from concurrent.futures import ThreadPoolExecutor
+
+sys.path.append(os.path.join(os.path.dirname(__file__), "..", "test"))
+from large_pool import serving
+
+PORT = int(os.environ.get("PORT", 18080))
+HOSTS = 1_000
+MAX_SECONDS = 10
+faults = []
+
+
+def check(is_right, outcome):
+    print("ok   " if is_right else "WRONG", outcome, flush=True)
+    if not is_right:
+        faults.append(outcome)
+
+
+def time_of(work):
+    began = time.monotonic()
+    work()
+    return time.monotonic() - began
+
+
+def expect_at_once(label, pool, requests, status, containing=b""):
+    """Each request is the arguments for `Pool.call`. An operator writes meanwhile."""
+
+    def send(request):
+        with contextlib.closing(pool.connect()) as connection:
+            got, text = pool.send(connection, *request)
+            return got, containing in text
+
+    write = ("PATCH", f"/hosts/{next(iter(pool.keys))}", {"agent_url": None})
+    began = time.monotonic()
+    with ThreadPoolExecutor(len(requests)) as clients:
+        replies = clients.map(send, requests)
+        written, _ = send(write)
+        outcomes = collections.Counter(replies)
+    took = time.monotonic() - began
+    check(
+        outcomes == {(status, True): len(requests)} and written == 200 and took < MAX_SECONDS,
+        f"{label}: {dict(outcomes)} in {took:.1f} s, and the operator got {written}",
+    )
+    pool.connection = pool.connect()
+
+
+def add_hosts(pool, count):
+    return [pool.add_candidate(pool.report()) for _ in range(count)]
+
+
+def fill(pool, guests):
+    """Returns how long it took to admit the hosts, one after another."""
+    first, *others = add_hosts(pool, HOSTS)
+    pool.admit(first)
+    for guest in guests:
+        pool.call("POST", "/guests", guest)
+    return time_of(lambda: [pool.admit(host) for host in others])
+
+
+def fill_chained(pool):
+    pool.call("POST", "/models", {"name": "all", "features": pool.bits, "limits": pool.each_limit(50)})
+    return fill(pool, ({"name": pool.name("g", n), "model": "all"} for n in range(19_000)))
+
+
+def expect_all_suspended(label, pool, report):
+    reports = [("PUT", "/agent/report", report, key) for key in pool.keys.values()]
+    expect_at_once(label, pool, reports, 200, b'"suspended"')
+
+
+def one_guest_is_stranded():
+    with serving(PORT) as pool:
+        usual = {"features": pool.bits[31::32], "limits": pool.each_limit(50)}
+        guests = [usual | {"name": pool.name("g", n)} for n in range(19_999)]
+        fill(pool, guests + [{"name": "zz", "features": [pool.bits[-2]]}])
+        expect_all_suspended("one guest's bit is lost", pool, pool.report(last=0xBFFFFFFF, limit=99))
+
+
+def a_chain_is_lost():
+    with serving(PORT, is_chained=True) as pool:
+        fill_chained(pool)
+        expect_all_suspended("a chain's start is lost", pool, pool.report(first=0xFFFFFFFE))
+
+
+for case in [one_guest_is_stranded, a_chain_is_lost]:
+    if case.__name__ in sys.argv or len(sys.argv) == 1:
+        case()
+assert not faults, faults
