@@ -86,7 +86,22 @@ def a_chain_is_lost():
         expect_all_suspended("a chain's start is lost", pool, pool.report(first=0xFFFFFFFE))
 
 
-for case in [one_guest_is_stranded, a_chain_is_lost]:
+def hosts_return():
+    with serving(PORT, is_chained=True) as pool:
+        took = fill_chained(pool)
+        check(took < MAX_SECONDS, f"999 hosts are admitted in turn in {took:.1f} s")
+
+        paths = [f"/hosts/{host}/maintenance" for host in list(pool.keys)[:300]]
+        expect_at_once("hosts are taken out", pool, [("POST", path) for path in paths], 200)
+        expect_at_once("hosts are put back", pool, [("DELETE", path) for path in paths], 200)
+        statuses = collections.Counter(h["status"] for h in json.loads(pool.call("GET", "/hosts"))["hosts"])
+        check(statuses == {"admitted": HOSTS}, f"the hosts are then {dict(statuses)}")
+
+        admissions = [("POST", f"/hosts/{host}/admit") for host in pool.keys]
+        expect_at_once("hosts are admitted again", pool, admissions, 200)
+
+
+for case in [one_guest_is_stranded, a_chain_is_lost, hosts_return]:
     if case.__name__ in sys.argv or len(sys.argv) == 1:
         case()
 assert not faults, faults
