@@ -7,7 +7,7 @@ import collections, contextlib, json, os, sys, time
 from concurrent.futures import ThreadPoolExecutor
 
 sys.path.append(os.path.join(os.path.dirname(__file__), "..", "test"))
-from large_pool import serving
+from large_pool import serving, short_name
 
 PORT = int(os.environ.get("PORT", 18080))
 HOSTS = 1_000
@@ -101,7 +101,24 @@ def hosts_return():
         expect_at_once("hosts are admitted again", pool, admissions, 200)
 
 
-for case in [one_guest_is_stranded, a_chain_is_lost, hosts_return]:
+def guests_start():
+    def time_starts(hosts):
+        with serving(PORT, short_name) as pool:
+            for host in add_hosts(pool, hosts):
+                pool.admit(host)
+            guests = [{"name": f"g{n}", "features": pool.bits[:1]} for n in range(2_000)]
+            return time_of(lambda: [pool.call("POST", "/guests", guest) for guest in guests])
+
+    alone, among_many = time_starts(1), time_starts(HOSTS)
+    check(among_many < 2 * alone, f"2,000 starts take {among_many:.1f} s, and {alone:.1f} s with one host")
+
+    with serving(PORT, is_chained=True) as pool:
+        fill_chained(pool)
+        starts = [("POST", "/guests", {"name": pool.name("new", n), "model": "all"}) for n in range(900)]
+        expect_at_once("guests start", pool, starts, 201)
+
+
+for case in [one_guest_is_stranded, a_chain_is_lost, hosts_return, guests_start]:
     if case.__name__ in sys.argv or len(sys.argv) == 1:
         case()
 assert not faults, faults
