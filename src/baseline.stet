@@ -203,7 +203,7 @@ fn shared_mask(hosts: [Cpu], name: Str, leaf: Leaf) -> u32 {
   mask
 }
 
-// Removes each feature that lacks a prerequisite, again and again until nothing changes.
+// Removes each feature that lacks a prerequisite, each that requires one of those, and so on.
 fn without_unmet(start: Features, dependencies: [Dependency]) -> Features {
   claim terminates
   claim is_subset(result, start) and meets_dependencies(result, dependencies)
@@ -213,17 +213,32 @@ fn without_unmet(start: Features, dependencies: [Dependency]) -> Features {
     }
   }
 
-  var features = copy start
-  while dependencies.first_where(rule => is_unmet(rule, features)) is some(unmet) {
-    decreases dependencies.count(rule => features.has(rule.feature))
+  unmet = dependencies.filter(rule => is_unmet(rule, start)).map(rule => rule.feature)
+  if unmet.is_empty() { return start }
 
-    features.remove(unmet.feature)
+  // A loss spreads along the dependencies as a need does, but the other way.
+  reversed = dependencies.map(rule => Dependency { feature: rule.requires, requires: rule.feature })
+  seeds = Features.of(unmet)
+  lost = with_prerequisites(seeds, reversed)
+  prove every rule in dependencies {
+    if lost.has(rule.requires) { lost.has(rule.feature) }
   }
 
-  features
+  prove every other: Features {
+    if is_subset(other, start) and meets_dependencies(other, dependencies) {
+      is_subset(seeds, lost.without(other))
+        and meets_dependencies(lost.without(other), reversed)
+        and is_subset(lost, lost.without(other))
+    }
+  }
+
+  var kept = copy start
+  kept.remove_all(lost)
+  kept
 }
 
-// Adds each prerequisite that's missing, again and again until nothing changes.
+// Adds each prerequisite that's missing, and theirs in turn. A rule waits until its feature has
+// been added, so a long chain takes one pass, in whichever order it's listed.
 fn with_prerequisites(start: Features, dependencies: [Dependency]) -> Features {
   claim terminates
   claim is_subset(start, result) and meets_dependencies(result, dependencies)
@@ -234,10 +249,25 @@ fn with_prerequisites(start: Features, dependencies: [Dependency]) -> Features {
   }
 
   var features = copy start
-  while dependencies.first_where(rule => is_unmet(rule, features)) is some(unmet) {
-    decreases dependencies.count(rule => not features.has(rule.requires))
+  var due = dependencies.filter(rule => is_unmet(rule, start))
+  var waiting = dependencies.group_by(rule => rule.feature)
+  while due.pop() is some(rule) {
+    decreases (waiting.size, due.size)
+    invariant every next in due { dependencies.has(next) and features.has(next.feature) }
+    invariant every feature, rules in waiting {
+      every next in rules { dependencies.has(next) and next.feature == feature }
+    }
 
-    features.add(unmet.requires)
+    invariant every next in dependencies {
+      features.has(next.requires)
+        or due.has(next)
+        or (not features.has(next.feature)
+          and waiting.get(next.feature) is some(rules)
+          and rules.has(next))
+    }
+
+    features.add(rule.requires)
+    if waiting.swap_remove(rule.requires) is some(rules) { due.extend(rules) }
   }
 
   features

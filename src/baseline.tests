@@ -69,3 +69,18 @@ test "the baseline is what the spec's steps give" (
   expect of(catalog_with(pairs.map(((bit, required)) => (Bit(bit), Bit(required)))), hosts)
     == host(expected)
 }
+
+test "a guest needs its features' prerequisites, and theirs, and no others" (
+  used: u8,
+  pairs: List<(LowBit, LowBit)>,
+) {
+  var expected = u32(used)
+  for _ in pairs {
+    for (bit, required) in pairs {
+      if (expected & (u32(1) << bit)) != 0 { expected |= u32(1) << required }
+    }
+  }
+
+  configured = catalog_with(pairs.map(((bit, required)) => (Bit(bit), Bit(required))))
+  expect needs_of(host(used), configured) == host(expected)
+}

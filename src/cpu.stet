@@ -32,10 +32,31 @@ pub fn Features.add(edit self, feature: Feature) {
   @set_mask(feature.leaf, @mask(feature.leaf) | (u32(1) << feature.bit))
 }
 
-pub fn Features.remove(edit self, feature: Feature) {
-  claim every other: Feature { @has(other) == ((old self).has(other) and other != feature) }
+pub fn Features.of(listed: [Feature]) -> Features {
+  claim every feature: Feature { result.has(feature) == listed.has(feature) }
 
-  @set_mask(feature.leaf, @mask(feature.leaf) & ~(u32(1) << feature.bit))
+  var features = Features {}
+  for at, feature in listed {
+    invariant every other: Feature { features.has(other) == listed[..at].has(other) }
+
+    features.add(feature)
+  }
+
+  features
+}
+
+// Unlike `without`, this still lists a leaf that has nothing left.
+pub fn Features.remove_all(edit self, others: Features) {
+  claim is_difference(self, old self, others)
+
+  for leaf, mask in others.masks {
+    invariant every feature: Feature {
+      @has(feature)
+        == ((old self).has(feature) and (not others.has(feature) or _rest.has(feature.leaf)))
+    }
+
+    if @masks.get(leaf) is some(before) { @set_mask(leaf, before & ~mask) }
+  }
 }
 
 pub fn Features.fits_in(self, offered: Features) -> Bool {

@@ -355,15 +355,7 @@ pub fn State.in_use_under(self, configured: Catalog) -> InUse? {
   claim if result is some(in_use) { in_use.is_true_of(self, configured) }
 
   moves = @catalog.moves_to(configured)
-  var old_bits = Features {}
-  for at, move in moves {
-    invariant every feature: Feature {
-      old_bits.has(feature) == any done in moves[..at] { done.feature == feature }
-    }
-
-    old_bits.add(move.feature)
-  }
-
+  old_bits = Features.of(moves.map(move => move.feature))
   prove every used: Cpu { @keeps_names(used, configured) != has_any(used, old_bits) }
   users = @users_of(old_bits)
   if users.is_empty() { return none }
