@@ -94,6 +94,41 @@ pub spec fn are_among(hosts: [Cpu], others: [Cpu]) -> Bool {
   }
 }
 
+// Whether the features and the limits that all of one group reach are those that all of the other
+// do.
+pub spec fn share_the_same(hosts: [Cpu], others: [Cpu]) -> Bool {
+  (hosts.size > 0) == (others.size > 0)
+    and (every feature: Feature {
+      (every host in hosts { host.features.has(feature) })
+        == every other in others { other.features.has(feature) }
+    })
+    and every name: Text, value: Int {
+      (every host in hosts { value <= host.limit(name) })
+        == every other in others { value <= other.limit(name) }
+    }
+}
+
+// So one processor can stand in for a whole pool, whichever hosts join it.
+pub proof fn what_is_shared_decides(
+  common: Cpu,
+  catalog: Catalog,
+  brief: [Cpu],
+  hosts: [Cpu],
+  joining: [Cpu],
+) {
+  require share_the_same(brief, hosts) and is_baseline(common, catalog, brief + joining)
+  claim is_baseline(common, catalog, hosts + joining)
+
+  prove share_the_same(brief + joining, hosts + joining)
+  prove every feature: Feature {
+    is_shared(feature, catalog, brief + joining) == is_shared(feature, catalog, hosts + joining)
+  }
+
+  prove every name, value in common.limits {
+    not every host in hosts + joining { Int(value) + 1 <= host.limit(name) }
+  }
+}
+
 // A host can run just what fits in its own baseline.
 pub proof fn own_baseline_decides(host: Cpu, alone: Cpu, catalog: Catalog) {
   require is_baseline(alone, catalog, [host])

@@ -6,7 +6,7 @@ import ./catalog { Catalog, Glossary }
 import ./cpu { Cpu, Features, are_too_low, is_difference }
 import ./pool { Outlook }
 import ./reports { Mask, Report }
-import ./state { database, State }
+import ./state { database, State, changes_only_host }
 
 // A comparison names each lost limit of each guest, which in a full pool comes to 130 MB of JSON.
 pub const route_options = http.Options { memory: 1 << 30, cpu: 5s }
@@ -186,7 +186,7 @@ fn admit(caller: Staff<Text>, request: Request, name: Str) -> Response {
 fn answer_admission(edit state: State, name: Str) -> Response {
   claim if (old state).hosts_keep_promises() { state.hosts_keep_promises() }
   claim if (old state).baseline_keeps_promises() { state.baseline_keeps_promises() }
-  claim pool.changes_only_host(old state, state, name)
+  claim changes_only_host(old state, state, name)
   claim succeeds == pool.can_be_admitted(old state, name)
   claim if fails { identical(state, old state) }
   claim if succeeds and (old state).hosts.row(name)?.report is some(report) {

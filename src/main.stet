@@ -9,6 +9,7 @@ import server/auth
 import server/config
 import server/http
 import server/members
+import server/rules
 import server/saved_state
 import ./agent_client
 import ./agents
@@ -65,6 +66,11 @@ pub fn main() {
   http_config.validate(host)
   with saved_state.Store = database.open(), settings.Given = settings.give(allowed_agents) {
     members.add_admin_from_env("ADMIN_NAME", "ADMIN_PASSWORD", database, role: operator_role)
+    database.change(rules.no_caller(), (state, tx) => {
+      tx.allow_when_full()
+      state.start_tallies()
+    })
+
     cores.each(config.core_count(port), _ => {
       with Http = client.new_pool() {
         http.serve(

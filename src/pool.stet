@@ -4,7 +4,9 @@ import ./baseline
 import ./catalog { Catalog }
 import ./cpu { Cpu, Shortfall, are_alike, is_within }
 import ./reports { Report }
-import ./state { CpuModel, Guest, Host, InUse, SavedRejection, SavedReport, State, Stranded }
+import ./state {
+  CpuModel, Guest, Host, InUse, SavedRejection, SavedReport, State, Stranded, changes_only_host,
+}
 
 // What admitting a host would do.
 pub data Outlook { host: Cpu, before: Cpu, after: Cpu, stranded: Stranded, is_first_host: Bool }
@@ -25,8 +27,8 @@ pub spec fn has_outlook(state: State, name: Text) -> Bool {
 
 pub fn outlook(state: State, name: Str) -> Outlook {
   claim succeeds == has_outlook(state, name)
-  claim if succeeds { result.is_true_of(state, name) }
-  claim if succeeds {
+  claim if succeeds and state.is_tallied() { result.is_true_of(state, name) }
+  claim if succeeds and state.is_tallied() {
     result.stranded.is_empty() != state.would_strand_with(result.host)
   }
 
@@ -38,29 +40,28 @@ pub fn outlook(state: State, name: Str) -> Outlook {
     fail error.conflict("The host's agent has to report again.", code: "report_outdated")
   }
 
-  var hosts = state.admitted_cpus()
-  before = baseline.of(state.catalog, hosts)
-  hosts.push(report.cpu.value)
-  after = baseline.of(state.catalog, hosts)
-  proof baseline.is_most_that_all_support(after, state.catalog, hosts)
+  after = state.baseline_with(state.catalog, [report.cpu.value])
+  spec hosts = state.admitted_cpus() + [report.cpu.value]
+  proof {
+    if state.is_tallied() {
+      baseline.is_most_that_all_support(after, state.catalog, hosts)
+    }
+  }
 
   // The new baseline has just what the pool could still run with this host in it.
-  prove every used: Cpu {
-    is_within(used, after) == state.could_run_with(used, report.cpu.value)
+  prove if state.is_tallied() {
+    every used: Cpu {
+      is_within(used, after) == state.could_run_with(used, report.cpu.value)
+    }
   }
 
   Outlook {
     host: report.cpu.value,
-    before,
+    before: state.baseline(),
     after,
     stranded: state.stranded_by(after),
     is_first_host: not state.has_admitted_host(),
   }
-}
-
-pub spec fn changes_only_host(before: State, after: State, name: Text) -> Bool {
-  identical(after, State { ..before, hosts: after.hosts })
-    and after.hosts.differs_only_at(before.hosts, name)
 }
 
 spec fn changes_only_guest(before: State, after: State, name: Text) -> Bool {
@@ -106,7 +107,7 @@ fn join(edit state: State, name: Str) -> Outlook {
 
   expected = outlook(state, name)
   if expected.stranded.is_empty() {
-    _ = state.hosts.update(name, host => { host.status = :admitted })
+    state.set_host(name, Host { ..error.found(state.hosts.get(name)), status: :admitted })
   }
 
   expected
@@ -217,7 +218,7 @@ pub fn record_report(edit state: State, name: Str, report: Report, now: Moment) 
     }
 
     host.rejected = SavedRejection { reason, at: now }
-    state.hosts.put(name, host)
+    state.set_host(name, host)
     return host
   }
 
@@ -227,7 +228,7 @@ pub fn record_report(edit state: State, name: Str, report: Report, now: Moment) 
 
   host.report = SavedReport { cpu: Frozen.of(reported), at: now }
   host.rejected = none
-  state.hosts.put(name, host)
+  state.set_host(name, host)
   host
 }
 
@@ -258,7 +259,7 @@ pub fn remove_host(edit state: State, name: Str) {
   }
 
   check_can_leave(state, name)
-  state.hosts.remove(name)
+  state.set_host(name, none)
 }
 
 pub fn start_maintenance(edit state: State, name: Str) {
@@ -283,12 +284,12 @@ pub fn start_maintenance(edit state: State, name: Str) {
   }
 
   check_can_leave(state, name)
-  state.hosts.put(name, Host { ..host, status: :maintenance })
+  state.set_host(name, Host { ..host, status: :maintenance })
 }
 
 // The baseline, and what's on offer, are what they'd be if a host in maintenance were removed.
 pub proof fn maintenance_counts_as_removal(state: State, removed: State, name: Text) {
-  require state.is_in_maintenance(name)
+  require state.is_tallied() and state.is_in_maintenance(name)
   require removed.hosts.row(name) is none and changes_only_host(state, removed, name)
   claim are_alike(state.baseline(), removed.baseline())
   claim are_alike(state.offer(state.catalog), removed.offer(removed.catalog))

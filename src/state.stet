@@ -1,4 +1,6 @@
 // The stored data, and the rules that every change to it has to pass.
+part tallies
+
 import json { Json }
 import server/saved_state { Tx }
 import server/store
@@ -6,6 +8,7 @@ import ./baseline
 import ./catalog { Catalog, Move }
 import ./cpu { Cpu, Feature, Features, Shortfall, is_within, misses_some }
 import ./reports { Rejection }
+import ./tally { Tally }
 
 pub const operator_role = 1
 pub const max_guests = 20_000
@@ -85,6 +88,7 @@ pub type State {
   pub hosts: store.Table<Text, Host> = store.Table(),
   pub guests: store.Table<Text, Guest> = store.Table(),
   pub models: store.Table<Text, CpuModel> = store.Table(),
+  pub tallies: store.Table<Int, Tallies, store.Unsaved> = store.Table(),
 }
 
 pub State is store.Tables
@@ -210,6 +214,7 @@ pub spec fn State.guests_match_models(self) -> Bool {
 }
 
 pub proof fn rules_hold_at_first() {
+  claim State {}.is_tallied()
   claim State {}.guests_match_models()
   claim State {}.hosts_keep_promises()
   claim State {}.baseline_keeps_promises()
@@ -231,10 +236,10 @@ pub spec fn State.has_pool(self, hosts: [Cpu]) -> Bool {
 }
 
 // The processors of the hosts in the pool.
-pub fn State.admitted_cpus(self) -> List<Cpu> {
+pub spec fn State.admitted_cpus(self) -> [Cpu] {
   claim @has_pool(result)
 
-  @hosts.all().values().filter_map(host => host.admitted_cpu()?.value)
+  @hosts.entries().filter_map(entry => @cpu_in_pool(entry.0))
 }
 
 pub fn State.has_admitted_host(self) -> Bool {
@@ -259,14 +264,17 @@ pub proof fn baseline_decides(state: State, configured: Catalog, hosts: [Cpu], c
   if hosts.size > 0 { baseline.is_most_that_all_support(common, configured, hosts) }
 }
 
-// It's worked out whenever it's needed, so it can't be stale.
 pub fn State.baseline(self) -> Cpu {
-  claim baseline.is_baseline(result, @catalog, @admitted_cpus())
-  claim @baseline_keeps_promises() == (@pool_is_empty() or @promises_fit_in(result))
+  claim if @is_tallied() { baseline.is_baseline(result, @catalog, @admitted_cpus()) }
+  claim if @is_tallied() {
+    @baseline_keeps_promises() == (@pool_is_empty() or @promises_fit_in(result))
+  }
 
-  pool = @admitted_cpus()
-  common = baseline.of(@catalog, pool)
-  proof baseline_decides(self, @catalog, pool, common)
+  common = @baseline_with(@catalog, [])
+  proof {
+    if @is_tallied() { baseline_decides(self, @catalog, @admitted_cpus(), common) }
+  }
+
   common
 }
 
@@ -369,32 +377,40 @@ pub fn State.in_use_under(self, configured: Catalog) -> InUse? {
 // pool has no other host to judge by, and in any other the saved reports may have limits that no
 // host could report now.
 pub fn State.offer(self, configured: Catalog) -> Cpu {
-  claim baseline.is_baseline(
-    result,
-    configured,
-    @admitted_cpus() + [reports.best_possible(configured)],
-  )
-
-  claim every used: Cpu {
-    is_within(used, result) == @could_grow_with(used, configured)
+  claim if @is_tallied() {
+    baseline.is_baseline(result, configured, @admitted_cpus() + [reports.best_possible(configured)])
   }
 
-  claim @pool_supports(result, configured) and any host: Cpu {
-    reports.is_reportable(host, configured) and baseline.supports(host, result, configured)
+  claim if @is_tallied() {
+    every used: Cpu {
+      is_within(used, result) == @could_grow_with(used, configured)
+    }
   }
 
-  var hosts = @admitted_cpus()
-  hosts.push(reports.best_possible(configured))
-  common = baseline.of(configured, hosts)
-  proof baseline.is_most_that_all_support(common, configured, hosts)
+  claim if @is_tallied() {
+    @pool_supports(result, configured) and any host: Cpu {
+      reports.is_reportable(host, configured) and baseline.supports(host, result, configured)
+    }
+  }
+
+  best = reports.best_possible(configured)
+  spec hosts = @admitted_cpus() + [best]
+  common = @baseline_with(configured, [best])
+  proof {
+    if @is_tallied() { baseline.is_most_that_all_support(common, configured, hosts) }
+  }
+
   common
 }
 
 // The running guests and the held models that wouldn't be within what's on offer under this
 // catalog.
 pub fn State.stranded_under(self, configured: Catalog) -> Stranded {
-  claim result.lists(self, used => @could_grow_with(used, configured))
-  claim if result.is_empty() {
+  claim if @is_tallied() {
+    result.lists(self, used => @could_grow_with(used, configured))
+  }
+
+  claim if @is_tallied() and result.is_empty() {
     any host: Cpu {
       reports.is_reportable(host, configured) and @promises_run_on(host, configured)
     }
@@ -554,15 +570,21 @@ pub State is saved_state.Stored {
 
   fn rules(before: State, after: State, edit tx: Tx) {
     // A new table won't compile until it's listed here.
-    State { catalog, hosts, guests, models } = after
+    State { catalog, hosts, guests, models, tallies: _ } = after
 
     tx.guard_rule("no running guest or held model is stranded", promises_still_fit(before, after))
     tx.guard_rule("a guest has its model's features and limits", guests_still_match(before, after))
     if not tx.skips_proof {
+      proved require if before.is_tallied() { after.is_tallied() }
       proved require if before.guests_match_models() { after.guests_match_models() }
       proof hosts_have_the_baseline(after)
-      proved require if before.baseline_keeps_promises() { after.hosts_keep_promises() }
-      proved require if before.baseline_keeps_promises() { after.baseline_keeps_promises() }
+      proved require if before.is_tallied() and before.baseline_keeps_promises() {
+        after.hosts_keep_promises()
+      }
+
+      proved require if before.is_tallied() and before.baseline_keeps_promises() {
+        after.baseline_keeps_promises()
+      }
 
       // No host joins the pool on a report that's known to be out of date.
       proved require every name: Text {
@@ -572,8 +594,10 @@ pub State is saved_state.Stored {
       }
 
       // No new catalog locks every host out.
-      proved require after.catalog == before.catalog or any host: Cpu {
-        reports.is_reportable(host, after.catalog) and after.promises_run_on(host, after.catalog)
+      proved require if before.is_tallied() and after.catalog != before.catalog {
+        any host: Cpu {
+          reports.is_reportable(host, after.catalog) and after.promises_run_on(host, after.catalog)
+        }
       }
 
       // No new catalog leaves a guest or a held model with the wrong bit for a feature's name.

@@ -1,0 +1,49 @@
+// The tallies aren't saved, so these check that answers still follow the rows when a change fails.
+import tasks
+import server/scenarios { TestClient, kill, set_disk_fault, start }
+import ./scenes {
+  add_admitted, add_candidate, add_guest, baseline_features, report_of, set_up, with_server,
+}
+
+with scenarios
+
+fn is_admitted(operator: TestClient, host: Str) -> Bool {
+  operator.get("/hosts/{host}").text_at("status") == "admitted"
+}
+
+test "whatever fails, the baseline is that of the hosts that are admitted" {
+  set_time_limit(2m)
+  with_server(() => {
+    ann = set_up()
+    _ = add_admitted(ann, "a", report_of(0b1011))
+    _ = add_admitted(ann, "leaving", report_of(0b0011, max_leaf: 12))
+    _ = add_candidate(ann, "joining", report_of(0b1010, max_leaf: 11))
+    _ = simulate(
+      () => tasks.all(
+        () => ann.post("/hosts/leaving/maintenance", ""),
+        () => ann.post("/hosts/joining/admit", ""),
+      )
+    )
+
+    (has_left, has_joined) = (not is_admitted(ann, "leaving"), is_admitted(ann, "joining"))
+    expect baseline_features(ann).contains("aes") == has_left
+    expect baseline_features(ann).contains("sse") != has_joined
+    expect ann.get("/baseline").int_at("limits.max_leaf")
+      == if has_joined { 11 } else if has_left { 13 } else { 12 }
+  })
+}
+
+test "the server starts on a full disk, and still knows its pool" {
+  with_server(() => {
+    ann = set_up()
+    _ = add_admitted(ann, "a", report_of(0b1001))
+    _ = add_candidate(ann, "b", report_of(0b0001))
+    expect add_guest(ann, "web", ["aes"]).status() == 201
+    before = ann.get("/hosts/b/comparison").body
+
+    kill()
+    set_disk_fault(:full)
+    start([])
+    expect ann.get("/hosts/b/comparison").body == before
+  })
+}
