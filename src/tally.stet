@@ -1,5 +1,4 @@
 // Counts what a group of processors has, so that a question about all of them reads none of them.
-import server/store
 import ./cpu { Cpu, Feature, Features, is_subset, is_within }
 
 // Only proofs keep the members, so whoever replaces one has to say what it was.
@@ -246,7 +245,7 @@ fn LimitCounts.count(edit self, limits: Map<Text, u32>, step: Int) {
 
     edit counts = @limits.get_or_insert_by(name, () => ValueCounts {})
     counts.count(value, step)
-    if counts.total == 0 and counts.values.size() == 0 { _ = @limits.swap_remove(name) }
+    if counts.total == 0 and counts.buckets.is_empty() { _ = @limits.swap_remove(name) }
   }
 }
 
@@ -283,11 +282,22 @@ fn LimitCounts.highest(self) -> Map<Text, u32> {
 }
 
 // Every member may have a value of its own, and each change to the store copies the tally. So the
-// values are in a table, which keeps them in order and shares them with its copies.
-type ValueCounts { total: Int = 0, values: store.Table<u32, NonZero> = store.Table() }
-type NonZero = Int where it != 0
+// values are spread over buckets, and only the one that changes is copied or searched.
+type ValueCounts { total: Int = 0, buckets: Map<u32, Bucket> = Map() }
+  claim every key, bucket in @buckets {
+    every value, _ in bucket.counts.value { bucket_for(value) == key }
+  }
 
-spec fn ValueCounts.having(self, value: u32) -> Int { @values.row(value) else 0 }
+// A prime also spreads values that are all round numbers.
+fn bucket_for(value: u32) -> u32 { value % 61 }
+
+spec fn ValueCounts.having(self, value: u32) -> Int {
+  if @buckets.get(bucket_for(value)) is some(bucket) {
+    bucket.counts.value.get(value) else 0
+  } else {
+    0
+  }
+}
 
 fn ValueCounts.count(edit self, value: u32, step: Int) {
   claim @total == old @total + step
@@ -296,8 +306,11 @@ fn ValueCounts.count(edit self, value: u32, step: Int) {
   }
 
   @total += step
-  count = Int(@values.get(value) else 0) + step
-  if count == 0 { @values.remove(value) } else { @values.put(value, count) }
+  key = bucket_for(value)
+  var counts = @buckets.swap_remove(key).map(bucket => bucket.counts.value) else Map()
+  count = Int(counts.get(value) else 0) + step
+  if count == 0 { _ = counts.swap_remove(value) } else { counts[value] = count }
+  if not counts.is_empty() { @buckets[key] = Bucket(counts) }
 }
 
 fn ValueCounts.lowest(self) -> u32? {
@@ -306,7 +319,7 @@ fn ValueCounts.lowest(self) -> u32? {
     if @having(value) != 0 { result is some(found) and found <= value }
   }
 
-  @values.all().limit(1).keys().first()
+  @buckets.map((_, bucket) => bucket.lowest).min()
 }
 
 fn ValueCounts.highest(self) -> u32? {
@@ -315,5 +328,23 @@ fn ValueCounts.highest(self) -> u32? {
     if @having(value) != 0 { result is some(found) and found >= value }
   }
 
-  @values.all().reversed().limit(1).keys().first()
+  @buckets.map((_, bucket) => bucket.highest).max()
+}
+
+type Bucket { counts: Frozen<Map<u32, NonZero>>, lowest: u32, highest: u32 }
+  claim @counts.has(@lowest) and @counts.has(@highest)
+  claim every value, _ in @counts.value { @lowest <= value <= @highest }
+
+type NonZero = Int where it != 0
+
+fn Bucket.new(take counts: Map<u32, NonZero>) -> Bucket {
+  require counts.size > 0
+  claim identical(result.counts.value, old counts)
+
+  var lowest = counts.key_at(0), highest = counts.key_at(0)
+  for value, _ in counts {
+    (lowest, highest) = (min(lowest, value), max(highest, value))
+  }
+
+  Bucket { counts: Frozen.of(counts), lowest, highest }
 }

@@ -1,11 +1,13 @@
-// Few leaves, limits and values, so that members often have the same ones.
+// Few leaves, limits and values, so that members often have the same ones. Two share a bucket.
 type Few = Int where 0 <= it < 3
+const values: [u32; 3] = [0, 61, 0xffff_ffff]
+
 data Drawn { masks: List<(Few, u32)>, limits: List<(Few, Few)> }
 
 fn Drawn.cpu(self) -> Cpu {
   Cpu {
     features: Features { masks: Map.of(@masks, ((leaf, mask)) => ("leaf{leaf}", mask)) },
-    limits: Map.of(@limits, ((limit, value)) => ("limit{limit}", u32(value))),
+    limits: Map.of(@limits, ((limit, value)) => ("limit{limit}", values[value])),
   }
 }
 
@@ -24,8 +26,8 @@ fn expect_true_of(tally: Tally<Int>, members: [Cpu]) {
     }
 
     expect common.features.mask("leaf{n}") == in_every and all.features.mask("leaf{n}") == in_any
-    values = members.map(member => member.limit("limit{n}"))
-    expect values.min() == common.limit("limit{n}") and values.max() == all.limit("limit{n}")
+    given = members.map(member => member.limit("limit{n}"))
+    expect given.min() == common.limit("limit{n}") and given.max() == all.limit("limit{n}")
   }
 }
 
