@@ -153,7 +153,7 @@ spec fn offers(host: Cpu, leaf: Leaf, feature: Feature) -> Bool {
 }
 
 // Those of `wanted` that this host offers, whether or not it has their prerequisites.
-pub fn offered_by(host: Cpu, wanted: Features, catalog: Catalog) -> Features {
+fn offered_by(host: Cpu, wanted: Features, catalog: Catalog) -> Features {
   claim every feature: Feature {
     result.has(feature) == (wanted.has(feature) and is_shared(feature, catalog, [host]))
   }

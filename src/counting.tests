@@ -33,6 +33,33 @@ test "whatever fails, the baseline is that of the hosts that are admitted" {
   })
 }
 
+test "whatever fails, a host is judged by the guests that run and the models that are held" {
+  set_time_limit(2m)
+  with_server(() => {
+    ann = set_up()
+    _ = add_admitted(ann, "a", report_of(0b1011))
+    agents = ["b", "c", "d"].map(name => add_admitted(ann, name, report_of(0b1011)))
+    expect add_guest(ann, "stopping", ["sse"]).status() == 201
+    expect ann.post("/models", `{"name":"v1","features":["aes"]}`).status() == 201
+    _ = simulate(() => tasks.map_index(3, i => match i {
+      0 => ann.delete("/guests/stopping")
+      1 => add_guest(ann, "starting", ["xsave"])
+      else => ann.patch("/models/v1", `{"held":true}`)
+    }))
+
+    are_needed = [
+      ann.get("/guests/stopping").status() == 200,
+      ann.get("/guests/starting").status() == 200,
+      ann.get("/models/v1").json_at("held") == "true",
+    ]
+
+    for at, mask in [0b1010, 0b1001, 0b0011] {
+      expect agents[at].put("/agent/report", report_of(u32(mask))).text_at("status")
+        == if are_needed[at] { "suspended" } else { "admitted" }
+    }
+  })
+}
+
 test "the server starts on a full disk, and still knows its pool" {
   with_server(() => {
     ann = set_up()

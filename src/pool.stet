@@ -5,7 +5,8 @@ import ./catalog { Catalog }
 import ./cpu { Cpu, Shortfall, are_alike, is_within }
 import ./reports { Report }
 import ./state {
-  CpuModel, Guest, Host, InUse, SavedRejection, SavedReport, State, Stranded, changes_only_host,
+  CpuModel, Guest, Host, InUse, SavedRejection, SavedReport, State, Stranded, changes_only_guest,
+  changes_only_host, changes_only_model,
 }
 
 // What admitting a host would do.
@@ -62,16 +63,6 @@ pub fn outlook(state: State, name: Str) -> Outlook {
     stranded: state.stranded_by(after),
     is_first_host: not state.has_admitted_host(),
   }
-}
-
-spec fn changes_only_guest(before: State, after: State, name: Text) -> Bool {
-  identical(after, State { ..before, guests: after.guests })
-    and after.guests.differs_only_at(before.guests, name)
-}
-
-spec fn changes_only_model(before: State, after: State, name: Text) -> Bool {
-  identical(after, State { ..before, models: after.models })
-    and after.models.differs_only_at(before.models, name)
 }
 
 pub spec fn can_be_admitted(state: State, name: Text) -> Bool {
@@ -382,7 +373,7 @@ pub fn start_guest(edit state: State, name: Str, guest: Guest) -> Shortfall? {
 
   offered = offer_to_guests(state)
   if not guest.cpu.fits_in(offered) { return guest.cpu.shortfall_in(offered) }
-  state.guests.insert(name, guest)
+  state.set_guest(name, guest)
   none
 }
 
@@ -391,7 +382,7 @@ pub fn stop_guest(edit state: State, name: Str) {
   claim state.guests.row(name) is none and changes_only_guest(old state, state, name)
 
   if not state.guests.has(name) { fail error.not_found() }
-  state.guests.remove(name)
+  state.set_guest(name, none)
 }
 
 // If `wanted` is none, the model is a copy of what's on offer.
@@ -408,7 +399,7 @@ pub fn add_model(edit state: State, name: Str, wanted: Cpu?) -> CpuModel {
 
   if state.models.has(name) { fail error.conflict("A model has that name.", code: "taken") }
   model = CpuModel { cpu: wanted else offer_to_guests(state) }
-  state.models.insert(name, model)
+  state.set_model(name, model)
   model
 }
 
@@ -439,7 +430,7 @@ pub fn set_held(edit state: State, name: Str, held: Bool) -> Shortfall? {
     if not model.cpu.fits_in(offered) { return model.cpu.shortfall_in(offered) }
   }
 
-  state.models.put(name, CpuModel { ..model, held })
+  state.set_model(name, CpuModel { ..model, held })
   none
 }
 
@@ -456,5 +447,5 @@ pub fn remove_model(edit state: State, name: Str) {
     fail error.conflict("A guest that was started on the model is running.", code: "in_use")
   }
 
-  state.models.remove(name)
+  state.set_model(name, none)
 }

@@ -50,6 +50,10 @@ pub GuestV1 is store.Row
 // A named processor that guests can be started on. One that's held counts as a running guest does.
 pub data CpuModel { cpu: Cpu, held: Bool = false }
 
+fn CpuModel.held_cpu(self) -> Cpu? {
+  if @held { @cpu } else { none }
+}
+
 // The names of the running guests and the held models that a change would strand.
 pub data Stranded { guests: List<Text>, models: List<Text> }
 
@@ -280,96 +284,56 @@ pub fn State.baseline(self) -> Cpu {
 
 // The running guests and the held models that have more than `offered`.
 pub fn State.stranded_by(self, offered: Cpu) -> Stranded {
-  claim result.lists(self, used => is_within(used, offered))
-  claim result.is_empty() == @promises_fit_in(offered)
+  claim if @is_tallied() { result.lists(self, used => is_within(used, offered)) }
+  claim if @is_tallied() { result.is_empty() == @promises_fit_in(offered) }
+
+  promised = @promised()
+  lost = promised.shortfall_in(offered)
+  prove if @is_tallied() { @promises_fit_in(promised) }
+  prove every used: Cpu {
+    if is_within(used, promised) { misses_some(used, lost, offered) != is_within(used, offered) }
+  }
+
+  @promises_missing(lost, offered)
+}
+
+// The running guests and the held models that would miss some of `lost`. This reads them only if
+// there's something to miss, and then looks up only that.
+fn State.promises_missing(self, lost: Shortfall, offered: Cpu) -> Stranded {
+  claim result.lists(self, used => not misses_some(used, lost, offered))
+  claim result.is_empty() == @every_promise(used => not misses_some(used, lost, offered))
 
   var guests = List<Text>(), models = List<Text>()
+  if lost.features.is_empty() and lost.limits.is_empty() { return Stranded { guests, models } }
+
   for row in @guests.all() {
-    if not row.read(guest => guest.cpu.fits_in(offered)) { guests.push(row.key()) }
+    if row.read(guest => guest.cpu.misses(lost, offered)) { guests.push(row.key()) }
   }
 
   for row in @models.all() {
-    if row.read(model => model.held and not model.cpu.fits_in(offered)) { models.push(row.key()) }
+    if row.read(model => model.held and model.cpu.misses(lost, offered)) { models.push(row.key()) }
   }
 
   Stranded { guests, models }
-}
-
-// The running guests and the held models that have any of these features.
-fn State.users_of(self, features: Features) -> Stranded {
-  claim result.lists(self, used => not has_any(used, features))
-  claim result.is_empty() == @every_promise(used => not has_any(used, features))
-
-  var guests = List<Text>(), models = List<Text>()
-  for row in @guests.all() {
-    if row.read(guest => guest.cpu.features.overlaps(features)) { guests.push(row.key()) }
-  }
-
-  for row in @models.all() {
-    if row.read(model => model.held and model.cpu.features.overlaps(features)) {
-      models.push(row.key())
-    }
-  }
-
-  Stranded { guests, models }
-}
-
-spec fn has_any(used: Cpu, features: Features) -> Bool {
-  any feature: Feature { features.has(feature) and used.features.has(feature) }
-}
-
-// Those of these features that no running guest or held model has.
-fn State.unused_among(self, features: Features) -> Features {
-  claim every feature: Feature {
-    result.has(feature)
-      == (features.has(feature) and @every_promise(used => not used.features.has(feature)))
-  }
-
-  var unused = copy features
-  for row in @guests.all() {
-    invariant every feature: Feature {
-      unused.has(feature)
-        == (features.has(feature) and every name: Text {
-          if @guests.row(name) is some(guest) and not _rest.rows_left().has(name) {
-            not guest.cpu.features.has(feature)
-          }
-        })
-    }
-
-    unused = row.read(guest => unused.without(guest.cpu.features))
-  }
-
-  spec by_guests = unused
-  for row in @models.all() {
-    invariant every feature: Feature {
-      unused.has(feature)
-        == (by_guests.has(feature) and every name: Text {
-          if @models.row(name) is some(model) and model.held and not _rest.rows_left().has(name) {
-            not model.cpu.features.has(feature)
-          }
-        })
-    }
-
-    model = row.value()
-    if model.held { unused = unused.without(model.cpu.features) }
-  }
-
-  unused
 }
 
 // Returns none unless this catalog would move the name of a bit that's in use.
 pub fn State.in_use_under(self, configured: Catalog) -> InUse? {
   claim (result is none) == @every_promise(used => @keeps_names(used, configured))
-  claim if result is some(in_use) { in_use.is_true_of(self, configured) }
+  claim if result is some(in_use) { not in_use.users.is_empty() }
+  claim if @is_tallied() and result is some(in_use) { in_use.is_true_of(self, configured) }
 
   moves = @catalog.moves_to(configured)
-  old_bits = Features.of(moves.map(move => move.feature))
-  prove every used: Cpu { @keeps_names(used, configured) != has_any(used, old_bits) }
-  users = @users_of(old_bits)
+  old_bits = Shortfall { features: Features.of(moves.map(move => move.feature)), limits: [] }
+  prove every used: Cpu {
+    @keeps_names(used, configured) != misses_some(used, old_bits, Cpu {})
+  }
+
+  users = @promises_missing(old_bits, Cpu {})
   if users.is_empty() { return none }
 
-  unused = @unused_among(old_bits)
-  names = moves.filter(move => not unused.has(move.feature)).map(move => move.name)
+  in_use = @promised().features
+  names = moves.filter(move => in_use.has(move.feature)).map(move => move.name)
   InUse { names: names.sorted(), users }
 }
 
@@ -438,90 +402,26 @@ pub fn State.hosts_blocking(self, used: Cpu) -> List<Text> {
   blocking
 }
 
-// Whether a promise would be broken if a host in the pool went from `known` to `reported`. Every
-// agent may report the same change at once, so this follows just the features that are dropped and
-// the limits that are lowered, and reads the guests only if the pool would lose something by those.
+// Whether a promise would be broken if a host in the pool went from `known` to `reported`.
 pub fn State.change_breaks_promise(self, known: Cpu, reported: Cpu) -> Bool {
-  claim if result { not @promises_run_on(reported, @catalog) }
-  claim if not result and @baseline_keeps_promises() and @has_in_pool(known) {
+  claim if result and @is_tallied() { not @promises_run_on(reported, @catalog) }
+  claim if not result and @is_tallied() and @baseline_keeps_promises() and @has_in_pool(known) {
     not @would_strand_with(reported)
   }
 
-  kept = baseline.offered_by(reported, known.features, @catalog)
-  var dropped = known.features.without(kept), lowered = known.limits_above(reported)
-  for row in @hosts.all() {
-    invariant every offered: Cpu, feature: Feature {
-      if @pool_supports(offered, @catalog)
-          and offered.features.has(feature)
-          and known.features.has(feature) {
-        kept.has(feature) or dropped.has(feature)
+  if known.fits_in(reported) {
+    prove every offered: Cpu {
+      if @has_in_pool(known) and @pool_supports(offered, @catalog) {
+        baseline.supports(reported, offered, @catalog)
       }
     }
 
-    invariant every offered: Cpu, name: Text {
-      if @pool_supports(offered, @catalog)
-          and reported.limit(name) < offered.limit(name) <= known.limit(name) {
-        lowered.has(name)
-      }
-    }
-
-    if row.value().admitted_cpu() is some(host) {
-      prove @cpu_in_pool(row.key()) is some(found) and identical(found, host.value)
-      dropped = baseline.offered_by(host, dropped, @catalog)
-      lowered.retain(name => host.limit(name) > reported.limit(name))
-    }
-
-    if dropped.is_empty() and lowered.is_empty() {
-      prove every offered: Cpu {
-        if @has_in_pool(known) and @pool_supports(offered, @catalog) {
-          baseline.supports(reported, offered, @catalog)
-        }
-      }
-
-      return false
-    }
+    return false
   }
 
   alone = baseline.of(@catalog, [reported])
   proof host_decides(self, reported, alone)
-  lost = Shortfall { features: known.features.without(alone.features), limits: lowered }
-  prove every used: Cpu {
-    if @has_in_pool(known) and @can_run(used, @catalog) and not misses_some(used, lost, alone) {
-      is_within(used, alone)
-    }
-  }
-
-  @any_promise_misses(lost, alone)
-}
-
-fn State.any_promise_misses(self, lost: Shortfall, offered: Cpu) -> Bool {
-  claim result == not @every_promise(used => not misses_some(used, lost, offered))
-
-  @any_held_model_misses(lost, offered) or @any_guest_misses(lost, offered)
-}
-
-fn State.any_guest_misses(self, lost: Shortfall, offered: Cpu) -> Bool {
-  claim result == any name: Text {
-    @guests.row(name) is some(guest) and misses_some(guest.cpu, lost, offered)
-  }
-
-  for row in @guests.all() {
-    if row.read(guest => guest.cpu.misses(lost, offered)) { return true }
-  }
-
-  false
-}
-
-fn State.any_held_model_misses(self, lost: Shortfall, offered: Cpu) -> Bool {
-  claim result == any name: Text {
-    @models.row(name) is some(model) and model.held and misses_some(model.cpu, lost, offered)
-  }
-
-  for row in @models.all() {
-    if row.read(model => model.held and model.cpu.misses(lost, offered)) { return true }
-  }
-
-  false
+  not @promised().fits_in(alone)
 }
 
 // Promises that fit the pool's baseline still do with another host, if they fit that host's own.
