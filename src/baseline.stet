@@ -103,9 +103,12 @@ pub spec fn share_the_same(hosts: [Cpu], others: [Cpu]) -> Bool {
         == every other in others { other.features.has(feature) }
     })
     and every name: Text, value: Int {
-      (every host in hosts { value <= host.limit(name) })
-        == every other in others { value <= other.limit(name) }
+      all_reach(hosts, name, value) == all_reach(others, name, value)
     }
+}
+
+spec fn all_reach(hosts: [Cpu], name: Text, value: Int) -> Bool {
+  every host in hosts { value <= host.limit(name) }
 }
 
 // So one processor can stand in for a whole pool, whichever hosts join it.
@@ -120,12 +123,19 @@ pub proof fn what_is_shared_decides(
   claim is_baseline(common, catalog, hosts + joining)
 
   prove share_the_same(brief + joining, hosts + joining)
+  prove every _, leaf in catalog.leaves {
+    if leaf.needs is some(needs) {
+      all_reach(brief + joining, needs.limit, needs.at_least)
+        == all_reach(hosts + joining, needs.limit, needs.at_least)
+    }
+  }
+
   prove every feature: Feature {
     is_shared(feature, catalog, brief + joining) == is_shared(feature, catalog, hosts + joining)
   }
 
   prove every name, value in common.limits {
-    not every host in hosts + joining { Int(value) + 1 <= host.limit(name) }
+    all_reach(hosts + joining, name, value) and not all_reach(hosts + joining, name, Int(value) + 1)
   }
 }
 

@@ -137,12 +137,19 @@ fn put_back(caller: Staff<Text>, request: Request, name: Str) -> Response {
 }
 
 fn answer_return(edit state: State, name: Str) -> Response {
-  claim if (old state).hosts_keep_promises() { state.hosts_keep_promises() }
-  claim if (old state).baseline_keeps_promises() { state.baseline_keeps_promises() }
+  claim if (old state).is_tallied() and (old state).hosts_keep_promises() {
+    state.hosts_keep_promises()
+  }
+
+  claim if (old state).is_tallied() and (old state).baseline_keeps_promises() {
+    state.baseline_keeps_promises()
+  }
+
   claim changes_only_host(old state, state, name)
   claim succeeds == pool.can_be_put_back(old state, name)
   claim if fails { identical(state, old state) }
   claim if succeeds
+      and (old state).is_tallied()
       and (old state).hosts.row(name) is some(known)
       and known.report is some(report) {
     if (old state).would_strand_with(report.cpu.value) {
@@ -154,7 +161,9 @@ fn answer_return(edit state: State, name: Str) -> Response {
     }
   }
 
-  claim before json.encode<Refusal>(sent) { sent.is_true_of(old state, name) }
+  claim before json.encode<Refusal>(sent) {
+    if (old state).is_tallied() { sent.is_true_of(old state, name) }
+  }
 
   outlook = pool.end_maintenance(edit state, name)
   if not outlook.stranded.is_empty() { return comparisons.refusal_of(state, outlook) }

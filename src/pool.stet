@@ -6,7 +6,7 @@ import ./cpu { Cpu, Shortfall, are_alike, is_within }
 import ./reports { Report }
 import ./state {
   CpuModel, Guest, Host, InUse, SavedRejection, SavedReport, State, Stranded, changes_only_guest,
-  changes_only_host, changes_only_model,
+  changes_only_host, changes_only_model, joined_baseline_decides,
 }
 
 // What admitting a host would do.
@@ -42,10 +42,9 @@ pub fn outlook(state: State, name: Str) -> Outlook {
   }
 
   after = state.baseline_with(state.catalog, [report.cpu.value])
-  spec hosts = state.admitted_cpus() + [report.cpu.value]
   proof {
     if state.is_tallied() {
-      baseline.is_most_that_all_support(after, state.catalog, hosts)
+      joined_baseline_decides(state, state.catalog, report.cpu.value, after)
     }
   }
 
@@ -80,7 +79,6 @@ spec fn joins_unless_it_strands(before: State, after: State, name: Text, judged:
         and before.hosts.row(name) is some(known)
         and after.hosts.row(name) is some(saved)
         and identical(saved, Host { ..known, status: :admitted })
-        and changes_only_host(before, after, name)
         // The pool is now the hosts that `judged.after` is the baseline of.
         and after.has_pool(before.admitted_cpus() + [judged.host])
     } else {
@@ -90,10 +88,20 @@ spec fn joins_unless_it_strands(before: State, after: State, name: Text, judged:
 
 // This is the only way into the pool, for a new host or for one that returns.
 fn join(edit state: State, name: Str) -> Outlook {
-  claim if (old state).hosts_keep_promises() { state.hosts_keep_promises() }
-  claim if (old state).baseline_keeps_promises() { state.baseline_keeps_promises() }
+  claim if (old state).is_tallied() and (old state).hosts_keep_promises() {
+    state.hosts_keep_promises()
+  }
+
+  claim if (old state).is_tallied() and (old state).baseline_keeps_promises() {
+    state.baseline_keeps_promises()
+  }
+
   claim succeeds == has_outlook(old state, name)
-  claim if succeeds { joins_unless_it_strands(old state, state, name, result) }
+  claim changes_only_host(old state, state, name)
+  claim if succeeds and (old state).is_tallied() {
+    joins_unless_it_strands(old state, state, name, result)
+  }
+
   claim if fails { identical(state, old state) }
 
   expected = outlook(state, name)
@@ -106,10 +114,20 @@ fn join(edit state: State, name: Str) -> Outlook {
 
 // Admits the host, unless the result lists a stranded guest or model.
 pub fn admit(edit state: State, name: Str) -> Outlook {
-  claim if (old state).hosts_keep_promises() { state.hosts_keep_promises() }
-  claim if (old state).baseline_keeps_promises() { state.baseline_keeps_promises() }
+  claim if (old state).is_tallied() and (old state).hosts_keep_promises() {
+    state.hosts_keep_promises()
+  }
+
+  claim if (old state).is_tallied() and (old state).baseline_keeps_promises() {
+    state.baseline_keeps_promises()
+  }
+
   claim succeeds == can_be_admitted(old state, name)
-  claim if succeeds { joins_unless_it_strands(old state, state, name, result) }
+  claim changes_only_host(old state, state, name)
+  claim if succeeds and (old state).is_tallied() {
+    joins_unless_it_strands(old state, state, name, result)
+  }
+
   claim if fails { identical(state, old state) }
 
   if error.found(state.hosts.get(name)).status is :maintenance {
@@ -126,10 +144,20 @@ pub spec fn can_be_put_back(state: State, name: Text) -> Bool {
 // The host, the guests and the catalog may all have changed while it was out, so it's judged as any
 // host that joins is. If the result lists a stranded guest or model, it stays in maintenance.
 pub fn end_maintenance(edit state: State, name: Str) -> Outlook {
-  claim if (old state).hosts_keep_promises() { state.hosts_keep_promises() }
-  claim if (old state).baseline_keeps_promises() { state.baseline_keeps_promises() }
+  claim if (old state).is_tallied() and (old state).hosts_keep_promises() {
+    state.hosts_keep_promises()
+  }
+
+  claim if (old state).is_tallied() and (old state).baseline_keeps_promises() {
+    state.baseline_keeps_promises()
+  }
+
   claim succeeds == can_be_put_back(old state, name)
-  claim if succeeds { joins_unless_it_strands(old state, state, name, result) }
+  claim changes_only_host(old state, state, name)
+  claim if succeeds and (old state).is_tallied() {
+    joins_unless_it_strands(old state, state, name, result)
+  }
+
   claim if fails { identical(state, old state) }
 
   if error.found(state.hosts.get(name)).status is not :maintenance {
@@ -144,8 +172,13 @@ pub fn end_maintenance(edit state: State, name: Str) -> Outlook {
 // that doesn't fit can't be saved, so the host leaves for any loss that it shows, and the result
 // has a `rejected`.
 pub fn record_report(edit state: State, name: Str, report: Report, now: Moment) -> Host {
-  claim if (old state).baseline_keeps_promises() { state.hosts_keep_promises() }
-  claim if (old state).baseline_keeps_promises() { state.baseline_keeps_promises() }
+  claim if (old state).is_tallied() and (old state).baseline_keeps_promises() {
+    state.hosts_keep_promises()
+  }
+
+  claim if (old state).is_tallied() and (old state).baseline_keeps_promises() {
+    state.baseline_keeps_promises()
+  }
 
   // Whatever becomes of the report, the pool doesn't count on anything that it shows has gone.
   claim if state.cpu_in_pool(name) is some(counted) {
@@ -177,6 +210,7 @@ pub fn record_report(edit state: State, name: Str, report: Report, now: Moment) 
 
   // An accepted report only suspends its host, and does so exactly when it breaks a promise.
   claim if succeeds
+      and (old state).is_tallied()
       and result.rejected is none
       and (old state).hosts.row(name) is some(known)
       and result.report is some(saved) {
@@ -306,19 +340,32 @@ pub type CatalogRefusal = would_strand(Stranded) | feature_in_use(InUse)
 
 // Saves the catalog, or else returns why not.
 pub fn configure(edit state: State, new_catalog: Catalog) -> CatalogRefusal? {
-  claim if (old state).hosts_keep_promises() { state.hosts_keep_promises() }
-  claim if (old state).baseline_keeps_promises() { state.baseline_keeps_promises() }
-  claim (result is some(:would_strand(_)))
-    != (old state).every_promise(used => (old state).could_grow_with(used, new_catalog))
-  claim match result {
-    some(:would_strand(stranded)) =>
-      stranded.lists(old state, used => (old state).could_grow_with(used, new_catalog))
-    some(:feature_in_use(in_use)) =>
-      not in_use.users.is_empty() and in_use.is_true_of(old state, new_catalog)
-    none => (old state).every_promise(used => (old state).keeps_names(used, new_catalog))
+  claim if (old state).is_tallied() and (old state).hosts_keep_promises() {
+    state.hosts_keep_promises()
+  }
+
+  claim if (old state).is_tallied() and (old state).baseline_keeps_promises() {
+    state.baseline_keeps_promises()
+  }
+
+  claim if (old state).is_tallied() {
+    (result is some(:would_strand(_)))
+      != (old state).every_promise(used => (old state).could_grow_with(used, new_catalog))
+  }
+
+  claim if result is some(:would_strand(stranded)) and (old state).is_tallied() {
+    stranded.lists(old state, used => (old state).could_grow_with(used, new_catalog))
+  }
+
+  claim if result is some(:feature_in_use(in_use)) and (old state).is_tallied() {
+    not in_use.users.is_empty() and in_use.is_true_of(old state, new_catalog)
   }
 
   claim if result is none {
+    (old state).every_promise(used => (old state).keeps_names(used, new_catalog))
+  }
+
+  claim if result is none and (old state).is_tallied() {
     any host: Cpu {
       reports.is_reportable(host, state.catalog) and state.promises_run_on(host, state.catalog)
     }
@@ -348,10 +395,16 @@ fn offer_to_guests(state: State) -> Cpu {
 
 // If what's on offer falls short of the guest, this returns by what, and doesn't start it.
 pub fn start_guest(edit state: State, name: Str, guest: Guest) -> Shortfall? {
-  claim if (old state).hosts_keep_promises() { state.hosts_keep_promises() }
-  claim if (old state).baseline_keeps_promises() { state.baseline_keeps_promises() }
+  claim if (old state).is_tallied() and (old state).hosts_keep_promises() {
+    state.hosts_keep_promises()
+  }
+
+  claim if (old state).is_tallied() and (old state).baseline_keeps_promises() {
+    state.baseline_keeps_promises()
+  }
+
   claim fails == ((old state).guests.has(name) or (old state).pool_is_empty())
-  claim if succeeds {
+  claim if succeeds and (old state).is_tallied() {
     (result is none) == (old state).could_grow_with(guest.cpu, (old state).catalog)
   }
 
@@ -405,10 +458,16 @@ pub fn add_model(edit state: State, name: Str, wanted: Cpu?) -> CpuModel {
 
 // If a model that's to be held isn't within what's on offer, this returns by what, and leaves it.
 pub fn set_held(edit state: State, name: Str, held: Bool) -> Shortfall? {
-  claim if (old state).hosts_keep_promises() { state.hosts_keep_promises() }
-  claim if (old state).baseline_keeps_promises() { state.baseline_keeps_promises() }
+  claim if (old state).is_tallied() and (old state).hosts_keep_promises() {
+    state.hosts_keep_promises()
+  }
+
+  claim if (old state).is_tallied() and (old state).baseline_keeps_promises() {
+    state.baseline_keeps_promises()
+  }
+
   claim succeeds == (old state).models.has(name)
-  claim if succeeds and (old state).models.row(name) is some(known) {
+  claim if succeeds and (old state).is_tallied() and (old state).models.row(name) is some(known) {
     (result is none) == (not held or (old state).could_grow_with(known.cpu, (old state).catalog))
       and if result is some(missing) {
         missing.is_between(known.cpu, (old state).offer((old state).catalog))

@@ -303,18 +303,39 @@ fn State.promises_missing(self, lost: Shortfall, offered: Cpu) -> Stranded {
   claim result.lists(self, used => not misses_some(used, lost, offered))
   claim result.is_empty() == @every_promise(used => not misses_some(used, lost, offered))
 
-  var guests = List<Text>(), models = List<Text>()
-  if lost.features.is_empty() and lost.limits.is_empty() { return Stranded { guests, models } }
+  if lost.features.is_empty() and lost.limits.is_empty() {
+    prove every used: Cpu { not misses_some(used, lost, offered) }
+    return Stranded { guests: [], models: [] }
+  }
 
+  Stranded { guests: @guests_missing(lost, offered), models: @held_models_missing(lost, offered) }
+}
+
+fn State.guests_missing(self, lost: Shortfall, offered: Cpu) -> List<Text> {
+  claim every name: Text {
+    result.has(name) == (@guests.row(name) is some(guest) and misses_some(guest.cpu, lost, offered))
+  }
+
+  var names = List<Text>()
   for row in @guests.all() {
-    if row.read(guest => guest.cpu.misses(lost, offered)) { guests.push(row.key()) }
+    if row.read(guest => guest.cpu.misses(lost, offered)) { names.push(row.key()) }
   }
 
+  names
+}
+
+fn State.held_models_missing(self, lost: Shortfall, offered: Cpu) -> List<Text> {
+  claim every name: Text {
+    result.has(name)
+      == (@models.row(name) is some(model) and model.held and misses_some(model.cpu, lost, offered))
+  }
+
+  var names = List<Text>()
   for row in @models.all() {
-    if row.read(model => model.held and model.cpu.misses(lost, offered)) { models.push(row.key()) }
+    if row.read(model => model.held and model.cpu.misses(lost, offered)) { names.push(row.key()) }
   }
 
-  Stranded { guests, models }
+  names
 }
 
 // Returns none unless this catalog would move the name of a bit that's in use.
@@ -358,13 +379,32 @@ pub fn State.offer(self, configured: Catalog) -> Cpu {
   }
 
   best = reports.best_possible(configured)
-  spec hosts = @admitted_cpus() + [best]
+  spec joining = best
   common = @baseline_with(configured, [best])
   proof {
-    if @is_tallied() { baseline.is_most_that_all_support(common, configured, hosts) }
+    if @is_tallied() { joined_baseline_decides(self, configured, joining, common) }
+  }
+
+  prove every host: Cpu, offered: Cpu {
+    if reports.is_reportable(host, configured) and baseline.supports(host, offered, configured) {
+      baseline.supports(joining, offered, configured)
+    }
   }
 
   common
+}
+
+// The baseline with one more host is the most that both it and the pool support.
+pub proof fn joined_baseline_decides(state: State, configured: Catalog, host: Cpu, common: Cpu) {
+  require baseline.is_baseline(common, configured, state.admitted_cpus() + [host])
+  claim state.pool_supports(common, configured) and baseline.supports(host, common, configured)
+  claim every offered: Cpu {
+    if state.pool_supports(offered, configured) and baseline.supports(host, offered, configured) {
+      is_within(offered, common)
+    }
+  }
+
+  baseline.is_most_that_all_support(common, configured, state.admitted_cpus() + [host])
 }
 
 // The running guests and the held models that wouldn't be within what's on offer under this
