@@ -51,6 +51,16 @@ fn sign_in(request: http.SignInRequest) -> auth.SignIn<Text> {
   members.identify_caller(request, database.members())
 }
 
+// The store may be too full for this. Reads then count for themselves, until a change has done it.
+fn count_rows() {
+  database.change(rules.no_caller(), (state, tx) => {
+    tx.allow_when_full()
+    state.start_tallies()
+  }) catch e {
+    Log.line("couldn't keep the pool's tallies: {e}")
+  }
+}
+
 pub fn main() {
   system.private_file_modes()
   host = settings.host("HOST") else "127.0.0.1"
@@ -66,11 +76,7 @@ pub fn main() {
   http_config.validate(host)
   with saved_state.Store = database.open(), settings.Given = settings.give(allowed_agents) {
     members.add_admin_from_env("ADMIN_NAME", "ADMIN_PASSWORD", database, role: operator_role)
-    database.change(rules.no_caller(), (state, tx) => {
-      tx.allow_when_full()
-      state.start_tallies()
-    })
-
+    count_rows()
     cores.each(config.core_count(port), _ => {
       with Http = client.new_pool() {
         http.serve(

@@ -35,11 +35,22 @@ pub spec fn State.is_tallied(self) -> Bool {
 fn State.current_tallies(self) -> Tallies {
   claim if @is_tallied() { result.are_of(self) }
 
-  @tallies.get(only_row)
-    else Tallies { pool: Frozen.of(@tally_pool()), promises: Frozen.of(@tally_promises()) }
+  Tallies { pool: @pool_tally(), promises: @promise_tally() }
 }
 
-fn State.tally_pool(self) -> Tally<Text> {
+fn State.pool_tally(self) -> Frozen<Tally<Text>> {
+  claim if @is_tallied() { tallies_pool(result, self) }
+
+  @tallies.get(only_row)?.pool else Frozen.of(@count_pool())
+}
+
+fn State.promise_tally(self) -> Frozen<Tally<Promise>> {
+  claim if @is_tallied() { tallies_promises(result, self) }
+
+  @tallies.get(only_row)?.promises else Frozen.of(@count_promises())
+}
+
+fn State.count_pool(self) -> Tally<Text> {
   claim tallies_pool(result, self)
 
   var pool = Tally.new<Text>()
@@ -57,7 +68,7 @@ fn State.tally_pool(self) -> Tally<Text> {
   pool
 }
 
-fn State.tally_promises(self) -> Tally<Promise> {
+fn State.count_promises(self) -> Tally<Promise> {
   claim tallies_promises(result, self)
 
   var promises = Tally.new<Promise>()
@@ -188,7 +199,7 @@ fn State.promised(self) -> Cpu {
     }
   }
 
-  @current_tallies().promises.combined()
+  @promise_tally().combined()
 }
 
 // The baseline that the pool would have under a catalog, if these hosts were in it too.
@@ -198,7 +209,7 @@ pub fn State.baseline_with(self, configured: Catalog, others: [Cpu]) -> Cpu {
   }
 
   var hosts = List<Cpu>()
-  if @current_tallies().pool.shared() is some(common) { hosts.push(common) }
+  if @pool_tally().shared() is some(common) { hosts.push(common) }
   prove if @is_tallied() { baseline.share_the_same(hosts, @admitted_cpus()) }
   spec brief = hosts
   hosts.extend(others)

@@ -307,7 +307,12 @@ fn ValueCounts.count(edit self, value: u32, step: Int) {
 
   @total += step
   key = bucket_for(value)
-  var counts = @buckets.swap_remove(key).map(bucket => bucket.counts.value) else Map()
+  var counts = if @buckets.swap_remove(key) is some(bucket) {
+    bucket.counts.into_owned()
+  } else {
+    Map<u32, NonZero>()
+  }
+
   count = Int(counts.get(value) else 0) + step
   if count == 0 { _ = counts.swap_remove(value) } else { counts[value] = count }
   if not counts.is_empty() { @buckets[key] = Bucket(counts) }
