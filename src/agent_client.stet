@@ -30,17 +30,16 @@ pub fn Agents.fetch_report(self, address: Str) -> Report {
 
   // This is how the server reads a report that's sent to it. A file that's served as it is may
   // also start with a byte-order mark.
-  text = response.body.utf8() else fail bad_answer()
-  report = json.decode_known<Report>(
-    text.trim_prefix("\u{feff}"),
-    :ignoring,
+  body = response.body.utf8() else fail bad_answer()
+  text = body.trim_prefix("\u{feff}")
+  json.decode_known<Report>(
+    text,
+    :known,
     accepts_quoted_numbers: false,
     accepts_null_as_empty: false,
   ) catch _ {
-    fail bad_answer()
+    reports.with_unknown_fields(text) else fail bad_answer()
   }
-
-  report.noting_unknown_field(text)
 }
 
 fn not_allowed() -> error.Error {

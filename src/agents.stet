@@ -14,7 +14,7 @@ import ./state { database, Host, State, Status }
 pub fn add_routes(edit router: http.Router<Text>) {
   router.with(members.slow, group => group.write("POST /hosts/:name/key", create_key))
   router.write("DELETE /hosts/:name/key", revoke_key)
-  router.with(http.Options { caller_kinds: ["team_key"], ignores_unknown_names: true }, group => {
+  router.with(http.Options { caller_kinds: ["team_key"] }, group => {
     group.write("PUT /agent/report", receive_report)
   })
 }
@@ -54,10 +54,10 @@ data Receipt is Json { host: Text, status: Status }
 fn receive_report(
   caller: SignedIn<Text>,
   request: Request,
-  sent: Report,
-  body: http.TextBody,
+  sent: http.Later<Report>,
+  body: http.Body,
 ) -> Response {
-  report = sent.noting_unknown_field(body.text)
+  report = sent.read() catch e { reports.with_unknown_fields(body.bytes) else fail e }
   write_report(request, caller, (state, tx) => {
     name = api_keys.team_of(tx.members, caller) else fail error.forbidden()
     host = pool.record_report(edit state, name, report, tx.now)

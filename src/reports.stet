@@ -32,15 +32,24 @@ pub data Report {
 
 pub Report is Json { skip unknown_field }
 
-// An agent's report is read in spite of any unknown fields, since it may still show a loss.
-// `source` is the JSON that this one was read from.
-pub fn Report.noting_unknown_field(self, source: Str) -> Report {
-  var fields = json.Parts.of(source.trim_prefix("\u{feff}"))
-  while fields.next_member() is some((name, _)) {
-    if name is not "leaves" | "limits" { return Report { ..self, unknown_field: name } }
+// Reads a report whose only fault is that it has unknown fields, since it may still show a loss.
+pub fn with_unknown_fields(sent: [u8]) -> Report? {
+  text = try sent.utf8()
+  report = json.decode_known<Report>(
+    text,
+    :ignoring,
+    accepts_quoted_numbers: false,
+    accepts_null_as_empty: false,
+  ) catch _ {
+    return none
   }
 
-  self
+  var fields = json.Parts.of(text)
+  while fields.next_member() is some((name, _)) {
+    if name is not "leaves" | "limits" { return Report { ..report, unknown_field: name } }
+  }
+
+  none
 }
 
 pub fn of(source: Cpu) -> Report {

@@ -74,14 +74,22 @@ test "an unknown field counts before an unknown leaf, and suspends no host that 
   })
 }
 
-test "an unknown field is found after a byte-order mark or spaces, and a known one may be escaped" {
+test "an unknown field is found among spaces, and a known one may be escaped" {
   with_pair(pair => {
     escaped = usual.replace("leaves", `le\u0061ves`)
     expect pair.a.put("/agent/report", escaped).status() == 200
 
-    report = "{each(" \n", "\u{feff}", "\u{feff} ")}{with_member(escaped, `"model" : "x"`)}"
+    report = " \n{with_member(escaped, `"model" : "x"`)}"
     expect_unknown(pair.a.put("/agent/report", report), "model")
     expect_unknown(collect(pair.ann, "b", report), "model")
+  })
+}
+
+test "only a collected report may start with a byte-order mark, with an unknown field or without" {
+  with_pair(pair => {
+    (report, status) = each((usual, 200), (with_member(usual, `"model":"x"`), 422))
+    expect pair.a.put("/agent/report", "\u{feff}{report}").status() == 400
+    expect collect(pair.ann, "b", "\u{feff}{report}").status() == status
   })
 }
 
