@@ -1,7 +1,7 @@
 # Notes
 
 ## Open questions about the spec
-- **Should putting a host back from maintenance ever be refused?** The ticket says that it gets 200. But guests may have started meanwhile that the host can't run, or it may have lost features, and rules 1, 2 and 8 forbid counting it then. So it's judged as an admission is: it gets 409 `report_outdated`, `would_strand_guests` or `would_strand_models`, and stays in maintenance. Nothing keeps new guests within what a host that's out can run.
+None.
 
 ## Rules that must always hold
 1. No running guest or held model is stranded: every host in the pool has every feature, and at least every limit, of each. So does the baseline, unless the pool is empty.
@@ -17,10 +17,12 @@
 11. Only an operator starts or ends a host's maintenance. No report, catalog or restart does.
 12. While a host is in maintenance, the baseline is just what it would be had that host been removed.
 13. No single change of catalog moves the name of a bit that a running guest or a held model has to another bit.
+14. No write reads every host's or guest's features and limits, except to list the guests in a refusal. Writes wait for each other, and one may be sent for every host or guest at once.
 
 ## Other rules
 - A host is a `candidate`, `admitted`, `suspended` or in `maintenance`. Only an admitted host is in the pool, and counts toward the baseline or what's on offer. Only an operator can admit a suspended host again.
 - Only an admitted host can be taken out for maintenance. It keeps its key, its address and its report. Its reports are checked and saved as usual, but never suspend it.
+- Putting a host back is judged as an admission is, and a refusal leaves it in maintenance. Nothing keeps new guests within what a host that's out can run.
 - Admitting a host that's in maintenance gets 409 `in_maintenance`, before its report, guests and models are considered.
 - A host asks to join by reporting, and an operator sees the comparison and admits it. Its agent is told only the host's status, and nothing about guests or models, though a suspension by an accepted report implies that some guest or held model needs what it took away.
 - A report that fits the catalog is saved even if an admitted host has lost features, as after a microcode update. If that would strand a running guest or a held model, the host is suspended.

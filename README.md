@@ -105,6 +105,8 @@ A bit can be renamed, or its name dropped, even while it's in use. So a name can
 ## What's proved, and what's tested
 The proofs cover every input, for calls that return, and assume that the store's tables and the server library work as documented.
 
+To answer quickly, the server keeps tallies of what its hosts have and what its guests and held models use. They aren't saved, and are counted again at each start. It's proved that they're counted correctly and that every change keeps them in step, and the rules below rest on that. That a change which fails leaves them as they were is only tested.
+
 Proved of every route, including any that's added later:
 - Nothing is stranded: by its last accepted report, every admitted host has every feature, and at least every limit, of every running guest and every held model. Suspensions can still empty the pool while guests run.
 - Unless the pool is empty, every running guest and held model fits the baseline, so its features also have their prerequisites and their leaves' `needs`.
@@ -147,4 +149,4 @@ Only tested:
 - Upgrading a guest that was saved before there were limits.
 - Signing in, keys, calls to agents (which are fakes), requests at the same time, and crashes and disk faults.
 - Size. test/join.py runs the built server on the largest catalog. slow/full_pool.py fills every quota too, with 64 limits on each guest. There the largest comparison was 130 MB, the slowest request took about a second and a half, and the server peaked at 830 MB. A comparison, or a refusal that has one, may use 1 GiB, in place of the usual 256 MiB for a request.
-- Many reports at once. In that pool, 1,000 agents reported a change in about a second, as they did when all were rejected, and test/report_cost.py times each kind of change. An accepted report reads the guests only if it takes a feature from the baseline or lowers one of its limits. Lowering all 64 took about a quarter of a second. If the reports also strand a guest, 1,000 of them can take a minute, and some then get 503 (see REVIEWS.md).
+- Many writes at once. test/write_cost.py checks that each kind of write to the hosts, guests, models and catalog takes less than five times as long in a large pool as in a small one, and test/report_cost.py times each kind of report. slow/bursts.py has 1,000 hosts and up to 20,000 guests. There 1,000 reports that strand a guest took about 2 s, as did 900 starts, putting 300 hosts back took under 1 s, and admitting all 1,000 again took about 3 s. A refusal that lists guests still has to go through them all, so many of those at once can be slow.
