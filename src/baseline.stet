@@ -265,9 +265,6 @@ fn without_unmet(start: Features, dependencies: [Dependency]) -> Features {
   reversed = dependencies.map(rule => Dependency { feature: rule.requires, requires: rule.feature })
   seeds = Features.of(unmet)
   lost = with_prerequisites(seeds, reversed)
-  prove every rule in dependencies {
-    if lost.has(rule.requires) { lost.has(rule.feature) }
-  }
 
   prove every other: Features {
     if is_subset(other, start) and meets_dependencies(other, dependencies) {

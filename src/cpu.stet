@@ -91,7 +91,6 @@ pub fn Features.without(self, others: Features) -> Features {
   rest
 }
 
-// This looks up only the leaves of `self`, so call it on the smaller set.
 pub fn Features.shared_with(self, others: Features) -> Features {
   claim every feature: Feature {
     result.has(feature) == (@has(feature) and others.has(feature))

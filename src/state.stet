@@ -289,7 +289,6 @@ pub fn State.stranded_by(self, offered: Cpu) -> Stranded {
 
   promised = @promised()
   lost = promised.shortfall_in(offered)
-  prove if @is_tallied() { @promises_fit_in(promised) }
   prove every used: Cpu {
     if is_within(used, promised) { misses_some(used, lost, offered) != is_within(used, offered) }
   }
@@ -304,7 +303,6 @@ fn State.promises_missing(self, lost: Shortfall, offered: Cpu) -> Stranded {
   claim result.is_empty() == @every_promise(used => not misses_some(used, lost, offered))
 
   if lost.features.is_empty() and lost.limits.is_empty() {
-    prove every used: Cpu { not misses_some(used, lost, offered) }
     return Stranded { guests: [], models: [] }
   }
 
@@ -354,8 +352,21 @@ pub fn State.in_use_under(self, configured: Catalog) -> InUse? {
   if users.is_empty() { return none }
 
   in_use = @promised().features
-  names = moves.filter(move => in_use.has(move.feature)).map(move => move.name)
-  InUse { names: names.sorted(), users }
+  names = moves.filter(move => in_use.has(move.feature)).map(move => move.name).sorted()
+
+  // These make the proof quicker and steadier.
+  prove users.lists(self, used => @keeps_names(used, configured))
+  prove every move: Move {
+    if move.is_between(@catalog, configured) and in_use.has(move.feature) { names.has(move.name) }
+  }
+
+  prove every name in names {
+    any move: Move {
+      move.name == name and move.is_between(@catalog, configured) and in_use.has(move.feature)
+    }
+  }
+
+  InUse { names, users }
 }
 
 // What's on offer under a catalog: the baseline if the best possible host joined the pool. An empty

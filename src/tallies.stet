@@ -210,7 +210,6 @@ pub fn State.baseline_with(self, configured: Catalog, others: [Cpu]) -> Cpu {
 
   var hosts = List<Cpu>()
   if @pool_tally().shared() is some(common) { hosts.push(common) }
-  prove if @is_tallied() { baseline.share_the_same(hosts, @admitted_cpus()) }
   spec brief = hosts
   hosts.extend(others)
   found = baseline.of(configured, hosts)

@@ -174,10 +174,6 @@ fn counted(before: [Int; 32], mask: u32, step: Int) -> [Int; 32] {
 
   var counts = before
   for bit in 0..32 {
-    invariant every at in 0..32 {
-      counts[at] == before[at] + if at < bit and has_bit32(mask, at) { step } else { 0 }
-    }
-
     if (mask >> bit) & 1 == 1 { counts[bit] += step }
   }
 
@@ -205,8 +201,6 @@ fn bits_with_at_least(counts: [Int; 32], least: Int) -> u32 {
 
   var mask: u32 = 0
   for bit in 0..32 {
-    invariant every at in 0..32 { has_bit32(mask, at) == (at < bit and counts[at] >= least) }
-
     if counts[bit] >= least { mask |= u32(1) << bit }
   }
 
