@@ -1,9 +1,8 @@
 // Takes generated steps on the server and on the model, and compares all that an operator can read.
 import csv
 import json { Json }
-import server/scenarios {
-  FakeResponse, PeerRequest, Peers, Reply, TestClient, peer_address, power_loss, start,
-}
+import server/scenarios { Peers, Reply, TestClient, power_loss, start }
+import ./fake_agent { FakeAgent, collect_report }
 import ./model { Level, Model, Number, Processor, Setup, Slot, leaf_of, numbers }
 import ./scenes { add_host, log_in, with_server }
 
@@ -288,30 +287,17 @@ fn processor_of(offer: Offer, quirk: Quirk?, setup: Setup) -> Processor {
 // The last host's agent is asked for its reports, and the others send theirs.
 const asked_host = 2
 
-shared type AskedAgent { answer: Text = "" }
-
-fn AskedAgent.will_answer(edit self, answer: Str) { @answer = answer }
-
-AskedAgent is Peers {
-  fn respond(edit self, _request: PeerRequest) -> FakeResponse { FakeResponse { body: @answer } }
-}
-
-with scenarios, Peers = AskedAgent {}
+with scenarios, Peers = FakeAgent {}
 
 type Run { ann: TestClient, agents: Map<Int, TestClient> = Map(), model: Model = Model {} }
 
-fn Run.register(edit self, host: Int) {
-  @agents[host] = add_host(@ann, "h{host}")
-  address = json.object().put("agent_url", peer_address("agent")).finish()
-  expect @ann.patch("/hosts/h{host}", address).status() == 200
-}
+fn Run.register(edit self, host: Int) { @agents[host] = add_host(@ann, "h{host}") }
 
 fn Run.report(edit self, host: Int, sent: Processor, extra_field: Text? = none) {
   var body = json.encode(as_report(sent))
   if extra_field is some(name) { body.insert(1, "\"{name}\":1,") }
   reply = if host == asked_host {
-    Peers.will_answer(body)
-    @ann.post("/hosts/h{host}/collect", "")
+    collect_report(@ann, "h{host}", body)
   } else {
     @agents[host].put("/agent/report", body)
   }

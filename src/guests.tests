@@ -1,5 +1,5 @@
 import server/scenarios
-import ./scenes { add_admitted, report_of, set_up, add_guest, with_server }
+import ./scenes { add_admitted, add_guest, report_of, set_up, with_server }
 
 with scenarios
 

@@ -1,13 +1,11 @@
 import tasks
-import server/scenarios {
-  FakeResponse, PeerRequest, Peers, TestClient, anonymous, kill, peer_address, set_peer, start,
-  wait,
-}
+import server/scenarios { Peers, anonymous, kill, set_peer, start, wait }
+import ./fake_agent { FakeAgent, agent_peer, collect_report, give_address }
 import ./scenes {
   add_admitted, add_guest, baseline_features, log_in, report_of, set_up, with_server,
 }
 
-with scenarios
+with scenarios, Peers = FakeAgent {}
 
 test "an operator registers a host once, and it survives a crash" {
   with_server(() => {
@@ -36,47 +34,20 @@ test "a removed host stops counting, and its key doesn't work for another of tha
   })
 }
 
-// An agent that answers each call with the next report of its script.
-shared type ScriptedAgent { script: List<Text> = [] }
-
-ScriptedAgent is Peers {
-  fn respond(edit self, request: PeerRequest) -> FakeResponse {
-    expect request.route == ["GET", "cpu"]
-    expect request.header("authorization") is none and request.header("cookie") is none
-    FakeResponse { body: @script.remove(0) }
-  }
-}
-
-fn agent_at(peer: Str) -> Text {
-  json.object().put("agent_url", "{peer_address(peer)}/cpu").finish()
-}
-
-// Admits host "a" with sse and aes, and gives it the address of the scripted agent.
-fn add_callable_host(operator: TestClient) -> TestClient {
-  agent = add_admitted(operator, "a", report_of(0b1001))
-  expect operator.patch("/hosts/a", agent_at("agent")).status() == 200
-  agent
-}
-
-test "a collected report is treated as one that the agent sent"
-    with Peers = ScriptedAgent {
-      script: [
-        report_of(0b1011),
-        `{"leaves":{"basic":"0xf","other":"0x1"},"limits":{"max_leaf":13}}`,
-        report_of(0b0001),
-      ],
-    } {
+test "a collected report is treated as one that the agent sent" {
   with_server(() => {
     ann = set_up()
-    _ = add_callable_host(ann)
+    _ = add_admitted(ann, "a", report_of(0b1001))
     expect add_guest(ann, "web", ["aes"]).status() == 201
-    expect ann.post("/hosts/a/collect", "").text_at("report.leaves.basic") == "0x0000000b"
+    expect collect_report(ann, "a", report_of(0b1011)).text_at("report.leaves.basic")
+      == "0x0000000b"
 
-    rejection = ann.post("/hosts/a/collect", "")
+    with_other_leaf = `{"leaves":{"basic":"0xf","other":"0x1"},"limits":{"max_leaf":13}}`
+    rejection = collect_report(ann, "a", with_other_leaf)
     expect rejection.status() == 422 and rejection.text_at("field") == "leaves.other"
     expect baseline_features(ann) == `["sse","xsave","aes"]`
 
-    expect ann.post("/hosts/a/collect", "").text_at("status") == "suspended"
+    expect collect_report(ann, "a", report_of(0b0001)).text_at("status") == "suspended"
   })
 }
 
@@ -92,15 +63,14 @@ const odd_reports: List<(Text, Int)> = [
   (`{"leaves":{"other":"0x1"},"leaves":{},"limits":{"max_leaf":13}}`, 400),
 ]
 
-test "a report's JSON is read alike whether it's sent or collected"
-    with Peers = ScriptedAgent { script: odd_reports.map(((body, _)) => body) } {
+test "a report's JSON is read alike whether it's sent or collected" {
   with_server(() => {
     ann = set_up()
-    _ = add_callable_host(ann)
+    _ = add_admitted(ann, "a", report_of(0b1001))
     sender = add_admitted(ann, "b", report_of(0b1001))
     for (body, status) in odd_reports {
       expect sender.put("/agent/report", body).status() == status
-      expect ann.post("/hosts/a/collect", "").status() == if status == 400 { 502 } else { status }
+      expect collect_report(ann, "a", body).status() == if status == 400 { 502 } else { status }
       expect ann.get("/hosts/a").json_at("report") == ann.get("/hosts/b").json_at("report")
     }
   })
@@ -109,56 +79,55 @@ test "a report's JSON is read alike whether it's sent or collected"
 test "a host keeps its report when its agent fails" {
   with_server(() => {
     ann = set_up()
-    _ = add_callable_host(ann)
+    _ = add_admitted(ann, "a", report_of(0b1001))
+    give_address(ann, "a")
     saved = ann.get("/hosts/a").body
-    set_peer("agent", each(:down, :stall, :status(500)))
+    set_peer(agent_peer, each(:down, :stall, :status(500)))
     expect ann.post("/hosts/a/collect", "").status() == 502
     expect ann.get("/hosts/a").body == saved
   })
 }
 
-test "collecting waits 10 s for the agent" with Peers = ScriptedAgent { script: [report_of(1)] } {
+test "collecting waits 10 s for the agent" {
   with_server(() => {
     ann = set_up()
-    _ = add_callable_host(ann)
+    _ = add_admitted(ann, "a", report_of(0b1001))
     delay = each(9s, 11s)
-    set_peer("agent", :slow(delay))
-    expect ann.post("/hosts/a/collect", "").status() == if delay < 10s { 200 } else { 502 }
+    set_peer(agent_peer, :slow(delay))
+    expect collect_report(ann, "a", report_of(1)).status() == if delay < 10s { 200 } else { 502 }
   })
 }
 
-test "a slow answer isn't saved after a newer report or a new address"
-    with Peers = ScriptedAgent { script: [report_of(0b1111)] } {
+test "a slow answer isn't saved after a newer report or a new address" {
   with_server(() => {
     ann = set_up()
-    agent = add_callable_host(ann)
+    agent = add_admitted(ann, "a", report_of(0b1001))
     sends_report = each(true, false)
-    set_peer("agent", :slow(5s))
-    (collected, meanwhile) = tasks.all(
-      () => ann.post("/hosts/a/collect", ""),
+    set_peer(agent_peer, :slow(5s))
+    (collected, _) = tasks.all(
+      () => collect_report(ann, "a", report_of(0b1111)),
       () => {
         wait(2s)
         if sends_report {
-          agent.put("/agent/report", report_of(0b1001))
+          expect agent.put("/agent/report", report_of(0b1001)).status() == 200
         } else {
-          ann.patch("/hosts/a", agent_at("other"))
+          give_address(ann, "a", peer: "other")
         }
       },
     )
 
-    expect meanwhile.status() == 200 and collected.text_at("error") == "changed"
+    expect collected.text_at("error") == "changed"
     expect baseline_features(ann) == `["sse","aes"]`
   })
 }
 
-test "a slow answer doesn't clear a newer rejection"
-    with Peers = ScriptedAgent { script: [report_of(0b1001)] } {
+test "a slow answer doesn't clear a newer rejection" {
   with_server(() => {
     ann = set_up()
-    agent = add_callable_host(ann)
-    set_peer("agent", :slow(5s))
+    agent = add_admitted(ann, "a", report_of(0b1001))
+    set_peer(agent_peer, :slow(5s))
     (collected, meanwhile) = tasks.all(
-      () => ann.post("/hosts/a/collect", ""),
+      () => collect_report(ann, "a", report_of(0b1001)),
       () => {
         wait(2s)
         agent.put("/agent/report", report_of(0b0001, max_leaf: 65))

@@ -3,12 +3,11 @@ import json
 import tasks
 import server/access_test { Customer }
 import server/request_search
-import server/scenarios {
-  FakeResponse, PeerRequest, Peers, Reply, TestClient, anonymous, as_user, peer_address,
-}
+import server/scenarios { Peers, Reply, TestClient, anonymous, as_user }
+import ./fake_agent { FakeAgent, collect_report }
 import ./scenes { add_admitted, add_candidate, add_guest, log_in, report_of, set_up, with_server }
 
-with scenarios
+with scenarios, Peers = FakeAgent {}
 
 // Every route but those for logging in, reporting and checking the server's health.
 const operator_routes: [(Str, Str)] = [
@@ -53,14 +52,6 @@ test "neither an agent nor a stranger can use an operator's route" {
   })
 }
 
-shared type OldAgent {}
-
-OldAgent is Peers {
-  fn respond(edit self, _request: PeerRequest) -> FakeResponse {
-    FakeResponse { body: report_of(0b0011) }
-  }
-}
-
 // Leaves the pool a few requests away from each kind of refusal.
 fn set_up_pool(name: Str) -> Customer {
   ann = set_up()
@@ -79,9 +70,7 @@ fn set_up_pool(name: Str) -> Customer {
   expect ann.post("/models", model).status() == 201
   expect ann.patch("/models/{name}-v3", `{"held":true}`).status() == 200
 
-  address = json.object().put("agent_url", peer_address("agent")).finish()
-  expect ann.patch("/hosts/{name}-old", address).status() == 200
-  expect ann.post("/hosts/{name}-old/collect", "").status() == 200
+  expect collect_report(ann, "{name}-old", report_of(0b0011)).status() == 200
   (_, former_id) = add_operator(ann, "{name}-former")
   expect ann.delete("/operators/{former_id}").status() == 204
   renewal = ann.post("/password", `{"password":"ann password","new_password":"ann password"}`)
@@ -90,7 +79,7 @@ fn set_up_pool(name: Str) -> Customer {
 
 // This sends thousands of generated requests, and fails if one breaks a rule in state.stet, causes
 // a panic or gets a 500.
-test "no sequence of requests breaks a rule" (seed: request_search.Seed) with Peers = OldAgent {} {
+test "no sequence of requests breaks a rule" (seed: request_search.Seed) {
   set_time_limit(5m)
   request_search.run(with_server, seed, set_up_pool)
 }
@@ -122,9 +111,7 @@ fn set_up_callers(name: Str) -> Customer {
   expect operator.delete("/hosts/{name}-gone").status() == 204
   expect add_guest(operator, "{name}-web", ["sse"]).status() == 201
 
-  address = json.object().put("agent_url", peer_address("agent")).finish()
-  expect operator.patch("/hosts/{name}-old", address).status() == 200
-  expect operator.post("/hosts/{name}-old/collect", "").status() == 200
+  expect collect_report(operator, "{name}-old", report_of(0b0011)).status() == 200
 
   // The access test only sees a `needs` that's on the first leaf.
   wider = scenes.sample_catalog
@@ -151,7 +138,7 @@ fn set_up_callers(name: Str) -> Customer {
 }
 
 // This finds the routes for itself, so it also covers those that are added later.
-test "each route refuses those who may not call it" with Peers = OldAgent {} {
+test "each route refuses those who may not call it" {
   set_time_limit(5m)
   access_test.run(with_server, set_up_callers, [:shared("/*")])
 }

@@ -1,10 +1,8 @@
 // Taking a host out for maintenance, and putting it back.
-import json
 import tasks
-import server/scenarios {
-  FakeResponse, PeerRequest, Peers, Reply, TestClient, peer_address, power_loss, start,
-}
+import server/scenarios { Peers, Reply, TestClient, power_loss, start }
 import ./example_pool { add_vec, catalog, expect_refusal, set_held, without_phys }
+import ./fake_agent { FakeAgent, collect_report, give_address }
 import ./scenes { add_admitted, add_candidate, add_guest, log_in, with_server }
 
 const usual = `{"leaves":{"1.ecx":"0x16000000","7.0.ebx":"0x20"},"limits":{"max_leaf":13}}`
@@ -13,13 +11,7 @@ const rejected_loss = `{"leaves":{"1.ecx":"0x0","zz":"0x1"},"limits":{"max_leaf"
 
 const all_features = `["aes","xsave","avx","avx2"]`
 
-shared type OlderAgent {}
-
-OlderAgent is Peers {
-  fn respond(edit self, _request: PeerRequest) -> FakeResponse { FakeResponse { body: older } }
-}
-
-with scenarios, Peers = OlderAgent {}
+with scenarios, Peers = FakeAgent {}
 
 // An operator, and the agents of two of the hosts.
 data Cluster { ann: TestClient, a: TestClient, old_agent: TestClient }
@@ -43,11 +35,6 @@ fn take_out(caller: TestClient, host: Str) -> Reply { caller.post("/hosts/{host}
 fn put_back(caller: TestClient, host: Str) -> Reply { caller.delete("/hosts/{host}/maintenance") }
 
 fn send(agent: TestClient, report: Str) -> Reply { agent.put("/agent/report", report) }
-
-fn give_address(operator: TestClient, host: Str) {
-  address = json.object().put("agent_url", peer_address("agent")).finish()
-  expect operator.patch("/hosts/{host}", address).status() == 200
-}
 
 fn expect_status(reply: Reply, status: Str) {
   expect reply.status() == 200 and reply.text_at("status") == status
@@ -150,12 +137,7 @@ test "a report that would strand a guest doesn't end maintenance, whether it's s
     ann = cluster.ann
     for host in ["a", "old"] { _ = take_out(ann, host) }
     expect add_guest(ann, "web", ["avx2"]).status() == 201
-    give_address(ann, "a")
-    reply = if each(true, false) {
-      send(cluster.a, older)
-    } else {
-      ann.post("/hosts/a/collect", "")
-    }
+    reply = if each(true, false) { send(cluster.a, older) } else { collect_report(ann, "a", older) }
 
     expect_status(reply, "maintenance")
     expect ann.get("/hosts/a").json_at("report") == ann.get("/hosts/old").json_at("report")

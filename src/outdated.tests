@@ -1,9 +1,7 @@
 // What happens when a host's report and the catalog no longer fit each other.
-import json
 import tasks
-import server/scenarios {
-  FakeResponse, PeerRequest, Peers, Reply, TestClient, peer_address, power_loss, start, wait,
-}
+import server/scenarios { Peers, Reply, TestClient, power_loss, start, wait }
+import ./fake_agent { FakeAgent, collect_report }
 import ./readme_pool { catalog, usual }
 import ./scenes { add_admitted, add_candidate, add_guest, add_host, log_in, with_server }
 
@@ -14,16 +12,7 @@ fn with_leaf(report: Str, leaf: Str) -> Text {
   report.replace(`"leaves":{`, "\"leaves\":\{\"{leaf}\":\"0x1\",")
 }
 
-// Whenever it's asked, this agent answers that its host has lost aes.
-shared type WeakenedAgent {}
-
-WeakenedAgent is Peers {
-  fn respond(edit self, _request: PeerRequest) -> FakeResponse {
-    FakeResponse { body: without_aes }
-  }
-}
-
-with scenarios, Peers = WeakenedAgent {}
+with scenarios, Peers = FakeAgent {}
 
 // An operator, and the agents of three hosts.
 data Cluster { ann: TestClient, a: TestClient, b: TestClient, c: TestClient }
@@ -47,12 +36,6 @@ fn add_phys(operator: TestClient) {
 
 fn send(agent: TestClient, report: Str) -> Reply { agent.put("/agent/report", report) }
 
-fn collect(operator: TestClient, host: Str) -> Reply {
-  address = json.object().put("agent_url", peer_address("agent")).finish()
-  expect operator.patch("/hosts/{host}", address).status() == 200
-  operator.post("/hosts/{host}/collect", "")
-}
-
 fn expect_outdated(operator: TestClient, host: Str) {
   before = operator.get("/hosts").body
   for reply in [
@@ -72,7 +55,12 @@ test "a host that loses a feature is suspended, though its report is rejected" {
     before = ann.get("/hosts/a")
     add_phys(ann)
     wait(1h)
-    reply = if each(true, false) { send(cluster.a, without_aes) } else { collect(ann, "a") }
+    reply = if each(true, false) {
+      send(cluster.a, without_aes)
+    } else {
+      collect_report(ann, "a", without_aes)
+    }
+
     expect reply.status() == 422 and reply.text_at("error") == "missing_limit"
 
     host = ann.get("/hosts/a")

@@ -1,7 +1,7 @@
 import tasks
 import server/scenarios { TestClient }
 import ./scenes {
-  add_admitted, add_candidate, baseline_features, report_of, sample_catalog, set_up, add_guest,
+  add_admitted, add_candidate, add_guest, baseline_features, report_of, sample_catalog, set_up,
   with_server,
 }
 

@@ -1,32 +1,16 @@
 // What happens to a report that has a field which the service doesn't know.
 import json
-import server/scenarios {
-  FakeResponse, PeerRequest, Peers, Reply, TestClient, peer_address, power_loss, start,
-}
+import server/scenarios { Peers, Reply, power_loss, start }
 import ./example_pool { expect_refusal }
+import ./fake_agent { FakeAgent, collect_report }
 import ./readme_pool { usual, with_pair }
 import ./scenes { add_guest }
 
-shared type AskedAgent { answer: Text = "" }
-
-fn AskedAgent.will_answer(edit self, answer: Str) { @answer = answer }
-
-AskedAgent is Peers {
-  fn respond(edit self, _request: PeerRequest) -> FakeResponse { FakeResponse { body: @answer } }
-}
-
-with scenarios, Peers = AskedAgent {}
+with scenarios, Peers = FakeAgent {}
 
 const weakened = usual.replace("0x16000000", "0x0")
 
 fn with_member(report: Str, member: Str) -> Text { "{report.trim_suffix("}")},{member}}" }
-
-fn collect(operator: TestClient, host: Str, answer: Str) -> Reply {
-  Peers.will_answer(answer)
-  address = json.object().put("agent_url", peer_address("agent")).finish()
-  expect operator.patch("/hosts/{host}", address).status() == 200
-  operator.post("/hosts/{host}/collect", "")
-}
 
 fn expect_unknown(reply: Reply, field: Str) {
   expect_refusal(reply, 422, "unknown_field")
@@ -56,7 +40,7 @@ test "a host that loses a feature is suspended, though its report has an unknown
     expect ann.get("/hosts/a").body == host.body
     expect_refusal(ann.post("/hosts/a/admit", ""), 409, "report_outdated")
 
-    expect_unknown(collect(ann, "b", report), "model")
+    expect_unknown(collect_report(ann, "b", report), "model")
     expect_rejected(ann.get("/hosts/b"), "suspended", "model")
   })
 }
@@ -81,7 +65,7 @@ test "an unknown field is found among spaces, and a known one may be escaped" {
 
     report = " \n{with_member(escaped, `"model" : "x"`)}"
     expect_unknown(pair.a.put("/agent/report", report), "model")
-    expect_unknown(collect(pair.ann, "b", report), "model")
+    expect_unknown(collect_report(pair.ann, "b", report), "model")
   })
 }
 
@@ -89,7 +73,7 @@ test "only a collected report may start with a byte-order mark, with an unknown 
   with_pair(pair => {
     (report, status) = each((usual, 200), (with_member(usual, `"model":"x"`), 422))
     expect pair.a.put("/agent/report", "\u{feff}{report}").status() == 400
-    expect collect(pair.ann, "b", "\u{feff}{report}").status() == status
+    expect collect_report(pair.ann, "b", "\u{feff}{report}").status() == status
   })
 }
 
@@ -105,7 +89,7 @@ test "a report that's malformed in another way too changes nothing" {
     )
 
     expect pair.a.put("/agent/report", body).status() == 400
-    expect collect(pair.ann, "a", body).status() == 502
+    expect collect_report(pair.ann, "a", body).status() == 502
     host = pair.ann.get("/hosts/a")
     expect host.text_at("status") == "admitted" and host.json_at("rejected") == "null"
   })
@@ -147,7 +131,7 @@ fn expect_judged_by_its_leaves(report: Str, names: [Text], is_collected: Bool, s
   with_pair(pair => {
     saved = pair.ann.get("/hosts/a").json_at("report")
     reply = if is_collected {
-      collect(pair.ann, "a", report)
+      collect_report(pair.ann, "a", report)
     } else {
       pair.a.put("/agent/report", report)
     }
