@@ -1,7 +1,8 @@
 import server/scenarios { anonymous, power_loss, start, wait }
 import server/two_worlds
 import ./scenes {
-  add_admitted, add_candidate, add_guest, add_host, new_agent, report_of, set_up, with_server,
+  add_admitted, add_candidate, add_guest, add_host, new_agent, report_of, send, set_held, set_up,
+  with_server,
 }
 
 with scenarios
@@ -10,11 +11,8 @@ test "a report is saved for the key's host, and replaces the one before it" {
   with_server(() => {
     ann = set_up()
     (agent, _) = (add_host(ann, "a"), add_host(ann, "b"))
-    expect agent.put("/agent/report", report_of(0xf, 0x3)).body
-      == `{"host":"a","status":"candidate"}`
-    expect agent.put("/agent/report", `{"leaves":{"basic":"0x1"},"limits":{"max_leaf":64}}`)
-        .status()
-      == 200
+    expect send(agent, report_of(0xf, 0x3)).body == `{"host":"a","status":"candidate"}`
+    expect send(agent, `{"leaves":{"basic":"0x1"},"limits":{"max_leaf":64}}`).status() == 200
 
     listed = ann.get("/hosts")
     expect listed.json_at("hosts.0.report")
@@ -49,10 +47,10 @@ test "a report that doesn't fit the catalog is rejected whole" {
   with_server(() => {
     ann = set_up()
     agent = add_host(ann, "a")
-    expect agent.put("/agent/report", report_of(0xf)).status() == 200
+    expect send(agent, report_of(0xf)).status() == 200
     accepted = ann.get("/hosts/a").body
     for (body, code, field) in unfit_reports {
-      reply = agent.put("/agent/report", body)
+      reply = send(agent, body)
       expect reply.status() == 422
       expect reply.text_at("error") == code and reply.text_at("field") == field
 
@@ -62,7 +60,7 @@ test "a report that doesn't fit the catalog is rejected whole" {
     }
 
     saved = ann.get("/hosts/a").body
-    for body in malformed_reports { expect agent.put("/agent/report", body).status() == 400 }
+    for body in malformed_reports { expect send(agent, body).status() == 400 }
     expect ann.get("/hosts/a").body == saved
   })
 }
@@ -72,12 +70,12 @@ test "a rejected report leaves its idempotency key unused, and an accepted one u
     ann = set_up()
     agent = add_host(ann, "a")
     retrying = agent.with_header("idempotency-key", "one key for every try")
-    expect retrying.put("/agent/report", report_of(1, max_leaf: 65)).status() == 422
-    expect retrying.put("/agent/report", report_of(1)).status() == 200
+    expect send(retrying, report_of(1, max_leaf: 65)).status() == 422
+    expect send(retrying, report_of(1)).status() == 200
 
     // A late repeat of the accepted report mustn't clear a newer rejection.
-    expect agent.put("/agent/report", report_of(0, max_leaf: 65)).status() == 422
-    expect retrying.put("/agent/report", report_of(1)).status() == 200
+    expect send(agent, report_of(0, max_leaf: 65)).status() == 422
+    expect send(retrying, report_of(1)).status() == 200
     expect ann.get("/hosts/a").text_at("rejected.error") == "limit_too_high"
   })
 }
@@ -85,7 +83,7 @@ test "a rejected report leaves its idempotency key unused, and an accepted one u
 test "a rejection doesn't repeat a long name whole" {
   with_server(() => {
     agent = add_host(set_up(), "a")
-    reply = agent.put("/agent/report", report_of(1).replace("extended", "x".repeat(500_000)))
+    reply = send(agent, report_of(1).replace("extended", "x".repeat(500_000)))
     expect reply.status() == 422 and reply.body.size < 1_000
     expect reply.text_at("field") == "leaves.{"x".repeat(64)}"
   })
@@ -97,12 +95,12 @@ test "only a host's latest key can report, until it's revoked" {
     first = add_host(ann, "a")
     second = new_agent(ann, "a")
     for stranger in [first, ann, anonymous()] {
-      expect stranger.put("/agent/report", report_of(1)).status() == 401
+      expect send(stranger, report_of(1)).status() == 401
     }
 
-    expect second.put("/agent/report", report_of(1)).status() == 200
+    expect send(second, report_of(1)).status() == 200
     expect ann.delete("/hosts/a/key").status() == 204
-    expect second.put("/agent/report", report_of(1)).status() == 401
+    expect send(second, report_of(1)).status() == 401
     expect ann.get("/hosts/a").json_at("has_key") == "false"
   })
 }
@@ -116,11 +114,9 @@ test "a key that was replaced or revoked stays that way after a power failure" {
 
     power_loss()
     start([])
-    for agent in [replaced, revoked] {
-      expect agent.put("/agent/report", report_of(1)).status() == 401
-    }
+    for agent in [replaced, revoked] { expect send(agent, report_of(1)).status() == 401 }
 
-    expect current.put("/agent/report", report_of(1)).status() == 200
+    expect send(current, report_of(1)).status() == 200
   })
 }
 
@@ -151,14 +147,14 @@ test "an agent learns its host's status, and nothing else about guests or models
       () => {
         _ = add_guest(ann, "db", ["sse"])
         _ = ann.post("/models", `{"name":"v1","features":["sse"]}`)
-        _ = ann.patch("/models/v1", `{"held":true}`)
+        _ = set_held(ann, "v1", true)
         add_guest(ann, "mail", ["sse"])
       },
     )
 
-    expect candidate.put("/agent/report", report_of(0b0001)).text_at("status") == "candidate"
-    expect member.put("/agent/report", report_of(0)).text_at("status") == "suspended"
-    expect member.put("/agent/report", `{"leaves":{"other":"0x1"}}`).status() == 422
+    expect send(candidate, report_of(0b0001)).text_at("status") == "candidate"
+    expect send(member, report_of(0)).text_at("status") == "suspended"
+    expect send(member, `{"leaves":{"other":"0x1"}}`).status() == 422
     ann_id = ann.get("/operators").text_at("operators.0.id")
     for outsider in [member, candidate, anonymous()] {
       expect outsider.patch("/hosts/b", `{"agent_url":null}`).status() == 401

@@ -4,7 +4,9 @@ import json { Json }
 import server/scenarios { Peers, Reply, TestClient, power_loss, start }
 import ./fake_agent { FakeAgent, collect_report }
 import ./model { Level, Model, Number, Processor, Setup, Slot, leaf_of, numbers }
-import ./scenes { add_host, log_in, with_server }
+import ./scenes {
+  add_host, admit_host, expect_shortfall, log_in, put_back, send, set_held, take_out, with_server,
+}
 
 // Each leaf has a feature in its lowest bit, and one in its highest.
 fn bit_of(number: Int) -> Int { number % 2 * 31 }
@@ -299,7 +301,7 @@ fn Run.report(edit self, host: Int, sent: Processor, extra_field: Text? = none) 
   reply = if host == asked_host {
     collect_report(@ann, "h{host}", body)
   } else {
-    @agents[host].put("/agent/report", body)
+    send(@agents[host], body)
   }
 
   expect reply.status() == @model.report(host, sent, extra_field)
@@ -316,7 +318,7 @@ fn Run.expect_refused_join(self, reply: Reply, host: Int) {
 }
 
 fn Run.admit(edit self, host: Int) {
-  reply = @ann.post("/hosts/h{host}/admit", "")
+  reply = admit_host(@ann, "h{host}")
   if reply.status() == 200 {
     expect reply.body == json.encode(expected_comparison(@model, host))
   } else if @model.statuses[host] == "maintenance" {
@@ -329,7 +331,7 @@ fn Run.admit(edit self, host: Int) {
 }
 
 fn Run.take_out(edit self, host: Int) {
-  reply = @ann.post("/hosts/h{host}/maintenance", "")
+  reply = take_out(@ann, "h{host}")
   expect reply.status() == @model.take_out(host)
   if reply.status() == 200 {
     expect reply.body == @ann.get("/hosts/h{host}").body
@@ -340,7 +342,7 @@ fn Run.take_out(edit self, host: Int) {
 }
 
 fn Run.put_back(edit self, host: Int) {
-  reply = @ann.delete("/hosts/h{host}/maintenance")
+  reply = put_back(@ann, "h{host}")
   expect reply.status() == @model.put_back(host)
   if reply.status() == 200 {
     expect reply.body == @ann.get("/hosts/h{host}").body
@@ -394,7 +396,7 @@ fn Run.add_cpu_model(edit self, cpu_model: Int, wanted: Processor?) {
 }
 
 fn Run.set_held(edit self, cpu_model: Int, held: Bool) {
-  reply = @ann.patch("/models/m{cpu_model}", json.object().put("held", held).finish())
+  reply = set_held(@ann, "m{cpu_model}", held)
   expect reply.status() == @model.set_held(cpu_model, held)
   if reply.status() == 200 {
     expect reply.body == json.encode(expected_cpu_model(@model, cpu_model))

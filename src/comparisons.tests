@@ -1,7 +1,7 @@
 import server/scenarios
 import ./scenes {
-  add_admitted, add_candidate, add_guest, add_host, baseline_features, lose_many_features,
-  report_of, set_up, with_server,
+  add_admitted, add_candidate, add_guest, add_host, admit_host, baseline_features,
+  lose_many_features, report_of, send, set_up, with_server,
 }
 
 with scenarios
@@ -21,7 +21,7 @@ test "the baseline follows the admitted hosts, and no others" {
     expect shown.json_at("leaves") == `{"basic":"0x00000009","extended":"0x00000002"}`
     expect shown.json_at("limits") == `{"max_leaf":11}`
 
-    expect agent.put("/agent/report", report_of(0b1111, 0b11, 6)).text_at("status") == "admitted"
+    expect send(agent, report_of(0b1111, 0b11, 6)).text_at("status") == "admitted"
     expect baseline_features(ann) == `["sse","xsave","avx","aes"]`
   })
 }
@@ -41,9 +41,9 @@ test "a host can't be compared or admitted before it has reported" {
   with_server(() => {
     ann = set_up()
     _ = add_host(ann, "a")
-    expect ann.post("/hosts/a/admit", "").text_at("error") == "no_report"
+    expect admit_host(ann, "a").text_at("error") == "no_report"
     expect ann.get("/hosts/a/comparison").text_at("error") == "no_report"
-    expect ann.post("/hosts/b/admit", "").status() == 404
+    expect admit_host(ann, "b").status() == 404
     expect ann.get("/hosts/b/comparison").status() == 404
   })
 }
@@ -65,14 +65,14 @@ test "a comparison shows the new baseline, and which guests would lose what" {
     expect shown.json_at("lost_features") == `["xsave","avx","avx2","sha"]`
     expect shown.json_at("stranded_guests")
       == `[{"name":"web","lost_features":["avx","avx2"],"lost_count":2,"lost_limits":[]}]`
-    expect ann.post("/hosts/b/admit", "").json_at("comparison") == shown.body
+    expect admit_host(ann, "b").json_at("comparison") == shown.body
 
     expect ann.delete("/guests/web").status() == 204
-    expect ann.post("/hosts/b/admit", "").json_at("admissible") == "true"
+    expect admit_host(ann, "b").json_at("admissible") == "true"
     expect ann.get("/baseline").body == shown.json_at("new_baseline")
 
     // Admitting it again changes nothing.
-    again = ann.post("/hosts/b/admit", "")
+    again = admit_host(ann, "b")
     expect again.status() == 200 and again.json_at("baseline") == again.json_at("new_baseline")
   })
 }

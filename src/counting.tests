@@ -1,15 +1,12 @@
 // The tallies aren't saved, so these check that answers still follow the rows when a change fails.
 import tasks
-import server/scenarios { TestClient, kill, set_disk_fault, start }
+import server/scenarios { kill, set_disk_fault, start }
 import ./scenes {
-  add_admitted, add_candidate, add_guest, baseline_features, report_of, set_up, with_server,
+  add_admitted, add_candidate, add_guest, admit_host, baseline_features, report_of, send, set_held,
+  set_up, status_of, take_out, with_server,
 }
 
 with scenarios
-
-fn is_admitted(operator: TestClient, host: Str) -> Bool {
-  operator.get("/hosts/{host}").text_at("status") == "admitted"
-}
 
 test "whatever fails, the baseline is that of the hosts that are admitted" {
   set_time_limit(2m)
@@ -18,14 +15,10 @@ test "whatever fails, the baseline is that of the hosts that are admitted" {
     _ = add_admitted(ann, "a", report_of(0b1011))
     _ = add_admitted(ann, "leaving", report_of(0b0011, max_leaf: 12))
     _ = add_candidate(ann, "joining", report_of(0b1010, max_leaf: 11))
-    _ = simulate(
-      () => tasks.all(
-        () => ann.post("/hosts/leaving/maintenance", ""),
-        () => ann.post("/hosts/joining/admit", ""),
-      )
-    )
+    _ = simulate(() => tasks.all(() => take_out(ann, "leaving"), () => admit_host(ann, "joining")))
 
-    (has_left, has_joined) = (not is_admitted(ann, "leaving"), is_admitted(ann, "joining"))
+    has_left = status_of(ann, "leaving") != "admitted"
+    has_joined = status_of(ann, "joining") == "admitted"
     expect baseline_features(ann).contains("aes") == has_left
     expect baseline_features(ann).contains("sse") != has_joined
     expect ann.get("/baseline").int_at("limits.max_leaf")
@@ -44,7 +37,7 @@ test "whatever fails, a host is judged by the guests that run and the models tha
     _ = simulate(() => tasks.map_index(3, i => match i {
       0 => ann.delete("/guests/stopping")
       1 => add_guest(ann, "starting", ["xsave"])
-      else => ann.patch("/models/v1", `{"held":true}`)
+      else => set_held(ann, "v1", true)
     }))
 
     are_needed = [
@@ -54,7 +47,7 @@ test "whatever fails, a host is judged by the guests that run and the models tha
     ]
 
     for at, mask in [0b1010, 0b1001, 0b0011] {
-      expect agents[at].put("/agent/report", report_of(u32(mask))).text_at("status")
+      expect send(agents[at], report_of(u32(mask))).text_at("status")
         == if are_needed[at] { "suspended" } else { "admitted" }
     }
   })

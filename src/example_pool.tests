@@ -59,17 +59,3 @@ pub fn add_vec(operator: TestClient) {
 pub fn start_on(operator: TestClient, model: Str) -> Reply {
   operator.post("/guests", json.object().put("name", "web").put("model", model).finish())
 }
-
-pub fn set_held(operator: TestClient, model: Str, held: Bool) -> Reply {
-  operator.patch("/models/{model}", json.object().put("held", held).finish())
-}
-
-pub fn expect_refusal(reply: Reply, status: Int, code: Str) {
-  expect reply.status() == status and reply.text_at("error") == code
-}
-
-// `features` and `limits` are JSON.
-pub fn expect_shortfall(reply: Reply, features: Str, limits: Str) {
-  expect_refusal(reply, 409, "not_in_baseline")
-  expect reply.json_at("features") == features and reply.json_at("limits") == limits
-}

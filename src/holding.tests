@@ -2,10 +2,10 @@
 import tasks
 import server/scenarios { power_loss, start }
 import ./example_pool {
-  add_v3, add_vec, aes_and_phys, catalog, expect_refusal, expect_shortfall, set_held, start_on,
-  with_cluster, with_phys, without_avx2_leaf, without_phys, without_xsave,
+  add_v3, add_vec, aes_and_phys, catalog, start_on, with_cluster, with_phys, without_avx2_leaf,
+  without_phys, without_xsave,
 }
-import ./scenes { add_candidate }
+import ./scenes { add_candidate, admit_host, expect_refusal, expect_shortfall, send, set_held }
 
 with scenarios
 
@@ -15,7 +15,7 @@ test "a held model refuses a host, until it's released" {
     _ = add_v3(ann)
     expect set_held(ann, "v3", true).json_at("held") == "true"
     for _ in 0..2 {
-      refusal = ann.post("/hosts/d/admit", "")
+      refusal = admit_host(ann, "d")
       expect_refusal(refusal, 409, "would_strand_models")
       expect refusal.json_at("comparison.admissible") == "false"
       expect refusal.json_at("comparison.stranded_guests") == "[]"
@@ -30,7 +30,7 @@ test "a held model refuses a host, until it's released" {
     }
 
     expect set_held(ann, "v3", false).json_at("held") == "false"
-    expect ann.post("/hosts/d/admit", "").status() == 200
+    expect admit_host(ann, "d").status() == 200
     blocked = ann.get("/models/v3")
     expect blocked.json_at("available") == "false" and blocked.json_at("blocked_by") == `["d"]`
     for reply in [set_held(ann, "v3", true), start_on(ann, "v3")] {
@@ -49,7 +49,7 @@ test "a held model suspends hosts, and still counts in the empty pool" {
     add_vec(ann)
     expect set_held(ann, "vec", true).status() == 200
     for agent in [cluster.a, cluster.b] {
-      expect agent.put("/agent/report", without_xsave).text_at("status") == "suspended"
+      expect send(agent, without_xsave).text_at("status") == "suspended"
     }
 
     expect ann.get("/models/vec").body
@@ -61,8 +61,8 @@ test "a held model suspends hosts, and still counts in the empty pool" {
     expect refusal.json_at("guests") == "[]" and refusal.json_at("models") == `["vec"]`
 
     for held in [false, true] { expect set_held(ann, "vec", held).status() == 200 }
-    expect ann.post("/hosts/d/admit", "").status() == 409
-    expect ann.post("/hosts/c/admit", "").status() == 200
+    expect admit_host(ann, "d").status() == 409
+    expect admit_host(ann, "c").status() == 200
     expect ann.delete("/hosts/c").status() == 204
   })
 }
@@ -72,14 +72,14 @@ test "a held model's limits count as a guest's do, until it's deleted" {
     ann = cluster.ann
     expect ann.post("/models", aes_and_phys("wide", 46)).status() == 201
     expect set_held(ann, "wide", true).status() == 200
-    expect_refusal(ann.post("/hosts/c/admit", ""), 409, "would_strand_models")
+    expect_refusal(admit_host(ann, "c"), 409, "would_strand_models")
     for refused in [Text(without_phys), catalog.replace("52", "45")] {
       expect_refusal(ann.put("/catalog", refused), 409, "would_strand_models")
     }
 
-    expect cluster.a.put("/agent/report", with_phys(45)).text_at("status") == "suspended"
+    expect send(cluster.a, with_phys(45)).text_at("status") == "suspended"
     expect ann.delete("/models/wide").status() == 204
-    expect ann.post("/hosts/c/admit", "").status() == 200
+    expect admit_host(ann, "c").status() == 200
   })
 }
 
@@ -103,7 +103,7 @@ test "a refusal's code names guests if it has any" {
     _ = add_v3(ann)
     expect set_held(ann, "v3", true).status() == 200
     expect start_on(ann, "v3").status() == 201
-    expect_refusal(ann.post("/hosts/d/admit", ""), 409, "would_strand_guests")
+    expect_refusal(admit_host(ann, "d"), 409, "would_strand_guests")
     refusal = ann.put("/catalog", without_phys)
     expect_refusal(refusal, 409, "would_strand_guests")
     expect refusal.json_at("guests") == `["web"]` and refusal.json_at("models") == `["v3"]`
@@ -146,8 +146,8 @@ test "whatever fails, a hold that was acknowledged is kept, and no weaker host i
     _ = add_v3(ann)
     replies = simulate(() => tasks.map_index(3, i => match i {
       0 => set_held(ann, "v3", true)
-      1 => ann.post("/hosts/d/admit", "")
-      else => cluster.a.put("/agent/report", with_phys(45))
+      1 => admit_host(ann, "d")
+      else => send(cluster.a, with_phys(45))
     }))
 
     is_held = ann.get("/models/v3").json_at("held") == "true"

@@ -2,7 +2,7 @@ import tasks
 import server/scenarios { Peers, anonymous, kill, set_peer, start, wait }
 import ./fake_agent { FakeAgent, agent_peer, collect_report, give_address }
 import ./scenes {
-  add_admitted, add_guest, baseline_features, log_in, report_of, set_up, with_server,
+  add_admitted, add_guest, baseline_features, log_in, report_of, send, set_up, with_server,
 }
 
 with scenarios, Peers = FakeAgent {}
@@ -30,7 +30,7 @@ test "a removed host stops counting, and its key doesn't work for another of tha
     expect baseline_features(ann) == `["sse","aes"]`
 
     expect ann.post("/hosts", `{"name":"b"}`).status() == 201
-    expect agent.put("/agent/report", report_of(1)).status() == 401
+    expect send(agent, report_of(1)).status() == 401
   })
 }
 
@@ -69,7 +69,7 @@ test "a report's JSON is read alike whether it's sent or collected" {
     _ = add_admitted(ann, "a", report_of(0b1001))
     sender = add_admitted(ann, "b", report_of(0b1001))
     for (body, status) in odd_reports {
-      expect sender.put("/agent/report", body).status() == status
+      expect send(sender, body).status() == status
       expect collect_report(ann, "a", body).status() == if status == 400 { 502 } else { status }
       expect ann.get("/hosts/a").json_at("report") == ann.get("/hosts/b").json_at("report")
     }
@@ -109,7 +109,7 @@ test "a slow answer isn't saved after a newer report or a new address" {
       () => {
         wait(2s)
         if sends_report {
-          expect agent.put("/agent/report", report_of(0b1001)).status() == 200
+          expect send(agent, report_of(0b1001)).status() == 200
         } else {
           give_address(ann, "a", peer: "other")
         }
@@ -130,7 +130,7 @@ test "a slow answer doesn't clear a newer rejection" {
       () => collect_report(ann, "a", report_of(0b1001)),
       () => {
         wait(2s)
-        agent.put("/agent/report", report_of(0b0001, max_leaf: 65))
+        send(agent, report_of(0b0001, max_leaf: 65))
       },
     )
 

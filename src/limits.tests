@@ -1,9 +1,7 @@
 // A guest's limits, and what they refuse.
 import server/scenarios
-import ./example_pool {
-  aes_and_phys, catalog, expect_refusal, expect_shortfall, with_cluster, with_phys, without_phys,
-}
-import ./scenes { add_guest, baseline_features }
+import ./example_pool { aes_and_phys, catalog, with_cluster, with_phys, without_phys }
+import ./scenes { add_guest, admit_host, baseline_features, expect_refusal, expect_shortfall, send }
 
 with scenarios
 
@@ -31,7 +29,7 @@ test "a host is refused while a guest has a higher limit" {
   with_cluster(cluster => {
     ann = cluster.ann
     expect ann.post("/guests", aes_and_phys("db", 46)).status() == 201
-    refusal = ann.post("/hosts/c/admit", "")
+    refusal = admit_host(ann, "c")
     expect_refusal(refusal, 409, "would_strand_guests")
     expect refusal.json_at("comparison.stranded_guests")
       == `[{"name":"db","lost_features":[],"lost_count":0,"lost_limits":["phys"]}]`
@@ -39,7 +37,7 @@ test "a host is refused while a guest has a higher limit" {
 
     expect ann.delete("/guests/db").status() == 204
     expect ann.post("/guests", aes_and_phys("db", 36)).status() == 201
-    expect ann.post("/hosts/c/admit", "").status() == 200
+    expect admit_host(ann, "c").status() == 200
   })
 }
 
@@ -54,7 +52,7 @@ test "a catalog or a report can't take a guest's limit away" {
     }
 
     expect ann.put("/catalog", catalog.replace("52", "46")).status() == 200
-    receipt = cluster.a.put("/agent/report", with_phys(45))
+    receipt = send(cluster.a, with_phys(45))
     expect receipt.status() == 200 and receipt.text_at("status") == "suspended"
     expect ann.get("/baseline").int_at("limits.phys") == 46
   })
@@ -64,10 +62,10 @@ test "a host may lower a limit as far as a guest's own, even after another host 
   with_cluster(cluster => {
     expect cluster.ann.post("/guests", aes_and_phys("db", 40)).status() == 201
     for agent in [cluster.a, cluster.b] {
-      expect agent.put("/agent/report", with_phys(40)).text_at("status") == "admitted"
+      expect send(agent, with_phys(40)).text_at("status") == "admitted"
     }
 
-    expect cluster.b.put("/agent/report", with_phys(39)).text_at("status") == "suspended"
+    expect send(cluster.b, with_phys(39)).text_at("status") == "suspended"
   })
 }
 

@@ -5,7 +5,10 @@ import server/access_test { Customer }
 import server/request_search
 import server/scenarios { Peers, Reply, TestClient, anonymous, as_user }
 import ./fake_agent { FakeAgent, collect_report }
-import ./scenes { add_admitted, add_candidate, add_guest, log_in, report_of, set_up, with_server }
+import ./scenes {
+  add_admitted, add_candidate, add_guest, add_operator, admit_host, put_back, report_of, send,
+  set_held, set_up, take_out, with_server,
+}
 
 with scenarios, Peers = FakeAgent {}
 
@@ -58,17 +61,17 @@ fn set_up_pool(name: Str) -> Customer {
   agent = add_admitted(ann, "{name}-new", report_of(0b1111, 0b11))
   _ = add_candidate(ann, "{name}-old", report_of(0b0001, 0b00, 6))
   _ = add_admitted(ann, "{name}-back", report_of(0b1111, 0b11))
-  expect ann.post("/hosts/{name}-back/maintenance", "").status() == 200
-  expect ann.delete("/hosts/{name}-back/maintenance").status() == 200
+  expect take_out(ann, "{name}-back").status() == 200
+  expect put_back(ann, "{name}-back").status() == 200
   absent = add_admitted(ann, "{name}-out", report_of(0b1111, 0b11))
-  expect ann.post("/hosts/{name}-out/maintenance", "").status() == 200
-  expect absent.put("/agent/report", report_of(0b0111, 0b10)).status() == 200
+  expect take_out(ann, "{name}-out").status() == 200
+  expect send(absent, report_of(0b0111, 0b10)).status() == 200
   expect add_guest(ann, "{name}-web", ["sse", "avx2"]).status() == 201
-  expect ann.post("/hosts/{name}-old/admit", "").status() == 409
-  expect ann.delete("/hosts/{name}-out/maintenance").status() == 409
+  expect admit_host(ann, "{name}-old").status() == 409
+  expect put_back(ann, "{name}-out").status() == 409
   model = json.object().put("name", "{name}-v3").put("from_baseline", true).finish()
   expect ann.post("/models", model).status() == 201
-  expect ann.patch("/models/{name}-v3", `{"held":true}`).status() == 200
+  expect set_held(ann, "{name}-v3", true).status() == 200
 
   expect collect_report(ann, "{name}-old", report_of(0b0011)).status() == 200
   (_, former_id) = add_operator(ann, "{name}-former")
@@ -84,13 +87,6 @@ test "no sequence of requests breaks a rule" (seed: request_search.Seed) {
   request_search.run(with_server, seed, set_up_pool)
 }
 
-// Has Ann add an operator with a session of their own, and returns them and their id.
-fn add_operator(ann: TestClient, name: Str) -> (TestClient, Text) {
-  body = json.object().put("name", name).put("password", "{name} password")
-  id = ann.post("/operators", body.put("current_password", "ann password").finish()).text_at("id")
-  (log_in(name), id)
-}
-
 // Operators share everything, so this only lists who is refused. Its requests show the access test
 // how to make each route work.
 fn set_up_callers(name: Str) -> Customer {
@@ -104,8 +100,8 @@ fn set_up_callers(name: Str) -> Customer {
 
   agent = add_admitted(operator, "{name}-new", report_of(0b1111))
   revoked = add_candidate(operator, "{name}-old", report_of(0b0011))
-  expect operator.post("/hosts/{name}-new/maintenance", "").status() == 200
-  expect operator.delete("/hosts/{name}-new/maintenance").status() == 200
+  expect take_out(operator, "{name}-new").status() == 200
+  expect put_back(operator, "{name}-new").status() == 200
   expect operator.delete("/hosts/{name}-old/key").status() == 204
   _ = add_candidate(operator, "{name}-gone", report_of(0))
   expect operator.delete("/hosts/{name}-gone").status() == 204
@@ -147,8 +143,8 @@ test "each route refuses those who may not call it" {
 fn conflicting_request(operator: TestClient, agent: TestClient, i: Int) -> Reply {
   match i {
     0 => add_guest(operator, "web", ["aes"])
-    1 => operator.post("/hosts/b/admit", "")
-    else => agent.put("/agent/report", report_of(0b0001))
+    1 => admit_host(operator, "b")
+    else => send(agent, report_of(0b0001))
   }
 }
 

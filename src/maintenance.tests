@@ -1,9 +1,12 @@
 // Taking a host out for maintenance, and putting it back.
 import tasks
 import server/scenarios { Peers, Reply, TestClient, power_loss, start }
-import ./example_pool { add_vec, catalog, expect_refusal, set_held, without_phys }
+import ./example_pool { add_vec, catalog, without_phys }
 import ./fake_agent { FakeAgent, collect_report, give_address }
-import ./scenes { add_admitted, add_candidate, add_guest, log_in, with_server }
+import ./scenes {
+  add_admitted, add_candidate, add_guest, admit_host, expect_outdated, expect_refusal,
+  expect_status, log_in, put_back, send, set_held, status_of, take_out, with_server,
+}
 
 const usual = `{"leaves":{"1.ecx":"0x16000000","7.0.ebx":"0x20"},"limits":{"max_leaf":13}}`
 const older = `{"leaves":{"1.ecx":"0x12000000","7.0.ebx":"0x20"},"limits":{"max_leaf":11}}`
@@ -30,16 +33,6 @@ fn with_cluster(scene: fn(Cluster)) {
   })
 }
 
-fn take_out(caller: TestClient, host: Str) -> Reply { caller.post("/hosts/{host}/maintenance", "") }
-
-fn put_back(caller: TestClient, host: Str) -> Reply { caller.delete("/hosts/{host}/maintenance") }
-
-fn send(agent: TestClient, report: Str) -> Reply { agent.put("/agent/report", report) }
-
-fn expect_status(reply: Reply, status: Str) {
-  expect reply.status() == 200 and reply.text_at("status") == status
-}
-
 // `features` is JSON.
 fn expect_baseline(operator: TestClient, features: Str, max_leaf: Int) {
   shown = operator.get("/baseline")
@@ -53,13 +46,6 @@ fn expect_kept_out(operator: TestClient, host: Str, code: Str) -> Reply {
   expect_refusal(refusal, 409, code)
   expect operator.get("/hosts").body == before
   refusal
-}
-
-fn expect_outdated(operator: TestClient, host: Str) {
-  _ = expect_kept_out(operator, host, "report_outdated")
-  for page in ["comparison", "comparison.csv"] {
-    expect_refusal(operator.get("/hosts/{host}/{page}"), 409, "report_outdated")
-  }
 }
 
 test "a host in maintenance keeps all that it had, but doesn't count, even after a crash" {
@@ -123,8 +109,8 @@ test "a rejected report that shows a loss doesn't end maintenance, but holds up 
     expect send(cluster.a, rejected_loss).status() == 422
     expect_status(ann.get("/hosts/a"), "maintenance")
     expect ann.get("/hosts/a").text_at("rejected.error") == "unknown_leaf"
-    expect_refusal(ann.post("/hosts/a/admit", ""), 409, "in_maintenance")
-    expect_outdated(ann, "a")
+    expect_refusal(admit_host(ann, "a"), 409, "in_maintenance")
+    expect_outdated(ann, "a", put_back)
 
     expect_status(send(cluster.a, usual), "maintenance")
     expect ann.get("/hosts/a").json_at("rejected") == "null"
@@ -142,7 +128,7 @@ test "a report that would strand a guest doesn't end maintenance, whether it's s
     expect_status(reply, "maintenance")
     expect ann.get("/hosts/a").json_at("report") == ann.get("/hosts/old").json_at("report")
     expect_baseline(ann, all_features, 13)
-    expect_refusal(ann.post("/hosts/a/admit", ""), 409, "in_maintenance")
+    expect_refusal(admit_host(ann, "a"), 409, "in_maintenance")
     _ = expect_kept_out(ann, "a", "would_strand_guests")
   })
 }
@@ -160,7 +146,7 @@ test "a host in maintenance blocks no model, and can be compared or removed but 
     comparison = ann.get("/hosts/old/comparison")
     expect comparison.json_at("admissible") == "true"
     expect comparison.json_at("lost_features") == `["xsave","avx","avx2"]`
-    expect_refusal(ann.post("/hosts/old/admit", ""), 409, "in_maintenance")
+    expect_refusal(admit_host(ann, "old"), 409, "in_maintenance")
 
     during = ann.get("/baseline").body
     expect ann.delete("/hosts/old").status() == 204
@@ -237,7 +223,7 @@ test "a host that's behind the catalog has to report again before it's put back"
     if each(true, false) { _ = take_out(ann, "a") }
     expect ann.put("/catalog", catalog).status() == 200
     expect_status(take_out(ann, "a"), "maintenance")
-    expect_outdated(ann, "a")
+    expect_outdated(ann, "a", put_back)
 
     expect_status(send(cluster.a, example_pool.usual), "maintenance")
     expect_status(put_back(ann, "a"), "admitted")
@@ -275,6 +261,6 @@ test "whatever fails, an acknowledged start or end of maintenance is kept, and s
     if is_running { expect_status(ann.get("/hosts/old"), "maintenance") }
     if replies[1].end is :status(200) { expect_status(ann.get("/hosts/old"), "admitted") }
     if replies[2].end is :status(200) { expect_status(ann.get("/hosts/a"), "maintenance") }
-    if replies[3].end is :status(422) { expect ann.get("/hosts/a").text_at("status") != "admitted" }
+    if replies[3].end is :status(422) { expect status_of(ann, "a") != "admitted" }
   })
 }

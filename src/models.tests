@@ -1,9 +1,10 @@
 import tasks
 import server/scenarios
 import ./example_pool {
-  add_v3, add_vec, start_on, aes_and_phys, catalog, expect_refusal, expect_shortfall, usual,
-  with_cluster, without_avx2_leaf, without_phys,
+  add_v3, add_vec, aes_and_phys, catalog, start_on, usual, with_cluster, without_avx2_leaf,
+  without_phys,
 }
+import ./scenes { admit_host, expect_refusal, expect_shortfall, send }
 import ./state { Guest, Host, SavedReport }
 
 with scenarios
@@ -18,7 +19,7 @@ test "a model can be a copy of what's on offer, and stays as it is until it's de
     expect made.json_at("held") == "false" and made.json_at("available") == "true"
     expect_refusal(add_v3(ann), 409, "taken")
 
-    expect ann.post("/hosts/d/admit", "").status() == 200
+    expect admit_host(ann, "d").status() == 200
     expect ann.get("/models").json_at("models")
       == "[{made.body.replace(`"available":true`, `"available":false`)}]"
 
@@ -160,11 +161,11 @@ test "a model is blocked by each admitted host that lacks a feature, a prerequis
     add_vec(ann)
     expect ann.get("/models/v3").json_at("blocked_by") == "[]"
 
-    for host in ["d", "c"] { expect ann.post("/hosts/{host}/admit", "").status() == 200 }
+    for host in ["d", "c"] { expect admit_host(ann, "{host}").status() == 200 }
     expect ann.get("/models/v3").json_at("blocked_by") == `["c","d"]`
     expect ann.get("/models/vec").json_at("blocked_by") == `["d"]`
 
-    expect cluster.a.put("/agent/report", usual.replace("13", "6")).status() == 200
+    expect send(cluster.a, usual.replace("13", "6")).status() == 200
     expect ann.get("/models/vec").json_at("blocked_by") == `["a","d"]`
   })
 }

@@ -1,8 +1,8 @@
 // What happens when a new catalog gives a feature's name to another bit.
 import server/scenarios { TestClient }
-import ./example_pool { add_vec, expect_refusal, set_held }
+import ./example_pool { add_vec }
 import ./readme_pool { Pair, catalog, usual, with_pair }
-import ./scenes { add_guest }
+import ./scenes { add_guest, expect_refusal, send, set_held }
 
 with scenarios
 
@@ -11,7 +11,7 @@ const with_avx2_at_4 = catalog.replace(`"avx2": 5`, `"avx2": 4`)
 // The hosts have bits 4 and 5, and the catalog calls the wrong one avx2.
 fn make_mistake(pair: Pair) {
   for agent in [pair.a, pair.b] {
-    expect agent.put("/agent/report", usual.replace("0x20", "0x30")).status() == 200
+    expect send(agent, usual.replace("0x20", "0x30")).status() == 200
   }
 
   expect pair.ann.put("/catalog", with_avx2_at_4).status() == 200

@@ -1,21 +1,14 @@
 import json
 import tasks
 import server/scenarios { TestClient, anonymous }
-import ./scenes { add_host, report_of, set_up, with_server }
+import ./scenes { add_host, add_operator, report_of, send, set_up, with_server }
 
 with scenarios
-
-// Returns Bo, logged in, and Bo's id.
-fn add_bo(ann: TestClient) -> (TestClient, Text) {
-  body = `{"name":"bo","password":"bo password","current_password":"ann password"}`
-  id = ann.post("/operators", body).text_at("id")
-  (scenes.log_in("bo"), id)
-}
 
 test "a removed operator loses access, but the agents that they set up keep theirs" {
   with_server(() => {
     ann = set_up()
-    (bo, bo_id) = add_bo(ann)
+    (bo, bo_id) = add_operator(ann, "bo")
     agent = add_host(bo, "a")
     expect ann.get("/operators").int_at("operators.size") == 2
     expect bo.delete("/operators/{bo_id}").text_at("error") == "own_account"
@@ -23,7 +16,7 @@ test "a removed operator loses access, but the agents that they set up keep thei
     expect ann.delete("/operators/{bo_id}").status() == 204
     expect ann.delete("/operators/{bo_id}").status() == 404
     expect bo.get("/baseline").status() == 401
-    expect agent.put("/agent/report", report_of(1)).status() == 200
+    expect send(agent, report_of(1)).status() == 200
   })
 }
 
@@ -79,7 +72,7 @@ test "when two operators remove each other, one remains" {
   with_server(() => {
     ann = set_up()
     ann_id = ann.get("/operators").text_at("operators.0.id")
-    (bo, bo_id) = add_bo(ann)
+    (bo, bo_id) = add_operator(ann, "bo")
     _ = simulate(
       only: [],
       () => tasks.all(

@@ -1,9 +1,12 @@
 // What happens when a host's report and the catalog no longer fit each other.
 import tasks
-import server/scenarios { Peers, Reply, TestClient, power_loss, start, wait }
+import server/scenarios { Peers, TestClient, power_loss, start, wait }
 import ./fake_agent { FakeAgent, collect_report }
 import ./readme_pool { catalog, usual }
-import ./scenes { add_admitted, add_candidate, add_guest, add_host, log_in, with_server }
+import ./scenes {
+  add_admitted, add_candidate, add_guest, add_host, admit_host, expect_outdated, log_in, send,
+  status_of, with_server,
+}
 
 const without_aes = usual.replace("0x16000000", "0x14000000")
 const with_phys = usual.replace(`"limits":{`, `"limits":{"phys":46,`)
@@ -32,21 +35,6 @@ fn with_cluster(scene: fn(Cluster)) {
 fn add_phys(operator: TestClient) {
   wider = catalog.replace(`"limits": {`, `"limits": {"phys": {}, `)
   expect operator.put("/catalog", wider).status() == 200
-}
-
-fn send(agent: TestClient, report: Str) -> Reply { agent.put("/agent/report", report) }
-
-fn expect_outdated(operator: TestClient, host: Str) {
-  before = operator.get("/hosts").body
-  for reply in [
-    operator.post("/hosts/{host}/admit", ""),
-    operator.get("/hosts/{host}/comparison"),
-    operator.get("/hosts/{host}/comparison.csv"),
-  ] {
-    expect reply.status() == 409 and reply.text_at("error") == "report_outdated"
-  }
-
-  expect operator.get("/hosts").body == before
 }
 
 test "a host that loses a feature is suspended, though its report is rejected" {
@@ -82,7 +70,7 @@ test "a host that's only behind the catalog stays admitted, and an accepted repo
     add_phys(ann)
     expect send(cluster.a, without_aes).status() == 422
     expect send(cluster.b, usual).status() == 422
-    expect ann.get("/hosts/b").text_at("status") == "admitted"
+    expect status_of(ann, "b") == "admitted"
     expect ann.get("/hosts/b").text_at("rejected.error") == "missing_limit"
 
     expect send(cluster.b, with_phys).status() == 200
@@ -97,11 +85,11 @@ test "a rejected report with a lower limit suspends its host, though no guest wo
     lower = usual.replace("13", "11")
     reply = send(cluster.a, with_leaf(lower, "zz"))
     expect reply.status() == 422 and reply.text_at("error") == "unknown_leaf"
-    expect ann.get("/hosts/a").text_at("status") == "suspended"
-    expect_outdated(ann, "a")
+    expect status_of(ann, "a") == "suspended"
+    expect_outdated(ann, "a", admit_host)
 
     expect send(cluster.a, lower).body == `{"host":"a","status":"suspended"}`
-    expect ann.post("/hosts/a/admit", "").status() == 200
+    expect admit_host(ann, "a").status() == 200
     expect ann.get("/baseline").int_at("limits.max_leaf") == 11
   })
 }
@@ -127,10 +115,10 @@ test "a host that last reported before a limit was configured has to report agai
     expect send(cluster.a, without_aes).status() == 422
     expect send(cluster.b, with_phys).status() == 200
 
-    expect_outdated(ann, "c")
+    expect_outdated(ann, "c", admit_host)
     expect ann.get("/baseline").int_at("limits.phys") == 46
     expect send(cluster.c, with_phys).status() == 200
-    expect ann.post("/hosts/c/admit", "").status() == 200
+    expect admit_host(ann, "c").status() == 200
   })
 }
 
@@ -139,11 +127,11 @@ test "an outdated report counts before guests do, but not for a host that's admi
     ann = cluster.ann
     expect send(cluster.c, without_aes).status() == 200
     add_phys(ann)
-    expect_outdated(ann, "c")
+    expect_outdated(ann, "c", admit_host)
 
     expect send(cluster.b, usual).status() == 422
     admitted = ann.get("/hosts/b").body
-    expect ann.post("/hosts/b/admit", "").status() == 200
+    expect admit_host(ann, "b").status() == 200
     for page in ["comparison", "comparison.csv"] {
       expect ann.get("/hosts/b/{page}").status() == 200
     }
@@ -151,7 +139,7 @@ test "an outdated report counts before guests do, but not for a host that's admi
     expect ann.get("/hosts/b").body == admitted
 
     expect send(add_host(ann, "d"), usual).status() == 422
-    expect ann.post("/hosts/d/admit", "").text_at("error") == "no_report"
+    expect admit_host(ann, "d").text_at("error") == "no_report"
   })
 }
 

@@ -1,15 +1,11 @@
 import tasks
-import server/scenarios { TestClient }
+import server/scenarios
 import ./scenes {
-  add_admitted, add_candidate, add_guest, baseline_features, report_of, sample_catalog, set_up,
-  with_server,
+  add_admitted, add_candidate, add_guest, admit_host, baseline_features, report_of, sample_catalog,
+  send, set_up, status_of, with_server,
 }
 
 with scenarios
-
-fn status_of(operator: TestClient, host: Str) -> Text {
-  operator.get("/hosts/{host}").text_at("status")
-}
 
 test "a host is refused while a guest uses a feature that it would remove" {
   with_server(() => {
@@ -25,12 +21,12 @@ test "a host is refused while a guest uses a feature that it would remove" {
       "b",
       each(report_of(0b1111, 0b10), report_of(0b1101, 0b11), report_of(0b1111, 0b11, 6)),
     )
-    refusal = ann.post("/hosts/b/admit", "")
+    refusal = admit_host(ann, "b")
     expect refusal.status() == 409 and refusal.text_at("error") == "would_strand_guests"
     expect status_of(ann, "b") == "candidate" and ann.get("/baseline").body == before
 
     expect ann.delete("/guests/web").status() == 204
-    expect ann.post("/hosts/b/admit", "").status() == 200
+    expect admit_host(ann, "b").status() == 200
   })
 }
 
@@ -51,14 +47,14 @@ test "an admitted host that loses a feature in use is suspended, until it's admi
     agent = add_admitted(ann, "b", report_of(0b1111))
     expect add_guest(ann, "web", ["avx"]).status() == 201
 
-    expect agent.put("/agent/report", report_of(0b0111)).text_at("status") == "admitted"
-    expect agent.put("/agent/report", report_of(0b0101)).text_at("status") == "suspended"
+    expect send(agent, report_of(0b0111)).text_at("status") == "admitted"
+    expect send(agent, report_of(0b0101)).text_at("status") == "suspended"
     expect ann.get("/hosts/b").text_at("report.leaves.basic") == "0x00000005"
     expect baseline_features(ann) == `["sse","xsave","avx","aes"]`
-    expect ann.post("/hosts/b/admit", "").status() == 409
+    expect admit_host(ann, "b").status() == 409
 
-    expect agent.put("/agent/report", report_of(0b0111)).text_at("status") == "suspended"
-    expect ann.post("/hosts/b/admit", "").status() == 200
+    expect send(agent, report_of(0b0111)).text_at("status") == "suspended"
+    expect admit_host(ann, "b").status() == 200
     expect status_of(ann, "b") == "admitted"
   })
 }
@@ -68,9 +64,9 @@ test "guests still count when suspension has emptied the pool" {
     ann = set_up()
     agent = add_admitted(ann, "a", report_of(0b1001))
     expect add_guest(ann, "web", ["aes"]).status() == 201
-    expect agent.put("/agent/report", report_of(0b0001)).text_at("status") == "suspended"
+    expect send(agent, report_of(0b0001)).text_at("status") == "suspended"
 
-    expect ann.post("/hosts/a/admit", "").status() == 409
+    expect admit_host(ann, "a").status() == 409
     expect ann.put("/catalog", sample_catalog.replace("64", "65")).status() == 200
     _ = add_admitted(ann, "b", report_of(0b1000))
   })
@@ -117,11 +113,7 @@ test "when a guest starts as a weaker host joins, exactly one of them succeeds" 
     _ = add_admitted(ann, "a", report_of(0b1001))
     _ = add_candidate(ann, "b", report_of(0b0001))
     statuses = simulate(only: [], () => tasks.map_index(2, i => {
-      if i == 0 {
-        add_guest(ann, "web", ["aes"]).status()
-      } else {
-        ann.post("/hosts/b/admit", "").status()
-      }
+      if i == 0 { add_guest(ann, "web", ["aes"]).status() } else { admit_host(ann, "b").status() }
     }))
 
     expect statuses == [201, 409] or statuses == [409, 200]

@@ -1,10 +1,9 @@
 // What happens to a report that has a field which the service doesn't know.
 import json
 import server/scenarios { Peers, Reply, power_loss, start }
-import ./example_pool { expect_refusal }
 import ./fake_agent { FakeAgent, collect_report }
 import ./readme_pool { usual, with_pair }
-import ./scenes { add_guest }
+import ./scenes { add_guest, admit_host, expect_refusal, send }
 
 with scenarios, Peers = FakeAgent {}
 
@@ -29,7 +28,7 @@ test "a host that loses a feature is suspended, though its report has an unknown
     expect add_guest(ann, "web", ["avx2"]).status() == 201
     saved = ann.get("/hosts/a").json_at("report")
     report = with_member(weakened, `"model":"x"`)
-    expect_unknown(pair.a.put("/agent/report", report), "model")
+    expect_unknown(send(pair.a, report), "model")
 
     host = ann.get("/hosts/a")
     expect_rejected(host, "suspended", "model")
@@ -38,7 +37,7 @@ test "a host that loses a feature is suspended, though its report has an unknown
     power_loss()
     start([])
     expect ann.get("/hosts/a").body == host.body
-    expect_refusal(ann.post("/hosts/a/admit", ""), 409, "report_outdated")
+    expect_refusal(admit_host(ann, "a"), 409, "report_outdated")
 
     expect_unknown(collect_report(ann, "b", report), "model")
     expect_rejected(ann.get("/hosts/b"), "suspended", "model")
@@ -49,11 +48,11 @@ test "an unknown field counts before an unknown leaf, and suspends no host that 
   with_pair(pair => {
     report = with_member(usual, `"agent":{"version":[2,1]}`)
     for body in [report, report.replace(`"leaves":{`, `"leaves":{"zz":"0x1",`)] {
-      expect_unknown(pair.a.put("/agent/report", body), "agent")
+      expect_unknown(send(pair.a, body), "agent")
       expect_rejected(pair.ann.get("/hosts/a"), "admitted", "agent")
     }
 
-    expect pair.a.put("/agent/report", usual).status() == 200
+    expect send(pair.a, usual).status() == 200
     expect pair.ann.get("/hosts/a").json_at("rejected") == "null"
   })
 }
@@ -61,10 +60,10 @@ test "an unknown field counts before an unknown leaf, and suspends no host that 
 test "an unknown field is found among spaces, and a known one may be escaped" {
   with_pair(pair => {
     escaped = usual.replace("leaves", `le\u0061ves`)
-    expect pair.a.put("/agent/report", escaped).status() == 200
+    expect send(pair.a, escaped).status() == 200
 
     report = " \n{with_member(escaped, `"model" : "x"`)}"
-    expect_unknown(pair.a.put("/agent/report", report), "model")
+    expect_unknown(send(pair.a, report), "model")
     expect_unknown(collect_report(pair.ann, "b", report), "model")
   })
 }
@@ -72,7 +71,7 @@ test "an unknown field is found among spaces, and a known one may be escaped" {
 test "only a collected report may start with a byte-order mark, with an unknown field or without" {
   with_pair(pair => {
     (report, status) = each((usual, 200), (with_member(usual, `"model":"x"`), 422))
-    expect pair.a.put("/agent/report", "\u{feff}{report}").status() == 400
+    expect send(pair.a, "\u{feff}{report}").status() == 400
     expect collect_report(pair.ann, "b", "\u{feff}{report}").status() == status
   })
 }
@@ -88,7 +87,7 @@ test "a report that's malformed in another way too changes nothing" {
       `{"leaves":{},"limits":null,"model":"x"}`,
     )
 
-    expect pair.a.put("/agent/report", body).status() == 400
+    expect send(pair.a, body).status() == 400
     expect collect_report(pair.ann, "a", body).status() == 502
     host = pair.ann.get("/hosts/a")
     expect host.text_at("status") == "admitted" and host.json_at("rejected") == "null"
@@ -130,11 +129,7 @@ data Extra { name: Text, value: Value, comes_first: Bool }
 fn expect_judged_by_its_leaves(report: Str, names: [Text], is_collected: Bool, shows_loss: Bool) {
   with_pair(pair => {
     saved = pair.ann.get("/hosts/a").json_at("report")
-    reply = if is_collected {
-      collect_report(pair.ann, "a", report)
-    } else {
-      pair.a.put("/agent/report", report)
-    }
+    reply = if is_collected { collect_report(pair.ann, "a", report) } else { send(pair.a, report) }
 
     host = pair.ann.get("/hosts/a")
     expect host.text_at("status") == if shows_loss { "suspended" } else { "admitted" }
