@@ -2,15 +2,15 @@
 import tasks
 import server/scenarios { power_loss, start }
 import ./example_pool {
-  add_v3, add_vec, aes_and_phys, catalog, start_on, with_cluster, with_phys, without_avx2_leaf,
-  without_phys, without_xsave,
+  add_v3, add_vec, aes_and_phys, catalog, phys_catalog, start_on, with_phys, with_phys_cluster,
+  without_avx2_leaf, without_xsave,
 }
 import ./scenes { add_candidate, admit_host, expect_refusal, expect_shortfall, send, set_held }
 
 with scenarios
 
 test "a held model refuses a host, until it's released" {
-  with_cluster(cluster => {
+  with_phys_cluster(cluster => {
     ann = cluster.ann
     _ = add_v3(ann)
     expect set_held(ann, "v3", true).json_at("held") == "true"
@@ -44,12 +44,13 @@ test "a held model refuses a host, until it's released" {
 }
 
 test "a held model suspends hosts, and still counts in the empty pool" {
-  with_cluster(cluster => {
+  with_phys_cluster(cluster => {
     ann = cluster.ann
     add_vec(ann)
     expect set_held(ann, "vec", true).status() == 200
-    for agent in [cluster.a, cluster.b] {
-      expect send(agent, without_xsave).text_at("status") == "suspended"
+    for host in ["a", "b"] {
+      expect send(cluster.agents[host], without_xsave(with_phys(46))).text_at("status")
+        == "suspended"
     }
 
     expect ann.get("/models/vec").body
@@ -68,23 +69,23 @@ test "a held model suspends hosts, and still counts in the empty pool" {
 }
 
 test "a held model's limits count as a guest's do, until it's deleted" {
-  with_cluster(cluster => {
+  with_phys_cluster(cluster => {
     ann = cluster.ann
     expect ann.post("/models", aes_and_phys("wide", 46)).status() == 201
     expect set_held(ann, "wide", true).status() == 200
     expect_refusal(admit_host(ann, "c"), 409, "would_strand_models")
-    for refused in [Text(without_phys), catalog.replace("52", "45")] {
+    for refused in [Text(catalog), phys_catalog.replace("52", "45")] {
       expect_refusal(ann.put("/catalog", refused), 409, "would_strand_models")
     }
 
-    expect send(cluster.a, with_phys(45)).text_at("status") == "suspended"
+    expect send(cluster.agents["a"], with_phys(45)).text_at("status") == "suspended"
     expect ann.delete("/models/wide").status() == 204
     expect admit_host(ann, "c").status() == 200
   })
 }
 
 test "an empty pool can't hold what no host could report" {
-  with_cluster(cluster => {
+  with_phys_cluster(cluster => {
     ann = cluster.ann
     for host in ["a", "b"] { expect ann.delete("/hosts/{host}").status() == 204 }
     for bits in [52, 53] {
@@ -98,20 +99,20 @@ test "an empty pool can't hold what no host could report" {
 }
 
 test "a refusal's code names guests if it has any" {
-  with_cluster(cluster => {
+  with_phys_cluster(cluster => {
     ann = cluster.ann
     _ = add_v3(ann)
     expect set_held(ann, "v3", true).status() == 200
     expect start_on(ann, "v3").status() == 201
     expect_refusal(admit_host(ann, "d"), 409, "would_strand_guests")
-    refusal = ann.put("/catalog", without_phys)
+    refusal = ann.put("/catalog", catalog)
     expect_refusal(refusal, 409, "would_strand_guests")
     expect refusal.json_at("guests") == `["web"]` and refusal.json_at("models") == `["v3"]`
   })
 }
 
 test "the sheet lists the stranded models after the guests, with every limit that's too low" {
-  with_cluster(cluster => {
+  with_phys_cluster(cluster => {
     ann = cluster.ann
     _ = add_v3(ann)
     add_vec(ann)
@@ -124,7 +125,7 @@ test "the sheet lists the stranded models after the guests, with every limit tha
 }
 
 test "only `held` can be changed, and only for a model that exists" {
-  with_cluster(cluster => {
+  with_phys_cluster(cluster => {
     ann = cluster.ann
     add_vec(ann)
     expect set_held(ann, "zz", true).status() == 404
@@ -141,13 +142,13 @@ test "only `held` can be changed, and only for a model that exists" {
 
 test "whatever fails, a hold that was acknowledged is kept, and no weaker host is in the pool" {
   set_time_limit(2m)
-  with_cluster(cluster => {
+  with_phys_cluster(cluster => {
     ann = cluster.ann
     _ = add_v3(ann)
     replies = simulate(() => tasks.map_index(3, i => match i {
       0 => set_held(ann, "v3", true)
       1 => admit_host(ann, "d")
-      else => send(cluster.a, with_phys(45))
+      else => send(cluster.agents["a"], with_phys(45))
     }))
 
     is_held = ann.get("/models/v3").json_at("held") == "true"

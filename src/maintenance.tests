@@ -1,35 +1,27 @@
 // Taking a host out for maintenance, and putting it back.
 import tasks
 import server/scenarios { Peers, Reply, TestClient, power_loss, start }
-import ./example_pool { add_vec, catalog, without_phys }
+import ./example_pool { Cluster, add_vec, phys_catalog, usual, with_pair, with_phys, without_xsave }
 import ./fake_agent { FakeAgent, collect_report, give_address }
 import ./scenes {
-  add_admitted, add_candidate, add_guest, admit_host, expect_outdated, expect_refusal,
-  expect_status, log_in, put_back, send, set_held, status_of, take_out, with_server,
+  add_guest, admit_host, expect_outdated, expect_refusal, expect_status, put_back, send, set_held,
+  status_of, take_out,
 }
 
-const usual = `{"leaves":{"1.ecx":"0x16000000","7.0.ebx":"0x20"},"limits":{"max_leaf":13}}`
-const older = `{"leaves":{"1.ecx":"0x12000000","7.0.ebx":"0x20"},"limits":{"max_leaf":11}}`
+const older = without_xsave(usual).replace("13", "11")
 const rejected_loss = `{"leaves":{"1.ecx":"0x0","zz":"0x1"},"limits":{"max_leaf":13}}`
 
 const all_features = `["aes","xsave","avx","avx2"]`
 
 with scenarios, Peers = FakeAgent {}
 
-// An operator, and the agents of two of the hosts.
-data Cluster { ann: TestClient, a: TestClient, old_agent: TestClient }
-
-// Under README.md's catalog, a, b and old are admitted, and c is a candidate. Only old lacks xsave.
-fn with_cluster(scene: fn(Cluster)) {
-  with_server(() => {
-    ann = log_in()
-    expect ann.put("/catalog", without_phys).status() == 200
-    a = add_admitted(ann, "a", usual)
-    _ = add_admitted(ann, "b", usual)
-    old_agent = add_admitted(ann, "old", older)
-    _ = add_candidate(ann, "c", usual)
-    expect_baseline(ann, `["aes"]`, 11)
-    scene(Cluster { ann, a, old_agent })
+// Hosts a, b and old are admitted, and c is a candidate. Only old lacks xsave.
+fn with_old_host(scene: fn(Cluster)) {
+  with_pair(cluster => {
+    cluster.add_admitted("old", older)
+    cluster.add_candidate("c", usual)
+    expect_baseline(cluster.ann, `["aes"]`, 11)
+    scene(cluster)
   })
 }
 
@@ -49,7 +41,7 @@ fn expect_kept_out(operator: TestClient, host: Str, code: Str) -> Reply {
 }
 
 test "a host in maintenance keeps all that it had, but doesn't count, even after a crash" {
-  with_cluster(cluster => {
+  with_old_host(cluster => {
     ann = cluster.ann
     give_address(ann, "old")
     admitted = ann.get("/hosts/old").body
@@ -74,7 +66,7 @@ test "a host in maintenance keeps all that it had, but doesn't count, even after
 }
 
 test "the last admitted host can't be taken out while a guest runs" {
-  with_cluster(cluster => {
+  with_old_host(cluster => {
     ann = cluster.ann
     expect add_guest(ann, "web", ["aes"]).status() == 201
     for host in ["a", "b", "b"] { expect_status(take_out(ann, host), "maintenance") }
@@ -92,10 +84,10 @@ test "the last admitted host can't be taken out while a guest runs" {
 }
 
 test "a report is saved during maintenance, and counts once the host is back" {
-  with_cluster(cluster => {
+  with_old_host(cluster => {
     ann = cluster.ann
     _ = take_out(ann, "old")
-    expect_status(send(cluster.old_agent, usual), "maintenance")
+    expect_status(send(cluster.agents["old"], usual), "maintenance")
     expect ann.get("/hosts/old").json_at("report") == ann.get("/hosts/a").json_at("report")
     expect_status(put_back(ann, "old"), "admitted")
     expect_baseline(ann, all_features, 13)
@@ -103,27 +95,31 @@ test "a report is saved during maintenance, and counts once the host is back" {
 }
 
 test "a rejected report that shows a loss doesn't end maintenance, but holds up the return" {
-  with_cluster(cluster => {
+  with_old_host(cluster => {
     ann = cluster.ann
     _ = take_out(ann, "a")
-    expect send(cluster.a, rejected_loss).status() == 422
+    expect send(cluster.agents["a"], rejected_loss).status() == 422
     expect_status(ann.get("/hosts/a"), "maintenance")
     expect ann.get("/hosts/a").text_at("rejected.error") == "unknown_leaf"
     expect_refusal(admit_host(ann, "a"), 409, "in_maintenance")
     expect_outdated(ann, "a", put_back)
 
-    expect_status(send(cluster.a, usual), "maintenance")
+    expect_status(send(cluster.agents["a"], usual), "maintenance")
     expect ann.get("/hosts/a").json_at("rejected") == "null"
     expect_status(put_back(ann, "a"), "admitted")
   })
 }
 
 test "a report that would strand a guest doesn't end maintenance, whether it's sent or collected" {
-  with_cluster(cluster => {
+  with_old_host(cluster => {
     ann = cluster.ann
     for host in ["a", "old"] { _ = take_out(ann, host) }
     expect add_guest(ann, "web", ["avx2"]).status() == 201
-    reply = if each(true, false) { send(cluster.a, older) } else { collect_report(ann, "a", older) }
+    reply = if each(true, false) {
+      send(cluster.agents["a"], older)
+    } else {
+      collect_report(ann, "a", older)
+    }
 
     expect_status(reply, "maintenance")
     expect ann.get("/hosts/a").json_at("report") == ann.get("/hosts/old").json_at("report")
@@ -134,7 +130,7 @@ test "a report that would strand a guest doesn't end maintenance, whether it's s
 }
 
 test "a host in maintenance blocks no model, and can be compared or removed but not admitted" {
-  with_cluster(cluster => {
+  with_old_host(cluster => {
     ann = cluster.ann
     add_vec(ann)
     blocked = ann.get("/models/vec")
@@ -155,35 +151,35 @@ test "a host in maintenance blocks no model, and can be compared or removed but 
 }
 
 test "only an admitted host can be taken out, and not by its agent" {
-  with_cluster(cluster => {
+  with_old_host(cluster => {
     ann = cluster.ann
-    expect send(cluster.old_agent, rejected_loss).status() == 422
+    expect send(cluster.agents["old"], rejected_loss).status() == 422
     expect_status(ann.get("/hosts/old"), "suspended")
     before = ann.get("/hosts").body
     for host in ["c", "old"] { expect_refusal(take_out(ann, host), 409, "not_admitted") }
     expect take_out(ann, "zz").status() == 404
-    expect take_out(cluster.a, "a").status() == 401
+    expect take_out(cluster.agents["a"], "a").status() == 401
     expect ann.get("/hosts").body == before
   })
 }
 
 test "only a host in maintenance can be put back, and not by its agent" {
-  with_cluster(cluster => {
+  with_old_host(cluster => {
     ann = cluster.ann
     for host in ["c", "a"] { _ = expect_kept_out(ann, host, "not_in_maintenance") }
     expect put_back(ann, "zz").status() == 404
-    expect send(cluster.old_agent, rejected_loss).status() == 422
-    expect_status(send(cluster.old_agent, older), "suspended")
+    expect send(cluster.agents["old"], rejected_loss).status() == 422
+    expect_status(send(cluster.agents["old"], older), "suspended")
     _ = expect_kept_out(ann, "old", "not_in_maintenance")
 
     _ = take_out(ann, "a")
-    expect put_back(cluster.a, "a").status() == 401
+    expect put_back(cluster.agents["a"], "a").status() == 401
     expect_status(ann.get("/hosts/a"), "maintenance")
   })
 }
 
 test "a host stays out while a guest that started meanwhile needs what it lacks" {
-  with_cluster(cluster => {
+  with_old_host(cluster => {
     ann = cluster.ann
     _ = take_out(ann, "old")
     guest = each(
@@ -202,7 +198,7 @@ test "a host stays out while a guest that started meanwhile needs what it lacks"
 }
 
 test "a host stays out while a held model needs what it lacks, even if the pool is empty" {
-  with_cluster(cluster => {
+  with_old_host(cluster => {
     ann = cluster.ann
     _ = take_out(ann, "old")
     add_vec(ann)
@@ -218,20 +214,20 @@ test "a host stays out while a held model needs what it lacks, even if the pool 
 }
 
 test "a host that's behind the catalog has to report again before it's put back" {
-  with_cluster(cluster => {
+  with_old_host(cluster => {
     ann = cluster.ann
     if each(true, false) { _ = take_out(ann, "a") }
-    expect ann.put("/catalog", catalog).status() == 200
+    expect ann.put("/catalog", phys_catalog).status() == 200
     expect_status(take_out(ann, "a"), "maintenance")
     expect_outdated(ann, "a", put_back)
 
-    expect_status(send(cluster.a, example_pool.usual), "maintenance")
+    expect_status(send(cluster.agents["a"], with_phys(46)), "maintenance")
     expect_status(put_back(ann, "a"), "admitted")
   })
 }
 
 test "when the last two hosts are taken out at once under a guest, exactly one of them stays" {
-  with_cluster(cluster => {
+  with_old_host(cluster => {
     ann = cluster.ann
     _ = take_out(ann, "old")
     expect add_guest(ann, "web", ["aes"]).status() == 201
@@ -246,14 +242,14 @@ test "when the last two hosts are taken out at once under a guest, exactly one o
 
 test "whatever fails, an acknowledged start or end of maintenance is kept, and strands no guest" {
   set_time_limit(2m)
-  with_cluster(cluster => {
+  with_old_host(cluster => {
     ann = cluster.ann
     _ = take_out(ann, "old")
     replies = simulate(() => tasks.map_index(4, i => match i {
       0 => add_guest(ann, "web", ["avx2"])
       1 => put_back(ann, "old")
       2 => take_out(ann, "a")
-      else => send(cluster.a, rejected_loss)
+      else => send(cluster.agents["a"], rejected_loss)
     }))
 
     is_running = ann.get("/guests/web").status() == 200

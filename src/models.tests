@@ -1,8 +1,8 @@
 import tasks
 import server/scenarios
 import ./example_pool {
-  add_v3, add_vec, aes_and_phys, catalog, start_on, usual, with_cluster, without_avx2_leaf,
-  without_phys,
+  add_v3, add_vec, aes_and_phys, catalog, phys_catalog, start_on, with_phys, with_phys_cluster,
+  without_avx2_leaf,
 }
 import ./scenes { admit_host, expect_refusal, expect_shortfall, send }
 import ./state { Guest, Host, SavedReport }
@@ -10,7 +10,7 @@ import ./state { Guest, Host, SavedReport }
 with scenarios
 
 test "a model can be a copy of what's on offer, and stays as it is until it's deleted" {
-  with_cluster(cluster => {
+  with_phys_cluster(cluster => {
     ann = cluster.ann
     made = add_v3(ann)
     expect made.status() == 201
@@ -29,9 +29,9 @@ test "a model can be a copy of what's on offer, and stays as it is until it's de
 }
 
 test "a copy leaves out what no host could report any more, and needs a host" {
-  with_cluster(cluster => {
+  with_phys_cluster(cluster => {
     ann = cluster.ann
-    expect ann.put("/catalog", catalog.replace("255", "6")).status() == 200
+    expect ann.put("/catalog", phys_catalog.replace("255", "6")).status() == 200
     made = add_v3(ann)
     expect made.json_at("features") == `["aes","xsave","avx"]`
     expect made.json_at("limits") == `{"max_leaf":6,"phys":46}`
@@ -54,7 +54,7 @@ const faulty_models: [(Str, Str, Str)] = [
 ]
 
 test "a faulty model is refused with the field at fault" {
-  with_cluster(cluster => {
+  with_phys_cluster(cluster => {
     for (body, code, field) in faulty_models {
       reply = cluster.ann.post("/models", body)
       expect_refusal(reply, 400, code)
@@ -66,7 +66,7 @@ test "a faulty model is refused with the field at fault" {
 }
 
 test "a model keeps its bits while its leaf is out of the catalog" {
-  with_cluster(cluster => {
+  with_phys_cluster(cluster => {
     ann = cluster.ann
     add_vec(ann)
     expect ann.put("/catalog", without_avx2_leaf).status() == 200
@@ -75,14 +75,14 @@ test "a model keeps its bits while its leaf is out of the catalog" {
       and dropped.json_at("available") == "false"
     expect dropped.json_at("blocked_by") == `["a","b"]`
 
-    expect ann.put("/catalog", catalog).status() == 200
+    expect ann.put("/catalog", phys_catalog).status() == 200
     restored = ann.get("/models/vec")
     expect restored.json_at("features") == `["avx2"]` and restored.json_at("available") == "true"
   })
 }
 
 test "there can be 100 models, which may ask for more than is on offer" {
-  with_cluster(cluster => {
+  with_phys_cluster(cluster => {
     for n in 0..100 {
       made = cluster.ann.post("/models", aes_and_phys("m{n}", 52))
       expect made.status() == 201 and made.json_at("available") == "false"
@@ -104,7 +104,7 @@ test "no model is available while the guests' quota is full" {
 }
 
 test "a guest takes its model's features and limits, and keeps the model from being deleted" {
-  with_cluster(cluster => {
+  with_phys_cluster(cluster => {
     ann = cluster.ann
     model = add_v3(ann)
     add_vec(ann)
@@ -122,7 +122,7 @@ test "a guest takes its model's features and limits, and keeps the model from be
 }
 
 test "a guest can't start on a model that's unknown or unavailable, or add to one" {
-  with_cluster(cluster => {
+  with_phys_cluster(cluster => {
     ann = cluster.ann
     _ = add_v3(ann)
     for body in [
@@ -136,13 +136,13 @@ test "a guest can't start on a model that's unknown or unavailable, or add to on
       expect_refusal(start_on(ann, name), 400, "unknown_model")
     }
 
-    expect ann.put("/catalog", without_phys).status() == 200
+    expect ann.put("/catalog", catalog).status() == 200
     expect_shortfall(start_on(ann, "v3"), "[]", `["phys"]`)
   })
 }
 
 test "when a guest starts on a model as it's deleted, exactly one of them succeeds" {
-  with_cluster(cluster => {
+  with_phys_cluster(cluster => {
     ann = cluster.ann
     _ = add_v3(ann)
     statuses = simulate(
@@ -155,7 +155,7 @@ test "when a guest starts on a model as it's deleted, exactly one of them succee
 }
 
 test "a model is blocked by each admitted host that lacks a feature, a prerequisite or a limit" {
-  with_cluster(cluster => {
+  with_phys_cluster(cluster => {
     ann = cluster.ann
     _ = add_v3(ann)
     add_vec(ann)
@@ -165,7 +165,7 @@ test "a model is blocked by each admitted host that lacks a feature, a prerequis
     expect ann.get("/models/v3").json_at("blocked_by") == `["c","d"]`
     expect ann.get("/models/vec").json_at("blocked_by") == `["d"]`
 
-    expect send(cluster.a, usual.replace("13", "6")).status() == 200
+    expect send(cluster.agents["a"], with_phys(46).replace("13", "6")).status() == 200
     expect ann.get("/models/vec").json_at("blocked_by") == `["a","d"]`
   })
 }

@@ -1,7 +1,6 @@
 // What happens when a new catalog gives a feature's name to another bit.
 import server/scenarios { TestClient }
-import ./example_pool { add_vec }
-import ./readme_pool { Pair, catalog, usual, with_pair }
+import ./example_pool { Cluster, add_vec, catalog, usual, with_pair }
 import ./scenes { add_guest, expect_refusal, send, set_held }
 
 with scenarios
@@ -9,12 +8,12 @@ with scenarios
 const with_avx2_at_4 = catalog.replace(`"avx2": 5`, `"avx2": 4`)
 
 // The hosts have bits 4 and 5, and the catalog calls the wrong one avx2.
-fn make_mistake(pair: Pair) {
-  for agent in [pair.a, pair.b] {
-    expect send(agent, usual.replace("0x20", "0x30")).status() == 200
+fn make_mistake(cluster: Cluster) {
+  for host in ["a", "b"] {
+    expect send(cluster.agents[host], usual.replace("0x20", "0x30")).status() == 200
   }
 
-  expect pair.ann.put("/catalog", with_avx2_at_4).status() == 200
+  expect cluster.ann.put("/catalog", with_avx2_at_4).status() == 200
 }
 
 // `features`, `guests` and `models` are JSON.
@@ -28,9 +27,9 @@ fn expect_in_use(operator: TestClient, new_catalog: Str, features: Str, guests: 
 }
 
 test "a feature's bit can't be corrected while a guest or a held model has the old one" {
-  with_pair(pair => {
-    ann = pair.ann
-    make_mistake(pair)
+  with_pair(cluster => {
+    ann = cluster.ann
+    make_mistake(cluster)
     expect add_guest(ann, "web", ["avx2"]).status() == 201
     add_vec(ann)
     expect set_held(ann, "vec", true).status() == 200
@@ -46,8 +45,8 @@ test "a feature's bit can't be corrected while a guest or a held model has the o
 }
 
 test "an unused name can move, a bit can be renamed, and stranding counts before a move" {
-  with_pair(pair => {
-    ann = pair.ann
+  with_pair(cluster => {
+    ann = cluster.ann
     expect add_guest(ann, "web", ["avx2"]).status() == 201
     with_aes_at_1 = catalog.replace(`"aes": 25`, `"aes": 1`)
     expect ann.put("/catalog", with_aes_at_1).status() == 200
@@ -61,9 +60,9 @@ test "an unused name can move, a bit can be renamed, and stranding counts before
 }
 
 test "a name can be moved in two steps, and a guest then keeps the old bit" {
-  with_pair(pair => {
-    ann = pair.ann
-    make_mistake(pair)
+  with_pair(cluster => {
+    ann = cluster.ann
+    make_mistake(cluster)
     expect add_guest(ann, "web", ["avx2"]).status() == 201
     expect ann.put("/catalog", with_avx2_at_4.replace("avx2", "bit4")).status() == 200
     expect ann.put("/catalog", catalog).status() == 200
@@ -72,8 +71,8 @@ test "a name can be moved in two steps, and a guest then keeps the old bit" {
 }
 
 test "a refusal lists just the moved names that are in use, and who has their bits, in order" {
-  with_pair(pair => {
-    ann = pair.ann
+  with_pair(cluster => {
+    ann = cluster.ann
     guests: [(Str, Text)] = [("web", "xsave"), ("mail", "avx"), ("db", "7.0.ebx:5")]
     for (name, feature) in guests { expect add_guest(ann, name, [feature]).status() == 201 }
 

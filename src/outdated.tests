@@ -1,15 +1,9 @@
 // What happens when a host's report and the catalog no longer fit each other.
 import tasks
 import server/scenarios { Peers, TestClient, power_loss, start, wait }
+import ./example_pool { Cluster, catalog, phys_catalog, usual, with_pair, with_phys, without_aes }
 import ./fake_agent { FakeAgent, collect_report }
-import ./readme_pool { catalog, usual }
-import ./scenes {
-  add_admitted, add_candidate, add_guest, add_host, admit_host, expect_outdated, log_in, send,
-  status_of, with_server,
-}
-
-const without_aes = usual.replace("0x16000000", "0x14000000")
-const with_phys = usual.replace(`"limits":{`, `"limits":{"phys":46,`)
+import ./scenes { add_guest, add_host, admit_host, expect_outdated, send, status_of }
 
 fn with_leaf(report: Str, leaf: Str) -> Text {
   report.replace(`"leaves":{`, "\"leaves\":\{\"{leaf}\":\"0x1\",")
@@ -17,36 +11,29 @@ fn with_leaf(report: Str, leaf: Str) -> Text {
 
 with scenarios, Peers = FakeAgent {}
 
-// An operator, and the agents of three hosts.
-data Cluster { ann: TestClient, a: TestClient, b: TestClient, c: TestClient }
-
 // Hosts a and b are admitted, c is a candidate, and a guest uses aes.
-fn with_cluster(scene: fn(Cluster)) {
-  with_server(() => {
-    ann = log_in()
-    expect ann.put("/catalog", catalog).status() == 200
-    (a, b) = (add_admitted(ann, "a", usual), add_admitted(ann, "b", usual))
-    c = add_candidate(ann, "c", usual)
-    expect add_guest(ann, "web", ["aes"]).status() == 201
-    scene(Cluster { ann, a, b, c })
+fn with_aes_guest(scene: fn(Cluster)) {
+  with_pair(cluster => {
+    cluster.add_candidate("c", usual)
+    expect add_guest(cluster.ann, "web", ["aes"]).status() == 201
+    scene(cluster)
   })
 }
 
 fn add_phys(operator: TestClient) {
-  wider = catalog.replace(`"limits": {`, `"limits": {"phys": {}, `)
-  expect operator.put("/catalog", wider).status() == 200
+  expect operator.put("/catalog", phys_catalog).status() == 200
 }
 
 test "a host that loses a feature is suspended, though its report is rejected" {
-  with_cluster(cluster => {
+  with_aes_guest(cluster => {
     ann = cluster.ann
     before = ann.get("/hosts/a")
     add_phys(ann)
     wait(1h)
     reply = if each(true, false) {
-      send(cluster.a, without_aes)
+      send(cluster.agents["a"], without_aes(usual))
     } else {
-      collect_report(ann, "a", without_aes)
+      collect_report(ann, "a", without_aes(usual))
     }
 
     expect reply.status() == 422 and reply.text_at("error") == "missing_limit"
@@ -65,42 +52,42 @@ test "a host that loses a feature is suspended, though its report is rejected" {
 }
 
 test "a host that's only behind the catalog stays admitted, and an accepted report clears it" {
-  with_cluster(cluster => {
+  with_aes_guest(cluster => {
     ann = cluster.ann
     add_phys(ann)
-    expect send(cluster.a, without_aes).status() == 422
-    expect send(cluster.b, usual).status() == 422
+    expect send(cluster.agents["a"], without_aes(usual)).status() == 422
+    expect send(cluster.agents["b"], usual).status() == 422
     expect status_of(ann, "b") == "admitted"
     expect ann.get("/hosts/b").text_at("rejected.error") == "missing_limit"
 
-    expect send(cluster.b, with_phys).status() == 200
+    expect send(cluster.agents["b"], with_phys(46)).status() == 200
     expect ann.get("/hosts/b").json_at("rejected") == "null"
     expect ann.get("/baseline").int_at("limits.phys") == 46
   })
 }
 
 test "a rejected report with a lower limit suspends its host, though no guest would lose anything" {
-  with_cluster(cluster => {
+  with_aes_guest(cluster => {
     ann = cluster.ann
     lower = usual.replace("13", "11")
-    reply = send(cluster.a, with_leaf(lower, "zz"))
+    reply = send(cluster.agents["a"], with_leaf(lower, "zz"))
     expect reply.status() == 422 and reply.text_at("error") == "unknown_leaf"
     expect status_of(ann, "a") == "suspended"
     expect_outdated(ann, "a", admit_host)
 
-    expect send(cluster.a, lower).body == `{"host":"a","status":"suspended"}`
+    expect send(cluster.agents["a"], lower).body == `{"host":"a","status":"suspended"}`
     expect admit_host(ann, "a").status() == 200
     expect ann.get("/baseline").int_at("limits.max_leaf") == 11
   })
 }
 
 test "a malformed report isn't a rejection, and a rejection keeps only the start of a name" {
-  with_cluster(cluster => {
-    expect send(cluster.b, usual.replace("0x16000000", "junk")).status() == 400
+  with_aes_guest(cluster => {
+    expect send(cluster.agents["b"], usual.replace("0x16000000", "junk")).status() == 400
     unchanged = cluster.ann.get("/hosts/b")
     expect unchanged.text_at("status") == "admitted" and unchanged.json_at("rejected") == "null"
 
-    reply = send(cluster.b, with_leaf(usual, "x".repeat(500_000)))
+    reply = send(cluster.agents["b"], with_leaf(usual, "x".repeat(500_000)))
     expect reply.status() == 422 and reply.body.size < 1_000
     host = cluster.ann.get("/hosts/b")
     expect host.text_at("status") == "admitted"
@@ -109,27 +96,27 @@ test "a malformed report isn't a rejection, and a rejection keeps only the start
 }
 
 test "a host that last reported before a limit was configured has to report again" {
-  with_cluster(cluster => {
+  with_aes_guest(cluster => {
     ann = cluster.ann
     add_phys(ann)
-    expect send(cluster.a, without_aes).status() == 422
-    expect send(cluster.b, with_phys).status() == 200
+    expect send(cluster.agents["a"], without_aes(usual)).status() == 422
+    expect send(cluster.agents["b"], with_phys(46)).status() == 200
 
     expect_outdated(ann, "c", admit_host)
     expect ann.get("/baseline").int_at("limits.phys") == 46
-    expect send(cluster.c, with_phys).status() == 200
+    expect send(cluster.agents["c"], with_phys(46)).status() == 200
     expect admit_host(ann, "c").status() == 200
   })
 }
 
 test "an outdated report counts before guests do, but not for a host that's admitted or has none" {
-  with_cluster(cluster => {
+  with_aes_guest(cluster => {
     ann = cluster.ann
-    expect send(cluster.c, without_aes).status() == 200
+    expect send(cluster.agents["c"], without_aes(usual)).status() == 200
     add_phys(ann)
     expect_outdated(ann, "c", admit_host)
 
-    expect send(cluster.b, usual).status() == 422
+    expect send(cluster.agents["b"], usual).status() == 422
     admitted = ann.get("/hosts/b").body
     expect admit_host(ann, "b").status() == 200
     for page in ["comparison", "comparison.csv"] {
@@ -155,10 +142,10 @@ fn with_aes_needing(max_leaf: Int) -> Text {
 }
 
 test "an empty pool refuses a catalog under which even the best host would strand a guest" {
-  with_cluster(cluster => {
+  with_aes_guest(cluster => {
     ann = cluster.ann
-    for agent in [cluster.a, cluster.b] {
-      expect send(agent, without_aes).text_at("status") == "suspended"
+    for host in ["a", "b"] {
+      expect send(cluster.agents[host], without_aes(usual)).text_at("status") == "suspended"
     }
 
     expect_stranding(ann, `{"leaves":{"7.0.ebx":{}},"limits":{"max_leaf":{"max":255}}}`)
@@ -172,7 +159,7 @@ test "an empty pool refuses a catalog under which even the best host would stran
 
 // The pool's hosts reported 13, but none could report that again, and no other host could join.
 test "a pool with hosts refuses a max that's below what a guest needs" {
-  with_cluster(cluster => {
+  with_aes_guest(cluster => {
     expect_stranding(cluster.ann, with_aes_needing(7).replace("255", "6"))
     expect cluster.ann.put("/catalog", with_aes_needing(7).replace("255", "7")).status() == 200
   })
@@ -180,11 +167,14 @@ test "a pool with hosts refuses a max that's below what a guest needs" {
 
 test "whatever fails, a host whose loss was answered with 422 is out of the pool" {
   set_time_limit(2m)
-  with_cluster(cluster => {
+  with_aes_guest(cluster => {
     ann = cluster.ann
     add_phys(ann)
     (reply, _) = simulate(
-      () => tasks.all(() => send(cluster.a, without_aes), () => ann.put("/catalog", catalog))
+      () => tasks.all(
+        () => send(cluster.agents["a"], without_aes(usual)),
+        () => ann.put("/catalog", catalog),
+      )
     )
 
     // The report is rejected or accepted, depending on which catalog it meets.

@@ -32,10 +32,10 @@ pub const sample_catalog = """
   }
   """
 
-// Returns an operator who has configured the sample catalog.
-pub fn set_up() -> TestClient {
+// Returns an operator who has configured this catalog.
+pub fn set_up(catalog: Str = sample_catalog) -> TestClient {
   ann = log_in()
-  expect ann.put("/catalog", sample_catalog).status() == 200
+  expect ann.put("/catalog", catalog).status() == 200
   ann
 }
 

@@ -1,8 +1,8 @@
 // What happens to a report that has a field which the service doesn't know.
 import json
 import server/scenarios { Peers, Reply, power_loss, start }
+import ./example_pool { usual, with_pair }
 import ./fake_agent { FakeAgent, collect_report }
-import ./readme_pool { usual, with_pair }
 import ./scenes { add_guest, admit_host, expect_refusal, send }
 
 with scenarios, Peers = FakeAgent {}
@@ -23,12 +23,12 @@ fn expect_rejected(host: Reply, status: Str, field: Str) {
 }
 
 test "a host that loses a feature is suspended, though its report has an unknown field" {
-  with_pair(pair => {
-    ann = pair.ann
+  with_pair(cluster => {
+    ann = cluster.ann
     expect add_guest(ann, "web", ["avx2"]).status() == 201
     saved = ann.get("/hosts/a").json_at("report")
     report = with_member(weakened, `"model":"x"`)
-    expect_unknown(send(pair.a, report), "model")
+    expect_unknown(send(cluster.agents["a"], report), "model")
 
     host = ann.get("/hosts/a")
     expect_rejected(host, "suspended", "model")
@@ -45,39 +45,39 @@ test "a host that loses a feature is suspended, though its report has an unknown
 }
 
 test "an unknown field counts before an unknown leaf, and suspends no host that has lost nothing" {
-  with_pair(pair => {
+  with_pair(cluster => {
     report = with_member(usual, `"agent":{"version":[2,1]}`)
     for body in [report, report.replace(`"leaves":{`, `"leaves":{"zz":"0x1",`)] {
-      expect_unknown(send(pair.a, body), "agent")
-      expect_rejected(pair.ann.get("/hosts/a"), "admitted", "agent")
+      expect_unknown(send(cluster.agents["a"], body), "agent")
+      expect_rejected(cluster.ann.get("/hosts/a"), "admitted", "agent")
     }
 
-    expect send(pair.a, usual).status() == 200
-    expect pair.ann.get("/hosts/a").json_at("rejected") == "null"
+    expect send(cluster.agents["a"], usual).status() == 200
+    expect cluster.ann.get("/hosts/a").json_at("rejected") == "null"
   })
 }
 
 test "an unknown field is found among spaces, and a known one may be escaped" {
-  with_pair(pair => {
+  with_pair(cluster => {
     escaped = usual.replace("leaves", `le\u0061ves`)
-    expect send(pair.a, escaped).status() == 200
+    expect send(cluster.agents["a"], escaped).status() == 200
 
     report = " \n{with_member(escaped, `"model" : "x"`)}"
-    expect_unknown(send(pair.a, report), "model")
-    expect_unknown(collect_report(pair.ann, "b", report), "model")
+    expect_unknown(send(cluster.agents["a"], report), "model")
+    expect_unknown(collect_report(cluster.ann, "b", report), "model")
   })
 }
 
 test "only a collected report may start with a byte-order mark, with an unknown field or without" {
-  with_pair(pair => {
+  with_pair(cluster => {
     (report, status) = each((usual, 200), (with_member(usual, `"model":"x"`), 422))
-    expect send(pair.a, "\u{feff}{report}").status() == 400
-    expect collect_report(pair.ann, "b", "\u{feff}{report}").status() == status
+    expect send(cluster.agents["a"], "\u{feff}{report}").status() == 400
+    expect collect_report(cluster.ann, "b", "\u{feff}{report}").status() == status
   })
 }
 
 test "a report that's malformed in another way too changes nothing" {
-  with_pair(pair => {
+  with_pair(cluster => {
     body = each(
       with_member(usual.replace("0x16000000", "zz"), `"model":"x"`),
       `{"model":"x"}`,
@@ -87,9 +87,9 @@ test "a report that's malformed in another way too changes nothing" {
       `{"leaves":{},"limits":null,"model":"x"}`,
     )
 
-    expect send(pair.a, body).status() == 400
-    expect collect_report(pair.ann, "a", body).status() == 502
-    host = pair.ann.get("/hosts/a")
+    expect send(cluster.agents["a"], body).status() == 400
+    expect collect_report(cluster.ann, "a", body).status() == 502
+    host = cluster.ann.get("/hosts/a")
     expect host.text_at("status") == "admitted" and host.json_at("rejected") == "null"
   })
 }
@@ -127,11 +127,15 @@ data Extra { name: Text, value: Value, comes_first: Bool }
 
 // Whatever else it has, a report's own leaves and limits decide whether its host stays.
 fn expect_judged_by_its_leaves(report: Str, names: [Text], is_collected: Bool, shows_loss: Bool) {
-  with_pair(pair => {
-    saved = pair.ann.get("/hosts/a").json_at("report")
-    reply = if is_collected { collect_report(pair.ann, "a", report) } else { send(pair.a, report) }
+  with_pair(cluster => {
+    saved = cluster.ann.get("/hosts/a").json_at("report")
+    reply = if is_collected {
+      collect_report(cluster.ann, "a", report)
+    } else {
+      send(cluster.agents["a"], report)
+    }
 
-    host = pair.ann.get("/hosts/a")
+    host = cluster.ann.get("/hosts/a")
     expect host.text_at("status") == if shows_loss { "suspended" } else { "admitted" }
     expect host.json_at("report") == saved
 
