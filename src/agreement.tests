@@ -1,9 +1,10 @@
-// Takes generated steps on the server and on the model, and compares all that an operator can read.
+// Takes generated steps on the server and on the plain model, and compares all that an operator can
+// read.
 import csv
 import json { Json }
 import server/scenarios { Peers, Reply, TestClient, power_loss, start }
 import ./fake_agent { FakeAgent, collect_report }
-import ./model { Level, Model, Number, Processor, Setup, Slot, leaf_of, numbers }
+import ./plain_model { Level, Model, Number, Processor, Setup, Slot, leaf_of, numbers }
 import ./scenes {
   add_host, admit_host, expect_shortfall, log_in, put_back, send, set_held, take_out, with_server,
 }
