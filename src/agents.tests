@@ -1,8 +1,9 @@
 import server/scenarios { anonymous, power_loss, start, wait }
 import server/two_worlds
+import ./example_pool { with_pair }
 import ./scenes {
-  add_admitted, add_candidate, add_guest, add_host, new_agent, report_of, send, set_held, set_up,
-  with_server,
+  add_admitted, add_candidate, add_guest, add_host, expect_refusal, new_agent, report_of, send,
+  set_held, set_up, status_of, with_server,
 }
 
 with scenarios
@@ -62,6 +63,20 @@ test "a report that doesn't fit the catalog is rejected whole" {
     saved = ann.get("/hosts/a").body
     for body in malformed_reports { expect send(agent, body).status() == 400 }
     expect ann.get("/hosts/a").body == saved
+  })
+}
+
+test "an unknown leaf counts before an unknown limit, and that before a missing one" {
+  with_pair(cluster => {
+    report = `{"limits":{"yy":1},"leaves":{"1.ecx":"0x16000000","7.0.ebx":"0x20","zz":"0x1"}}`
+    for_leaf = send(cluster.agents["a"], report)
+    expect_refusal(for_leaf, 422, "unknown_leaf")
+    expect for_leaf.text_at("field") == "leaves.zz"
+
+    for_limit = send(cluster.agents["a"], report.replace(`,"zz":"0x1"`, ""))
+    expect_refusal(for_limit, 422, "unknown_limit")
+    expect for_limit.text_at("field") == "limits.yy"
+    expect status_of(cluster.ann, "a") == "admitted"
   })
 }
 

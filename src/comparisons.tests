@@ -1,4 +1,5 @@
 import server/scenarios
+import ./example_pool { usual, with_pair, without_xsave }
 import ./scenes {
   add_admitted, add_candidate, add_guest, add_host, admit_host, baseline_features,
   lose_many_features, report_of, send, set_up, with_server,
@@ -85,5 +86,13 @@ test "a guest's lost features are all counted, and the first 32 are named" {
     expect shown.int_at("lost_features.size") == 33
     expect shown.int_at("stranded_guests.0.lost_features.size") == 32
     expect shown.int_at("stranded_guests.0.lost_count") == 33
+  })
+}
+
+test "the baseline still lists a leaf that has lost its last feature to a dependency" {
+  with_pair(cluster => {
+    expect send(cluster.agents["a"], without_xsave(usual)).status() == 200
+    expect cluster.ann.get("/baseline").json_at("leaves")
+      == `{"1.ecx":"0x02000000","7.0.ebx":"0x00000000"}`
   })
 }

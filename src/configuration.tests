@@ -1,5 +1,6 @@
 import server/scenarios { kill, start }
-import ./scenes { log_in, set_up, with_server }
+import ./example_pool { usual, with_pair, without_xsave }
+import ./scenes { baseline_features, log_in, send, set_up, with_server }
 
 test "the catalog reads back, can be sent again as it is, and survives a crash" with scenarios {
   with_server(() => {
@@ -77,5 +78,20 @@ test "a request can be 1 MiB" with scenarios {
     ann = log_in()
     expect ann.put("/catalog", `{"leaves":{}}`.pad_end(1 << 20)).status() == 200
     expect ann.put("/catalog", `{"leaves":{}}`.pad_end((1 << 20) + 1)).status() == 413
+  })
+}
+
+test "a catalog that leaves out its dependencies removes them" with scenarios {
+  with_pair(cluster => {
+    ann = cluster.ann
+    expect send(cluster.agents["a"], without_xsave(usual)).status() == 200
+    expect baseline_features(ann) == `["aes"]`
+
+    saved = ann.get("/catalog")
+    rest =
+      json.object().raw("leaves", saved.json_at("leaves")).raw("limits", saved.json_at("limits"))
+    reply = ann.put("/catalog", rest.finish())
+    expect reply.status() == 200 and reply.json_at("dependencies") == "[]"
+    expect baseline_features(ann) == `["aes","avx","avx2"]`
   })
 }

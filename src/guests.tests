@@ -1,4 +1,5 @@
 import server/scenarios
+import ./example_pool { with_pair }
 import ./scenes { add_admitted, add_guest, report_of, set_up, with_server }
 
 with scenarios
@@ -35,5 +36,25 @@ test "running guests are listed in pages, until they stop" {
     expect first.text_at("guests.0.name") == "a" and first.text_at("guests.1.name") == "c"
     second = ann.get("/guests?limit=2&from={first.text_at("next")}")
     expect second.text_at("guests.0.name") == "d" and second.json_at("next") == "null"
+  })
+}
+
+test "a page has 50 guests, unless its limit is another number from 1 to 200" {
+  with_pair(cluster => {
+    ann = cluster.ann
+    for limit in [0, 201] { expect ann.get("/guests?limit={limit}").status() == 400 }
+    for n in 0..=50 {
+      expect add_guest(ann, "g{n.zero_pad(2)}", []).status() == 201
+    }
+
+    first = ann.get("/guests")
+    expect first.int_at("guests.size") == 50
+    for n in 0..50 {
+      expect first.text_at("guests.{n}.name") == "g{n.zero_pad(2)}"
+    }
+
+    second = ann.get("/guests?from={first.text_at("next")}")
+    expect second.int_at("guests.size") == 1 and second.text_at("guests.0.name") == "g50"
+    expect second.json_at("next") == "null"
   })
 }

@@ -110,6 +110,18 @@ test "a rejected report that shows a loss doesn't end maintenance, but holds up 
   })
 }
 
+test "a rejection from before its maintenance holds up a host's return" {
+  with_pair(cluster => {
+    ann = cluster.ann
+    expect send(cluster.agents["a"], usual.replace("}}", `},"model":"x"}`)).status() == 422
+    expect_status(take_out(ann, "a"), "maintenance")
+    expect_outdated(ann, "a", put_back)
+
+    expect_status(send(cluster.agents["a"], usual), "maintenance")
+    expect_status(put_back(ann, "a"), "admitted")
+  })
+}
+
 test "a report that would strand a guest doesn't end maintenance, whether it's sent or collected" {
   with_old_host(cluster => {
     ann = cluster.ann

@@ -1,8 +1,8 @@
 import tasks
 import server/scenarios
 import ./example_pool {
-  add_v3, add_vec, aes_and_phys, catalog, phys_catalog, start_on, with_phys, with_phys_cluster,
-  without_avx2_leaf,
+  add_v3, add_vec, aes_and_phys, catalog, phys_catalog, start_on, with_pair, with_phys,
+  with_phys_cluster, without_avx2_leaf,
 }
 import ./scenes { admit_host, expect_refusal, expect_shortfall, send }
 import ./state { Guest, Host, SavedReport }
@@ -62,6 +62,20 @@ test "a faulty model is refused with the field at fault" {
     }
 
     expect cluster.ann.get("/models").body == `{"models":[]}`
+  })
+}
+
+test "in a new model or guest, a null counts as left out, and so does a false from_baseline" {
+  with_pair(cluster => {
+    ann = cluster.ann
+    model =
+      ann.post("/models", `{"name":"m","features":["aes"],"limits":null,"from_baseline":false}`)
+    web = ann.post("/guests", `{"name":"web","model":"m","features":null,"limits":null}`)
+    db = ann.post("/guests", `{"name":"db","model":null,"features":[]}`)
+    for reply in [model, web, db] { expect reply.status() == 201 }
+    expect model.json_at("features") == `["aes"]` and model.json_at("limits") == `{}`
+    expect web.json_at("features") == `["aes"]` and web.text_at("model") == "m"
+    expect db.json_at("features") == "[]" and db.json_at("model") == "null"
   })
 }
 

@@ -1,7 +1,7 @@
 // What happens when a new catalog gives a feature's name to another bit.
 import server/scenarios { TestClient }
 import ./example_pool { Cluster, add_vec, catalog, usual, with_pair }
-import ./scenes { add_guest, expect_refusal, send, set_held }
+import ./scenes { add_guest, expect_refusal, expect_status, send, set_held }
 
 with scenarios
 
@@ -79,5 +79,15 @@ test "a refusal lists just the moved names that are in use, and who has their bi
     // aes and xsave swap bits, and avx2 goes to the same bit of another leaf.
     leaves = `{"1.ecx":{"features":{"xsave":25,"aes":26,"avx":28,"avx2":5}},"7.0.ebx":{}}`
     expect_in_use(ann, "\{\"leaves\":{leaves}}", `["avx2","xsave"]`, `["db","web"]`, `[]`)
+  })
+}
+
+test "a prerequisite's name can move, and hosts are then judged by its new bit" {
+  with_pair(cluster => {
+    expect add_guest(cluster.ann, "web", ["avx2"]).status() == 201
+    swapped = catalog.replace(`"aes": 25, "xsave": 26`, `"aes": 26, "xsave": 25`)
+    expect cluster.ann.put("/catalog", swapped).status() == 200
+    expect_status(send(cluster.agents["a"], usual.replace("0x16", "0x12")), "admitted")
+    expect_status(send(cluster.agents["b"], usual.replace("0x16", "0x14")), "suspended")
   })
 }

@@ -1,9 +1,10 @@
 // The tallies aren't saved, so these check that answers still follow the rows when a change fails.
 import tasks
 import server/scenarios { kill, set_disk_fault, start }
+import ./example_pool { usual, with_pair, without_aes }
 import ./scenes {
-  add_admitted, add_candidate, add_guest, admit_host, baseline_features, report_of, send, set_held,
-  set_up, status_of, take_out, with_server,
+  add_admitted, add_candidate, add_guest, admit_host, baseline_features, expect_status, report_of,
+  send, set_held, set_up, status_of, take_out, with_server,
 }
 
 with scenarios
@@ -65,5 +66,40 @@ test "the server starts on a full disk, and still knows its pool" {
     set_disk_fault(:full)
     start([])
     expect ann.get("/hosts/b/comparison").body == before
+  })
+}
+
+test "after a crash, a limit counts until the last guest that has it stops" {
+  with_pair(cluster => {
+    ann = cluster.ann
+    for guest in [
+      `{"name":"web","features":[],"limits":{"max_leaf":13}}`,
+      `{"name":"db","features":[],"limits":{"max_leaf":13}}`,
+      `{"name":"mail","features":[],"limits":{"max_leaf":10}}`,
+    ] {
+      expect ann.post("/guests", guest).status() == 201
+    }
+
+    kill()
+    start([])
+    expect ann.delete("/guests/web").status() == 204
+    expect_status(send(cluster.agents["a"], usual.replace("13", "10")), "suspended")
+
+    expect ann.delete("/guests/db").status() == 204
+    expect admit_host(ann, "a").status() == 200
+    expect ann.get("/baseline").int_at("limits.max_leaf") == 10
+  })
+}
+
+test "a host whose report meets a full disk still counts by its old one" {
+  with_pair(cluster => {
+    ann = cluster.ann
+    expect add_guest(ann, "web", ["aes"]).status() == 201
+    before = (ann.get("/hosts/a").body, ann.get("/baseline").body)
+
+    set_disk_fault(:full)
+    expect send(cluster.agents["a"], without_aes(usual)).status() == 507
+    set_disk_fault(:ok)
+    expect (ann.get("/hosts/a").body, ann.get("/baseline").body) == before
   })
 }

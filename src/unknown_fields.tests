@@ -57,6 +57,18 @@ test "an unknown field counts before an unknown leaf, and suspends no host that 
   })
 }
 
+test "a rejection names the first unknown field that was sent" {
+  with_pair(cluster => {
+    ann = cluster.ann
+    report = with_member(usual, `"alpha":2`).replace(`{"leaves"`, `{"zeta":1,"leaves"`)
+    expect_unknown(send(cluster.agents["a"], report), "zeta")
+    expect_unknown(collect_report(ann, "b", report), "zeta")
+    for host in ["a", "b"] {
+      expect_rejected(ann.get("/hosts/{host}"), "admitted", "zeta")
+    }
+  })
+}
+
 test "an unknown field is found among spaces, and a known one may be escaped" {
   with_pair(cluster => {
     escaped = usual.replace("leaves", `le\u0061ves`)
