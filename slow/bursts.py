@@ -7,9 +7,8 @@ import collections, contextlib, json, os, sys, time
 from concurrent.futures import ThreadPoolExecutor
 
 sys.path.append(os.path.join(os.path.dirname(__file__), "..", "test"))
-from large_pool import serving, short_name
+from harness import serving, short_name
 
-PORT = int(os.environ.get("PORT", 18080))
 HOSTS = 1_000
 MAX_SECONDS = 10
 faults = []
@@ -58,12 +57,12 @@ def fill(pool, guests):
     first, *others = add_hosts(pool, HOSTS)
     pool.admit(first)
     for guest in guests:
-        pool.call("POST", "/guests", guest)
+        pool.create("/guests", guest)
     return time_of(lambda: [pool.admit(host) for host in others])
 
 
 def fill_chained(pool):
-    pool.call("POST", "/models", {"name": "all", "features": pool.bits, "limits": pool.each_limit(50)})
+    pool.create("/models", {"name": "all", "features": pool.bits, "limits": pool.each_limit(50)})
     return fill(pool, ({"name": pool.name("g", n), "model": "all"} for n in range(19_000)))
 
 
@@ -73,7 +72,7 @@ def expect_all_suspended(label, pool, report):
 
 
 def one_guest_is_stranded():
-    with serving(PORT) as pool:
+    with serving() as pool:
         usual = {"features": pool.bits[31::32], "limits": pool.each_limit(50)}
         guests = [usual | {"name": pool.name("g", n)} for n in range(19_999)]
         fill(pool, guests + [{"name": "zz", "features": [pool.bits[-2]]}])
@@ -81,13 +80,13 @@ def one_guest_is_stranded():
 
 
 def a_chain_is_lost():
-    with serving(PORT, is_chained=True) as pool:
+    with serving(is_chained=True) as pool:
         fill_chained(pool)
         expect_all_suspended("a chain's start is lost", pool, pool.report(first=0xFFFFFFFE))
 
 
 def hosts_return():
-    with serving(PORT, is_chained=True) as pool:
+    with serving(is_chained=True) as pool:
         took = fill_chained(pool)
         check(took < MAX_SECONDS, f"999 hosts are admitted in turn in {took:.1f} s")
 
@@ -103,16 +102,16 @@ def hosts_return():
 
 def guests_start():
     def time_starts(hosts):
-        with serving(PORT, short_name) as pool:
+        with serving(name=short_name) as pool:
             for host in add_hosts(pool, hosts):
                 pool.admit(host)
             guests = [{"name": f"g{n}", "features": pool.bits[:1]} for n in range(2_000)]
-            return time_of(lambda: [pool.call("POST", "/guests", guest) for guest in guests])
+            return time_of(lambda: [pool.create("/guests", guest) for guest in guests])
 
     alone, among_many = time_starts(1), time_starts(HOSTS)
     check(among_many < 2 * alone, f"2,000 starts take {among_many:.1f} s, and {alone:.1f} s with one host")
 
-    with serving(PORT, is_chained=True) as pool:
+    with serving(is_chained=True) as pool:
         fill_chained(pool)
         starts = [("POST", "/guests", {"name": pool.name("new", n), "model": "all"}) for n in range(900)]
         expect_at_once("guests start", pool, starts, 201)

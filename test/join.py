@@ -3,95 +3,52 @@
 
 It uses the largest catalog, report and guest. slow/full_pool.py also has the most hosts and guests.
 """
-import csv, http.client, http.server, io, json, os, subprocess, threading
-
-PORT = int(os.environ["PORT"])
-PASSWORD = "a long password"
-
-leaves = [f"leaf{n}-".ljust(64, "x") for n in range(64)]
-limits = [f"limit{n}-".ljust(64, "x") for n in range(64)]
-features = [f"feature{n}-".ljust(64, "x") for n in range(64 * 32)]
-
-# The first 1,001 features are one chain, listed in the order that takes longest to remove.
-catalog = {
-    "leaves": {
-        leaf: {"features": {features[at * 32 + bit]: bit for bit in range(32)}}
-        for at, leaf in enumerate(leaves)
-    },
-    "limits": {limit: {} for limit in limits},
-    "dependencies": [
-        {"feature": features[n + 1], "requires": features[n]} for n in reversed(range(1_000))
-    ],
-}
+import csv, http.server, io, json, threading
+from harness import serving
 
 
-def report(first_mask, limit):
-    masks = {leaf: "0xffffffff" for leaf in leaves} | {leaves[0]: first_mask}
-    return {"leaves": masks, "limits": {name: limit for name in limits}}
+def start_agent(report):
+    """Returns the address of an agent that answers with this report."""
+
+    class Agent(http.server.BaseHTTPRequestHandler):
+        def do_GET(self):
+            self.send_response(200)
+            self.end_headers()
+            self.wfile.write(json.dumps(report).encode())
+
+    agent = http.server.HTTPServer(("127.0.0.1", 0), Agent)
+    threading.Thread(target=agent.serve_forever, daemon=True).start()
+    return f"http://127.0.0.1:{agent.server_port}/cpu"
 
 
-class OldAgent(http.server.BaseHTTPRequestHandler):
-    def do_GET(self):
-        self.send_response(200)
-        self.end_headers()
-        self.wfile.write(json.dumps(report("0xfffffffe", 7)).encode())
+with serving() as pool:
+    catalog = pool.largest_catalog()
+    pool.call("PUT", "/catalog", catalog)
+    pool.call("PUT", "/catalog", catalog | {"leaves": catalog["leaves"] | {"extra": {}}}, status=400)
 
+    pool.admit(pool.add_candidate(pool.report(limit=13)))
+    pool.create("/guests", {"name": "web", "features": pool.features})
 
-def call(method, path, body=None, status=200, token=None):
-    headers = {"content-type": "application/json"}
-    if token or session:
-        headers["authorization"] = f"Bearer {token or session}"
-    connection = http.client.HTTPConnection("127.0.0.1", PORT, timeout=60)
-    connection.request(method, path, None if body is None else json.dumps(body), headers)
-    reply = connection.getresponse()
-    text = reply.read().decode("utf-8-sig")
-    assert reply.status == status, (method, path, reply.status, text[:300])
-    return json.loads(text) if text.startswith("{") else text
+    # This host lacks the first feature, which brings the whole chain down.
+    chained, unchained = pool.features[:1_001], pool.features[1_001:]
+    agent_url = start_agent(pool.report(first=0xFFFFFFFE, limit=7))
+    pool.create("/hosts", {"name": "old", "agent_url": agent_url})
+    pool.call("POST", "/hosts/old/collect")
 
+    pool.kill()
+    pool.start()
 
-def start():
-    settings = {"ADMIN_NAME": "ann", "ADMIN_PASSWORD": PASSWORD, "AGENT_HOSTS": "127.0.0.1"}
-    server = subprocess.Popen([os.environ["PROGRAM"]], env=os.environ | settings, stdout=subprocess.PIPE)
-    assert server.stdout.readline(), "the server didn't start"
-    return server
-
-
-agent = http.server.HTTPServer(("127.0.0.1", 0), OldAgent)
-threading.Thread(target=agent.serve_forever, daemon=True).start()
-session = None
-server = start()
-try:
-    session = call("POST", "/login", {"name": "ann", "password": PASSWORD})["token"]
-    call("PUT", "/catalog", catalog)
-    call("PUT", "/catalog", catalog | {"leaves": catalog["leaves"] | {"extra": {}}}, 400)
-
-    call("POST", "/hosts", {"name": "new"}, 201)
-    key = call("POST", "/hosts/new/key", status=201)["key"]
-    call("PUT", "/agent/report", report("0xffffffff", 13), token=key)
-    call("POST", "/hosts/new/admit")
-    call("POST", "/guests", {"name": "web", "features": features}, 201)
-
-    agent_url = f"http://127.0.0.1:{agent.server_port}/cpu"
-    call("POST", "/hosts", {"name": "old", "agent_url": agent_url}, 201)
-    call("POST", "/hosts/old/collect")
-
-    server.kill()
-    server.wait()
-    server = start()
-
-    comparison = call("POST", "/hosts/old/admit", status=409)["comparison"]
-    assert comparison["lost_features"] == features[:1_001]
+    comparison = pool.call_json("POST", "/hosts/old/admit", status=409)["comparison"]
+    assert comparison["lost_features"] == chained
     assert comparison["stranded_guests"][0]["lost_count"] == 1_001
-    rows = csv.DictReader(io.StringIO(call("GET", "/hosts/old/comparison.csv")))
-    assert [row["name"] for row in rows if row["change"] == "lost"] == features[:1_001]
+    sheet = pool.call("GET", "/hosts/old/comparison.csv").decode("utf-8-sig")
+    assert [row["name"] for row in csv.DictReader(io.StringIO(sheet)) if row["change"] == "lost"] == chained
 
-    call("DELETE", "/guests/web", status=204)
-    call("POST", "/hosts/old/admit")
-    baseline = call("GET", "/baseline")
-    assert baseline["features"] == features[1_001:]
-    assert baseline["limits"] == {name: 7 for name in limits}
+    pool.call("DELETE", "/guests/web", status=204)
+    pool.admit("old")
+    baseline = pool.call_json("GET", "/baseline")
+    assert baseline["features"] == unchained
+    assert baseline["limits"] == pool.each_limit(7)
 
-    server.terminate()
-    assert server.wait(30) == 0, "the server didn't stop cleanly"
-finally:
-    server.kill()
+    pool.server.terminate()
+    assert pool.server.wait(30) == 0, "the server didn't stop cleanly"

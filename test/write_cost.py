@@ -5,10 +5,9 @@ Changes are saved one at a time, and any of these may be sent for every host or 
 one went through all the hosts or the guests, or through the dependencies again and again, most
 callers would time out. The hosts and guests are drawn, so that no two are alike.
 """
-import collections, os, random, statistics, time
-from large_pool import serving
+import collections, random, statistics, time
+from harness import PORT, serving
 
-PORT = int(os.environ["PORT"])
 ROUNDS = 15
 MAX_RATIO = 5
 
@@ -28,8 +27,8 @@ def fill(pool, hosts, guests):
     first, *others = pool.keys
     pool.admit(first)
     for n in range(guests):
-        pool.call("POST", "/guests", draw_guest(pool.name("g", n)))
-    pool.call("POST", "/guests", {"name": "zz", "features": [pool.bits[0], pool.bits[-2]]})
+        pool.create("/guests", draw_guest(pool.name("g", n)))
+    pool.create("/guests", {"name": "zz", "features": [pool.bits[0], pool.bits[-2]]})
     for host in others:
         pool.admit(host)
 
