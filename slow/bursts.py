@@ -3,7 +3,7 @@
 
 Run it with the program's path in PROGRAM, and perhaps the names of some cases. It takes a few minutes.
 """
-import collections, contextlib, json, os, sys, time
+import collections, json, os, sys, time
 from concurrent.futures import ThreadPoolExecutor
 
 sys.path.append(os.path.join(os.path.dirname(__file__), "..", "test"))
@@ -30,9 +30,8 @@ def expect_at_once(label, pool, requests, status, containing=b""):
     """Each request is the arguments for `Pool.call`. An operator writes meanwhile."""
 
     def send(request):
-        with contextlib.closing(pool.connect()) as connection:
-            got, text = pool.send(connection, *request)
-            return got, containing in text
+        got, text = pool.send_alone(*request)
+        return got, containing in text
 
     write = ("PATCH", f"/hosts/{next(iter(pool.keys))}", {"agent_url": None})
     began = time.monotonic()

@@ -61,6 +61,11 @@ class Pool:
         reply = connection.getresponse()
         return reply.status, reply.read()
 
+    def send_alone(self, *request):
+        """Sends a request on a connection of its own, so that any thread can."""
+        with contextlib.closing(self.connect()) as connection:
+            return self.send(connection, *request)
+
     def call(self, method, path, body=None, token=None, status=200):
         got, text = self.send(self.connection, method, path, body, token)
         assert got == status, (method, path, got, text[:300])
