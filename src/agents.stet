@@ -8,6 +8,7 @@ import server/members
 import server/saved_state
 import server/verbs { Verbs }
 import ./pool
+import ./refusals
 import ./reports { Report }
 import ./state { database, Host, State, Status }
 
@@ -61,7 +62,7 @@ fn receive_report(
   write_report(request, caller, (state, tx) => {
     name = api_keys.team_of(tx.members, caller) else fail error.forbidden()
     host = pool.record_report(edit state, name, report, tx.now)
-    if host.rejected is some(rejected) { return rejected.reason.to_response(request) }
+    if host.rejected is some(rejected) { return refusals.rejected_report(request, rejected.reason) }
     http.json_of(200, Receipt { host: name, status: host.status })
   })
 }

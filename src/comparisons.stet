@@ -5,6 +5,7 @@ import server/verbs { Verbs }
 import ./catalog { Catalog, Glossary }
 import ./cpu { Cpu, Features, are_too_low, is_difference }
 import ./pool { Outlook }
+import ./refusals
 import ./reports { Mask, Report }
 import ./state { database, State, changes_only_host }
 
@@ -223,7 +224,7 @@ pub fn refusal_of(state: State, outlook: Outlook) -> Response {
   claim result.status == 409
 
   http.json(409, json.encode(Refusal {
-    error: outlook.stranded.refusal_code(),
+    error: refusals.stranding_code(outlook.stranded),
     message: "The baseline would lack what running guests or held models need.",
     comparison: comparison_of(state, outlook),
   }))

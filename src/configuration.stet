@@ -6,7 +6,8 @@ import server/verbs { Verbs }
 import ./catalog { Catalog, Dependency, Glossary, Leaf, Limit }
 import ./names { Name }
 import ./pool
-import ./state { database, InUse, Stranded }
+import ./refusals
+import ./state { database }
 
 pub fn add_routes(edit router: http.Router<Text>) {
   router.read("GET /catalog", show)
@@ -34,29 +35,10 @@ fn configure(caller: Staff<Text>, request: Request, document: Document) -> Respo
   database.write(request, caller, (state, _) => {
     match pool.configure(edit state, new_catalog) {
       none => http.json_of(200, document_of(new_catalog))
-      some(:would_strand(stranded)) => would_strand(stranded)
-      some(:feature_in_use(in_use)) => feature_in_use(in_use)
+      some(:would_strand(stranded)) => refusals.catalog_would_strand(stranded)
+      some(:feature_in_use(in_use)) => refusals.feature_in_use(in_use)
     }
   })
-}
-
-fn would_strand(stranded: Stranded) -> Response {
-  body = json.object()
-    .put("error", stranded.refusal_code())
-    .put("message", "The catalog would take away what running guests or held models need.")
-    .put("guests", stranded.guests)
-    .put("models", stranded.models)
-  http.json(409, body.finish())
-}
-
-fn feature_in_use(in_use: InUse) -> Response {
-  body = json.object()
-    .put("error", "feature_in_use")
-    .put("message", "The catalog would move the names of bits that guests or held models have.")
-    .put("features", in_use.names)
-    .put("guests", in_use.users.guests)
-    .put("models", in_use.users.models)
-  http.json(409, body.finish())
 }
 
 fn document_of(source: Catalog) -> Document {

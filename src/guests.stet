@@ -4,9 +4,10 @@ import json { Json }
 import server/http { Created, Reply, Request, Response, Staff }
 import server/verbs { Verbs }
 import ./catalog { Catalog, Glossary }
-import ./cpu { Cpu, Shortfall }
+import ./cpu { Cpu }
 import ./names { Name }
 import ./pool
+import ./refusals
 import ./reports
 import ./state { database, Guest, State }
 
@@ -85,7 +86,7 @@ fn start(caller: Staff<Text>, request: Request, new: NewGuest) -> Response {
     glossary = Glossary(state.catalog)
     guest = Guest { cpu: new.wanted(state, glossary), model: new.model, started_at: tx.now }
     if pool.start_guest(edit state, new.name, guest) is some(missing) {
-      return not_in_baseline(missing, glossary)
+      return refusals.not_in_baseline(missing, glossary)
     }
 
     Created(view_of(new.name, guest, glossary)).respond()
@@ -109,15 +110,6 @@ pub fn cpu_of(
   }
 
   wanted
-}
-
-pub fn not_in_baseline(missing: Shortfall, glossary: Glossary) -> Response {
-  body = json.object()
-    .put("error", "not_in_baseline")
-    .put("message", "The pool doesn't offer all of these features and limits.")
-    .put("features", glossary.names_of(missing.features))
-    .put("limits", missing.limits)
-  http.json(409, body.finish())
 }
 
 fn stop(caller: Staff<Text>, request: Request, name: Str) -> Response {

@@ -10,6 +10,7 @@ import ./agents
 import ./comparisons { Refusal }
 import ./names { Name }
 import ./pool
+import ./refusals
 import ./reports { Report }
 import ./state { database, Host, SavedRejection, State, Status, changes_only_host }
 
@@ -112,7 +113,7 @@ fn collect(caller: Staff<Text>, request: Request, name: Str) -> Response {
     }
 
     host = pool.record_report(edit state, name, report, tx.now)
-    if host.rejected is some(rejected) { return rejected.reason.to_response(request) }
+    if host.rejected is some(rejected) { return refusals.rejected_report(request, rejected.reason) }
     http.json_of(200, view_of(name, host))
   })
 }

@@ -9,6 +9,7 @@ import ./cpu { Cpu, is_within }
 import ./guests
 import ./names { Name }
 import ./pool
+import ./refusals
 import ./state { database, max_guests, CpuModel, State }
 
 pub fn add_routes(edit router: http.Router<Text>) {
@@ -138,7 +139,7 @@ fn edit_model(caller: Staff<Text>, request: Request, name: Str, changes: ModelCh
   database.write(request, caller, (state, _) => {
     viewer = Viewer(state)
     if pool.set_held(edit state, name, changes.held) is some(missing) {
-      return guests.not_in_baseline(missing, viewer.glossary)
+      return refusals.not_in_baseline(missing, viewer.glossary)
     }
 
     http.json_of(200, viewer.view_of(name, error.found(state.models.get(name))))

@@ -1,7 +1,6 @@
 // What an agent says about its host's processor, and the checks that it has to pass.
 import error
 import json { Json }
-import server/http { Request, Response }
 import ./catalog { Catalog }
 import ./cpu { Cpu, Feature, Features }
 
@@ -222,16 +221,4 @@ pub fn Rejection.to_error(self) -> error.Error {
   }
 
   error.with_field(failure, field)
-}
-
-pub fn Rejection.to_response(self, request: Request) -> Response {
-  failure = @to_error()
-  if self != :unknown_field("") { return http.coded_errors(request, failure) }
-
-  // JSON allows an empty name, but `coded_errors` would take that for no field at all.
-  body = json.object()
-    .put("error", Text(failure.client_code()))
-    .put("message", Text(failure.public_message()))
-    .put("field", "")
-  http.json(422, body.finish())
 }

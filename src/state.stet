@@ -59,10 +59,6 @@ pub data Stranded { guests: List<Text>, models: List<Text> }
 
 pub fn Stranded.is_empty(self) -> Bool { @guests.is_empty() and @models.is_empty() }
 
-pub fn Stranded.refusal_code(self) -> Text {
-  if @guests.is_empty() { "would_strand_models" } else { "would_strand_guests" }
-}
-
 // Whether these are exactly the running guests and the held models that don't fit.
 pub spec fn Stranded.lists(self, state: State, fits: fn(Cpu) -> Bool) -> Bool {
   (every name: Text {
