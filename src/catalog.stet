@@ -1,8 +1,8 @@
 // What operators configure: which leaves and limits exist, and which features require others.
 import error
 import json { Json }
-import ./cpu { Bit, Feature, Features }
-import ./names { Name }
+import ./cpu { Bit, Cpu, Feature, Features }
+import ./names { Name, shortened }
 
 pub data Catalog {
   leaves: Map<Name, Leaf> = Map(),
@@ -25,6 +25,22 @@ pub fn Catalog.check_limit(self, name: Str, field: Str) {
     refusal = error.bad_request("No such limit is configured.", code: "unknown_limit")
     fail error.with_field(refusal, field)
   }
+}
+
+// The processor that a new guest's or model's `features` and `limits` ask for.
+pub fn Catalog.cpu_of(
+  self,
+  features: List<Text>?,
+  limits: Map<Text, u32>?,
+  glossary: Glossary,
+) -> Cpu {
+  var wanted = Cpu { limits: limits else Map() }
+  for at, name in error.check_field("features", features, "is needed") {
+    wanted.features.add(glossary.feature(name, "features[{at}]"))
+  }
+
+  for name, _ in wanted.limits { @check_limit(name, "limits.{shortened(name)}") }
+  wanted
 }
 
 // A feature is shown by the name that the catalog gives its bit, or else as "leaf:bit".

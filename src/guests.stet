@@ -3,12 +3,11 @@ import error
 import json { Json }
 import server/http { Created, Reply, Request, Response, Staff }
 import server/verbs { Verbs }
-import ./catalog { Catalog, Glossary }
+import ./catalog { Glossary }
 import ./cpu { Cpu }
 import ./names { Name }
 import ./pool
 import ./refusals
-import ./reports
 import ./state { database, Guest, State }
 
 pub fn add_routes(edit router: http.Router<Text>) {
@@ -72,7 +71,7 @@ fn NewGuest.wanted(self, state: State, glossary: Glossary) -> Cpu {
     state.models.row(name) is some(model) and identical(result, model.cpu)
   }
 
-  name = @model else return cpu_of(@features, @limits, state.catalog, glossary)
+  name = @model else return state.catalog.cpu_of(@features, @limits, glossary)
   if @features is not none or @limits is not none {
     fail error.with_field(error.bad_request("can't go with features or limits"), "model")
   }
@@ -91,25 +90,6 @@ fn start(caller: Staff<Text>, request: Request, new: NewGuest) -> Response {
 
     Created(view_of(new.name, guest, glossary)).respond()
   })
-}
-
-// The processor that a request's `features` and `limits` ask for.
-pub fn cpu_of(
-  names: List<Text>?,
-  limits: Map<Text, u32>?,
-  configured: Catalog,
-  glossary: Glossary,
-) -> Cpu {
-  var wanted = Cpu { limits: limits else Map() }
-  for at, name in error.check_field("features", names, "is needed") {
-    wanted.features.add(glossary.feature(name, "features[{at}]"))
-  }
-
-  for name, _ in wanted.limits {
-    configured.check_limit(name, "limits.{reports.shortened(name)}")
-  }
-
-  wanted
 }
 
 fn stop(caller: Staff<Text>, request: Request, name: Str) -> Response {

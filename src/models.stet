@@ -6,7 +6,6 @@ import server/verbs { Verbs }
 import ./baseline
 import ./catalog { Catalog, Glossary }
 import ./cpu { Cpu, is_within }
-import ./guests
 import ./names { Name }
 import ./pool
 import ./refusals
@@ -114,9 +113,7 @@ data NewModel is Json {
 
 // Returns none if the model is to be a copy of what's on offer.
 fn NewModel.wanted(self, configured: Catalog, glossary: Glossary) -> Cpu? {
-  if @from_baseline != true {
-    return guests.cpu_of(@features, @limits, configured, glossary)
-  }
+  if @from_baseline != true { return configured.cpu_of(@features, @limits, glossary) }
 
   if @features is not none or @limits is not none {
     fail error.with_field(error.bad_request("can't go with features or limits"), "from_baseline")

@@ -1,4 +1,4 @@
-// The names that operators give to hosts, guests, leaves, features and limits.
+// The names that operators give to hosts, guests, models, leaves, features and limits.
 
 // A name is safe as it is in a path or a file's name. It has no colon or space, so that those can
 // separate names.
@@ -15,3 +15,10 @@ fn is_name(text: Str) -> Bool {
 
 expect is_name(each("7.0.ebx", "rack-1_a", "a".repeat(64)))
 expect not is_name(each("", "..", "-a", "a:1", "a b", "a/b", "é", "a".repeat(65)))
+
+// The start of an unknown name, for an error to repeat. The whole could be as long as the request.
+pub fn shortened(name: Str) -> Text {
+  var rest = name
+  for _ in 0..64 { _ = rest.next_char() }
+  name.first_bytes(name.size - rest.size)
+}

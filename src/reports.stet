@@ -3,6 +3,7 @@ import error
 import json { Json }
 import ./catalog { Catalog }
 import ./cpu { Cpu, Feature, Features }
+import ./names { shortened }
 
 // A leaf's bits, written as "0x" and up to eight hex digits.
 pub data Mask { bits: u32 }
@@ -189,13 +190,6 @@ pub fn best_possible(configured: Catalog) -> Cpu {
   for leaf, _ in configured.leaves { masks[leaf] = u32.max_value() }
   for name, limit in configured.limits { limits[name] = limit.max else u32.max_value() }
   Cpu { features: Features { masks }, limits }
-}
-
-// A name that isn't in the catalog can be as long as the request.
-pub fn shortened(name: Str) -> Text {
-  var rest = name
-  for _ in 0..64 { _ = rest.next_char() }
-  name.first_bytes(name.size - rest.size)
 }
 
 pub fn Rejection.to_error(self) -> error.Error {
