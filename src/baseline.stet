@@ -274,9 +274,8 @@ fn without_unmet(start: Features, dependencies: [Dependency]) -> Features {
     }
   }
 
-  var kept = copy start
-  kept.remove_all(lost)
-  kept
+  // A baseline is shown with a mask for every configured leaf, even one that's now 0.
+  start.without(lost, keeps_empty_leaves: true)
 }
 
 // Adds each prerequisite that's missing, and theirs in turn. A rule waits until its feature has

@@ -45,20 +45,6 @@ pub fn Features.of(listed: [Feature]) -> Features {
   features
 }
 
-// Unlike `without`, this still lists a leaf that has nothing left.
-pub fn Features.remove_all(edit self, others: Features) {
-  claim is_difference(self, old self, others)
-
-  for leaf, mask in others.masks {
-    invariant every feature: Feature {
-      @has(feature)
-        == ((old self).has(feature) and (not others.has(feature) or _rest.has(feature.leaf)))
-    }
-
-    if @masks.get(leaf) is some(before) { @set_mask(leaf, before & ~mask) }
-  }
-}
-
 pub fn Features.fits_in(self, offered: Features) -> Bool {
   claim result == is_subset(self, offered)
 
@@ -74,7 +60,8 @@ pub fn Features.fits_in(self, offered: Features) -> Bool {
   true
 }
 
-pub fn Features.without(self, others: Features) -> Features {
+// A leaf that has nothing left is dropped unless it's asked for, so that later searches skip it.
+pub fn Features.without(self, others: Features, keeps_empty_leaves: Bool = false) -> Features {
   claim is_difference(result, self, others)
 
   var rest = Features {}
@@ -85,28 +72,10 @@ pub fn Features.without(self, others: Features) -> Features {
     }
 
     kept = mask & ~others.mask(leaf)
-    if kept != 0 { rest.set_mask(leaf, kept) }
+    if kept != 0 or keeps_empty_leaves { rest.set_mask(leaf, kept) }
   }
 
   rest
-}
-
-pub fn Features.shared_with(self, others: Features) -> Features {
-  claim every feature: Feature {
-    result.has(feature) == (@has(feature) and others.has(feature))
-  }
-
-  var shared = Features {}
-  for leaf, mask in @masks {
-    invariant every feature: Feature {
-      shared.has(feature) == (@has(feature) and others.has(feature) and not _rest.has(feature.leaf))
-    }
-
-    kept = mask & others.mask(leaf)
-    if kept != 0 { shared.set_mask(leaf, kept) }
-  }
-
-  shared
 }
 
 // This looks up only the leaves of `others`, so pass it the smaller set.

@@ -500,7 +500,8 @@ proof fn runs_on_both(state: State, host: Cpu, alone: Cpu, used: Cpu) {
 
   prove every offered: Cpu {
     if is_within(used, offered) and state.pool_supports(offered, state.catalog) {
-      both = Cpu { features: offered.features.shared_with(alone.features), limits: used.limits }
+      only_offered = offered.features.without(alone.features)
+      both = Cpu { features: offered.features.without(only_offered), limits: used.limits }
       is_within(used, both)
         and state.pool_supports(both, state.catalog)
         and baseline.supports(host, both, state.catalog)
