@@ -1,10 +1,10 @@
 // Asks a host's agent for its report.
 import error
-import json
 import net
 import settings
 import web
-import ./reports { Report }
+import ./intake
+import ./reports { Submission }
 
 // The agents that this server may call. Whoever deploys it lists them, so that an operator's
 // account can't be used to reach anything else on the network.
@@ -16,7 +16,7 @@ pub fn Agents.check_address(self, address: Str) {
   _ = net.check_allowed_url(@allowed, address) catch _ { fail not_allowed() }
 }
 
-pub fn Agents.fetch_report(self, address: Str) -> Report {
+pub fn Agents.fetch_report(self, address: Str) -> Submission {
   call = web.Request { timeout: 10s, max_body: 1 << 20 }
   outcome = web.send_listed(@allowed, web.full_url(address), call) catch _ { fail not_allowed() }
   response = match outcome {
@@ -28,18 +28,7 @@ pub fn Agents.fetch_report(self, address: Str) -> Report {
     )
   }
 
-  // This is how the server reads a report that's sent to it. A file that's served as it is may
-  // also start with a byte-order mark.
-  body = response.body.utf8() else fail bad_answer()
-  text = body.trim_prefix("\u{feff}")
-  json.decode_known<Report>(
-    text,
-    :known,
-    accepts_quoted_numbers: false,
-    accepts_null_as_empty: false,
-  ) catch _ {
-    reports.with_unknown_fields(text) else fail bad_answer()
-  }
+  intake.read_collected(response.body) else fail bad_answer()
 }
 
 fn not_allowed() -> error.Error {

@@ -1,5 +1,6 @@
 // These tests call a fake agent, which answers one connection with a scripted reply.
 import fake_net { FakeNet, Network }
+import json
 import tasks
 import server/fakes
 
@@ -19,7 +20,7 @@ fn fetch_from_agent(reply: Str) -> Text {
     () => fakes.serve_once(9100, reply),
     () => {
       _ = tasks.sleep(10ms)  // Let the agent start listening.
-      json.encode(agents().fetch_report(address)) catch e { Text(e.client_code()) }
+      json.encode(agents().fetch_report(address).report) catch e { Text(e.client_code()) }
     },
   )
 
@@ -40,6 +41,7 @@ test "an answer that isn't a report is refused" {
     reply_with(report, "500 Oops"),
     reply_with(report, "302 Found\r\nlocation: /elsewhere"),
     reply_with("<html>"),
+    reply_with("\u{feff}\u{feff}{report}"),
     reply_with(`{"leaves":{"basic":"f"}}`),
     reply_with(`{"leaves":{"basic":"0x1","basic":"0x3"}}`),
     reply_with(`{"more_leaves":{"other":"0x1"}}`),

@@ -5,12 +5,10 @@ import server/account
 import server/api_keys
 import server/http { Created, Reply, Request, Response, SignedIn, Staff }
 import server/members
-import server/saved_state
 import server/verbs { Verbs }
-import ./pool
-import ./refusals
+import ./intake
 import ./reports { Report }
-import ./state { database, Host, State, Status }
+import ./state { database, Host, Status }
 
 pub fn add_routes(edit router: http.Router<Text>) {
   router.with(members.slow, group => group.write("POST /hosts/:name/key", create_key))
@@ -55,26 +53,14 @@ data Receipt is Json { host: Text, status: Status }
 fn receive_report(
   caller: SignedIn<Text>,
   request: Request,
-  sent: http.Later<Report>,
+  strict: http.Later<Report>,
   body: http.Body,
 ) -> Response {
-  report = sent.read() catch e { reports.with_unknown_fields(body.bytes) else fail e }
-  write_report(request, caller, (state, tx) => {
-    name = api_keys.team_of(tx.members, caller) else fail error.forbidden()
-    host = pool.record_report(edit state, name, report, tx.now)
-    if host.rejected is some(rejected) { return refusals.rejected_report(request, rejected.reason) }
-    http.json_of(200, Receipt { host: name, status: host.status })
-  })
-}
-
-// Makes a change that records a report, and saves it even if the report is rejected. `write`
-// discards a change that replies with a 4xx, so that one is made again by `change`, which ignores
-// the request's idempotency key. A rejected report can thus be sent again under the same key.
-pub fn write_report(
-  request: Request,
-  caller: any saved_state.Author,
-  record: saved_state.Edit<State, Response>,
-) -> Response {
-  response = database.write(request, caller, record)
-  if response.status == 422 { database.change(caller, record) } else { response }
+  intake.record(
+    request,
+    caller,
+    intake.read_sent(strict, body),
+    find_host: (_, tx) => api_keys.team_of(tx.members, caller) else fail error.forbidden(),
+    accepted: (name, host) => http.json_of(200, Receipt { host: name, status: host.status }),
+  )
 }

@@ -6,11 +6,10 @@ import server/api_keys
 import server/http { Created, Reply, Request, Response, Staff }
 import server/verbs { Verbs }
 import ./agent_client { Agents }
-import ./agents
 import ./comparisons { Refusal }
+import ./intake
 import ./names { Name }
 import ./pool
-import ./refusals
 import ./reports { Report }
 import ./state { database, Host, SavedRejection, State, Status, changes_only_host }
 
@@ -101,21 +100,25 @@ fn collect(caller: Staff<Text>, request: Request, name: Str) -> Response {
   asked = error.found(database.state().hosts.get(name))
   address =
     asked.agent_url else fail error.conflict("The host has no agent_url.", code: "no_agent_url")
-  report = settings.Given<Agents>.get().fetch_report(address)
+  intake.record(
+    request,
+    caller,
+    settings.Given<Agents>.get().fetch_report(address),
+    find_host: (state, _) => {
+      check_unchanged(asked, error.found(state.hosts.get(name)))
+      name
+    },
+    accepted: (_, host) => http.json_of(200, view_of(name, host)),
+  )
+}
 
-  agents.write_report(request, caller, (state, tx) => {
-    // A slow answer mustn't replace a newer report or rejection, or be saved for another machine.
-    current = error.found(state.hosts.get(name))
-    if current.report != asked.report
-        or current.rejected != asked.rejected
-        or current.agent_url != asked.agent_url {
-      fail error.conflict("The host changed while its agent was being asked.", code: "changed")
-    }
-
-    host = pool.record_report(edit state, name, report, tx.now)
-    if host.rejected is some(rejected) { return refusals.rejected_report(request, rejected.reason) }
-    http.json_of(200, view_of(name, host))
-  })
+// A slow answer mustn't replace a newer report or rejection, or be saved for another machine.
+fn check_unchanged(asked: Host, current: Host) {
+  if current.report != asked.report
+      or current.rejected != asked.rejected
+      or current.agent_url != asked.agent_url {
+    fail error.conflict("The host changed while its agent was being asked.", code: "changed")
+  }
 }
 
 fn remove(caller: Staff<Text>, request: Request, name: Str) -> Response {

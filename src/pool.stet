@@ -3,7 +3,7 @@ import error
 import ./baseline
 import ./catalog { Catalog }
 import ./cpu { Cpu, Shortfall, are_alike, is_within }
-import ./reports { Report }
+import ./reports { Submission }
 import ./state {
   CpuModel, Guest, Host, InUse, SavedRejection, SavedReport, State, Stranded, changes_only_guest,
   changes_only_host, changes_only_model, joined_baseline_decides,
@@ -171,7 +171,7 @@ pub fn end_maintenance(edit state: State, name: Str) -> Outlook {
 // guest or a held model. The host leaves the pool instead, so that no guest is moved to it. One
 // that doesn't fit can't be saved, so the host leaves for any loss that it shows, and the result
 // has a `rejected`.
-pub fn record_report(edit state: State, name: Str, report: Report, now: Moment) -> Host {
+pub fn record_report(edit state: State, name: Str, sent: Submission, now: Moment) -> Host {
   claim if (old state).is_tallied() and (old state).baseline_keeps_promises() {
     state.hosts_keep_promises()
   }
@@ -182,7 +182,7 @@ pub fn record_report(edit state: State, name: Str, report: Report, now: Moment) 
 
   // Whatever becomes of the report, the pool doesn't count on anything that it shows has gone.
   claim if state.cpu_in_pool(name) is some(counted) {
-    not reports.shows_loss(report, counted, state.catalog)
+    not reports.shows_loss(sent.report, counted, state.catalog)
   }
 
   claim state.is_in_maintenance(name) == (old state).is_in_maintenance(name)
@@ -192,7 +192,7 @@ pub fn record_report(edit state: State, name: Str, report: Report, now: Moment) 
   claim if succeeds {
     state.hosts.row(name) is some(saved)
       and identical(saved, result)
-      and (result.rejected is none) == reports.is_acceptable(report, state.catalog)
+      and (result.rejected is none) == reports.is_acceptable(sent, state.catalog)
   }
 
   claim if succeeds and result.rejected is none {
@@ -204,7 +204,7 @@ pub fn record_report(edit state: State, name: Str, report: Report, now: Moment) 
         rejected: none,
       })
       and result.report is some(saved)
-      and reports.describes(report, saved.cpu.value)
+      and reports.describes(sent.report, saved.cpu.value)
       and saved.at == now
   }
 
@@ -229,7 +229,7 @@ pub fn record_report(edit state: State, name: Str, report: Report, now: Moment) 
       and identical(result, Host { ..known, status: result.status, rejected })
       and rejected.at == now
       and if (old state).cpu_in_pool(name) is some(counted)
-          and reports.shows_loss(report, counted, state.catalog) {
+          and reports.shows_loss(sent.report, counted, state.catalog) {
             result.status is :suspended
           } else {
             result.status == known.status
@@ -237,8 +237,8 @@ pub fn record_report(edit state: State, name: Str, report: Report, now: Moment) 
   }
 
   var host = error.found(state.hosts.get(name))
-  reported = report.to_cpu(state.catalog) catch reason {
-    if host.admitted_cpu() is some(known) and report.shows_less_than(known, state.catalog) {
+  reported = sent.to_cpu(state.catalog) catch reason {
+    if host.admitted_cpu() is some(known) and sent.report.shows_less_than(known, state.catalog) {
       host.status = :suspended
     }
 

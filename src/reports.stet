@@ -22,38 +22,14 @@ pub Mask is FromText {
   }
 }
 
-// A processor as it's sent, by an agent or in a reply. `unknown_field` is the name of the first
-// other field that an agent sent.
-pub data Report {
-  leaves: Map<Text, Mask>,
-  limits: Map<Text, u32> = Map(),
-  unknown_field: Text? = none,
-}
+// A processor as it's written in JSON, by an agent or in a reply.
+pub data Report is Json { leaves: Map<Text, Mask>, limits: Map<Text, u32> = Map() }
 
-pub Report is Json { skip unknown_field }
-
-// Reads a report whose only fault is that it has unknown fields, since it may still show a loss.
-pub fn with_unknown_fields(sent: [u8]) -> Report? {
-  text = try sent.utf8()
-  report = json.decode_known<Report>(
-    text,
-    :ignoring,
-    accepts_quoted_numbers: false,
-    accepts_null_as_empty: false,
-  ) catch _ {
-    return none
-  }
-
-  var fields = json.Parts.of(text)
-  while fields.next_member() is some((name, _)) {
-    if name is not "leaves" | "limits" { return Report { ..report, unknown_field: name } }
-  }
-
-  none
-}
+// A report as it came from an agent, with the name of the first other field that it had.
+pub data Submission { report: Report, unknown_field: Text? = none }
 
 pub fn of(source: Cpu) -> Report {
-  claim describes(result, source) and result.unknown_field is none
+  claim describes(result, source)
 
   leaves = Map.of_pairs(source.features.masks.map((leaf, bits) => (leaf, Mask { bits })))
   Report { leaves, limits: source.limits }
@@ -67,10 +43,13 @@ pub type Rejection =
   | missing_limit(Text)
   | unknown_field(Text)
 
+pub spec fn is_acceptable(sent: Submission, configured: Catalog) -> Bool {
+  sent.unknown_field is none and fits(sent.report, configured)
+}
+
 // A report may leave out a leaf that its processor doesn't have, but needs every limit.
-pub spec fn is_acceptable(report: Report, configured: Catalog) -> Bool {
-  report.unknown_field is none
-    and (every leaf, _ in report.leaves { configured.leaves.has(leaf) })
+spec fn fits(report: Report, configured: Catalog) -> Bool {
+  (every leaf, _ in report.leaves { configured.leaves.has(leaf) })
     and are_allowed(report.limits, configured)
 }
 
@@ -139,12 +118,18 @@ fn Report.lost_from(self, known: Features, configured: Catalog) -> Features {
   lost
 }
 
-// Fails with a Rejection unless the whole report fits the catalog.
-pub fn Report.to_cpu(self, configured: Catalog) -> Cpu {
+// Fails with a Rejection unless the whole report is accepted.
+pub fn Submission.to_cpu(self, configured: Catalog) -> Cpu {
   claim succeeds == is_acceptable(self, configured)
-  claim if succeeds { describes(self, result) }
+  claim if succeeds { describes(@report, result) }
 
   if @unknown_field is some(name) { fail Rejection.unknown_field(shortened(name)) }
+  @report.to_cpu(configured)
+}
+
+fn Report.to_cpu(self, configured: Catalog) -> Cpu {
+  claim succeeds == fits(self, configured)
+  claim if succeeds { describes(self, result) }
 
   var masks = Map<Text, u32>()
   for leaf, mask in @leaves {
