@@ -1,5 +1,5 @@
 // The stored data, and the rules that every change to it has to pass.
-part tallies
+part state/cache, state/edits, state/rows, state/rules
 
 import json { Json }
 import server/saved_state { Tx }
@@ -12,47 +12,6 @@ import ./tally { Tally }
 
 pub const operator_role = 1
 pub const max_guests = 20_000
-
-// Only an admitted host counts toward the baseline. A suspended one was admitted, until it reported
-// a processor that would strand a guest or a held model, or showed a loss in a rejected report.
-// One in maintenance was admitted, until an operator took it out.
-pub type Status is Json = candidate | admitted | suspended | maintenance
-
-pub data Host {
-  status: Status = :candidate,
-  report: SavedReport? = none,
-  rejected: SavedRejection? = none,  // why its latest well-formed report isn't the saved one
-  key_id: Text? = none,              // the key that its agent sends reports with
-  agent_url: Text? = none,           // where its agent can be asked for one
-} where status is :candidate or report is not none
-
-// Returns none unless the host is in the pool.
-pub fn Host.admitted_cpu(self) -> Frozen<Cpu>? {
-  if @status is :admitted { @report?.cpu } else { none }
-}
-
-pub data SavedReport { cpu: Frozen<Cpu>, at: Moment }
-pub data SavedRejection { reason: Rejection, at: Moment }
-
-// A guest has a row for as long as it's running. `model` names the one that it was started on.
-pub data Guest { cpu: Cpu, started_at: Moment, model: Text? = none }
-
-pub Guest is store.Row {
-  version = 2
-  fn upgrade(take old: GuestV1) -> Guest {
-    Guest { cpu: Cpu { features: old.features }, started_at: old.started_at }
-  }
-}
-
-data GuestV1 { features: Features, started_at: Moment }
-pub GuestV1 is store.Row
-
-// A named processor that guests can be started on. One that's held counts as a running guest does.
-pub data CpuModel { cpu: Cpu, held: Bool = false }
-
-fn CpuModel.held_cpu(self) -> Cpu? {
-  if @held { @cpu } else { none }
-}
 
 // The names of the running guests and the held models that a change would strand.
 pub data Stranded { guests: List<Text>, models: List<Text> }
@@ -511,153 +470,4 @@ proof fn runs_on_both(state: State, host: Cpu, alone: Cpu, used: Cpu) {
 
 proof fn hosts_have_the_baseline(state: State) {
   claim if state.baseline_keeps_promises() { state.hosts_keep_promises() }
-}
-
-pub State is saved_state.Stored {
-  keeps_members = true
-
-  fn rules(before: State, after: State, edit tx: Tx) {
-    // A new table won't compile until it's listed here.
-    State { catalog, hosts, guests, models, tallies: _ } = after
-
-    tx.guard_rule("no running guest or held model is stranded", promises_still_fit(before, after))
-    tx.guard_rule("a guest has its model's features and limits", guests_still_match(before, after))
-    if not tx.skips_proof {
-      proved require if before.is_tallied() { after.is_tallied() }
-      proved require if before.guests_match_models() { after.guests_match_models() }
-      proof hosts_have_the_baseline(after)
-      proved require if before.is_tallied() and before.baseline_keeps_promises() {
-        after.hosts_keep_promises()
-      }
-
-      proved require if before.is_tallied() and before.baseline_keeps_promises() {
-        after.baseline_keeps_promises()
-      }
-
-      // No host joins the pool on a report that's known to be out of date.
-      proved require every name: Text {
-        if before.cpu_in_pool(name) is none and after.cpu_in_pool(name) is not none {
-          before.is_up_to_date(name) and after.is_up_to_date(name)
-        }
-      }
-
-      // No new catalog locks every host out.
-      proved require if before.is_tallied() and after.catalog != before.catalog {
-        any host: Cpu {
-          reports.is_reportable(host, after.catalog) and after.promises_run_on(host, after.catalog)
-        }
-      }
-
-      // No new catalog leaves a guest or a held model with the wrong bit for a feature's name.
-      proved require after.catalog == before.catalog or after.names_mean_the_same(before.catalog)
-    }
-
-    same_guest = guests.all_changes(before.guests, (_, old_guest, new_guest) => {
-      old_guest is none or new_guest is none or old_guest == new_guest
-    })
-
-    kept_guest = tx.keeps_rule("a running guest doesn't change", same_guest)
-    proved require kept_guest
-
-    same_model = models.all_changes(before.models, (_, old_model, new_model) => {
-      old_model is none or new_model is none or old_model?.cpu == new_model?.cpu
-    })
-
-    kept_model = tx.keeps_rule("a model's features and limits don't change", same_model)
-    proved require kept_model
-
-    by_operator = tx.role >= operator_role
-    kept_catalog =
-      tx.keeps_rule("only operators change the catalog", by_operator or catalog == before.catalog)
-    proved require kept_catalog
-    kept_guests = tx.keeps_rule(
-      "only operators change guests",
-      guests.all_changes(before.guests, (_, _, _) => by_operator),
-    )
-    proved require kept_guests
-    kept_models = tx.keeps_rule(
-      "only operators change models",
-      models.all_changes(before.models, (_, _, _) => by_operator),
-    )
-    proved require kept_models
-
-    // An operator may also ask for a report or change the catalog, and neither of those may do it.
-    only_when_asked = hosts.all_changes(before.hosts, (_, old_host, new_host) => {
-      (old_host?.status == :maintenance) == (new_host?.status == :maintenance)
-        or (by_operator
-          and catalog == before.catalog
-          and only_leaves_or_returns(old_host, new_host))
-    })
-
-    kept_maintenance = tx.keeps_rule("only operators start or end maintenance", only_when_asked)
-    proved require kept_maintenance
-
-    // This one is only guarded, since a proof can't see that a host's key is the one in its row.
-    only_own_report = hosts.all_changes(before.hosts, (_, old_host, new_host) => {
-      by_operator or is_own_report(tx.user_id, old_host, new_host)
-    })
-
-    tx.guard_rule("an agent can only report for its own host", only_own_report)
-    tx.guard_rule(
-      "at most 1,000 hosts",
-      hosts.size() <= 1_000,
-      message: "There are too many hosts.",
-    )
-    tx.guard_rule(
-      "at most 20,000 guests",
-      guests.size() <= max_guests,
-      message: "There are too many guests.",
-    )
-    tx.guard_rule("at most 100 models", models.size() <= 100, message: "There are too many models.")
-  }
-}
-
-// Only a new catalog, a host that joins or a report that breaks a promise needs the whole check.
-fn promises_still_fit(before: State, after: State) -> Bool {
-  takes_nothing_in_use = after.catalog == before.catalog
-    and after.hosts.all_changes(before.hosts, (_, old_host, new_host) => {
-      reported = new_host?.admitted_cpu() else return true
-      old_host?.admitted_cpu() is some(known) and not before.change_breaks_promise(known, reported)
-    })
-
-  if not takes_nothing_in_use { return after.stranded_under(after.catalog).is_empty() }
-
-  after.guests.all_new_values(
-    before.guests,
-    guest => guest.cpu,
-    used => used.fits_in(after.baseline()),
-  )
-    and after.models.all_changes(before.models, (_, _, new_model) => {
-      model = new_model else return true
-      not model.held or model.cpu.fits_in(after.offer(after.catalog))
-    })
-}
-
-// Neither a guest nor a model can change, so only a start or a deletion could set them apart.
-fn guests_still_match(before: State, after: State) -> Bool {
-  after.guests.all_changes(before.guests, (_, _, new_guest) => {
-    guest = new_guest else return true
-    model = guest.model else return true
-    after.models.get(model)?.cpu == guest.cpu
-  })
-    and after.models.all_changes(before.models, (name, _, new_model) => {
-      new_model is not none or not after.has_guest_on(name)
-    })
-}
-
-// Whether the host was removed, taken out of the pool or put back, with no other change to it.
-fn only_leaves_or_returns(old_host: Host?, new_host: Host?) -> Bool {
-  before = old_host else return false
-  after = new_host else return true
-  (before.status, after.status) is (:admitted, :maintenance) | (:maintenance, :admitted)
-    and after == Host { ..before, status: after.status }
-}
-
-fn is_own_report(caller_id: Str, old_host: Host?, new_host: Host?) -> Bool {
-  (some(before), some(after)) = (old_host, new_host) else return false
-  key_id = before.key_id else return false
-  caller_id == "key:{key_id}"
-    and after
-      == Host { ..before, report: after.report, rejected: after.rejected, status: after.status }
-    and (after.status == before.status or (before.status, after.status) is (:admitted, :suspended))
 }
