@@ -111,38 +111,3 @@ pub fn State.start_tallies(edit self) {
 
   @tallies.put(only_row, @current_tallies())
 }
-
-// The least that has all that the running guests and the held models use.
-fn State.promised(self) -> Cpu {
-  claim if @is_tallied() {
-    every offered: Cpu { is_within(result, offered) == @promises_fit_in(offered) }
-  }
-
-  claim if @is_tallied() {
-    every feature: Feature {
-      result.features.has(feature) != @every_promise(used => not used.features.has(feature))
-    }
-  }
-
-  @promise_tally().combined()
-}
-
-// The baseline that the pool would have under a catalog, if these hosts were in it too.
-pub fn State.baseline_with(self, configured: Catalog, others: [Cpu]) -> Cpu {
-  claim if @is_tallied() {
-    baseline.is_baseline(result, configured, @admitted_cpus() + others)
-  }
-
-  var hosts = List<Cpu>()
-  if @pool_tally().shared() is some(common) { hosts.push(common) }
-  spec brief = hosts
-  hosts.extend(others)
-  found = baseline.of(configured, hosts)
-  proof {
-    if @is_tallied() {
-      baseline.what_is_shared_decides(found, configured, brief, @admitted_cpus(), others)
-    }
-  }
-
-  found
-}
