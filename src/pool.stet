@@ -5,12 +5,12 @@ import ./catalog { Catalog }
 import ./cpu { Cpu, Shortfall, are_alike, is_within }
 import ./reports { Submission }
 import ./state {
-  CpuModel, Guest, Host, InUse, SavedRejection, SavedReport, State, Stranded, changes_only_guest,
+  CpuModel, Guest, Host, InUse, SavedRejection, SavedReport, State, Users, changes_only_guest,
   changes_only_host, changes_only_model, joined_baseline_decides,
 }
 
 // What admitting a host would do.
-pub data Outlook { host: Cpu, before: Cpu, after: Cpu, stranded: Stranded, is_first_host: Bool }
+pub data Outlook { host: Cpu, before: Cpu, after: Cpu, stranded: Users, is_first_host: Bool }
 
 pub spec fn Outlook.is_true_of(self, state: State, name: Text) -> Bool {
   state.hosts.row(name)?.report is some(report)
@@ -18,7 +18,7 @@ pub spec fn Outlook.is_true_of(self, state: State, name: Text) -> Bool {
     and @is_first_host == state.pool_is_empty()
     and baseline.is_baseline(@before, state.catalog, state.admitted_cpus())
     and baseline.is_baseline(@after, state.catalog, state.admitted_cpus() + [@host])
-    and @stranded.lists(state, used => is_within(used, @after))
+    and @stranded.are_those(state, used => not is_within(used, @after))
 }
 
 // Whether a host can be compared with the baseline.
@@ -336,7 +336,7 @@ pub proof fn maintenance_counts_as_removal(state: State, removed: State, name: T
   )
 }
 
-pub type CatalogRefusal = would_strand(Stranded) | feature_in_use(InUse)
+pub type CatalogRefusal = would_strand(Users) | feature_in_use(InUse)
 
 // Saves the catalog, or else returns why not.
 pub fn configure(edit state: State, new_catalog: Catalog) -> CatalogRefusal? {
@@ -354,7 +354,7 @@ pub fn configure(edit state: State, new_catalog: Catalog) -> CatalogRefusal? {
   }
 
   claim if result is some(:would_strand(stranded)) and (old state).is_tallied() {
-    stranded.lists(old state, used => (old state).could_grow_with(used, new_catalog))
+    stranded.are_those(old state, used => not (old state).could_grow_with(used, new_catalog))
   }
 
   claim if result is some(:feature_in_use(in_use)) and (old state).is_tallied() {

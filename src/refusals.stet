@@ -5,7 +5,7 @@ import server/http { Request, Response }
 import ./catalog { Glossary }
 import ./cpu { Shortfall }
 import ./reports { Rejection }
-import ./state { InUse, Stranded }
+import ./state { InUse, Users }
 
 data Body<T> { error: Text, message: Text, details: Flat<T> }
 Body<T: Json> is Json
@@ -27,13 +27,13 @@ pub fn not_in_baseline(missing: Shortfall, glossary: Glossary) -> Response {
 }
 
 // The code for a host or a catalog that would strand these guests and models.
-pub fn stranding_code(stranded: Stranded) -> Text {
+pub fn stranding_code(stranded: Users) -> Text {
   if stranded.guests.is_empty() { "would_strand_models" } else { "would_strand_guests" }
 }
 
 data Affected is Json { features: List<Text>? = none, guests: List<Text>, models: List<Text> }
 
-pub fn catalog_would_strand(stranded: Stranded) -> Response {
+pub fn catalog_would_strand(stranded: Users) -> Response {
   respond(
     409,
     stranding_code(stranded),

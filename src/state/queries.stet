@@ -139,14 +139,48 @@ pub fn State.change_breaks_promise(self, known: Cpu, reported: Cpu) -> Bool {
   not @promised().fits_in(alone)
 }
 
-// The names of the running guests and the held models that a change would strand.
-pub data Stranded { guests: List<Text>, models: List<Text> }
+// The names of some running guests and held models.
+pub data Users { guests: List<Text>, models: List<Text> }
 
-pub fn Stranded.is_empty(self) -> Bool { @guests.is_empty() and @models.is_empty() }
+pub fn Users.is_empty(self) -> Bool { @guests.is_empty() and @models.is_empty() }
+
+// This reads every guest, so call it only when some of them may pass the test.
+fn State.users_where(self, test: pure fn(Cpu) -> Bool) -> Users {
+  claim result.are_those(self, test)
+  claim result.is_empty() == @every_promise(used => not test(used))
+
+  Users { guests: @guests_where(test), models: @held_models_where(test) }
+}
+
+fn State.guests_where(self, test: pure fn(Cpu) -> Bool) -> List<Text> {
+  claim every name: Text {
+    result.has(name) == (@guests.row(name) is some(guest) and test(guest.cpu))
+  }
+
+  var names = List<Text>()
+  for row in @guests.all() {
+    if row.read(guest => test(guest.cpu)) { names.push(row.key()) }
+  }
+
+  names
+}
+
+fn State.held_models_where(self, test: pure fn(Cpu) -> Bool) -> List<Text> {
+  claim every name: Text {
+    result.has(name) == (@models.row(name) is some(model) and model.held and test(model.cpu))
+  }
+
+  var names = List<Text>()
+  for row in @models.all() {
+    if row.read(model => model.held and test(model.cpu)) { names.push(row.key()) }
+  }
+
+  names
+}
 
 // The running guests and the held models that have more than `offered`.
-pub fn State.stranded_by(self, offered: Cpu) -> Stranded {
-  claim if @is_tallied() { result.lists(self, used => is_within(used, offered)) }
+pub fn State.stranded_by(self, offered: Cpu) -> Users {
+  claim if @is_tallied() { result.are_those(self, used => not is_within(used, offered)) }
   claim if @is_tallied() { result.is_empty() == @promises_fit_in(offered) }
 
   promised = @promised()
@@ -155,14 +189,15 @@ pub fn State.stranded_by(self, offered: Cpu) -> Stranded {
     if is_within(used, promised) { misses_some(used, lost, offered) != is_within(used, offered) }
   }
 
-  @promises_missing(lost, offered)
+  if lost.features.is_empty() and lost.limits.is_empty() { return Users { guests: [], models: [] } }
+  @users_where(used => used.misses(lost, offered))
 }
 
 // The running guests and the held models that wouldn't be within what's on offer under this
 // catalog.
-pub fn State.stranded_under(self, configured: Catalog) -> Stranded {
+pub fn State.stranded_under(self, configured: Catalog) -> Users {
   claim if @is_tallied() {
-    result.lists(self, used => @could_grow_with(used, configured))
+    result.are_those(self, used => not @could_grow_with(used, configured))
   }
 
   claim if @is_tallied() and result.is_empty() {
@@ -174,48 +209,8 @@ pub fn State.stranded_under(self, configured: Catalog) -> Stranded {
   @stranded_by(@offer(configured))
 }
 
-// The running guests and the held models that would miss some of `lost`. This reads them only if
-// there's something to miss, and then looks up only that.
-fn State.promises_missing(self, lost: Shortfall, offered: Cpu) -> Stranded {
-  claim result.lists(self, used => not misses_some(used, lost, offered))
-  claim result.is_empty() == @every_promise(used => not misses_some(used, lost, offered))
-
-  if lost.features.is_empty() and lost.limits.is_empty() {
-    return Stranded { guests: [], models: [] }
-  }
-
-  Stranded { guests: @guests_missing(lost, offered), models: @held_models_missing(lost, offered) }
-}
-
-fn State.guests_missing(self, lost: Shortfall, offered: Cpu) -> List<Text> {
-  claim every name: Text {
-    result.has(name) == (@guests.row(name) is some(guest) and misses_some(guest.cpu, lost, offered))
-  }
-
-  var names = List<Text>()
-  for row in @guests.all() {
-    if row.read(guest => guest.cpu.misses(lost, offered)) { names.push(row.key()) }
-  }
-
-  names
-}
-
-fn State.held_models_missing(self, lost: Shortfall, offered: Cpu) -> List<Text> {
-  claim every name: Text {
-    result.has(name)
-      == (@models.row(name) is some(model) and model.held and misses_some(model.cpu, lost, offered))
-  }
-
-  var names = List<Text>()
-  for row in @models.all() {
-    if row.read(model => model.held and model.cpu.misses(lost, offered)) { names.push(row.key()) }
-  }
-
-  names
-}
-
 // The names that a catalog would move away from bits in use, and who has those bits.
-pub data InUse { names: List<Text>, users: Stranded }
+pub data InUse { names: List<Text>, users: Users }
 
 // Returns none unless this catalog would move the name of a bit that's in use.
 pub fn State.in_use_under(self, configured: Catalog) -> InUse? {
@@ -224,19 +219,21 @@ pub fn State.in_use_under(self, configured: Catalog) -> InUse? {
   claim if @is_tallied() and result is some(in_use) { in_use.is_true_of(self, configured) }
 
   moves = @catalog.moves_to(configured)
-  old_bits = Shortfall { features: Features.of(moves.map(move => move.feature)), limits: [] }
+  old_bits = Features.of(moves.map(move => move.feature))
   prove every used: Cpu {
-    @keeps_names(used, configured) != misses_some(used, old_bits, Cpu {})
+    @keeps_names(used, configured)
+      != any bit: Feature { old_bits.has(bit) and used.features.has(bit) }
   }
 
-  users = @promises_missing(old_bits, Cpu {})
+  if old_bits.is_empty() { return none }
+  users = @users_where(used => used.features.overlaps(old_bits))
   if users.is_empty() { return none }
 
   in_use = @promised().features
   names = moves.filter(move => in_use.has(move.feature)).map(move => move.name).sorted()
 
   // These make the proof quicker and steadier.
-  prove users.lists(self, used => @keeps_names(used, configured))
+  prove users.are_those(self, used => not @keeps_names(used, configured))
   prove every move: Move {
     if move.is_between(@catalog, configured) and in_use.has(move.feature) { names.has(move.name) }
   }

@@ -141,19 +141,19 @@ pub spec fn State.admitted_cpus(self) -> [Cpu] {
   @hosts.entries().filter_map(entry => @cpu_in_pool(entry.0))
 }
 
-// Whether these are exactly the running guests and the held models that don't fit.
-pub spec fn Stranded.lists(self, state: State, fits: fn(Cpu) -> Bool) -> Bool {
+// Whether these are exactly the running guests and the held models whose processors pass the test.
+pub spec fn Users.are_those(self, state: State, test: fn(Cpu) -> Bool) -> Bool {
   (every name: Text {
-    @guests.has(name) == (state.guests.row(name) is some(guest) and not fits(guest.cpu))
+    @guests.has(name) == (state.guests.row(name) is some(guest) and test(guest.cpu))
   })
     and every name: Text {
       @models.has(name)
-        == (state.models.row(name) is some(model) and model.held and not fits(model.cpu))
+        == (state.models.row(name) is some(model) and model.held and test(model.cpu))
     }
 }
 
 pub spec fn InUse.is_true_of(self, state: State, configured: Catalog) -> Bool {
-  @users.lists(state, used => state.keeps_names(used, configured)) and every name: Text {
+  @users.are_those(state, used => not state.keeps_names(used, configured)) and every name: Text {
     @names.has(name) == any move: Move {
       move.name == name
         and move.is_between(state.catalog, configured)
