@@ -11,7 +11,6 @@ import ./reports { Rejection }
 import ./tally { Tally }
 
 pub const operator_role = 1
-pub const max_guests = 20_000
 
 pub type State {
   pub catalog: Frozen<Catalog> = Frozen.of(Catalog {}),

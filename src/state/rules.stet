@@ -1,103 +1,121 @@
 // The rules that every change to the store has to pass.
 part of state
 
+const max_hosts = 1_000
+pub const max_guests = 20_000
+const max_models = 100
+
 pub State is saved_state.Stored {
   keeps_members = true
 
   fn rules(before: State, after: State, edit tx: Tx) {
     // A new table won't compile until it's listed here.
-    State { catalog, hosts, guests, models, tallies: _ } = after
+    State { catalog: _, hosts: _, guests: _, models: _, tallies: _ } = after
 
-    tx.guard_rule("no running guest or held model is stranded", promises_still_fit(before, after))
-    tx.guard_rule("a guest has its model's features and limits", guests_still_match(before, after))
-    if not tx.skips_proof {
-      proved require if before.is_tallied() { after.is_tallied() }
-      proved require if before.guests_match_models() { after.guests_match_models() }
-      proof hosts_have_the_baseline(after)
-      proved require if before.is_tallied() and before.baseline_keeps_promises() {
-        after.hosts_keep_promises()
-      }
+    pool_rules(before, after, edit tx)
+    guest_and_model_rules(before, after, edit tx)
+    operator_rules(before, after, edit tx)
+    agent_rules(before, after, edit tx)
+    quota_rules(after, edit tx)
+  }
+}
 
-      proved require if before.is_tallied() and before.baseline_keeps_promises() {
-        after.baseline_keeps_promises()
-      }
-
-      // No host joins the pool on a report that's known to be out of date.
-      proved require every name: Text {
-        if before.cpu_in_pool(name) is none and after.cpu_in_pool(name) is not none {
-          before.is_up_to_date(name) and after.is_up_to_date(name)
-        }
-      }
-
-      // No new catalog locks every host out.
-      proved require if before.is_tallied() and after.catalog != before.catalog {
-        any host: Cpu {
-          reports.is_reportable(host, after.catalog) and after.promises_run_on(host, after.catalog)
-        }
-      }
-
-      // No new catalog leaves a guest or a held model with the wrong bit for a feature's name.
-      proved require after.catalog == before.catalog or after.names_mean_the_same(before.catalog)
+// A group of rules is inline so that each `proved require` in it is proved for every route.
+inline fn pool_rules(before: State, after: State, edit tx: Tx) {
+  tx.guard_rule("no running guest or held model is stranded", promises_still_fit(before, after))
+  if not tx.skips_proof {
+    proved require if before.is_tallied() { after.is_tallied() }
+    proof hosts_have_the_baseline(after)
+    proved require if before.is_tallied() and before.baseline_keeps_promises() {
+      after.hosts_keep_promises()
     }
 
-    same_guest = guests.all_changes(before.guests, (_, old_guest, new_guest) => {
-      old_guest is none or new_guest is none or old_guest == new_guest
-    })
+    proved require if before.is_tallied() and before.baseline_keeps_promises() {
+      after.baseline_keeps_promises()
+    }
 
-    kept_guest = tx.keeps_rule("a running guest doesn't change", same_guest)
-    proved require kept_guest
+    // No host joins the pool on a report that's known to be out of date.
+    proved require every name: Text {
+      if before.cpu_in_pool(name) is none and after.cpu_in_pool(name) is not none {
+        before.is_up_to_date(name) and after.is_up_to_date(name)
+      }
+    }
 
-    same_model = models.all_changes(before.models, (_, old_model, new_model) => {
-      old_model is none or new_model is none or old_model?.cpu == new_model?.cpu
-    })
+    // No new catalog locks every host out.
+    proved require if before.is_tallied() and after.catalog != before.catalog {
+      any host: Cpu {
+        reports.is_reportable(host, after.catalog) and after.promises_run_on(host, after.catalog)
+      }
+    }
 
-    kept_model = tx.keeps_rule("a model's features and limits don't change", same_model)
-    proved require kept_model
-
-    by_operator = tx.role >= operator_role
-    kept_catalog =
-      tx.keeps_rule("only operators change the catalog", by_operator or catalog == before.catalog)
-    proved require kept_catalog
-    kept_guests = tx.keeps_rule(
-      "only operators change guests",
-      guests.all_changes(before.guests, (_, _, _) => by_operator),
-    )
-    proved require kept_guests
-    kept_models = tx.keeps_rule(
-      "only operators change models",
-      models.all_changes(before.models, (_, _, _) => by_operator),
-    )
-    proved require kept_models
-
-    // An operator may also ask for a report or change the catalog, and neither of those may do it.
-    only_when_asked = hosts.all_changes(before.hosts, (_, old_host, new_host) => {
-      (old_host?.status == :maintenance) == (new_host?.status == :maintenance)
-        or (by_operator
-          and catalog == before.catalog
-          and only_leaves_or_returns(old_host, new_host))
-    })
-
-    kept_maintenance = tx.keeps_rule("only operators start or end maintenance", only_when_asked)
-    proved require kept_maintenance
-
-    // This one is only guarded, since a proof can't see that a host's key is the one in its row.
-    only_own_report = hosts.all_changes(before.hosts, (_, old_host, new_host) => {
-      by_operator or is_own_report(tx.user_id, old_host, new_host)
-    })
-
-    tx.guard_rule("an agent can only report for its own host", only_own_report)
-    tx.guard_rule(
-      "at most 1,000 hosts",
-      hosts.size() <= 1_000,
-      message: "There are too many hosts.",
-    )
-    tx.guard_rule(
-      "at most 20,000 guests",
-      guests.size() <= max_guests,
-      message: "There are too many guests.",
-    )
-    tx.guard_rule("at most 100 models", models.size() <= 100, message: "There are too many models.")
+    // No new catalog leaves a guest or a held model with the wrong bit for a feature's name.
+    proved require after.catalog == before.catalog or after.names_mean_the_same(before.catalog)
   }
+}
+
+inline fn guest_and_model_rules(before: State, after: State, edit tx: Tx) {
+  tx.guard_rule("a guest has its model's features and limits", guests_still_match(before, after))
+  if not tx.skips_proof {
+    proved require if before.guests_match_models() { after.guests_match_models() }
+  }
+
+  same_guest = after.guests.all_changes(before.guests, (_, old_guest, new_guest) => {
+    old_guest is none or new_guest is none or old_guest == new_guest
+  })
+
+  kept_guest = tx.keeps_rule("a running guest doesn't change", same_guest)
+  proved require kept_guest
+
+  same_model = after.models.all_changes(before.models, (_, old_model, new_model) => {
+    old_model is none or new_model is none or old_model?.cpu == new_model?.cpu
+  })
+
+  kept_model = tx.keeps_rule("a model's features and limits don't change", same_model)
+  proved require kept_model
+}
+
+inline fn operator_rules(before: State, after: State, edit tx: Tx) {
+  by_operator = tx.role >= operator_role
+  kept_catalog = tx.keeps_rule(
+    "only operators change the catalog",
+    by_operator or after.catalog == before.catalog,
+  )
+  proved require kept_catalog
+
+  may_change_guests = after.guests.all_changes(before.guests, (_, _, _) => by_operator)
+  kept_guests = tx.keeps_rule("only operators change guests", may_change_guests)
+  proved require kept_guests
+
+  may_change_models = after.models.all_changes(before.models, (_, _, _) => by_operator)
+  kept_models = tx.keeps_rule("only operators change models", may_change_models)
+  proved require kept_models
+
+  // An operator may also ask for a report or change the catalog, and neither of those may do it.
+  only_when_asked = after.hosts.all_changes(before.hosts, (_, old_host, new_host) => {
+    (old_host?.status == :maintenance) == (new_host?.status == :maintenance)
+      or (by_operator
+        and after.catalog == before.catalog
+        and only_leaves_or_returns(old_host, new_host))
+  })
+
+  kept_maintenance = tx.keeps_rule("only operators start or end maintenance", only_when_asked)
+  proved require kept_maintenance
+}
+
+// This is only guarded, since a proof can't see that a host's key is the one in its row.
+fn agent_rules(before: State, after: State, edit tx: Tx) {
+  only_own_report = after.hosts.all_changes(before.hosts, (_, old_host, new_host) => {
+    tx.role >= operator_role or is_own_report(tx.user_id, old_host, new_host)
+  })
+
+  tx.guard_rule("an agent can only report for its own host", only_own_report)
+}
+
+fn quota_rules(after: State, edit tx: Tx) {
+  (hosts, guests, models) = (after.hosts.size(), after.guests.size(), after.models.size())
+  tx.guard_rule("at most 1,000 hosts", hosts <= max_hosts, "There are too many hosts.")
+  tx.guard_rule("at most 20,000 guests", guests <= max_guests, "There are too many guests.")
+  tx.guard_rule("at most 100 models", models <= max_models, "There are too many models.")
 }
 
 // Only a new catalog, a host that joins or a report that breaks a promise needs the whole check.
