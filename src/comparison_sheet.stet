@@ -78,7 +78,7 @@ fn write_rows(edit writer: csv.Writer, rows: [Row]) {
 
 fn sheet_of(state: State, name: Str) -> Sheet {
   claim succeeds == pool.has_outlook(state, name)
-  claim if succeeds and state.is_tallied() {
+  claim if succeeds and state.has_no_stale_tally() {
     any outlook: Outlook {
       outlook.is_true_of(state, name) and result.shows(state, name, outlook)
     }

@@ -163,7 +163,7 @@ fn show_comparison(_: Staff<Text>, request: Request, name: Str) -> Response {
 
 fn compare(state: State, name: Str) -> Comparison {
   claim succeeds == pool.has_outlook(state, name)
-  claim if succeeds and state.is_tallied() { result.is_true_of(state, name) }
+  claim if succeeds and state.has_no_stale_tally() { result.is_true_of(state, name) }
 
   comparison_of(state, pool.outlook(state, name))
 }
@@ -185,11 +185,11 @@ fn admit(caller: Staff<Text>, request: Request, name: Str) -> Response {
 }
 
 fn answer_admission(edit state: State, name: Str) -> Response {
-  claim if (old state).is_tallied() and (old state).hosts_keep_promises() {
+  claim if (old state).has_no_stale_tally() and (old state).hosts_keep_promises() {
     state.hosts_keep_promises()
   }
 
-  claim if (old state).is_tallied() and (old state).baseline_keeps_promises() {
+  claim if (old state).has_no_stale_tally() and (old state).baseline_keeps_promises() {
     state.baseline_keeps_promises()
   }
 
@@ -197,7 +197,7 @@ fn answer_admission(edit state: State, name: Str) -> Response {
   claim succeeds == pool.can_be_admitted(old state, name)
   claim if fails { identical(state, old state) }
   claim if succeeds
-      and (old state).is_tallied()
+      and (old state).has_no_stale_tally()
       and (old state).hosts.row(name)?.report is some(report) {
     if (old state).would_strand_with(report.cpu.value) {
       result.status == 409 and identical(state, old state)
@@ -207,11 +207,11 @@ fn answer_admission(edit state: State, name: Str) -> Response {
   }
 
   claim before http.json_of<Comparison>(_, sent) {
-    sent.admissible and if (old state).is_tallied() { sent.is_true_of(old state, name) }
+    sent.admissible and if (old state).has_no_stale_tally() { sent.is_true_of(old state, name) }
   }
 
   claim before json.encode<Refusal>(sent) {
-    if (old state).is_tallied() { sent.is_true_of(old state, name) }
+    if (old state).has_no_stale_tally() { sent.is_true_of(old state, name) }
   }
 
   outlook = pool.admit(edit state, name)

@@ -141,11 +141,11 @@ fn put_back(caller: Staff<Text>, request: Request, name: Str) -> Response {
 }
 
 fn answer_return(edit state: State, name: Str) -> Response {
-  claim if (old state).is_tallied() and (old state).hosts_keep_promises() {
+  claim if (old state).has_no_stale_tally() and (old state).hosts_keep_promises() {
     state.hosts_keep_promises()
   }
 
-  claim if (old state).is_tallied() and (old state).baseline_keeps_promises() {
+  claim if (old state).has_no_stale_tally() and (old state).baseline_keeps_promises() {
     state.baseline_keeps_promises()
   }
 
@@ -153,7 +153,7 @@ fn answer_return(edit state: State, name: Str) -> Response {
   claim succeeds == pool.can_be_put_back(old state, name)
   claim if fails { identical(state, old state) }
   claim if succeeds
-      and (old state).is_tallied()
+      and (old state).has_no_stale_tally()
       and (old state).hosts.row(name) is some(known)
       and known.report is some(report) {
     if (old state).would_strand_with(report.cpu.value) {
@@ -166,7 +166,7 @@ fn answer_return(edit state: State, name: Str) -> Response {
   }
 
   claim before json.encode<Refusal>(sent) {
-    if (old state).is_tallied() { sent.is_true_of(old state, name) }
+    if (old state).has_no_stale_tally() { sent.is_true_of(old state, name) }
   }
 
   outlook = pool.end_maintenance(edit state, name)

@@ -46,7 +46,7 @@ spec fn could_start(state: State, used: Cpu) -> Bool {
 }
 
 fn Viewer.new(state: State) -> Viewer {
-  claim if state.is_tallied() { result.is_for(state) }
+  claim if state.has_no_stale_tally() { result.is_for(state) }
 
   has_room = state.has_admitted_host() and state.guests.size() < max_guests
   startable = if has_room { some(state.offer(state.catalog)) } else { none }
@@ -89,7 +89,7 @@ fn show(_: Staff<Text>, request: Request, name: Str) -> ModelView {
 
 fn details_of(state: State, name: Str) -> ModelView {
   claim succeeds == state.models.has(name)
-  claim if succeeds and state.is_tallied() {
+  claim if succeeds and state.has_no_stale_tally() {
     state.models.row(name) is some(model)
       and result.shows(model, state)
       and result.blocked_by is some(hosts)

@@ -28,8 +28,8 @@ pub spec fn has_outlook(state: State, name: Text) -> Bool {
 
 pub fn outlook(state: State, name: Str) -> Outlook {
   claim succeeds == has_outlook(state, name)
-  claim if succeeds and state.is_tallied() { result.is_true_of(state, name) }
-  claim if succeeds and state.is_tallied() {
+  claim if succeeds and state.has_no_stale_tally() { result.is_true_of(state, name) }
+  claim if succeeds and state.has_no_stale_tally() {
     result.stranded.is_empty() != state.would_strand_with(result.host)
   }
 
@@ -43,13 +43,13 @@ pub fn outlook(state: State, name: Str) -> Outlook {
 
   after = state.baseline_with(state.catalog, [report.cpu.value])
   proof {
-    if state.is_tallied() {
+    if state.has_no_stale_tally() {
       joined_baseline_decides(state, state.catalog, report.cpu.value, after)
     }
   }
 
   // The new baseline has just what the pool could still run with this host in it.
-  prove if state.is_tallied() {
+  prove if state.has_no_stale_tally() {
     every used: Cpu {
       is_within(used, after) == state.could_run_with(used, report.cpu.value)
     }
@@ -88,17 +88,17 @@ spec fn joins_unless_it_strands(before: State, after: State, name: Text, judged:
 
 // This is the only way into the pool, for a new host or for one that returns.
 fn join(edit state: State, name: Str) -> Outlook {
-  claim if (old state).is_tallied() and (old state).hosts_keep_promises() {
+  claim if (old state).has_no_stale_tally() and (old state).hosts_keep_promises() {
     state.hosts_keep_promises()
   }
 
-  claim if (old state).is_tallied() and (old state).baseline_keeps_promises() {
+  claim if (old state).has_no_stale_tally() and (old state).baseline_keeps_promises() {
     state.baseline_keeps_promises()
   }
 
   claim succeeds == has_outlook(old state, name)
   claim changes_only_host(old state, state, name)
-  claim if succeeds and (old state).is_tallied() {
+  claim if succeeds and (old state).has_no_stale_tally() {
     joins_unless_it_strands(old state, state, name, result)
   }
 
@@ -114,17 +114,17 @@ fn join(edit state: State, name: Str) -> Outlook {
 
 // Admits the host, unless the result lists a stranded guest or model.
 pub fn admit(edit state: State, name: Str) -> Outlook {
-  claim if (old state).is_tallied() and (old state).hosts_keep_promises() {
+  claim if (old state).has_no_stale_tally() and (old state).hosts_keep_promises() {
     state.hosts_keep_promises()
   }
 
-  claim if (old state).is_tallied() and (old state).baseline_keeps_promises() {
+  claim if (old state).has_no_stale_tally() and (old state).baseline_keeps_promises() {
     state.baseline_keeps_promises()
   }
 
   claim succeeds == can_be_admitted(old state, name)
   claim changes_only_host(old state, state, name)
-  claim if succeeds and (old state).is_tallied() {
+  claim if succeeds and (old state).has_no_stale_tally() {
     joins_unless_it_strands(old state, state, name, result)
   }
 
@@ -144,17 +144,17 @@ pub spec fn can_be_put_back(state: State, name: Text) -> Bool {
 // The host, the guests and the catalog may all have changed while it was out, so it's judged as any
 // host that joins is. If the result lists a stranded guest or model, it stays in maintenance.
 pub fn end_maintenance(edit state: State, name: Str) -> Outlook {
-  claim if (old state).is_tallied() and (old state).hosts_keep_promises() {
+  claim if (old state).has_no_stale_tally() and (old state).hosts_keep_promises() {
     state.hosts_keep_promises()
   }
 
-  claim if (old state).is_tallied() and (old state).baseline_keeps_promises() {
+  claim if (old state).has_no_stale_tally() and (old state).baseline_keeps_promises() {
     state.baseline_keeps_promises()
   }
 
   claim succeeds == can_be_put_back(old state, name)
   claim changes_only_host(old state, state, name)
-  claim if succeeds and (old state).is_tallied() {
+  claim if succeeds and (old state).has_no_stale_tally() {
     joins_unless_it_strands(old state, state, name, result)
   }
 
@@ -172,11 +172,11 @@ pub fn end_maintenance(edit state: State, name: Str) -> Outlook {
 // that doesn't fit can't be saved, so the host leaves for any loss that it shows, and the result
 // has a `rejected`.
 pub fn record_report(edit state: State, name: Str, sent: Submission, now: Moment) -> Host {
-  claim if (old state).is_tallied() and (old state).baseline_keeps_promises() {
+  claim if (old state).has_no_stale_tally() and (old state).baseline_keeps_promises() {
     state.hosts_keep_promises()
   }
 
-  claim if (old state).is_tallied() and (old state).baseline_keeps_promises() {
+  claim if (old state).has_no_stale_tally() and (old state).baseline_keeps_promises() {
     state.baseline_keeps_promises()
   }
 
@@ -210,7 +210,7 @@ pub fn record_report(edit state: State, name: Str, sent: Submission, now: Moment
 
   // An accepted report only suspends its host, and does so exactly when it breaks a promise.
   claim if succeeds
-      and (old state).is_tallied()
+      and (old state).has_no_stale_tally()
       and result.rejected is none
       and (old state).hosts.row(name) is some(known)
       and result.report is some(saved) {
@@ -314,7 +314,7 @@ pub fn start_maintenance(edit state: State, name: Str) {
 
 // The baseline, and what's on offer, are what they'd be if a host in maintenance were removed.
 pub proof fn maintenance_counts_as_removal(state: State, removed: State, name: Text) {
-  require state.is_tallied() and state.is_in_maintenance(name)
+  require state.has_no_stale_tally() and state.is_in_maintenance(name)
   require removed.hosts.row(name) is none and changes_only_host(state, removed, name)
   claim are_alike(state.baseline(), removed.baseline())
   claim are_alike(state.offer(state.catalog), removed.offer(removed.catalog))
@@ -340,24 +340,24 @@ pub type CatalogRefusal = would_strand(Users) | feature_in_use(InUse)
 
 // Saves the catalog, or else returns why not.
 pub fn configure(edit state: State, new_catalog: Catalog) -> CatalogRefusal? {
-  claim if (old state).is_tallied() and (old state).hosts_keep_promises() {
+  claim if (old state).has_no_stale_tally() and (old state).hosts_keep_promises() {
     state.hosts_keep_promises()
   }
 
-  claim if (old state).is_tallied() and (old state).baseline_keeps_promises() {
+  claim if (old state).has_no_stale_tally() and (old state).baseline_keeps_promises() {
     state.baseline_keeps_promises()
   }
 
-  claim if (old state).is_tallied() {
+  claim if (old state).has_no_stale_tally() {
     (result is some(:would_strand(_)))
       != (old state).every_promise(used => (old state).could_grow_with(used, new_catalog))
   }
 
-  claim if result is some(:would_strand(stranded)) and (old state).is_tallied() {
+  claim if result is some(:would_strand(stranded)) and (old state).has_no_stale_tally() {
     stranded.are_those(old state, used => not (old state).could_grow_with(used, new_catalog))
   }
 
-  claim if result is some(:feature_in_use(in_use)) and (old state).is_tallied() {
+  claim if result is some(:feature_in_use(in_use)) and (old state).has_no_stale_tally() {
     not in_use.users.is_empty() and in_use.is_true_of(old state, new_catalog)
   }
 
@@ -365,7 +365,7 @@ pub fn configure(edit state: State, new_catalog: Catalog) -> CatalogRefusal? {
     (old state).every_promise(used => (old state).keeps_names(used, new_catalog))
   }
 
-  claim if result is none and (old state).is_tallied() {
+  claim if result is none and (old state).has_no_stale_tally() {
     any host: Cpu {
       reports.is_reportable(host, state.catalog) and state.promises_run_on(host, state.catalog)
     }
@@ -395,16 +395,16 @@ fn offer_to_guests(state: State) -> Cpu {
 
 // If what's on offer falls short of the guest, this returns by what, and doesn't start it.
 pub fn start_guest(edit state: State, name: Str, guest: Guest) -> Shortfall? {
-  claim if (old state).is_tallied() and (old state).hosts_keep_promises() {
+  claim if (old state).has_no_stale_tally() and (old state).hosts_keep_promises() {
     state.hosts_keep_promises()
   }
 
-  claim if (old state).is_tallied() and (old state).baseline_keeps_promises() {
+  claim if (old state).has_no_stale_tally() and (old state).baseline_keeps_promises() {
     state.baseline_keeps_promises()
   }
 
   claim fails == ((old state).guests.has(name) or (old state).pool_is_empty())
-  claim if succeeds and (old state).is_tallied() {
+  claim if succeeds and (old state).has_no_stale_tally() {
     (result is none) == (old state).could_grow_with(guest.cpu, (old state).catalog)
   }
 
@@ -458,16 +458,18 @@ pub fn add_model(edit state: State, name: Str, wanted: Cpu?) -> CpuModel {
 
 // If a model that's to be held isn't within what's on offer, this returns by what, and leaves it.
 pub fn set_held(edit state: State, name: Str, held: Bool) -> Shortfall? {
-  claim if (old state).is_tallied() and (old state).hosts_keep_promises() {
+  claim if (old state).has_no_stale_tally() and (old state).hosts_keep_promises() {
     state.hosts_keep_promises()
   }
 
-  claim if (old state).is_tallied() and (old state).baseline_keeps_promises() {
+  claim if (old state).has_no_stale_tally() and (old state).baseline_keeps_promises() {
     state.baseline_keeps_promises()
   }
 
   claim succeeds == (old state).models.has(name)
-  claim if succeeds and (old state).is_tallied() and (old state).models.row(name) is some(known) {
+  claim if succeeds
+      and (old state).has_no_stale_tally()
+      and (old state).models.row(name) is some(known) {
     (result is none) == (not held or (old state).could_grow_with(known.cpu, (old state).catalog))
       and if result is some(missing) {
         missing.is_between(known.cpu, (old state).offer((old state).catalog))

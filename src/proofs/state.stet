@@ -2,7 +2,7 @@
 part of state
 
 pub proof fn rules_hold_at_first() {
-  claim State {}.is_tallied()
+  claim State {}.has_no_stale_tally()
   claim State {}.guests_match_models()
   claim State {}.hosts_keep_promises()
   claim State {}.baseline_keeps_promises()

@@ -28,24 +28,24 @@ spec fn tallies_promises(promises: Tally<Promise>, state: State) -> Bool {
 }
 
 // This is true at each start, when there are no tallies, and `State.rules` keeps it so.
-pub spec fn State.is_tallied(self) -> Bool {
+pub spec fn State.has_no_stale_tally(self) -> Bool {
   if @tallies.row(only_row) is some(kept) { kept.are_of(self) }
 }
 
 fn State.current_tallies(self) -> Tallies {
-  claim if @is_tallied() { result.are_of(self) }
+  claim if @has_no_stale_tally() { result.are_of(self) }
 
   Tallies { pool: @pool_tally(), promises: @promise_tally() }
 }
 
 fn State.pool_tally(self) -> Frozen<Tally<Text>> {
-  claim if @is_tallied() { tallies_pool(result, self) }
+  claim if @has_no_stale_tally() { tallies_pool(result, self) }
 
   @tallies.get(only_row)?.pool else Frozen.of(@count_pool())
 }
 
 fn State.promise_tally(self) -> Frozen<Tally<Promise>> {
-  claim if @is_tallied() { tallies_promises(result, self) }
+  claim if @has_no_stale_tally() { tallies_promises(result, self) }
 
   @tallies.get(only_row)?.promises else Frozen.of(@count_promises())
 }
@@ -107,7 +107,7 @@ fn State.count_promises(self) -> Tally<Promise> {
 // limits.
 pub fn State.start_tallies(edit self) {
   claim identical(self, State { ..old self, tallies: @tallies })
-  claim if (old self).is_tallied() { @is_tallied() }
+  claim if (old self).has_no_stale_tally() { @has_no_stale_tally() }
 
   @tallies.put(only_row, @current_tallies())
 }

@@ -60,17 +60,17 @@ fn replace_in<K: Key + Copy + Owned>(
 pub spec fn changes_only_host(before: State, after: State, name: Text) -> Bool {
   identical(after, State { ..before, hosts: after.hosts, tallies: after.tallies })
     and after.hosts.differs_only_at(before.hosts, name)
-    and if before.is_tallied() { after.is_tallied() }
+    and if before.has_no_stale_tally() { after.has_no_stale_tally() }
 }
 
 pub spec fn changes_only_guest(before: State, after: State, name: Text) -> Bool {
   identical(after, State { ..before, guests: after.guests, tallies: after.tallies })
     and after.guests.differs_only_at(before.guests, name)
-    and if before.is_tallied() { after.is_tallied() }
+    and if before.has_no_stale_tally() { after.has_no_stale_tally() }
 }
 
 pub spec fn changes_only_model(before: State, after: State, name: Text) -> Bool {
   identical(after, State { ..before, models: after.models, tallies: after.tallies })
     and after.models.differs_only_at(before.models, name)
-    and if before.is_tallied() { after.is_tallied() }
+    and if before.has_no_stale_tally() { after.has_no_stale_tally() }
 }

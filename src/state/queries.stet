@@ -14,14 +14,14 @@ pub fn State.has_guest_on(self, model: Text) -> Bool {
 }
 
 pub fn State.baseline(self) -> Cpu {
-  claim if @is_tallied() { baseline.is_baseline(result, @catalog, @admitted_cpus()) }
-  claim if @is_tallied() {
+  claim if @has_no_stale_tally() { baseline.is_baseline(result, @catalog, @admitted_cpus()) }
+  claim if @has_no_stale_tally() {
     @baseline_keeps_promises() == (@pool_is_empty() or @promises_fit_in(result))
   }
 
   common = @baseline_with(@catalog, [])
   proof {
-    if @is_tallied() { baseline_decides(self, @catalog, @admitted_cpus(), common) }
+    if @has_no_stale_tally() { baseline_decides(self, @catalog, @admitted_cpus(), common) }
   }
 
   common
@@ -29,7 +29,7 @@ pub fn State.baseline(self) -> Cpu {
 
 // The baseline that the pool would have under a catalog, if these hosts were in it too.
 pub fn State.baseline_with(self, configured: Catalog, others: [Cpu]) -> Cpu {
-  claim if @is_tallied() {
+  claim if @has_no_stale_tally() {
     baseline.is_baseline(result, configured, @admitted_cpus() + others)
   }
 
@@ -39,7 +39,7 @@ pub fn State.baseline_with(self, configured: Catalog, others: [Cpu]) -> Cpu {
   hosts.extend(others)
   found = baseline.of(configured, hosts)
   proof {
-    if @is_tallied() {
+    if @has_no_stale_tally() {
       baseline.what_is_shared_decides(found, configured, brief, @admitted_cpus(), others)
     }
   }
@@ -51,17 +51,17 @@ pub fn State.baseline_with(self, configured: Catalog, others: [Cpu]) -> Cpu {
 // pool has no other host to judge by, and in any other the saved reports may have limits that no
 // host could report now.
 pub fn State.offer(self, configured: Catalog) -> Cpu {
-  claim if @is_tallied() {
+  claim if @has_no_stale_tally() {
     baseline.is_baseline(result, configured, @admitted_cpus() + [reports.best_possible(configured)])
   }
 
-  claim if @is_tallied() {
+  claim if @has_no_stale_tally() {
     every used: Cpu {
       is_within(used, result) == @could_grow_with(used, configured)
     }
   }
 
-  claim if @is_tallied() {
+  claim if @has_no_stale_tally() {
     @pool_supports(result, configured) and any host: Cpu {
       reports.is_reportable(host, configured) and baseline.supports(host, result, configured)
     }
@@ -71,7 +71,7 @@ pub fn State.offer(self, configured: Catalog) -> Cpu {
   spec joining = best
   common = @baseline_with(configured, [best])
   proof {
-    if @is_tallied() { joined_baseline_decides(self, configured, joining, common) }
+    if @has_no_stale_tally() { joined_baseline_decides(self, configured, joining, common) }
   }
 
   prove every host: Cpu, offered: Cpu {
@@ -104,11 +104,11 @@ pub fn State.hosts_blocking(self, used: Cpu) -> List<Text> {
 
 // The least that has all that the running guests and the held models use.
 fn State.promised(self) -> Cpu {
-  claim if @is_tallied() {
+  claim if @has_no_stale_tally() {
     every offered: Cpu { is_within(result, offered) == @promises_fit_in(offered) }
   }
 
-  claim if @is_tallied() {
+  claim if @has_no_stale_tally() {
     every feature: Feature {
       result.features.has(feature) != @every_promise(used => not used.features.has(feature))
     }
@@ -119,8 +119,11 @@ fn State.promised(self) -> Cpu {
 
 // Whether a promise would be broken if a host in the pool went from `known` to `reported`.
 pub fn State.change_breaks_promise(self, known: Cpu, reported: Cpu) -> Bool {
-  claim if result and @is_tallied() { not @promises_run_on(reported, @catalog) }
-  claim if not result and @is_tallied() and @baseline_keeps_promises() and @has_in_pool(known) {
+  claim if result and @has_no_stale_tally() { not @promises_run_on(reported, @catalog) }
+  claim if not result
+      and @has_no_stale_tally()
+      and @baseline_keeps_promises()
+      and @has_in_pool(known) {
     not @would_strand_with(reported)
   }
 
@@ -180,8 +183,8 @@ fn State.held_models_where(self, test: pure fn(Cpu) -> Bool) -> List<Text> {
 
 // The running guests and the held models that have more than `offered`.
 pub fn State.stranded_by(self, offered: Cpu) -> Users {
-  claim if @is_tallied() { result.are_those(self, used => not is_within(used, offered)) }
-  claim if @is_tallied() { result.is_empty() == @promises_fit_in(offered) }
+  claim if @has_no_stale_tally() { result.are_those(self, used => not is_within(used, offered)) }
+  claim if @has_no_stale_tally() { result.is_empty() == @promises_fit_in(offered) }
 
   promised = @promised()
   lost = promised.shortfall_in(offered)
@@ -196,11 +199,11 @@ pub fn State.stranded_by(self, offered: Cpu) -> Users {
 // The running guests and the held models that wouldn't be within what's on offer under this
 // catalog.
 pub fn State.stranded_under(self, configured: Catalog) -> Users {
-  claim if @is_tallied() {
+  claim if @has_no_stale_tally() {
     result.are_those(self, used => not @could_grow_with(used, configured))
   }
 
-  claim if @is_tallied() and result.is_empty() {
+  claim if @has_no_stale_tally() and result.is_empty() {
     any host: Cpu {
       reports.is_reportable(host, configured) and @promises_run_on(host, configured)
     }
@@ -216,7 +219,7 @@ pub data InUse { names: List<Text>, users: Users }
 pub fn State.in_use_under(self, configured: Catalog) -> InUse? {
   claim (result is none) == @every_promise(used => @keeps_names(used, configured))
   claim if result is some(in_use) { not in_use.users.is_empty() }
-  claim if @is_tallied() and result is some(in_use) { in_use.is_true_of(self, configured) }
+  claim if @has_no_stale_tally() and result is some(in_use) { in_use.is_true_of(self, configured) }
 
   moves = @catalog.moves_to(configured)
   old_bits = Features.of(moves.map(move => move.feature))

@@ -24,13 +24,13 @@ pub State is saved_state.Stored {
 inline fn pool_rules(before: State, after: State, edit tx: Tx) {
   tx.guard_rule("no running guest or held model is stranded", promises_still_fit(before, after))
   if not tx.skips_proof {
-    proved require if before.is_tallied() { after.is_tallied() }
+    proved require if before.has_no_stale_tally() { after.has_no_stale_tally() }
     proof hosts_have_the_baseline(after)
-    proved require if before.is_tallied() and before.baseline_keeps_promises() {
+    proved require if before.has_no_stale_tally() and before.baseline_keeps_promises() {
       after.hosts_keep_promises()
     }
 
-    proved require if before.is_tallied() and before.baseline_keeps_promises() {
+    proved require if before.has_no_stale_tally() and before.baseline_keeps_promises() {
       after.baseline_keeps_promises()
     }
 
@@ -42,7 +42,7 @@ inline fn pool_rules(before: State, after: State, edit tx: Tx) {
     }
 
     // No new catalog locks every host out.
-    proved require if before.is_tallied() and after.catalog != before.catalog {
+    proved require if before.has_no_stale_tally() and after.catalog != before.catalog {
       any host: Cpu {
         reports.is_reportable(host, after.catalog) and after.promises_run_on(host, after.catalog)
       }
