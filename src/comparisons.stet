@@ -7,7 +7,7 @@ import ./cpu { Cpu, Features, are_too_low, is_difference }
 import ./pool { Outlook }
 import ./refusals
 import ./reports { Mask, Report }
-import ./state { database, State, changes_only_host }
+import ./state { database, State, changes_only_host, keeps_promises }
 
 // A comparison names each lost limit of each guest, which in a full pool comes to 130 MB of JSON.
 pub const route_options = http.Options { memory: 1 << 30, cpu: 5s }
@@ -185,14 +185,7 @@ fn admit(caller: Staff<Text>, request: Request, name: Str) -> Response {
 }
 
 fn answer_admission(edit state: State, name: Str) -> Response {
-  claim if (old state).has_no_stale_tally() and (old state).hosts_keep_promises() {
-    state.hosts_keep_promises()
-  }
-
-  claim if (old state).has_no_stale_tally() and (old state).baseline_keeps_promises() {
-    state.baseline_keeps_promises()
-  }
-
+  claim keeps_promises(old state, state)
   claim changes_only_host(old state, state, name)
   claim succeeds == pool.can_be_admitted(old state, name)
   claim if fails { identical(state, old state) }

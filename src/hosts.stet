@@ -11,7 +11,7 @@ import ./intake
 import ./names { Name }
 import ./pool
 import ./reports { Report }
-import ./state { database, Host, SavedRejection, State, Status, changes_only_host }
+import ./state { database, Host, SavedRejection, State, Status, changes_only_host, keeps_promises }
 
 pub fn add_routes(edit router: http.Router<Text>) {
   router.read("GET /hosts", list)
@@ -141,14 +141,7 @@ fn put_back(caller: Staff<Text>, request: Request, name: Str) -> Response {
 }
 
 fn answer_return(edit state: State, name: Str) -> Response {
-  claim if (old state).has_no_stale_tally() and (old state).hosts_keep_promises() {
-    state.hosts_keep_promises()
-  }
-
-  claim if (old state).has_no_stale_tally() and (old state).baseline_keeps_promises() {
-    state.baseline_keeps_promises()
-  }
-
+  claim keeps_promises(old state, state)
   claim changes_only_host(old state, state, name)
   claim succeeds == pool.can_be_put_back(old state, name)
   claim if fails { identical(state, old state) }

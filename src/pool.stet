@@ -6,7 +6,7 @@ import ./cpu { Cpu, Shortfall, are_alike, is_within }
 import ./reports { Submission }
 import ./state {
   CpuModel, Guest, Host, InUse, SavedRejection, SavedReport, State, Users, changes_only_guest,
-  changes_only_host, changes_only_model, joined_baseline_decides,
+  changes_only_host, changes_only_model, joined_baseline_decides, keeps_promises,
 }
 
 // What admitting a host would do.
@@ -88,14 +88,7 @@ spec fn joins_unless_it_strands(before: State, after: State, name: Text, judged:
 
 // This is the only way into the pool, for a new host or for one that returns.
 fn join(edit state: State, name: Str) -> Outlook {
-  claim if (old state).has_no_stale_tally() and (old state).hosts_keep_promises() {
-    state.hosts_keep_promises()
-  }
-
-  claim if (old state).has_no_stale_tally() and (old state).baseline_keeps_promises() {
-    state.baseline_keeps_promises()
-  }
-
+  claim keeps_promises(old state, state)
   claim succeeds == has_outlook(old state, name)
   claim changes_only_host(old state, state, name)
   claim if succeeds and (old state).has_no_stale_tally() {
@@ -114,14 +107,7 @@ fn join(edit state: State, name: Str) -> Outlook {
 
 // Admits the host, unless the result lists a stranded guest or model.
 pub fn admit(edit state: State, name: Str) -> Outlook {
-  claim if (old state).has_no_stale_tally() and (old state).hosts_keep_promises() {
-    state.hosts_keep_promises()
-  }
-
-  claim if (old state).has_no_stale_tally() and (old state).baseline_keeps_promises() {
-    state.baseline_keeps_promises()
-  }
-
+  claim keeps_promises(old state, state)
   claim succeeds == can_be_admitted(old state, name)
   claim changes_only_host(old state, state, name)
   claim if succeeds and (old state).has_no_stale_tally() {
@@ -144,14 +130,7 @@ pub spec fn can_be_put_back(state: State, name: Text) -> Bool {
 // The host, the guests and the catalog may all have changed while it was out, so it's judged as any
 // host that joins is. If the result lists a stranded guest or model, it stays in maintenance.
 pub fn end_maintenance(edit state: State, name: Str) -> Outlook {
-  claim if (old state).has_no_stale_tally() and (old state).hosts_keep_promises() {
-    state.hosts_keep_promises()
-  }
-
-  claim if (old state).has_no_stale_tally() and (old state).baseline_keeps_promises() {
-    state.baseline_keeps_promises()
-  }
-
+  claim keeps_promises(old state, state)
   claim succeeds == can_be_put_back(old state, name)
   claim changes_only_host(old state, state, name)
   claim if succeeds and (old state).has_no_stale_tally() {
@@ -172,13 +151,7 @@ pub fn end_maintenance(edit state: State, name: Str) -> Outlook {
 // that doesn't fit can't be saved, so the host leaves for any loss that it shows, and the result
 // has a `rejected`.
 pub fn record_report(edit state: State, name: Str, sent: Submission, now: Moment) -> Host {
-  claim if (old state).has_no_stale_tally() and (old state).baseline_keeps_promises() {
-    state.hosts_keep_promises()
-  }
-
-  claim if (old state).has_no_stale_tally() and (old state).baseline_keeps_promises() {
-    state.baseline_keeps_promises()
-  }
+  claim keeps_promises(old state, state)
 
   // Whatever becomes of the report, the pool doesn't count on anything that it shows has gone.
   claim if state.cpu_in_pool(name) is some(counted) {
@@ -274,8 +247,7 @@ fn check_can_leave(state: State, name: Str) {
 }
 
 pub fn remove_host(edit state: State, name: Str) {
-  claim if (old state).hosts_keep_promises() { state.hosts_keep_promises() }
-  claim if (old state).baseline_keeps_promises() { state.baseline_keeps_promises() }
+  claim keeps_promises(old state, state)
   claim succeeds == ((old state).hosts.has(name) and not is_needed(old state, name))
   claim if succeeds {
     state.hosts.row(name) is none and changes_only_host(old state, state, name)
@@ -288,8 +260,7 @@ pub fn remove_host(edit state: State, name: Str) {
 }
 
 pub fn start_maintenance(edit state: State, name: Str) {
-  claim if (old state).hosts_keep_promises() { state.hosts_keep_promises() }
-  claim if (old state).baseline_keeps_promises() { state.baseline_keeps_promises() }
+  claim keeps_promises(old state, state)
   claim succeeds
     == ((old state).is_in_maintenance(name)
       or ((old state).cpu_in_pool(name) is not none and not is_needed(old state, name)))
@@ -340,14 +311,7 @@ pub type CatalogRefusal = would_strand(Users) | feature_in_use(InUse)
 
 // Saves the catalog, or else returns why not.
 pub fn configure(edit state: State, new_catalog: Catalog) -> CatalogRefusal? {
-  claim if (old state).has_no_stale_tally() and (old state).hosts_keep_promises() {
-    state.hosts_keep_promises()
-  }
-
-  claim if (old state).has_no_stale_tally() and (old state).baseline_keeps_promises() {
-    state.baseline_keeps_promises()
-  }
-
+  claim keeps_promises(old state, state)
   claim if (old state).has_no_stale_tally() {
     (result is some(:would_strand(_)))
       != (old state).every_promise(used => (old state).could_grow_with(used, new_catalog))
@@ -395,14 +359,7 @@ fn offer_to_guests(state: State) -> Cpu {
 
 // If what's on offer falls short of the guest, this returns by what, and doesn't start it.
 pub fn start_guest(edit state: State, name: Str, guest: Guest) -> Shortfall? {
-  claim if (old state).has_no_stale_tally() and (old state).hosts_keep_promises() {
-    state.hosts_keep_promises()
-  }
-
-  claim if (old state).has_no_stale_tally() and (old state).baseline_keeps_promises() {
-    state.baseline_keeps_promises()
-  }
-
+  claim keeps_promises(old state, state)
   claim fails == ((old state).guests.has(name) or (old state).pool_is_empty())
   claim if succeeds and (old state).has_no_stale_tally() {
     (result is none) == (old state).could_grow_with(guest.cpu, (old state).catalog)
@@ -458,14 +415,7 @@ pub fn add_model(edit state: State, name: Str, wanted: Cpu?) -> CpuModel {
 
 // If a model that's to be held isn't within what's on offer, this returns by what, and leaves it.
 pub fn set_held(edit state: State, name: Str, held: Bool) -> Shortfall? {
-  claim if (old state).has_no_stale_tally() and (old state).hosts_keep_promises() {
-    state.hosts_keep_promises()
-  }
-
-  claim if (old state).has_no_stale_tally() and (old state).baseline_keeps_promises() {
-    state.baseline_keeps_promises()
-  }
-
+  claim keeps_promises(old state, state)
   claim succeeds == (old state).models.has(name)
   claim if succeeds
       and (old state).has_no_stale_tally()

@@ -25,13 +25,10 @@ inline fn pool_rules(before: State, after: State, edit tx: Tx) {
   tx.guard_rule("no running guest or held model is stranded", promises_still_fit(before, after))
   if not tx.skips_proof {
     proved require if before.has_no_stale_tally() { after.has_no_stale_tally() }
+    proved require keeps_promises(before, after)
     proof hosts_have_the_baseline(after)
     proved require if before.has_no_stale_tally() and before.baseline_keeps_promises() {
       after.hosts_keep_promises()
-    }
-
-    proved require if before.has_no_stale_tally() and before.baseline_keeps_promises() {
-      after.baseline_keeps_promises()
     }
 
     // No host joins the pool on a report that's known to be out of date.

@@ -72,6 +72,13 @@ pub spec fn State.baseline_keeps_promises(self) -> Bool {
   @every_promise(used => @can_run(used, @catalog))
 }
 
+// Whether a change strands nothing. `hosts_have_the_baseline` then says the same of each host.
+pub spec fn keeps_promises(before: State, after: State) -> Bool {
+  if before.has_no_stale_tally() and before.baseline_keeps_promises() {
+    after.baseline_keeps_promises()
+  }
+}
+
 pub spec fn State.could_run_with(self, used: Cpu, host: Cpu) -> Bool {
   any offered: Cpu {
     is_within(used, offered)
