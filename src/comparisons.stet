@@ -180,25 +180,27 @@ pub spec fn Refusal.is_true_of(self, state: State, name: Text) -> Bool {
     }
 }
 
+// Whether a host that would strand a guest or a held model got 409, and any other joined with 200.
+pub spec fn answers_joining(before: State, after: State, name: Text, reply: Response) -> Bool {
+  keeps_promises(before, after)
+    and changes_only_host(before, after, name)
+    and if before.has_no_stale_tally() and before.hosts.row(name)?.report is some(report) {
+      if before.would_strand_with(report.cpu.value) {
+        reply.status == 409 and identical(after, before)
+      } else {
+        reply.status == 200 and pool.sets_status(before, after, name, :admitted)
+      }
+    }
+}
+
 fn admit(caller: Staff<Text>, request: Request, name: Str) -> Response {
   database.write(request, caller, (state, _) => answer_admission(edit state, name))
 }
 
 fn answer_admission(edit state: State, name: Str) -> Response {
-  claim keeps_promises(old state, state)
-  claim changes_only_host(old state, state, name)
   claim succeeds == pool.can_be_admitted(old state, name)
+  claim if succeeds { answers_joining(old state, state, name, result) }
   claim if fails { identical(state, old state) }
-  claim if succeeds
-      and (old state).has_no_stale_tally()
-      and (old state).hosts.row(name)?.report is some(report) {
-    if (old state).would_strand_with(report.cpu.value) {
-      result.status == 409 and identical(state, old state)
-    } else {
-      result.status == 200 and state.cpu_in_pool(name) is not none
-    }
-  }
-
   claim before http.json_of<Comparison>(_, sent) {
     sent.admissible and if (old state).has_no_stale_tally() { sent.is_true_of(old state, name) }
   }

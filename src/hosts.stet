@@ -11,7 +11,7 @@ import ./intake
 import ./names { Name }
 import ./pool
 import ./reports { Report }
-import ./state { database, Host, SavedRejection, State, Status, changes_only_host, keeps_promises }
+import ./state { database, Host, SavedRejection, State, Status }
 
 pub fn add_routes(edit router: http.Router<Text>) {
   router.read("GET /hosts", list)
@@ -141,23 +141,9 @@ fn put_back(caller: Staff<Text>, request: Request, name: Str) -> Response {
 }
 
 fn answer_return(edit state: State, name: Str) -> Response {
-  claim keeps_promises(old state, state)
-  claim changes_only_host(old state, state, name)
   claim succeeds == pool.can_be_put_back(old state, name)
+  claim if succeeds { comparisons.answers_joining(old state, state, name, result) }
   claim if fails { identical(state, old state) }
-  claim if succeeds
-      and (old state).has_no_stale_tally()
-      and (old state).hosts.row(name) is some(known)
-      and known.report is some(report) {
-    if (old state).would_strand_with(report.cpu.value) {
-      result.status == 409 and identical(state, old state)
-    } else {
-      result.status == 200
-        and state.hosts.row(name) is some(saved)
-        and identical(saved, Host { ..known, status: :admitted })
-    }
-  }
-
   claim before json.encode<Refusal>(sent) {
     if (old state).has_no_stale_tally() { sent.is_true_of(old state, name) }
   }

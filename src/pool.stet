@@ -5,8 +5,9 @@ import ./catalog { Catalog }
 import ./cpu { Cpu, Shortfall, are_alike, is_within }
 import ./reports { Submission }
 import ./state {
-  CpuModel, Guest, Host, InUse, SavedRejection, SavedReport, State, Users, changes_only_guest,
-  changes_only_host, changes_only_model, joined_baseline_decides, keeps_promises,
+  CpuModel, Guest, Host, InUse, SavedRejection, SavedReport, State, Status, Users,
+  changes_only_guest, changes_only_host, changes_only_model, joined_baseline_decides,
+  keeps_promises,
 }
 
 // What admitting a host would do.
@@ -68,33 +69,38 @@ pub spec fn can_be_admitted(state: State, name: Text) -> Bool {
   has_outlook(state, name) and not state.is_in_maintenance(name)
 }
 
-// Whether the host has joined the pool, or else nothing has changed because it would strand a guest
-// or a held model.
+// Whether the host was judged rightly, and has joined the pool unless it would strand a guest or a
+// held model.
 spec fn joins_unless_it_strands(before: State, after: State, name: Text, judged: Outlook) -> Bool {
-  judged.is_true_of(before, name)
-    and judged.stranded.is_empty() != before.would_strand_with(judged.host)
-    and if judged.stranded.is_empty() {
-      after.cpu_in_pool(name) is some(host)
-        and identical(host, judged.host)
-        and before.hosts.row(name) is some(known)
-        and after.hosts.row(name) is some(saved)
-        and identical(saved, Host { ..known, status: :admitted })
-        // The pool is now the hosts that `judged.after` is the baseline of.
-        and after.has_pool(before.admitted_cpus() + [judged.host])
-    } else {
-      identical(after, before)
+  keeps_promises(before, after)
+    and changes_only_host(before, after, name)
+    and if before.has_no_stale_tally() {
+      judged.is_true_of(before, name)
+        and judged.stranded.is_empty() != before.would_strand_with(judged.host)
+        and if judged.stranded.is_empty() {
+          after.cpu_in_pool(name) is some(host)
+            and identical(host, judged.host)
+            and sets_status(before, after, name, :admitted)
+            // The pool is now the hosts that `judged.after` is the baseline of.
+            and after.has_pool(before.admitted_cpus() + [judged.host])
+        } else {
+          identical(after, before)
+        }
     }
+}
+
+// Whether the host now has this status, and is otherwise as it was.
+pub spec fn sets_status(before: State, after: State, name: Text, status: Status) -> Bool {
+  before.hosts.row(name) is some(known)
+    and known.report is not none
+    and after.hosts.row(name) is some(saved)
+    and identical(saved, Host { ..known, status })
 }
 
 // This is the only way into the pool, for a new host or for one that returns.
 fn join(edit state: State, name: Str) -> Outlook {
-  claim keeps_promises(old state, state)
   claim succeeds == has_outlook(old state, name)
-  claim changes_only_host(old state, state, name)
-  claim if succeeds and (old state).has_no_stale_tally() {
-    joins_unless_it_strands(old state, state, name, result)
-  }
-
+  claim if succeeds { joins_unless_it_strands(old state, state, name, result) }
   claim if fails { identical(state, old state) }
 
   expected = outlook(state, name)
@@ -107,13 +113,8 @@ fn join(edit state: State, name: Str) -> Outlook {
 
 // Admits the host, unless the result lists a stranded guest or model.
 pub fn admit(edit state: State, name: Str) -> Outlook {
-  claim keeps_promises(old state, state)
   claim succeeds == can_be_admitted(old state, name)
-  claim changes_only_host(old state, state, name)
-  claim if succeeds and (old state).has_no_stale_tally() {
-    joins_unless_it_strands(old state, state, name, result)
-  }
-
+  claim if succeeds { joins_unless_it_strands(old state, state, name, result) }
   claim if fails { identical(state, old state) }
 
   if error.found(state.hosts.get(name)).status is :maintenance {
@@ -130,13 +131,8 @@ pub spec fn can_be_put_back(state: State, name: Text) -> Bool {
 // The host, the guests and the catalog may all have changed while it was out, so it's judged as any
 // host that joins is. If the result lists a stranded guest or model, it stays in maintenance.
 pub fn end_maintenance(edit state: State, name: Str) -> Outlook {
-  claim keeps_promises(old state, state)
   claim succeeds == can_be_put_back(old state, name)
-  claim changes_only_host(old state, state, name)
-  claim if succeeds and (old state).has_no_stale_tally() {
-    joins_unless_it_strands(old state, state, name, result)
-  }
-
+  claim if succeeds { joins_unless_it_strands(old state, state, name, result) }
   claim if fails { identical(state, old state) }
 
   if error.found(state.hosts.get(name)).status is not :maintenance {
@@ -265,10 +261,7 @@ pub fn start_maintenance(edit state: State, name: Str) {
     == ((old state).is_in_maintenance(name)
       or ((old state).cpu_in_pool(name) is not none and not is_needed(old state, name)))
   claim if succeeds and not (old state).is_in_maintenance(name) {
-    (old state).hosts.row(name) is some(known)
-      and state.hosts.row(name) is some(saved)
-      and identical(saved, Host { ..known, status: :maintenance })
-      and changes_only_host(old state, state, name)
+    sets_status(old state, state, name, :maintenance) and changes_only_host(old state, state, name)
   } else {
     identical(state, old state)
   }
