@@ -10,97 +10,51 @@ pub State is saved_state.Stored {
 
   fn rules(before: State, after: State, edit tx: Tx) {
     // A new table won't compile until it's listed here.
-    State { catalog: _, hosts: _, guests: _, models: _, tallies: _ } = after
+    State { catalog, hosts: _, guests, models, tallies: _ } = after
 
-    pool_rules(before, after, edit tx)
-    guest_and_model_rules(before, after, edit tx)
-    operator_rules(before, after, edit tx)
-    agent_rules(before, after, edit tx)
-    quota_rules(after, edit tx)
-  }
-}
-
-// A group of rules is inline so that each `proved require` in it is proved for every route.
-inline fn pool_rules(before: State, after: State, edit tx: Tx) {
-  tx.guard_rule("no running guest or held model is stranded", promises_still_fit(before, after))
-  if not tx.skips_proof {
-    proved require if before.has_no_stale_tally() { after.has_no_stale_tally() }
-    proved require keeps_promises(before, after)
-    proof hosts_have_the_baseline(after)
-    proved require if before.has_no_stale_tally() and before.baseline_keeps_promises() {
-      after.hosts_keep_promises()
+    tx.guard_rule("no running guest or held model is stranded", promises_still_fit(before, after))
+    tx.guard_rule("a guest has its model's features and limits", guests_still_match(before, after))
+    if not tx.skips_proof {
+      proof hosts_have_the_baseline(after)
+      proved require if before.has_no_stale_tally() { after.has_no_stale_tally() }
+      proved require if before.guests_match_models() { after.guests_match_models() }
+      proved require strands_nothing(before, after)
+      proved require joiners_are_up_to_date(before, after)
+      proved require after.catalog == before.catalog or leaves_a_possible_host(before, after)
+      proved require after.catalog == before.catalog or after.names_mean_the_same(before.catalog)
     }
 
-    // No host joins the pool on a report that's known to be out of date.
-    proved require every name: Text {
-      if before.cpu_in_pool(name) is none and after.cpu_in_pool(name) is not none {
-        before.is_up_to_date(name) and after.is_up_to_date(name)
-      }
-    }
+    kept_guest = tx.keeps_rule("a running guest doesn't change", edits_no_guest(before, after))
+    proved require kept_guest
+    kept_model =
+      tx.keeps_rule("a model's features and limits don't change", edits_no_model_cpu(before, after))
+    proved require kept_model
 
-    // No new catalog locks every host out.
-    proved require if before.has_no_stale_tally() and after.catalog != before.catalog {
-      any host: Cpu {
-        reports.is_reportable(host, after.catalog) and after.promises_run_on(host, after.catalog)
-      }
-    }
+    by_operator = tx.role >= operator_role
+    kept_catalog =
+      tx.keeps_rule("only operators change the catalog", by_operator or catalog == before.catalog)
+    proved require kept_catalog
+    kept_guests = tx.keeps_rule(
+      "only operators change guests",
+      guests.all_changes(before.guests, (_, _, _) => by_operator),
+    )
+    proved require kept_guests
+    kept_models = tx.keeps_rule(
+      "only operators change models",
+      models.all_changes(before.models, (_, _, _) => by_operator),
+    )
+    proved require kept_models
+    only_when_asked = maintenance_was_asked_for(before, after, by_operator)
+    kept_maintenance = tx.keeps_rule("only operators start or end maintenance", only_when_asked)
+    proved require kept_maintenance
 
-    // No new catalog leaves a guest or a held model with the wrong bit for a feature's name.
-    proved require after.catalog == before.catalog or after.names_mean_the_same(before.catalog)
+    guard_agents(before, after, edit tx)
+    guard_quotas(after, edit tx)
   }
-}
-
-inline fn guest_and_model_rules(before: State, after: State, edit tx: Tx) {
-  tx.guard_rule("a guest has its model's features and limits", guests_still_match(before, after))
-  if not tx.skips_proof {
-    proved require if before.guests_match_models() { after.guests_match_models() }
-  }
-
-  same_guest = after.guests.all_changes(before.guests, (_, old_guest, new_guest) => {
-    old_guest is none or new_guest is none or old_guest == new_guest
-  })
-
-  kept_guest = tx.keeps_rule("a running guest doesn't change", same_guest)
-  proved require kept_guest
-
-  same_model = after.models.all_changes(before.models, (_, old_model, new_model) => {
-    old_model is none or new_model is none or old_model?.cpu == new_model?.cpu
-  })
-
-  kept_model = tx.keeps_rule("a model's features and limits don't change", same_model)
-  proved require kept_model
-}
-
-inline fn operator_rules(before: State, after: State, edit tx: Tx) {
-  by_operator = tx.role >= operator_role
-  kept_catalog = tx.keeps_rule(
-    "only operators change the catalog",
-    by_operator or after.catalog == before.catalog,
-  )
-  proved require kept_catalog
-
-  may_change_guests = after.guests.all_changes(before.guests, (_, _, _) => by_operator)
-  kept_guests = tx.keeps_rule("only operators change guests", may_change_guests)
-  proved require kept_guests
-
-  may_change_models = after.models.all_changes(before.models, (_, _, _) => by_operator)
-  kept_models = tx.keeps_rule("only operators change models", may_change_models)
-  proved require kept_models
-
-  // An operator may also ask for a report or change the catalog, and neither of those may do it.
-  only_when_asked = after.hosts.all_changes(before.hosts, (_, old_host, new_host) => {
-    (old_host?.status == :maintenance) == (new_host?.status == :maintenance)
-      or (by_operator
-        and after.catalog == before.catalog
-        and only_leaves_or_returns(old_host, new_host))
-  })
-
-  kept_maintenance = tx.keeps_rule("only operators start or end maintenance", only_when_asked)
-  proved require kept_maintenance
 }
 
 // This is only guarded, since a proof can't see that a host's key is the one in its row.
-fn agent_rules(before: State, after: State, edit tx: Tx) {
+fn guard_agents(before: State, after: State, edit tx: Tx) {
   only_own_report = after.hosts.all_changes(before.hosts, (_, old_host, new_host) => {
     tx.role >= operator_role or is_own_report(tx.user_id, old_host, new_host)
   })
@@ -108,11 +62,35 @@ fn agent_rules(before: State, after: State, edit tx: Tx) {
   tx.guard_rule("an agent can only report for its own host", only_own_report)
 }
 
-fn quota_rules(after: State, edit tx: Tx) {
+fn guard_quotas(after: State, edit tx: Tx) {
   (hosts, guests, models) = (after.hosts.size(), after.guests.size(), after.models.size())
   tx.guard_rule("at most 1,000 hosts", hosts <= max_hosts, "There are too many hosts.")
   tx.guard_rule("at most 20,000 guests", guests <= max_guests, "There are too many guests.")
   tx.guard_rule("at most 100 models", models <= max_models, "There are too many models.")
+}
+
+spec fn strands_nothing(before: State, after: State) -> Bool {
+  if before.has_no_stale_tally() and before.baseline_keeps_promises() {
+    after.baseline_keeps_promises() and after.hosts_keep_promises()
+  }
+}
+
+// No host joins the pool on a report that's known to be out of date.
+spec fn joiners_are_up_to_date(before: State, after: State) -> Bool {
+  every name: Text {
+    if before.cpu_in_pool(name) is none and after.cpu_in_pool(name) is not none {
+      before.is_up_to_date(name) and after.is_up_to_date(name)
+    }
+  }
+}
+
+// No new catalog locks every host out.
+spec fn leaves_a_possible_host(before: State, after: State) -> Bool {
+  if before.has_no_stale_tally() {
+    any host: Cpu {
+      reports.is_reportable(host, after.catalog) and after.promises_run_on(host, after.catalog)
+    }
+  }
 }
 
 // Only a new catalog, a host that joins or a report that breaks a promise needs the whole check.
@@ -146,6 +124,29 @@ fn guests_still_match(before: State, after: State) -> Bool {
     and after.models.all_changes(before.models, (name, _, new_model) => {
       new_model is not none or not after.has_guest_on(name)
     })
+}
+
+fn edits_no_guest(before: State, after: State) -> Bool {
+  after.guests.all_changes(before.guests, (_, old_guest, new_guest) => {
+    old_guest is none or new_guest is none or old_guest == new_guest
+  })
+}
+
+fn edits_no_model_cpu(before: State, after: State) -> Bool {
+  after.models.all_changes(before.models, (_, old_model, new_model) => {
+    old_model is none or new_model is none or old_model?.cpu == new_model?.cpu
+  })
+}
+
+// An operator may also ask for a report or change the catalog, and neither of those may start or
+// end a host's maintenance.
+fn maintenance_was_asked_for(before: State, after: State, by_operator: Bool) -> Bool {
+  after.hosts.all_changes(before.hosts, (_, old_host, new_host) => {
+    (old_host?.status == :maintenance) == (new_host?.status == :maintenance)
+      or (by_operator
+        and after.catalog == before.catalog
+        and only_leaves_or_returns(old_host, new_host))
+  })
 }
 
 // Whether the host was removed, taken out of the pool or put back, with no other change to it.
