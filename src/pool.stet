@@ -29,9 +29,9 @@ pub spec fn has_outlook(state: State, name: Text) -> Bool {
 
 pub fn outlook(state: State, name: Str) -> Outlook {
   claim succeeds == has_outlook(state, name)
-  claim if succeeds and state.has_no_stale_tally() { result.is_true_of(state, name) }
   claim if succeeds and state.has_no_stale_tally() {
-    result.stranded.is_empty() != state.would_strand_with(result.host)
+    result.is_true_of(state, name)
+      and result.stranded.is_empty() != state.would_strand_with(result.host)
   }
 
   host = error.found(state.hosts.get(name))
@@ -106,6 +106,12 @@ fn join(edit state: State, name: Str) -> Outlook {
   expected = outlook(state, name)
   if expected.stranded.is_empty() {
     state.set_host(name, Host { ..error.found(state.hosts.get(name)), status: :admitted })
+
+    // These make the proof quicker and steadier.
+    prove state.has_pool((old state).admitted_cpus() + [expected.host])
+    prove if (old state).has_no_stale_tally() {
+      state.pool_supports(expected.after, state.catalog) and state.promises_fit_in(expected.after)
+    }
   }
 
   expected
@@ -302,30 +308,26 @@ pub proof fn maintenance_counts_as_removal(state: State, removed: State, name: T
 
 pub type CatalogRefusal = would_strand(Users) | feature_in_use(InUse)
 
+spec fn is_right_verdict(refusal: CatalogRefusal?, state: State, new_catalog: Catalog) -> Bool {
+  all_could_run = state.every_promise(used => state.could_grow_with(used, new_catalog))
+  match refusal {
+    none => all_could_run and state.has_possible_host(new_catalog)
+    some(:would_strand(stranded)) => {
+      not all_could_run
+        and stranded.are_those(state, used => not state.could_grow_with(used, new_catalog))
+    }
+    some(:feature_in_use(in_use)) => {
+      all_could_run and not in_use.users.is_empty() and in_use.is_true_of(state, new_catalog)
+    }
+  }
+}
+
 // Saves the catalog, or else returns why not.
 pub fn configure(edit state: State, new_catalog: Catalog) -> CatalogRefusal? {
   claim keeps_promises(old state, state)
-  claim if (old state).has_no_stale_tally() {
-    (result is some(:would_strand(_)))
-      != (old state).every_promise(used => (old state).could_grow_with(used, new_catalog))
-  }
-
-  claim if result is some(:would_strand(stranded)) and (old state).has_no_stale_tally() {
-    stranded.are_those(old state, used => not (old state).could_grow_with(used, new_catalog))
-  }
-
-  claim if result is some(:feature_in_use(in_use)) and (old state).has_no_stale_tally() {
-    not in_use.users.is_empty() and in_use.is_true_of(old state, new_catalog)
-  }
-
+  claim if (old state).has_no_stale_tally() { is_right_verdict(result, old state, new_catalog) }
   claim if result is none {
     (old state).every_promise(used => (old state).keeps_names(used, new_catalog))
-  }
-
-  claim if result is none and (old state).has_no_stale_tally() {
-    any host: Cpu {
-      reports.is_reportable(host, state.catalog) and state.promises_run_on(host, state.catalog)
-    }
   }
 
   claim identical(state, State { ..old state, catalog: state.catalog })

@@ -14,9 +14,9 @@ pub fn State.has_guest_on(self, model: Text) -> Bool {
 }
 
 pub fn State.baseline(self) -> Cpu {
-  claim if @has_no_stale_tally() { baseline.is_baseline(result, @catalog, @admitted_cpus()) }
   claim if @has_no_stale_tally() {
-    @baseline_keeps_promises() == (@pool_is_empty() or @promises_fit_in(result))
+    baseline.is_baseline(result, @catalog, @admitted_cpus())
+      and @baseline_keeps_promises() == (@pool_is_empty() or @promises_fit_in(result))
   }
 
   common = @baseline_with(@catalog, [])
@@ -53,18 +53,13 @@ pub fn State.baseline_with(self, configured: Catalog, others: [Cpu]) -> Cpu {
 pub fn State.offer(self, configured: Catalog) -> Cpu {
   claim if @has_no_stale_tally() {
     baseline.is_baseline(result, configured, @admitted_cpus() + [reports.best_possible(configured)])
-  }
-
-  claim if @has_no_stale_tally() {
-    every used: Cpu {
-      is_within(used, result) == @could_grow_with(used, configured)
-    }
-  }
-
-  claim if @has_no_stale_tally() {
-    @pool_supports(result, configured) and any host: Cpu {
-      reports.is_reportable(host, configured) and baseline.supports(host, result, configured)
-    }
+      and (every used: Cpu {
+        is_within(used, result) == @could_grow_with(used, configured)
+      })
+      and @pool_supports(result, configured)
+      and any host: Cpu {
+        reports.is_reportable(host, configured) and baseline.supports(host, result, configured)
+      }
   }
 
   best = reports.best_possible(configured)
@@ -105,13 +100,10 @@ pub fn State.hosts_blocking(self, used: Cpu) -> List<Text> {
 // The least that has all that the running guests and the held models use.
 fn State.promised(self) -> Cpu {
   claim if @has_no_stale_tally() {
-    every offered: Cpu { is_within(result, offered) == @promises_fit_in(offered) }
-  }
-
-  claim if @has_no_stale_tally() {
-    every feature: Feature {
-      result.features.has(feature) != @every_promise(used => not used.features.has(feature))
-    }
+    (every offered: Cpu { is_within(result, offered) == @promises_fit_in(offered) })
+      and every feature: Feature {
+        result.features.has(feature) != @every_promise(used => not used.features.has(feature))
+      }
   }
 
   @promise_tally().combined()
@@ -183,8 +175,10 @@ fn State.held_models_where(self, test: pure fn(Cpu) -> Bool) -> List<Text> {
 
 // The running guests and the held models that have more than `offered`.
 pub fn State.stranded_by(self, offered: Cpu) -> Users {
-  claim if @has_no_stale_tally() { result.are_those(self, used => not is_within(used, offered)) }
-  claim if @has_no_stale_tally() { result.is_empty() == @promises_fit_in(offered) }
+  claim if @has_no_stale_tally() {
+    result.are_those(self, used => not is_within(used, offered))
+      and result.is_empty() == @promises_fit_in(offered)
+  }
 
   promised = @promised()
   lost = promised.shortfall_in(offered)
@@ -201,12 +195,7 @@ pub fn State.stranded_by(self, offered: Cpu) -> Users {
 pub fn State.stranded_under(self, configured: Catalog) -> Users {
   claim if @has_no_stale_tally() {
     result.are_those(self, used => not @could_grow_with(used, configured))
-  }
-
-  claim if @has_no_stale_tally() and result.is_empty() {
-    any host: Cpu {
-      reports.is_reportable(host, configured) and @promises_run_on(host, configured)
-    }
+      and if result.is_empty() { @has_possible_host(configured) }
   }
 
   @stranded_by(@offer(configured))

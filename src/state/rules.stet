@@ -86,11 +86,7 @@ spec fn joiners_are_up_to_date(before: State, after: State) -> Bool {
 
 // No new catalog locks every host out.
 spec fn leaves_a_possible_host(before: State, after: State) -> Bool {
-  if before.has_no_stale_tally() {
-    any host: Cpu {
-      reports.is_reportable(host, after.catalog) and after.promises_run_on(host, after.catalog)
-    }
-  }
+  if before.has_no_stale_tally() { after.has_possible_host(after.catalog) }
 }
 
 // Only a new catalog, a host that joins or a report that breaks a promise needs the whole check.

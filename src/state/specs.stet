@@ -101,6 +101,13 @@ pub spec fn State.promises_run_on(self, host: Cpu, configured: Catalog) -> Bool 
   @every_promise(used => baseline.can_run(host, used, configured))
 }
 
+// Whether some host whose report this catalog would accept could run every guest and held model.
+pub spec fn State.has_possible_host(self, configured: Catalog) -> Bool {
+  any host: Cpu {
+    reports.is_reportable(host, configured) and @promises_run_on(host, configured)
+  }
+}
+
 // Whether each name that a guest's or a held model's bit has in `earlier` still means that bit, if
 // it means any.
 spec fn State.names_mean_the_same(self, earlier: Catalog) -> Bool {
